@@ -1,0 +1,68 @@
+// Measures a proposed layout, and checks it against the rules. The search's answers all come
+// through here, so a mistake there can't reach a caller.
+import ./request { Limits, Request }
+import ./rules
+
+pub data Layout {
+  // The distance from the starting point to each item's near edge, in rising order.
+  positions: List<Int>,
+  // The gap before each item, and then the gap after the last.
+  gaps: List<Int>,
+}
+
+// Returns the layout with items at these positions, or none if it would break a rule.
+pub fn checked_layout(request: Request, positions: [Int]) -> Layout? {
+  claim (result is not none) == rules.allows(request, positions)
+  claim if result is some(layout) {
+    layout.positions == positions
+      and rules.are_gaps_of(request, positions, layout.gaps)
+      and layout.gaps.sum() + positions.size * request.item_width == request.length
+  }
+
+  if not is_in_order(request, positions) { return none }
+  gaps = measure_gaps(request, positions)
+  is_allowed = uses_required(request, positions)
+    and avoids_forbidden(request, positions)
+    and keeps_limits(request, gaps)
+  if is_allowed { Layout { positions, gaps } } else { none }
+}
+
+fn is_in_order(request: Request, positions: [Int]) -> Bool {
+  positions.all(at => 0 <= at <= request.length - request.item_width)
+    and every i in 1..positions.size { positions[i - 1] < positions[i] }
+}
+
+fn measure_gaps(request: Request, positions: [Int]) -> List<Int> {
+  var gaps = List<Int>(), gap_start = 0
+  for at in positions {
+    gaps.push(at - gap_start)
+    gap_start = at + request.item_width
+  }
+
+  gaps.push(request.length - gap_start)
+  gaps
+}
+
+fn uses_required(request: Request, positions: [Int]) -> Bool {
+  request.required.all(at => has_item_between(positions, at, at))
+}
+
+fn avoids_forbidden(request: Request, positions: [Int]) -> Bool {
+  not request.forbidden.any(stretch => {
+    has_item_between(positions, stretch.from - request.item_width, stretch.to)
+  })
+}
+
+fn keeps_limits(request: Request, gaps: [Int]) -> Bool {
+  last = gaps.size - 1
+  (every i in 1..last { is_within(gaps[i], request.gaps) })
+    and is_within(gaps[0], request.start_limits())
+    and is_within(gaps[last], request.end_limits())
+}
+
+fn is_within(gap: Int, limits: Limits) -> Bool { limits.min <= gap <= limits.max }
+
+// The positions have to be in order.
+fn has_item_between(positions: [Int], low: Int, high: Int) -> Bool {
+  positions.get(positions.partition_point(at => at < low)) is some(at) and at <= high
+}

@@ -1,0 +1,40 @@
+import ./request { Stretch }
+
+const shelf = Request { length: 30, item_width: 2, gaps: Limits { min: 4, max: 12 } }
+
+fn passes(request: Request, positions: [Int]) -> Bool {
+  checked_layout(request, positions) is not none
+}
+
+test "gaps are measured from edge to edge" {
+  expect checked_layout(shelf, [8, 20])?.gaps == [8, 10, 8]
+}
+
+test "a gap may be at a limit, but not past it" {
+  expect passes(shelf, [4, 18]) and passes(shelf, [12, 18]) and passes(shelf, [10, 24])
+  expect not passes(shelf, each([3, 16], [13, 20], [4, 19], [12, 17], [6, 15], [12, 25]))
+}
+
+test "each end has its own limits" {
+  flush_start = Request { ..shelf, start_gap: Limits { min: 0, max: 0 } }
+  expect passes(flush_start, [0, 10, 20]) and not passes(flush_start, [8, 18, 28])
+  flush_end = Request { ..shelf, end_gap: Limits { min: 0, max: 0 } }
+  expect passes(flush_end, [8, 18, 28]) and not passes(flush_end, [0, 10, 20])
+}
+
+test "a required position has to be hit exactly" {
+  request = Request { ..shelf, required: [20] }
+  expect passes(request, [8, 20]) and not passes(request, each([8, 19], [8, 21]))
+}
+
+test "sharing an edge with a forbidden stretch is touching it" {
+  request = Request { ..shelf, forbidden: [Stretch { from: 9, to: 10 }] }
+  expect passes(request, [6, 19]) and passes(request, [11, 19])
+  expect not passes(request, [each(7..=10), 19])
+}
+
+test "items have to be on the run, in order and in different places" {
+  marks = Request { length: 10, item_width: 0, gaps: Limits { min: 0, max: 10 } }
+  expect passes(marks, [0, 10]) and passes(marks, [])
+  expect not passes(marks, each([5, 5], [6, 5], [-1, 5], [5, 11], [5, Int.max_value()]))
+}
