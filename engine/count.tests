@@ -1,0 +1,40 @@
+import ./request { Limits, Stretch }
+import ./route { routes_for, track_for }
+
+const shelf = Request { length: 100, item_width: 2, gaps: Limits { min: 10, max: 24 } }
+
+fn fewest(request: Request) -> Int? {
+  fewest_items(request, track_for(request), routes_for(request))
+}
+
+test "one unit too long takes another item" {
+  expect fewest(Request { ..shelf, length: 102 }) == 3
+  expect fewest(Request { ..shelf, length: 103 }) == 4
+}
+
+test "a run that's no longer than a gap needs no items" {
+  expect fewest(Request { ..shelf, length: 24 }) == 0
+  expect fewest(Request { ..shelf, length: 24, required: [11] }) == 1
+}
+
+test "an obstacle or a required position can cost an item" {
+  expect fewest(shelf) == 3
+  expect fewest(Request { ..shelf, forbidden: [Stretch { from: 50, to: 50 }] }) == 4
+  expect fewest(Request { ..shelf, required: [10] }) == 4
+}
+
+test "the longest step isn't always the right one" {
+  // From 24, the required position is too near.
+  expect fewest(Request { ..shelf, required: [30] }) == 4
+}
+
+test "an obstacle that no gap can cross ends the search at once, however long the run is" {
+  request = Request {
+    length: 1_000_000_000_000_000,
+    item_width: 0,
+    gaps: Limits { min: 0, max: 100_000_000_000_000 },
+    forbidden: [Stretch { from: 500_000_000_000_000, to: 600_000_000_000_000 }],
+  }
+
+  expect fewest(request) is none
+}
