@@ -22,3 +22,27 @@ pub fn Span.from(self, low: Int) -> Span { Span { low: max(@low, low), high: @hi
 
 // Returns the part that's at or below `high`.
 pub fn Span.up_to(self, high: Int) -> Span { Span { low: @low, high: min(@high, high) } }
+
+// Returns the first number that passes a test, or `high + 1` if none does. This is a binary search,
+// so every number after one that passes has to pass too.
+pub fn Span.first_where(self, passes: fn(Int) -> Bool) -> Int {
+  if @is_empty() or not passes(@high) { return @high + 1 }
+  if passes(@low) { return @low }
+
+  var failing = @low, passing = @high
+  while passing - failing > 1 {
+    middle = failing + (passing - failing) / 2
+    if passes(middle) { passing = middle } else { failing = middle }
+  }
+
+  passing
+}
+
+// Splits a span where a test's answer changes, which it may do at most once. If it never does, the
+// second part is empty.
+pub fn Span.split_by(self, answer: fn(Int) -> Bool) -> [Span; 2] {
+  if @low >= @high { return [self, @from(@high + 1)] }
+  first_answer = answer(@low)
+  change = @first_where(at => answer(at) != first_answer)
+  [@up_to(change - 1), @from(change)]
+}
