@@ -2,11 +2,24 @@
 
 pub module
 
-import ./engine/layout
-import ./engine/request
+import ./engine/count { fewest_items }
+import ./engine/layout { checked_layout }
+import ./engine/request as requests
+import ./engine/route { routes_for, track_for }
+import ./engine/search { most_even }
 
-pub type Distance = request.Distance
-pub type Limits = request.Limits
-pub type Stretch = request.Stretch
-pub type Request = request.Request
+pub type Distance = requests.Distance
+pub type Limits = requests.Limits
+pub type Stretch = requests.Stretch
+pub type Request = requests.Request
 pub type Layout = layout.Layout
+pub type Problem = nothing_fits
+
+// Chooses how many items to use, and where to put them.
+pub fn lay_out(request: Request) -> Layout fails Problem {
+  track = track_for(request)
+  routes = routes_for(request)
+  count = fewest_items(request, track, routes) else fail Problem.nothing_fits
+  positions = most_even(request, track, routes, count) else panic("the search missed a layout")
+  checked_layout(request, positions) else panic("the search's layout breaks a rule")
+}

@@ -9,7 +9,7 @@ pub fn Piece.within(self, span: Span) -> Piece { Piece { ..self, span: @span.int
 
 // Returns the cheapest of the candidates at each position, in order. The earlier one wins a tie.
 pub fn cheapest(candidates: [Piece]) -> List<Piece> {
-  max_depth 64
+  decreases candidates.size
 
   if candidates.size <= 1 { return candidates.filter(piece => not piece.span.is_empty()) }
   half = candidates.size / 2

@@ -46,3 +46,8 @@ pub fn Span.split_by(self, answer: fn(Int) -> Bool) -> [Span; 2] {
   change = @first_where(at => answer(at) != first_answer)
   [@up_to(change - 1), @from(change)]
 }
+
+// Returns the first number where a convex function is least. The span can't be empty.
+pub fn Span.lowest_point(self, height: fn(Int) -> i128) -> Int {
+  @up_to(@high - 1).first_where(at => height(at + 1) >= height(at))
+}

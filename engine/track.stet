@@ -50,6 +50,17 @@ pub fn Track.farthest_from(self, at: Int) -> Int {
   if next_stop is some(stop) { min(stop, at + @pitch.high) } else { at + @pitch.high }
 }
 
+// Returns a position that no step to `at` or beyond can start before.
+pub fn Track.earliest_before(self, at: Int) -> Int {
+  var earliest = at - @pitch.high
+  if @stops[..@stops.partition_point(stop => stop < at)].last() is some(stop) {
+    earliest = max(earliest, stop)
+  }
+
+  next_clear = @clear.get(@clear.partition_point(clear => clear.high < earliest))
+  if next_clear is some(clear) { max(earliest, clear.low) } else { earliest }
+}
+
 // Returns the positions in `window` that are one step on from any in `reached`. That's a list of
 // clear parts in order, and so is the result.
 pub fn Track.step(self, reached: [Span], window: Span) -> List<Span> {

@@ -1,0 +1,131 @@
+// Finds the most even path of a given size, by dynamic programming. For each item in turn, it works
+// out the cheapest way to put that item at each position, from the same for the item before.
+import ./curve { Cost, Curve, gap_cost }
+import ./piece { Piece, cheapest }
+import ./request { Request }
+import ./route { Route }
+import ./span { Span }
+import ./track { Track }
+
+type Search { request: read Request, track: read Track, route: Route, size: Int }
+data Path { positions: List<Int>, cost: Cost }
+
+// Returns the positions of the most even layout that has `count` items, if there is one.
+pub fn most_even(request: Request, track: Track, routes: [Route], count: Int) -> List<Int>? {
+  if count == 0 { return [] }
+  paths = routes.filter_map(route => Search { request, track, route, size: count }.best_path())
+  paths.min_by(path => path.cost)?.positions
+}
+
+fn Search.best_path(self) -> Path? {
+  var layers = List<List<Piece>>()
+  for window in @windows() {
+    candidates = if layers.last() is some(layer) { @next_pieces(layer) } else { @first_pieces() }
+    layer = @clear_parts(cheapest(candidates.map(piece => piece.within(window))))
+    if layer.is_empty() { return none }
+    layers.push(layer)
+  }
+
+  endings = layers[@size - 1].map(piece => @best_ending(piece))
+  (last, cost) = try endings.min_by(((_, cost)) => cost)
+  Path { positions: @trace_back(layers, last), cost }
+}
+
+// Returns a span for each item, outside of which the items after it couldn't finish the route.
+fn Search.windows(self) -> List<Span> {
+  var windows = List.filled(@size, @route.last)
+  for i in reverse 1..@size {
+    next = windows[i]
+    windows[i - 1] = Span {
+      low: @track.earliest_before(next.low),
+      high: next.high - @track.pitch.low,
+    }
+  }
+
+  windows
+}
+
+fn Search.first_pieces(self) -> List<Piece> {
+  [Piece { span: @route.first, curve: Curve { settled: 0, origin: 0, shares: 1 } }]
+}
+
+fn Search.next_pieces(self, layer: [Piece]) -> List<Piece> {
+  var next = List<Piece>()
+  for piece in layer { @add_steps_from(edit next, piece) }
+  next
+}
+
+// Adds the cheapest ways to go one step on from a piece. The new gap takes an even share wherever
+// it can. Elsewhere, since the cost is convex, the best step is pressed against whatever rules that
+// out: one end of the piece, or one of the gap's limits.
+fn Search.add_steps_from(self, edit next: List<Piece>, piece: Piece) {
+  width = @request.item_width
+  gaps = @track.pitch.shifted(-width)
+  span = piece.span
+  reach = Span { low: span.low + @track.pitch.low, high: @track.farthest_from(span.high) }
+  if piece.curve.shares == 0 {
+    next.push(@step_from(piece, span.low).within(reach))
+    return
+  }
+
+  curve = piece.curve.with_shared_gap(width)
+  enters = reach.first_where(at => at - curve.shared_gap_at(at) - width >= span.low)
+  leaves = reach.first_where(at => at - curve.shared_gap_at(at) - width > span.high)
+  wide_enough = reach.first_where(at => curve.shared_gap_at(at) >= gaps.low)
+  too_wide = reach.first_where(at => curve.shared_gap_at(at) > gaps.high)
+  shared = Span { low: max(enters, wide_enough), high: min(leaves, too_wide) - 1 }
+
+  steps = [
+    Piece { span: shared, curve },
+    @step_from(piece, span.low).within(reach.up_to(enters - 1)),
+    @step_from(piece, span.high).within(reach.from(leaves)),
+    @step_by(piece, gaps.low).within(reach.up_to(wide_enough - 1)),
+    @step_by(piece, gaps.high).within(reach.from(too_wide)),
+  ]
+
+  for step in steps {
+    if not step.span.is_empty() { next.push(step) }
+  }
+}
+
+// A step of any size from one position in a piece.
+fn Search.step_from(self, piece: Piece, at: Int) -> Piece {
+  pinned = Curve.pinned(at, piece.curve.cost_at(at))
+  Piece { span: @track.pitch.shifted(at), curve: pinned.with_shared_gap(@request.item_width) }
+}
+
+// A step over one size of gap from any position in a piece.
+fn Search.step_by(self, piece: Piece, gap: Int) -> Piece {
+  Piece {
+    span: piece.span.shifted(gap + @request.item_width),
+    curve: piece.curve.with_settled_gap(gap, @request.item_width),
+    last_gap: gap,
+  }
+}
+
+fn Search.clear_parts(self, pieces: [Piece]) -> List<Piece> {
+  pieces.flat_map(piece => @track.clear_parts(piece.span).map(span => piece.within(span)))
+}
+
+// Returns the best position in a piece for the last item, and the cost of the whole path.
+fn Search.best_ending(self, piece: Piece) -> (Int, Cost) {
+  at = piece.span.lowest_point(at => @total_cost(piece, at))
+  (at, @total_cost(piece, at))
+}
+
+fn Search.total_cost(self, piece: Piece, at: Int) -> Cost {
+  piece.curve.cost_at(at) + gap_cost(@request.length - at - @request.item_width)
+}
+
+// Returns the positions that led to the last item's.
+fn Search.trace_back(self, layers: [List<Piece>], last: Int) -> List<Int> {
+  var positions = List.filled(@size, last)
+  for i in reverse 1..@size {
+    at = positions[i]
+    piece = layers[i][layers[i].partition_point(piece => piece.span.high < at)]
+    gap = piece.last_gap else piece.curve.shared_gap_at(at)
+    positions[i - 1] = at - gap - @request.item_width
+  }
+
+  positions
+}

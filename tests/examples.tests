@@ -1,0 +1,47 @@
+// Layouts that were worked out by hand.
+import spacing { Limits, Request, Stretch, lay_out }
+
+const flush = Limits { min: 0, max: 0 }
+
+const fence = Request {
+  length: 10_100,
+  item_width: 100,
+  gaps: Limits { min: 1_000, max: 2_400 },
+  start_gap: flush,
+  end_gap: flush,
+}
+
+const shelf = Request { length: 100, item_width: 2, gaps: Limits { min: 10, max: 30 } }
+
+test "a fence gets the fewest posts that its longest panel allows" {
+  expect lay_out(fence).positions == [0, 2_500, 5_000, 7_500, 10_000]
+  expect lay_out(fence).gaps == [0, 2_400, 2_400, 2_400, 2_400, 0]
+  expect lay_out(Request { ..fence, length: 10_105 }).gaps
+    == [0, 1_901, 1_901, 1_901, 1_901, 1_901, 0]
+}
+
+test "an item moves to the nearer side of an obstacle, and the others even out" {
+  layout = lay_out(Request { ..shelf, forbidden: [Stretch { from: 48, to: 56 }] })
+  expect layout.positions == [21, 45, 72] and layout.gaps == [21, 22, 25, 26]
+}
+
+test "each side of a required position is even" {
+  expect lay_out(Request { ..shelf, required: [20, 20] }).gaps == [20, 24, 25, 25]
+}
+
+test "the end gaps take what the limits leave" {
+  wide_ends = Limits { min: 0, max: 45 }
+  request = Request {
+    ..shelf,
+    gaps: Limits { min: 1, max: 6 },
+    start_gap: wide_ends,
+    end_gap: wide_ends,
+  }
+
+  expect lay_out(request).gaps == [45, 6, 45]
+}
+
+test "an obstacle that's wider than any gap leaves no layout" {
+  expect lay_out(Request { ..shelf, forbidden: [Stretch { from: 40, to: 69 }] }) fails :nothing_fits
+  expect lay_out(Request { ..shelf, forbidden: [Stretch { from: 40, to: 68 }] }).gaps.has(30)
+}
