@@ -1,0 +1,52 @@
+// Random requests. They're shaped so that many have a layout, which few of arbitrary numbers would.
+import random { Rng }
+import spacing { Limits, Request, Stretch }
+
+// So short that any limits will do, including items and gaps of no width.
+pub fn tiny_request(edit rng: Rng) -> Request {
+  request = Request {
+    length: rng.below(11),
+    item_width: rng.below(3),
+    gaps: limits(edit rng, 0, 3, 6),
+  }
+
+  with_extras(edit rng, request)
+}
+
+// Long enough for gaps to differ by several units, and with few enough items to try every layout.
+pub fn small_request(edit rng: Rng) -> Request {
+  length = 15 + rng.below(30)
+  gaps = limits(edit rng, length / 8, 3, 7)
+  with_extras(edit rng, Request { length, item_width: rng.below(4), gaps })
+}
+
+fn with_extras(edit rng: Rng, take plain: Request) -> Request {
+  var request = plain
+  length = request.length
+  if rng.below(3) == 0 {
+    request.start_gap = limits(edit rng, 0, length / 4, length / 2)
+  }
+
+  if rng.below(3) == 0 {
+    request.end_gap = limits(edit rng, 0, length / 4, length / 2)
+  }
+
+  if length >= request.item_width and rng.below(2) == 0 {
+    for _ in 0..=rng.below(2) {
+      request.required.push(rng.below(length - request.item_width + 1))
+    }
+  }
+
+  for _ in 0..rng.below(4) {
+    from = rng.below(length + 1)
+    request.forbidden.push(Stretch { from, to: min(from + rng.below(4), length) })
+  }
+
+  request
+}
+
+// The minimum is up to `slack` more than `least`, and the maximum up to `range` more than that.
+fn limits(edit rng: Rng, least: Int, slack: Int, range: Int) -> Limits {
+  smallest = least + rng.below(slack + 1)
+  Limits { min: smallest, max: smallest + rng.below(range + 1) }
+}
