@@ -4,6 +4,7 @@ pub module
 
 import ./engine/count { fewest_items }
 import ./engine/layout { checked_layout }
+import ./engine/problem { check_request, explain }
 import ./engine/request as requests
 import ./engine/route { routes_for, track_for }
 import ./engine/search { most_even }
@@ -13,13 +14,14 @@ pub type Limits = requests.Limits
 pub type Stretch = requests.Stretch
 pub type Request = requests.Request
 pub type Layout = layout.Layout
-pub type Problem = nothing_fits
+pub type Problem = problem.Problem
 
 // Chooses how many items to use, and where to put them.
 pub fn lay_out(request: Request) -> Layout fails Problem {
+  check_request(request)
   track = track_for(request)
   routes = routes_for(request)
-  count = fewest_items(request, track, routes) else fail Problem.nothing_fits
+  count = fewest_items(request, track, routes) else fail explain(request)
   positions = most_even(request, track, routes, count) else panic("the search missed a layout")
   checked_layout(request, positions) else panic("the search's layout breaks a rule")
 }

@@ -28,7 +28,7 @@ pub fn checked_layout(request: Request, positions: [Int]) -> Layout? {
 }
 
 fn is_in_order(request: Request, positions: [Int]) -> Bool {
-  positions.all(at => 0 <= at <= request.length - request.item_width)
+  positions.all(at => request.is_on_run(at))
     and every i in 1..positions.size { positions[i - 1] < positions[i] }
 }
 

@@ -27,3 +27,5 @@ pub data Request {
 internal fn Request.start_limits(self) -> Limits { @start_gap else @gaps }
 
 internal fn Request.end_limits(self) -> Limits { @end_gap else @gaps }
+
+internal fn Request.is_on_run(self, at: Int) -> Bool { 0 <= at <= @length - @item_width }

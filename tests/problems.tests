@@ -1,0 +1,48 @@
+import spacing { Limits, Request, Stretch, lay_out }
+
+const shelf = Request { length: 100, item_width: 2, gaps: Limits { min: 10, max: 30 } }
+
+fn message(request: Request) -> Text {
+  _ = lay_out(request) catch problem { return "{problem}" }
+  "it fits"
+}
+
+test "reversed limits are refused, wherever they are" {
+  reversed = Limits { min: 20, max: 19 }
+  request = each(
+    Request { ..shelf, gaps: reversed },
+    Request { ..shelf, start_gap: reversed },
+    Request { ..shelf, end_gap: reversed },
+  )
+
+  expect message(request) == "a gap can't be at least 20 and at most 19"
+}
+
+test "a reversed stretch is refused, and not ignored" {
+  expect message(Request { ..shelf, forbidden: [Stretch { from: 50, to: 49 }] })
+    == "the forbidden stretch from 50 to 49 ends before it starts"
+}
+
+test "a stretch may go past the end of an open run" {
+  request = Request { ..shelf, forbidden: [Stretch { from: 74, to: 500 }] }
+  expect lay_out(request).positions.last() == 71
+}
+
+test "a required item has to be wholly on the run" {
+  request = Request { ..shelf, end_gap: Limits { min: 0, max: 30 } }
+  expect message(Request { ..request, required: [98] }) == "it fits"
+  expect message(Request { ..request, required: [99] })
+    == "the item required at 99 wouldn't be on the run"
+}
+
+test "a required item that touches a stretch is named" {
+  request = Request { ..shelf, required: [20, 48], forbidden: [Stretch { from: 50, to: 55 }] }
+  expect message(request)
+    == "the item required at 48 would touch the forbidden stretch from 50 to 55"
+}
+
+test "required items that are too close don't fit" {
+  expect message(Request { ..shelf, required: [40, 52] }) == "it fits"
+  expect message(Request { ..shelf, required: [40, 51] })
+    == "no layout keeps every gap within its limits"
+}
