@@ -2,7 +2,7 @@
 
 pub module
 
-import ./engine/count { fewest_items }
+import ./engine/count { choose_count }
 import ./engine/layout { checked_layout }
 import ./engine/problem { check_request, explain }
 import ./engine/request as requests
@@ -21,7 +21,7 @@ pub fn lay_out(request: Request) -> Layout fails Problem {
   check_request(request)
   track = track_for(request)
   routes = routes_for(request)
-  count = fewest_items(request, track, routes) else fail explain(request)
+  count = choose_count(request, track, routes) else fail explain(request)
   positions = most_even(request, track, routes, count) else panic("the search missed a layout")
   checked_layout(request, positions) else panic("the search's layout breaks a rule")
 }

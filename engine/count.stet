@@ -5,10 +5,33 @@ import ./route { Route }
 import ./span { Span }
 import ./track { Track }
 
-// Returns the fewest items that any layout has, or none if there's no layout.
-pub fn fewest_items(request: Request, track: Track, routes: [Route]) -> Int? {
+// Returns the count that the request sets, or else the fewest that any layout has. Returns none if
+// there's no such layout.
+pub fn choose_count(request: Request, track: Track, routes: [Route]) -> Int? {
   if checked_layout(request, []) is not none { return 0 }
-  routes.filter_map(route => shortest_path_size(track, route)).min()
+  if request.count is some(count) {
+    if routes.any(route => has_path_of_size(track, route, count)) { count } else { none }
+  } else {
+    routes.filter_map(route => shortest_path_size(track, route)).min()
+  }
+}
+
+fn has_path_of_size(track: Track, route: Route, size: Int) -> Bool {
+  if size < 1 { return false }
+
+  // This turns down an absurd count at once, where the loop would take a step for each item.
+  steps = i128(size - 1)
+  if route.first.low + steps * track.pitch.low > route.last.high { return false }
+  if route.first.high + steps * track.pitch.high < route.last.low { return false }
+
+  whole = Span { low: route.first.low, high: route.last.high }
+  var reached = track.clear_parts(route.first)
+  for _ in 1..size {
+    if reached.is_empty() { return false }
+    reached = track.step(reached, whole)
+  }
+
+  reached.any(span => span.overlaps(route.last))
 }
 
 // A breadth-first search. Each round keeps only what's beyond the last round's farthest position,

@@ -3,29 +3,29 @@ import ./route { routes_for, track_for }
 
 const shelf = Request { length: 100, item_width: 2, gaps: Limits { min: 10, max: 24 } }
 
-fn fewest(request: Request) -> Int? {
-  fewest_items(request, track_for(request), routes_for(request))
+fn chosen(request: Request) -> Int? {
+  choose_count(request, track_for(request), routes_for(request))
 }
 
 test "one unit too long takes another item" {
-  expect fewest(Request { ..shelf, length: 102 }) == 3
-  expect fewest(Request { ..shelf, length: 103 }) == 4
+  expect chosen(Request { ..shelf, length: 102 }) == 3
+  expect chosen(Request { ..shelf, length: 103 }) == 4
 }
 
 test "a run that's no longer than a gap needs no items" {
-  expect fewest(Request { ..shelf, length: 24 }) == 0
-  expect fewest(Request { ..shelf, length: 24, required: [11] }) == 1
+  expect chosen(Request { ..shelf, length: 24 }) == 0
+  expect chosen(Request { ..shelf, length: 24, required: [11] }) == 1
 }
 
 test "an obstacle or a required position can cost an item" {
-  expect fewest(shelf) == 3
-  expect fewest(Request { ..shelf, forbidden: [Stretch { from: 50, to: 50 }] }) == 4
-  expect fewest(Request { ..shelf, required: [10] }) == 4
+  expect chosen(shelf) == 3
+  expect chosen(Request { ..shelf, forbidden: [Stretch { from: 50, to: 50 }] }) == 4
+  expect chosen(Request { ..shelf, required: [10] }) == 4
 }
 
 test "the longest step isn't always the right one" {
   // From 24, the required position is too near.
-  expect fewest(Request { ..shelf, required: [30] }) == 4
+  expect chosen(Request { ..shelf, required: [30] }) == 4
 }
 
 test "an obstacle that no gap can cross ends the search at once, however long the run is" {
@@ -36,5 +36,15 @@ test "an obstacle that no gap can cross ends the search at once, however long th
     forbidden: [Stretch { from: 500_000_000_000_000, to: 600_000_000_000_000 }],
   }
 
-  expect fewest(request) is none
+  expect chosen(request) is none
+}
+
+test "a count that's set is kept if it fits" {
+  count = each(0..10)
+  expect chosen(Request { ..shelf, count }) == if 3 <= count <= 7 { some(count) } else { none }
+}
+
+test "an absurd count is turned down at once" {
+  long = Request { ..shelf, length: 1_000_000_000_000_000 }
+  expect chosen(Request { ..long, count: each(1_000_000_000_000, 1 << 56) }) is none
 }

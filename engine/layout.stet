@@ -24,6 +24,7 @@ pub fn checked_layout(request: Request, positions: [Int]) -> Layout? {
   is_allowed = uses_required(request, positions)
     and avoids_forbidden(request, positions)
     and keeps_limits(request, gaps)
+    and (request.count is none or request.count == positions.size)
   if is_allowed { Layout { positions, gaps } } else { none }
 }
 

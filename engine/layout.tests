@@ -38,3 +38,8 @@ test "items have to be on the run, in order and in different places" {
   expect passes(marks, [0, 10]) and passes(marks, [])
   expect not passes(marks, each([5, 5], [6, 5], [-1, 5], [5, 11], [5, Int.max_value()]))
 }
+
+test "a count that's set has to be met" {
+  expect passes(Request { ..shelf, count: 2 }, [8, 20])
+  expect not passes(Request { ..shelf, count: each(1, 3) }, [8, 20])
+}

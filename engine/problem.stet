@@ -18,7 +18,7 @@ Problem is Shown {
       :required_off_run(at) => "the item required at {at} wouldn't be on the run"
       :required_is_forbidden(at, stretch) =>
         "the item required at {at} would touch {describe(stretch)}"
-      :nothing_fits => "no layout keeps every gap within its limits"
+      :nothing_fits => "no layout meets all of the request"
     }
   }
 }

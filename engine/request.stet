@@ -22,6 +22,8 @@ pub data Request {
   required: List<Distance> = [],
   // These may be in any order, and may overlap.
   forbidden: List<Stretch> = [],
+  // The number of items, including the required ones. If it's none, it's as few as possible.
+  count: Size? = none,
 }
 
 internal fn Request.start_limits(self) -> Limits { @start_gap else @gaps }

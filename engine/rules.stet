@@ -8,6 +8,7 @@ pub spec fn allows(request: Request, positions: [Int]) -> Bool {
     and uses_required(request, positions)
     and avoids_forbidden(request, positions)
     and keeps_limits(request, positions)
+    and (request.count is none or request.count == positions.size)
 }
 
 // The items are on the run, and no two are in the same place.

@@ -45,3 +45,13 @@ test "an obstacle that's wider than any gap leaves no layout" {
   expect lay_out(Request { ..shelf, forbidden: [Stretch { from: 40, to: 69 }] }) fails :nothing_fits
   expect lay_out(Request { ..shelf, forbidden: [Stretch { from: 40, to: 68 }] }).gaps.has(30)
 }
+
+test "a count that's set is used even if fewer would do" {
+  expect lay_out(Request { ..shelf, count: 5 }).gaps == [15, 15, 15, 15, 15, 15]
+  expect lay_out(Request { ..shelf, count: each(0, 2, 8) }) fails :nothing_fits
+}
+
+test "extra items go to the side of a required position that needs them most" {
+  request = Request { ..shelf, required: [30], count: 5 }
+  expect lay_out(request).gaps == [14, 14, 15, 15, 16, 16]
+}

@@ -45,6 +45,7 @@ pub fn layout_at(request: Request, positions: [Int]) -> Layout? {
     if not is_first and not is_last and not is_within(gap, request.gaps) { return none }
   }
 
+  if request.count is some(count) and count != positions.size { return none }
   if Set.of(positions).size < positions.size { return none }
   if not request.required.all(at => positions.has(at)) { return none }
   for at in positions {

@@ -43,6 +43,5 @@ test "a required item that touches a stretch is named" {
 
 test "required items that are too close don't fit" {
   expect message(Request { ..shelf, required: [40, 52] }) == "it fits"
-  expect message(Request { ..shelf, required: [40, 51] })
-    == "no layout keeps every gap within its limits"
+  expect message(Request { ..shelf, required: [40, 51] }) == "no layout meets all of the request"
 }

@@ -42,6 +42,11 @@ fn with_extras(edit rng: Rng, take plain: Request) -> Request {
     request.forbidden.push(Stretch { from, to: min(from + rng.below(4), length) })
   }
 
+  if rng.below(3) == 0 {
+    typical_pitch = max(1, request.item_width + (request.gaps.min + request.gaps.max) / 2)
+    request.count = max(0, length / typical_pitch - 1 + rng.below(3))
+  }
+
   request
 }
 
