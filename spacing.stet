@@ -11,6 +11,7 @@ import ./engine/search { most_even }
 
 pub type Distance = requests.Distance
 pub type Limits = requests.Limits
+pub type Shape = requests.Shape
 pub type Stretch = requests.Stretch
 pub type Request = requests.Request
 pub type Layout = layout.Layout

@@ -6,7 +6,7 @@ import ./rules
 pub data Layout {
   // The distance from the starting point to each item's near edge, in rising order.
   positions: List<Int>,
-  // The gap before each item, and then the gap after the last.
+  // The gap after each item. For an open run, the gap before the first item comes ahead of those.
   gaps: List<Int>,
 }
 
@@ -20,6 +20,7 @@ pub fn checked_layout(request: Request, positions: [Int]) -> Layout? {
   }
 
   if not is_in_order(request, positions) { return none }
+  if request.shape is :closed and positions.is_empty() { return none }
   gaps = measure_gaps(request, positions)
   is_allowed = uses_required(request, positions)
     and avoids_forbidden(request, positions)
@@ -34,13 +35,29 @@ fn is_in_order(request: Request, positions: [Int]) -> Bool {
 }
 
 fn measure_gaps(request: Request, positions: [Int]) -> List<Int> {
-  var gaps = List<Int>(), gap_start = 0
+  match request.shape {
+    :open => gaps_around(positions, request.item_width, 0, request.length)
+    :closed => {
+      first = positions[0]
+      gaps_around(
+        positions[1..],
+        request.item_width,
+        first + request.item_width,
+        first + request.length,
+      )
+    }
+  }
+}
+
+// Returns the gaps that some items leave between `start` and `end`.
+fn gaps_around(positions: [Int], width: Int, start: Int, end: Int) -> List<Int> {
+  var gaps = List<Int>(), gap_start = start
   for at in positions {
     gaps.push(at - gap_start)
-    gap_start = at + request.item_width
+    gap_start = at + width
   }
 
-  gaps.push(request.length - gap_start)
+  gaps.push(end - gap_start)
   gaps
 }
 
@@ -50,11 +67,12 @@ fn uses_required(request: Request, positions: [Int]) -> Bool {
 
 fn avoids_forbidden(request: Request, positions: [Int]) -> Bool {
   not request.forbidden.any(stretch => {
-    has_item_between(positions, stretch.from - request.item_width, stretch.to)
+    request.blocked_by(stretch).any(span => has_item_between(positions, span.low, span.high))
   })
 }
 
 fn keeps_limits(request: Request, gaps: [Int]) -> Bool {
+  if request.shape is :closed { return gaps.all(gap => is_within(gap, request.gaps)) }
   last = gaps.size - 1
   (every i in 1..last { is_within(gaps[i], request.gaps) })
     and is_within(gaps[0], request.start_limits())

@@ -43,3 +43,12 @@ test "a count that's set has to be met" {
   expect passes(Request { ..shelf, count: 2 }, [8, 20])
   expect not passes(Request { ..shelf, count: each(1, 3) }, [8, 20])
 }
+
+test "a closed run's last gap, items and stretches all wrap around" {
+  ring = Request { ..shelf, shape: :closed }
+  expect checked_layout(ring, [9, 18, 29])?.gaps == [7, 9, 8]
+  expect not passes(ring, each([], [9, 18, 30], [6, 12, 18]))
+  expect not passes(Request { ..ring, forbidden: [Stretch { from: 1, to: 2 }] }, [9, 18, 29])
+  expect not passes(Request { ..ring, forbidden: [Stretch { from: 28, to: 3 }] }, [3, 12, 22])
+  expect passes(Request { ..ring, forbidden: [Stretch { from: 28, to: 3 }] }, [4, 12, 22])
+}

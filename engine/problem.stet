@@ -5,8 +5,10 @@ pub type Problem =
   // The request has a mistake.
   | reversed_limits(Limits)
   | reversed_stretch(Stretch)
-  // The request makes sense, but can't be met.
+  | stretch_off_run(Stretch)
   | required_off_run(Int)
+  | closed_run_has_no_ends
+  // The request makes sense, but can't be met.
   | required_is_forbidden(Int, Stretch)
   | nothing_fits
 
@@ -15,6 +17,8 @@ Problem is Shown {
     match self {
       :reversed_limits(limits) => "a gap can't be at least {limits.min} and at most {limits.max}"
       :reversed_stretch(stretch) => "{describe(stretch)} ends before it starts"
+      :stretch_off_run(stretch) => "{describe(stretch)} goes past the closed run's length"
+      :closed_run_has_no_ends => "a closed run can't have limits for its start gap or end gap"
       :required_off_run(at) => "the item required at {at} wouldn't be on the run"
       :required_is_forbidden(at, stretch) =>
         "the item required at {at} would touch {describe(stretch)}"
@@ -33,17 +37,28 @@ pub fn check_request(request: Request) fails Problem {
     if limits.min > limits.max { fail :reversed_limits(limits) }
   }
 
+  has_end_limits = request.start_gap is not none or request.end_gap is not none
+  if request.shape is :closed and has_end_limits { fail :closed_run_has_no_ends }
+
   for stretch in request.forbidden {
-    if stretch.from > stretch.to { fail :reversed_stretch(stretch) }
+    match request.shape {
+      :open => if stretch.from > stretch.to { fail :reversed_stretch(stretch) }
+      :closed => if max(stretch.from, stretch.to) > request.length {
+        fail :stretch_off_run(stretch)
+      }
+    }
+  }
+
+  for at in request.required {
+    if not request.is_on_run(at) { fail :required_off_run(at) }
   }
 }
 
 // Says as exactly as it can what's wrong with a request that has no layout.
 pub fn explain(request: Request) -> Problem {
   for at in request.required {
-    if not request.is_on_run(at) { return :required_off_run(at) }
     for stretch in request.forbidden {
-      if stretch.from - request.item_width <= at <= stretch.to {
+      if request.blocked_by(stretch).any(span => span.low <= at <= span.high) {
         return :required_is_forbidden(at, stretch)
       }
     }

@@ -1,4 +1,5 @@
 // What a caller asks for.
+import ./span { Span }
 
 // A length or a position, in whole units of the caller's choice. The limit leaves room to add
 // several distances in an Int, and to add up their squares in an i128.
@@ -7,15 +8,20 @@ pub type Distance = Int where 0 <= it <= 1_000_000_000_000_000
 // The smallest and largest that a gap may be. Both are allowed.
 pub data Limits { min: Distance, max: Distance }
 
-// A part of the run that no item may touch, even at `from` or `to`.
+// An open run has two ends, like a shelf. A closed one comes back to its start, like a hatband.
+pub type Shape = open | closed
+
+// A part of the run that no item may touch, even at `from` or `to`. On a closed run, it passes over
+// the starting point if `from` is above `to`.
 pub data Stretch { from: Distance, to: Distance }
 
 pub data Request {
   length: Distance,
+  shape: Shape = :open,
   item_width: Distance,
   // The limits on the clear space between one item and the next.
   gaps: Limits,
-  // The limits before the first item and after the last, if they differ from `gaps`.
+  // The limits at an open run's two ends, if they differ from `gaps`.
   start_gap: Limits? = none,
   end_gap: Limits? = none,
   // Positions that must have an item, in any order. A position is that of an item's near edge.
@@ -30,4 +36,24 @@ internal fn Request.start_limits(self) -> Limits { @start_gap else @gaps }
 
 internal fn Request.end_limits(self) -> Limits { @end_gap else @gaps }
 
-internal fn Request.is_on_run(self, at: Int) -> Bool { 0 <= at <= @length - @item_width }
+// On a closed run, an item may lie across the starting point.
+internal fn Request.is_on_run(self, at: Int) -> Bool {
+  match @shape {
+    :open => 0 <= at <= @length - @item_width
+    :closed => 0 <= at < @length
+  }
+}
+
+// The distances from the starting point at which an item would touch a stretch.
+internal fn Request.blocked_by(self, stretch: Stretch) -> List<Span> {
+  end = if stretch.to < stretch.from { stretch.to + @length } else { stretch.to }
+  @on_every_lap(Span { low: stretch.from - @item_width, high: end })
+}
+
+// Repeats a span for two laps of a closed run in each direction, which is as far as a search goes.
+internal fn Request.on_every_lap(self, span: Span) -> List<Span> {
+  match @shape {
+    :open => [span]
+    :closed => [-2, -1, 0, 1, 2].map(lap => span.shifted(lap * @length))
+  }
+}

@@ -13,8 +13,15 @@ pub spec fn allows(request: Request, positions: [Int]) -> Bool {
 
 // The items are on the run, and no two are in the same place.
 pub spec fn is_in_order(request: Request, positions: [Int]) -> Bool {
-  (every at in positions { 0 <= at <= request.length - request.item_width })
+  (every at in positions { is_on_run(request, at) })
     and (every i in 1..positions.size { positions[i - 1] < positions[i] })
+}
+
+pub spec fn is_on_run(request: Request, at: Int) -> Bool {
+  match request.shape {
+    :open => 0 <= at and at + request.item_width <= request.length
+    :closed => 0 <= at < request.length
+  }
 }
 
 pub spec fn uses_required(request: Request, positions: [Int]) -> Bool {
@@ -27,24 +34,41 @@ pub spec fn avoids_forbidden(request: Request, positions: [Int]) -> Bool {
   }
 }
 
+// On a closed run, either the item or the stretch may reach past the starting point to the other.
 pub spec fn touches(request: Request, at: Int, stretch: Stretch) -> Bool {
-  at <= stretch.to and stretch.from <= at + request.item_width
+  width = request.item_width
+  lap = request.length
+  if request.shape is :open { return meets(at, width, stretch.from, stretch.to) }
+
+  to = if stretch.to < stretch.from { stretch.to + lap } else { stretch.to }
+  meets(at - lap, width, stretch.from, to)
+    or meets(at, width, stretch.from, to)
+    or meets(at + lap, width, stretch.from, to)
 }
+
+spec fn meets(at: Int, width: Int, from: Int, to: Int) -> Bool { at <= to and from <= at + width }
 
 pub spec fn keeps_limits(request: Request, positions: [Int]) -> Bool {
   (every i in 1..positions.size { is_within(gap_before(request, positions, i), request.gaps) })
-    and is_within(first_gap(request, positions), request.start_gap else request.gaps)
-    and is_within(last_gap(request, positions), request.end_gap else request.gaps)
+    and match request.shape {
+      :open => is_within(first_gap(request, positions), request.start_gap else request.gaps)
+        and is_within(last_gap(request, positions), request.end_gap else request.gaps)
+      :closed => positions.size > 0 and is_within(last_gap(request, positions), request.gaps)
+    }
 }
 
 pub spec fn is_within(gap: Int, limits: Limits) -> Bool { limits.min <= gap <= limits.max }
 
 // Says whether these are the gaps that someone would measure along the run, in order.
 pub spec fn are_gaps_of(request: Request, positions: [Int], gaps: [Int]) -> Bool {
-  gaps.size == positions.size + 1
-    and gaps[0] == first_gap(request, positions)
-    and (every i in 1..positions.size { gaps[i] == gap_before(request, positions, i) })
-    and gaps[positions.size] == last_gap(request, positions)
+  leading = if request.shape is :open { 1 } else { 0 }
+  gaps.size == leading + positions.size
+    and gaps.size > 0
+    and (request.shape is :closed or gaps[0] == first_gap(request, positions))
+    and (every i in 1..positions.size {
+      gaps[leading + i - 1] == gap_before(request, positions, i)
+    })
+    and gaps[gaps.size - 1] == last_gap(request, positions)
 }
 
 pub spec fn gap_before(request: Request, positions: [Int], i: Int) -> Int {
@@ -58,7 +82,9 @@ pub spec fn first_gap(request: Request, positions: [Int]) -> Int {
   if positions.size == 0 { request.length } else { positions[0] }
 }
 
+// On a closed run, the last gap goes on past the starting point to the first item.
 pub spec fn last_gap(request: Request, positions: [Int]) -> Int {
   if positions.size == 0 { return request.length }
-  request.length - positions[positions.size - 1] - request.item_width
+  end = if request.shape is :open { request.length } else { request.length + positions[0] }
+  end - positions[positions.size - 1] - request.item_width
 }

@@ -8,16 +8,19 @@ import ./span { Span }
 import ./track { Track }
 
 type Search { request: read Request, track: read Track, route: Route, size: Int }
-data Path { positions: List<Int>, cost: Cost }
+data Found { positions: List<Int>, cost: Cost }
 
 // Returns the positions of the most even layout that has `count` items, if there is one.
 pub fn most_even(request: Request, track: Track, routes: [Route], count: Int) -> List<Int>? {
   if count == 0 { return [] }
-  paths = routes.filter_map(route => Search { request, track, route, size: count }.best_path())
-  paths.min_by(path => path.cost)?.positions
+  found = routes.filter_map(route => {
+    Search { request, track, route, size: route.path_size(count) }.best_layout()
+  })
+
+  found.min_by(layout => layout.cost)?.positions
 }
 
-fn Search.best_path(self) -> Path? {
+fn Search.best_layout(self) -> Found? {
   var layers = List<List<Piece>>()
   for window in @windows() {
     candidates = if layers.last() is some(layer) { @next_pieces(layer) } else { @first_pieces() }
@@ -28,7 +31,7 @@ fn Search.best_path(self) -> Path? {
 
   endings = layers[@size - 1].map(piece => @best_ending(piece))
   (last, cost) = try endings.min_by(((_, cost)) => cost)
-  Path { positions: @trace_back(layers, last), cost }
+  Found { positions: @route.positions(@request, @trace_back(layers, last)), cost }
 }
 
 // Returns a span for each item, outside of which the items after it couldn't finish the route.
@@ -46,7 +49,12 @@ fn Search.windows(self) -> List<Span> {
 }
 
 fn Search.first_pieces(self) -> List<Piece> {
-  [Piece { span: @route.first, curve: Curve { settled: 0, origin: 0, shares: 1 } }]
+  curve = match @route.start {
+    :edge => Curve { settled: 0, origin: 0, shares: 1 }
+    :item => Curve.pinned(@route.first.low, 0)
+  }
+
+  [Piece { span: @route.first, curve }]
 }
 
 fn Search.next_pieces(self, layer: [Piece]) -> List<Piece> {
@@ -114,7 +122,10 @@ fn Search.best_ending(self, piece: Piece) -> (Int, Cost) {
 }
 
 fn Search.total_cost(self, piece: Piece, at: Int) -> Cost {
-  piece.curve.cost_at(at) + gap_cost(@request.length - at - @request.item_width)
+  piece.curve.cost_at(at) + match @route.end {
+    :edge => gap_cost(@request.length - at - @request.item_width)
+    :item => 0
+  }
 }
 
 // Returns the positions that led to the last item's.

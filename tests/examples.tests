@@ -55,3 +55,24 @@ test "extra items go to the side of a required position that needs them most" {
   request = Request { ..shelf, required: [30], count: 5 }
   expect lay_out(request).gaps == [14, 14, 15, 15, 16, 16]
 }
+
+const band = Request {
+  length: 120,
+  shape: :closed,
+  item_width: 4,
+  gaps: Limits { min: 10, max: 30 },
+}
+
+test "a closed run has as many gaps as items, and starts with an item if it can" {
+  expect lay_out(band).positions == [0, 30, 60, 90]
+  expect lay_out(band).gaps == [26, 26, 26, 26]
+}
+
+test "a closed run turns to miss a stretch over its starting point" {
+  layout = lay_out(Request { ..band, forbidden: [Stretch { from: 115, to: 5 }] })
+  expect layout.positions == [6, 36, 66, 96] and layout.gaps == [26, 26, 26, 26]
+}
+
+test "an item may lie across a closed run's starting point" {
+  expect lay_out(Request { ..band, required: [118] }).positions == [28, 58, 88, 118]
+}

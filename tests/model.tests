@@ -1,6 +1,6 @@
 // A slow model that tries every layout. It's written from SPEC.md and NOTES.md, and calls nothing
 // of the package's.
-import spacing { Layout, Limits, Request }
+import spacing { Layout, Limits, Request, Stretch }
 
 // The lowest score is the best layout.
 pub data Score { count: Int, squares: Int }
@@ -33,8 +33,25 @@ fn try_all(request: Request, edit positions: List<Int>, edit scores: List<Score>
 
 // Returns the layout with items at these positions, if it follows every rule.
 pub fn layout_at(request: Request, positions: [Int]) -> Layout? {
-  width = request.item_width
-  starts = [0] + positions.map(at => at + width)
+  gaps = try match request.shape {
+    :open => open_gaps(request, positions)
+    :closed => closed_gaps(request, positions)
+  }
+
+  if request.count is some(count) and count != positions.size { return none }
+  if Set.of(positions).size < positions.size { return none }
+  if not request.required.all(at => positions.has(at)) { return none }
+  for at in positions {
+    for point in at..=at + request.item_width {
+      if request.forbidden.any(stretch => covers(request, stretch, point)) { return none }
+    }
+  }
+
+  Layout { positions, gaps }
+}
+
+fn open_gaps(request: Request, positions: [Int]) -> List<Int>? {
+  starts = [0] + positions.map(at => at + request.item_width)
   ends = positions + [request.length]
   gaps = List.filled_by(ends.size, i => ends[i] - starts[i])
   for i, gap in gaps {
@@ -45,16 +62,29 @@ pub fn layout_at(request: Request, positions: [Int]) -> Layout? {
     if not is_first and not is_last and not is_within(gap, request.gaps) { return none }
   }
 
-  if request.count is some(count) and count != positions.size { return none }
-  if Set.of(positions).size < positions.size { return none }
-  if not request.required.all(at => positions.has(at)) { return none }
-  for at in positions {
-    for point in at..=at + width {
-      if request.forbidden.any(stretch => stretch.from <= point <= stretch.to) { return none }
-    }
-  }
+  gaps
+}
 
-  Layout { positions, gaps }
+fn closed_gaps(request: Request, positions: [Int]) -> List<Int>? {
+  if not positions.all(at => 0 <= at < request.length) { return none }
+  around = positions + [try positions.first() + request.length]
+  gaps = List.filled_by(positions.size, i => around[i + 1] - around[i] - request.item_width)
+  if gaps.all(gap => is_within(gap, request.gaps)) { gaps } else { none }
+}
+
+fn covers(request: Request, stretch: Stretch, point: Int) -> Bool {
+  if request.shape is :open { return stretch.from <= point <= stretch.to }
+
+  // A closed run's starting point is at both 0 and its length.
+  place = point % request.length
+  names: List<Int> = if place == 0 { [0, request.length] } else { [place] }
+  names.any(name => {
+    if stretch.from <= stretch.to {
+      stretch.from <= name <= stretch.to
+    } else {
+      name >= stretch.from or name <= stretch.to
+    }
+  })
 }
 
 fn is_within(gap: Int, limits: Limits) -> Bool { limits.min <= gap <= limits.max }

@@ -45,3 +45,13 @@ test "required items that are too close don't fit" {
   expect message(Request { ..shelf, required: [40, 52] }) == "it fits"
   expect message(Request { ..shelf, required: [40, 51] }) == "no layout meets all of the request"
 }
+
+test "a closed run refuses what only an open one can have" {
+  ring = Request { ..shelf, shape: :closed }
+  expect message(Request { ..ring, end_gap: shelf.gaps })
+    == "a closed run can't have limits for its start gap or end gap"
+  expect message(Request { ..ring, forbidden: [Stretch { from: 95, to: 101 }] })
+    == "the forbidden stretch from 95 to 101 goes past the closed run's length"
+  expect lay_out(Request { ..ring, required: [100] }) fails :required_off_run(100)
+  expect lay_out(Request { ..ring, count: 0 }) fails :nothing_fits
+}

@@ -23,23 +23,28 @@ pub fn small_request(edit rng: Rng) -> Request {
 fn with_extras(edit rng: Rng, take plain: Request) -> Request {
   var request = plain
   length = request.length
-  if rng.below(3) == 0 {
-    request.start_gap = limits(edit rng, 0, length / 4, length / 2)
-  }
-
-  if rng.below(3) == 0 {
-    request.end_gap = limits(edit rng, 0, length / 4, length / 2)
-  }
-
-  if length >= request.item_width and rng.below(2) == 0 {
-    for _ in 0..=rng.below(2) {
-      request.required.push(rng.below(length - request.item_width + 1))
+  is_closed = rng.below(2) == 0
+  if is_closed {
+    request.shape = :closed
+  } else {
+    if rng.below(3) == 0 {
+      request.start_gap = limits(edit rng, 0, length / 4, length / 2)
     }
+
+    if rng.below(3) == 0 {
+      request.end_gap = limits(edit rng, 0, length / 4, length / 2)
+    }
+  }
+
+  places = if is_closed { length } else { length - request.item_width + 1 }
+  if places > 0 and rng.below(2) == 0 {
+    for _ in 0..=rng.below(2) { request.required.push(rng.below(places)) }
   }
 
   for _ in 0..rng.below(4) {
     from = rng.below(length + 1)
-    request.forbidden.push(Stretch { from, to: min(from + rng.below(4), length) })
+    to = from + rng.below(4)
+    request.forbidden.push(Stretch { from, to: if is_closed { to % (length + 1) } else { to } })
   }
 
   if rng.below(3) == 0 {
