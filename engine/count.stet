@@ -10,7 +10,9 @@ import ./track { Track }
 pub fn choose_count(request: Request, track: Track, routes: [Route]) -> Int? {
   if checked_layout(request, []) is not none { return 0 }
   if request.count is some(count) {
-    fits = routes.any(route => has_path_of_size(track, route, route.path_size(count)))
+    fits = routes.any(
+      route => route.path_size(count) is some(size) and has_path_of_size(track, route, size)
+    )
     if fits { count } else { none }
   } else {
     routes.filter_map(route => route.item_count(try shortest_path_size(track, route))).min()

@@ -26,6 +26,7 @@ pub fn checked_layout(request: Request, positions: [Int]) -> Layout? {
     and avoids_forbidden(request, positions)
     and keeps_limits(request, gaps)
     and (request.count is none or request.count == positions.size)
+    and (not request.is_symmetric or is_symmetric(request, positions))
   if is_allowed { Layout { positions, gaps } } else { none }
 }
 
@@ -80,6 +81,21 @@ fn keeps_limits(request: Request, gaps: [Int]) -> Bool {
 }
 
 fn is_within(gap: Int, limits: Limits) -> Bool { limits.min <= gap <= limits.max }
+
+fn is_symmetric(request: Request, positions: [Int]) -> Bool {
+  var start = 0, end = positions.size
+  if request.shape is :closed {
+    // An item that's centered on the starting point has no partner.
+    if positions[0] == 0 and request.item_width == 0 {
+      start += 1
+    } else if request.mirror(positions[end - 1]) + request.length == positions[end - 1] {
+      end -= 1
+    }
+  }
+
+  paired = positions[start..end]
+  every i, at in paired { paired[paired.size - 1 - i] == request.mirror(at) }
+}
 
 // The positions have to be in order.
 fn has_item_between(positions: [Int], low: Int, high: Int) -> Bool {

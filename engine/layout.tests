@@ -52,3 +52,11 @@ test "a closed run's last gap, items and stretches all wrap around" {
   expect not passes(Request { ..ring, forbidden: [Stretch { from: 28, to: 3 }] }, [3, 12, 22])
   expect passes(Request { ..ring, forbidden: [Stretch { from: 28, to: 3 }] }, [4, 12, 22])
 }
+
+test "a symmetric layout is the same from both directions" {
+  mirrored = Request { ..shelf, is_symmetric: true }
+  expect passes(mirrored, each([8, 20], [7, 21])) and not passes(mirrored, [8, 21])
+  ring = Request { ..mirrored, shape: :closed }
+  expect passes(ring, each([4, 14, 24], [9, 19, 29])) and not passes(ring, [0, 10, 20])
+  expect passes(Request { ..ring, item_width: 0 }, [0, 10, 20])
+}

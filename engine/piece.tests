@@ -10,10 +10,10 @@ fn costs_at(pieces: [Piece], at: Int) -> List<Cost> {
 }
 
 test "two curves can cross twice" {
-  gentle = piece(10, 60, 0, 0, 2)
-  steep = piece(10, 60, 60, 10, 1)
+  gentle = piece(10, 60, 0, 0, 4)
+  steep = piece(10, 60, 120, 10, 2)
   expect cheapest([gentle, steep])
-    == [piece(10, 11, 0, 0, 2), piece(12, 28, 60, 10, 1), piece(29, 60, 0, 0, 2)]
+    == [piece(10, 11, 0, 0, 4), piece(12, 28, 120, 10, 2), piece(29, 60, 0, 0, 4)]
 }
 
 test "the earlier piece wins a tie, and pieces of one curve are joined" {
@@ -27,7 +27,7 @@ test "each position gets the least cost of any candidate" (seed: u64) {
   for _ in 0..rng.below(8) {
     low = rng.below(30)
     high = low + rng.below(30) - 2
-    candidates.push(piece(low, high, rng.below(200), low - rng.below(12), 1 + rng.below(4)))
+    candidates.push(piece(low, high, rng.below(400), low - rng.below(12), 1 + rng.below(8)))
   }
 
   pieces = cheapest(candidates)

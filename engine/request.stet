@@ -30,6 +30,9 @@ pub data Request {
   forbidden: List<Stretch> = [],
   // The number of items, including the required ones. If it's none, it's as few as possible.
   count: Size? = none,
+  // Whether the layout has to be the same when it's measured the other way: from the far end of an
+  // open run, or backward from the starting point of a closed one.
+  is_symmetric: Bool = false,
 }
 
 internal fn Request.start_limits(self) -> Limits { @start_gap else @gaps }
@@ -57,3 +60,6 @@ internal fn Request.on_every_lap(self, span: Span) -> List<Span> {
     :closed => [-2, -1, 0, 1, 2].map(lap => span.shifted(lap * @length))
   }
 }
+
+// The position that's as far from the run's end as this one is from its start.
+internal fn Request.mirror(self, at: Int) -> Int { @length - @item_width - at }

@@ -1,6 +1,6 @@
 // Turns a request into a question about paths. A *path* is a rising list of clear positions on a
 // track, each one step from the last, and a *route* says where it may start and finish.
-import ./request { Request }
+import ./request { Limits, Request }
 import ./span { Span }
 import ./track { Track }
 
@@ -8,42 +8,84 @@ import ./track { Track }
 pub type Boundary =
   // A gap, and then the end of an open run.
   | edge
-  // Nothing more, since the path's outermost item is at a fixed position. A path around a closed
-  // run starts and finishes with the same item, a lap apart.
+  // A gap that's centered on the axis of symmetry, and then the path's mirror image.
+  | axis
+  // No gap, since the path's outermost item is at a fixed position. That's on the axis of symmetry,
+  // or else it's both ends of a path around a closed run.
   | item
 
-pub data Route { start: Boundary, first: Span, last: Span, end: Boundary }
+// If a route is mirrored, its path is only the first half of a layout.
+pub data Route { start: Boundary, first: Span, last: Span, end: Boundary, is_mirrored: Bool }
 
 // The number of items in the layout that a path of this size stands for.
-pub fn Route.item_count(self, size: Int) -> Int {
-  if @start is :item { size - 1 } else { size }
+pub fn Route.item_count(self, size: Int) -> Int { @copies() * size - @repeated_items() }
+
+// The size of the path that stands for this many items, if one can.
+pub fn Route.path_size(self, count: Int) -> Int? {
+  size = (count + @repeated_items()) / @copies()
+  if @item_count(size) == count { size } else { none }
 }
 
-// The size of the path that stands for this many items.
-pub fn Route.path_size(self, count: Int) -> Int {
-  if @start is :item { count + 1 } else { count }
+fn Route.copies(self) -> Int {
+  if @is_mirrored { 2 } else { 1 }
+}
+
+// How many of a layout's items come up twice, along its path and any mirror image of that.
+fn Route.repeated_items(self) -> Int {
+  at_start = if @start is :item { 1 } else { 0 }
+  if @is_mirrored and @end is :item { at_start + 1 } else { at_start }
 }
 
 // Returns the positions of the layout that a path stands for.
 pub fn Route.positions(self, request: Request, path: [Int]) -> List<Int> {
-  match request.shape {
-    :open => copy path
-    :closed => path[1..].map(at => at.floor_mod(request.length)).sorted()
+  var positions = copy path
+  if @is_mirrored { positions.append(path.map(at => request.mirror(at))) }
+  if request.shape is :closed {
+    positions = positions.map(at => at.floor_mod(request.length))
   }
+
+  positions.sort()
+  positions.dedup()
+  positions
 }
 
 pub fn track_for(request: Request) -> Track {
-  width = request.item_width
+  extent = Span { low: -request.length, high: 2 * request.length }
+  Track.new(pitch(request), extent, blocked(request), stops(request))
+}
 
-  // Even items with no width can't share a position.
-  pitch = Span { low: request.gaps.min + width, high: request.gaps.max + width }.from(1)
-  blocked = request.forbidden.flat_map(stretch => request.blocked_by(stretch))
-  stops = request.required.flat_map(at => request.on_every_lap(Span.only(at))).map(span => span.low)
-  Track.new(pitch, Span { low: 0, high: 2 * request.length }, blocked, stops)
+// Even items with no width can't share a position.
+fn pitch(request: Request) -> Span { span_of(request.gaps).shifted(request.item_width).from(1) }
+
+fn span_of(limits: Limits) -> Span { Span { low: limits.min, high: limits.max } }
+
+fn blocked(request: Request) -> List<Span> {
+  spans = request.forbidden.flat_map(stretch => request.blocked_by(stretch))
+  if request.is_symmetric { spans + spans.map(span => mirrored(request, span)) } else { spans }
+}
+
+fn mirrored(request: Request, span: Span) -> Span {
+  Span { low: request.mirror(span.high), high: request.mirror(span.low) }
+}
+
+fn stops(request: Request) -> List<Int> {
+  if request.is_symmetric {
+    return request.required.map(at => in_first_half(request, at))
+  }
+
+  request.required.flat_map(at => request.on_every_lap(Span.only(at))).map(span => span.low)
+}
+
+// Returns whichever of an item and its mirror image is centered in the first half of the run.
+fn in_first_half(request: Request, at: Int) -> Int {
+  is_centered_past_start = 2 * at + request.item_width > 2 * request.length
+  if is_centered_past_start { at - request.length } else { min(at, request.mirror(at)) }
 }
 
 // If the request has a layout with any items, then a path along one of these has the same gaps.
 pub fn routes_for(request: Request) -> List<Route> {
+  if request.shape is :closed and request.length == 0 { return [] }
+  if request.is_symmetric { return halves(request) }
   match request.shape {
     :open => [end_to_end(request)]
     :closed => anchors(request).map(at => one_lap(request, at))
@@ -51,29 +93,55 @@ pub fn routes_for(request: Request) -> List<Route> {
 }
 
 fn end_to_end(request: Request) -> Route {
-  start = request.start_limits()
-  end = request.end_limits()
-  flush = request.length - request.item_width
-  var first = Span { low: start.min, high: start.max }
-  var last = Span { low: flush - end.max, high: flush - end.min }
+  first = span_of(request.start_limits())
+  last = mirrored(request, span_of(request.end_limits()))
+  Route { start: :edge, first, last, end: :edge, is_mirrored: false }.around(stops(request))
+}
 
-  // A path can't jump a required position, so it uses them all if it starts and ends outside them.
-  for at in request.required {
-    first = first.up_to(at)
-    last = last.from(at)
+// Each place where the axis crosses the run has either an item or a gap centered on it.
+fn halves(request: Request) -> List<Route> {
+  width = request.item_width
+  steps = pitch(request)
+  flush = request.length - width
+  starts: List<(Boundary, Span)> = match request.shape {
+    :open => [(:edge, span_of(request.start_limits()).intersection(span_of(request.end_limits())))]
+    :closed => [(:item, Span.only(-width).halved()), (:axis, steps.shifted(-width).halved())]
   }
 
-  Route { start: :edge, first, last, end: :edge }
+  ends: List<(Boundary, Span)> = [
+    (:item, Span.only(flush).halved()),
+    (:axis, Span { low: flush - steps.high, high: flush - steps.low }.halved()),
+  ]
+
+  var routes = List<Route>()
+  for (start, first) in starts {
+    for (end, last) in ends {
+      routes.push(Route { start, first, last, end, is_mirrored: true }.around(stops(request)))
+    }
+  }
+
+  routes
+}
+
+// A path can't jump a stop, so it lands on them all if it starts and finishes outside them.
+fn Route.around(self, stops: [Int]) -> Route {
+  var route = self
+  for stop in stops {
+    route.first = route.first.up_to(stop)
+    route.last = route.last.from(stop)
+  }
+
+  route
 }
 
 fn one_lap(request: Request, at: Int) -> Route {
-  Route { start: :item, first: Span.only(at), last: Span.only(at + request.length), end: :item }
+  first = Span.only(at)
+  Route { start: :item, first, last: first.shifted(request.length), end: :item, is_mirrored: false }
 }
 
 // Returns the positions on a closed run that are worth starting from. If none is required, a layout
 // can be turned backward until some item is at the starting point or just after a stretch.
 fn anchors(request: Request) -> List<Int> {
   if request.required.first() is some(at) { return [at] }
-  if request.length == 0 { return [] }
   [0] + request.forbidden.map(stretch => (stretch.to + 1) % request.length)
 }

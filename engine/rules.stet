@@ -9,6 +9,7 @@ pub spec fn allows(request: Request, positions: [Int]) -> Bool {
     and avoids_forbidden(request, positions)
     and keeps_limits(request, positions)
     and (request.count is none or request.count == positions.size)
+    and (not request.is_symmetric or is_symmetric(request, positions))
 }
 
 // The items are on the run, and no two are in the same place.
@@ -58,6 +59,27 @@ pub spec fn keeps_limits(request: Request, positions: [Int]) -> Bool {
 }
 
 pub spec fn is_within(gap: Int, limits: Limits) -> Bool { limits.min <= gap <= limits.max }
+
+// The items pair off from the outside in. On a closed run, an item that's centered on the starting
+// point is its own mirror image. It's the first if it has no width, and otherwise the last.
+pub spec fn is_symmetric(request: Request, positions: [Int]) -> Bool {
+  size = positions.size
+  width = request.item_width
+  if request.shape is :closed and size > 0 {
+    if 2 * positions[0] + width == 0 { return pairs_off(request, positions[1..]) }
+    if 2 * positions[size - 1] + width == 2 * request.length {
+      return pairs_off(request, positions[..size - 1])
+    }
+  }
+
+  pairs_off(request, positions)
+}
+
+pub spec fn pairs_off(request: Request, positions: [Int]) -> Bool {
+  every i in 0..positions.size {
+    positions[i] + positions[positions.size - 1 - i] + request.item_width == request.length
+  }
+}
 
 // Says whether these are the gaps that someone would measure along the run, in order.
 pub spec fn are_gaps_of(request: Request, positions: [Int], gaps: [Int]) -> Bool {

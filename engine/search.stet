@@ -1,6 +1,6 @@
 // Finds the most even path of a given size, by dynamic programming. For each item in turn, it works
 // out the cheapest way to put that item at each position, from the same for the item before.
-import ./curve { Cost, Curve, gap_cost }
+import ./curve { Cost, Curve, axis_gap_cost, gap_cost }
 import ./piece { Piece, cheapest }
 import ./request { Request }
 import ./route { Route }
@@ -14,7 +14,7 @@ data Found { positions: List<Int>, cost: Cost }
 pub fn most_even(request: Request, track: Track, routes: [Route], count: Int) -> List<Int>? {
   if count == 0 { return [] }
   found = routes.filter_map(route => {
-    Search { request, track, route, size: route.path_size(count) }.best_layout()
+    Search { request, track, route, size: try route.path_size(count) }.best_layout()
   })
 
   found.min_by(layout => layout.cost)?.positions
@@ -50,7 +50,8 @@ fn Search.windows(self) -> List<Span> {
 
 fn Search.first_pieces(self) -> List<Piece> {
   curve = match @route.start {
-    :edge => Curve { settled: 0, origin: 0, shares: 1 }
+    :edge => Curve { settled: 0, origin: 0, shares: 2 }
+    :axis => Curve { settled: 0, origin: 0, shares: 1 }
     :item => Curve.pinned(@route.first.low, 0)
   }
 
@@ -123,7 +124,8 @@ fn Search.best_ending(self, piece: Piece) -> (Int, Cost) {
 
 fn Search.total_cost(self, piece: Piece, at: Int) -> Cost {
   piece.curve.cost_at(at) + match @route.end {
-    :edge => gap_cost(@request.length - at - @request.item_width)
+    :edge => gap_cost(@request.mirror(at))
+    :axis => axis_gap_cost(@request.mirror(at) - at - @request.item_width)
     :item => 0
   }
 }

@@ -11,6 +11,9 @@ pub fn Span.shifted(self, distance: Int) -> Span {
   Span { low: @low + distance, high: @high + distance }
 }
 
+// Returns the numbers whose doubles are in this span.
+pub fn Span.halved(self) -> Span { Span { low: @low.ceil_div(2), high: @high.floor_div(2) } }
+
 pub fn Span.intersection(self, other: Span) -> Span {
   Span { low: max(@low, other.low), high: min(@high, other.high) }
 }

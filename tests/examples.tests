@@ -76,3 +76,23 @@ test "a closed run turns to miss a stretch over its starting point" {
 test "an item may lie across a closed run's starting point" {
   expect lay_out(Request { ..band, required: [118] }).positions == [28, 58, 88, 118]
 }
+
+test "a symmetric layout mirrors what's required and what's forbidden" {
+  mirrored = Request { ..shelf, is_symmetric: true }
+  expect lay_out(Request { ..mirrored, required: [80] }).positions == [18, 49, 80]
+  expect lay_out(Request { ..mirrored, forbidden: [Stretch { from: 72, to: 76 }] }).positions
+    == [21, 49, 77]
+}
+
+test "symmetry can take another item, when the middle isn't at a whole unit" {
+  odd = Request { ..shelf, length: 101 }
+  expect lay_out(odd).positions.size == 3
+  expect lay_out(Request { ..odd, is_symmetric: true }).gaps == [18, 19, 19, 19, 18]
+}
+
+test "a symmetric closed run has an item or a gap centered on its starting point" {
+  mirrored = Request { ..band, is_symmetric: true }
+  expect lay_out(mirrored).positions == [28, 58, 88, 118]
+  expect lay_out(Request { ..mirrored, forbidden: [Stretch { from: 0, to: 1 }] }).positions
+    == [13, 43, 73, 103]
+}

@@ -47,7 +47,17 @@ pub fn layout_at(request: Request, positions: [Int]) -> Layout? {
     }
   }
 
+  if request.is_symmetric and not positions.all(at => positions.has(reflection(request, at))) {
+    return none
+  }
+
   Layout { positions, gaps }
+}
+
+// The distance to an item's nearer edge, when the run is measured in the other direction.
+fn reflection(request: Request, at: Int) -> Int {
+  distance = request.length - (at + request.item_width)
+  if request.shape is :closed { distance.floor_mod(request.length) } else { distance }
 }
 
 fn open_gaps(request: Request, positions: [Int]) -> List<Int>? {

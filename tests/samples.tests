@@ -23,6 +23,7 @@ pub fn small_request(edit rng: Rng) -> Request {
 fn with_extras(edit rng: Rng, take plain: Request) -> Request {
   var request = plain
   length = request.length
+  request.is_symmetric = rng.below(3) == 0
   is_closed = rng.below(2) == 0
   if is_closed {
     request.shape = :closed
