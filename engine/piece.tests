@@ -1,8 +1,8 @@
 import random
-import ./curve { Cost }
+import ./cost { Cost }
 
-fn piece(low: Int, high: Int, settled: Cost, origin: Int, shares: Int) -> Piece {
-  Piece { span: Span { low, high }, curve: Curve { settled, origin, shares } }
+fn piece(low: Int, high: Int, squares: Int, origin: Int, shares: Int) -> Piece {
+  Piece { span: Span { low, high }, curve: Curve { settled: Cost { squares }, origin, shares } }
 }
 
 fn costs_at(pieces: [Piece], at: Int) -> List<Cost> {

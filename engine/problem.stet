@@ -8,6 +8,7 @@ pub type Problem =
   | stretch_off_run(Stretch)
   | required_off_run(Int)
   | closed_run_has_no_ends
+  | standard_outside_limits(Int)
   // The request makes sense, but can't be met.
   | required_is_forbidden(Int, Stretch)
   | nothing_fits
@@ -19,6 +20,7 @@ Problem is Shown {
       :reversed_stretch(stretch) => "{describe(stretch)} ends before it starts"
       :stretch_off_run(stretch) => "{describe(stretch)} goes past the closed run's length"
       :closed_run_has_no_ends => "a closed run can't have limits for its start gap or end gap"
+      :standard_outside_limits(gap) => "the standard gap of {gap} isn't within the limits"
       :required_off_run(at) => "the item required at {at} wouldn't be on the run"
       :required_is_forbidden(at, stretch) =>
         "the item required at {at} would touch {describe(stretch)}"
@@ -35,6 +37,10 @@ fn describe(stretch: Stretch) -> Text {
 pub fn check_request(request: Request) fails Problem {
   for limits in [request.gaps, request.start_limits(), request.end_limits()] {
     if limits.min > limits.max { fail :reversed_limits(limits) }
+  }
+
+  if request.standard_gap is some(gap) and not (request.gaps.min <= gap <= request.gaps.max) {
+    fail :standard_outside_limits(gap)
   }
 
   has_end_limits = request.start_gap is not none or request.end_gap is not none

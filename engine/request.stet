@@ -33,6 +33,9 @@ pub data Request {
   // Whether the layout has to be the same when it's measured the other way: from the far end of an
   // open run, or backward from the starting point of a closed one.
   is_symmetric: Bool = false,
+  // A gap to use as often as possible, such as the width of a ready-made panel. The other gaps are
+  // then made even. It has to be within `gaps`, and never changes the count.
+  standard_gap: Distance? = none,
 }
 
 internal fn Request.start_limits(self) -> Limits { @start_gap else @gaps }

@@ -1,5 +1,6 @@
 // Turns a request into a question about paths. A *path* is a rising list of clear positions on a
 // track, each one step from the last, and a *route* says where it may start and finish.
+import ./cost { across_axis, both_sides }
 import ./request { Limits, Request }
 import ./span { Span }
 import ./track { Track }
@@ -13,6 +14,13 @@ pub type Boundary =
   // No gap, since the path's outermost item is at a fixed position. That's on the axis of symmetry,
   // or else it's both ends of a path around a closed run.
   | item
+
+// How many times the gap there counts toward a layout's cost.
+pub table Boundary.gap_copies(self) -> Int {
+  :edge => both_sides
+  :axis => across_axis
+  :item => 0
+}
 
 // If a route is mirrored, its path is only the first half of a layout.
 pub data Route { start: Boundary, first: Span, last: Span, end: Boundary, is_mirrored: Bool }

@@ -1,6 +1,7 @@
 // Finds the most even path of a given size, by dynamic programming. For each item in turn, it works
 // out the cheapest way to put that item at each position, from the same for the item before.
-import ./curve { Cost, Curve, axis_gap_cost, gap_cost }
+import ./cost { Cost, both_sides }
+import ./curve { Curve }
 import ./piece { Piece, cheapest }
 import ./request { Request }
 import ./route { Route }
@@ -29,7 +30,7 @@ fn Search.best_layout(self) -> Found? {
     layers.push(layer)
   }
 
-  endings = layers[@size - 1].map(piece => @best_ending(piece))
+  endings = layers[@size - 1].flat_map(piece => @endings(piece))
   (last, cost) = try endings.min_by(((_, cost)) => cost)
   Found { positions: @route.positions(@request, @trace_back(layers, last)), cost }
 }
@@ -49,18 +50,34 @@ fn Search.windows(self) -> List<Span> {
 }
 
 fn Search.first_pieces(self) -> List<Piece> {
-  curve = match @route.start {
-    :edge => Curve { settled: 0, origin: 0, shares: 2 }
-    :axis => Curve { settled: 0, origin: 0, shares: 1 }
-    :item => Curve.pinned(@route.first.low, 0)
+  span = @route.first
+  if @route.start is :item {
+    return [Piece { span, curve: Curve.pinned(span.low, Cost {}) }]
   }
 
-  [Piece { span: @route.first, curve }]
+  copies = @route.start.gap_copies()
+  var pieces: List<Piece> = [Piece { span, curve: Curve.first_gap(copies) }]
+  if @request.standard_gap is some(gap) {
+    // Only half of a gap across the axis is after the starting point.
+    standard = Span.only(gap * copies).halved()
+    curve = Curve.pinned(standard.low, @gap_cost(gap, copies))
+    pieces.push(Piece { span: span.intersection(standard), curve })
+  }
+
+  pieces
 }
 
 fn Search.next_pieces(self, layer: [Piece]) -> List<Piece> {
   var next = List<Piece>()
   for piece in layer { @add_steps_from(edit next, piece) }
+
+  // These come last so that they lose ties, which leaves the other gaps toward the path's end.
+  if @request.standard_gap is some(gap) and gap + @request.item_width >= @track.pitch.low {
+    for piece in layer {
+      next.push(@step_by(piece, gap).within(@track.reach_from(piece.span)))
+    }
+  }
+
   next
 }
 
@@ -71,7 +88,7 @@ fn Search.add_steps_from(self, edit next: List<Piece>, piece: Piece) {
   width = @request.item_width
   gaps = @track.pitch.shifted(-width)
   span = piece.span
-  reach = Span { low: span.low + @track.pitch.low, high: @track.farthest_from(span.high) }
+  reach = @track.reach_from(span)
   if piece.curve.shares == 0 {
     next.push(@step_from(piece, span.low).within(reach))
     return
@@ -105,27 +122,39 @@ fn Search.step_from(self, piece: Piece, at: Int) -> Piece {
 
 // A step over one size of gap from any position in a piece.
 fn Search.step_by(self, piece: Piece, gap: Int) -> Piece {
-  Piece {
-    span: piece.span.shifted(gap + @request.item_width),
-    curve: piece.curve.with_settled_gap(gap, @request.item_width),
-    last_gap: gap,
-  }
+  pitch = gap + @request.item_width
+  curve = piece.curve.with_settled_gap(pitch, @gap_cost(gap, both_sides))
+  Piece { span: piece.span.shifted(pitch), curve, last_gap: gap }
+}
+
+fn Search.gap_cost(self, gap: Int, copies: Int) -> Cost {
+  Cost.of_gap(gap, copies, @request.standard_gap)
 }
 
 fn Search.clear_parts(self, pieces: [Piece]) -> List<Piece> {
   pieces.flat_map(piece => @track.clear_parts(piece.span).map(span => piece.within(span)))
 }
 
-// Returns the best position in a piece for the last item, and the cost of the whole path.
-fn Search.best_ending(self, piece: Piece) -> (Int, Cost) {
-  at = piece.span.lowest_point(at => @total_cost(piece, at))
-  (at, @total_cost(piece, at))
+// Returns the positions in a piece that may be best for the last item, each with the whole path's
+// cost. They're the most even one, and the first whose last gap isn't above the standard.
+fn Search.endings(self, piece: Piece) -> List<(Int, Cost)> {
+  var positions: List<Int> = [piece.span.lowest_point(at => @total_cost(piece, at).squares)]
+  if @request.standard_gap is some(standard) {
+    at = piece.span.first_where(at => @gap_after_last(at) <= standard)
+    if at <= piece.span.high { positions.push(at) }
+  }
+
+  positions.map(at => (at, @total_cost(piece, at)))
 }
 
 fn Search.total_cost(self, piece: Piece, at: Int) -> Cost {
-  piece.curve.cost_at(at) + match @route.end {
-    :edge => gap_cost(@request.mirror(at))
-    :axis => axis_gap_cost(@request.mirror(at) - at - @request.item_width)
+  piece.curve.cost_at(at).plus(@gap_cost(@gap_after_last(at), @route.end.gap_copies()))
+}
+
+fn Search.gap_after_last(self, at: Int) -> Int {
+  match @route.end {
+    :edge => @request.mirror(at)
+    :axis => @request.mirror(at) - at - @request.item_width
     :item => 0
   }
 }

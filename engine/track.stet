@@ -50,6 +50,11 @@ pub fn Track.farthest_from(self, at: Int) -> Int {
   if next_stop is some(stop) { min(stop, at + @pitch.high) } else { at + @pitch.high }
 }
 
+// Returns where one step from a clear part can land, whether or not it's clear there.
+pub fn Track.reach_from(self, span: Span) -> Span {
+  Span { low: span.low + @pitch.low, high: @farthest_from(span.high) }
+}
+
 // Returns a position that no step to `at` or beyond can start before.
 pub fn Track.earliest_before(self, at: Int) -> Int {
   var earliest = at - @pitch.high
@@ -66,8 +71,7 @@ pub fn Track.earliest_before(self, at: Int) -> Int {
 pub fn Track.step(self, reached: [Span], window: Span) -> List<Span> {
   var landings = List<Span>()
   for span in reached {
-    landing = Span { low: span.low + @pitch.low, high: @farthest_from(span.high) }
-    add_joined(edit landings, landing.intersection(window))
+    add_joined(edit landings, @reach_from(span).intersection(window))
   }
 
   var parts = List<Span>()

@@ -12,7 +12,7 @@ fn expect_best(request: Request) -> Bool {
   }
 
   expect model.layout_at(request, layout.positions) == layout
-  expect model.score_of(layout) == best
+  expect model.score_of(request, layout) == best
   true
 }
 

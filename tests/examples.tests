@@ -96,3 +96,28 @@ test "a symmetric closed run has an item or a gap centered on its starting point
   expect lay_out(Request { ..mirrored, forbidden: [Stretch { from: 0, to: 1 }] }).positions
     == [13, 43, 73, 103]
 }
+
+test "a fence has as many whole panels as it can, and the cut ones come last" {
+  panels = Request { ..fence, standard_gap: 2_400 }
+  expect lay_out(Request { ..panels, length: 11_700 }).gaps
+    == [0, 2_400, 2_400, 2_400, 2_400, 1_500, 0]
+
+  // Here a single cut panel would be under the limit, so two share what's left.
+  expect lay_out(Request { ..panels, length: 10_700 }).gaps
+    == [0, 2_400, 2_400, 2_400, 1_450, 1_450, 0]
+}
+
+test "a cut panel moves to where it gets the posts past a drain" {
+  drain = Stretch { from: 4_800, to: 5_200 }
+  request = Request { ..fence, length: 11_700, standard_gap: 2_400, forbidden: [drain] }
+  expect lay_out(request).gaps == [0, 2_400, 1_500, 2_400, 2_400, 2_400, 0]
+}
+
+test "a standard gap never adds an item" {
+  expect lay_out(Request { ..fence, standard_gap: 1_900 }).gaps == lay_out(fence).gaps
+}
+
+test "a standard gap of 0 doesn't put two marks in one place" {
+  marks = Request { length: 9, item_width: 0, gaps: Limits { min: 0, max: 9 }, standard_gap: 0 }
+  expect lay_out(Request { ..marks, count: 4 }).positions == [0, 3, 6, 9]
+}

@@ -3,12 +3,16 @@
 import spacing { Layout, Limits, Request, Stretch }
 
 // The lowest score is the best layout.
-pub data Score { count: Int, squares: Int }
+pub data Score { count: Int, off_standard: Int, squares: Int }
 
 Score is Ordered
 
-pub fn score_of(layout: Layout) -> Score {
-  Score { count: layout.positions.size, squares: layout.gaps.sum(gap => gap * gap) }
+pub fn score_of(request: Request, layout: Layout) -> Score {
+  Score {
+    count: layout.positions.size,
+    off_standard: layout.gaps.count(gap => request.standard_gap != gap),
+    squares: layout.gaps.sum(gap => gap * gap),
+  }
 }
 
 // Returns the score of the best layout, if there's any.
@@ -19,7 +23,7 @@ pub fn best_score(request: Request) -> Score? {
 }
 
 fn try_all(request: Request, edit positions: List<Int>, edit scores: List<Score>) {
-  if layout_at(request, positions) is some(layout) { scores.push(score_of(layout)) }
+  if layout_at(request, positions) is some(layout) { scores.push(score_of(request, layout)) }
   for at in 0..=request.length {
     if positions.last() is some(last) {
       if at <= last or not is_within(at - last - request.item_width, request.gaps) { continue }

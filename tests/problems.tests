@@ -55,3 +55,10 @@ test "a closed run refuses what only an open one can have" {
   expect lay_out(Request { ..ring, required: [100] }) fails :required_off_run(100)
   expect lay_out(Request { ..ring, count: 0 }) fails :nothing_fits
 }
+
+test "a standard gap that could never be used is refused" {
+  expect message(Request { ..shelf, standard_gap: each(10, 30) }) == "it fits"
+  expect lay_out(Request { ..shelf, standard_gap: 9 }) fails :standard_outside_limits(9)
+  expect message(Request { ..shelf, standard_gap: 31 })
+    == "the standard gap of 31 isn't within the limits"
+}

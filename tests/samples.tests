@@ -24,6 +24,10 @@ fn with_extras(edit rng: Rng, take plain: Request) -> Request {
   var request = plain
   length = request.length
   request.is_symmetric = rng.below(3) == 0
+  if rng.below(3) == 0 {
+    request.standard_gap = request.gaps.min + rng.below(request.gaps.max - request.gaps.min + 1)
+  }
+
   is_closed = rng.below(2) == 0
   if is_closed {
     request.shape = :closed

@@ -1,0 +1,30 @@
+// How bad a layout is. Of two with the same count, the one with the lower cost is chosen.
+
+// A gap is counted twice, as it would be in a symmetric layout, unless it lies across the axis and
+// is its own mirror image. That makes no difference to other layouts.
+pub const both_sides = 2
+pub const across_axis = 1
+
+pub data Cost {
+  // How many gaps aren't the standard one. This is compared first.
+  off_standard: Int = 0,
+  // The sum of the gaps' squares. For a given total, it's least when they're most even.
+  squares: i128 = 0,
+}
+
+pub Cost is Ordered
+
+pub fn Cost.of_gap(gap: Int, copies: Int, standard: Int?) -> Cost {
+  Cost { off_standard: if standard == gap { 0 } else { copies }, squares: i128(gap) * gap * copies }
+}
+
+pub fn Cost.plus(self, other: Cost) -> Cost {
+  Cost { off_standard: @off_standard + other.off_standard, squares: @squares + other.squares }
+}
+
+// The sum of the squares of `count` whole numbers that add up to `total` and differ by at most 1.
+pub fn even_squares(total: Int, count: Int) -> i128 {
+  small = i128(total / count)
+  large_count = total % count
+  small * small * count + (2 * small + 1) * large_count
+}
