@@ -22,7 +22,9 @@ pub fn Curve.cost_at(self, at: Int) -> Cost {
 
 // The largest of the shared gaps, leaving out one across the axis. They differ by at most one unit,
 // and a single unit that's left over goes to the axis, since the others come in pairs.
-pub fn Curve.shared_gap_at(self, at: Int) -> Int { (2 * (at - @origin) - 1).ceil_div(@shares) }
+pub fn Curve.largest_share_at(self, at: Int) -> Int { (2 * (at - @origin) - 1).ceil_div(@shares) }
+
+pub fn Curve.smallest_share_at(self, at: Int) -> Int { (2 * (at - @origin) + 1) / @shares }
 
 // Adds an item after a gap that takes a share. That's counted as off the standard, even where it
 // happens to be on it, since the search tries the standard gap separately.

@@ -1,8 +1,9 @@
-test "taking off the largest share leaves the cost of one share fewer" {
+test "taking off the largest or smallest share leaves the cost of one share fewer" {
   shorter = Curve { settled: Cost { squares: 7 }, origin: 3, shares: each(1..5) }
   longer = shorter.with_shared_gap(2)
+  is_largest = each(true, false)
   for at in 5..40 {
-    gap = longer.shared_gap_at(at)
+    gap = if is_largest { longer.largest_share_at(at) } else { longer.smallest_share_at(at) }
     expect longer.cost_at(at)
       == shorter.cost_at(at - gap - 2).plus(Cost.of_gap(gap, both_sides, none))
   }

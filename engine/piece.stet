@@ -2,12 +2,29 @@
 import ./curve { Curve }
 import ./span { Span }
 
-// `last_gap` is the gap just before the item, or none if that's one of the curve's shared gaps.
-pub data Piece { span: Span, curve: Curve, last_gap: Int? = none }
+// How to get back to the item before.
+pub type Step =
+  // Over the largest of the curve's shared gaps.
+  | share
+  // Over a gap of this size.
+  | gap(Int)
+  // To this position.
+  | from(Int)
+
+pub data Piece { span: Span, curve: Curve, step: Step = :share }
+
+pub fn Piece.position_before(self, at: Int, item_width: Int) -> Int {
+  match @step {
+    :share => at - @curve.largest_share_at(at) - item_width
+    :gap(gap) => at - gap - item_width
+    :from(position) => position
+  }
+}
 
 pub fn Piece.within(self, span: Span) -> Piece { Piece { ..self, span: @span.intersection(span) } }
 
-// Returns the cheapest of the candidates at each position, in order. The earlier one wins a tie.
+// Returns the cheapest of the candidates at each position, in order. Of two that have the same
+// curve, the earlier one wins.
 pub fn cheapest(candidates: [Piece]) -> List<Piece> {
   decreases candidates.size
 
@@ -44,15 +61,16 @@ fn merge(earlier: [Piece], later: [Piece]) -> List<Piece> {
 // cross once.
 fn add_cheaper(edit pieces: List<Piece>, a: Piece, b: Piece) {
   for side in a.span.intersection(b.span).split_by(at => a.curve.is_steeper_at(b.curve, at)) {
-    for part in side.split_by(at => b.is_cheaper_at(a, at)) {
+    for part in side.split_by(at => b.beats_at(a, at)) {
       if part.is_empty() { continue }
-      add(edit pieces, if b.is_cheaper_at(a, part.low) { b.within(part) } else { a.within(part) })
+      add(edit pieces, if b.beats_at(a, part.low) { b.within(part) } else { a.within(part) })
     }
   }
 }
 
-fn Piece.is_cheaper_at(self, other: Piece, at: Int) -> Bool {
-  @curve.cost_at(at) < other.curve.cost_at(at)
+// A tie goes to the curve with more shares, which tends to be the cheapest over a longer span.
+fn Piece.beats_at(self, other: Piece, at: Int) -> Bool {
+  (@curve.cost_at(at), other.curve.shares) < (other.curve.cost_at(at), @curve.shares)
 }
 
 // Adds a piece at the end, as part of the last one if it continues that.
@@ -65,5 +83,5 @@ fn add(edit pieces: List<Piece>, piece: Piece) {
 }
 
 fn Piece.continues(self, before: Piece) -> Bool {
-  @span.low == before.span.high + 1 and @curve == before.curve and @last_gap == before.last_gap
+  @span.low == before.span.high + 1 and @curve == before.curve and @step == before.step
 }

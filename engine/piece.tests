@@ -18,7 +18,7 @@ test "two curves can cross twice" {
 
 test "the earlier piece wins a tie, and pieces of one curve are joined" {
   first = piece(0, 9, 0, 0, 1)
-  expect cheapest([first, Piece { ..first, last_gap: 1 }]) == [first]
+  expect cheapest([first, Piece { ..first, step: :gap(1) }]) == [first]
   expect cheapest([piece(5, 9, 0, 0, 1), piece(0, 4, 0, 0, 1)]) == [first]
 }
 
@@ -35,4 +35,8 @@ test "each position gets the least cost of any candidate" (seed: u64) {
   for at in 0..60 {
     expect costs_at(pieces, at) == costs_at(candidates, at).sorted().first_items(1)
   }
+}
+
+test "a tie goes to the curve with more shares" {
+  expect cheapest([piece(4, 4, 8, 2, 2), piece(4, 4, 0, 0, 4)]) == [piece(4, 4, 0, 0, 4)]
 }

@@ -95,15 +95,21 @@ fn Search.add_steps_from(self, edit next: List<Piece>, piece: Piece) {
   }
 
   curve = piece.curve.with_shared_gap(width)
-  enters = reach.first_where(at => at - curve.shared_gap_at(at) - width >= span.low)
-  leaves = reach.first_where(at => at - curve.shared_gap_at(at) - width > span.high)
-  wide_enough = reach.first_where(at => curve.shared_gap_at(at) >= gaps.low)
-  too_wide = reach.first_where(at => curve.shared_gap_at(at) > gaps.high)
+  enters = reach.first_where(at => at - curve.largest_share_at(at) - width >= span.low)
+  leaves = reach.first_where(at => at - curve.largest_share_at(at) - width > span.high)
+  wide_enough = reach.first_where(at => curve.largest_share_at(at) >= gaps.low)
+  too_wide = reach.first_where(at => curve.largest_share_at(at) > gaps.high)
   shared = Span { low: max(enters, wide_enough), high: min(leaves, too_wide) - 1 }
+
+  // Just before `enters`, a step from the piece's start is one of the smaller shares. Giving it a
+  // curve of its own would cost the same, but would split off more pieces with every later item.
+  from_start = @step_from(piece, span.low).within(reach.up_to(enters - 1))
+  ties = reach.first_where(at => at - curve.smallest_share_at(at) - width >= span.low)
 
   steps = [
     Piece { span: shared, curve },
-    @step_from(piece, span.low).within(reach.up_to(enters - 1)),
+    Piece { span: from_start.span.from(ties), curve, step: :from(span.low) },
+    from_start.within(reach.up_to(ties - 1)),
     @step_from(piece, span.high).within(reach.from(leaves)),
     @step_by(piece, gaps.low).within(reach.up_to(wide_enough - 1)),
     @step_by(piece, gaps.high).within(reach.from(too_wide)),
@@ -124,7 +130,7 @@ fn Search.step_from(self, piece: Piece, at: Int) -> Piece {
 fn Search.step_by(self, piece: Piece, gap: Int) -> Piece {
   pitch = gap + @request.item_width
   curve = piece.curve.with_settled_gap(pitch, @gap_cost(gap, both_sides))
-  Piece { span: piece.span.shifted(pitch), curve, last_gap: gap }
+  Piece { span: piece.span.shifted(pitch), curve, step: :gap(gap) }
 }
 
 fn Search.gap_cost(self, gap: Int, copies: Int) -> Cost {
@@ -165,8 +171,7 @@ fn Search.trace_back(self, layers: [List<Piece>], last: Int) -> List<Int> {
   for i in reverse 1..@size {
     at = positions[i]
     piece = layers[i][layers[i].partition_point(piece => piece.span.high < at)]
-    gap = piece.last_gap else piece.curve.shared_gap_at(at)
-    positions[i - 1] = at - gap - @request.item_width
+    positions[i - 1] = piece.position_before(at, @request.item_width)
   }
 
   positions
