@@ -44,6 +44,15 @@ fn Route.repeated_items(self) -> Int {
   if @is_mirrored and @end is :item { at_start + 1 } else { at_start }
 }
 
+// The gap that's left at the route's end, if this is a path's last position.
+pub fn Route.gap_after(self, request: Request, last: Int) -> Int {
+  match @end {
+    :edge => request.mirror(last)
+    :axis => request.mirror(last) - last - request.item_width
+    :item => 0
+  }
+}
+
 // Returns the positions of the layout that a path stands for.
 pub fn Route.positions(self, request: Request, path: [Int]) -> List<Int> {
   var positions = copy path

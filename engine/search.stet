@@ -1,5 +1,6 @@
 // Finds the most even path of a given size, by dynamic programming. For each item in turn, it works
 // out the cheapest way to put that item at each position, from the same for the item before.
+import ./bound { Remainder }
 import ./cost { Cost, both_sides }
 import ./curve { Curve }
 import ./piece { Piece, cheapest }
@@ -11,21 +12,40 @@ import ./track { Track }
 type Search { request: read Request, track: read Track, route: Route, size: Int }
 data Found { positions: List<Int>, cost: Cost }
 
+// How many pieces the rough search keeps for each item. It only affects speed.
+const rough_width = 16
+
 // Returns the positions of the most even layout that has `count` items, if there is one.
 pub fn most_even(request: Request, track: Track, routes: [Route], count: Int) -> List<Int>? {
   if count == 0 { return [] }
-  found = routes.filter_map(route => {
-    Search { request, track, route, size: try route.path_size(count) }.best_layout()
-  })
+  searches =
+    routes.filter_map(route => Search { request, track, route, size: try route.path_size(count) })
 
-  found.min_by(layout => layout.cost)?.positions
+  // A rough search usually finds a good layout, whose cost lets the exact one skip most pieces.
+  rough = best_of(searches, none, rough_width)
+  best_of(searches, rough?.cost, none)?.positions
 }
 
-fn Search.best_layout(self) -> Found? {
+// Returns the cheapest layout that any search finds within the budget, or the first if they tie.
+fn best_of(searches: [Search], budget: Cost?, width: Int?) -> Found? {
+  var best: Found? = none
+  for search in searches {
+    found = search.best_layout(best?.cost else budget, width) else continue
+    if best is some(earlier) and earlier.cost <= found.cost { continue }
+    best = found
+  }
+
+  best
+}
+
+// It may miss a layout that's over the budget, or any layout if `width` limits its pieces.
+fn Search.best_layout(self, budget: Cost?, width: Int?) -> Found? {
   var layers = List<List<Piece>>()
-  for window in @windows() {
+  for i, window in @windows() {
     candidates = if layers.last() is some(layer) { @next_pieces(layer) } else { @first_pieces() }
-    layer = @clear_parts(cheapest(candidates.map(piece => piece.within(window))))
+    pieces = @clear_parts(cheapest(candidates.map(piece => piece.within(window))))
+    remainder = Remainder { request: @request, route: @route, steps: @size - 1 - i }
+    layer = promising(pieces, remainder, budget, width)
     if layer.is_empty() { return none }
     layers.push(layer)
   }
@@ -33,6 +53,19 @@ fn Search.best_layout(self) -> Found? {
   endings = layers[@size - 1].flat_map(piece => @endings(piece))
   (last, cost) = try endings.min_by(((_, cost)) => cost)
   Found { positions: @route.positions(@request, @trace_back(layers, last)), cost }
+}
+
+// Returns the pieces that could lead to a path within the budget, or the best `width` of those.
+fn promising(pieces: [Piece], remainder: Remainder, budget: Cost?, width: Int?) -> List<Piece> {
+  var ranked = pieces.map(piece => (remainder.least_cost(piece), piece))
+  if budget is some(limit) { ranked.retain(((cost, _)) => cost <= limit) }
+  if width is some(most) and ranked.size > most {
+    ranked.sort_by(((cost, _)) => cost)
+    ranked.truncate(most)
+    ranked.sort_by(((_, piece)) => piece.span.low)
+  }
+
+  ranked.map(((_, piece)) => piece)
 }
 
 // Returns a span for each item, outside of which the items after it couldn't finish the route.
@@ -146,7 +179,7 @@ fn Search.clear_parts(self, pieces: [Piece]) -> List<Piece> {
 fn Search.endings(self, piece: Piece) -> List<(Int, Cost)> {
   var positions: List<Int> = [piece.span.lowest_point(at => @total_cost(piece, at).squares)]
   if @request.standard_gap is some(standard) {
-    at = piece.span.first_where(at => @gap_after_last(at) <= standard)
+    at = piece.span.first_where(at => @route.gap_after(@request, at) <= standard)
     if at <= piece.span.high { positions.push(at) }
   }
 
@@ -154,15 +187,7 @@ fn Search.endings(self, piece: Piece) -> List<(Int, Cost)> {
 }
 
 fn Search.total_cost(self, piece: Piece, at: Int) -> Cost {
-  piece.curve.cost_at(at).plus(@gap_cost(@gap_after_last(at), @route.end.gap_copies()))
-}
-
-fn Search.gap_after_last(self, at: Int) -> Int {
-  match @route.end {
-    :edge => @request.mirror(at)
-    :axis => @request.mirror(at) - at - @request.item_width
-    :item => 0
-  }
+  piece.curve.cost_at(at).plus(@gap_cost(@route.gap_after(@request, at), @route.end.gap_copies()))
 }
 
 // Returns the positions that led to the last item's.

@@ -5,7 +5,7 @@ import spacing { Layout, Limits, Request, Stretch }
 // The lowest score is the best layout.
 pub data Score { count: Int, off_standard: Int, squares: Int }
 
-Score is Ordered
+pub Score is Ordered
 
 pub fn score_of(request: Request, layout: Layout) -> Score {
   Score {
@@ -45,12 +45,7 @@ pub fn layout_at(request: Request, positions: [Int]) -> Layout? {
   if request.count is some(count) and count != positions.size { return none }
   if Set.of(positions).size < positions.size { return none }
   if not request.required.all(at => positions.has(at)) { return none }
-  for at in positions {
-    for point in at..=at + request.item_width {
-      if request.forbidden.any(stretch => covers(request, stretch, point)) { return none }
-    }
-  }
-
+  if not positions.all(at => is_clear(request, at)) { return none }
   if request.is_symmetric and not positions.all(at => positions.has(reflection(request, at))) {
     return none
   }
@@ -86,6 +81,14 @@ fn closed_gaps(request: Request, positions: [Int]) -> List<Int>? {
   if gaps.all(gap => is_within(gap, request.gaps)) { gaps } else { none }
 }
 
+pub fn is_clear(request: Request, at: Int) -> Bool {
+  for point in at..=at + request.item_width {
+    if request.forbidden.any(stretch => covers(request, stretch, point)) { return false }
+  }
+
+  true
+}
+
 fn covers(request: Request, stretch: Stretch, point: Int) -> Bool {
   if request.shape is :open { return stretch.from <= point <= stretch.to }
 
@@ -101,4 +104,4 @@ fn covers(request: Request, stretch: Stretch, point: Int) -> Bool {
   })
 }
 
-fn is_within(gap: Int, limits: Limits) -> Bool { limits.min <= gap <= limits.max }
+pub fn is_within(gap: Int, limits: Limits) -> Bool { limits.min <= gap <= limits.max }

@@ -20,6 +20,21 @@ pub fn small_request(edit rng: Rng) -> Request {
   with_extras(edit rng, Request { length, item_width: rng.below(4), gaps })
 }
 
+// Has dozens of items and many obstacles, so that the search has more pieces than it keeps at
+// first.
+pub fn long_request(edit rng: Rng) -> Request {
+  length = 150 + rng.below(150)
+  gaps = Limits { min: 4 + rng.below(4), max: 10 + rng.below(8) }
+  var request = with_extras(edit rng, Request { length, item_width: rng.below(3), gaps })
+  request.is_symmetric = false
+  for _ in 0..rng.below(10) {
+    from = rng.below(length - 5)
+    request.forbidden.push(Stretch { from, to: from + rng.below(5) })
+  }
+
+  request
+}
+
 fn with_extras(edit rng: Rng, take plain: Request) -> Request {
   var request = plain
   length = request.length
