@@ -7,6 +7,7 @@ import ./piece { Piece, cheapest }
 import ./request { Request }
 import ./route { Route }
 import ./span { Span }
+import ./spread { spread_spare_units }
 import ./track { Track }
 
 type Search { request: read Request, track: read Track, route: Route, size: Int }
@@ -52,7 +53,9 @@ fn Search.best_layout(self, budget: Cost?, width: Int?) -> Found? {
 
   endings = layers[@size - 1].flat_map(piece => @endings(piece))
   (last, cost) = try endings.min_by(((_, cost)) => cost)
-  Found { positions: @route.positions(@request, @trace_back(layers, last)), cost }
+  var path = @trace_back(layers, last)
+  spread_spare_units(@track, edit path)
+  Found { positions: @route.positions(@request, path), cost }
 }
 
 // Returns the pieces that could lead to a path within the budget, or the best `width` of those.

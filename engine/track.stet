@@ -44,6 +44,12 @@ pub fn Track.clear_parts(self, span: Span) -> List<Span> {
   parts
 }
 
+pub fn Track.is_clear(self, at: Int) -> Bool { not @clear_parts(Span.only(at)).is_empty() }
+
+pub fn Track.is_stop(self, at: Int) -> Bool {
+  @stops.get(@stops.partition_point(stop => stop < at)) == at
+}
+
 // Returns the farthest that one step can go from a position, whether or not it's clear there.
 pub fn Track.farthest_from(self, at: Int) -> Int {
   next_stop = @stops.get(@stops.partition_point(stop => stop <= at))

@@ -26,7 +26,7 @@ test "an item moves to the nearer side of an obstacle, and the others even out" 
 }
 
 test "each side of a required position is even" {
-  expect lay_out(Request { ..shelf, required: [20, 20] }).gaps == [20, 24, 25, 25]
+  expect lay_out(Request { ..shelf, required: [20, 20] }).gaps == [20, 25, 24, 25]
 }
 
 test "the end gaps take what the limits leave" {
@@ -53,7 +53,7 @@ test "a count that's set is used even if fewer would do" {
 
 test "extra items go to the side of a required position that needs them most" {
   request = Request { ..shelf, required: [30], count: 5 }
-  expect lay_out(request).gaps.sorted() == [14, 14, 15, 15, 16, 16]
+  expect lay_out(request).gaps == [14, 14, 15, 16, 15, 16]
 }
 
 const band = Request {
@@ -120,4 +120,16 @@ test "a standard gap never adds an item" {
 test "a standard gap of 0 doesn't put two marks in one place" {
   marks = Request { length: 9, item_width: 0, gaps: Limits { min: 0, max: 9 }, standard_gap: 0 }
   expect lay_out(Request { ..marks, count: 4 }).positions == [0, 3, 6, 9]
+}
+
+test "spare units are spread along the run" {
+  cuff = Request {
+    length: 50,
+    shape: :closed,
+    item_width: 1,
+    gaps: Limits { min: 1, max: 9 },
+    count: 8,
+  }
+
+  expect lay_out(cuff).gaps == [5, 6, 5, 5, 5, 6, 5, 5]
 }
