@@ -7,6 +7,7 @@ import ./engine/layout { checked_layout }
 import ./engine/problem { check_request, explain }
 import ./engine/request as requests
 import ./engine/route { routes_for, track_for }
+import ./engine/rules
 import ./engine/search { most_even }
 
 pub type Distance = requests.Distance
@@ -19,6 +20,16 @@ pub type Problem = problem.Problem
 
 // Chooses how many items to use, and where to put them.
 pub fn lay_out(request: Request) -> Layout fails Problem {
+  // Every required position is used, no item touches a forbidden stretch, every gap is within its
+  // limits, and the count and the symmetry are as requested.
+  claim if succeeds { rules.allows(request, result.positions) }
+
+  // The gaps are the real ones, and with the items they fill the run exactly.
+  claim if succeeds { rules.are_gaps_of(request, result.positions, result.gaps) }
+  claim if succeeds {
+    result.gaps.sum() + result.positions.size * request.item_width == request.length
+  }
+
   check_request(request)
   track = track_for(request)
   routes = routes_for(request)

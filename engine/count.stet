@@ -2,12 +2,15 @@
 import ./layout { checked_layout }
 import ./request { Request }
 import ./route { Route }
+import ./rules
 import ./span { Span }
 import ./track { Track }
 
 // Returns the count that the request sets, or else the fewest that any layout has. Returns none if
 // there's no such layout.
 pub fn choose_count(request: Request, track: Track, routes: [Route]) -> Int? {
+  proved require rules.makes_sense(request)
+
   if checked_layout(request, []) is not none { return 0 }
   if request.count is some(count) {
     fits = routes.any(

@@ -12,6 +12,7 @@ pub data Layout {
 
 // Returns the layout with items at these positions, or none if it would break a rule.
 pub fn checked_layout(request: Request, positions: [Int]) -> Layout? {
+  proved require rules.makes_sense(request)
   claim (result is not none) == rules.allows(request, positions)
   claim if result is some(layout) {
     layout.positions == positions
@@ -31,11 +32,16 @@ pub fn checked_layout(request: Request, positions: [Int]) -> Layout? {
 }
 
 fn is_in_order(request: Request, positions: [Int]) -> Bool {
+  claim result == rules.is_in_order(request, positions)
+
   positions.all(at => request.is_on_run(at))
     and every i in 1..positions.size { positions[i - 1] < positions[i] }
 }
 
 fn measure_gaps(request: Request, positions: [Int]) -> List<Int> {
+  claim rules.are_gaps_of(request, positions, result)
+  claim result.sum() + positions.size * request.item_width == request.length
+
   match request.shape {
     :open => gaps_around(positions, request.item_width, 0, request.length)
     :closed => {
@@ -52,8 +58,20 @@ fn measure_gaps(request: Request, positions: [Int]) -> List<Int> {
 
 // Returns the gaps that some items leave between `start` and `end`.
 fn gaps_around(positions: [Int], width: Int, start: Int, end: Int) -> List<Int> {
+  claim result.size == positions.size + 1
+  claim result.sum() + positions.size * width == end - start
+  claim every i, gap in result {
+    gap == (positions.get(i) else end) - if i == 0 { start } else { positions[i - 1] + width }
+  }
+
   var gaps = List<Int>(), gap_start = start
-  for at in positions {
+  for i, at in positions {
+    invariant gaps.size == i and gaps.sum() + i * width == gap_start - start
+    invariant gap_start == if i == 0 { start } else { positions[i - 1] + width }
+    invariant every j, gap in gaps {
+      gap == positions[j] - if j == 0 { start } else { positions[j - 1] + width }
+    }
+
     gaps.push(at - gap_start)
     gap_start = at + width
   }
@@ -63,10 +81,18 @@ fn gaps_around(positions: [Int], width: Int, start: Int, end: Int) -> List<Int> 
 }
 
 fn uses_required(request: Request, positions: [Int]) -> Bool {
+  claim if positions.is_sorted() { result == rules.uses_required(request, positions) }
+
   request.required.all(at => has_item_between(positions, at, at))
 }
 
 fn avoids_forbidden(request: Request, positions: [Int]) -> Bool {
+  claim if rules.makes_sense(request)
+      and rules.is_in_order(request, positions)
+      and request.item_width <= request.length {
+    result == rules.avoids_forbidden(request, positions)
+  }
+
   not request.forbidden.any(stretch => {
     request.blocked_by(stretch).any(span => has_item_between(positions, span.low, span.high))
   })
@@ -83,6 +109,10 @@ fn keeps_limits(request: Request, gaps: [Int]) -> Bool {
 fn is_within(gap: Int, limits: Limits) -> Bool { limits.min <= gap <= limits.max }
 
 fn is_symmetric(request: Request, positions: [Int]) -> Bool {
+  claim if rules.is_in_order(request, positions) {
+    result == rules.is_symmetric(request, positions)
+  }
+
   var start = 0, end = positions.size
   if request.shape is :closed {
     // An item that's centered on the starting point has no partner.
@@ -97,7 +127,10 @@ fn is_symmetric(request: Request, positions: [Int]) -> Bool {
   every i, at in paired { paired[paired.size - 1 - i] == request.mirror(at) }
 }
 
-// The positions have to be in order.
 fn has_item_between(positions: [Int], low: Int, high: Int) -> Bool {
+  claim if positions.is_sorted() {
+    result == any at in positions { low <= at <= high }
+  }
+
   positions.get(positions.partition_point(at => at < low)) is some(at) and at <= high
 }

@@ -1,5 +1,6 @@
 // Why a request has no layout.
 import ./request { Limits, Request, Stretch }
+import ./rules
 
 pub type Problem =
   // The request has a mistake.
@@ -35,6 +36,8 @@ fn describe(stretch: Stretch) -> Text {
 
 // Fails if a request doesn't make sense.
 pub fn check_request(request: Request) fails Problem {
+  claim succeeds == rules.makes_sense(request)
+
   for limits in [request.gaps, request.start_limits(), request.end_limits()] {
     if limits.min > limits.max { fail :reversed_limits(limits) }
   }

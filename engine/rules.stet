@@ -2,6 +2,27 @@
 // here calls the code that it judges.
 import ./request { Limits, Request, Stretch }
 
+// Says whether a request is free of mistakes. It may still have no layout.
+pub spec fn makes_sense(request: Request) -> Bool {
+  request.gaps.min <= request.gaps.max
+    and are_end_limits_sound(request, request.start_gap)
+    and are_end_limits_sound(request, request.end_gap)
+    and (if request.standard_gap is some(gap) { is_within(gap, request.gaps) })
+    and (every stretch in request.forbidden { is_stretch_sound(request, stretch) })
+    and (every at in request.required { is_on_run(request, at) })
+}
+
+spec fn are_end_limits_sound(request: Request, limits: Limits?) -> Bool {
+  if limits is some(given) { request.shape is :open and given.min <= given.max }
+}
+
+pub spec fn is_stretch_sound(request: Request, stretch: Stretch) -> Bool {
+  match request.shape {
+    :open => stretch.from <= stretch.to
+    :closed => stretch.from <= request.length and stretch.to <= request.length
+  }
+}
+
 // Says whether items at these positions follow every rule of the request.
 pub spec fn allows(request: Request, positions: [Int]) -> Bool {
   is_in_order(request, positions)
