@@ -1,9 +1,11 @@
 // Decides how many items a layout has, before anything is done to make it even.
+part lemmas/count
+
 import ./layout { checked_layout }
 import ./request { Request }
 import ./route { Route }
-import ./rules
-import ./span { Span }
+import ./rules { Rival }
+import ./span { Span, covers }
 import ./track { Track }
 
 // Returns the count that the request sets, or else the fewest that any layout has. Returns none if
@@ -23,7 +25,19 @@ pub fn choose_count(request: Request, track: Track, routes: [Route]) -> Int? {
 }
 
 fn has_path_of_size(track: Track, route: Route, size: Int) -> Bool {
+  claim every path: Rival {
+    if route.is_followed_by(track, path.positions) and path.positions.size == size { result }
+  }
+
   if size < 1 { return false }
+  prove every path: Rival {
+    if route.is_followed_by(track, path.positions) and path.positions.size == size {
+      route.first.low + (size - 1) * track.pitch.low <= route.last.high
+        and route.first.high + (size - 1) * track.pitch.high >= route.last.low
+    }
+  } by {
+    steps_add_up(track, path.positions, size - 1)
+  }
 
   // This turns down an absurd count at once, where the loop would take a step for each item.
   steps = i128(size - 1)
@@ -32,7 +46,23 @@ fn has_path_of_size(track: Track, route: Route, size: Int) -> Bool {
 
   whole = Span { low: route.first.low, high: route.last.high }
   var reached = track.clear_parts(route.first)
-  for _ in 1..size {
+  for i in 1..size {
+    invariant every path: Rival {
+      if route.is_followed_by(track, path.positions) and path.positions.size == size {
+        covers(reached, path.positions[i - 1])
+      }
+    }
+
+    prove every path: Rival {
+      if route.is_followed_by(track, path.positions) and path.positions.size == size {
+        whole.holds(path.positions[i])
+          and track.admits(path.positions[i])
+          and track.is_step(path.positions[i - 1], path.positions[i])
+      }
+    } by {
+      paths_rise(track, path.positions)
+    }
+
     if reached.is_empty() { return false }
     reached = track.step(reached, whole)
   }
@@ -43,12 +73,47 @@ fn has_path_of_size(track: Track, route: Route, size: Int) -> Bool {
 // A breadth-first search. Each round keeps only what's beyond the last round's farthest position,
 // since anything nearer that a path can use was reached in an earlier round.
 fn shortest_path_size(track: Track, route: Route) -> Int? {
+  claim every path: Rival {
+    if route.is_followed_by(track, path.positions) {
+      result is some(size) and size <= path.positions.size
+    }
+  }
+
   var reached = track.clear_parts(route.first), size = 1
+  spec var passed = route.first.low - 1
+  prove every path: Rival {
+    if route.is_followed_by(track, path.positions) { is_caught(path.positions, reached, passed, 1) }
+  } by {
+    paths_rise(track, path.positions)
+  }
+
   while reached.map(span => span.high).max() is some(farthest) {
+    invariant size >= 1
+    invariant every span in reached { passed < span.low <= span.high }
+    invariant every path: Rival {
+      if route.is_followed_by(track, path.positions) {
+        is_caught(path.positions, reached, passed, size)
+      }
+    }
+
     if reached.any(span => span.overlaps(route.last)) { return size }
     beyond = Span { low: farthest + 1, high: track.farthest_from(farthest) }
-    reached = track.step(reached, beyond.up_to(route.last.high))
+    next = track.step(reached, beyond.up_to(route.last.high))
+    prove every path: Rival {
+      if route.is_followed_by(track, path.positions) {
+        is_caught(path.positions, next, farthest, size + 1)
+      }
+    } by {
+      stays_caught(track, route, path.positions, reached, passed, size, beyond, next)
+    }
+
+    reached = next
     size += 1
+    spec passed = farthest
+  }
+
+  prove every path: Rival { not is_caught(path.positions, reached, passed, size) } by {
+    crosses(path.positions, passed)
   }
 
   none

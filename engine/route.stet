@@ -25,6 +25,13 @@ pub table Boundary.gap_copies(self) -> Int {
 // If a route is mirrored, its path is only the first half of a layout.
 pub data Route { start: Boundary, first: Span, last: Span, end: Boundary, is_mirrored: Bool }
 
+pub spec fn Route.is_followed_by(self, track: Track, path: [Int]) -> Bool {
+  path.size > 0
+    and track.is_path(path)
+    and @first.holds(path[0])
+    and @last.holds(path[path.size - 1])
+}
+
 // The number of items in the layout that a path of this size stands for.
 pub fn Route.item_count(self, size: Int) -> Int { @copies() * size - @repeated_items() }
 

@@ -2,6 +2,9 @@
 // here calls the code that it judges.
 import ./request { Limits, Request, Stretch }
 
+// Any list of positions at all, for claims about every layout that there could be.
+pub spec data Rival { positions: List<Int> }
+
 // Says whether a request is free of mistakes. It may still have no layout.
 pub spec fn makes_sense(request: Request) -> Bool {
   request.gaps.min <= request.gaps.max

@@ -1,6 +1,6 @@
 // A request's obstacles and limits, restated for items that are points on a line. A *pitch* is the
 // distance from one item's position to the next, which is a gap plus an item's width.
-import ./span { Span }
+import ./span { Span, covers }
 
 pub type Track {
   pub readonly pitch: Span,
@@ -8,11 +8,42 @@ pub type Track {
   // positions in one span have the same next stop.
   clear: List<Span>,
   // The positions that a step may land on but not jump over, in order.
-  stops: List<Int>,
+  pub readonly stops: List<Int>,
+}
+  claim @pitch.low >= 1 and are_in_order(@clear) and @stops.is_sorted()
+
+spec fn are_in_order(spans: [Span]) -> Bool {
+  every j in 0..spans.size {
+    spans[j].low <= spans[j].high and every i in 0..j { spans[i].high < spans[j].low }
+  }
+}
+
+pub spec fn Track.admits(self, at: Int) -> Bool { covers(@clear, at) }
+
+pub spec fn Track.is_step(self, from: Int, to: Int) -> Bool {
+  @pitch.holds(to - from) and every stop in @stops { not (from < stop < to) }
+}
+
+// The farthest that a step can go, as `farthest_from` finds it.
+pub spec fn Track.is_in_range(self, from: Int, to: Int) -> Bool {
+  to <= from + @pitch.high and every stop in @stops { not (from < stop < to) }
+}
+
+pub spec fn Track.is_path(self, path: [Int]) -> Bool {
+  (every at in path { @admits(at) })
+    and (every i in 1..path.size { @is_step(path[i - 1], path[i]) })
 }
 
 // Only the positions in `extent` can be clear. The lists may be in any order.
 pub fn Track.new(pitch: Span, extent: Span, blocked: [Span], stops: [Int]) -> Track {
+  proved require pitch.low >= 1
+  claim result.pitch == pitch
+  claim every at: Int {
+    if extent.holds(at) and not covers(blocked, at) { result.admits(at) }
+  }
+
+  claim every stop in result.stops { stops.has(stop) }
+
   // An empty span blocks nothing, but still splits the clear span that it's in.
   var barriers = blocked + stops.map(stop => Span { low: stop, high: stop - 1 })
   barriers.sort_by(barrier => barrier.low)
@@ -21,11 +52,22 @@ pub fn Track.new(pitch: Span, extent: Span, blocked: [Span], stops: [Int]) -> Tr
 
 // Returns the parts of `extent` that no barrier covers. The barriers are in order of their starts.
 fn spans_between(barriers: [Span], extent: Span) -> List<Span> {
+  claim are_in_order(result)
+  claim every at: Int {
+    if extent.holds(at) and not covers(barriers, at) { covers(result, at) }
+  }
+
   var spans = List<Span>(), rest = extent
   for barrier in barriers {
+    invariant are_in_order(spans) and rest.high == extent.high
+    invariant every span in spans { span.high < rest.low }
+    invariant every at: Int {
+      if extent.holds(at) and at < rest.low and not covers(barriers, at) { covers(spans, at) }
+    }
+
     before = rest.up_to(barrier.low - 1)
     if not before.is_empty() { spans.push(before) }
-    rest = rest.from(barrier.high + 1)
+    rest = rest.from(max(barrier.low, barrier.high + 1))
   }
 
   if not rest.is_empty() { spans.push(rest) }
@@ -34,8 +76,19 @@ fn spans_between(barriers: [Span], extent: Span) -> List<Span> {
 
 // Returns the parts of a span where an item may be, in order.
 pub fn Track.clear_parts(self, span: Span) -> List<Span> {
+  claim every at: Int {
+    if span.holds(at) and @admits(at) { covers(result, at) }
+  }
+
+  claim every part in result { span.low <= part.low <= part.high <= span.high }
+
   var parts = List<Span>()
   for i in @clear.partition_point(clear => clear.high < span.low)..@clear.size {
+    invariant every part in parts { span.low <= part.low <= part.high <= span.high }
+    invariant every at: Int {
+      if span.holds(at) and covers(@clear[..i], at) { covers(parts, at) }
+    }
+
     if @clear[i].low > span.high { break }
     part = @clear[i].intersection(span)
     if not part.is_empty() { parts.push(part) }
@@ -52,6 +105,11 @@ pub fn Track.is_stop(self, at: Int) -> Bool {
 
 // Returns the farthest that one step can go from a position, whether or not it's clear there.
 pub fn Track.farthest_from(self, at: Int) -> Int {
+  claim @is_in_range(at, result)
+  claim every to: Int {
+    if @is_in_range(at, to) { to <= result }
+  }
+
   next_stop = @stops.get(@stops.partition_point(stop => stop <= at))
   if next_stop is some(stop) { min(stop, at + @pitch.high) } else { at + @pitch.high }
 }
@@ -75,18 +133,52 @@ pub fn Track.earliest_before(self, at: Int) -> Int {
 // Returns the positions in `window` that are one step on from any in `reached`. That's a list of
 // clear parts in order, and so is the result.
 pub fn Track.step(self, reached: [Span], window: Span) -> List<Span> {
+  claim every from: Int {
+    every to: Int {
+      if covers(reached, from) and @is_step(from, to) and @admits(to) and window.holds(to) {
+        covers(result, to)
+      }
+    }
+  }
+
+  claim every part in result { window.low <= part.low <= part.high <= window.high }
+
   var landings = List<Span>()
-  for span in reached {
+  for i, span in reached {
+    invariant every landing in landings {
+      window.low <= landing.low and landing.high <= window.high
+    }
+
+    invariant every from: Int {
+      every to: Int {
+        if covers(reached[..i], from) and @is_step(from, to) and window.holds(to) {
+          covers(landings, to)
+        }
+      }
+    }
+
     add_joined(edit landings, @reach_from(span).intersection(window))
   }
 
   var parts = List<Span>()
-  for landing in landings { parts.append(@clear_parts(landing)) }
+  for i, landing in landings {
+    invariant every part in parts { window.low <= part.low <= part.high <= window.high }
+    invariant every at: Int {
+      if covers(landings[..i], at) and @admits(at) { covers(parts, at) }
+    }
+
+    parts.append(@clear_parts(landing))
+  }
+
   parts
 }
 
 // Adds a span to a list, as part of the last one if they meet.
 fn add_joined(edit spans: List<Span>, span: Span) {
+  claim every at: Int {
+    if covers(old spans, at) or span.holds(at) { covers(spans, at) }
+  }
+
   if span.is_empty() { return }
   if spans.last() is some(last) and last.low <= span.low <= last.high + 1 {
     spans[spans.size - 1].high = max(last.high, span.high)
