@@ -1,8 +1,11 @@
 // Turns a request into a question about paths. A *path* is a rising list of clear positions on a
 // track, each one step from the last, and a *route* says where it may start and finish.
+part lemmas/route
+
 import ./cost { across_axis, both_sides }
-import ./request { Limits, Request }
-import ./span { Span }
+import ./request { Limits, Request, Stretch }
+import ./rules { Rival }
+import ./span { Span, covers }
 import ./track { Track }
 
 // What's just beyond one end of a path.
@@ -74,6 +77,10 @@ pub fn Route.positions(self, request: Request, path: [Int]) -> List<Int> {
 }
 
 pub fn track_for(request: Request) -> Track {
+  claim every path: Rival {
+    if is_walk(request, path.positions) { result.is_path(path.positions) }
+  }
+
   extent = Span { low: -request.length, high: 2 * request.length }
   Track.new(pitch(request), extent, blocked(request), stops(request))
 }
@@ -84,6 +91,10 @@ fn pitch(request: Request) -> Span { span_of(request.gaps).shifted(request.item_
 fn span_of(limits: Limits) -> Span { Span { low: limits.min, high: limits.max } }
 
 fn blocked(request: Request) -> List<Span> {
+  claim every at: Int {
+    if is_free(request, at) { not covers(result, at) }
+  }
+
   spans = request.forbidden.flat_map(stretch => request.blocked_by(stretch))
   if request.is_symmetric { spans + spans.map(span => mirrored(request, span)) } else { spans }
 }
@@ -93,6 +104,10 @@ fn mirrored(request: Request, span: Span) -> Span {
 }
 
 fn stops(request: Request) -> List<Int> {
+  claim every stop in result {
+    any at in request.required { is_stop_for(request, at, stop) }
+  }
+
   if request.is_symmetric {
     return request.required.map(at => in_first_half(request, at))
   }
@@ -108,15 +123,29 @@ fn in_first_half(request: Request, at: Int) -> Int {
 
 // If the request has a layout with any items, then a path along one of these has the same gaps.
 pub fn routes_for(request: Request) -> List<Route> {
+  claim every layout: Rival {
+    if is_layout(request, layout.positions) { has_walk(request, result, layout.positions.size) }
+  }
+
   if request.shape is :closed and request.length == 0 { return [] }
   if request.is_symmetric { return halves(request) }
   match request.shape {
     :open => [end_to_end(request)]
-    :closed => anchors(request).map(at => one_lap(request, at))
+    :closed => laps(request)
   }
 }
 
 fn end_to_end(request: Request) -> Route {
+  claim every layout: Rival {
+    if is_layout(request, layout.positions)
+        and request.shape is :open
+        and not request.is_symmetric {
+      result.stands_for(request, layout.positions, layout.positions.size)
+    }
+  } by {
+    open_layout_is_walk(request, layout.positions)
+  }
+
   first = span_of(request.start_limits())
   last = mirrored(request, span_of(request.end_limits()))
   Route { start: :edge, first, last, end: :edge, is_mirrored: false }.around(stops(request))
@@ -124,31 +153,62 @@ fn end_to_end(request: Request) -> Route {
 
 // Each place where the axis crosses the run has either an item or a gap centered on it.
 fn halves(request: Request) -> List<Route> {
-  width = request.item_width
-  steps = pitch(request)
-  flush = request.length - width
-  starts: List<(Boundary, Span)> = match request.shape {
-    :open => [(:edge, span_of(request.start_limits()).intersection(span_of(request.end_limits())))]
-    :closed => [(:item, Span.only(-width).halved()), (:axis, steps.shifted(-width).halved())]
+  claim every layout: Rival {
+    if is_layout(request, layout.positions) and request.is_symmetric {
+      has_walk(request, result, layout.positions.size)
+    }
   }
 
-  ends: List<(Boundary, Span)> = [
-    (:item, Span.only(flush).halved()),
-    (:axis, Span { low: flush - steps.high, high: flush - steps.low }.halved()),
-  ]
+  start: Boundary = if request.shape is :open { :edge } else { :axis }
+  var routes: List<Route> = [half(request, start, :item), half(request, start, :axis)]
+  if request.shape is :closed {
+    routes = [half(request, :item, :item), half(request, :item, :axis)] + routes
+  }
 
-  var routes = List<Route>()
-  for (start, first) in starts {
-    for (end, last) in ends {
-      routes.push(Route { start, first, last, end, is_mirrored: true }.around(stops(request)))
+  prove every layout: Rival {
+    if is_layout(request, layout.positions) and request.is_symmetric {
+      has_walk(request, routes, layout.positions.size)
     }
+  } by {
+    symmetric_layout_has_walk(request, routes, layout.positions)
   }
 
   routes
 }
 
+fn half(request: Request, start: Boundary, end: Boundary) -> Route {
+  claim is_half(request, result, start, end)
+
+  width = request.item_width
+  steps = pitch(request)
+  first = match start {
+    :edge => span_of(request.start_limits()).intersection(span_of(request.end_limits()))
+    :axis => steps.shifted(-width).halved()
+    :item => Span.only(-width).halved()
+  }
+
+  // An item's position and its mirror image's add up to this.
+  sum = request.length - width
+  last = if end is :item {
+    Span.only(sum)
+  } else {
+    Span { low: sum - steps.high, high: sum - steps.low }
+  }
+
+  Route { start, first, last: last.halved(), end, is_mirrored: true }.around(stops(request))
+}
+
 // A path can't jump a stop, so it lands on them all if it starts and finishes outside them.
 fn Route.around(self, stops: [Int]) -> Route {
+  claim result.start == @start and result.end == @end and result.is_mirrored == @is_mirrored
+  claim every at: Int {
+    if @first.holds(at) and every stop in stops { at <= stop } { result.first.holds(at) }
+  }
+
+  claim every at: Int {
+    if @last.holds(at) and every stop in stops { stop <= at } { result.last.holds(at) }
+  }
+
   var route = self
   for stop in stops {
     route.first = route.first.up_to(stop)
@@ -156,6 +216,29 @@ fn Route.around(self, stops: [Int]) -> Route {
   }
 
   route
+}
+
+fn laps(request: Request) -> List<Route> {
+  claim every layout: Rival {
+    if is_layout(request, layout.positions)
+        and request.shape is :closed
+        and not request.is_symmetric {
+      has_walk(request, result, layout.positions.size)
+    }
+  }
+
+  routes = anchors(request).map(at => one_lap(request, at))
+  prove every layout: Rival {
+    if is_layout(request, layout.positions)
+        and request.shape is :closed
+        and not request.is_symmetric {
+      has_walk(request, routes, layout.positions.size)
+    }
+  } by {
+    closed_layout_has_walk(request, routes, layout.positions)
+  }
+
+  routes
 }
 
 fn one_lap(request: Request, at: Int) -> Route {
@@ -166,6 +249,12 @@ fn one_lap(request: Request, at: Int) -> Route {
 // Returns the positions on a closed run that are worth starting from. If none is required, a layout
 // can be turned backward until some item is at the starting point or just after a stretch.
 fn anchors(request: Request) -> List<Int> {
+  claim every at: Int {
+    if rules.makes_sense(request) and request.shape is :closed and is_anchor(request, at) {
+      result.has(at)
+    }
+  }
+
   if request.required.first() is some(at) { return [at] }
   [0] + request.forbidden.map(stretch => (stretch.to + 1) % request.length)
 }

@@ -1,0 +1,372 @@
+// Why every layout has a path along one of the routes, with the same number of items.
+part of route
+
+pub spec fn is_layout(request: Request, positions: [Int]) -> Bool {
+  rules.makes_sense(request) and rules.allows(request, positions) and positions.size > 0
+}
+
+// A walk is a path along the request's track, described without building that.
+pub spec fn is_walk(request: Request, path: [Int]) -> Bool {
+  (every at in path {
+    -request.length <= at <= 2 * request.length and is_free(request, at)
+  })
+    and (every i in 1..path.size {
+      is_pitch(request, path[i] - path[i - 1]) and jumps_no_stop(request, path[i - 1], path[i])
+    })
+}
+
+pub spec fn has_walk(request: Request, routes: [Route], count: Int) -> Bool {
+  any route in routes {
+    any path: Rival { route.stands_for(request, path.positions, count) }
+  }
+}
+
+pub spec fn Route.stands_for(self, request: Request, path: [Int], count: Int) -> Bool {
+  path.size > 0
+    and is_walk(request, path)
+    and @first.holds(path[0])
+    and @last.holds(path[path.size - 1])
+    and @copies() * path.size - @repeated_items() == count
+}
+
+spec fn is_pitch(request: Request, step: Int) -> Bool {
+  step >= 1 and rules.is_within(step - request.item_width, request.gaps)
+}
+
+spec fn is_free(request: Request, at: Int) -> Bool {
+  every stretch in request.forbidden {
+    not hits(request, stretch, at)
+      and not (request.is_symmetric and hits(request, stretch, flipped(request, at)))
+  }
+}
+
+spec fn flipped(request: Request, at: Int) -> Int { request.length - request.item_width - at }
+
+spec fn hits(request: Request, stretch: Stretch, at: Int) -> Bool {
+  lap = request.length
+  low = stretch.from - request.item_width
+  high = if stretch.to < stretch.from { stretch.to + lap } else { stretch.to }
+  low <= at <= high
+    or (request.shape is :closed
+      and (low <= at - lap <= high
+        or low <= at + lap <= high
+        or low <= at - 2 * lap <= high
+        or low <= at + 2 * lap <= high))
+}
+
+spec fn is_stop_for(request: Request, required: Int, stop: Int) -> Bool {
+  if request.is_symmetric { return stop == folded(request, required) }
+  lap = request.length
+  apart = stop - required
+  apart == 0
+    or (request.shape is :closed
+      and (apart == lap or apart == -lap or apart == 2 * lap or apart == -2 * lap))
+}
+
+spec fn folded(request: Request, at: Int) -> Int {
+  if 2 * at + request.item_width > 2 * request.length {
+    at - request.length
+  } else {
+    min(at, flipped(request, at))
+  }
+}
+
+spec fn jumps_no_stop(request: Request, from: Int, to: Int) -> Bool {
+  every at in request.required {
+    every stop in from + 1..to { not is_stop_for(request, at, stop) }
+  }
+}
+
+spec fn rises(positions: [Int]) -> Bool {
+  every j in 0..positions.size {
+    every i in 0..j { positions[i] < positions[j] }
+  }
+}
+
+proof fn layouts_rise(request: Request, positions: [Int]) {
+  require rules.is_in_order(request, positions)
+  claim rises(positions)
+}
+
+// An open run's layout is its own walk.
+proof fn open_layout_is_walk(request: Request, positions: [Int]) {
+  require is_layout(request, positions), request.shape is :open, not request.is_symmetric
+  claim is_walk(request, positions)
+  claim every at in request.required { positions[0] <= at <= positions[positions.size - 1] }
+
+  layouts_rise(request, positions)
+}
+
+// A closed run's layout is turned back until an item is at an anchor, and then read from there.
+
+spec fn is_anchor(request: Request, at: Int) -> Bool {
+  if request.required.size > 0 { return at == request.required[0] }
+  0 <= at < request.length
+    and (at == 0 or any stretch in request.forbidden {
+      at == stretch.to + 1 or at == stretch.to + 1 - request.length
+    })
+}
+
+spec fn is_lap(request: Request, route: Route, at: Int) -> Bool {
+  route.start is :item
+    and not route.is_mirrored
+    and route.first.holds(at)
+    and route.last.holds(at + request.length)
+}
+
+proof fn closed_layout_has_walk(request: Request, routes: [Route], positions: [Int]) {
+  require is_layout(request, positions), request.shape is :closed, not request.is_symmetric
+  require every at in 0..request.length {
+    if is_anchor(request, at) {
+      any route in routes { is_lap(request, route, at) }
+    }
+  }
+
+  claim has_walk(request, routes, positions.size)
+  decreases positions[0]
+
+  if positions.find_where(at => is_anchor(request, at)) is some(start) {
+    path = read_from(request, positions, start)
+    lap_is_walk(request, positions, start)
+    if routes.first_where(route => is_lap(request, route, positions[start])) is some(route) {
+      prove route.stands_for(request, Rival { positions: path }.positions, positions.size)
+      names_walk(request, routes, route, Rival { positions: path }, positions.size)
+    }
+  } else {
+    turned = positions.map(at => at - 1)
+    can_turn_back(request, positions, turned)
+    closed_layout_has_walk(request, routes, turned)
+  }
+}
+
+proof fn names_walk(request: Request, routes: [Route], route: Route, path: Rival, count: Int) {
+  require routes.has(route), route.stands_for(request, path.positions, count)
+  claim has_walk(request, routes, count)
+}
+
+proof fn can_turn_back(request: Request, positions: [Int], turned: [Int]) {
+  require is_layout(request, positions), request.shape is :closed, not request.is_symmetric
+  require every at in positions { not is_anchor(request, at) }
+  require turned.size == positions.size, every i in 0..turned.size { turned[i] == positions[i] - 1 }
+  claim is_layout(request, turned)
+
+  prove request.required.size == 0
+  prove rules.is_in_order(request, turned)
+  prove rules.keeps_limits(request, turned)
+  prove rules.avoids_forbidden(request, turned)
+}
+
+spec fn read_from(request: Request, positions: [Int], start: Int) -> [Int] {
+  require 0 <= start < positions.size
+
+  positions[start..] + positions[..start + 1].map(at => at + request.length)
+}
+
+proof fn lap_is_walk(request: Request, positions: [Int], start: Int) {
+  require is_layout(request, positions), request.shape is :closed, not request.is_symmetric
+  require 0 <= start < positions.size
+  claim is_walk(request, read_from(request, positions, start))
+
+  layouts_rise(request, positions)
+  size = positions.size
+  path = read_from(request, positions, start)
+  prove request.item_width <= request.length
+  prove every i in 0..path.size {
+    path[i]
+      == if start + i < size {
+        positions[start + i]
+      } else {
+        positions[start + i - size] + request.length
+      }
+  }
+
+  prove every at in positions {
+    is_free(request, at) and is_free(request, at + request.length)
+  }
+
+  prove every i in 1..size {
+    jumps_no_stop(request, positions[i - 1], positions[i])
+      and jumps_no_stop(request, positions[i - 1] + request.length, positions[i] + request.length)
+  }
+
+  prove jumps_no_stop(request, positions[size - 1], positions[0] + request.length)
+  prove every i in 1..path.size { is_pitch(request, path[i] - path[i - 1]) }
+  prove every i in 1..path.size { jumps_no_stop(request, path[i - 1], path[i]) }
+}
+
+// A symmetric layout's walk is its first half.
+
+spec fn can_start(request: Request, start: Boundary, at: Int) -> Bool {
+  (every required in request.required { at <= folded(request, required) }) and match start {
+    :edge => rules.is_within(at, request.start_gap else request.gaps)
+      and rules.is_within(at, request.end_gap else request.gaps)
+    :axis => is_pitch(request, 2 * at + request.item_width)
+    :item => 2 * at + request.item_width == 0
+  }
+}
+
+spec fn can_end(request: Request, end: Boundary, at: Int) -> Bool {
+  (every required in request.required { folded(request, required) <= at })
+    and if end is :item {
+      flipped(request, at) == at
+    } else {
+      is_pitch(request, flipped(request, at) - at)
+    }
+}
+
+spec fn is_half(request: Request, route: Route, start: Boundary, end: Boundary) -> Bool {
+  route.start == start
+    and route.end == end
+    and route.is_mirrored
+    and if request.is_symmetric {
+      (every at: Int {
+        if can_start(request, start, at) { route.first.holds(at) }
+      })
+        and (every at: Int {
+          if can_end(request, end, at) { route.last.holds(at) }
+        })
+    }
+}
+
+spec fn has_half(request: Request, routes: [Route], start: Boundary, end: Boundary) -> Bool {
+  any route in routes { is_half(request, route, start, end) }
+}
+
+proof fn symmetric_layout_has_walk(request: Request, routes: [Route], positions: [Int]) {
+  require is_layout(request, positions), request.is_symmetric
+  require if request.shape is :open {
+    has_half(request, routes, :edge, :item) and has_half(request, routes, :edge, :axis)
+  } else {
+    has_half(request, routes, :item, :item)
+      and has_half(request, routes, :item, :axis)
+      and has_half(request, routes, :axis, :item)
+      and has_half(request, routes, :axis, :axis)
+  }
+
+  claim has_walk(request, routes, positions.size)
+
+  size = positions.size
+  width = request.item_width
+  is_first_on_axis = request.shape is :closed and 2 * positions[0] + width == 0
+  is_last_on_axis =
+    request.shape is :closed and 2 * positions[size - 1] + width == 2 * request.length
+  if is_first_on_axis {
+    path = positions[..size / 2 + 1]
+    half_from_first_item(request, positions, path)
+    half_has_walk(request, routes, path, :item, if size % 2 == 0 { :item } else { :axis }, size)
+  } else if is_last_on_axis {
+    path = [positions[size - 1] - request.length] + positions[..size / 2]
+    half_from_last_item(request, positions, path)
+    half_has_walk(request, routes, path, :item, if size % 2 == 0 { :item } else { :axis }, size)
+  } else {
+    path = positions[..(size + 1) / 2]
+    half_from_gap(request, positions, path)
+    half_has_walk(
+      request,
+      routes,
+      path,
+      if request.shape is :open { :edge } else { :axis },
+      if size % 2 == 1 { :item } else { :axis },
+      size,
+    )
+  }
+}
+
+spec fn is_half_walk(request: Request, path: [Int], start: Boundary, end: Boundary) -> Bool {
+  path.size > 0
+    and is_walk(request, path)
+    and can_start(request, start, path[0])
+    and can_end(request, end, path[path.size - 1])
+}
+
+proof fn half_has_walk(
+  request: Request,
+  routes: [Route],
+  path: [Int],
+  start: Boundary,
+  end: Boundary,
+  count: Int,
+) {
+  require request.is_symmetric,
+    has_half(request, routes, start, end),
+    is_half_walk(request, path, start, end)
+  require count
+    == 2 * path.size - (if start is :item { 1 } else { 0 }) - (if end is :item { 1 } else { 0 })
+  claim has_walk(request, routes, count)
+
+  if routes.first_where(route => is_half(request, route, start, end)) is some(route) {
+    names_walk(request, routes, route, Rival { positions: path }, count)
+  }
+}
+
+// A rising list that has every stop can't jump one.
+proof fn lands_on_stops(request: Request, path: [Int]) {
+  require request.is_symmetric, path.size > 0, rises(path)
+  require every at in request.required { path.has(folded(request, at)) }
+  claim every i in 1..path.size { jumps_no_stop(request, path[i - 1], path[i]) }
+  claim every at in request.required { path[0] <= folded(request, at) <= path[path.size - 1] }
+}
+
+proof fn half_from_gap(request: Request, positions: [Int], path: [Int]) {
+  spec size = positions.size
+
+  require is_layout(request, positions), request.is_symmetric, rules.pairs_off(request, positions)
+  require path == positions[..(size + 1) / 2]
+
+  claim is_half_walk(
+    request,
+    path,
+    if request.shape is :open { :edge } else { :axis },
+    if size % 2 == 1 { :item } else { :axis },
+  )
+
+  layouts_rise(request, positions)
+  prove every i in 0..size { flipped(request, positions[i]) == positions[size - 1 - i] }
+  prove every i in 0..size { folded(request, positions[i]) == path[min(i, size - 1 - i)] }
+  lands_on_stops(request, path)
+  prove every i in 0..path.size { is_free(request, path[i]) }
+  prove is_walk(request, path)
+}
+
+proof fn half_from_first_item(request: Request, positions: [Int], path: [Int]) {
+  spec size = positions.size
+
+  require is_layout(request, positions), request.is_symmetric, request.shape is :closed
+  require 2 * positions[0] + request.item_width == 0, path == positions[..size / 2 + 1]
+
+  claim is_half_walk(request, path, :item, if size % 2 == 0 { :item } else { :axis })
+
+  layouts_rise(request, positions)
+  prove rules.pairs_off(request, positions[1..])
+  prove every i in 1..size { flipped(request, positions[i]) == positions[size - i] } by {
+    prove positions[1..][i - 1] == positions[i]
+  }
+
+  prove every i in 0..size { folded(request, positions[i]) == path[min(i, size - i)] }
+  lands_on_stops(request, path)
+  prove every i in 0..path.size { is_free(request, path[i]) }
+  prove is_walk(request, path)
+}
+
+proof fn half_from_last_item(request: Request, positions: [Int], path: [Int]) {
+  spec size = positions.size
+
+  require is_layout(request, positions), request.is_symmetric, request.shape is :closed
+  require 2 * positions[size - 1] + request.item_width == 2 * request.length
+  require path == [positions[size - 1] - request.length] + positions[..size / 2]
+
+  claim is_half_walk(request, path, :item, if size % 2 == 0 { :item } else { :axis })
+
+  layouts_rise(request, positions)
+  prove request.item_width <= request.length
+  prove rules.pairs_off(request, positions[..size - 1])
+  prove every i in 0..size - 1 { flipped(request, positions[i]) == positions[size - 2 - i] }
+  prove every i in 0..size {
+    folded(request, positions[i]) == path[min(i + 1, size - 1 - i)]
+  }
+
+  prove rises(path)
+  lands_on_stops(request, path)
+  prove every i in 0..path.size { is_free(request, path[i]) }
+  prove is_walk(request, path)
+}
