@@ -30,10 +30,19 @@ pub fn lay_out(request: Request) -> Layout fails Problem {
     result.gaps.sum() + result.positions.size * request.item_width == request.length
   }
 
+  // A request without mistakes is only refused if it has no layout, and none has fewer items.
+  claim if not rules.makes_sense(request) { fails }
+  claim every rival: rules.Rival {
+    if rules.makes_sense(request) and rules.allows(request, rival.positions) {
+      succeeds and result.positions.size <= rival.positions.size
+    }
+  }
+
   check_request(request)
   track = track_for(request)
   routes = routes_for(request)
   count = choose_count(request, track, routes) else fail explain(request)
   positions = most_even(request, track, routes, count) else panic("the search missed a layout")
+  if positions.size != count { panic("the search's layout has the wrong count") }
   checked_layout(request, positions) else panic("the search's layout breaks a rule")
 }

@@ -3,7 +3,7 @@ part lemmas/count
 
 import ./layout { checked_layout }
 import ./request { Request }
-import ./route { Route }
+import ./route { Route, carries_walks, has_walk, is_layout, misses_no_layout }
 import ./rules { Rival }
 import ./span { Span, covers }
 import ./track { Track }
@@ -12,16 +12,52 @@ import ./track { Track }
 // there's no such layout.
 pub fn choose_count(request: Request, track: Track, routes: [Route]) -> Int? {
   proved require rules.makes_sense(request)
+  proved require carries_walks(request, track), misses_no_layout(request, routes)
+  claim every layout: Rival {
+    if rules.allows(request, layout.positions) {
+      result is some(count) and count <= layout.positions.size
+    }
+  }
 
   if checked_layout(request, []) is not none { return 0 }
-  if request.count is some(count) {
-    fits = routes.any(
-      route => route.path_size(count) is some(size) and has_path_of_size(track, route, size)
-    )
-    if fits { count } else { none }
-  } else {
-    routes.filter_map(route => route.item_count(try shortest_path_size(track, route))).min()
+  prove every layout: Rival {
+    if rules.allows(request, layout.positions) { is_layout(request, layout.positions) }
   }
+
+  count = request.count else return fewest_items(request, track, routes)
+  if can_have_count(request, track, routes, count) { count } else { none }
+}
+
+fn can_have_count(request: Request, track: Track, routes: [Route], count: Int) -> Bool {
+  proved require carries_walks(request, track)
+  claim if has_walk(request, routes, count) { result }
+
+  for i, route in routes {
+    invariant not has_walk(request, routes[..i], count)
+
+    if route.path_size(count) is some(size) and has_path_of_size(track, route, size) { return true }
+  }
+
+  false
+}
+
+fn fewest_items(request: Request, track: Track, routes: [Route]) -> Int? {
+  proved require carries_walks(request, track)
+  claim every count: Int {
+    if has_walk(request, routes, count) { result is some(least) and least <= count }
+  }
+
+  var fewest: Int? = none
+  for i, route in routes {
+    invariant every count: Int {
+      if has_walk(request, routes[..i], count) { fewest is some(least) and least <= count }
+    }
+
+    items = route.item_count(shortest_path_size(track, route) else continue)
+    fewest = min(items, fewest else items)
+  }
+
+  fewest
 }
 
 fn has_path_of_size(track: Track, route: Route, size: Int) -> Bool {

@@ -36,10 +36,18 @@ pub spec fn Route.is_followed_by(self, track: Track, path: [Int]) -> Bool {
 }
 
 // The number of items in the layout that a path of this size stands for.
-pub fn Route.item_count(self, size: Int) -> Int { @copies() * size - @repeated_items() }
+pub fn Route.item_count(self, size: Int) -> Int {
+  claim result == @count_for(size)
+
+  @copies() * size - @repeated_items()
+}
 
 // The size of the path that stands for this many items, if one can.
 pub fn Route.path_size(self, count: Int) -> Int? {
+  claim every size: Int {
+    if @count_for(size) == count { result == size }
+  }
+
   size = (count + @repeated_items()) / @copies()
   if @item_count(size) == count { size } else { none }
 }
@@ -77,9 +85,7 @@ pub fn Route.positions(self, request: Request, path: [Int]) -> List<Int> {
 }
 
 pub fn track_for(request: Request) -> Track {
-  claim every path: Rival {
-    if is_walk(request, path.positions) { result.is_path(path.positions) }
-  }
+  claim carries_walks(request, result)
 
   extent = Span { low: -request.length, high: 2 * request.length }
   Track.new(pitch(request), extent, blocked(request), stops(request))
@@ -123,9 +129,7 @@ fn in_first_half(request: Request, at: Int) -> Int {
 
 // If the request has a layout with any items, then a path along one of these has the same gaps.
 pub fn routes_for(request: Request) -> List<Route> {
-  claim every layout: Rival {
-    if is_layout(request, layout.positions) { has_walk(request, result, layout.positions.size) }
-  }
+  claim misses_no_layout(request, result)
 
   if request.shape is :closed and request.length == 0 { return [] }
   if request.is_symmetric { return halves(request) }

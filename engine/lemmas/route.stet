@@ -15,6 +15,18 @@ pub spec fn is_walk(request: Request, path: [Int]) -> Bool {
     })
 }
 
+pub spec fn carries_walks(request: Request, track: Track) -> Bool {
+  every path: Rival {
+    if is_walk(request, path.positions) { track.is_path(path.positions) }
+  }
+}
+
+pub spec fn misses_no_layout(request: Request, routes: [Route]) -> Bool {
+  every layout: Rival {
+    if is_layout(request, layout.positions) { has_walk(request, routes, layout.positions.size) }
+  }
+}
+
 pub spec fn has_walk(request: Request, routes: [Route], count: Int) -> Bool {
   any route in routes {
     any path: Rival { route.stands_for(request, path.positions, count) }
@@ -26,7 +38,11 @@ pub spec fn Route.stands_for(self, request: Request, path: [Int], count: Int) ->
     and is_walk(request, path)
     and @first.holds(path[0])
     and @last.holds(path[path.size - 1])
-    and @copies() * path.size - @repeated_items() == count
+    and @count_for(path.size) == count
+}
+
+pub spec fn Route.count_for(self, size: Int) -> Int {
+  (if @is_mirrored { 2 * size } else { size }) - @repeated_items()
 }
 
 spec fn is_pitch(request: Request, step: Int) -> Bool {
