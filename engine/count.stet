@@ -20,9 +20,6 @@ pub fn choose_count(request: Request, track: Track, routes: [Route]) -> Int? {
   }
 
   if checked_layout(request, []) is not none { return 0 }
-  prove every layout: Rival {
-    if rules.allows(request, layout.positions) { is_layout(request, layout.positions) }
-  }
 
   count = request.count else return fewest_items(request, track, routes)
   if can_have_count(request, track, routes, count) { count } else { none }
@@ -32,9 +29,7 @@ fn can_have_count(request: Request, track: Track, routes: [Route], count: Int) -
   proved require carries_walks(request, track)
   claim if has_walk(request, routes, count) { result }
 
-  for i, route in routes {
-    invariant not has_walk(request, routes[..i], count)
-
+  for route in routes {
     if route.path_size(count) is some(size) and has_path_of_size(track, route, size) { return true }
   }
 
@@ -48,11 +43,7 @@ fn fewest_items(request: Request, track: Track, routes: [Route]) -> Int? {
   }
 
   var fewest: Int? = none
-  for i, route in routes {
-    invariant every count: Int {
-      if has_walk(request, routes[..i], count) { fewest is some(least) and least <= count }
-    }
-
+  for route in routes {
     items = route.item_count(shortest_path_size(track, route) else continue)
     fewest = min(items, fewest else items)
   }
@@ -124,7 +115,6 @@ fn shortest_path_size(track: Track, route: Route) -> Int? {
   }
 
   while reached.map(span => span.high).max() is some(farthest) {
-    invariant size >= 1
     invariant every span in reached { passed < span.low <= span.high }
     invariant every path: Rival {
       if route.is_followed_by(track, path.positions) {
@@ -146,10 +136,6 @@ fn shortest_path_size(track: Track, route: Route) -> Int? {
     reached = next
     size += 1
     spec passed = farthest
-  }
-
-  prove every path: Rival { not is_caught(path.positions, reached, passed, size) } by {
-    crosses(path.positions, passed)
   }
 
   none

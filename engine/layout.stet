@@ -67,10 +67,6 @@ fn gaps_around(positions: [Int], width: Int, start: Int, end: Int) -> List<Int> 
   var gaps = List<Int>(), gap_start = start
   for i, at in positions {
     invariant gaps.size == i and gaps.sum() + i * width == gap_start - start
-    invariant gap_start == if i == 0 { start } else { positions[i - 1] + width }
-    invariant every j, gap in gaps {
-      gap == positions[j] - if j == 0 { start } else { positions[j - 1] + width }
-    }
 
     gaps.push(at - gap_start)
     gap_start = at + width

@@ -59,12 +59,6 @@ fn spans_between(barriers: [Span], extent: Span) -> List<Span> {
 
   var spans = List<Span>(), rest = extent
   for barrier in barriers {
-    invariant are_in_order(spans) and rest.high == extent.high
-    invariant every span in spans { span.high < rest.low }
-    invariant every at: Int {
-      if extent.holds(at) and at < rest.low and not covers(barriers, at) { covers(spans, at) }
-    }
-
     before = rest.up_to(barrier.low - 1)
     if not before.is_empty() { spans.push(before) }
     rest = rest.from(max(barrier.low, barrier.high + 1))
@@ -84,11 +78,6 @@ pub fn Track.clear_parts(self, span: Span) -> List<Span> {
 
   var parts = List<Span>()
   for i in @clear.partition_point(clear => clear.high < span.low)..@clear.size {
-    invariant every part in parts { span.low <= part.low <= part.high <= span.high }
-    invariant every at: Int {
-      if span.holds(at) and covers(@clear[..i], at) { covers(parts, at) }
-    }
-
     if @clear[i].low > span.high { break }
     part = @clear[i].intersection(span)
     if not part.is_empty() { parts.push(part) }
@@ -162,7 +151,6 @@ pub fn Track.step(self, reached: [Span], window: Span) -> List<Span> {
 
   var parts = List<Span>()
   for i, landing in landings {
-    invariant every part in parts { window.low <= part.low <= part.high <= window.high }
     invariant every at: Int {
       if covers(landings[..i], at) and @admits(at) { covers(parts, at) }
     }

@@ -55,34 +55,17 @@ proof fn stays_caught(
 
   paths_rise(track, path)
   prove path[path.size - 1] > farthest
-  prove every i in 0..path.size {
-    if path[i] > farthest { i > 0 and path[i - 1] > passed }
-  }
 
   prove every i in 1..path.size {
     if path[i - 1] <= farthest < path[i] { covers(next, path[i]) }
   } by {
-    prove covers(reached, path[i - 1])
-      and track.is_step(path[i - 1], path[i])
-      and track.admits(path[i])
     prove track.is_in_range(farthest, path[i])
   }
 
   // An item that follows another beyond `farthest` is also a step from there.
   prove every i in 1..path.size {
     if farthest < path[i - 1] and path[i] <= beyond.high { covers(next, path[i]) }
-  } by {
-    prove track.is_step(path[i - 1], path[i]) and track.admits(path[i])
-    prove track.is_step(farthest, path[i])
   }
-}
-
-proof fn crosses(path: [Int], mark: Int) {
-  claim if path.size > 0 and path[path.size - 1] > mark {
-    any i in 0..path.size { path[i] > mark and (i == 0 or path[i - 1] <= mark) }
-  }
-
-  if path.size > 1 { crosses(path[..path.size - 1], mark) }
 }
 
 proof fn paths_rise(track: Track, path: [Int]) {

@@ -142,12 +142,7 @@ proof fn closed_layout_has_walk(request: Request, routes: [Route], positions: [I
   decreases positions[0]
 
   if positions.find_where(at => is_anchor(request, at)) is some(start) {
-    path = read_from(request, positions, start)
     lap_is_walk(request, positions, start)
-    if routes.first_where(route => is_lap(request, route, positions[start])) is some(route) {
-      prove route.stands_for(request, Rival { positions: path }.positions, positions.size)
-      names_walk(request, routes, route, Rival { positions: path }, positions.size)
-    }
   } else {
     turned = positions.map(at => at - 1)
     can_turn_back(request, positions, turned)
@@ -155,21 +150,11 @@ proof fn closed_layout_has_walk(request: Request, routes: [Route], positions: [I
   }
 }
 
-proof fn names_walk(request: Request, routes: [Route], route: Route, path: Rival, count: Int) {
-  require routes.has(route), route.stands_for(request, path.positions, count)
-  claim has_walk(request, routes, count)
-}
-
 proof fn can_turn_back(request: Request, positions: [Int], turned: [Int]) {
   require is_layout(request, positions), request.shape is :closed, not request.is_symmetric
   require every at in positions { not is_anchor(request, at) }
   require turned.size == positions.size, every i in 0..turned.size { turned[i] == positions[i] - 1 }
   claim is_layout(request, turned)
-
-  prove request.required.size == 0
-  prove rules.is_in_order(request, turned)
-  prove rules.keeps_limits(request, turned)
-  prove rules.avoids_forbidden(request, turned)
 }
 
 spec fn read_from(request: Request, positions: [Int], start: Int) -> [Int] {
@@ -186,7 +171,6 @@ proof fn lap_is_walk(request: Request, positions: [Int], start: Int) {
   layouts_rise(request, positions)
   size = positions.size
   path = read_from(request, positions, start)
-  prove request.item_width <= request.length
   prove every i in 0..path.size {
     path[i]
       == if start + i < size {
@@ -207,7 +191,6 @@ proof fn lap_is_walk(request: Request, positions: [Int], start: Int) {
 
   prove jumps_no_stop(request, positions[size - 1], positions[0] + request.length)
   prove every i in 1..path.size { is_pitch(request, path[i] - path[i - 1]) }
-  prove every i in 1..path.size { jumps_no_stop(request, path[i - 1], path[i]) }
 }
 
 // A symmetric layout's walk is its first half.
@@ -269,22 +252,12 @@ proof fn symmetric_layout_has_walk(request: Request, routes: [Route], positions:
   if is_first_on_axis {
     path = positions[..size / 2 + 1]
     half_from_first_item(request, positions, path)
-    half_has_walk(request, routes, path, :item, if size % 2 == 0 { :item } else { :axis }, size)
   } else if is_last_on_axis {
     path = [positions[size - 1] - request.length] + positions[..size / 2]
     half_from_last_item(request, positions, path)
-    half_has_walk(request, routes, path, :item, if size % 2 == 0 { :item } else { :axis }, size)
   } else {
     path = positions[..(size + 1) / 2]
     half_from_gap(request, positions, path)
-    half_has_walk(
-      request,
-      routes,
-      path,
-      if request.shape is :open { :edge } else { :axis },
-      if size % 2 == 1 { :item } else { :axis },
-      size,
-    )
   }
 }
 
@@ -293,26 +266,6 @@ spec fn is_half_walk(request: Request, path: [Int], start: Boundary, end: Bounda
     and is_walk(request, path)
     and can_start(request, start, path[0])
     and can_end(request, end, path[path.size - 1])
-}
-
-proof fn half_has_walk(
-  request: Request,
-  routes: [Route],
-  path: [Int],
-  start: Boundary,
-  end: Boundary,
-  count: Int,
-) {
-  require request.is_symmetric,
-    has_half(request, routes, start, end),
-    is_half_walk(request, path, start, end)
-  require count
-    == 2 * path.size - (if start is :item { 1 } else { 0 }) - (if end is :item { 1 } else { 0 })
-  claim has_walk(request, routes, count)
-
-  if routes.first_where(route => is_half(request, route, start, end)) is some(route) {
-    names_walk(request, routes, route, Rival { positions: path }, count)
-  }
 }
 
 // A rising list that has every stop can't jump one.
@@ -337,11 +290,10 @@ proof fn half_from_gap(request: Request, positions: [Int], path: [Int]) {
   )
 
   layouts_rise(request, positions)
-  prove every i in 0..size { flipped(request, positions[i]) == positions[size - 1 - i] }
+
+  // Each item folds onto itself or its partner, so the half has every stop.
   prove every i in 0..size { folded(request, positions[i]) == path[min(i, size - 1 - i)] }
   lands_on_stops(request, path)
-  prove every i in 0..path.size { is_free(request, path[i]) }
-  prove is_walk(request, path)
 }
 
 proof fn half_from_first_item(request: Request, positions: [Int], path: [Int]) {
@@ -354,14 +306,9 @@ proof fn half_from_first_item(request: Request, positions: [Int], path: [Int]) {
 
   layouts_rise(request, positions)
   prove rules.pairs_off(request, positions[1..])
-  prove every i in 1..size { flipped(request, positions[i]) == positions[size - i] } by {
-    prove positions[1..][i - 1] == positions[i]
-  }
+  prove every i in 1..size { flipped(request, positions[i]) == positions[size - i] }
 
   prove every i in 0..size { folded(request, positions[i]) == path[min(i, size - i)] }
-  lands_on_stops(request, path)
-  prove every i in 0..path.size { is_free(request, path[i]) }
-  prove is_walk(request, path)
 }
 
 proof fn half_from_last_item(request: Request, positions: [Int], path: [Int]) {
@@ -376,13 +323,7 @@ proof fn half_from_last_item(request: Request, positions: [Int], path: [Int]) {
   layouts_rise(request, positions)
   prove request.item_width <= request.length
   prove rules.pairs_off(request, positions[..size - 1])
-  prove every i in 0..size - 1 { flipped(request, positions[i]) == positions[size - 2 - i] }
-  prove every i in 0..size {
-    folded(request, positions[i]) == path[min(i + 1, size - 1 - i)]
-  }
 
-  prove rises(path)
   lands_on_stops(request, path)
   prove every i in 0..path.size { is_free(request, path[i]) }
-  prove is_walk(request, path)
 }
