@@ -65,9 +65,9 @@ pub fn check_request(request: Request) fails Problem {
 
 // Says as exactly as it can what's wrong with a request that has no layout.
 pub fn explain(request: Request) -> Problem {
-  for at in request.required {
-    for stretch in request.forbidden {
-      if request.blocked_by(stretch).any(span => span.low <= at <= span.high) {
+  for stretch in request.forbidden {
+    for span in request.blocked_by(stretch) {
+      if request.required.first_where(at => span.low <= at <= span.high) is some(at) {
         return :required_is_forbidden(at, stretch)
       }
     }
