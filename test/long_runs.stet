@@ -1,0 +1,40 @@
+// Lays out runs as large as a real job is likely to be, in the built code, and prints their times.
+import random
+import spacing { Limits, Request, Stretch, lay_out }
+
+type WrongCount { job: Text, count: Int }
+
+// A fence in millimeters, with a drain somewhere in each 50 m.
+fn fence(meters: Int) -> Request {
+  var rng = random.new(7)
+  forbidden = List.filled_by(meters / 50, i => {
+    from = i * 50_000 + 5_000 + rng.below(40_000)
+    Stretch { from, to: from + 100 + rng.below(900) }
+  })
+
+  gaps = Limits { min: 1_200, max: 2_400 }
+  Request { length: meters * 1_000 + 77, item_width: 100, gaps, forbidden }
+}
+
+fn time(job: Str, request: Request, expected_count: Int) {
+  start = Clock.monotonic()
+  count = lay_out(request).positions.size
+  Console.print("{job}: {count} items in {(Clock.monotonic() - start).ms()} ms")
+  if count != expected_count { fail WrongCount { job, count } }
+}
+
+fn main() {
+  time("100 km", fence(100_000), 40_075)
+  time("100 km of panels", Request { ..fence(100_000), standard_gap: 2_400 }, 40_075)
+  time("100 km, symmetric", Request { ..fence(100_000), is_symmetric: true }, 40_166)
+  time("10 km, closed", Request { ..fence(10_000), shape: :closed }, 4_007)
+  time("1 km, set count", Request { ..fence(1_000), count: 500 }, 500)
+  time(
+    "1 km of panels, set count",
+    Request { ..fence(1_000), count: 500, standard_gap: 1_800 },
+    500,
+  )
+
+  seam = Request { length: 10_000_000, item_width: 2, gaps: Limits { min: 5, max: 8 } }
+  time("a million rivets", seam, 1_000_000)
+}
