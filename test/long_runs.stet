@@ -2,7 +2,7 @@
 import random
 import spacing { Limits, Request, Stretch, lay_out }
 
-type WrongCount { job: Text, count: Int }
+data WrongCount { job: Text, count: Int }
 
 // A fence in millimeters, with a drain somewhere in each 50 m.
 fn fence(meters: Int) -> Request {
