@@ -15,3 +15,15 @@
 5. I get the count and the symmetry that I asked for. If I set no count, no layout has fewer items.
 6. I'm only told that nothing fits when nothing does.
 7. No layout with that count is more even, or has more standard gaps if I asked for those.
+
+## Other rules that a user would notice
+- An open run that's no longer than its end gaps allow gets no items, and its one gap has to meet both ends' limits. A closed run always has an item.
+- The end gaps count toward evenness and the standard like any other, so they come as near to the other gaps as their limits allow.
+- Two items never share a position, even if they have no width and a gap may be 0.
+- On a closed run, an item may lie across the starting point.
+- Required positions and forbidden stretches may be in any order, and may repeat or overlap. On an open run, a stretch may go past the end.
+- In a symmetric layout, the mirror image of a required position is used too, and that of a forbidden stretch is kept clear.
+- Symmetry is exact, so it can take another item, or leave no layout, when the middle isn't at a whole unit.
+- These are mistakes: limits whose minimum is above their maximum, a standard gap outside `gaps`, a required item that's off the run, a reversed stretch on an open run, and on a closed run, end limits or a stretch past its length.
+- Where a distance doesn't divide exactly, the spare units are spread among the gaps between items, unless that would hit an obstacle.
+- If several layouts are equally good, the same request always gets the same one. Gaps that aren't standard tend to come last. A closed run that's free to turn has an item at its starting point if that's as good, and otherwise just after a stretch.

@@ -1,3 +1,74 @@
 # spacing
 
-Spaces posts, fasteners or ornaments along a run as evenly as possible, around obstacles. SPEC.md describes it.
+A Stet package that spaces posts, fasteners or ornaments along a run as evenly as possible, given required positions, forbidden stretches and limits on every gap. It chooses the count and the positions. Everything is in whole units of your choice, up to 10^15.
+
+Add it to a program with `stet add PATH/TO/THIS/FOLDER local/spacing`.
+
+```stet
+import local/spacing { Limits, Request, Stretch, lay_out }
+
+fn main() {
+  fence = Request {
+    length: 14_000,
+    item_width: 100,
+    gaps: Limits { min: 900, max: 2_400 },
+    start_gap: Limits { min: 0, max: 0 },  // A post is flush with each end.
+    end_gap: Limits { min: 0, max: 0 },
+    required: [3_000],  // A gatepost
+    forbidden: [Stretch { from: 7_100, to: 7_900 }],  // A drain
+  }
+
+  layout = lay_out(fence) catch problem {
+    Console.print("No fence: {problem}")
+    return
+  }
+
+  Console.print("{layout.positions}")  // [0, 1500, 3000, 5000, 6999, 9299, 11600, 13900]
+  Console.print("{layout.gaps}")  // [0, 1400, 1400, 1900, 1899, 2200, 2201, 2200, 0]
+}
+```
+
+demo/main.stet also plans a shirt's buttons and a drum's tacks, and draws them.
+
+## A request
+| Field | Meaning |
+|-|-|
+| `length`, `item_width` | The width may be 0, for marks or to work center to center. |
+| `gaps` | The limits on the clear space between items. |
+| `shape` | `:open` (the default), or `:closed` for a run that comes back to its start. |
+| `start_gap`, `end_gap` | The limits at an open run's ends. Each is the same as `gaps` if you leave it out. |
+| `required` | Positions that must have an item. |
+| `forbidden` | Stretches that no item may touch, even at an edge. On a closed run, one whose `from` is above its `to` passes over the starting point. |
+| `count` | The number of items. Leave it out to get the fewest. |
+| `is_symmetric` | Mirrors the layout about an open run's middle, or a closed run's starting point. |
+| `standard_gap` | Makes as many gaps as possible exactly this size, without adding an item. |
+
+Only the first two rows are needed. A position is the distance from the starting point to an item's **near edge**, and not to its center. Use `Distance.of(n)` to check a number that comes from outside.
+
+## The answer
+A `Layout` has the `positions` in order, and the `gaps`. An open run has a gap before each item and one after the last, and a closed run has one after each item. Of all the layouts with that count, and with the most standard gaps if you set one, it has the least sum of squared gaps.
+
+Otherwise `lay_out` fails with a `Problem`, which prints as a sentence. `:nothing_fits` and `:required_is_forbidden` mean that there's no layout, and the other cases name a mistake in the request.
+
+## What's proved, checked and tested
+The rules are written out in engine/rules.stet, and the claims are on `lay_out`.
+
+**Proved,** for every call that doesn't panic:
+- A request with a mistake is always refused. Any other is only refused if it has no layout at all.
+- No layout has fewer items than the one that you get, unless you set the count.
+- The gaps are the real distances between the positions, and gaps plus items equal the run's length.
+
+**Checked on every call,** by a check that's proved to match the rules: every required position is used, no item touches a forbidden stretch, every gap is within its limits, the symmetry is as you asked, and the count is the one that you set or that was proved to be the fewest. If the search ever broke one of those, or lost a layout that exists, the call would panic and not return it.
+
+**Only tested:** that the layout is the most even and has the most standard gaps, that calls finish without a panic, and which `Problem` you get. The tests compare small runs with a model that tries every layout, and longer ones with a model that works unit by unit.
+
+## Speed
+Time and memory depend on the number of items and obstacles, and hardly at all on the unit. There's no limit on the count, so if requests come from strangers, bound `length / (item_width + gaps.max)`, `count` and the two lists yourself. These fences have an obstacle every 50 m:
+
+| Job | Items | Time |
+|-|-:|-:|
+| 100 km, open | 40,000 | 0.7 s |
+| 10 km, closed, with no required position | 4,000 | 4 s |
+| 4 km, with a set count | 2,000 | 0.7 s |
+| 1 km, with a set count and a standard gap | 500 | 0.1 to 2 s |
+| 4 km, with a set count and a standard gap | 2,000 | up to 35 s, and 1.3 GB |
