@@ -38,6 +38,12 @@ pub fn lay_out(request: Request) -> Layout fails Problem {
     }
   }
 
+  // The reason that's given for a refusal is true, and a mistake is always called one.
+  claim if fails problem { rules.is_reason(request, problem) }
+  claim if not rules.makes_sense(request) {
+    never fails :nothing_fits | :required_is_forbidden(_, _)
+  }
+
   check_request(request)
   track = track_for(request)
   routes = routes_for(request)

@@ -37,6 +37,7 @@ fn describe(stretch: Stretch) -> Text {
 // Fails if a request doesn't make sense.
 pub fn check_request(request: Request) fails Problem {
   claim succeeds == rules.makes_sense(request)
+  claim if fails problem { rules.is_reason(request, problem) }
 
   for limits in [request.gaps, request.start_limits(), request.end_limits()] {
     if limits.min > limits.max { fail :reversed_limits(limits) }
@@ -65,6 +66,9 @@ pub fn check_request(request: Request) fails Problem {
 
 // Says as exactly as it can what's wrong with a request that has no layout.
 pub fn explain(request: Request) -> Problem {
+  proved require rules.makes_sense(request)
+  claim rules.is_reason(request, result)
+
   for stretch in request.forbidden {
     for span in request.blocked_by(stretch) {
       if request.required.first_where(at => span.low <= at <= span.high) is some(at) {

@@ -1,5 +1,6 @@
 // The rules that a layout has to follow, as the proofs read them. Nothing here runs, and nothing
 // here calls the code that it judges.
+import ./problem { Problem }
 import ./request { Limits, Request, Stretch }
 
 // Any list of positions at all, for claims about every layout that there could be.
@@ -24,6 +25,36 @@ pub spec fn is_stretch_sound(request: Request, stretch: Stretch) -> Bool {
     :open => stretch.from <= stretch.to
     :closed => stretch.from <= request.length and stretch.to <= request.length
   }
+}
+
+// Says whether a refusal gives a true reason. A mistake comes before any other reason, and
+// `:nothing_fits` is only for when there's nothing more exact to say.
+pub spec fn is_reason(request: Request, problem: Problem) -> Bool {
+  match problem {
+    :reversed_limits(limits) => limits.min > limits.max
+      and (limits == request.gaps or request.start_gap == limits or request.end_gap == limits)
+    :reversed_stretch(stretch) =>
+      request.shape is :open and request.forbidden.has(stretch) and stretch.from > stretch.to
+    :stretch_off_run(stretch) => request.shape is :closed
+      and request.forbidden.has(stretch)
+      and (stretch.from > request.length or stretch.to > request.length)
+    :required_off_run(at) => is_required(request, at) and not is_on_run(request, at)
+    :closed_run_has_no_ends =>
+      request.shape is :closed and (request.start_gap is not none or request.end_gap is not none)
+    :standard_outside_limits(gap) =>
+      request.standard_gap == gap and not is_within(gap, request.gaps)
+    :required_is_forbidden(at, stretch) => makes_sense(request)
+      and is_required(request, at)
+      and request.forbidden.has(stretch)
+      and touches(request, at, stretch)
+    :nothing_fits => makes_sense(request) and every at in request.required {
+      every stretch in request.forbidden { not touches(request, at, stretch) }
+    }
+  }
+}
+
+spec fn is_required(request: Request, at: Int) -> Bool {
+  any required in request.required { required == at }
 }
 
 // Says whether items at these positions follow every rule of the request.

@@ -62,3 +62,22 @@ test "a standard gap that could never be used is refused" {
   expect message(Request { ..shelf, standard_gap: 31 })
     == "the standard gap of 31 isn't within the limits"
 }
+
+test "a mistake is named ahead of a required item that's forbidden" {
+  clash = Request { ..shelf, required: [50], forbidden: [Stretch { from: 50, to: 55 }] }
+  expect lay_out(Request { ..clash, required: [50, 99] }) fails :required_off_run(99)
+  expect lay_out(Request { ..clash, standard_gap: 9 }) fails :standard_outside_limits(9)
+}
+
+test "a required item can touch a stretch across a closed run's starting point" {
+  ring = Request { ..shelf, shape: :closed, forbidden: [Stretch { from: 1, to: 4 }] }
+  expect message(Request { ..ring, required: [98] }) == "it fits"
+  expect message(Request { ..ring, required: [99] })
+    == "the item required at 99 would touch the forbidden stretch from 1 to 4"
+}
+
+test "a required item isn't blamed when only its mirror image is forbidden" {
+  request = Request { ..shelf, required: [20], forbidden: [Stretch { from: 78, to: 79 }] }
+  expect message(request) == "it fits"
+  expect lay_out(Request { ..request, is_symmetric: true }) fails :nothing_fits
+}
