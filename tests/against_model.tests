@@ -1,8 +1,9 @@
 import random
-import spacing { Request, lay_out }
+import spacing { Request, Shape, lay_out }
 import ./model { Score }
+import ./pair_by_pair
 import ./unit_by_unit
-import ./samples { long_request, small_request, tiny_request }
+import ./samples { long_request, long_symmetric_request, small_request, tiny_request }
 
 // Returns whether the request has a layout.
 fn expect_best(request: Request) -> Bool { expect_score(request, model.best_score(request)) }
@@ -32,6 +33,38 @@ test "a long run gets the score that working unit by unit finds" (seed: u64) {
   var rng = random.new(seed)
   request = long_request(edit rng)
   _ = expect_score(request, unit_by_unit.best_score(request))
+}
+
+test "a long symmetric run gets the score that working pair by pair finds" (seed: u64) {
+  var rng = random.new(seed)
+  for _ in 0..3 {
+    request = long_symmetric_request(edit rng)
+    _ = expect_score(request, pair_by_pair.best_score(request))
+  }
+}
+
+test "working pair by pair finds the same score as trying every layout" (seed: u64) {
+  var rng = random.new(seed)
+  for _ in 0..3 {
+    request = Request { ..small_request(edit rng), is_symmetric: true }
+    best = model.best_score(request)
+    if best?.count != 0 { expect pair_by_pair.best_score(request) == best }
+  }
+}
+
+test "the long symmetric samples have each kind of layout" {
+  var rng = random.new(1), kinds = Set<(Shape, Bool, Bool)>()
+  for _ in 0..200 {
+    request = long_symmetric_request(edit rng)
+    layout = lay_out(request) catch _ { continue }
+    doubled_centers = layout.positions.map(at => 2 * at + request.item_width)
+    is_on_start = request.shape is :closed
+      and (doubled_centers.has(0) or doubled_centers.has(2 * request.length))
+    kinds.add((request.shape, is_on_start, doubled_centers.has(request.length)))
+  }
+
+  // An item or a gap can be at the middle of either shape, and at the start of a closed run.
+  expect kinds.size == 6
 }
 
 test "the samples have both requests that fit and requests that don't" {

@@ -54,7 +54,7 @@ pub fn layout_at(request: Request, positions: [Int]) -> Layout? {
 }
 
 // The distance to an item's nearer edge, when the run is measured in the other direction.
-fn reflection(request: Request, at: Int) -> Int {
+pub fn reflection(request: Request, at: Int) -> Int {
   distance = request.length - (at + request.item_width)
   if request.shape is :closed { distance.floor_mod(request.length) } else { distance }
 }
@@ -93,7 +93,7 @@ fn covers(request: Request, stretch: Stretch, point: Int) -> Bool {
   if request.shape is :open { return stretch.from <= point <= stretch.to }
 
   // A closed run's starting point is at both 0 and its length.
-  place = point % request.length
+  place = point.floor_mod(request.length)
   names: List<Int> = if place == 0 { [0, request.length] } else { [place] }
   names.any(name => {
     if stretch.from <= stretch.to {

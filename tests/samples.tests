@@ -35,6 +35,14 @@ pub fn long_request(edit rng: Rng) -> Request {
   request
 }
 
+// Each obstacle counts twice here, so some are left out, or few of these would have a layout.
+pub fn long_symmetric_request(edit rng: Rng) -> Request {
+  var request = long_request(edit rng)
+  request.is_symmetric = true
+  request.forbidden.truncate(8)
+  request
+}
+
 fn with_extras(edit rng: Rng, take plain: Request) -> Request {
   var request = plain
   length = request.length

@@ -1,5 +1,5 @@
 // A second model, for runs that have too many layouts to try them all. It works out the best score
-// for each item at every single position. It doesn't handle symmetry.
+// for each item at every single position. Symmetric runs are left to pair_by_pair.tests.
 import spacing { Request }
 import ./model { Score, is_clear, is_within }
 
