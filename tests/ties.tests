@@ -1,0 +1,54 @@
+// NOTES.md's rules for choosing among layouts that are equally good.
+import random
+import spacing { Request, lay_out }
+import ./model { score_of }
+import ./samples { long_request, small_request }
+import ./unit_by_unit
+
+fn free_to_turn(request: Request) -> Request {
+  Request {
+    ..request,
+    shape: :closed,
+    start_gap: none,
+    end_gap: none,
+    required: [],
+    forbidden: request.forbidden.filter(
+      stretch => stretch.to <= request.length and stretch.from <= stretch.to
+    ),
+    is_symmetric: false,
+  }
+}
+
+test "a closed run has an item at its start if that's as good, or else after a stretch" (
+  seed: u64,
+) {
+  var rng = random.new(seed)
+  for _ in 0..10 {
+    request = free_to_turn(small_request(edit rng))
+    layout = lay_out(request) catch _ { continue }
+    if unit_by_unit.best_score(Request { ..request, required: [0] }) == score_of(request, layout) {
+      expect layout.positions[0] == 0
+    } else {
+      expect request.forbidden.any(s => layout.positions.has((s.to + 1) % request.length))
+    }
+  }
+}
+
+test "with nothing in the way, the gaps that are far from standard come last" (seed: u64) {
+  var rng = random.new(seed)
+  for _ in 0..10 {
+    plain = Request { ..long_request(edit rng), required: [], forbidden: [] }
+    standard = plain.gaps.min + rng.below(plain.gaps.max - plain.gaps.min + 1)
+    request = Request { ..plain, standard_gap: standard }
+    layout = lay_out(request) catch _ { continue }
+    gaps = if request.shape is :open {
+      layout.gaps[1..layout.gaps.size - 1]
+    } else {
+      layout.gaps[..]
+    }
+
+    // One that's a single unit off is a spare unit, and is spread among the standard ones.
+    first_cut = gaps.find_where(gap => (gap - standard).abs() > 1) else continue
+    expect not gaps[first_cut..].has(standard)
+  }
+}
