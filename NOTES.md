@@ -25,5 +25,5 @@
 - In a symmetric layout, the mirror image of a required position is used too, and that of a forbidden stretch is kept clear.
 - Symmetry is exact, so it can take another item, or leave no layout, when the middle isn't at a whole unit.
 - These are mistakes: limits whose minimum is above their maximum, a standard gap outside `gaps`, a required item that's off the run, a reversed stretch on an open run, and on a closed run, end limits or a stretch past its length.
-- Where a distance doesn't divide exactly, the spare units are spread among the gaps between items, unless that would hit an obstacle.
+- Where a distance doesn't divide exactly, the spare units are spread among the gaps between items, unless that would hit an obstacle. Then each side of an item that's up against an obstacle is spread by itself, if it can be. So is each half of a symmetric layout.
 - If several layouts are equally good, the same request always gets the same one. Gaps that aren't standard tend to come last. A closed run that's free to turn has an item at its starting point if that's as good, and otherwise just after a stretch.

@@ -8,13 +8,30 @@ pub fn spread_spare_units(track: Track, edit path: List<Int>) {
   var start = 0
   while start < path.size - 1 {
     end = end_of_even_part(track, path, start)
-    spread = evenly_between(path[start], path[end], end - start)
-    if spread.all(at => track.is_clear(at)) {
-      for i, at in spread { path[start + i] = at }
+    if spread_if_clear(track, edit path, start, end) {
+      start = end
+      continue
     }
 
-    start = end
+    // An item that's up against an obstacle stays there, and each side of it is spread by itself.
+    // What's after the last such item is left for the next part, which may go further.
+    var held = start
+    for i in start + 1..end {
+      if track.is_clear(path[i] - 1) and track.is_clear(path[i] + 1) { continue }
+      _ = spread_if_clear(track, edit path, held, i)
+      held = i
+    }
+
+    start = if held > start { held } else { end }
   }
+}
+
+// Spreads the items from `start` to `end`, or returns false if one would hit an obstacle.
+fn spread_if_clear(track: Track, edit path: List<Int>, start: Int, end: Int) -> Bool {
+  spread = evenly_between(path[start], path[end], end - start)
+  if not spread.all(at => track.is_clear(at)) { return false }
+  for i, at in spread { path[start + i] = at }
+  true
 }
 
 // Returns how far the steps from `start` stay within one unit of each other, without passing a

@@ -16,3 +16,9 @@ test "an item at a stop stays there" {
 test "a part stays as it was if spreading it would hit an obstacle" {
   expect spread([0, 7, 14, 22, 30], [Span.only(15)], []) == [0, 7, 14, 22, 30]
 }
+
+test "each side of an item that's against an obstacle is spread by itself" {
+  obstacle = Span { low: 31, high: 33 }
+  expect spread([0, 7, 14, 22, 30, 38, 46, 54, 62, 70, 78, 86, 94], [obstacle], [])[..5]
+    == [0, 8, 15, 23, 30]
+}

@@ -1,0 +1,85 @@
+// Where a distance doesn't divide exactly, the longer gaps aren't bunched together.
+import random
+import spacing { Limits, Request, Stretch, lay_out }
+import ./model { is_clear, reflection }
+import ./samples { long_request, long_symmetric_request }
+
+// Says whether any two series of equally many gaps are within a unit of the same length.
+fn is_regular(positions: [Int]) -> Bool {
+  for apart in 1..positions.size {
+    lengths =
+      List.filled_by(positions.size - apart, i => positions[i + apart] - positions[i]).sorted()
+    if lengths[lengths.size - 1] - lengths[0] > 1 { return false }
+  }
+
+  true
+}
+
+fn would_hit_obstacle(request: Request, positions: [Int]) -> Bool {
+  steps = positions.size - 1
+  distance = positions[steps] - positions[0]
+  any i in 0..steps {
+    offset = distance.mul_div(i, steps, :half_up) else panic("the samples are small")
+    not is_usable(request, positions[0] + offset)
+  }
+}
+
+fn is_usable(request: Request, at: Int) -> Bool {
+  is_clear(request, at) and (not request.is_symmetric or is_clear(request, reflection(request, at)))
+}
+
+// Says whether an item is required, or is right beside an obstacle.
+fn is_held(request: Request, at: Int) -> Bool {
+  place = if request.shape is :closed { at.floor_mod(request.length) } else { at }
+  request.required.has(place)
+    or (request.is_symmetric and request.required.has(reflection(request, at)))
+    or not is_usable(request, at - 1)
+    or not is_usable(request, at + 1)
+}
+
+// Returns the items as one row: half of a symmetric layout, or one lap from a fixed item.
+fn as_row(request: Request, positions: [Int]) -> List<Int> {
+  length = request.length
+  if request.is_symmetric {
+    earlier = positions.map(at => at - length)
+    laps = if request.shape is :closed { earlier + positions } else { copy positions }
+    return laps.filter(at => 0 <= 2 * at + request.item_width <= length)
+  }
+
+  if request.shape is :open { return positions }
+  is_turned = not request.required.is_empty() or positions[0] != 0
+  start = if is_turned { positions.find_where(at => is_held(request, at)) } else { some(0) }
+  first = start else panic("a closed run has an item at its start, or one that's held")
+  positions[first..] + positions[..=first].map(at => at + length)
+}
+
+fn expect_spread(request: Request) {
+  layout = lay_out(request) catch _ { return }
+  row = as_row(request, layout.positions)
+  var start = 0
+  for end in 1..row.size {
+    if end < row.size - 1 and not is_held(request, row[end]) { continue }
+    expect is_regular(row[start..=end]) or would_hit_obstacle(request, row[start..=end])
+    start = end
+  }
+}
+
+test "spare units are spread from each held item to the next, if there's room" (seed: u64) {
+  var rng = random.new(seed)
+  expect_spread(Request { ..long_request(edit rng), standard_gap: none })
+  expect_spread(Request { ..long_symmetric_request(edit rng), standard_gap: none })
+}
+
+test "one obstacle doesn't bunch up the spare units of a whole run" {
+  request = Request {
+    length: 285,
+    item_width: 1,
+    gaps: Limits { min: 4, max: 11 },
+    required: [237],
+    forbidden: [Stretch { from: 173, to: 176 }],
+    count: 36,
+  }
+
+  // The 22 gaps from the first item to the one just after the stretch average 6.77.
+  expect lay_out(request).gaps[1..12] == [7, 7, 6, 7, 7, 7, 6, 7, 7, 7, 7]
+}
