@@ -1,4 +1,7 @@
 // How bad a layout is. Of two with the same count, the one with the lower cost is chosen.
+part lemmas/cost
+
+import ./rules { Score }
 
 // A gap is counted twice, as it would be in a symmetric layout, unless it lies across the axis and
 // is its own mirror image. That makes no difference to other layouts.
@@ -14,7 +17,16 @@ pub data Cost {
 
 pub Cost is Ordered
 
+// The same numbers, for proofs, whose arithmetic has no limit.
+pub spec fn Cost.score(self) -> Score { Score { off_standard: @off_standard, squares: @squares } }
+
+pub spec fn gap_score(gap: Int, copies: Int, standard: Int?) -> Score {
+  Score { off_standard: if standard == gap { 0 } else { copies }, squares: copies * gap * gap }
+}
+
 pub fn Cost.of_gap(gap: Int, copies: Int, standard: Int?) -> Cost {
+  claim result.score() == gap_score(gap, copies, standard)
+
   Cost { off_standard: if standard == gap { 0 } else { copies }, squares: i128(gap) * gap * copies }
 }
 
@@ -24,7 +36,11 @@ pub fn Cost.plus(self, other: Cost) -> Cost {
 
 // The sum of the squares of `count` whole numbers that add up to `total` and differ by at most 1.
 pub fn even_squares(total: Int, count: Int) -> i128 {
-  small = i128(total / count)
-  large_count = total % count
+  claim if count > 0 { result == shared_squares(total, count) } by {
+    tangent_touches(total.floor_div(count), total, count)
+  }
+
+  small = i128(total.floor_div(count))
+  large_count = total.floor_mod(count)
   small * small * count + (2 * small + 1) * large_count
 }

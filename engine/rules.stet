@@ -165,3 +165,15 @@ pub spec fn last_gap(request: Request, positions: [Int]) -> Int {
   end = if request.shape is :open { request.length } else { request.length + positions[0] }
   end - positions[positions.size - 1] - request.item_width
 }
+
+// How far a layout is from the ideal. Standard gaps count first, and then evenness.
+pub spec data Score { off_standard: Int = 0, squares: Int = 0 }
+
+pub spec fn Score.is_at_most(self, other: Score) -> Bool {
+  @off_standard < other.off_standard
+    or (@off_standard == other.off_standard and @squares <= other.squares)
+}
+
+pub spec fn Score.plus(self, other: Score) -> Score {
+  Score { off_standard: @off_standard + other.off_standard, squares: @squares + other.squares }
+}

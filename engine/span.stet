@@ -35,6 +35,10 @@ pub fn Span.up_to(self, high: Int) -> Span { Span { low: @low, high: min(@high, 
 // Returns the first number that passes a test, or `high + 1` if none does. This is a binary search,
 // so every number after one that passes has to pass too.
 pub fn Span.first_where(self, passes: fn(Int) -> Bool) -> Int {
+  claim min(@low, @high + 1) <= result <= @high + 1
+  claim if result > @low { not passes(result - 1) }
+  claim if result <= @high { passes(result) }
+
   if @is_empty() or not passes(@high) { return @high + 1 }
   if passes(@low) { return @low }
 
@@ -58,5 +62,34 @@ pub fn Span.split_by(self, answer: fn(Int) -> Bool) -> [Span; 2] {
 
 // Returns the first number where a convex function is least. The span can't be empty.
 pub fn Span.lowest_point(self, height: fn(Int) -> i128) -> Int {
+  claim if @low <= @high {
+    @holds(result)
+      and (result == @low or height(result) < height(result - 1))
+      and (result == @high or height(result) <= height(result + 1))
+  }
+
   @up_to(@high - 1).first_where(at => height(at + 1) >= height(at))
+}
+
+pub spec fn is_convex(height: fn(Int) -> Int, low: Int, high: Int) -> Bool {
+  every at in low + 1..high { 2 * height(at) <= height(at - 1) + height(at + 1) }
+}
+
+// A convex function never falls, going away from a point that's no higher than its neighbors.
+pub proof fn convex_rises(height: fn(Int) -> Int, lowest: Int, near: Int, far: Int) {
+  require lowest <= near <= far, is_convex(height, lowest, far)
+  require lowest == far or height(lowest) <= height(lowest + 1)
+  claim height(near) <= height(far) and (lowest == far or height(far - 1) <= height(far))
+  decreases far - lowest
+
+  if lowest < far { convex_rises(height, lowest, min(near, far - 1), far - 1) }
+}
+
+pub proof fn convex_falls(height: fn(Int) -> Int, lowest: Int, near: Int, far: Int) {
+  require far <= near <= lowest, is_convex(height, far, lowest)
+  require lowest == far or height(lowest) <= height(lowest - 1)
+  claim height(near) <= height(far) and (lowest == far or height(far + 1) <= height(far))
+  decreases lowest - far
+
+  if far < lowest { convex_falls(height, lowest, max(near, far + 1), far + 1) }
 }
