@@ -1,5 +1,8 @@
 // The cheapest way to put one item at each position, as a list of pieces that each have one curve.
-import ./curve { Curve }
+part lemmas/piece
+
+import ./curve { Curve, steeper_changes_once, steeper_gains }
+import ./rules { Score }
 import ./span { Span }
 
 // How to get back to the item before.
@@ -26,19 +29,51 @@ pub fn Piece.within(self, span: Span) -> Piece { Piece { ..self, span: @span.int
 // Returns the cheapest of the candidates at each position, in order. Of two that have the same
 // curve, the earlier one wins.
 pub fn cheapest(candidates: [Piece]) -> List<Piece> {
+  proved require all_apply(candidates)
+  claim are_in_order(result) and all_apply(result)
+  claim every at: Int { is_cheapest_at(choice_in(result, at), candidates, at) }
   decreases candidates.size
 
   if candidates.size <= 1 { return candidates.filter(piece => not piece.span.is_empty()) }
   half = candidates.size / 2
-  merge(cheapest(candidates[..half]), cheapest(candidates[half..]))
+  earlier = cheapest(candidates[..half])
+  later = cheapest(candidates[half..])
+  merged = merge(earlier, later)
+  prove every at: Int { is_cheapest_at(choice_in(merged, at), candidates, at) } by {
+    halves_merge(
+      candidates,
+      half,
+      choice_in(earlier, at),
+      choice_in(later, at),
+      choice_in(merged, at),
+      at,
+    )
+  }
+
+  merged
 }
 
 fn merge(earlier: [Piece], later: [Piece]) -> List<Piece> {
+  proved require are_in_order(earlier), are_in_order(later), all_apply(earlier), all_apply(later)
+  claim are_in_order(result) and all_apply(result)
+  claim every at: Int {
+    is_cheaper_at(choice_in(result, at), choice_in(earlier, at), choice_in(later, at), at)
+  }
+
   var merged = List<Piece>(), i = 0, j = 0
   var rest = Span { low: Int.min_value(), high: Int.max_value() }
   while earlier.get(i) is some(whole_a) and later.get(j) is some(whole_b) {
+    invariant rest.high == Int.max_value() and can_add(merged, rest.low)
+    invariant is_next(earlier, i, rest.low) and is_next(later, j, rest.low)
+    invariant every at: Int {
+      if at < rest.low {
+        is_cheaper_at(choice_in(merged, at), choice_in(earlier, at), choice_in(later, at), at)
+      }
+    }
+
     a = whole_a.within(rest)
     b = whole_b.within(rest)
+    spec done = rest.low
     if a.span.low < b.span.low {
       add(edit merged, a.within(rest.up_to(b.span.low - 1)))
     } else if b.span.low < a.span.low {
@@ -48,33 +83,114 @@ fn merge(earlier: [Piece], later: [Piece]) -> List<Piece> {
     }
 
     rest.low = merged[merged.size - 1].span.high + 1
+    prove done < rest.low and rest.low - 1 <= min(a.span.high, b.span.high)
+    prove every at in done..rest.low {
+      choice_in(earlier, at) == a.choice_at(at) and choice_in(later, at) == b.choice_at(at)
+    }
+
     if a.span.high < rest.low { i += 1 }
     if b.span.high < rest.low { j += 1 }
   }
 
-  for piece in earlier[i..] { add(edit merged, piece.within(rest)) }
-  for piece in later[j..] { add(edit merged, piece.within(rest)) }
+  add_rest(edit merged, earlier, i, rest)
+  add_rest(edit merged, later, j, rest)
   merged
 }
 
 // Adds the cheaper of two pieces, where they overlap. While one stays the steeper, they can only
 // cross once.
 fn add_cheaper(edit pieces: List<Piece>, a: Piece, b: Piece) {
-  for side in a.span.intersection(b.span).split_by(at => a.curve.is_steeper_at(b.curve, at)) {
-    for part in side.split_by(at => b.beats_at(a, at)) {
-      if part.is_empty() { continue }
-      add(edit pieces, if b.beats_at(a, part.low) { b.within(part) } else { a.within(part) })
+  spec both = Span { low: max(a.span.low, b.span.low), high: min(a.span.high, b.span.high) }
+
+  proved require a.applies(), b.applies(), both.low <= both.high, can_add(pieces, both.low)
+  claim ends_at(pieces, both.high) and adds_cheaper(pieces, old pieces, a, b, both)
+
+  [first, second] = a.span.intersection(b.span).split_by(at => a.curve.is_steeper_at(b.curve, at))
+  add_cheaper_on(edit pieces, a, b, first)
+  if second.is_empty() { return }
+  add_cheaper_on(edit pieces, a, b, second)
+}
+
+fn add_cheaper_on(edit pieces: List<Piece>, a: Piece, b: Piece, side: Span) {
+  proved require a.applies(), b.applies(), side.low <= side.high, can_add(pieces, side.low)
+  proved require a.span.holds(side.low),
+    a.span.holds(side.high),
+    b.span.holds(side.low),
+    b.span.holds(side.high)
+  proved require a.curve.is_steeper(b.curve, side.low) == a.curve.is_steeper(b.curve, side.high)
+  claim ends_at(pieces, side.high) and adds_cheaper(pieces, old pieces, a, b, side)
+
+  [first, second] = side.split_by(at => b.beats_at(a, at))
+  (winner, loser) = if b.beats_at(a, first.low) { (b, a) } else { (a, b) }
+  prove every at in first.low..=first.high { b.beats(a, at) == b.beats(a, first.low) } by {
+    winner_changes_once(a, b, side, first.low, at, first.high)
+  }
+
+  prove every at in second.low..=second.high { b.beats(a, at) != b.beats(a, first.low) } by {
+    winner_changes_once(a, b, side, second.low, at, second.high)
+  }
+
+  add(edit pieces, winner.within(first))
+  if not second.is_empty() { add(edit pieces, loser.within(second)) }
+}
+
+// Adds what's left of one list, once the other has run out.
+fn add_rest(edit pieces: List<Piece>, others: [Piece], start: Int, rest: Span) {
+  proved require are_in_order(others),
+    all_apply(others),
+    is_next(others, start, rest.low),
+    rest.high == Int.max_value()
+  proved require start == others.size or can_add(pieces, rest.low)
+  claim if start == others.size {
+    pieces == old pieces
+  } else {
+    are_in_order(pieces) and all_apply(pieces)
+  }
+
+  claim every at: Int {
+    choice_in(pieces, at)
+      == if at < rest.low {
+        choice_in(old pieces, at)
+      } else {
+        choice_in(others, at) else choice_in(old pieces, at)
+      }
+  }
+
+  for i in start..others.size {
+    invariant if i == start {
+      pieces == old pieces
+    } else {
+      ends_at(pieces, others[i - 1].span.high)
     }
+
+    invariant every at: Int {
+      choice_in(pieces, at)
+        == if i > start and rest.low <= at <= others[i - 1].span.high {
+          choice_in(others, at) else choice_in(old pieces, at)
+        } else {
+          choice_in(old pieces, at)
+        }
+    }
+
+    add(edit pieces, others[i].within(rest))
   }
 }
 
 // A tie goes to the curve with more shares, which tends to be the cheapest over a longer span.
 fn Piece.beats_at(self, other: Piece, at: Int) -> Bool {
+  claim if @curve.shares >= 0 and other.curve.shares >= 0 { result == @beats(other, at) }
+
   (@curve.cost_at(at), other.curve.shares) < (other.curve.cost_at(at), @curve.shares)
 }
 
 // Adds a piece at the end, as part of the last one if it continues that.
 fn add(edit pieces: List<Piece>, piece: Piece) {
+  proved require piece.applies(), piece.span.low <= piece.span.high, can_add(pieces, piece.span.low)
+  claim ends_at(pieces, piece.span.high)
+  claim every at: Int {
+    choice_in(pieces, at) == (piece.choice_at(at) else choice_in(old pieces, at))
+  }
+
   if pieces.last() is some(last) and piece.continues(last) {
     pieces[pieces.size - 1].span.high = piece.span.high
   } else {

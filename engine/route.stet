@@ -28,6 +28,12 @@ pub table Boundary.gap_copies(self) -> Int {
 // If a route is mirrored, its path is only the first half of a layout.
 pub data Route { start: Boundary, first: Span, last: Span, end: Boundary, is_mirrored: Bool }
 
+// An item at a boundary has one position at most, and a gap there isn't negative.
+pub spec fn Route.is_sound(self) -> Bool {
+  (if @start is :item { @first.low >= @first.high } else { @first.low >= 0 })
+    and (if @end is :item { @last.low >= @last.high })
+}
+
 pub spec fn Route.is_followed_by(self, track: Track, path: [Int]) -> Bool {
   path.size > 0
     and track.is_path(path)
@@ -85,10 +91,15 @@ pub fn Route.positions(self, request: Request, path: [Int]) -> List<Int> {
 }
 
 pub fn track_for(request: Request) -> Track {
-  claim carries_walks(request, result)
+  claim carries_walks(request, result) and has_pitch_of(request, result)
 
   extent = Span { low: -request.length, high: 2 * request.length }
   Track.new(pitch(request), extent, blocked(request), stops(request))
+}
+
+pub spec fn has_pitch_of(request: Request, track: Track) -> Bool {
+  track.pitch.low == max(1, request.gaps.min + request.item_width)
+    and track.pitch.high == request.gaps.max + request.item_width
 }
 
 // Even items with no width can't share a position.
@@ -130,6 +141,7 @@ fn in_first_half(request: Request, at: Int) -> Int {
 // If the request has a layout with any items, then a path along one of these has the same gaps.
 pub fn routes_for(request: Request) -> List<Route> {
   claim misses_no_layout(request, result)
+  claim every route in result { route.is_sound() }
 
   if request.shape is :closed and request.length == 0 { return [] }
   if request.is_symmetric { return halves(request) }

@@ -3,14 +3,17 @@
 import ./bound { Remainder }
 import ./cost { Cost, both_sides }
 import ./curve { Curve }
-import ./piece { Piece, cheapest }
+import ./piece { Piece, all_apply, cheapest }
 import ./request { Request }
-import ./route { Route }
+import ./route { Route, has_pitch_of }
+import ./rules
 import ./span { Span }
 import ./spread { spread_spare_units }
 import ./track { Track }
 
 type Search { request: read Request, track: read Track, route: Route, size: Int }
+  claim rules.makes_sense(@request) and has_pitch_of(@request, @track) and @route.is_sound()
+
 data Found { positions: List<Int>, cost: Cost }
 
 // How many pieces the rough search keeps for each item. It only affects speed.
@@ -18,6 +21,9 @@ const rough_width = 16
 
 // Returns the positions of the most even layout that has `count` items, if there is one.
 pub fn most_even(request: Request, track: Track, routes: [Route], count: Int) -> List<Int>? {
+  proved require rules.makes_sense(request), has_pitch_of(request, track)
+  proved require every route in routes { route.is_sound() }
+
   if count == 0 { return [] }
   searches =
     routes.filter_map(route => Search { request, track, route, size: try route.path_size(count) })
@@ -43,6 +49,10 @@ fn best_of(searches: [Search], budget: Cost?, width: Int?) -> Found? {
 fn Search.best_layout(self, budget: Cost?, width: Int?) -> Found? {
   var layers = List<List<Piece>>()
   for i, window in @windows() {
+    invariant every layer in layers {
+      all_apply(layer) and every piece in layer { piece.span.low <= piece.span.high }
+    }
+
     candidates = if layers.last() is some(layer) { @next_pieces(layer) } else { @first_pieces() }
     pieces = @clear_parts(cheapest(candidates.map(piece => piece.within(window))))
     remainder = Remainder { request: @request, route: @route, steps: @size - 1 - i }
@@ -60,6 +70,8 @@ fn Search.best_layout(self, budget: Cost?, width: Int?) -> Found? {
 
 // Returns the pieces that could lead to a path within the budget, or the best `width` of those.
 fn promising(pieces: [Piece], remainder: Remainder, budget: Cost?, width: Int?) -> List<Piece> {
+  claim every piece in result { pieces.has(piece) }
+
   var ranked = pieces.map(piece => (remainder.least_cost(piece), piece))
   if budget is some(limit) { ranked.retain(((cost, _)) => cost <= limit) }
   if width is some(most) and ranked.size > most {
@@ -86,6 +98,8 @@ fn Search.windows(self) -> List<Span> {
 }
 
 fn Search.first_pieces(self) -> List<Piece> {
+  claim all_apply(result)
+
   span = @route.first
   if @route.start is :item {
     return [Piece { span, curve: Curve.pinned(span.low, Cost {}) }]
@@ -104,6 +118,10 @@ fn Search.first_pieces(self) -> List<Piece> {
 }
 
 fn Search.next_pieces(self, layer: [Piece]) -> List<Piece> {
+  claim if all_apply(layer) and every piece in layer { piece.span.low <= piece.span.high } {
+    all_apply(result)
+  }
+
   var next = List<Piece>()
   for piece in layer { @add_steps_from(edit next, piece) }
 
@@ -121,6 +139,10 @@ fn Search.next_pieces(self, layer: [Piece]) -> List<Piece> {
 // it can. Elsewhere, since the cost is convex, the best step is pressed against whatever rules that
 // out: one end of the piece, or one of the gap's limits.
 fn Search.add_steps_from(self, edit next: List<Piece>, piece: Piece) {
+  claim if all_apply(old next) and piece.applies() and piece.span.low <= piece.span.high {
+    all_apply(next)
+  }
+
   width = @request.item_width
   gaps = @track.pitch.shifted(-width)
   span = piece.span
@@ -174,6 +196,9 @@ fn Search.gap_cost(self, gap: Int, copies: Int) -> Cost {
 }
 
 fn Search.clear_parts(self, pieces: [Piece]) -> List<Piece> {
+  claim if all_apply(pieces) { all_apply(result) }
+  claim every piece in result { piece.span.low <= piece.span.high }
+
   pieces.flat_map(piece => @track.clear_parts(piece.span).map(span => piece.within(span)))
 }
 

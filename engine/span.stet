@@ -36,8 +36,8 @@ pub fn Span.up_to(self, high: Int) -> Span { Span { low: @low, high: min(@high, 
 // so every number after one that passes has to pass too.
 pub fn Span.first_where(self, passes: fn(Int) -> Bool) -> Int {
   claim min(@low, @high + 1) <= result <= @high + 1
-  claim if result > @low { not passes(result - 1) }
-  claim if result <= @high { passes(result) }
+  claim if result > @low { value_at(passes, result - 1) == false }
+  claim if result <= @high { value_at(passes, result) == true }
 
   if @is_empty() or not passes(@high) { return @high + 1 }
   if passes(@low) { return @low }
@@ -54,6 +54,26 @@ pub fn Span.first_where(self, passes: fn(Int) -> Bool) -> Int {
 // Splits a span where a test's answer changes, which it may do at most once. If it never does, the
 // second part is empty.
 pub fn Span.split_by(self, answer: fn(Int) -> Bool) -> [Span; 2] {
+  spec first = result[0]
+  spec second = result[1]
+
+  claim if @low <= @high {
+    first.low == @low
+      and @holds(first.high)
+      and second.low == first.high + 1
+      and second.high == @high
+  } else {
+    first.low > first.high and second.low > second.high
+  }
+
+  claim if @low < @high {
+    value_at(answer, @low) is some(early)
+      and value_at(answer, first.high) == early
+      and if second.low <= @high {
+        value_at(answer, second.low) == not early and value_at(answer, @high) == not early
+      }
+  }
+
   if @low >= @high { return [self, @from(@high + 1)] }
   first_answer = answer(@low)
   change = @first_where(at => answer(at) != first_answer)
@@ -62,11 +82,9 @@ pub fn Span.split_by(self, answer: fn(Int) -> Bool) -> [Span; 2] {
 
 // Returns the first number where a convex function is least. The span can't be empty.
 pub fn Span.lowest_point(self, height: fn(Int) -> i128) -> Int {
-  claim if @low <= @high {
-    @holds(result)
-      and (result == @low or height(result) < height(result - 1))
-      and (result == @high or height(result) <= height(result + 1))
-  }
+  claim if @low <= @high { @holds(result) }
+  claim if @low < result <= @high { rises_after(height, result - 1) == false }
+  claim if @low <= result < @high { rises_after(height, result) == true }
 
   @up_to(@high - 1).first_where(at => height(at + 1) >= height(at))
 }
@@ -93,3 +111,9 @@ pub proof fn convex_falls(height: fn(Int) -> Int, lowest: Int, near: Int, far: I
 
   if far < lowest { convex_falls(height, lowest, max(near, far + 1), far + 1) }
 }
+
+// To a proof, these are none if the function would panic. So a claim that gives them a value also
+// says that the call returned, which lets a caller use that function's own claims.
+pub fn value_at(test: fn(Int) -> Bool, at: Int) -> Bool? { test(at) }
+
+pub fn rises_after(height: fn(Int) -> i128, at: Int) -> Bool? { height(at + 1) >= height(at) }

@@ -1,0 +1,108 @@
+// How a curve's cost changes from one position to the next, and with one more gap.
+part of curve
+
+pub spec fn Curve.largest_share(self, at: Int) -> Int {
+  opaque
+
+  claim if @shares > 0 {
+    (result - 1) * @shares < 2 * (at - @origin) - 1 <= result * @shares
+  }
+
+  if @shares <= 0 { 0 } else { (2 * (at - @origin) - 1).ceil_div(@shares) }
+}
+
+pub spec fn Curve.smallest_share(self, at: Int) -> Int {
+  opaque
+
+  claim if @shares > 0 {
+    result * @shares <= 2 * (at - @origin) + 1 < (result + 1) * @shares
+  }
+
+  if @shares <= 0 { 0 } else { (2 * (at - @origin) + 1).floor_div(@shares) }
+}
+
+pub spec fn Curve.is_steeper(self, other: Curve, at: Int) -> Bool {
+  opaque
+  (2 * (at - @origin) + 1) * other.shares > (2 * (at - other.origin) + 1) * @shares
+}
+
+pub spec fn Curve.squares_at(self, at: Int) -> Int { @score_at(at).squares }
+
+pub proof fn curves_are_convex(curve: Curve, at: Int) {
+  claim 2 * curve.squares_at(at) <= curve.squares_at(at - 1) + curve.squares_at(at + 1)
+
+  shared_squares_are_convex(2 * (at - curve.origin), curve.shares)
+}
+
+// A move of one unit adds two to the total, and each goes to a share that's then the smallest.
+proof fn rise_of_curve(curve: Curve, at: Int) {
+  spec total = 2 * (at - curve.origin)
+
+  require curve.shares > 0
+
+  claim curve.squares_at(at + 1) - curve.squares_at(at)
+    == 2 * (total.floor_div(curve.shares) + (total + 1).floor_div(curve.shares) + 1)
+
+  first = total.floor_div(curve.shares)
+  second = (total + 1).floor_div(curve.shares)
+  tangent_touches(first, total, curve.shares)
+  tangent_touches(first, total + 1, curve.shares)
+  tangent_touches(second, total + 1, curve.shares)
+  tangent_touches(second, total + 2, curve.shares)
+}
+
+proof fn higher_mean_rises_faster(a: Curve, b: Curve, at: Int) {
+  spec mean_a = 2 * (at - a.origin) + 1
+  spec mean_b = 2 * (at - b.origin) + 1
+
+  require a.shares > 0, b.shares > 0, mean_a * b.shares >= mean_b * a.shares
+
+  claim a.squares_at(at + 1) - a.squares_at(at) >= b.squares_at(at + 1) - b.squares_at(at)
+
+  rise_of_curve(a, at)
+  rise_of_curve(b, at)
+  first = (mean_b - 1).floor_div(b.shares)
+  second = mean_b.floor_div(b.shares)
+  prove first * b.shares * a.shares < mean_b * a.shares
+  prove first * a.shares < mean_a
+  prove second * b.shares * a.shares <= mean_b * a.shares
+  prove second * a.shares <= mean_a
+  prove first <= (mean_a - 1).floor_div(a.shares) and second <= mean_a.floor_div(a.shares)
+}
+
+pub proof fn steeper_changes_once(a: Curve, b: Curve, low: Int, at: Int, high: Int) {
+  require low <= at <= high, a.is_steeper(b, low) == a.is_steeper(b, high)
+  claim a.is_steeper(b, at) == a.is_steeper(b, low)
+
+  unfold a.is_steeper(b, low)
+  unfold a.is_steeper(b, at)
+  unfold a.is_steeper(b, high)
+  slope = b.shares - a.shares
+  if slope >= 0 {
+    prove low * slope <= at * slope <= high * slope
+  } else {
+    prove low * slope >= at * slope >= high * slope
+  }
+}
+
+// While one curve stays the steeper, the difference between the two only moves one way.
+pub proof fn steeper_gains(a: Curve, b: Curve, low: Int, high: Int) {
+  spec gain = a.squares_at(high) - a.squares_at(low) - (b.squares_at(high) - b.squares_at(low))
+
+  require a.shares > 0, b.shares > 0, low <= high, a.is_steeper(b, low) == a.is_steeper(b, high)
+
+  claim if a.is_steeper(b, low) { gain >= 0 } else { gain <= 0 }
+
+  decreases high - low
+
+  if low < high {
+    steeper_changes_once(a, b, low, high - 1, high)
+    steeper_gains(a, b, low, high - 1)
+    unfold a.is_steeper(b, high - 1)
+    if a.is_steeper(b, low) {
+      higher_mean_rises_faster(a, b, high - 1)
+    } else {
+      higher_mean_rises_faster(b, a, high - 1)
+    }
+  }
+}
