@@ -105,6 +105,8 @@ pub fn Track.farthest_from(self, at: Int) -> Int {
 
 // Returns where one step from a clear part can land, whether or not it's clear there.
 pub fn Track.reach_from(self, span: Span) -> Span {
+  // No step is allowed between items that have no width and no gap.
+  if @pitch.is_empty() { return @pitch }
   Span { low: span.low + @pitch.low, high: @farthest_from(span.high) }
 }
 

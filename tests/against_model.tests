@@ -1,5 +1,5 @@
 import random
-import spacing { Request, Shape, lay_out }
+import spacing { Limits, Request, Shape, lay_out }
 import ./model { Score }
 import ./pair_by_pair
 import ./unit_by_unit
@@ -22,6 +22,30 @@ fn expect_score(request: Request, best: Score?) -> Bool {
 test "a tiny run gets the best of all its layouts, or has none" (seed: u64) {
   var rng = random.new(seed)
   for _ in 0..20 { _ = expect_best(tiny_request(edit rng)) }
+}
+
+// Random samples seldom have several of these zeros at once.
+test "every run of up to four units gets the best of its layouts, or has none" {
+  limits = [(0, 0), (0, 1), (1, 1), (0, 4)].map(((min, max)) => Limits { min, max })
+  ends = each(none, some(limits[0]), some(limits[3]))
+  shape: Shape = if ends is none { each(Shape.all) } else { :open }
+  plain = Request {
+    length: each(0..=4),
+    shape,
+    item_width: each(0..=2),
+    gaps: limits[0],
+    start_gap: ends,
+    end_gap: ends,
+  }
+
+  for gaps in limits {
+    for count in [none, some(0), some(1), some(2), some(3)] {
+      for standard_gap in [none, some(gaps.min)] {
+        _ = expect_best(Request { ..plain, gaps, count, standard_gap })
+        _ = expect_best(Request { ..plain, gaps, count, standard_gap, is_symmetric: true })
+      }
+    }
+  }
 }
 
 test "a small run gets the best of all its layouts, or has none" (seed: u64) {

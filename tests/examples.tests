@@ -133,3 +133,14 @@ test "spare units are spread along the run" {
 
   expect lay_out(cuff).gaps == [5, 6, 5, 5, 5, 6, 5, 5]
 }
+
+test "marks that can't be apart only fit one at a time" {
+  ends = Limits { min: 0, max: 5 }
+  marks = Request { length: 6, item_width: 0, gaps: flush, start_gap: ends, end_gap: ends }
+  expect lay_out(marks).positions == [3]
+  expect lay_out(Request {
+    ..marks,
+    count: each(2, 3),
+    is_symmetric: each(false, true),
+  }) fails :nothing_fits
+}
