@@ -3,7 +3,7 @@ part lemmas/count
 
 import ./layout { checked_layout }
 import ./request { Request }
-import ./route { Route, carries_walks, has_walk, is_layout, misses_no_layout }
+import ./route { Route, carries_walks, has_path, has_walk, is_layout, misses_no_layout }
 import ./rules { Rival }
 import ./span { Span, covers }
 import ./track { Track }
@@ -19,6 +19,11 @@ pub fn choose_count(request: Request, track: Track, routes: [Route]) -> Int? {
     }
   }
 
+  claim if result is some(count) {
+    (count == 0 and rules.allows(request, []))
+      or (has_path(track, routes, count) and (request.count is none or request.count == count))
+  }
+
   if checked_layout(request, []) is not none { return 0 }
 
   count = request.count else return fewest_items(request, track, routes)
@@ -28,6 +33,7 @@ pub fn choose_count(request: Request, track: Track, routes: [Route]) -> Int? {
 fn can_have_count(request: Request, track: Track, routes: [Route], count: Int) -> Bool {
   proved require carries_walks(request, track)
   claim if has_walk(request, routes, count) { result }
+  claim if result { has_path(track, routes, count) }
 
   for route in routes {
     if route.path_size(count) is some(size) and has_path_of_size(track, route, size) { return true }
@@ -42,6 +48,8 @@ fn fewest_items(request: Request, track: Track, routes: [Route]) -> Int? {
     if has_walk(request, routes, count) { result is some(least) and least <= count }
   }
 
+  claim if result is some(count) { has_path(track, routes, count) }
+
   var fewest: Int? = none
   for route in routes {
     items = route.item_count(shortest_path_size(track, route) else continue)
@@ -55,6 +63,8 @@ fn has_path_of_size(track: Track, route: Route, size: Int) -> Bool {
   claim every path: Rival {
     if route.is_followed_by(track, path.positions) and path.positions.size == size { result }
   }
+
+  claim if result { route.has_path_of(track, size) }
 
   if size < 1 { return false }
   prove every path: Rival {
@@ -73,7 +83,9 @@ fn has_path_of_size(track: Track, route: Route, size: Int) -> Bool {
 
   whole = Span { low: route.first.low, high: route.last.high }
   var reached = track.clear_parts(route.first)
+  proof first_items_are_reached(track, route, reached)
   for i in 1..size {
+    invariant are_reached(track, route, reached, i)
     invariant every path: Rival {
       if route.is_followed_by(track, path.positions) and path.positions.size == size {
         covers(reached, path.positions[i - 1])
@@ -91,9 +103,12 @@ fn has_path_of_size(track: Track, route: Route, size: Int) -> Bool {
     }
 
     if reached.is_empty() { return false }
-    reached = track.step(reached, whole)
+    next = track.step(reached, whole)
+    proof next_items_are_reached(track, route, reached, i, next)
+    reached = next
   }
 
+  proof reaching_the_end_is_a_path(track, route, reached, size)
   reached.any(span => span.overlaps(route.last))
 }
 
@@ -106,7 +121,10 @@ fn shortest_path_size(track: Track, route: Route) -> Int? {
     }
   }
 
+  claim if result is some(size) { route.has_path_of(track, size) }
+
   var reached = track.clear_parts(route.first), size = 1
+  proof first_items_are_reached(track, route, reached)
   spec var passed = route.first.low - 1
   prove every path: Rival {
     if route.is_followed_by(track, path.positions) { is_caught(path.positions, reached, passed, 1) }
@@ -115,6 +133,7 @@ fn shortest_path_size(track: Track, route: Route) -> Int? {
   }
 
   while reached.map(span => span.high).max() is some(farthest) {
+    invariant are_reached(track, route, reached, size)
     invariant every span in reached { passed < span.low <= span.high }
     invariant every path: Rival {
       if route.is_followed_by(track, path.positions) {
@@ -122,6 +141,7 @@ fn shortest_path_size(track: Track, route: Route) -> Int? {
       }
     }
 
+    proof reaching_the_end_is_a_path(track, route, reached, size)
     if reached.any(span => span.overlaps(route.last)) { return size }
     beyond = Span { low: farthest + 1, high: track.farthest_from(farthest) }
     next = track.step(reached, beyond.up_to(route.last.high))
@@ -133,6 +153,7 @@ fn shortest_path_size(track: Track, route: Route) -> Int? {
       stays_caught(track, route, path.positions, reached, passed, size, beyond, next)
     }
 
+    proof next_items_are_reached(track, route, reached, size, next)
     reached = next
     size += 1
     spec passed = farthest

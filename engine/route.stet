@@ -41,6 +41,21 @@ pub spec fn Route.is_followed_by(self, track: Track, path: [Int]) -> Bool {
     and @last.holds(path[path.size - 1])
 }
 
+pub spec fn Route.has_path_of(self, track: Track, size: Int) -> Bool {
+  any path: Rival {
+    @is_followed_by(track, path.positions) and path.positions.size == size
+  }
+}
+
+// Says whether a path along any of the routes stands for this many items.
+pub spec fn has_path(track: Track, routes: [Route], count: Int) -> Bool {
+  any route in routes {
+    any path: Rival {
+      route.is_followed_by(track, path.positions) and route.count_for(path.positions.size) == count
+    }
+  }
+}
+
 // The number of items in the layout that a path of this size stands for.
 pub fn Route.item_count(self, size: Int) -> Int {
   claim result == @count_for(size)
@@ -53,6 +68,8 @@ pub fn Route.path_size(self, count: Int) -> Int? {
   claim every size: Int {
     if @count_for(size) == count { result == size }
   }
+
+  claim if result is some(size) { @count_for(size) == count }
 
   size = (count + @repeated_items()) / @copies()
   if @item_count(size) == count { size } else { none }

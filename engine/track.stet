@@ -11,8 +11,13 @@ pub type Track {
   pub readonly stops: List<Int>,
 }
   claim @pitch.low >= 1 and are_in_order(@clear) and @stops.is_sorted()
+  claim every span in @clear { has_no_later_stop(span, @stops) }
 
-spec fn are_in_order(spans: [Span]) -> Bool {
+pub spec fn has_no_later_stop(span: Span, stops: [Int]) -> Bool {
+  every stop in stops { not (span.low < stop <= span.high) }
+}
+
+pub spec fn are_in_order(spans: [Span]) -> Bool {
   every j in 0..spans.size {
     spans[j].low <= spans[j].high and every i in 0..j { spans[i].high < spans[j].low }
   }
@@ -20,8 +25,17 @@ spec fn are_in_order(spans: [Span]) -> Bool {
 
 pub spec fn Track.admits(self, at: Int) -> Bool { covers(@clear, at) }
 
+// A *clear part* is some or all of one clear span.
+pub spec fn Track.is_part(self, part: Span) -> Bool {
+  part.low <= part.high and any span in @clear { span.low <= part.low and part.high <= span.high }
+}
+
 pub spec fn Track.is_step(self, from: Int, to: Int) -> Bool {
   @pitch.holds(to - from) and every stop in @stops { not (from < stop < to) }
+}
+
+pub spec fn Track.is_step_on(self, reached: [Span], to: Int) -> Bool {
+  any from: Int { covers(reached, from) and @is_step(from, to) }
 }
 
 // The farthest that a step can go, as `farthest_from` finds it.
@@ -39,10 +53,11 @@ pub fn Track.new(pitch: Span, extent: Span, blocked: [Span], stops: [Int]) -> Tr
   proved require pitch.low >= 1
   claim result.pitch == pitch
   claim every at: Int {
-    if extent.holds(at) and not covers(blocked, at) { result.admits(at) }
+    result.admits(at) == (extent.holds(at) and not covers(blocked, at))
   }
 
   claim every stop in result.stops { stops.has(stop) }
+  claim every stop in stops { result.stops.has(stop) }
 
   // An empty span blocks nothing, but still splits the clear span that it's in.
   var barriers = blocked + stops.map(stop => Span { low: stop, high: stop - 1 })
@@ -52,9 +67,19 @@ pub fn Track.new(pitch: Span, extent: Span, blocked: [Span], stops: [Int]) -> Tr
 
 // Returns the parts of `extent` that no barrier covers. The barriers are in order of their starts.
 fn spans_between(barriers: [Span], extent: Span) -> List<Span> {
+  proved require every j in 0..barriers.size {
+    every i in 0..j { barriers[i].low <= barriers[j].low }
+  }
+
   claim are_in_order(result)
   claim every at: Int {
     if extent.holds(at) and not covers(barriers, at) { covers(result, at) }
+  }
+
+  claim every span in result {
+    extent.low <= span.low
+      and span.high <= extent.high
+      and every barrier in barriers { is_beside(span, barrier) }
   }
 
   var spans = List<Span>(), rest = extent
@@ -68,13 +93,21 @@ fn spans_between(barriers: [Span], extent: Span) -> List<Span> {
   spans
 }
 
+spec fn is_beside(span: Span, barrier: Span) -> Bool {
+  span.high < barrier.low or (barrier.low <= span.low and barrier.high < span.low)
+}
+
 // Returns the parts of a span where an item may be, in order.
 pub fn Track.clear_parts(self, span: Span) -> List<Span> {
   claim every at: Int {
     if span.holds(at) and @admits(at) { covers(result, at) }
   }
 
-  claim every part in result { span.low <= part.low <= part.high <= span.high }
+  claim every part in result {
+    span.low <= part.low <= part.high <= span.high and @is_part(part)
+  }
+
+  claim are_in_order(result)
 
   var parts = List<Span>()
   for i in @clear.partition_point(clear => clear.high < span.low)..@clear.size {
@@ -86,9 +119,15 @@ pub fn Track.clear_parts(self, span: Span) -> List<Span> {
   parts
 }
 
-pub fn Track.is_clear(self, at: Int) -> Bool { not @clear_parts(Span.only(at)).is_empty() }
+pub fn Track.is_clear(self, at: Int) -> Bool {
+  claim result == @admits(at)
+
+  not @clear_parts(Span.only(at)).is_empty()
+}
 
 pub fn Track.is_stop(self, at: Int) -> Bool {
+  claim result == @stops.has(at)
+
   @stops.get(@stops.partition_point(stop => stop < at)) == at
 }
 
@@ -105,6 +144,18 @@ pub fn Track.farthest_from(self, at: Int) -> Int {
 
 // Returns where one step from a clear part can land, whether or not it's clear there.
 pub fn Track.reach_from(self, span: Span) -> Span {
+  claim every from: Int {
+    every to: Int {
+      if span.holds(from) and @is_step(from, to) { result.holds(to) }
+    }
+  }
+
+  claim if result.low <= result.high {
+    @pitch.low <= @pitch.high
+      and result.low == span.low + @pitch.low
+      and @is_in_range(span.high, result.high)
+  }
+
   // No step is allowed between items that have no width and no gap.
   if @pitch.is_empty() { return @pitch }
   Span { low: span.low + @pitch.low, high: @farthest_from(span.high) }
@@ -112,6 +163,12 @@ pub fn Track.reach_from(self, span: Span) -> Span {
 
 // Returns a position that no step to `at` or beyond can start before.
 pub fn Track.earliest_before(self, at: Int) -> Int {
+  claim every from: Int {
+    every to: Int {
+      if @admits(from) and @is_step(from, to) and at <= to { result <= from }
+    }
+  }
+
   var earliest = at - @pitch.high
   if @stops[..@stops.partition_point(stop => stop < at)].last() is some(stop) {
     earliest = max(earliest, stop)
@@ -132,7 +189,15 @@ pub fn Track.step(self, reached: [Span], window: Span) -> List<Span> {
     }
   }
 
-  claim every part in result { window.low <= part.low <= part.high <= window.high }
+  claim every part in result {
+    window.low <= part.low <= part.high <= window.high and @is_part(part)
+  }
+
+  claim if every span in reached { @is_part(span) } {
+    every to: Int {
+      if covers(result, to) { @is_step_on(reached, to) }
+    }
+  }
 
   var landings = List<Span>()
   for i, span in reached {
@@ -148,13 +213,31 @@ pub fn Track.step(self, reached: [Span], window: Span) -> List<Span> {
       }
     }
 
-    add_joined(edit landings, @reach_from(span).intersection(window))
+    invariant if every part in reached { @is_part(part) } {
+      every to: Int {
+        if covers(landings, to) { @is_step_on(reached, to) }
+      }
+    }
+
+    landing = @reach_from(span).intersection(window)
+    prove every to: Int {
+      if @is_part(span) and landing.holds(to) { @is_step_on(reached, to) }
+    } by {
+      from = max(span.low, to - @pitch.high)
+      prove covers(reached, from) and @is_step(from, to)
+    }
+
+    add_joined(edit landings, landing)
   }
 
   var parts = List<Span>()
   for i, landing in landings {
     invariant every at: Int {
       if covers(landings[..i], at) and @admits(at) { covers(parts, at) }
+    }
+
+    invariant every at: Int {
+      if covers(parts, at) { covers(landings, at) }
     }
 
     parts.append(@clear_parts(landing))
@@ -166,7 +249,7 @@ pub fn Track.step(self, reached: [Span], window: Span) -> List<Span> {
 // Adds a span to a list, as part of the last one if they meet.
 fn add_joined(edit spans: List<Span>, span: Span) {
   claim every at: Int {
-    if covers(old spans, at) or span.holds(at) { covers(spans, at) }
+    covers(spans, at) == (covers(old spans, at) or span.holds(at))
   }
 
   if span.is_empty() { return }
