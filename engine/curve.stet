@@ -54,6 +54,8 @@ pub fn Curve.smallest_share_at(self, at: Int) -> Int {
 // Adds an item after a gap that takes a share. That's counted as off the standard, even where it
 // happens to be on it, since the search tries the standard gap separately.
 pub fn Curve.with_shared_gap(self, item_width: Int) -> Curve {
+  claim result.extends(self, item_width)
+
   Curve {
     settled: @settled.plus(Cost { off_standard: both_sides }),
     origin: @origin + item_width,

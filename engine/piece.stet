@@ -17,6 +17,8 @@ pub type Step =
 pub data Piece { span: Span, curve: Curve, step: Step = :share }
 
 pub fn Piece.position_before(self, at: Int, item_width: Int) -> Int {
+  claim result == @choice().before(at, item_width)
+
   match @step {
     :share => at - @curve.largest_share_at(at) - item_width
     :gap(gap) => at - gap - item_width

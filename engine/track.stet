@@ -38,6 +38,20 @@ pub spec fn Track.is_step_on(self, reached: [Span], to: Int) -> Bool {
   any from: Int { covers(reached, from) and @is_step(from, to) }
 }
 
+// Says whether `reach` has every step from a span, and goes no further than one can.
+pub spec fn Track.is_reach(self, reach: Span, span: Span) -> Bool {
+  (every from: Int {
+    every to: Int {
+      if span.holds(from) and @is_step(from, to) { reach.holds(to) }
+    }
+  })
+    and if reach.low <= reach.high {
+      @pitch.low <= @pitch.high
+        and reach.low == span.low + @pitch.low
+        and @is_in_range(span.high, reach.high)
+    }
+}
+
 // The farthest that a step can go, as `farthest_from` finds it.
 pub spec fn Track.is_in_range(self, from: Int, to: Int) -> Bool {
   to <= from + @pitch.high and every stop in @stops { not (from < stop < to) }
@@ -144,17 +158,7 @@ pub fn Track.farthest_from(self, at: Int) -> Int {
 
 // Returns where one step from a clear part can land, whether or not it's clear there.
 pub fn Track.reach_from(self, span: Span) -> Span {
-  claim every from: Int {
-    every to: Int {
-      if span.holds(from) and @is_step(from, to) { result.holds(to) }
-    }
-  }
-
-  claim if result.low <= result.high {
-    @pitch.low <= @pitch.high
-      and result.low == span.low + @pitch.low
-      and @is_in_range(span.high, result.high)
-  }
+  claim @is_reach(result, span)
 
   // No step is allowed between items that have no width and no gap.
   if @pitch.is_empty() { return @pitch }

@@ -106,3 +106,89 @@ pub proof fn steeper_gains(a: Curve, b: Curve, low: Int, high: Int) {
     }
   }
 }
+
+// Says whether this curve is another with one more shared gap.
+pub spec fn Curve.extends(self, shorter: Curve, width: Int) -> Bool {
+  @origin == shorter.origin + width
+    and @shares == shorter.shares + both_sides
+    and @settled.off_standard == shorter.settled.off_standard + both_sides
+    and @settled.squares == shorter.settled.squares
+}
+
+// The squares of a layout that follows this curve, and then gets to `to` over a gap.
+pub spec fn Curve.squares_over(self, width: Int, to: Int, gap: Int) -> Int {
+  @squares_at(to - gap - width) + both_sides * gap * gap
+}
+
+// A move of one unit changes a share by one at most.
+pub proof fn shares_grow_slowly(curve: Curve, near: Int, far: Int) {
+  require curve.shares >= 2, near <= far
+  claim 0 <= curve.largest_share(far) - curve.largest_share(near) <= far - near
+  claim 0 <= curve.smallest_share(far) - curve.smallest_share(near) <= far - near
+
+  prove (far - near) * curve.shares >= 2 * (far - near)
+  prove curve.largest_share(far) - 1 < curve.largest_share(near) + far - near
+  prove curve.smallest_share(far) < curve.smallest_share(near) + 1 + far - near
+}
+
+pub proof fn sharing_is_cheapest(shorter: Curve, curve: Curve, width: Int, to: Int, gap: Int) {
+  require shorter.shares > 0, curve.extends(shorter, width)
+  claim curve.squares_at(to) <= shorter.squares_over(width, to, gap)
+
+  equal_shares(gap, both_sides)
+  pooling_helps(
+    2 * (to - gap - width - shorter.origin),
+    shorter.shares,
+    both_sides * gap,
+    both_sides,
+  )
+}
+
+pub proof fn a_share_costs_no_more(shorter: Curve, curve: Curve, width: Int, to: Int, gap: Int) {
+  require shorter.shares > 0, curve.extends(shorter, width)
+  require gap == curve.largest_share(to)
+    or curve.smallest_share(to) <= gap <= curve.largest_share(to)
+  claim curve.squares_at(to) == shorter.squares_over(width, to, gap)
+
+  total = 2 * (to - curve.origin)
+  largest = curve.largest_share(to)
+  smallest = curve.smallest_share(to)
+  prove smallest <= largest <= smallest + 1
+  prove (gap - 1) * curve.shares + 2 <= total <= (gap + 1) * curve.shares - 2
+  small = if total >= gap * curve.shares { gap } else { gap - 1 }
+  tangent_touches(small, total, curve.shares)
+  tangent_touches(small, total - 2 * gap, shorter.shares)
+}
+
+// The further a gap is from its share, the more it costs.
+pub proof fn nearer_is_cheaper(
+  shorter: Curve,
+  curve: Curve,
+  width: Int,
+  to: Int,
+  near: Int,
+  far: Int,
+) {
+  spec share = curve.largest_share(to)
+
+  require shorter.shares > 0, curve.extends(shorter, width)
+  require share <= near <= far or far <= near <= share
+
+  claim shorter.squares_over(width, to, near) <= shorter.squares_over(width, to, far)
+
+  a_share_costs_no_more(shorter, curve, width, to, share)
+  sharing_is_cheapest(shorter, curve, width, to, share - 1)
+  sharing_is_cheapest(shorter, curve, width, to, share + 1)
+  prove every gap in min(share, far) + 1..max(share, far) {
+    2 * shorter.squares_over(width, to, gap)
+      <= shorter.squares_over(width, to, gap - 1) + shorter.squares_over(width, to, gap + 1)
+  } by {
+    curves_are_convex(shorter, to - gap - width)
+  }
+
+  if share <= far {
+    convex_rises(gap => shorter.squares_over(width, to, gap), share, near, far)
+  } else {
+    convex_falls(gap => shorter.squares_over(width, to, gap), share, near, far)
+  }
+}

@@ -19,9 +19,20 @@ pub spec fn all_apply(pieces: [Piece]) -> Bool {
 // The way that a piece puts an item at a position.
 pub spec data Choice { curve: Curve, step: Step }
 
-pub spec fn Piece.choice_at(self, at: Int) -> Choice? {
-  if @span.holds(at) { Choice { curve: @curve, step: @step } } else { none }
+// Where it has the item before.
+pub spec fn Choice.before(self, at: Int, width: Int) -> Int {
+  match @step {
+    :share => at - @curve.largest_share(at) - width
+    :gap(gap) => at - gap - width
+    :from(position) => position
+  }
 }
+
+pub spec fn Piece.choice_at(self, at: Int) -> Choice? {
+  if @span.holds(at) { @choice() } else { none }
+}
+
+pub spec fn Piece.choice(self) -> Choice { Choice { curve: @curve, step: @step } }
 
 // The choice of the last piece that has this position.
 pub spec fn choice_in(pieces: [Piece], at: Int) -> Choice? {
@@ -35,6 +46,15 @@ pub spec fn choice_in(pieces: [Piece], at: Int) -> Choice? {
 
   last = pieces.last() else return none
   last.choice_at(at) else choice_in(pieces[..pieces.size - 1], at)
+}
+
+// Says whether some piece puts an item at this position for no more than `score`.
+pub spec fn offers(pieces: [Piece], at: Int, score: Score) -> Bool {
+  any piece in pieces { piece.offers(at, score) }
+}
+
+pub spec fn Piece.offers(self, at: Int, score: Score) -> Bool {
+  @span.holds(at) and @curve.score_at(at).is_at_most(score)
 }
 
 pub spec fn is_no_dearer_at(choice: Choice?, other: Choice?, at: Int) -> Bool {

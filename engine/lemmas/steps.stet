@@ -1,0 +1,247 @@
+// What it means for one item's pieces to be a step on from the last item's.
+part of search
+
+spec fn Search.is_layer_piece(self, piece: Piece) -> Bool {
+  piece.applies() and @track.is_part(piece.span)
+}
+
+spec fn Search.step_score(self, from: Int, to: Int) -> Score {
+  gap_score(to - from - @request.item_width, both_sides, @request.standard_gap)
+}
+
+// The score after a step from a piece, if that's counted as off the standard.
+spec fn Search.score_over(self, piece: Piece, from: Int, to: Int) -> Score {
+  piece.curve.score_at(from).plus(gap_score(to - from - @request.item_width, both_sides, none))
+}
+
+// Says whether a choice is a real step from a piece, and doesn't understate its score.
+spec fn Search.is_step_from(self, choice: Choice, at: Int, piece: Piece) -> Bool {
+  from = choice.before(at, @request.item_width)
+  piece.span.holds(from)
+    and @track.is_step(from, at)
+    and piece.curve.score_at(from).plus(@step_score(from, at)).is_at_most(choice.curve.score_at(at))
+}
+
+spec fn Search.follows(self, next: Piece, piece: Piece) -> Bool {
+  next.applies()
+    and every at in next.span.low..=next.span.high { @is_step_from(next.choice(), at, piece) }
+}
+
+spec fn Search.has_steps_from(self, next: [Piece], piece: Piece) -> Bool {
+  every from: Int {
+    every to: Int {
+      if piece.span.holds(from) and @track.is_step(from, to) {
+        offers(next, to, @score_over(piece, from, to))
+      }
+    }
+  }
+}
+
+spec fn Search.has_standard_steps_from(self, next: [Piece], piece: Piece) -> Bool {
+  every from: Int {
+    every to: Int {
+      if piece.span.holds(from)
+          and @track.is_step(from, to)
+          and @request.standard_gap == to - from - @request.item_width {
+        offers(next, to, piece.curve.score_at(from).plus(@step_score(from, to)))
+      }
+    }
+  }
+}
+
+// Says whether no step from a layer is left out or overpriced.
+spec fn Search.has_every_step(self, next: [Piece], layer: [Piece]) -> Bool {
+  every piece in layer {
+    @has_steps_from(next, piece) and @has_standard_steps_from(next, piece)
+  }
+}
+
+spec fn Search.steps_from_position(self, next: Piece, piece: Piece, from: Int) -> Bool {
+  next.applies() and every to in next.span.low..=next.span.high {
+    @track.pitch.holds(to - from)
+      and next.choice().before(to, @request.item_width) == from
+      and next.curve.score_at(to) == @score_over(piece, from, to)
+  }
+}
+
+spec fn Search.steps_by_length(self, next: Piece, piece: Piece, length: Int) -> Bool {
+  next.applies() and every to in next.span.low..=next.span.high {
+    piece.span.holds(to - length)
+      and next.choice().before(to, @request.item_width) == to - length
+      and next.curve.score_at(to)
+        == piece.curve.score_at(to - length).plus(@step_score(to - length, to))
+  }
+}
+
+spec fn Search.is_cut_at(self, cuts: Cuts, span: Span, curve: Curve, at: Int) -> Bool {
+  length = curve.largest_share(at) + @request.item_width
+  (at >= cuts.enters) == (at - length >= span.low)
+    and (at >= cuts.leaves) == (at - length > span.high)
+    and (at >= cuts.wide_enough) == (length >= @track.pitch.low)
+    and (at >= cuts.too_wide) == (length > @track.pitch.high)
+    and if at >= cuts.ties {
+      at - curve.smallest_share(at) - @request.item_width >= span.low
+    }
+}
+
+spec fn Search.are_cuts(self, cuts: Cuts, span: Span, reach: Span, curve: Curve) -> Bool {
+  min(reach.low, reach.high + 1) <= cuts.enters
+    and cuts.leaves <= reach.high + 1
+    and (reach.low <= reach.high or cuts.leaves <= cuts.enters)
+    and every at in reach.low..=reach.high { @is_cut_at(cuts, span, curve, at) }
+}
+
+// Says whether a piece has just the part of `reach` that's from `low` to `high`.
+spec fn fills(piece: Piece, reach: Span, low: Int, high: Int) -> Bool {
+  piece.span.low == max(reach.low, low) and piece.span.high == min(reach.high, high)
+}
+
+// What `steps_from` has built.
+spec fn Search.are_six_steps(self, steps: [Piece], piece: Piece, reach: Span, cuts: Cuts) -> Bool {
+  span = piece.span
+  pitch = @track.pitch
+  steps.size == 6
+    and @is_layer_piece(piece)
+    and piece.curve.shares > 0
+    and @track.is_reach(reach, span)
+    and steps[0].curve.extends(piece.curve, @request.item_width)
+    and @are_cuts(cuts, span, reach, steps[0].curve)
+    and steps[0].step is :share
+    and steps[0].span.low == max(cuts.enters, cuts.wide_enough)
+    and steps[0].span.high == min(cuts.leaves, cuts.too_wide) - 1
+    and steps[1].curve == steps[0].curve
+    and steps[1].step == :from(span.low)
+    and fills(
+      steps[1],
+      reach,
+      max(span.low + pitch.low, cuts.ties),
+      min(span.low + pitch.high, cuts.enters - 1),
+    )
+    and @steps_from_position(steps[2], piece, span.low)
+    and fills(
+      steps[2],
+      reach,
+      span.low + pitch.low,
+      min(span.low + pitch.high, min(cuts.enters, cuts.ties) - 1),
+    )
+    and @steps_from_position(steps[3], piece, span.high)
+    and fills(steps[3], reach, max(span.high + pitch.low, cuts.leaves), span.high + pitch.high)
+    and @steps_by_length(steps[4], piece, pitch.low)
+    and fills(
+      steps[4],
+      reach,
+      span.low + pitch.low,
+      min(span.high + pitch.low, cuts.wide_enough - 1),
+    )
+    and @steps_by_length(steps[5], piece, pitch.high)
+    and fills(steps[5], reach, max(span.low + pitch.high, cuts.too_wide), span.high + pitch.high)
+}
+
+proof fn six_steps_follow(search: Search, piece: Piece, reach: Span, cuts: Cuts, steps: [Piece]) {
+  require search.are_six_steps(steps, piece, reach, cuts)
+  claim every step in steps { search.follows(step, piece) }
+
+  share_follows(search, piece, steps[0])
+  share_follows(search, piece, steps[1])
+  prove search.follows(steps[2], piece)
+  prove search.follows(steps[3], piece)
+  prove search.follows(steps[4], piece)
+  prove search.follows(steps[5], piece)
+}
+
+proof fn six_steps_are_enough(
+  search: Search,
+  piece: Piece,
+  reach: Span,
+  cuts: Cuts,
+  steps: [Piece],
+) {
+  require search.are_six_steps(steps, piece, reach, cuts)
+  claim search.has_steps_from(steps, piece)
+
+  prove every from: Int {
+    every to: Int {
+      if piece.span.holds(from) and search.track.is_step(from, to) {
+        offers(steps, to, search.score_over(piece, from, to))
+      }
+    }
+  } by {
+    width = search.request.item_width
+    pitch = search.track.pitch
+    curve = steps[0].curve
+    gap = to - from - width
+    score = search.score_over(piece, from, to)
+    prove reach.holds(to) and search.is_cut_at(cuts, piece.span, curve, to)
+
+    // The best gap is the allowed one that's nearest to an even share.
+    share = curve.largest_share(to)
+    narrowest = max(pitch.low, to - piece.span.high) - width
+    widest = min(pitch.high, to - piece.span.low) - width
+    best = max(narrowest, min(share, widest))
+    nearer_is_cheaper(piece.curve, curve, width, to, best, gap)
+    sharing_is_cheapest(piece.curve, curve, width, to, gap)
+    prove search.score_over(piece, to - best - width, to).is_at_most(score)
+    if best == share {
+      prove steps[0].offers(to, score)
+    } else if share < best and best == pitch.low - width {
+      prove steps[4].offers(to, score)
+    } else if share < best {
+      prove steps[3].offers(to, score)
+    } else if best == pitch.high - width {
+      prove steps[5].offers(to, score)
+    } else if to < cuts.ties {
+      prove steps[2].offers(to, score)
+    } else {
+      prove steps[1].offers(to, score)
+    }
+  }
+}
+
+proof fn keeps_steps(search: Search, piece: Piece, steps: [Piece], next: [Piece]) {
+  require search.has_steps_from(steps, piece)
+  require every step in steps { step.span.low > step.span.high or next.has(step) }
+  claim search.has_steps_from(next, piece)
+}
+
+// Compares a position with the nearer of the two that a binary search ended between.
+proof fn shares_around(curve: Curve, at: Int, change: Int) {
+  spec near = min(at, change)
+  spec far = if at < change { change - 1 } else { at }
+
+  require curve.shares >= 2
+
+  claim 0 <= curve.largest_share(far) - curve.largest_share(near) <= far - near
+  claim 0 <= curve.smallest_share(far) - curve.smallest_share(near) <= far - near
+
+  shares_grow_slowly(curve, near, far)
+}
+
+proof fn share_follows(search: Search, piece: Piece, next: Piece) {
+  spec width = search.request.item_width
+
+  require search.is_layer_piece(piece),
+    piece.curve.shares > 0,
+    next.curve.extends(piece.curve, width)
+  require every at in next.span.low..=next.span.high {
+    from = next.choice().before(at, width)
+    gap = at - from - width
+    piece.span.holds(from)
+      and search.track.is_step(from, at)
+      and (gap == next.curve.largest_share(at)
+        or next.curve.smallest_share(at) <= gap <= next.curve.largest_share(at))
+  }
+
+  claim search.follows(next, piece)
+
+  prove every at in next.span.low..=next.span.high {
+    search.is_step_from(next.choice(), at, piece) and next.curve.applies_at(at)
+  } by {
+    a_share_costs_no_more(
+      piece.curve,
+      next.curve,
+      width,
+      at,
+      at - next.choice().before(at, width) - width,
+    )
+  }
+}
