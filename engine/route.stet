@@ -2,9 +2,10 @@
 // track, each one step from the last, and a *route* says where it may start and finish.
 part lemmas/route
 
-import ./cost { across_axis, both_sides }
+import ./cost { across_axis, both_sides, gap_score }
 import ./request { Limits, Request, Stretch }
-import ./rules { Rival }
+import ./rules { Rival, Score }
+import ./score { inner_score, twice }
 import ./span { Span, covers }
 import ./track { Track }
 
@@ -87,11 +88,47 @@ fn Route.repeated_items(self) -> Int {
 
 // The gap that's left at the route's end, if this is a path's last position.
 pub fn Route.gap_after(self, request: Request, last: Int) -> Int {
+  claim result == @end_gap(request, last)
+
   match @end {
     :edge => request.mirror(last)
     :axis => request.mirror(last) - last - request.item_width
     :item => 0
   }
+}
+
+pub spec fn Route.end_gap(self, request: Request, last: Int) -> Int {
+  match @end {
+    :edge => request.length - request.item_width - last
+    :axis => request.length - 2 * (request.item_width + last)
+    :item => 0
+  }
+}
+
+pub spec fn Route.start_score(self, request: Request, first: Int) -> Score {
+  match @start {
+    :edge => gap_score(first, both_sides, request.standard_gap)
+    :axis => gap_score(2 * first, across_axis, request.standard_gap)
+    :item => Score {}
+  }
+}
+
+pub spec fn Route.end_score(self, request: Request, last: Int) -> Score {
+  gap_score(@end_gap(request, last), @end.gap_copies(), request.standard_gap)
+}
+
+// The score of a path's gaps before the item at an index.
+pub spec fn Route.score_before(self, request: Request, path: [Int], index: Int) -> Score {
+  @start_score(request, path.first() else 0).plus(twice(inner_score(request, path, 0, index)))
+}
+
+pub spec fn Route.score_after(self, request: Request, path: [Int], index: Int) -> Score {
+  twice(inner_score(request, path, index, path.size - 1))
+    .plus(@end_score(request, path.last() else 0))
+}
+
+pub spec fn Route.score_of(self, request: Request, path: [Int]) -> Score {
+  @score_before(request, path, path.size - 1).plus(@end_score(request, path.last() else 0))
 }
 
 // Returns the positions of the layout that a path stands for.

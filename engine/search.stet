@@ -78,6 +78,8 @@ fn Search.best_layout(self, budget: Cost?, width: Int?) -> Found? {
 
 // Returns the pieces that could lead to a path within the budget, or the best `width` of those.
 fn promising(pieces: [Piece], remainder: Remainder, budget: Cost?, width: Int?) -> List<Piece> {
+  proved require remainder.is_sound()
+  proved require every piece in pieces { piece.applies() and piece.span.low <= piece.span.high }
   claim every piece in result { pieces.has(piece) }
 
   var ranked = pieces.map(piece => (remainder.least_cost(piece), piece))

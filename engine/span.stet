@@ -112,6 +112,19 @@ pub proof fn convex_falls(height: fn(Int) -> Int, lowest: Int, near: Int, far: I
   if far < lowest { convex_falls(height, lowest, max(near, far + 1), far + 1) }
 }
 
+pub proof fn lowest_is_least(height: fn(Int) -> Int, span: Span, lowest: Int, at: Int) {
+  require span.holds(lowest), span.holds(at), is_convex(height, span.low, span.high)
+  require lowest == span.low or height(lowest) <= height(lowest - 1)
+  require lowest == span.high or height(lowest) <= height(lowest + 1)
+  claim height(lowest) <= height(at)
+
+  if lowest <= at {
+    convex_rises(height, lowest, lowest, at)
+  } else {
+    convex_falls(height, lowest, lowest, at)
+  }
+}
+
 // To a proof, these are none if the function would panic. So a claim that gives them a value also
 // says that the call returned, which lets a caller use that function's own claims.
 pub fn value_at(test: fn(Int) -> Bool, at: Int) -> Bool? { test(at) }
