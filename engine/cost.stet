@@ -41,6 +41,6 @@ pub fn even_squares(total: Int, count: Int) -> i128 {
   }
 
   small = i128(total.floor_div(count))
-  large_count = total.floor_mod(count)
+  large_count = total - small * count
   small * small * count + (2 * small + 1) * large_count
 }

@@ -1,16 +1,19 @@
 // Finds the most even path of a given size, by dynamic programming. For each item in turn, it works
 // out the cheapest way to put that item at each position, from the same for the item before.
-part lemmas/steps
+part lemmas/layers, lemmas/steps
 
 import ./bound { Remainder }
 import ./cost { Cost, both_sides, equal_shares, gap_score }
 import ./curve {
   Curve, a_share_costs_no_more, nearer_is_cheaper, shares_grow_slowly, sharing_is_cheapest,
 }
-import ./piece { Choice, Piece, all_apply, cheapest, offers }
+import ./piece {
+  Choice, Piece, all_apply, are_in_order, cheapest, choice_in, is_cheapest_at, offers,
+}
 import ./request { Request }
 import ./route { Route, has_pitch_of }
 import ./rules { Score }
+import ./score { inner_score }
 import ./span { Span }
 import ./spread { spread_spare_units }
 import ./track { Track }
@@ -57,15 +60,15 @@ fn best_of(searches: [Search], budget: Cost?, width: Int?) -> Found? {
 fn Search.best_layout(self, budget: Cost?, width: Int?) -> Found? {
   var layers = List<List<Piece>>()
   for i, window in @windows() {
-    invariant every layer in layers {
-      every piece in layer { @is_layer_piece(piece) }
-    }
+    invariant layers.size == i and @are_layers(layers)
+    invariant i == 0 or i < @size or are_within(layers[i - 1], @route.last)
 
     candidates = if layers.last() is some(layer) { @next_pieces(layer) } else { @first_pieces() }
-    pieces = @clear_parts(cheapest(candidates.map(piece => piece.within(window))))
+    pieces = @best_pieces(candidates, window)
     remainder = Remainder { request: @request, route: @route, steps: @size - 1 - i }
     layer = promising(pieces, remainder, budget, width)
     if layer.is_empty() { return none }
+    proof layer_is_backed(self, layers, candidates, layer)
     layers.push(layer)
   }
 
@@ -76,25 +79,46 @@ fn Search.best_layout(self, budget: Cost?, width: Int?) -> Found? {
   Found { positions: @route.positions(@request, path), cost }
 }
 
+// Returns the cheapest of the candidates at each clear position in a window.
+fn Search.best_pieces(self, candidates: [Piece], window: Span) -> List<Piece> {
+  proved require all_apply(candidates)
+  claim @is_layer(result) and are_within(result, window) and come_from(result, candidates)
+
+  trimmed = candidates.map(piece => piece.within(window))
+  best = cheapest(trimmed)
+  proof cheapest_come_from(best, trimmed)
+  @clear_parts(best)
+}
+
 // Returns the pieces that could lead to a path within the budget, or the best `width` of those.
 fn promising(pieces: [Piece], remainder: Remainder, budget: Cost?, width: Int?) -> List<Piece> {
-  proved require remainder.is_sound()
-  proved require every piece in pieces { piece.applies() and piece.span.low <= piece.span.high }
-  claim every piece in result { pieces.has(piece) }
+  proved require remainder.is_sound(), are_in_order(pieces), all_apply(pieces)
+  claim are_in_order(result) and every piece in result { pieces.has(piece) }
 
-  var ranked = pieces.map(piece => (remainder.least_cost(piece), piece))
-  if budget is some(limit) { ranked.retain(((cost, _)) => cost <= limit) }
-  if width is some(most) and ranked.size > most {
-    ranked.sort_by(((cost, _)) => cost)
-    ranked.truncate(most)
-    ranked.sort_by(((_, piece)) => piece.span.low)
+  // Of two that cost the same, the earlier one ranks higher.
+  ranks = List.filled_by(pieces.size, i => (remainder.least_cost(pieces[i]), i))
+  worst = if width is some(most) and ranks.size > most {
+    some(ranks.sorted()[most - 1])
+  } else {
+    none
   }
 
-  ranked.map(((_, piece)) => piece)
+  var kept = List<Piece>()
+  for i, piece in pieces {
+    invariant are_in_order(kept) and every earlier in kept { pieces[..i].has(earlier) }
+
+    if budget is some(limit) and ranks[i].0 > limit { continue }
+    if worst is some(rank) and ranks[i] > rank { continue }
+    kept.push(piece)
+  }
+
+  kept
 }
 
 // Returns a span for each item, outside of which the items after it couldn't finish the route.
 fn Search.windows(self) -> List<Span> {
+  claim result.size == @size and (@size == 0 or result[@size - 1] == @route.last)
+
   var windows = List.filled(@size, @route.last)
   for i in reverse 1..@size {
     next = windows[i]
@@ -108,7 +132,7 @@ fn Search.windows(self) -> List<Span> {
 }
 
 fn Search.first_pieces(self) -> List<Piece> {
-  claim all_apply(result)
+  claim every piece in result { @starts(piece) }
 
   span = @route.first
   if @route.start is :item {
@@ -284,16 +308,32 @@ fn Search.gap_cost(self, gap: Int, copies: Int) -> Cost {
 }
 
 fn Search.clear_parts(self, pieces: [Piece]) -> List<Piece> {
-  claim if all_apply(pieces) {
-    every piece in result { @is_layer_piece(piece) }
+  proved require are_in_order(pieces), all_apply(pieces)
+  claim @is_layer(result)
+  claim every part in result {
+    any piece in pieces { is_part_of(part, piece) }
   }
 
-  pieces.flat_map(piece => @track.clear_parts(piece.span).map(span => piece.within(span)))
+  var parts = List<Piece>()
+  for i, piece in pieces {
+    invariant @is_layer(parts) and every part in parts {
+      any whole in pieces[..i] { is_part_of(part, whole) }
+    }
+
+    parts.append(@track.clear_parts(piece.span).map(span => piece.within(span)))
+  }
+
+  parts
 }
 
 // Returns the positions in a piece that may be best for the last item, each with the whole path's
 // cost. They're the most even one, and the first whose last gap isn't above the standard.
 fn Search.endings(self, piece: Piece) -> List<(Int, Cost)> {
+  proved require @is_layer_piece(piece)
+  claim every ending in result {
+    piece.span.holds(ending.0) and ending.1.score() == @total_score(piece, ending.0)
+  }
+
   var positions: List<Int> = [piece.span.lowest_point(at => @total_cost(piece, at).squares)]
   if @request.standard_gap is some(standard) {
     at = piece.span.first_where(at => @route.gap_after(@request, at) <= standard)
@@ -304,17 +344,37 @@ fn Search.endings(self, piece: Piece) -> List<(Int, Cost)> {
 }
 
 fn Search.total_cost(self, piece: Piece, at: Int) -> Cost {
+  claim if piece.curve.shares >= 0 { result.score() == @total_score(piece, at) }
+
   piece.curve.cost_at(at).plus(@gap_cost(@route.gap_after(@request, at), @route.end.gap_copies()))
 }
 
 // Returns the positions that led to the last item's.
 fn Search.trace_back(self, layers: [List<Piece>], last: Int) -> List<Int> {
+  proved require @size > 0,
+    layers.size == @size,
+    @are_layers(layers),
+    choice_in(layers[@size - 1], last) is not none
+  claim result.size == @size and result[@size - 1] == last
+  claim @track.is_path(result) and @route.first.holds(result[0])
+  claim every piece in layers[@size - 1] {
+    if piece.span.holds(last) {
+      @route.score_before(@request, result, @size - 1).is_at_most(piece.curve.score_at(last))
+    }
+  }
+
   var positions = List.filled(@size, last)
   for i in reverse 1..@size {
+    invariant positions.size == @size and positions[@size - 1] == last
+    invariant any piece in layers[i - 1] { piece.span.holds(positions[i - 1]) }
+    invariant every j in i..@size { @is_traced(layers[j], positions[j - 1], positions[j]) }
+
     at = positions[i]
     piece = layers[i][layers[i].partition_point(piece => piece.span.high < at)]
+    prove piece.span.holds(at)
     positions[i - 1] = piece.position_before(at, @request.item_width)
   }
 
+  proof traced_path_is_real(self, layers, positions, @size - 1)
   positions
 }

@@ -136,7 +136,7 @@ pub fn Track.clear_parts(self, span: Span) -> List<Span> {
 pub fn Track.is_clear(self, at: Int) -> Bool {
   claim result == @admits(at)
 
-  not @clear_parts(Span.only(at)).is_empty()
+  @clear.get(@clear.partition_point(clear => clear.high < at)) is some(clear) and clear.low <= at
 }
 
 pub fn Track.is_stop(self, at: Int) -> Bool {
