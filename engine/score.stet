@@ -20,3 +20,39 @@ pub proof fn inner_score_splits(request: Request, path: [Int], from: Int, middle
 
   if middle < to { inner_score_splits(request, path, from, middle, to - 1) }
 }
+
+// Says whether `steps` steps of one list, from `start`, are the same as some of another's.
+pub spec fn has_same_steps(
+  path: [Int],
+  start: Int,
+  other: [Int],
+  other_start: Int,
+  steps: Int,
+) -> Bool {
+  0 <= start
+    and 0 <= other_start
+    and 0 <= steps
+    and start + steps < path.size
+    and other_start + steps < other.size
+    and every i in start..=start + steps {
+      path[i] - path[start] == other[i - start + other_start] - other[other_start]
+    }
+}
+
+pub proof fn same_steps_score_alike(
+  request: Request,
+  path: [Int],
+  start: Int,
+  other: [Int],
+  other_start: Int,
+  steps: Int,
+) {
+  require has_same_steps(path, start, other, other_start, steps)
+  claim inner_score(request, path, start, start + steps)
+    == inner_score(request, other, other_start, other_start + steps)
+  decreases steps
+
+  if steps > 0 {
+    same_steps_score_alike(request, path, start, other, other_start, steps - 1)
+  }
+}
