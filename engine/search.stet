@@ -1,25 +1,29 @@
 // Finds the most even path of a given size, by dynamic programming. For each item in turn, it works
 // out the cheapest way to put that item at each position, from the same for the item before.
-part lemmas/layers, lemmas/steps
+part lemmas/layers, lemmas/search, lemmas/steps
 
 import ./bound { Remainder }
 import ./cost { Cost, both_sides, equal_shares, gap_score }
 import ./curve {
-  Curve, a_share_costs_no_more, nearer_is_cheaper, shares_grow_slowly, sharing_is_cheapest,
+  Curve, a_share_costs_no_more, curves_are_convex, nearer_is_cheaper, shares_grow_slowly,
+  sharing_is_cheapest,
 }
 import ./piece {
   Choice, Piece, all_apply, are_in_order, cheapest, choice_in, is_cheapest_at, offers,
 }
 import ./request { Request }
 import ./route { Route, has_pitch_of }
-import ./rules { Score }
-import ./score { inner_score }
-import ./span { Span }
+import ./rules { Rival, Score }
+import ./score { inner_score, inner_score_splits }
+import ./span { Span, lowest_is_least }
 import ./spread { spread_spare_units }
 import ./track { Track }
 
 type Search { request: read Request, track: read Track, route: Route, size: Int }
   claim rules.makes_sense(@request) and has_pitch_of(@request, @track) and @route.is_sound()
+
+// A position for the last item, and the whole path's cost.
+data Ending { at: Int, cost: Cost }
 
 data Found { positions: List<Int>, cost: Cost }
 
@@ -58,8 +62,16 @@ fn best_of(searches: [Search], budget: Cost?, width: Int?) -> Found? {
 
 // It may miss a layout that's over the budget, or any layout if `width` limits its pieces.
 fn Search.best_layout(self, budget: Cost?, width: Int?) -> Found? {
+  claim every path: Rival {
+    if width is none and @is_contender(path.positions, budget) {
+      result is some(found)
+        and found.cost.score().is_at_most(@route.score_of(@request, path.positions))
+    }
+  }
+
   var layers = List<List<Piece>>()
   for i, window in @windows() {
+    invariant i == 0 or width is not none or @keeps_contenders(layers[i - 1], i - 1, budget)
     invariant layers.size == i and @are_layers(layers)
     invariant i == 0 or i < @size or are_within(layers[i - 1], @route.last)
 
@@ -67,33 +79,51 @@ fn Search.best_layout(self, budget: Cost?, width: Int?) -> Found? {
     pieces = @best_pieces(candidates, window)
     remainder = Remainder { request: @request, route: @route, steps: @size - 1 - i }
     layer = promising(pieces, remainder, budget, width)
-    if layer.is_empty() { return none }
     proof layer_is_backed(self, layers, candidates, layer)
+    proof if width is none {
+      candidates_keep_contenders(self, layers, candidates, budget)
+      layer_keeps_contenders(self, remainder, window, candidates, pieces, layer, budget)
+    }
+
+    if layer.is_empty() { return none }
     layers.push(layer)
   }
 
-  endings = layers[@size - 1].flat_map(piece => @endings(piece))
-  (last, cost) = try endings.min_by(((_, cost)) => cost)
-  var path = @trace_back(layers, last)
+  ending = try @best_ending(layers[@size - 1])
+  var path = @trace_back(layers, ending.at)
   spread_spare_units(@track, edit path)
-  Found { positions: @route.positions(@request, path), cost }
+  Found { positions: @route.positions(@request, path), cost: ending.cost }
 }
 
 // Returns the cheapest of the candidates at each clear position in a window.
 fn Search.best_pieces(self, candidates: [Piece], window: Span) -> List<Piece> {
   proved require all_apply(candidates)
   claim @is_layer(result) and are_within(result, window) and come_from(result, candidates)
+  claim @undercuts(result, candidates, window)
 
   trimmed = candidates.map(piece => piece.within(window))
   best = cheapest(trimmed)
   proof cheapest_come_from(best, trimmed)
-  @clear_parts(best)
+  pieces = @clear_parts(best)
+  prove every i, candidate in candidates {
+    every at in candidate.span.low..=candidate.span.high {
+      if window.holds(at) { offers(best, at, candidate.curve.score_at(at)) }
+    }
+  } by {
+    prove trimmed[i].choice_at(at) == candidate.choice()
+      and is_cheapest_at(choice_in(best, at), trimmed, at)
+  }
+
+  pieces
 }
 
 // Returns the pieces that could lead to a path within the budget, or the best `width` of those.
 fn promising(pieces: [Piece], remainder: Remainder, budget: Cost?, width: Int?) -> List<Piece> {
   proved require remainder.is_sound(), are_in_order(pieces), all_apply(pieces)
   claim are_in_order(result) and every piece in result { pieces.has(piece) }
+  claim if width is none {
+    every piece in pieces { result.has(piece) or is_hopeless(piece, remainder, budget) }
+  }
 
   // Of two that cost the same, the earlier one ranks higher.
   ranks = List.filled_by(pieces.size, i => (remainder.least_cost(pieces[i]), i))
@@ -106,6 +136,9 @@ fn promising(pieces: [Piece], remainder: Remainder, budget: Cost?, width: Int?) 
   var kept = List<Piece>()
   for i, piece in pieces {
     invariant are_in_order(kept) and every earlier in kept { pieces[..i].has(earlier) }
+    invariant width is not none or every earlier in pieces[..i] {
+      kept.has(earlier) or is_hopeless(earlier, remainder, budget)
+    }
 
     if budget is some(limit) and ranks[i].0 > limit { continue }
     if worst is some(rank) and ranks[i] > rank { continue }
@@ -119,8 +152,12 @@ fn promising(pieces: [Piece], remainder: Remainder, budget: Cost?, width: Int?) 
 fn Search.windows(self) -> List<Span> {
   claim result.size == @size and (@size == 0 or result[@size - 1] == @route.last)
 
+  claim every i, window in result { @is_window(window, i) }
+
   var windows = List.filled(@size, @route.last)
   for i in reverse 1..@size {
+    invariant every j in i - 1..@size { j < 0 or @is_window(windows[j], j) }
+
     next = windows[i]
     windows[i - 1] = Span {
       low: @track.earliest_before(next.low),
@@ -133,6 +170,7 @@ fn Search.windows(self) -> List<Span> {
 
 fn Search.first_pieces(self) -> List<Piece> {
   claim every piece in result { @starts(piece) }
+  claim @has_every_start(result)
 
   span = @route.first
   if @route.start is :item {
@@ -314,33 +352,70 @@ fn Search.clear_parts(self, pieces: [Piece]) -> List<Piece> {
     any piece in pieces { is_part_of(part, piece) }
   }
 
+  claim every piece in pieces { @has_clear_parts_of(result, piece) }
+
   var parts = List<Piece>()
   for i, piece in pieces {
     invariant @is_layer(parts) and every part in parts {
       any whole in pieces[..i] { is_part_of(part, whole) }
     }
 
-    parts.append(@track.clear_parts(piece.span).map(span => piece.within(span)))
+    invariant every whole in pieces[..i] { @has_clear_parts_of(parts, whole) }
+
+    own_parts = @track.clear_parts(piece.span).map(span => piece.within(span))
+    prove @has_clear_parts_of(own_parts, piece)
+    parts.append(own_parts)
   }
 
   parts
 }
 
-// Returns the positions in a piece that may be best for the last item, each with the whole path's
-// cost. They're the most even one, and the first whose last gap isn't above the standard.
-fn Search.endings(self, piece: Piece) -> List<(Int, Cost)> {
+// Returns the cheapest way to end in a layer, or the first if they tie.
+fn Search.best_ending(self, layer: [Piece]) -> Ending? {
+  proved require @is_layer(layer)
+  claim if result is some(best) {
+    any piece in layer { @is_ending(best, piece) }
+  }
+
+  claim every piece in layer { result is some(best) and @beats_all_of(best, piece) }
+
+  var best: Ending? = none
+  for i, piece in layer {
+    invariant if best is some(ending) {
+      any earlier in layer { @is_ending(ending, earlier) }
+    }
+
+    invariant every earlier in layer[..i] {
+      best is some(ending) and @beats_all_of(ending, earlier)
+    }
+
+    ending = @ending_in(piece)
+    if best is some(earlier) and earlier.cost <= ending.cost { continue }
+    best = ending
+  }
+
+  best
+}
+
+// The best position in a piece is either the most even one, or the first whose last gap isn't above
+// the standard.
+fn Search.ending_in(self, piece: Piece) -> Ending {
   proved require @is_layer_piece(piece)
-  claim every ending in result {
-    piece.span.holds(ending.0) and ending.1.score() == @total_score(piece, ending.0)
+  claim @is_ending(result, piece) and @beats_all_of(result, piece)
+
+  evenest = piece.span.lowest_point(at => @total_cost(piece, at).squares)
+  prove every at in piece.span.low..=piece.span.high {
+    @total_score(piece, evenest).squares <= @total_score(piece, at).squares
+  } by {
+    evenest_ending_is_least(self, piece, evenest, at)
   }
 
-  var positions: List<Int> = [piece.span.lowest_point(at => @total_cost(piece, at).squares)]
-  if @request.standard_gap is some(standard) {
-    at = piece.span.first_where(at => @route.gap_after(@request, at) <= standard)
-    if at <= piece.span.high { positions.push(at) }
-  }
-
-  positions.map(at => (at, @total_cost(piece, at)))
+  ending = Ending { at: evenest, cost: @total_cost(piece, evenest) }
+  standard = @request.standard_gap else return ending
+  at = piece.span.first_where(at => @route.gap_after(@request, at) <= standard)
+  if at > piece.span.high { return ending }
+  cost = @total_cost(piece, at)
+  if cost < ending.cost { Ending { at, cost } } else { ending }
 }
 
 fn Search.total_cost(self, piece: Piece, at: Int) -> Cost {

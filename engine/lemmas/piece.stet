@@ -50,10 +50,10 @@ pub spec fn choice_in(pieces: [Piece], at: Int) -> Choice? {
 
 // Says whether some piece puts an item at this position for no more than `score`.
 pub spec fn offers(pieces: [Piece], at: Int, score: Score) -> Bool {
-  any piece in pieces { piece.offers(at, score) }
+  any piece in pieces { piece.costs_at_most(at, score) }
 }
 
-pub spec fn Piece.offers(self, at: Int, score: Score) -> Bool {
+pub spec fn Piece.costs_at_most(self, at: Int, score: Score) -> Bool {
   @span.holds(at) and @curve.score_at(at).is_at_most(score)
 }
 

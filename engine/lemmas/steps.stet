@@ -182,17 +182,17 @@ proof fn six_steps_are_enough(
     sharing_is_cheapest(piece.curve, curve, width, to, gap)
     prove search.score_over(piece, to - best - width, to).is_at_most(score)
     if best == share {
-      prove steps[0].offers(to, score)
+      prove steps[0].costs_at_most(to, score)
     } else if share < best and best == pitch.low - width {
-      prove steps[4].offers(to, score)
+      prove steps[4].costs_at_most(to, score)
     } else if share < best {
-      prove steps[3].offers(to, score)
+      prove steps[3].costs_at_most(to, score)
     } else if best == pitch.high - width {
-      prove steps[5].offers(to, score)
+      prove steps[5].costs_at_most(to, score)
     } else if to < cuts.ties {
-      prove steps[2].offers(to, score)
+      prove steps[2].costs_at_most(to, score)
     } else {
-      prove steps[1].offers(to, score)
+      prove steps[1].costs_at_most(to, score)
     }
   }
 }

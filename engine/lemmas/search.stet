@@ -1,0 +1,179 @@
+// Why the exact search misses no path that's within its budget, and overprices none.
+part of search
+
+spec fn Search.is_full_path(self, path: [Int]) -> Bool {
+  @route.is_followed_by(@track, path) and path.size == @size
+}
+
+spec fn is_within_budget(score: Score, budget: Cost?) -> Bool {
+  if budget is some(limit) { score.is_at_most(limit.score()) }
+}
+
+spec fn Search.is_contender(self, path: [Int], budget: Cost?) -> Bool {
+  @is_full_path(path) and is_within_budget(@route.score_of(@request, path), budget)
+}
+
+spec fn Search.keeps(self, pieces: [Piece], path: [Int], index: Int) -> Bool {
+  0 <= index < path.size and offers(pieces, path[index], @route.score_before(@request, path, index))
+}
+
+spec fn Search.keeps_contenders(self, pieces: [Piece], index: Int, budget: Cost?) -> Bool {
+  every path: Rival {
+    if @is_contender(path.positions, budget) { @keeps(pieces, path.positions, index) }
+  }
+}
+
+spec fn Search.is_window(self, window: Span, index: Int) -> Bool {
+  0 <= index < @size and every path: Rival {
+    if @is_full_path(path.positions) { window.holds(path.positions[index]) }
+  }
+}
+
+spec fn Search.has_every_start(self, pieces: [Piece]) -> Bool {
+  every at in @route.first.low..=@route.first.high {
+    offers(pieces, at, @route.start_score(@request, at))
+  }
+}
+
+spec fn Search.has_clear_parts_of(self, parts: [Piece], piece: Piece) -> Bool {
+  every at in piece.span.low..=piece.span.high {
+    if @track.admits(at) {
+      any part in parts { part.choice_at(at) == piece.choice() }
+    }
+  }
+}
+
+spec fn Search.undercuts(self, pieces: [Piece], candidates: [Piece], window: Span) -> Bool {
+  every candidate in candidates {
+    every at in candidate.span.low..=candidate.span.high {
+      if window.holds(at) and @track.admits(at) { offers(pieces, at, candidate.curve.score_at(at)) }
+    }
+  }
+}
+
+// Says whether every way to finish from a piece is over the budget.
+spec fn is_hopeless(piece: Piece, remainder: Remainder, budget: Cost?) -> Bool {
+  any bound: Cost {
+    not is_within_budget(bound.score(), budget)
+      and every path: Rival { remainder.is_bound(bound.score(), piece, path.positions) }
+  }
+}
+
+proof fn candidates_keep_contenders(
+  search: Search,
+  layers: [List<Piece>],
+  candidates: [Piece],
+  budget: Cost?,
+) {
+  require layers.size < search.size
+  require if layers.last() is some(previous) {
+    search.keeps_contenders(previous, layers.size - 1, budget)
+      and search.has_every_step(candidates, previous)
+  } else {
+    search.has_every_start(candidates)
+  }
+
+  claim search.keeps_contenders(candidates, layers.size, budget)
+
+  prove every path: Rival {
+    if search.is_contender(path.positions, budget) {
+      search.keeps(candidates, path.positions, layers.size)
+    }
+  } by {
+    if layers.size > 0 {
+      step_keeps_path(search, layers[layers.size - 1], candidates, path.positions, layers.size)
+    }
+  }
+}
+
+proof fn step_keeps_path(
+  search: Search,
+  previous: [Piece],
+  candidates: [Piece],
+  path: [Int],
+  index: Int,
+) {
+  require search.is_full_path(path), 0 < index < path.size
+  require search.keeps(previous, path, index - 1), search.has_every_step(candidates, previous)
+  claim search.keeps(candidates, path, index)
+
+  from = path[index - 1]
+  to = path[index]
+  one_more_step(search, path, index)
+  prove search.track.is_step(from, to) and search.track.admits(to)
+  prove every piece in previous {
+    if piece.span.holds(from) {
+      offers(candidates, to, piece.curve.score_at(from).plus(search.step_score(from, to)))
+    }
+  } by {
+    cases search.request.standard_gap == to - from - search.request.item_width
+  }
+}
+
+proof fn layer_keeps_contenders(
+  search: Search,
+  remainder: Remainder,
+  window: Span,
+  candidates: [Piece],
+  pieces: [Piece],
+  layer: [Piece],
+  budget: Cost?,
+) {
+  spec index = search.size - 1 - remainder.steps
+
+  require remainder.request == search.request,
+    remainder.route == search.route,
+    search.is_window(window, index)
+  require search.keeps_contenders(candidates, index, budget),
+    search.undercuts(pieces, candidates, window)
+  require every piece in pieces { layer.has(piece) or is_hopeless(piece, remainder, budget) }
+
+  claim search.keeps_contenders(layer, index, budget)
+
+  prove every path: Rival {
+    if search.is_contender(path.positions, budget) { search.keeps(layer, path.positions, index) }
+  } by {
+    at = path.positions[index]
+    before = search.route.score_before(search.request, path.positions, index)
+    inner_score_splits(search.request, path.positions, 0, index, search.size - 1)
+    prove search.route.score_of(search.request, path.positions)
+      == before.plus(search.route.score_after(search.request, path.positions, index))
+    prove window.holds(at) and search.track.admits(at)
+    prove offers(pieces, at, before)
+    prove every piece in pieces {
+      if piece.costs_at_most(at, before) {
+        remainder.ends(path.positions, piece.span) and not is_hopeless(piece, remainder, budget)
+      }
+    }
+  }
+}
+
+spec fn Search.is_ending(self, ending: Ending, piece: Piece) -> Bool {
+  piece.span.holds(ending.at) and ending.cost.score() == @total_score(piece, ending.at)
+}
+
+spec fn Search.beats_all_of(self, ending: Ending, piece: Piece) -> Bool {
+  every at in piece.span.low..=piece.span.high {
+    ending.cost.score().is_at_most(@total_score(piece, at))
+  }
+}
+
+proof fn evenest_ending_is_least(search: Search, piece: Piece, evenest: Int, at: Int) {
+  spec least = search.total_score(piece, evenest).squares
+
+  require piece.span.holds(evenest), piece.span.holds(at)
+  require evenest == piece.span.low or least <= search.total_score(piece, evenest - 1).squares
+  require evenest == piece.span.high or least <= search.total_score(piece, evenest + 1).squares
+
+  claim least <= search.total_score(piece, at).squares
+
+  prove every x in piece.span.low + 1..piece.span.high {
+    2 * search.total_score(piece, x).squares
+      <= search.total_score(piece, x - 1).squares + search.total_score(piece, x + 1).squares
+  } by {
+    curves_are_convex(piece.curve, x)
+    cases search.route.end
+  }
+
+  lowest_is_least(x => search.total_score(piece, x).squares, piece.span, evenest, at)
+}
