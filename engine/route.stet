@@ -1,11 +1,14 @@
 // Turns a request into a question about paths. A *path* is a rising list of clear positions on a
 // track, each one step from the last, and a *route* says where it may start and finish.
-part lemmas/route
+part lemmas/route, lemmas/twin
 
 import ./cost { across_axis, both_sides, gap_score }
 import ./request { Limits, Request, Stretch }
 import ./rules { Rival, Score }
-import ./score { inner_score, twice }
+import ./score {
+  inner_score, inner_score_splits, layout_score, mirrored_steps_score_alike, same_steps_score_alike,
+  search_score, twice,
+}
 import ./span { Span, covers }
 import ./track { Track }
 
@@ -210,7 +213,7 @@ fn end_to_end(request: Request) -> Route {
     if is_layout(request, layout.positions)
         and request.shape is :open
         and not request.is_symmetric {
-      result.stands_for(request, layout.positions, layout.positions.size)
+      result.is_twin(request, layout.positions, layout.positions)
     }
   } by {
     open_layout_is_walk(request, layout.positions)
@@ -225,7 +228,7 @@ fn end_to_end(request: Request) -> Route {
 fn halves(request: Request) -> List<Route> {
   claim every layout: Rival {
     if is_layout(request, layout.positions) and request.is_symmetric {
-      has_walk(request, result, layout.positions.size)
+      has_twin(request, result, layout.positions)
     }
   }
 
@@ -237,10 +240,10 @@ fn halves(request: Request) -> List<Route> {
 
   prove every layout: Rival {
     if is_layout(request, layout.positions) and request.is_symmetric {
-      has_walk(request, routes, layout.positions.size)
+      has_twin(request, routes, layout.positions)
     }
   } by {
-    symmetric_layout_has_walk(request, routes, layout.positions)
+    symmetric_layout_has_twin(request, routes, layout.positions)
   }
 
   routes
@@ -293,7 +296,7 @@ fn laps(request: Request) -> List<Route> {
     if is_layout(request, layout.positions)
         and request.shape is :closed
         and not request.is_symmetric {
-      has_walk(request, result, layout.positions.size)
+      has_twin(request, result, layout.positions)
     }
   }
 
@@ -302,10 +305,10 @@ fn laps(request: Request) -> List<Route> {
     if is_layout(request, layout.positions)
         and request.shape is :closed
         and not request.is_symmetric {
-      has_walk(request, routes, layout.positions.size)
+      has_twin(request, routes, layout.positions)
     }
   } by {
-    closed_layout_has_walk(request, routes, layout.positions)
+    closed_layout_has_twin(request, routes, layout.positions)
   }
 
   routes

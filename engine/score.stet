@@ -12,6 +12,22 @@ pub spec fn inner_score(request: Request, path: [Int], from: Int, to: Int) -> Sc
   inner_score(request, path, from, to - 1).plus(gap_score(gap, 1, request.standard_gap))
 }
 
+// The score of all of a layout's gaps.
+pub spec fn layout_score(request: Request, positions: [Int]) -> Score {
+  standard = request.standard_gap
+  has_first_gap = request.shape is :open and positions.size > 0
+  first = if has_first_gap { gap_score(positions[0], 1, standard) } else { Score {} }
+  first
+    .plus(inner_score(request, positions, 0, positions.size - 1))
+    .plus(gap_score(rules.last_gap(request, positions), 1, standard))
+}
+
+// The search counts each of a path's gaps twice, whether or not it has a mirror image.
+pub spec fn search_score(request: Request, positions: [Int]) -> Score {
+  score = layout_score(request, positions)
+  if request.is_symmetric { score } else { twice(score) }
+}
+
 pub proof fn inner_score_splits(request: Request, path: [Int], from: Int, middle: Int, to: Int) {
   require 0 <= from <= middle <= to < path.size
   claim inner_score(request, path, from, to)
@@ -54,5 +70,24 @@ pub proof fn same_steps_score_alike(
 
   if steps > 0 {
     same_steps_score_alike(request, path, start, other, other_start, steps - 1)
+  }
+}
+
+pub proof fn mirrored_steps_score_alike(request: Request, positions: [Int], steps: Int) {
+  spec last = positions.size - 1
+
+  require rules.pairs_off(request, positions), 0 <= steps <= last
+
+  claim inner_score(request, positions, 0, steps)
+    == inner_score(request, positions, last - steps, last)
+
+  decreases steps
+
+  if steps > 0 {
+    mirrored_steps_score_alike(request, positions, steps - 1)
+    inner_score_splits(request, positions, last - steps, last - steps + 1, last)
+    prove positions[steps] - positions[steps - 1]
+      == positions[last - steps + 1] - positions[last - steps]
+    unfold inner_score(request, positions, last - steps, last - steps + 1) 2
   }
 }

@@ -1,4 +1,4 @@
-// Why every layout has a path along one of the routes, with the same number of items.
+// Why every layout has a path along one of the routes, with the same count and score.
 part of route
 
 pub spec fn is_layout(request: Request, positions: [Int]) -> Bool {
@@ -23,8 +23,20 @@ pub spec fn carries_walks(request: Request, track: Track) -> Bool {
 
 pub spec fn misses_no_layout(request: Request, routes: [Route]) -> Bool {
   every layout: Rival {
-    if is_layout(request, layout.positions) { has_walk(request, routes, layout.positions.size) }
+    if is_layout(request, layout.positions) { has_twin(request, routes, layout.positions) }
   }
+}
+
+// A layout's *twin* is a walk with the same count and the same score.
+pub spec fn has_twin(request: Request, routes: [Route], positions: [Int]) -> Bool {
+  any route in routes {
+    any path: Rival { route.is_twin(request, path.positions, positions) }
+  }
+}
+
+pub spec fn Route.is_twin(self, request: Request, path: [Int], positions: [Int]) -> Bool {
+  @stands_for(request, path, positions.size)
+    and @score_of(request, path) == search_score(request, positions)
 }
 
 pub spec fn has_walk(request: Request, routes: [Route], count: Int) -> Bool {
@@ -125,12 +137,13 @@ spec fn is_anchor(request: Request, at: Int) -> Bool {
 
 spec fn is_lap(request: Request, route: Route, at: Int) -> Bool {
   route.start is :item
+    and route.end is :item
     and not route.is_mirrored
     and route.first.holds(at)
     and route.last.holds(at + request.length)
 }
 
-proof fn closed_layout_has_walk(request: Request, routes: [Route], positions: [Int]) {
+proof fn closed_layout_has_twin(request: Request, routes: [Route], positions: [Int]) {
   require is_layout(request, positions), request.shape is :closed, not request.is_symmetric
   require every at in 0..request.length {
     if is_anchor(request, at) {
@@ -138,15 +151,22 @@ proof fn closed_layout_has_walk(request: Request, routes: [Route], positions: [I
     }
   }
 
-  claim has_walk(request, routes, positions.size)
+  claim has_twin(request, routes, positions)
   decreases positions[0]
 
   if positions.find_where(at => is_anchor(request, at)) is some(start) {
     lap_is_walk(request, positions, start)
+    lap_scores_alike(request, positions, start)
+    prove every route in routes {
+      if is_lap(request, route, positions[start]) {
+        route.is_twin(request, read_from(request, positions, start), positions)
+      }
+    }
   } else {
     turned = positions.map(at => at - 1)
     can_turn_back(request, positions, turned)
-    closed_layout_has_walk(request, routes, turned)
+    same_steps_score_alike(request, positions, 0, turned, 0, positions.size - 1)
+    closed_layout_has_twin(request, routes, turned)
   }
 }
 
@@ -231,7 +251,7 @@ spec fn has_half(request: Request, routes: [Route], start: Boundary, end: Bounda
   any route in routes { is_half(request, route, start, end) }
 }
 
-proof fn symmetric_layout_has_walk(request: Request, routes: [Route], positions: [Int]) {
+proof fn symmetric_layout_has_twin(request: Request, routes: [Route], positions: [Int]) {
   require is_layout(request, positions), request.is_symmetric
   require if request.shape is :open {
     has_half(request, routes, :edge, :item) and has_half(request, routes, :edge, :axis)
@@ -242,22 +262,25 @@ proof fn symmetric_layout_has_walk(request: Request, routes: [Route], positions:
       and has_half(request, routes, :axis, :axis)
   }
 
-  claim has_walk(request, routes, positions.size)
+  claim has_twin(request, routes, positions)
 
-  size = positions.size
-  width = request.item_width
-  is_first_on_axis = request.shape is :closed and 2 * positions[0] + width == 0
-  is_last_on_axis =
-    request.shape is :closed and 2 * positions[size - 1] + width == 2 * request.length
-  if is_first_on_axis {
-    path = positions[..size / 2 + 1]
+  whole = unrolled(request, positions)
+  path = whole[..(whole.size + 1) / 2]
+  if is_first_on_axis(request, positions) {
     half_from_first_item(request, positions, path)
-  } else if is_last_on_axis {
-    path = [positions[size - 1] - request.length] + positions[..size / 2]
+  } else if is_last_on_axis(request, positions) {
     half_from_last_item(request, positions, path)
   } else {
-    path = positions[..(size + 1) / 2]
     half_from_gap(request, positions, path)
+  }
+
+  start = start_of(request, positions)
+  end = middle_of(whole)
+  prove is_half_walk(request, path, start, end) and has_half(request, routes, start, end)
+  prove every route in routes {
+    if is_half(request, route, start, end) { route.is_twin(request, path, positions) }
+  } by {
+    half_scores_alike(request, route, path, positions)
   }
 }
 
