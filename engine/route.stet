@@ -1,6 +1,6 @@
 // Turns a request into a question about paths. A *path* is a rising list of clear positions on a
 // track, each one step from the last, and a *route* says where it may start and finish.
-part lemmas/route, lemmas/twin
+part lemmas/exact, lemmas/route, lemmas/twin
 
 import ./cost { across_axis, both_sides, gap_score }
 import ./request { Limits, Request, Stretch }
@@ -149,6 +149,7 @@ pub fn Route.positions(self, request: Request, path: [Int]) -> List<Int> {
 
 pub fn track_for(request: Request) -> Track {
   claim carries_walks(request, result) and has_pitch_of(request, result)
+  claim carries_only_walks(request, result)
 
   extent = Span { low: -request.length, high: 2 * request.length }
   Track.new(pitch(request), extent, blocked(request), stops(request))
@@ -165,12 +166,29 @@ fn pitch(request: Request) -> Span { span_of(request.gaps).shifted(request.item_
 fn span_of(limits: Limits) -> Span { Span { low: limits.min, high: limits.max } }
 
 fn blocked(request: Request) -> List<Span> {
-  claim every at: Int {
-    if is_free(request, at) { not covers(result, at) }
-  }
+  claim every at: Int { is_free(request, at) == not covers(result, at) }
 
   spans = request.forbidden.flat_map(stretch => request.blocked_by(stretch))
-  if request.is_symmetric { spans + spans.map(span => mirrored(request, span)) } else { spans }
+  prove every stretch in request.forbidden {
+    every at: Int {
+      if hits(request, stretch, at) { covers(spans, at) }
+    }
+  }
+
+  if not request.is_symmetric { return spans }
+
+  images = spans.map(span => mirrored(request, span))
+  prove every at: Int {
+    if covers(spans, flipped(request, at)) { covers(images, at) }
+  }
+
+  prove every stretch in request.forbidden {
+    every at: Int {
+      if hits(request, stretch, flipped(request, at)) { covers(spans, flipped(request, at)) }
+    }
+  }
+
+  spans + images
 }
 
 fn mirrored(request: Request, span: Span) -> Span {
@@ -181,6 +199,8 @@ fn stops(request: Request) -> List<Int> {
   claim every stop in result {
     any at in request.required { is_stop_for(request, at, stop) }
   }
+
+  claim has_every_stop(request, result)
 
   if request.is_symmetric {
     return request.required.map(at => in_first_half(request, at))
@@ -199,6 +219,9 @@ fn in_first_half(request: Request, at: Int) -> Int {
 pub fn routes_for(request: Request) -> List<Route> {
   claim misses_no_layout(request, result)
   claim every route in result { route.is_sound() }
+  claim if rules.makes_sense(request) {
+    every route in result { route.is_exact(request) }
+  }
 
   if request.shape is :closed and request.length == 0 { return [] }
   if request.is_symmetric { return halves(request) }
@@ -219,6 +242,8 @@ fn end_to_end(request: Request) -> Route {
     open_layout_is_walk(request, layout.positions)
   }
 
+  claim is_end_to_end(request, result)
+
   first = span_of(request.start_limits())
   last = mirrored(request, span_of(request.end_limits()))
   Route { start: :edge, first, last, end: :edge, is_mirrored: false }.around(stops(request))
@@ -231,6 +256,8 @@ fn halves(request: Request) -> List<Route> {
       has_twin(request, result, layout.positions)
     }
   }
+
+  claim every route in result { is_exact_half(request, route) }
 
   start: Boundary = if request.shape is :open { :edge } else { :axis }
   var routes: List<Route> = [half(request, start, :item), half(request, start, :axis)]
@@ -251,6 +278,9 @@ fn halves(request: Request) -> List<Route> {
 
 fn half(request: Request, start: Boundary, end: Boundary) -> Route {
   claim is_half(request, result, start, end)
+  claim if (start is :edge) == (request.shape is :open) and end is not :edge {
+    is_exact_half(request, result)
+  }
 
   width = request.item_width
   steps = pitch(request)
@@ -275,11 +305,11 @@ fn half(request: Request, start: Boundary, end: Boundary) -> Route {
 fn Route.around(self, stops: [Int]) -> Route {
   claim result.start == @start and result.end == @end and result.is_mirrored == @is_mirrored
   claim every at: Int {
-    if @first.holds(at) and every stop in stops { at <= stop } { result.first.holds(at) }
+    result.first.holds(at) == (@first.holds(at) and every stop in stops { at <= stop })
   }
 
   claim every at: Int {
-    if @last.holds(at) and every stop in stops { stop <= at } { result.last.holds(at) }
+    result.last.holds(at) == (@last.holds(at) and every stop in stops { stop <= at })
   }
 
   var route = self
