@@ -1,6 +1,6 @@
 // Turns a request into a question about paths. A *path* is a rising list of clear positions on a
 // track, each one step from the last, and a *route* says where it may start and finish.
-part lemmas/exact, lemmas/route, lemmas/twin
+part lemmas/exact, lemmas/positions, lemmas/route, lemmas/twin
 
 import ./cost { across_axis, both_sides, gap_score }
 import ./request { Limits, Request, Stretch }
@@ -136,14 +136,56 @@ pub spec fn Route.score_of(self, request: Request, path: [Int]) -> Score {
 
 // Returns the positions of the layout that a path stands for.
 pub fn Route.positions(self, request: Request, path: [Int]) -> List<Int> {
-  var positions = copy path
-  if @is_mirrored { positions.append(path.map(at => request.mirror(at))) }
-  if request.shape is :closed {
-    positions = positions.map(at => at.floor_mod(request.length))
+  spec count = @count_for(path.size)
+
+  proved require rules.makes_sense(request), @is_exact(request), @stands_for(request, path, count)
+  proved require request.count is none or request.count == count
+  claim rules.allows(request, result) and @is_twin(request, path, result)
+
+  if not @is_mirrored and @start is not :item {
+    proof open_walk_is_layout(request, self, path)
+    return path
   }
 
-  positions.sort()
-  positions.dedup()
+  if not @is_mirrored {
+    proof lap_is_ring(request, self, path)
+    positions = cut_ring(request, path)
+    proof cut_lap_is_layout(request, self, path, positions)
+    return positions
+  }
+
+  whole = @with_mirror_image(request, path)
+  proof mirrored_walk_is_row(request, self, path, whole)
+  positions = if @start is :item { cut_ring(request, whole) } else { copy whole }
+  proof mirrored_row_is_layout(request, self, path, whole, positions)
+  positions
+}
+
+// An item on the axis at the path's end is only listed once.
+fn Route.with_mirror_image(self, request: Request, path: [Int]) -> List<Int> {
+  proved require path.size > 0
+  claim @is_mirrored_as(request, path, result)
+
+  size = if @end is :item { 2 * path.size - 1 } else { 2 * path.size }
+  List.filled_by(size, i => if i < path.size {
+    path[i]
+  } else {
+    request.mirror(path[size - 1 - i])
+  })
+}
+
+// A *ring* goes around a closed run, and has the same item at both ends. This lists each item once,
+// from the run's starting point.
+fn cut_ring(request: Request, ring: [Int]) -> List<Int> {
+  proved require is_ring(request, ring)
+  claim is_cut_from(request, result, ring)
+
+  if ring[0] < 0 { return ring[1..] }
+  items = ring[..ring.size - 1]
+  proof rows_rise(request, ring)
+  next_lap = items.partition_point(at => at < request.length)
+  positions = items[next_lap..].map(at => at - request.length) + items[..next_lap]
+  prove is_turned_from(request, positions, ring, next_lap)
   positions
 }
 

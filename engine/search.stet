@@ -12,7 +12,7 @@ import ./piece {
   Choice, Piece, all_apply, are_in_order, cheapest, choice_in, is_cheapest_at, offers,
 }
 import ./request { Request }
-import ./route { Route, has_pitch_of }
+import ./route { Route, carries_only_walks, has_pitch_of }
 import ./rules { Rival, Score }
 import ./score { inner_score, inner_score_splits }
 import ./span { Span, lowest_is_least }
@@ -21,6 +21,8 @@ import ./track { Track }
 
 type Search { request: read Request, track: read Track, route: Route, size: Int }
   claim rules.makes_sense(@request) and has_pitch_of(@request, @track) and @route.is_sound()
+  claim carries_only_walks(@request, @track) and @route.is_exact(@request)
+  claim @request.count is none or @request.count == @route.count_for(@size)
 
 // A position for the last item, and the whole path's cost.
 data Ending { at: Int, cost: Cost }
@@ -37,7 +39,8 @@ const rough_width = 16
 // Returns the positions of the most even layout that has `count` items, if there is one.
 pub fn most_even(request: Request, track: Track, routes: [Route], count: Int) -> List<Int>? {
   proved require rules.makes_sense(request), has_pitch_of(request, track)
-  proved require every route in routes { route.is_sound() }
+  proved require every route in routes { route.is_sound() and route.is_exact(request) }
+  proved require carries_only_walks(request, track), request.count is none or request.count == count
 
   if count == 0 { return [] }
   searches =

@@ -1,0 +1,232 @@
+// Why every walk along a route stands for a layout that follows the rules.
+part of route
+
+spec fn has_pitches(request: Request, row: [Int]) -> Bool {
+  row.size > 0 and every i in 1..row.size { is_pitch(request, row[i] - row[i - 1]) }
+}
+
+// A *row* has all of a layout's items in order, though it may not begin at the starting point.
+spec fn is_row(request: Request, row: [Int]) -> Bool {
+  has_pitches(request, row)
+    and (every at in row { is_free(request, at) })
+    and (every at in request.required {
+      row.has(at)
+        or (not request.is_symmetric and request.shape is :closed and row.has(at + request.length))
+    })
+}
+
+// If it begins before the starting point, that's with an item that's centered there.
+spec fn is_ring(request: Request, row: [Int]) -> Bool {
+  request.shape is :closed
+    and request.length > 0
+    and is_row(request, row)
+    and row[row.size - 1] == row[0] + request.length
+    and (0 <= row[0] < request.length or 2 * row[0] + request.item_width == 0)
+}
+
+// The items of the ring from `next_lap` on are past the starting point, and so they come first.
+spec fn is_turned_from(request: Request, positions: [Int], ring: [Int], next_lap: Int) -> Bool {
+  moved = positions.size - next_lap
+  positions.size == ring.size - 1
+    and 0 < next_lap <= positions.size
+    and ring[next_lap - 1] < request.length <= ring[next_lap]
+    and (every i in 0..moved { positions[i] == ring[next_lap + i] - request.length })
+    and (every i in moved..positions.size { positions[i] == ring[i - moved] })
+}
+
+spec fn is_cut_from(request: Request, positions: [Int], ring: [Int]) -> Bool {
+  ring.size > 1
+    and if ring[0] < 0 {
+      positions == ring[1..]
+    } else {
+      any next_lap in 1..ring.size { is_turned_from(request, positions, ring, next_lap) }
+    }
+}
+
+spec fn Route.is_mirrored_as(self, request: Request, path: [Int], whole: [Int]) -> Bool {
+  path.size > 0
+    and whole.size == (if @end is :item { 2 * path.size - 1 } else { 2 * path.size })
+    and (every i in 0..path.size { whole[i] == path[i] })
+    and (every i in path.size..whole.size {
+      whole[i] == flipped(request, path[whole.size - 1 - i])
+    })
+}
+
+// All the rules but the count and the symmetry.
+spec fn is_spaced(request: Request, positions: [Int]) -> Bool {
+  positions.size > 0
+    and rules.is_in_order(request, positions)
+    and rules.uses_required(request, positions)
+    and rules.avoids_forbidden(request, positions)
+    and rules.keeps_limits(request, positions)
+}
+
+spec fn Route.is_walked_by(self, request: Request, path: [Int]) -> Bool {
+  count = @count_for(path.size)
+  rules.makes_sense(request)
+    and @is_exact(request)
+    and @stands_for(request, path, count)
+    and (request.count is none or request.count == count)
+}
+
+proof fn rows_rise(request: Request, row: [Int]) {
+  require has_pitches(request, row)
+  claim rises(row)
+}
+
+proof fn walk_lands_on_stop(request: Request, path: [Int], required: Int, stop: Int, last: Int) {
+  require is_walk(request, path), any at in request.required { at == required }
+  require is_stop_for(request, required, stop), 0 <= last < path.size, path[0] <= stop <= path[last]
+  claim path.has(stop)
+  decreases last
+
+  if last > 0 and stop <= path[last - 1] {
+    walk_lands_on_stop(request, path, required, stop, last - 1)
+  }
+}
+
+proof fn open_walk_is_layout(request: Request, route: Route, path: [Int]) {
+  require route.is_walked_by(request, path), not route.is_mirrored, route.start is not :item
+  claim rules.allows(request, path) and route.is_twin(request, path, path)
+
+  rows_rise(request, path)
+  prove every at in request.required { path.has(at) } by {
+    walk_lands_on_stop(request, path, at, at, path.size - 1)
+  }
+
+  prove is_spaced(request, path)
+}
+
+proof fn lap_is_ring(request: Request, route: Route, path: [Int]) {
+  require route.is_walked_by(request, path), not route.is_mirrored, route.start is :item
+  claim is_ring(request, path) and path[0] >= 0
+
+  prove every at in request.required { path.has(at) or path.has(at + request.length) } by {
+    stop = if at < path[0] { at + request.length } else { at }
+    walk_lands_on_stop(request, path, at, stop, path.size - 1)
+  }
+}
+
+proof fn turned_ring_is_spaced(request: Request, positions: [Int], ring: [Int], next_lap: Int) {
+  spec size = positions.size
+  spec moved = size - next_lap
+
+  require rules.makes_sense(request),
+    is_ring(request, ring),
+    ring[0] >= 0,
+    is_turned_from(request, positions, ring, next_lap)
+
+  claim is_spaced(request, positions) and ring == read_from(request, positions, moved)
+
+  rows_rise(request, ring)
+  prove every i in 0..next_lap { ring[i] == positions[i + moved] }
+  prove every i in next_lap..=size { ring[i] == positions[i - next_lap] + request.length }
+  prove has_pitches(request, positions)
+  prove rules.is_in_order(request, positions)
+  prove rules.last_gap(request, positions)
+    == ring[next_lap] - ring[next_lap - 1] - request.item_width
+  prove every at in positions {
+    is_free(request, at) or is_free(request, at + request.length)
+  }
+
+  prove rules.avoids_forbidden(request, positions)
+  prove every at in ring {
+    positions.has(if at < request.length { at } else { at - request.length })
+  }
+
+  prove rules.uses_required(request, positions)
+}
+
+proof fn cut_lap_is_layout(request: Request, route: Route, path: [Int], positions: [Int]) {
+  require route.is_walked_by(request, path), not route.is_mirrored, route.start is :item
+  require is_ring(request, path), is_cut_from(request, positions, path)
+  claim rules.allows(request, positions) and route.is_twin(request, path, positions)
+
+  prove every next_lap in 1..path.size {
+    if is_turned_from(request, positions, path, next_lap) {
+      is_spaced(request, positions)
+        and inner_score(request, path, 0, positions.size) == layout_score(request, positions)
+    }
+  } by {
+    turned_ring_is_spaced(request, positions, path, next_lap)
+    lap_scores_alike(request, positions, positions.size - next_lap)
+  }
+}
+
+proof fn mirrored_walk_is_row(request: Request, route: Route, path: [Int], whole: [Int]) {
+  require route.is_walked_by(request, path),
+    route.is_mirrored,
+    route.is_mirrored_as(request, path, whole)
+  claim is_row(request, whole) and rules.pairs_off(request, whole)
+  claim if route.start is :item { is_ring(request, whole) }
+
+  last = path.size - 1
+  prove request.is_symmetric
+    and can_start(request, route.start, path[0])
+    and can_end(request, route.end, path[last])
+  prove every i in 0..path.size { whole[whole.size - 1 - i] == flipped(request, path[i]) }
+  prove rules.pairs_off(request, whole)
+  prove every i in 1..whole.size { is_pitch(request, whole[i] - whole[i - 1]) } by {
+    if i > path.size {
+      prove is_pitch(request, path[whole.size - i] - path[whole.size - i - 1])
+    }
+  }
+
+  prove every at in whole { is_free(request, at) }
+
+  // No item but one that's centered on the starting point begins before it.
+  rows_rise(request, path)
+  prove every i in 0..path.size {
+    path[i] >= 0 or (i == 0 and 2 * path[0] + request.item_width == 0)
+  } by {
+    if i > 0 {
+      prove is_pitch(request, path[1] - path[0]) and path[1] <= path[i]
+    }
+  }
+
+  prove every at in request.required { whole.has(at) } by {
+    walk_lands_on_stop(request, path, at, folded(request, at), last)
+    prove path.has(at) or path.has(flipped(request, at))
+  }
+}
+
+proof fn mirrored_row_is_layout(
+  request: Request,
+  route: Route,
+  path: [Int],
+  whole: [Int],
+  positions: [Int],
+) {
+  require route.is_walked_by(request, path),
+    route.is_mirrored,
+    route.is_mirrored_as(request, path, whole)
+  require is_row(request, whole), rules.pairs_off(request, whole)
+  require if route.start is :item {
+    is_ring(request, whole) and is_cut_from(request, positions, whole)
+  } else {
+    positions == whole
+  }
+
+  claim rules.allows(request, positions) and route.is_twin(request, path, positions)
+
+  last = whole.size - 1
+  rows_rise(request, whole)
+  prove request.is_symmetric and can_start(request, route.start, whole[0])
+  prove whole[last] == flipped(request, whole[0])
+  if route.start is not :item {
+    prove is_spaced(request, positions)
+  } else if whole[0] < 0 {
+    prove is_pitch(request, whole[1] - whole[0]) and whole[1] >= 0
+    prove every i in 0..last { positions[i] == whole[i + 1] }
+    prove every i in 1..=last { whole[i] == positions[i - 1] }
+    prove is_spaced(request, positions)
+  } else {
+    prove is_turned_from(request, positions, whole, last)
+    turned_ring_is_spaced(request, positions, whole, last)
+  }
+
+  prove route.start == start_of(request, positions) and whole == unrolled(request, positions)
+  prove path == whole[..(whole.size + 1) / 2]
+  unrolled_pairs_off(request, positions)
+  half_scores_alike(request, route, path, positions)
+}
