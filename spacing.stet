@@ -8,6 +8,7 @@ import ./engine/problem { check_request, explain }
 import ./engine/request as requests
 import ./engine/route { routes_for, track_for }
 import ./engine/rules
+import ./engine/score { measured_gaps_score_alike }
 import ./engine/search { most_even }
 
 pub type Distance = requests.Distance
@@ -38,6 +39,20 @@ pub fn lay_out(request: Request) -> Layout fails Problem {
     }
   }
 
+  // No layout with that count has more standard gaps, or has as many and is more even.
+  claim every rival: rules.MeasuredRival {
+    if succeeds
+        and rules.allows(request, rival.positions)
+        and rules.are_gaps_of(request, rival.positions, rival.gaps)
+        and rival.positions.size == result.positions.size {
+      rules.score_of(request, result.gaps).is_at_most(rules.score_of(request, rival.gaps))
+    }
+  } by {
+    measured_gaps_score_alike(request, rival.positions, rival.gaps)
+    measured_gaps_score_alike(request, result.positions, result.gaps)
+    prove rules.allows(request, rules.Rival { positions: rival.positions }.positions)
+  }
+
   // The reason that's given for a refusal is true, and a mistake is always called one.
   claim if fails problem { rules.is_reason(request, problem) }
   claim if not rules.makes_sense(request) {
@@ -49,6 +64,5 @@ pub fn lay_out(request: Request) -> Layout fails Problem {
   routes = routes_for(request)
   count = choose_count(request, track, routes) else fail explain(request)
   positions = most_even(request, track, routes, count) else panic("the search missed a layout")
-  if positions.size != count { panic("the search's layout has the wrong count") }
   checked_layout(request, positions) else panic("the search's layout breaks a rule")
 }

@@ -74,6 +74,7 @@ pub fn Route.path_size(self, count: Int) -> Int? {
   }
 
   claim if result is some(size) { @count_for(size) == count }
+  claim if result is none { @is_mirrored and (count + @repeated_items()) % 2 != 0 }
 
   size = (count + @repeated_items()) / @copies()
   if @item_count(size) == count { size } else { none }

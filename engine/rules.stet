@@ -6,6 +6,9 @@ import ./request { Limits, Request, Stretch }
 // Any list of positions at all, for claims about every layout that there could be.
 pub spec data Rival { positions: List<Int> }
 
+// The same, with any list of gaps.
+pub spec data MeasuredRival { positions: List<Int>, gaps: List<Int> }
+
 // Says whether a request is free of mistakes. It may still have no layout.
 pub spec fn makes_sense(request: Request) -> Bool {
   request.gaps.min <= request.gaps.max
@@ -168,6 +171,14 @@ pub spec fn last_gap(request: Request, positions: [Int]) -> Int {
 
 // How far a layout is from the ideal. Standard gaps count first, and then evenness.
 pub spec data Score { off_standard: Int = 0, squares: Int = 0 }
+
+// For a given number of gaps and a given total, the sum of squares is least when they're most even.
+pub spec fn score_of(request: Request, gaps: [Int]) -> Score {
+  Score {
+    off_standard: gaps.count(gap => request.standard_gap != gap),
+    squares: gaps.sum(gap => gap * gap),
+  }
+}
 
 pub spec fn Score.is_at_most(self, other: Score) -> Bool {
   @off_standard < other.off_standard

@@ -91,3 +91,37 @@ pub proof fn mirrored_steps_score_alike(request: Request, positions: [Int], step
     unfold inner_score(request, positions, last - steps, last - steps + 1) 2
   }
 }
+
+proof fn leading_gaps_score(request: Request, positions: [Int], gaps: [Int], index: Int) {
+  spec leading = if request.shape is :open { 1 } else { 0 }
+
+  require rules.are_gaps_of(request, positions, gaps), 0 <= index < positions.size
+
+  claim rules.score_of(request, gaps[..leading + index])
+    == rules.score_of(request, gaps[..leading]).plus(inner_score(request, positions, 0, index))
+
+  decreases index
+
+  if index > 0 {
+    leading_gaps_score(request, positions, gaps, index - 1)
+    one_more_gap(request, gaps, leading + index - 1)
+  }
+}
+
+proof fn one_more_gap(request: Request, gaps: [Int], index: Int) {
+  require 0 <= index < gaps.size
+  claim rules.score_of(request, gaps[..index + 1])
+    == rules.score_of(request, gaps[..index]).plus(gap_score(gaps[index], 1, request.standard_gap))
+}
+
+// The score that the proofs add up is the one that the rules give a layout's gaps.
+pub proof fn measured_gaps_score_alike(request: Request, positions: [Int], gaps: [Int]) {
+  require rules.are_gaps_of(request, positions, gaps)
+  claim rules.score_of(request, gaps) == layout_score(request, positions)
+
+  one_more_gap(request, gaps, 0)
+  one_more_gap(request, gaps, gaps.size - 1)
+  if positions.size > 0 {
+    leading_gaps_score(request, positions, gaps, positions.size - 1)
+  }
+}

@@ -12,9 +12,11 @@ import ./piece {
   Choice, Piece, all_apply, are_in_order, cheapest, choice_in, is_cheapest_at, offers,
 }
 import ./request { Request }
-import ./route { Route, carries_only_walks, has_pitch_of }
+import ./route {
+  Route, carries_only_walks, carries_walks, has_path, has_pitch_of, has_twin, misses_no_layout,
+}
 import ./rules { Rival, Score }
-import ./score { inner_score, inner_score_splits }
+import ./score { inner_score, inner_score_splits, layout_score, search_score }
 import ./span { Span, lowest_is_least }
 import ./spread { spread_spare_units }
 import ./track { Track }
@@ -36,25 +38,63 @@ data Cuts { enters: Int, leaves: Int, wide_enough: Int, too_wide: Int, ties: Int
 // How many pieces the rough search keeps for each item. It only affects speed.
 const rough_width = 16
 
+// Says whether the paths along a track and its routes are just the request's layouts.
+pub spec fn is_plan_for(request: Request, track: Track, routes: [Route]) -> Bool {
+  rules.makes_sense(request)
+    and has_pitch_of(request, track)
+    and carries_walks(request, track)
+    and carries_only_walks(request, track)
+    and misses_no_layout(request, routes)
+    and every route in routes { route.is_sound() and route.is_exact(request) }
+}
+
 // Returns the positions of the most even layout that has `count` items, if there is one.
 pub fn most_even(request: Request, track: Track, routes: [Route], count: Int) -> List<Int>? {
-  proved require rules.makes_sense(request), has_pitch_of(request, track)
-  proved require every route in routes { route.is_sound() and route.is_exact(request) }
-  proved require carries_only_walks(request, track), request.count is none or request.count == count
+  proved require is_plan_for(request, track, routes),
+    request.count is none or request.count == count
+  claim if count == 0 { result == [] }
+  claim if count != 0 and has_path(track, routes, count) { result is not none }
+  claim if count != 0 and result is some(positions) {
+    rules.allows(request, positions) and positions.size == count
+  }
+
+  claim every rival: Rival {
+    if rules.allows(request, rival.positions) and rival.positions.size == count {
+      result is some(positions)
+        and layout_score(request, positions).is_at_most(layout_score(request, rival.positions))
+    }
+  }
 
   if count == 0 { return [] }
-  searches =
-    routes.filter_map(route => Search { request, track, route, size: try route.path_size(count) })
+  searches = searches_for(request, track, routes, count)
 
   // A rough search usually finds a good layout, whose cost lets the exact one skip most pieces.
   rough = best_of(searches, none, rough_width)
-  best_of(searches, rough?.cost, none)?.positions
+  exact = best_of(searches, rough?.cost, none)
+  proof budget_loses_nothing(request, track, routes, count, searches, rough, exact)
+  exact?.positions
+}
+
+fn searches_for(request: Request, track: Track, routes: [Route], count: Int) -> List<Search> {
+  proved require is_plan_for(request, track, routes),
+    request.count is none or request.count == count
+  claim are_searches_for(result, request, track, routes, count)
+
+  routes.filter_map(route => Search { request, track, route, size: try route.path_size(count) })
 }
 
 // Returns the cheapest layout that any search finds within the budget, or the first if they tie.
 fn best_of(searches: [Search], budget: Cost?, width: Int?) -> Found? {
+  claim is_found_by(result, searches)
+  claim if width is none {
+    every search in searches { search.is_matched_by(result, budget) }
+  }
+
   var best: Found? = none
-  for search in searches {
+  for i, search in searches {
+    invariant is_found_by(best, searches)
+    invariant width is not none or every done in searches[..i] { done.is_matched_by(best, budget) }
+
     found = search.best_layout(best?.cost else budget, width) else continue
     if best is some(earlier) and earlier.cost <= found.cost { continue }
     best = found
@@ -65,12 +105,8 @@ fn best_of(searches: [Search], budget: Cost?, width: Int?) -> Found? {
 
 // It may miss a layout that's over the budget, or any layout if `width` limits its pieces.
 fn Search.best_layout(self, budget: Cost?, width: Int?) -> Found? {
-  claim every path: Rival {
-    if width is none and @is_contender(path.positions, budget) {
-      result is some(found)
-        and found.cost.score().is_at_most(@route.score_of(@request, path.positions))
-    }
-  }
+  claim if result is some(found) { @is_real(found) }
+  claim if width is none { @is_matched_by(result, budget) }
 
   var layers = List<List<Piece>>()
   for i, window in @windows() {

@@ -177,3 +177,108 @@ proof fn evenest_ending_is_least(search: Search, piece: Piece, evenest: Int, at:
 
   lowest_is_least(x => search.total_score(piece, x).squares, piece.span, evenest, at)
 }
+
+// Says whether a layout follows the rules, and costs no more than it's said to.
+spec fn Search.is_real(self, found: Found) -> Bool {
+  rules.allows(@request, found.positions)
+    and found.positions.size == @route.count_for(@size)
+    and search_score(@request, found.positions).is_at_most(found.cost.score())
+}
+
+spec fn is_found_by(best: Found?, searches: [Search]) -> Bool {
+  if best is some(found) {
+    any search in searches { search.is_real(found) }
+  }
+}
+
+// Says whether a layout was found that's as cheap as any of this search's paths within a budget.
+spec fn Search.is_matched_by(self, best: Found?, budget: Cost?) -> Bool {
+  every path: Rival {
+    if @is_contender(path.positions, budget) {
+      best is some(found)
+        and found.cost.score().is_at_most(@route.score_of(@request, path.positions))
+    }
+  }
+}
+
+spec fn are_searches_for(
+  searches: [Search],
+  request: Request,
+  track: Track,
+  routes: [Route],
+  count: Int,
+) -> Bool {
+  (every search in searches {
+    search.request == request
+      and search.track == track
+      and search.route.count_for(search.size) == count
+  })
+    and (every route in routes {
+      every path: Rival {
+        size = path.positions.size
+        if route.count_for(size) == count {
+          any search in searches { search.route == route and search.size == size }
+        }
+      }
+    })
+}
+
+// The rough search's layout is a real one, so the exact search finds one within its cost.
+proof fn budget_loses_nothing(
+  request: Request,
+  track: Track,
+  routes: [Route],
+  count: Int,
+  searches: [Search],
+  rough: Found?,
+  exact: Found?,
+) {
+  spec budget = rough?.cost
+
+  require is_plan_for(request, track, routes),
+    are_searches_for(searches, request, track, routes, count),
+    count != 0
+  require is_found_by(rough, searches), is_found_by(exact, searches)
+  require every search in searches { search.is_matched_by(exact, budget) }
+
+  claim if has_path(track, routes, count) { exact is not none }
+  claim every rival: Rival {
+    if rules.allows(request, rival.positions) and rival.positions.size == count {
+      exact is some(found)
+        and layout_score(request, found.positions)
+          .is_at_most(layout_score(request, rival.positions))
+    }
+  }
+
+  prove every route in routes {
+    every path: Rival {
+      if route.is_followed_by(track, path.positions)
+          and route.count_for(path.positions.size) == count
+          and is_within_budget(route.score_of(request, path.positions), budget) {
+        exact is some(found)
+          and found.cost.score().is_at_most(route.score_of(request, path.positions))
+      }
+    }
+  } by {
+    prove any search in searches { search.route == route and search.size == path.positions.size }
+  }
+
+  prove every rival: Rival {
+    score = search_score(request, rival.positions)
+    if rules.allows(request, rival.positions)
+        and rival.positions.size == count
+        and is_within_budget(score, budget) {
+      exact is some(found) and found.cost.score().is_at_most(score)
+    }
+  } by {
+    prove has_twin(request, routes, rival.positions)
+  }
+
+  if rough is some(first) {
+    own = Rival { positions: first.positions }
+    prove rules.allows(request, own.positions)
+      and own.positions.size == count
+      and is_within_budget(search_score(request, own.positions), budget)
+    prove exact is some(found) and found.cost.score().is_at_most(first.cost.score())
+  }
+}
