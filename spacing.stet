@@ -59,6 +59,9 @@ pub fn lay_out(request: Request) -> Layout fails Problem {
     never fails :nothing_fits | :required_is_forbidden(_, _)
   }
 
+  // Every call comes to an end.
+  claim terminates
+
   check_request(request)
   track = track_for(request)
   routes = routes_for(request)

@@ -141,6 +141,8 @@ fn shortest_path_size(track: Track, route: Route) -> Int? {
       }
     }
 
+    decreases Int.max_value() - passed
+
     proof reaching_the_end_is_a_path(track, route, reached, size)
     if reached.any(span => span.overlaps(route.last)) { return size }
     beyond = Span { low: farthest + 1, high: track.farthest_from(farthest) }

@@ -73,6 +73,8 @@ fn merge(earlier: [Piece], later: [Piece]) -> List<Piece> {
       }
     }
 
+    decreases Int.max_value() - rest.low
+
     a = whole_a.within(rest)
     b = whole_b.within(rest)
     spec done = rest.low
