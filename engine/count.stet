@@ -5,6 +5,7 @@ import ./layout { checked_layout }
 import ./request { Request }
 import ./route { Route, carries_walks, has_path, has_walk, is_layout, misses_no_layout }
 import ./rules { Rival }
+import ./scale { longest }
 import ./span { Span, covers }
 import ./track { Track }
 
@@ -13,6 +14,8 @@ import ./track { Track }
 pub fn choose_count(request: Request, track: Track, routes: [Route]) -> Int? {
   proved require rules.makes_sense(request)
   proved require carries_walks(request, track), misses_no_layout(request, routes)
+  proved require every route in routes { route.is_sound() }
+  claim never panics
   claim every layout: Rival {
     if rules.allows(request, layout.positions) {
       result is some(count) and count <= layout.positions.size
@@ -31,7 +34,10 @@ pub fn choose_count(request: Request, track: Track, routes: [Route]) -> Int? {
 }
 
 fn can_have_count(request: Request, track: Track, routes: [Route], count: Int) -> Bool {
-  proved require carries_walks(request, track)
+  proved require carries_walks(request, track),
+    every route in routes { route.is_sound() },
+    0 <= count <= 1 << 56
+  claim never panics
   claim if has_walk(request, routes, count) { result }
   claim if result { has_path(track, routes, count) }
 
@@ -43,7 +49,8 @@ fn can_have_count(request: Request, track: Track, routes: [Route], count: Int) -
 }
 
 fn fewest_items(request: Request, track: Track, routes: [Route]) -> Int? {
-  proved require carries_walks(request, track)
+  proved require carries_walks(request, track), every route in routes { route.is_sound() }
+  claim never panics
   claim every count: Int {
     if has_walk(request, routes, count) { result is some(least) and least <= count }
   }
@@ -60,6 +67,8 @@ fn fewest_items(request: Request, track: Track, routes: [Route]) -> Int? {
 }
 
 fn has_path_of_size(track: Track, route: Route, size: Int) -> Bool {
+  proved require route.is_sound()
+  claim never panics
   claim every path: Rival {
     if route.is_followed_by(track, path.positions) and path.positions.size == size { result }
   }
@@ -115,13 +124,15 @@ fn has_path_of_size(track: Track, route: Route, size: Int) -> Bool {
 // A breadth-first search. Each round keeps only what's beyond the last round's farthest position,
 // since anything nearer that a path can use was reached in an earlier round.
 fn shortest_path_size(track: Track, route: Route) -> Int? {
+  proved require route.is_sound()
+  claim never panics
   claim every path: Rival {
     if route.is_followed_by(track, path.positions) {
       result is some(size) and size <= path.positions.size
     }
   }
 
-  claim if result is some(size) { route.has_path_of(track, size) }
+  claim if result is some(size) { route.has_path_of(track, size) and 1 <= size <= 6 * longest }
 
   var reached = track.clear_parts(route.first), size = 1
   proof first_items_are_reached(track, route, reached)
@@ -134,6 +145,7 @@ fn shortest_path_size(track: Track, route: Route) -> Int? {
 
   while reached.map(span => span.high).max() is some(farthest) {
     invariant are_reached(track, route, reached, size)
+    invariant 1 <= size <= passed - route.first.low + 2
     invariant every span in reached { passed < span.low <= span.high }
     invariant every path: Rival {
       if route.is_followed_by(track, path.positions) {

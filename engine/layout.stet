@@ -13,6 +13,7 @@ pub data Layout {
 // Returns the layout with items at these positions, or none if it would break a rule.
 pub fn checked_layout(request: Request, positions: [Int]) -> Layout? {
   proved require rules.makes_sense(request)
+  claim never panics
   claim (result is not none) == rules.allows(request, positions)
   claim if result is some(layout) {
     layout.positions == positions

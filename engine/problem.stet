@@ -67,6 +67,7 @@ pub fn check_request(request: Request) fails Problem {
 // Says as exactly as it can what's wrong with a request that has no layout.
 pub fn explain(request: Request) -> Problem {
   proved require rules.makes_sense(request)
+  claim never panics
   claim rules.is_reason(request, result)
 
   for stretch in request.forbidden {

@@ -5,6 +5,7 @@ part lemmas/exact, lemmas/positions, lemmas/route, lemmas/twin
 import ./cost { across_axis, both_sides, gap_score }
 import ./request { Limits, Request, Stretch }
 import ./rules { Rival, Score }
+import ./scale { is_in_scale, is_span_in_scale }
 import ./score {
   inner_score, inner_score_splits, layout_score, mirrored_steps_score_alike, same_steps_score_alike,
   search_score, twice,
@@ -36,6 +37,11 @@ pub data Route { start: Boundary, first: Span, last: Span, end: Boundary, is_mir
 pub spec fn Route.is_sound(self) -> Bool {
   (if @start is :item { @first.low >= @first.high } else { @first.low >= 0 })
     and (if @end is :item { @last.low >= @last.high })
+    and @is_in_scale()
+}
+
+spec fn Route.is_in_scale(self) -> Bool {
+  is_span_in_scale(@first, 3) and is_span_in_scale(@last, 3)
 }
 
 pub spec fn Route.is_followed_by(self, track: Track, path: [Int]) -> Bool {
@@ -191,6 +197,7 @@ fn cut_ring(request: Request, ring: [Int]) -> List<Int> {
 }
 
 pub fn track_for(request: Request) -> Track {
+  claim never panics
   claim carries_walks(request, result) and has_pitch_of(request, result)
   claim carries_only_walks(request, result)
 
@@ -209,6 +216,7 @@ fn pitch(request: Request) -> Span { span_of(request.gaps).shifted(request.item_
 fn span_of(limits: Limits) -> Span { Span { low: limits.min, high: limits.max } }
 
 fn blocked(request: Request) -> List<Span> {
+  claim every span in result { is_span_in_scale(span, 5) }
   claim every at: Int { is_free(request, at) == not covers(result, at) }
 
   spans = request.forbidden.flat_map(stretch => request.blocked_by(stretch))
@@ -243,7 +251,7 @@ fn stops(request: Request) -> List<Int> {
     any at in request.required { is_stop_for(request, at, stop) }
   }
 
-  claim has_every_stop(request, result)
+  claim has_every_stop(request, result) and every stop in result { is_in_scale(stop, 3) }
 
   if request.is_symmetric {
     return request.required.map(at => in_first_half(request, at))
@@ -260,6 +268,7 @@ fn in_first_half(request: Request, at: Int) -> Int {
 
 // If the request has a layout with any items, then a path along one of these has the same gaps.
 pub fn routes_for(request: Request) -> List<Route> {
+  claim never panics
   claim misses_no_layout(request, result)
   claim every route in result { route.is_sound() }
   claim if rules.makes_sense(request) {
@@ -346,6 +355,7 @@ fn half(request: Request, start: Boundary, end: Boundary) -> Route {
 
 // A path can't jump a stop, so it lands on them all if it starts and finishes outside them.
 fn Route.around(self, stops: [Int]) -> Route {
+  claim if @is_in_scale() and every stop in stops { is_in_scale(stop, 3) } { result.is_in_scale() }
   claim result.start == @start and result.end == @end and result.is_mirrored == @is_mirrored
   claim every at: Int {
     result.first.holds(at) == (@first.holds(at) and every stop in stops { at <= stop })
@@ -365,6 +375,7 @@ fn Route.around(self, stops: [Int]) -> Route {
 }
 
 fn laps(request: Request) -> List<Route> {
+  proved require request.length > 0
   claim every layout: Rival {
     if is_layout(request, layout.positions)
         and request.shape is :closed
@@ -395,6 +406,7 @@ fn one_lap(request: Request, at: Int) -> Route {
 // Returns the positions on a closed run that are worth starting from. If none is required, a layout
 // can be turned backward until some item is at the starting point or just after a stretch.
 fn anchors(request: Request) -> List<Int> {
+  proved require request.length > 0
   claim every at: Int {
     if rules.makes_sense(request) and request.shape is :closed and is_anchor(request, at) {
       result.has(at)

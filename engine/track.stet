@@ -1,5 +1,6 @@
 // A request's obstacles and limits, restated for items that are points on a line. A *pitch* is the
 // distance from one item's position to the next, which is a gap plus an item's width.
+import ./scale { is_in_scale, is_span_in_scale }
 import ./span { Span, covers }
 
 pub type Track {
@@ -12,6 +13,9 @@ pub type Track {
 }
   claim @pitch.low >= 1 and are_in_order(@clear) and @stops.is_sorted()
   claim every span in @clear { has_no_later_stop(span, @stops) }
+  claim @pitch.high >= 0 and is_span_in_scale(@pitch, 2)
+  claim (every span in @clear { is_span_in_scale(span, 2) })
+    and (every stop in @stops { is_in_scale(stop, 3) })
 
 pub spec fn has_no_later_stop(span: Span, stops: [Int]) -> Bool {
   every stop in stops { not (span.low < stop <= span.high) }
@@ -64,7 +68,13 @@ pub spec fn Track.is_path(self, path: [Int]) -> Bool {
 
 // Only the positions in `extent` can be clear. The lists may be in any order.
 pub fn Track.new(pitch: Span, extent: Span, blocked: [Span], stops: [Int]) -> Track {
-  proved require pitch.low >= 1
+  proved require pitch.low >= 1,
+    pitch.high >= 0,
+    is_span_in_scale(pitch, 2),
+    is_span_in_scale(extent, 2)
+  proved require every span in blocked { is_span_in_scale(span, 5) },
+    every stop in stops { is_in_scale(stop, 3) }
+  claim never panics
   claim result.pitch == pitch
   claim every at: Int {
     result.admits(at) == (extent.holds(at) and not covers(blocked, at))
@@ -85,6 +95,8 @@ fn spans_between(barriers: [Span], extent: Span) -> List<Span> {
     every i in 0..j { barriers[i].low <= barriers[j].low }
   }
 
+  proved require every barrier in barriers { is_span_in_scale(barrier, 5) }
+  claim never panics
   claim are_in_order(result)
   claim every at: Int {
     if extent.holds(at) and not covers(barriers, at) { covers(result, at) }
@@ -158,7 +170,9 @@ pub fn Track.farthest_from(self, at: Int) -> Int {
 
 // Returns where one step from a clear part can land, whether or not it's clear there.
 pub fn Track.reach_from(self, span: Span) -> Span {
-  claim @is_reach(result, span)
+  proved require is_span_in_scale(span, 2)
+  claim never panics
+  claim @is_reach(result, span) and is_span_in_scale(result, 4)
 
   // No step is allowed between items that have no width and no gap.
   if @pitch.is_empty() { return @pitch }
@@ -185,6 +199,8 @@ pub fn Track.earliest_before(self, at: Int) -> Int {
 // Returns the positions in `window` that are one step on from any in `reached`. That's a list of
 // clear parts in order, and so is the result.
 pub fn Track.step(self, reached: [Span], window: Span) -> List<Span> {
+  proved require every span in reached { @is_part(span) }
+  claim never panics
   claim every from: Int {
     every to: Int {
       if covers(reached, from) and @is_step(from, to) and @admits(to) and window.holds(to) {
@@ -197,10 +213,8 @@ pub fn Track.step(self, reached: [Span], window: Span) -> List<Span> {
     window.low <= part.low <= part.high <= window.high and @is_part(part)
   }
 
-  claim if every span in reached { @is_part(span) } {
-    every to: Int {
-      if covers(result, to) { @is_step_on(reached, to) }
-    }
+  claim every to: Int {
+    if covers(result, to) { @is_step_on(reached, to) }
   }
 
   var landings = List<Span>()
@@ -217,10 +231,9 @@ pub fn Track.step(self, reached: [Span], window: Span) -> List<Span> {
       }
     }
 
-    invariant if every part in reached { @is_part(part) } {
-      every to: Int {
-        if covers(landings, to) { @is_step_on(reached, to) }
-      }
+    invariant every landing in landings { landing.high <= 4 * scale.longest }
+    invariant every to: Int {
+      if covers(landings, to) { @is_step_on(reached, to) }
     }
 
     landing = @reach_from(span).intersection(window)
