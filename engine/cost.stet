@@ -2,6 +2,7 @@
 part lemmas/cost
 
 import ./rules { Score }
+import ./scale { longest }
 
 // A gap is counted twice, as it would be in a symmetric layout, unless it lies across the axis and
 // is its own mirror image. That makes no difference to other layouts.
@@ -25,7 +26,10 @@ pub spec fn gap_score(gap: Int, copies: Int, standard: Int?) -> Score {
 }
 
 pub fn Cost.of_gap(gap: Int, copies: Int, standard: Int?) -> Cost {
+  require -10 * longest <= gap <= 10 * longest, 0 <= copies <= both_sides
+  claim never panics
   claim result.score() == gap_score(gap, copies, standard)
+  claim 0 <= result.squares <= 200 * longest * longest
 
   Cost { off_standard: if standard == gap { 0 } else { copies }, squares: i128(gap) * gap * copies }
 }
@@ -36,11 +40,15 @@ pub fn Cost.plus(self, other: Cost) -> Cost {
 
 // The sum of the squares of `count` whole numbers that add up to `total` and differ by at most 1.
 pub fn even_squares(total: Int, count: Int) -> i128 {
-  claim if count > 0 { result == shared_squares(total, count) } by {
+  require 0 < count <= 100 * longest, -100 * longest <= total <= 100 * longest
+  claim never panics
+  claim result == shared_squares(total, count) by {
     tangent_touches(total.floor_div(count), total, count)
   }
 
-  small = i128(total.floor_div(count))
+  claim 0 <= result <= 10_000 * longest * longest by { shared_squares_are_bounded(total, count) }
+
+  small = total.floor_div(count)
   large_count = total - small * count
-  small * small * count + (2 * small + 1) * large_count
+  i128(small) * (total - large_count) + i128(2 * small + 1) * large_count
 }

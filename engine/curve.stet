@@ -3,10 +3,11 @@
 part lemmas/curve
 
 import ./cost {
-  Cost, both_sides, even_squares, gap_score, shared_squares, tangent_touches, pooling_helps,
-  equal_shares, shared_squares_are_convex,
+  Cost, both_sides, even_squares, gap_score, shared_squares, shared_squares_are_bounded,
+  tangent_touches, pooling_helps, equal_shares, shared_squares_are_convex,
 }
 import ./rules { Score }
+import ./scale { longest }
 import ./span { convex_rises, convex_falls }
 
 // The cost of a layout so far. Some of its gaps are settled, and the rest share evenly whatever
@@ -15,7 +16,17 @@ import ./span { convex_rises, convex_falls }
 pub data Curve { settled: Cost, origin: Int, shares: Int }
 
 pub spec fn Curve.applies_at(self, at: Int) -> Bool {
-  @origin <= at and (@shares > 0 or (@shares == 0 and at == @origin))
+  @origin <= at and (@shares > 0 or (@shares == 0 and at == @origin)) and @is_in_scale_at(at)
+}
+
+// Each item moves on by a unit at least, so the numbers can only grow with the distance covered.
+spec fn Curve.is_in_scale_at(self, at: Int) -> Bool {
+  earliest = -3 * longest
+  earliest <= @origin
+    and at <= 4 * longest
+    and @shares <= both_sides * (at - earliest + 1)
+    and 0 <= @settled.off_standard <= both_sides * (at - earliest + 1)
+    and 0 <= @settled.squares <= 28 * longest * (@origin - earliest)
 }
 
 pub spec fn Curve.score_at(self, at: Int) -> Score {

@@ -32,6 +32,7 @@ pub fn Piece.within(self, span: Span) -> Piece { Piece { ..self, span: @span.int
 // curve, the earlier one wins.
 pub fn cheapest(candidates: [Piece]) -> List<Piece> {
   proved require all_apply(candidates)
+  claim never panics except ["deep recursion"]
   claim are_in_order(result) and all_apply(result)
   claim every at: Int { is_cheapest_at(choice_in(result, at), candidates, at) }
   decreases candidates.size
@@ -57,6 +58,7 @@ pub fn cheapest(candidates: [Piece]) -> List<Piece> {
 
 fn merge(earlier: [Piece], later: [Piece]) -> List<Piece> {
   proved require are_in_order(earlier), are_in_order(later), all_apply(earlier), all_apply(later)
+  claim never panics
   claim are_in_order(result) and all_apply(result)
   claim every at: Int {
     is_cheaper_at(choice_in(result, at), choice_in(earlier, at), choice_in(later, at), at)
@@ -107,8 +109,13 @@ fn add_cheaper(edit pieces: List<Piece>, a: Piece, b: Piece) {
   spec both = Span { low: max(a.span.low, b.span.low), high: min(a.span.high, b.span.high) }
 
   proved require a.applies(), b.applies(), both.low <= both.high, can_add(pieces, both.low)
+  claim never panics
   claim ends_at(pieces, both.high) and adds_cheaper(pieces, old pieces, a, b, both)
 
+  prove a.curve.applies_at(both.low)
+    and a.curve.applies_at(both.high)
+    and b.curve.applies_at(both.low)
+    and b.curve.applies_at(both.high)
   [first, second] = a.span.intersection(b.span).split_by(at => a.curve.is_steeper_at(b.curve, at))
   add_cheaper_on(edit pieces, a, b, first)
   if second.is_empty() { return }
@@ -122,8 +129,13 @@ fn add_cheaper_on(edit pieces: List<Piece>, a: Piece, b: Piece, side: Span) {
     b.span.holds(side.low),
     b.span.holds(side.high)
   proved require a.curve.is_steeper(b.curve, side.low) == a.curve.is_steeper(b.curve, side.high)
+  claim never panics
   claim ends_at(pieces, side.high) and adds_cheaper(pieces, old pieces, a, b, side)
 
+  prove a.curve.applies_at(side.low)
+    and a.curve.applies_at(side.high)
+    and b.curve.applies_at(side.low)
+    and b.curve.applies_at(side.high)
   [first, second] = side.split_by(at => b.beats_at(a, at))
   (winner, loser) = if b.beats_at(a, first.low) { (b, a) } else { (a, b) }
   prove every at in first.low..=first.high { b.beats(a, at) == b.beats(a, first.low) } by {

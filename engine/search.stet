@@ -5,8 +5,8 @@ part lemmas/layers, lemmas/search, lemmas/steps
 import ./bound { Remainder }
 import ./cost { Cost, both_sides, equal_shares, gap_score }
 import ./curve {
-  Curve, a_share_costs_no_more, curves_are_convex, nearer_is_cheaper, shares_grow_slowly,
-  sharing_is_cheapest,
+  Curve, a_share_costs_no_more, curves_are_convex, nearer_is_cheaper, settling_is_in_scale,
+  shares_grow_slowly, sharing_is_cheapest,
 }
 import ./piece {
   Choice, Piece, all_apply, are_in_order, cheapest, choice_in, is_cheapest_at, offers,
@@ -16,6 +16,7 @@ import ./route {
   Route, carries_only_walks, carries_walks, has_path, has_pitch_of, has_twin, misses_no_layout,
 }
 import ./rules { Rival, Score }
+import ./scale { is_span_in_scale, longest }
 import ./score { inner_score, inner_score_splits, layout_score, search_score }
 import ./span { Span, lowest_is_least }
 import ./spread { spread_spare_units }
@@ -208,6 +209,7 @@ fn Search.windows(self) -> List<Span> {
 }
 
 fn Search.first_pieces(self) -> List<Piece> {
+  claim never panics
   claim every piece in result { @starts(piece) }
   claim @has_every_start(result)
 
@@ -230,6 +232,7 @@ fn Search.first_pieces(self) -> List<Piece> {
 
 fn Search.next_pieces(self, layer: [Piece]) -> List<Piece> {
   proved require every piece in layer { @is_layer_piece(piece) }
+  claim never panics
   claim every next in result {
     any piece in layer { @follows(next, piece) }
   }
@@ -295,6 +298,7 @@ fn Search.add_steps_from(self, edit next: List<Piece>, piece: Piece) {
 // limits.
 fn Search.steps_from(self, piece: Piece) -> [Piece; 6] {
   proved require @is_layer_piece(piece), piece.curve.shares > 0
+  claim never panics
   claim (every step in result { @follows(step, piece) }) and @has_steps_from(result, piece)
 
   gaps = @track.pitch.shifted(-@request.item_width)
@@ -326,7 +330,9 @@ fn Search.steps_from(self, piece: Piece) -> [Piece; 6] {
 }
 
 fn Search.find_cuts(self, span: Span, reach: Span, curve: Curve) -> Cuts {
-  proved require curve.shares >= 2, reach.low > reach.high or reach.low >= curve.origin
+  proved require 2 <= curve.shares, reach.low > reach.high or reach.low >= curve.origin
+  proved require is_span_in_scale(reach, 4), scale.is_in_scale(curve.origin, 5)
+  claim never panics
   claim @are_cuts(result, span, reach, curve)
 
   width = @request.item_width
@@ -352,7 +358,8 @@ fn Search.find_cuts(self, span: Span, reach: Span, curve: Curve) -> Cuts {
 
 // A step of any size from one position in a piece.
 fn Search.step_from(self, piece: Piece, at: Int) -> Piece {
-  proved require piece.curve.shares >= 0
+  proved require @is_layer_piece(piece), piece.span.holds(at)
+  claim never panics
   claim result.span.low == at + @track.pitch.low and result.span.high == at + @track.pitch.high
   claim @steps_from_position(result, piece, at) by {
     prove every to in result.span.low..=result.span.high {
@@ -364,6 +371,7 @@ fn Search.step_from(self, piece: Piece, at: Int) -> Piece {
     }
   }
 
+  proof settling_is_in_scale(piece.curve, at)
   pinned = Curve.pinned(at, piece.curve.cost_at(at))
   Piece { span: @track.pitch.shifted(at), curve: pinned.with_shared_gap(@request.item_width) }
 }
@@ -372,9 +380,12 @@ fn Search.step_from(self, piece: Piece, at: Int) -> Piece {
 fn Search.step_by(self, piece: Piece, gap: Int) -> Piece {
   spec length = gap + @request.item_width
 
+  proved require @is_layer_piece(piece), 0 <= gap, length <= 2 * longest
+  claim never panics
   claim result.span.low == piece.span.low + length and result.span.high == piece.span.high + length
-  claim if piece.applies() { @steps_by_length(result, piece, length) }
+  claim if length >= 1 { @steps_by_length(result, piece, length) }
 
+  prove gap * gap <= 2 * longest * gap
   pitch = gap + @request.item_width
   curve = piece.curve.with_settled_gap(pitch, @gap_cost(gap, both_sides))
   Piece { span: piece.span.shifted(pitch), curve, step: :gap(gap) }
@@ -440,8 +451,12 @@ fn Search.best_ending(self, layer: [Piece]) -> Ending? {
 // the standard.
 fn Search.ending_in(self, piece: Piece) -> Ending {
   proved require @is_layer_piece(piece)
+  claim never panics
   claim @is_ending(result, piece) and @beats_all_of(result, piece)
 
+  prove piece.curve.applies_at(piece.span.low)
+    and piece.curve.applies_at(piece.span.high)
+    and is_span_in_scale(piece.span, 2)
   evenest = piece.span.lowest_point(at => @total_cost(piece, at).squares)
   prove every at in piece.span.low..=piece.span.high {
     @total_score(piece, evenest).squares <= @total_score(piece, at).squares

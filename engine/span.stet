@@ -34,7 +34,7 @@ pub fn Span.up_to(self, high: Int) -> Span { Span { low: @low, high: min(@high, 
 
 // Returns the first number that passes a test, or `high + 1` if none does. This is a binary search,
 // so every number after one that passes has to pass too.
-pub fn Span.first_where(self, passes: fn(Int) -> Bool) -> Int {
+pub inline fn Span.first_where(self, passes: fn(Int) -> Bool) -> Int {
   claim min(@low, @high + 1) <= result <= @high + 1
   claim if result > @low { value_at(passes, result - 1) == false }
   claim if result <= @high { value_at(passes, result) == true }
@@ -44,6 +44,8 @@ pub fn Span.first_where(self, passes: fn(Int) -> Bool) -> Int {
 
   var failing = @low, passing = @high
   while passing - failing > 1 {
+    invariant @low <= failing < passing <= @high
+
     middle = failing + (passing - failing) / 2
     if passes(middle) { passing = middle } else { failing = middle }
   }
@@ -53,7 +55,7 @@ pub fn Span.first_where(self, passes: fn(Int) -> Bool) -> Int {
 
 // Splits a span where a test's answer changes, which it may do at most once. If it never does, the
 // second part is empty.
-pub fn Span.split_by(self, answer: fn(Int) -> Bool) -> [Span; 2] {
+pub inline fn Span.split_by(self, answer: fn(Int) -> Bool) -> [Span; 2] {
   spec first = result[0]
   spec second = result[1]
 
@@ -81,7 +83,7 @@ pub fn Span.split_by(self, answer: fn(Int) -> Bool) -> [Span; 2] {
 }
 
 // Returns the first number where a convex function is least. The span can't be empty.
-pub fn Span.lowest_point(self, height: fn(Int) -> i128) -> Int {
+pub inline fn Span.lowest_point(self, height: fn(Int) -> i128) -> Int {
   claim if @low <= @high { @holds(result) }
   claim if @low < result <= @high { rises_after(height, result - 1) == false }
   claim if @low <= result < @high { rises_after(height, result) == true }

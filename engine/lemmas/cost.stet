@@ -75,3 +75,16 @@ pub proof fn shared_squares_are_convex(total: Int, count: Int) {
     tangent_is_below(total.floor_div(count), total + 2, count)
   }
 }
+
+pub proof fn shared_squares_are_bounded(total: Int, count: Int) {
+  require can_share(total, count)
+  claim 0 <= shared_squares(total, count) <= total * total
+
+  tangent_is_below(0, total, count)
+  tangent_is_below(-1, total, count)
+  if count > 0 {
+    equal_shares(total, 1)
+    equal_shares(0, count - 1)
+    pooling_helps(total, 1, 0, count - 1)
+  }
+}

@@ -192,3 +192,13 @@ pub proof fn nearer_is_cheaper(
     convex_falls(gap => shorter.squares_over(width, to, gap), share, near, far)
   }
 }
+
+// Settling a curve's shared gaps keeps its numbers in scale.
+pub proof fn settling_is_in_scale(curve: Curve, at: Int) {
+  require curve.applies_at(at)
+  claim 0 <= curve.squares_at(at) <= 28 * longest * (at + 3 * longest)
+
+  distance = at - curve.origin
+  shared_squares_are_bounded(2 * distance, curve.shares)
+  prove distance * distance <= 7 * longest * distance
+}
