@@ -59,8 +59,9 @@ pub fn lay_out(request: Request) -> Layout fails Problem {
     never fails :nothing_fits | :required_is_forbidden(_, _)
   }
 
-  // Every call comes to an end.
+  // Every call ends with a layout or a refusal. The only recursion halves a list each time.
   claim terminates
+  claim never panics except ["deep recursion"]
 
   check_request(request)
   track = track_for(request)

@@ -11,6 +11,7 @@ import ./piece { Piece }
 import ./request { Request }
 import ./route { Route }
 import ./rules { Rival, Score }
+import ./scale { is_span_in_scale, longest }
 import ./score { inner_score }
 import ./span { Span, is_convex, lowest_is_least }
 
@@ -18,7 +19,10 @@ import ./span { Span, is_convex, lowest_is_least }
 pub data Remainder { request: read Request, route: Route, steps: Int }
 
 pub spec fn Remainder.is_sound(self) -> Bool {
-  rules.makes_sense(@request) and @route.is_sound() and @steps >= 0
+  rules.makes_sense(@request)
+    and @route.is_sound()
+    and 0 <= @steps <= 6 * longest
+    and @steps * @request.item_width <= 6 * longest
 }
 
 // Says whether a path has an item in a span, and then finishes the route in this many steps.
@@ -43,8 +47,12 @@ pub spec fn Remainder.is_bound(self, bound: Score, piece: Piece, path: [Int]) ->
 // No path that goes through this piece, and then the remainder, costs less.
 pub fn Remainder.least_cost(self, piece: Piece) -> Cost {
   proved require @is_sound(), piece.applies(), piece.span.low <= piece.span.high
+  claim never panics
   claim every path: Rival { @is_bound(result.score(), piece, path.positions) }
 
+  prove piece.curve.applies_at(piece.span.low)
+    and piece.curve.applies_at(piece.span.high)
+    and is_span_in_scale(piece.span, 4)
   best = piece.span.lowest_point(at => piece.curve.cost_at(at).squares + @least_squares(at))
   rest = Cost { off_standard: @least_off_standard(piece.span), squares: @least_squares(best) }
   prove every path: Rival {
@@ -63,6 +71,7 @@ pub fn Remainder.least_cost(self, piece: Piece) -> Cost {
 // At best, all the gaps that are left are even.
 fn Remainder.least_squares(self, from: Int) -> i128 {
   claim if @steps >= 0 { result == @even_squares_from(from) }
+  claim 0 <= result <= 10_000 * longest * longest
 
   last = @route.last.low
   end_copies = @route.end.gap_copies()
@@ -75,7 +84,9 @@ fn Remainder.least_squares(self, from: Int) -> i128 {
 // Whatever distance standard gaps would miss by, the others have to make up within their limits.
 fn Remainder.least_off_standard(self, from: Span) -> Int {
   proved require @is_sound()
-  claim @is_off_standard_bound(result, from)
+  proved require is_span_in_scale(from, 4)
+  claim never panics
+  claim @is_off_standard_bound(result, from) and 0 <= result <= @shares()
 
   standard = @request.standard_gap else return both_sides * @steps + @route.end.gap_copies()
   distance = i128(@steps) * (standard + @request.item_width)
@@ -88,8 +99,11 @@ fn Remainder.least_off_standard(self, from: Span) -> Int {
 }
 
 fn Remainder.gaps_to_make_up(self, distance: i128, each_gap: Int) -> Int {
+  proved require @steps >= 0, each_gap >= 0
+  claim never panics
+  claim 0 <= result <= @steps
   claim every gaps in 0..=@steps {
-    if each_gap >= 0 and distance <= gaps * each_gap { result <= gaps }
+    if distance <= gaps * each_gap { result <= gaps }
   }
 
   if distance <= 0 { return 0 }

@@ -27,6 +27,8 @@ pub fn choose_count(request: Request, track: Track, routes: [Route]) -> Int? {
       or (has_path(track, routes, count) and (request.count is none or request.count == count))
   }
 
+  claim if result is some(count) { 0 <= count <= 1 << 56 }
+
   if checked_layout(request, []) is not none { return 0 }
 
   count = request.count else return fewest_items(request, track, routes)
@@ -55,7 +57,7 @@ fn fewest_items(request: Request, track: Track, routes: [Route]) -> Int? {
     if has_walk(request, routes, count) { result is some(least) and least <= count }
   }
 
-  claim if result is some(count) { has_path(track, routes, count) }
+  claim if result is some(count) { has_path(track, routes, count) and 0 <= count <= 1 << 56 }
 
   var fewest: Int? = none
   for route in routes {

@@ -3,6 +3,7 @@ part lemmas/piece
 
 import ./curve { Curve, steeper_changes_once, steeper_gains }
 import ./rules { Score }
+import ./scale { is_in_scale, longest }
 import ./span { Span }
 
 // How to get back to the item before.
@@ -17,6 +18,9 @@ pub type Step =
 pub data Piece { span: Span, curve: Curve, step: Step = :share }
 
 pub fn Piece.position_before(self, at: Int, item_width: Int) -> Int {
+  proved require @curve.applies_at(at), @choice().can_go_back()
+  proved require 0 <= item_width <= longest, is_in_scale(@choice().before(at, item_width), 2)
+  claim never panics
   claim result == @choice().before(at, item_width)
 
   match @step {

@@ -147,6 +147,7 @@ pub fn Route.positions(self, request: Request, path: [Int]) -> List<Int> {
 
   proved require rules.makes_sense(request), @is_exact(request), @stands_for(request, path, count)
   proved require request.count is none or request.count == count
+  claim never panics
   claim rules.allows(request, result) and @is_twin(request, path, result)
 
   if not @is_mirrored and @start is not :item {
@@ -170,7 +171,7 @@ pub fn Route.positions(self, request: Request, path: [Int]) -> List<Int> {
 
 // An item on the axis at the path's end is only listed once.
 fn Route.with_mirror_image(self, request: Request, path: [Int]) -> List<Int> {
-  proved require path.size > 0
+  proved require path.size > 0, every at in path { is_in_scale(at, 2) }
   claim @is_mirrored_as(request, path, result)
 
   size = if @end is :item { 2 * path.size - 1 } else { 2 * path.size }

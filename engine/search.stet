@@ -25,6 +25,7 @@ import ./track { Track }
 type Search { request: read Request, track: read Track, route: Route, size: Int }
   claim rules.makes_sense(@request) and has_pitch_of(@request, @track) and @route.is_sound()
   claim carries_only_walks(@request, @track) and @route.is_exact(@request)
+  claim 1 <= @size <= (1 << 56) + 2
   claim @request.count is none or @request.count == @route.count_for(@size)
 
 // A position for the last item, and the whole path's cost.
@@ -53,6 +54,8 @@ pub spec fn is_plan_for(request: Request, track: Track, routes: [Route]) -> Bool
 pub fn most_even(request: Request, track: Track, routes: [Route], count: Int) -> List<Int>? {
   proved require is_plan_for(request, track, routes),
     request.count is none or request.count == count
+  proved require 0 <= count <= 1 << 56
+  claim never panics except ["deep recursion"]
   claim if count == 0 { result == [] }
   claim if count != 0 and has_path(track, routes, count) { result is not none }
   claim if count != 0 and result is some(positions) {
@@ -79,6 +82,8 @@ pub fn most_even(request: Request, track: Track, routes: [Route], count: Int) ->
 fn searches_for(request: Request, track: Track, routes: [Route], count: Int) -> List<Search> {
   proved require is_plan_for(request, track, routes),
     request.count is none or request.count == count
+  proved require 1 <= count <= 1 << 56
+  claim never panics
   claim are_searches_for(result, request, track, routes, count)
 
   routes.filter_map(route => Search { request, track, route, size: try route.path_size(count) })
@@ -86,6 +91,7 @@ fn searches_for(request: Request, track: Track, routes: [Route], count: Int) -> 
 
 // Returns the cheapest layout that any search finds within the budget, or the first if they tie.
 fn best_of(searches: [Search], budget: Cost?, width: Int?) -> Found? {
+  proved require width is none or width == rough_width
   claim is_found_by(result, searches)
   claim if width is none {
     every search in searches { search.is_matched_by(result, budget) }
@@ -106,17 +112,21 @@ fn best_of(searches: [Search], budget: Cost?, width: Int?) -> Found? {
 
 // It may miss a layout that's over the budget, or any layout if `width` limits its pieces.
 fn Search.best_layout(self, budget: Cost?, width: Int?) -> Found? {
+  proved require width is none or width == rough_width
+  claim never panics except ["deep recursion"]
   claim if result is some(found) { @is_real(found) }
   claim if width is none { @is_matched_by(result, budget) }
 
+  windows = try @windows()
   var layers = List<List<Piece>>()
-  for i, window in @windows() {
+  for i, window in windows {
     invariant i == 0 or width is not none or @keeps_contenders(layers[i - 1], i - 1, budget)
     invariant layers.size == i and @are_layers(layers)
     invariant i == 0 or i < @size or are_within(layers[i - 1], @route.last)
 
     candidates = if layers.last() is some(layer) { @next_pieces(layer) } else { @first_pieces() }
     pieces = @best_pieces(candidates, window)
+    prove (@size - 1 - i) * @request.item_width <= (@size - 1) * @track.pitch.low
     remainder = Remainder { request: @request, route: @route, steps: @size - 1 - i }
     layer = promising(pieces, remainder, budget, width)
     proof layer_is_backed(self, layers, candidates, layer)
@@ -160,6 +170,8 @@ fn Search.best_pieces(self, candidates: [Piece], window: Span) -> List<Piece> {
 // Returns the pieces that could lead to a path within the budget, or the best `width` of those.
 fn promising(pieces: [Piece], remainder: Remainder, budget: Cost?, width: Int?) -> List<Piece> {
   proved require remainder.is_sound(), are_in_order(pieces), all_apply(pieces)
+  proved require width is none or width == rough_width
+  claim never panics
   claim are_in_order(result) and every piece in result { pieces.has(piece) }
   claim if width is none {
     every piece in pieces { result.has(piece) or is_hopeless(piece, remainder, budget) }
@@ -189,20 +201,36 @@ fn promising(pieces: [Piece], remainder: Remainder, budget: Cost?, width: Int?) 
 }
 
 // Returns a span for each item, outside of which the items after it couldn't finish the route.
-fn Search.windows(self) -> List<Span> {
-  claim result.size == @size and (@size == 0 or result[@size - 1] == @route.last)
+// Returns none if the route is too short for them.
+fn Search.windows(self) -> List<Span>? {
+  claim never panics
+  claim if result is some(windows) {
+    windows.size == @size
+      and windows[@size - 1] == @route.last
+      and (@size - 1) * @track.pitch.low <= 6 * longest
+      and every i, window in windows { @is_window(window, i) }
+  } else {
+    every path: Rival { not @is_full_path(path.positions) }
+  }
 
-  claim every i, window in result { @is_window(window, i) }
-
+  proof paths_start_lowest(self)
   var windows = List.filled(@size, @route.last)
   for i in reverse 1..@size {
-    invariant every j in i - 1..@size { j < 0 or @is_window(windows[j], j) }
+    invariant windows.size == @size
+      and windows[@size - 1] == @route.last
+      and is_span_in_scale(windows[i - 1], 3)
+    invariant windows[i - 1].high == @route.last.high - (@size - i) * @track.pitch.low
+    invariant every j in i - 1..@size { @is_window(windows[j], j) }
 
     next = windows[i]
-    windows[i - 1] = Span {
+    window = Span {
       low: @track.earliest_before(next.low),
       high: next.high - @track.pitch.low,
-    }
+    }.from(@route.first.low)
+
+    prove @is_window(window, i - 1)
+    if window.is_empty() { return none }
+    windows[i - 1] = window
   }
 
   windows
@@ -484,6 +512,7 @@ fn Search.trace_back(self, layers: [List<Piece>], last: Int) -> List<Int> {
     layers.size == @size,
     @are_layers(layers),
     choice_in(layers[@size - 1], last) is not none
+  claim never panics
   claim result.size == @size and result[@size - 1] == last
   claim @track.is_path(result) and @route.first.holds(result[0])
   claim every piece in layers[@size - 1] {
@@ -500,7 +529,8 @@ fn Search.trace_back(self, layers: [List<Piece>], last: Int) -> List<Int> {
 
     at = positions[i]
     piece = layers[i][layers[i].partition_point(piece => piece.span.high < at)]
-    prove piece.span.holds(at)
+    prove piece.span.holds(at) and @is_layer_piece(piece)
+    prove any earlier in layers[i - 1] { @is_step_from(piece.choice(), at, earlier) }
     positions[i - 1] = piece.position_before(at, @request.item_width)
   }
 

@@ -5,6 +5,7 @@ part lemmas/spread
 import ./cost { gap_score }
 import ./request { Request }
 import ./rules { Score }
+import ./scale { is_in_scale }
 import ./score { inner_score, inner_score_splits, same_steps_score_alike }
 import ./span { Span }
 import ./track { Track }
@@ -22,6 +23,7 @@ pub spec fn is_as_good(path: [Int], other: [Int]) -> Bool {
 // Only reorders a path's steps, so its cost stays the same.
 pub fn spread_spare_units(track: Track, edit path: List<Int>) {
   proved require track.is_path(path)
+  claim never panics
   claim track.is_path(path) and is_as_good(path, old path)
 
   var start = 0
@@ -53,6 +55,7 @@ pub fn spread_spare_units(track: Track, edit path: List<Int>) {
 // Spreads the items from `start` to `end`, or returns false if one would hit an obstacle.
 fn spread_if_clear(track: Track, edit path: List<Int>, start: Int, end: Int) -> Bool {
   proved require track.is_path(path), is_even_part(track, path, start, end)
+  claim never panics
   claim track.is_path(path) and is_as_good(path, old path)
   claim every i in end..path.size { path[i] == (old path)[i] }
   claim if not result { path == old path }
@@ -67,7 +70,8 @@ fn spread_if_clear(track: Track, edit path: List<Int>, start: Int, end: Int) -> 
 // Returns how far the steps from `start` stay within one unit of each other, without passing a
 // stop.
 fn end_of_even_part(track: Track, path: [Int], start: Int) -> Int {
-  proved require 0 <= start < path.size - 1
+  proved require 0 <= start < path.size - 1, track.is_path(path)
+  claim never panics
   claim is_even_part(track, path, start, result)
 
   var end = start + 1, steps = Span.only(path[start + 1] - path[start])
@@ -87,9 +91,14 @@ fn end_of_even_part(track: Track, path: [Int], start: Int) -> Int {
 
 // Divides a distance exactly, and rounds each position to the nearest unit.
 fn evenly_between(from: Int, to: Int, steps: Int) -> List<Int> {
-  proved require from <= to and steps > 0
+  proved require from <= to, is_in_scale(from, 2), is_in_scale(to, 2), 0 < steps <= 1 << 56
+  claim never panics
   claim result.size == steps + 1
   claim every i, at in result { is_nearest(at - from, to - from, i, steps) }
+
+  prove every i in 0..=steps {
+    0 <= (2 * (to - from) * i + steps) / (2 * steps) <= to - from
+  }
 
   List.filled_by(steps + 1, i => from + Int((2 * i128(to - from) * i + steps) / (2 * steps)))
 }

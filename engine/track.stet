@@ -181,6 +181,7 @@ pub fn Track.reach_from(self, span: Span) -> Span {
 
 // Returns a position that no step to `at` or beyond can start before.
 pub fn Track.earliest_before(self, at: Int) -> Int {
+  claim if is_in_scale(at, 3) { is_in_scale(result, 5) and result <= 3 * scale.longest }
   claim every from: Int {
     every to: Int {
       if @admits(from) and @is_step(from, to) and at <= to { result <= from }

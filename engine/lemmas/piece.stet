@@ -19,6 +19,8 @@ pub spec fn all_apply(pieces: [Piece]) -> Bool {
 // The way that a piece puts an item at a position.
 pub spec data Choice { curve: Curve, step: Step }
 
+pub spec fn Choice.can_go_back(self) -> Bool { @step is not :share or @curve.shares > 0 }
+
 // Where it has the item before.
 pub spec fn Choice.before(self, at: Int, width: Int) -> Int {
   match @step {

@@ -29,6 +29,16 @@ spec fn Search.is_window(self, window: Span, index: Int) -> Bool {
   }
 }
 
+proof fn paths_start_lowest(search: Search) {
+  claim every path: Rival {
+    if search.is_full_path(path.positions) {
+      every at in path.positions { search.route.first.low <= at }
+    }
+  } by {
+    prove every i in 0..path.positions.size { path.positions[0] <= path.positions[i] }
+  }
+}
+
 spec fn Search.has_every_start(self, pieces: [Piece]) -> Bool {
   every at in @route.first.low..=@route.first.high {
     offers(pieces, at, @route.start_score(@request, at))
