@@ -3,6 +3,7 @@
 pub module
 
 import ./engine/count { choose_count }
+import ./engine/harm
 import ./engine/layout { checked_layout }
 import ./engine/problem { check_request, explain }
 import ./engine/request as requests
@@ -19,11 +20,21 @@ pub type Request = requests.Request
 pub type Layout = layout.Layout
 pub type Problem = problem.Problem
 
-// Chooses how many items to use, and where to put them.
-pub fn lay_out(request: Request) -> Layout fails Problem {
+// Chooses how many items to use, and where to put them. It reads nothing but the request, so the
+// same request always gets the same answer.
+pub fn lay_out(request: Request) -> Layout fails Problem uses nothing {
   // Every required position is used, no item touches a forbidden stretch, every gap is within its
   // limits, and the count and the symmetry are as requested.
   claim if succeeds { rules.allows(request, result.positions) }
+
+  // So nothing overlaps, nothing forbidden is covered, and a symmetric layout really looks it.
+  claim if succeeds {
+    harm.has_no_overlap(request, result.positions)
+      and harm.covers_nothing_forbidden(request, result.positions)
+      and (not request.is_symmetric or harm.looks_the_same_backward(request, result.positions))
+  } by {
+    harm.allowed_layouts_do_no_harm(request, result.positions)
+  }
 
   // The gaps are the real ones, and with the items they fill the run exactly.
   claim if succeeds { rules.are_gaps_of(request, result.positions, result.gaps) }
