@@ -116,14 +116,30 @@ fn add_cheaper(edit pieces: List<Piece>, a: Piece, b: Piece) {
   claim never panics
   claim ends_at(pieces, both.high) and adds_cheaper(pieces, old pieces, a, b, both)
 
-  prove a.curve.applies_at(both.low)
-    and a.curve.applies_at(both.high)
-    and b.curve.applies_at(both.low)
-    and b.curve.applies_at(both.high)
-  [first, second] = a.span.intersection(b.span).split_by(at => a.curve.is_steeper_at(b.curve, at))
+  [first, second] = split_by_steeper(a.span.intersection(b.span), a.curve, b.curve)
   add_cheaper_on(edit pieces, a, b, first)
   if second.is_empty() { return }
   add_cheaper_on(edit pieces, a, b, second)
+}
+
+fn split_by_steeper(span: Span, a: Curve, b: Curve) -> [Span; 2] {
+  spec first = result[0]
+  spec second = result[1]
+
+  proved require -3 * longest <= span.low <= span.high <= 4 * longest
+  proved require is_in_scale(a.origin, 4),
+    is_in_scale(b.origin, 4),
+    is_in_scale(a.shares, 15),
+    is_in_scale(b.shares, 15)
+  claim never panics
+  claim first.low == span.low
+    and span.holds(first.high)
+    and second.low == first.high + 1
+    and second.high == span.high
+  claim a.is_steeper(b, first.low) == a.is_steeper(b, first.high)
+  claim second.low > second.high or a.is_steeper(b, second.low) == a.is_steeper(b, second.high)
+
+  span.split_by(at => a.is_steeper_at(b, at))
 }
 
 fn add_cheaper_on(edit pieces: List<Piece>, a: Piece, b: Piece, side: Span) {

@@ -137,6 +137,10 @@ fn Search.best_layout(self, budget: Cost?, width: Int?) -> Found? {
   }
 
   ending = try @best_ending(layers[@size - 1])
+  proof if width is none {
+    ending_beats_contenders(self, layers[@size - 1], ending, budget)
+  }
+
   var path = @trace_back(layers, ending.at)
   spread_spare_units(@track, edit path)
   Found { positions: @route.positions(@request, path), cost: ending.cost }

@@ -188,6 +188,16 @@ proof fn evenest_ending_is_least(search: Search, piece: Piece, evenest: Int, at:
   lowest_is_least(x => search.total_score(piece, x).squares, piece.span, evenest, at)
 }
 
+proof fn ending_beats_contenders(search: Search, layer: [Piece], ending: Ending, budget: Cost?) {
+  require search.keeps_contenders(layer, search.size - 1, budget)
+  require every piece in layer { search.beats_all_of(ending, piece) }
+  claim every path: Rival {
+    if search.is_contender(path.positions, budget) {
+      ending.cost.score().is_at_most(search.route.score_of(search.request, path.positions))
+    }
+  }
+}
+
 // Says whether a layout follows the rules, and costs no more than it's said to.
 spec fn Search.is_real(self, found: Found) -> Bool {
   rules.allows(@request, found.positions)
