@@ -60,8 +60,6 @@ pub fn lay_out(request: Request) -> Layout fails Problem uses nothing {
     }
   } by {
     measured_gaps_score_alike(request, rival.positions, rival.gaps)
-    measured_gaps_score_alike(request, result.positions, result.gaps)
-    prove rules.allows(request, rules.Rival { positions: rival.positions }.positions)
   }
 
   // The reason that's given for a refusal is true, and a mistake is always called one.

@@ -46,7 +46,7 @@ pub fn even_squares(total: Int, count: Int) -> i128 {
     tangent_touches(total.floor_div(count), total, count)
   }
 
-  claim 0 <= result <= 10_000 * longest * longest by { shared_squares_are_bounded(total, count) }
+  claim 0 <= result <= 10_000 * longest * longest
 
   small = total.floor_div(count)
   large_count = total - small * count

@@ -96,7 +96,6 @@ fn has_path_of_size(track: Track, route: Route, size: Int) -> Bool {
   var reached = track.clear_parts(route.first)
   proof first_items_are_reached(track, route, reached)
   for i in 1..size {
-    invariant are_reached(track, route, reached, i)
     invariant every path: Rival {
       if route.is_followed_by(track, path.positions) and path.positions.size == size {
         covers(reached, path.positions[i - 1])
@@ -146,7 +145,6 @@ fn shortest_path_size(track: Track, route: Route) -> Int? {
   }
 
   while reached.map(span => span.high).max() is some(farthest) {
-    invariant are_reached(track, route, reached, size)
     invariant 1 <= size <= passed - route.first.low + 2
     invariant every span in reached { passed < span.low <= span.high }
     invariant every path: Rival {

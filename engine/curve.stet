@@ -3,8 +3,8 @@
 part lemmas/curve
 
 import ./cost {
-  Cost, both_sides, even_squares, gap_score, shared_squares, shared_squares_are_bounded,
-  tangent_touches, pooling_helps, equal_shares, shared_squares_are_convex,
+  Cost, both_sides, even_squares, gap_score, shared_squares, tangent_touches, pooling_helps,
+  equal_shares, shared_squares_are_convex,
 }
 import ./rules { Score }
 import ./scale { longest }

@@ -53,8 +53,4 @@ pub proof fn allowed_layouts_do_no_harm(request: Request, positions: [Int]) {
   require rules.makes_sense(request), rules.allows(request, positions)
   claim has_no_overlap(request, positions) and covers_nothing_forbidden(request, positions)
   claim if request.is_symmetric { looks_the_same_backward(request, positions) }
-
-  prove every j in 0..positions.size {
-    every i in 0..j { positions[i] + max(request.item_width, 1) <= positions[j] }
-  }
 }

@@ -66,9 +66,7 @@ fn gaps_around(positions: [Int], width: Int, start: Int, end: Int) -> List<Int> 
   }
 
   var gaps = List<Int>(), gap_start = start
-  for i, at in positions {
-    invariant gaps.size == i and gaps.sum() + i * width == gap_start - start
-
+  for at in positions {
     gaps.push(at - gap_start)
     gap_start = at + width
   }

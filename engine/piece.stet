@@ -1,7 +1,7 @@
 // The cheapest way to put one item at each position, as a list of pieces that each have one curve.
 part lemmas/piece
 
-import ./curve { Curve, steeper_changes_once, steeper_gains }
+import ./curve { Curve, steeper_gains }
 import ./rules { Score }
 import ./scale { is_in_scale, longest }
 import ./span { Span }
@@ -43,21 +43,7 @@ pub fn cheapest(candidates: [Piece]) -> List<Piece> {
 
   if candidates.size <= 1 { return candidates.filter(piece => not piece.span.is_empty()) }
   half = candidates.size / 2
-  earlier = cheapest(candidates[..half])
-  later = cheapest(candidates[half..])
-  merged = merge(earlier, later)
-  prove every at: Int { is_cheapest_at(choice_in(merged, at), candidates, at) } by {
-    halves_merge(
-      candidates,
-      half,
-      choice_in(earlier, at),
-      choice_in(later, at),
-      choice_in(merged, at),
-      at,
-    )
-  }
-
-  merged
+  merge(cheapest(candidates[..half]), cheapest(candidates[half..]))
 }
 
 fn merge(earlier: [Piece], later: [Piece]) -> List<Piece> {
@@ -83,7 +69,6 @@ fn merge(earlier: [Piece], later: [Piece]) -> List<Piece> {
 
     a = whole_a.within(rest)
     b = whole_b.within(rest)
-    spec done = rest.low
     if a.span.low < b.span.low {
       add(edit merged, a.within(rest.up_to(b.span.low - 1)))
     } else if b.span.low < a.span.low {
@@ -93,10 +78,6 @@ fn merge(earlier: [Piece], later: [Piece]) -> List<Piece> {
     }
 
     rest.low = merged[merged.size - 1].span.high + 1
-    prove done < rest.low and rest.low - 1 <= min(a.span.high, b.span.high)
-    prove every at in done..rest.low {
-      choice_in(earlier, at) == a.choice_at(at) and choice_in(later, at) == b.choice_at(at)
-    }
 
     if a.span.high < rest.low { i += 1 }
     if b.span.high < rest.low { j += 1 }
@@ -192,24 +173,7 @@ fn add_rest(edit pieces: List<Piece>, others: [Piece], start: Int, rest: Span) {
       }
   }
 
-  for i in start..others.size {
-    invariant if i == start {
-      pieces == old pieces
-    } else {
-      ends_at(pieces, others[i - 1].span.high)
-    }
-
-    invariant every at: Int {
-      choice_in(pieces, at)
-        == if i > start and rest.low <= at <= others[i - 1].span.high {
-          choice_in(others, at) else choice_in(old pieces, at)
-        } else {
-          choice_in(old pieces, at)
-        }
-    }
-
-    add(edit pieces, others[i].within(rest))
-  }
+  for i in start..others.size { add(edit pieces, others[i].within(rest)) }
 }
 
 // A tie goes to the curve with more shares, which tends to be the cheapest over a longer span.

@@ -192,9 +192,7 @@ fn cut_ring(request: Request, ring: [Int]) -> List<Int> {
   items = ring[..ring.size - 1]
   proof rows_rise(request, ring)
   next_lap = items.partition_point(at => at < request.length)
-  positions = items[next_lap..].map(at => at - request.length) + items[..next_lap]
-  prove is_turned_from(request, positions, ring, next_lap)
-  positions
+  items[next_lap..].map(at => at - request.length) + items[..next_lap]
 }
 
 pub fn track_for(request: Request) -> Track {

@@ -86,9 +86,6 @@ pub proof fn mirrored_steps_score_alike(request: Request, positions: [Int], step
   if steps > 0 {
     mirrored_steps_score_alike(request, positions, steps - 1)
     inner_score_splits(request, positions, last - steps, last - steps + 1, last)
-    prove positions[steps] - positions[steps - 1]
-      == positions[last - steps + 1] - positions[last - steps]
-    unfold inner_score(request, positions, last - steps, last - steps + 1) 2
   }
 }
 
@@ -119,8 +116,6 @@ pub proof fn measured_gaps_score_alike(request: Request, positions: [Int], gaps:
   require rules.are_gaps_of(request, positions, gaps)
   claim rules.score_of(request, gaps) == layout_score(request, positions)
 
-  one_more_gap(request, gaps, 0)
-  one_more_gap(request, gaps, gaps.size - 1)
   if positions.size > 0 {
     leading_gaps_score(request, positions, gaps, positions.size - 1)
   }

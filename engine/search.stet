@@ -7,7 +7,7 @@ import ./bound { Remainder }
 import ./cost { Cost, both_sides, equal_shares, gap_score }
 import ./curve {
   Curve, a_share_costs_no_more, curves_are_convex, nearer_is_cheaper, settling_is_in_scale,
-  shares_grow_slowly, sharing_is_cheapest,
+  sharing_is_cheapest,
 }
 import ./piece {
   Choice, Piece, all_apply, are_in_order, cheapest, choice_in, is_cheapest_at, offers,
@@ -17,7 +17,7 @@ import ./route {
   Route, carries_only_walks, carries_walks, has_path, has_pitch_of, has_twin, misses_no_layout,
 }
 import ./rules { Rival, Score }
-import ./scale { is_span_in_scale, longest }
+import ./scale { is_in_scale, is_span_in_scale, longest }
 import ./score { inner_score, inner_score_splits, layout_score, search_score }
 import ./span { Span, lowest_is_least }
 import ./spread { spread_spare_units }
@@ -96,7 +96,6 @@ fn best_of(searches: [Search], budget: Cost?, width: Int?) -> Found? {
 
   var best: Found? = none
   for i, search in searches {
-    invariant is_found_by(best, searches)
     invariant width is not none or every done in searches[..i] { done.is_matched_by(best, budget) }
 
     found = search.best_layout(best?.cost else budget, width) else continue
@@ -123,7 +122,6 @@ fn Search.best_layout(self, budget: Cost?, width: Int?) -> Found? {
 
     candidates = if layers.last() is some(layer) { @next_pieces(layer) } else { @first_pieces() }
     pieces = @best_pieces(candidates, window)
-    prove (@size - 1 - i) * @request.item_width <= (@size - 1) * @track.pitch.low
     remainder = Remainder { request: @request, route: @route, steps: @size - 1 - i }
     layer = promising(pieces, remainder, budget, width)
     proof layer_is_backed(self, layers, candidates, layer)
@@ -188,7 +186,6 @@ fn promising(pieces: [Piece], remainder: Remainder, budget: Cost?, width: Int?) 
 
   var kept = List<Piece>()
   for i, piece in pieces {
-    invariant are_in_order(kept) and every earlier in kept { pieces[..i].has(earlier) }
     invariant width is not none or every earlier in pieces[..i] {
       kept.has(earlier) or is_hopeless(earlier, remainder, budget)
     }
@@ -252,8 +249,6 @@ fn Search.clear_parts(self, pieces: [Piece]) -> List<Piece> {
       any whole in pieces[..i] { is_part_of(part, whole) }
     }
 
-    invariant every whole in pieces[..i] { @has_clear_parts_of(parts, whole) }
-
     own_parts = @track.clear_parts(piece.span).map(span => piece.within(span))
     prove @has_clear_parts_of(own_parts, piece)
     parts.append(own_parts)
@@ -272,15 +267,7 @@ fn Search.best_ending(self, layer: [Piece]) -> Ending? {
   claim every piece in layer { result is some(best) and @beats_all_of(best, piece) }
 
   var best: Ending? = none
-  for i, piece in layer {
-    invariant if best is some(ending) {
-      any earlier in layer { @is_ending(ending, earlier) }
-    }
-
-    invariant every earlier in layer[..i] {
-      best is some(ending) and @beats_all_of(ending, earlier)
-    }
-
+  for piece in layer {
     ending = @ending_in(piece)
     if best is some(earlier) and earlier.cost <= ending.cost { continue }
     best = ending

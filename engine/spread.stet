@@ -96,9 +96,5 @@ fn evenly_between(from: Int, to: Int, steps: Int) -> List<Int> {
   claim result.size == steps + 1
   claim every i, at in result { is_nearest(at - from, to - from, i, steps) }
 
-  prove every i in 0..=steps {
-    0 <= (2 * (to - from) * i + steps) / (2 * steps) <= to - from
-  }
-
   List.filled_by(steps + 1, i => from + Int((2 * i128(to - from) * i + steps) / (2 * steps)))
 }

@@ -79,11 +79,7 @@ fn Search.add_steps_from(self, edit next: List<Piece>, piece: Piece) {
   }
 
   steps = @steps_from(piece)
-  for i, step in steps {
-    invariant (old next).is_prefix_of(next)
-    invariant every j in (old next).size..next.size { @follows(next[j], piece) }
-    invariant every added in steps[..i] { added.span.low > added.span.high or next.has(added) }
-
+  for step in steps {
     if not step.span.is_empty() { next.push(step) }
   }
 
@@ -128,7 +124,7 @@ fn Search.steps_from(self, piece: Piece) -> [Piece; 6] {
 
 fn Search.find_cuts(self, span: Span, reach: Span, curve: Curve) -> Cuts {
   proved require 2 <= curve.shares, reach.low > reach.high or reach.low >= curve.origin
-  proved require is_span_in_scale(reach, 4), scale.is_in_scale(curve.origin, 5)
+  proved require is_span_in_scale(reach, 4), is_in_scale(curve.origin, 5)
   claim never panics
   claim @are_cuts(result, span, reach, curve)
 
@@ -164,7 +160,6 @@ fn Search.step_from(self, piece: Piece, at: Int) -> Piece {
         and result.curve.score_at(to) == @score_over(piece, at, to)
     } by {
       equal_shares(to - at - @request.item_width, both_sides)
-      prove result.curve.shares == 2
     }
   }
 
@@ -182,7 +177,6 @@ fn Search.step_by(self, piece: Piece, gap: Int) -> Piece {
   claim result.span.low == piece.span.low + length and result.span.high == piece.span.high + length
   claim if length >= 1 { @steps_by_length(result, piece, length) }
 
-  prove gap * gap <= 2 * longest * gap
   pitch = gap + @request.item_width
   curve = piece.curve.with_settled_gap(pitch, @gap_cost(gap, both_sides))
   Piece { span: piece.span.shifted(pitch), curve, step: :gap(gap) }

@@ -1,6 +1,6 @@
 // A request's obstacles and limits, restated for items that are points on a line. A *pitch* is the
 // distance from one item's position to the next, which is a gap plus an item's width.
-import ./scale { is_in_scale, is_span_in_scale }
+import ./scale { is_in_scale, is_span_in_scale, longest }
 import ./span { Span, covers }
 
 pub type Track {
@@ -181,7 +181,7 @@ pub fn Track.reach_from(self, span: Span) -> Span {
 
 // Returns a position that no step to `at` or beyond can start before.
 pub fn Track.earliest_before(self, at: Int) -> Int {
-  claim if is_in_scale(at, 3) { is_in_scale(result, 5) and result <= 3 * scale.longest }
+  claim if is_in_scale(at, 3) { -5 * longest <= result <= 3 * longest }
   claim every from: Int {
     every to: Int {
       if @admits(from) and @is_step(from, to) and at <= to { result <= from }
@@ -232,7 +232,6 @@ pub fn Track.step(self, reached: [Span], window: Span) -> List<Span> {
       }
     }
 
-    invariant every landing in landings { landing.high <= 4 * scale.longest }
     invariant every to: Int {
       if covers(landings, to) { @is_step_on(reached, to) }
     }
@@ -252,10 +251,6 @@ pub fn Track.step(self, reached: [Span], window: Span) -> List<Span> {
   for i, landing in landings {
     invariant every at: Int {
       if covers(landings[..i], at) and @admits(at) { covers(parts, at) }
-    }
-
-    invariant every at: Int {
-      if covers(parts, at) { covers(landings, at) }
     }
 
     parts.append(@clear_parts(landing))

@@ -30,7 +30,6 @@ proof fn best_is_least(remainder: Remainder, piece: Piece, best: Int, at: Int) {
     2 * remainder.squares_through(piece, x)
       <= remainder.squares_through(piece, x - 1) + remainder.squares_through(piece, x + 1)
   } by {
-    curves_are_convex(piece.curve, x)
     shared_squares_are_convex(remainder.total_from(x), remainder.shares())
   }
 
@@ -49,7 +48,6 @@ proof fn inner_gaps_pool(request: Request, path: [Int], from: Int, to: Int) {
   if from < to {
     gap = path[to] - path[to - 1] - request.item_width
     inner_gaps_pool(request, path, from, to - 1)
-    equal_shares(gap, 2)
     pooling_helps(total - 2 * gap, 2 * (to - 1 - from), 2 * gap, 2)
   }
 }
@@ -66,7 +64,6 @@ proof fn even_gaps_are_least(remainder: Remainder, from: Span, path: [Int]) {
   copies = remainder.route.end.gap_copies()
   gap = remainder.route.end_gap(remainder.request, last)
   between_items = 2 * (last - path[index] - remainder.steps * remainder.request.item_width)
-  prove remainder.total_from(path[index]) == between_items + copies * gap
   inner_gaps_pool(remainder.request, path, index, path.size - 1)
   equal_shares(gap, copies)
   pooling_helps(between_items, 2 * remainder.steps, copies * gap, copies)
@@ -115,8 +112,5 @@ proof fn paths_cut_enough_gaps(remainder: Remainder, bound: Int, from: Span, pat
 
   cut_gaps_make_up_distance(request, path, index, path.size - 1)
   cut = inner_score(request, path, index, path.size - 1).off_standard
-  if request.standard_gap is some(standard) {
-    prove remainder.could_cut(cut, standard, from)
-    prove bound <= 2 * cut
-  }
+  if request.standard_gap is some(standard) { prove remainder.could_cut(cut, standard, from) }
 }

@@ -23,34 +23,21 @@ pub proof fn tangent_is_below(small: Int, total: Int, count: Int) {
     spare = total - best * count
     apart = best - small
     prove 0 <= spare < count
+
+    // The difference isn't negative, whichever side of the best size this one is on.
     prove tangent(best, total, count) - tangent(small, total, count)
       == count * apart * (apart - 1) + 2 * apart * spare
-    if apart >= 0 {
-      prove apart * (apart - 1) >= 0
-      prove count * (apart * (apart - 1)) >= 0 and apart * spare >= 0
-    } else {
-      prove apart * (apart + 1) >= 0
-      prove count * (apart * (apart + 1)) >= 0 and apart * (spare - count) >= 0
-    }
   }
 }
 
 pub proof fn tangent_touches(small: Int, total: Int, count: Int) {
   require count > 0, small * count <= total <= (small + 1) * count
   claim shared_squares(total, count) == tangent(small, total, count)
-
-  if total < (small + 1) * count {
-    prove total.floor_div(count) == small
-  } else {
-    prove total.floor_div(count) == small + 1
-  }
 }
 
 pub proof fn equal_shares(gap: Int, count: Int) {
   require count >= 0
   claim shared_squares(count * gap, count) == count * gap * gap
-
-  if count > 0 { tangent_touches(gap, count * gap, count) }
 }
 
 // Two groups of gaps do at least as well if they pool their distances.
@@ -73,18 +60,5 @@ pub proof fn shared_squares_are_convex(total: Int, count: Int) {
   if count > 0 {
     tangent_is_below(total.floor_div(count), total - 2, count)
     tangent_is_below(total.floor_div(count), total + 2, count)
-  }
-}
-
-pub proof fn shared_squares_are_bounded(total: Int, count: Int) {
-  require can_share(total, count)
-  claim 0 <= shared_squares(total, count) <= total * total
-
-  tangent_is_below(0, total, count)
-  tangent_is_below(-1, total, count)
-  if count > 0 {
-    equal_shares(total, 1)
-    equal_shares(0, count - 1)
-    pooling_helps(total, 1, 0, count - 1)
   }
 }

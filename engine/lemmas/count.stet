@@ -54,7 +54,6 @@ proof fn stays_caught(
   claim is_caught(path, next, farthest, size + 1)
 
   paths_rise(track, path)
-  prove path[path.size - 1] > farthest
 
   prove every i in 1..path.size {
     if path[i - 1] <= farthest < path[i] { covers(next, path[i]) }

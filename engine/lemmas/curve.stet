@@ -45,9 +45,7 @@ proof fn rise_of_curve(curve: Curve, at: Int) {
 
   first = total.floor_div(curve.shares)
   second = (total + 1).floor_div(curve.shares)
-  tangent_touches(first, total, curve.shares)
   tangent_touches(first, total + 1, curve.shares)
-  tangent_touches(second, total + 1, curve.shares)
   tangent_touches(second, total + 2, curve.shares)
 }
 
@@ -60,29 +58,11 @@ proof fn higher_mean_rises_faster(a: Curve, b: Curve, at: Int) {
   claim a.squares_at(at + 1) - a.squares_at(at) >= b.squares_at(at + 1) - b.squares_at(at)
 
   rise_of_curve(a, at)
-  rise_of_curve(b, at)
   first = (mean_b - 1).floor_div(b.shares)
   second = mean_b.floor_div(b.shares)
   prove first * b.shares * a.shares < mean_b * a.shares
-  prove first * a.shares < mean_a
   prove second * b.shares * a.shares <= mean_b * a.shares
-  prove second * a.shares <= mean_a
   prove first <= (mean_a - 1).floor_div(a.shares) and second <= mean_a.floor_div(a.shares)
-}
-
-pub proof fn steeper_changes_once(a: Curve, b: Curve, low: Int, at: Int, high: Int) {
-  require low <= at <= high, a.is_steeper(b, low) == a.is_steeper(b, high)
-  claim a.is_steeper(b, at) == a.is_steeper(b, low)
-
-  unfold a.is_steeper(b, low)
-  unfold a.is_steeper(b, at)
-  unfold a.is_steeper(b, high)
-  slope = b.shares - a.shares
-  if slope >= 0 {
-    prove low * slope <= at * slope <= high * slope
-  } else {
-    prove low * slope >= at * slope >= high * slope
-  }
 }
 
 // While one curve stays the steeper, the difference between the two only moves one way.
@@ -96,9 +76,7 @@ pub proof fn steeper_gains(a: Curve, b: Curve, low: Int, high: Int) {
   decreases high - low
 
   if low < high {
-    steeper_changes_once(a, b, low, high - 1, high)
     steeper_gains(a, b, low, high - 1)
-    unfold a.is_steeper(b, high - 1)
     if a.is_steeper(b, low) {
       higher_mean_rises_faster(a, b, high - 1)
     } else {
@@ -120,22 +98,10 @@ pub spec fn Curve.squares_over(self, width: Int, to: Int, gap: Int) -> Int {
   @squares_at(to - gap - width) + both_sides * gap * gap
 }
 
-// A move of one unit changes a share by one at most.
-pub proof fn shares_grow_slowly(curve: Curve, near: Int, far: Int) {
-  require curve.shares >= 2, near <= far
-  claim 0 <= curve.largest_share(far) - curve.largest_share(near) <= far - near
-  claim 0 <= curve.smallest_share(far) - curve.smallest_share(near) <= far - near
-
-  prove (far - near) * curve.shares >= 2 * (far - near)
-  prove curve.largest_share(far) - 1 < curve.largest_share(near) + far - near
-  prove curve.smallest_share(far) < curve.smallest_share(near) + 1 + far - near
-}
-
 pub proof fn sharing_is_cheapest(shorter: Curve, curve: Curve, width: Int, to: Int, gap: Int) {
   require shorter.shares > 0, curve.extends(shorter, width)
   claim curve.squares_at(to) <= shorter.squares_over(width, to, gap)
 
-  equal_shares(gap, both_sides)
   pooling_helps(
     2 * (to - gap - width - shorter.origin),
     shorter.shares,
@@ -151,10 +117,6 @@ pub proof fn a_share_costs_no_more(shorter: Curve, curve: Curve, width: Int, to:
   claim curve.squares_at(to) == shorter.squares_over(width, to, gap)
 
   total = 2 * (to - curve.origin)
-  largest = curve.largest_share(to)
-  smallest = curve.smallest_share(to)
-  prove smallest <= largest <= smallest + 1
-  prove (gap - 1) * curve.shares + 2 <= total <= (gap + 1) * curve.shares - 2
   small = if total >= gap * curve.shares { gap } else { gap - 1 }
   tangent_touches(small, total, curve.shares)
   tangent_touches(small, total - 2 * gap, shorter.shares)
@@ -178,7 +140,6 @@ pub proof fn nearer_is_cheaper(
 
   a_share_costs_no_more(shorter, curve, width, to, share)
   sharing_is_cheapest(shorter, curve, width, to, share - 1)
-  sharing_is_cheapest(shorter, curve, width, to, share + 1)
   prove every gap in min(share, far) + 1..max(share, far) {
     2 * shorter.squares_over(width, to, gap)
       <= shorter.squares_over(width, to, gap - 1) + shorter.squares_over(width, to, gap + 1)
@@ -197,8 +158,4 @@ pub proof fn nearer_is_cheaper(
 pub proof fn settling_is_in_scale(curve: Curve, at: Int) {
   require curve.applies_at(at)
   claim 0 <= curve.squares_at(at) <= 28 * longest * (at + 3 * longest)
-
-  distance = at - curve.origin
-  shared_squares_are_bounded(2 * distance, curve.shares)
-  prove distance * distance <= 7 * longest * distance
 }

@@ -27,10 +27,6 @@ spec fn come_from(pieces: [Piece], sources: [Piece]) -> Bool {
 proof fn cheapest_come_from(best: [Piece], candidates: [Piece]) {
   require are_in_order(best), every at: Int { is_cheapest_at(choice_in(best, at), candidates, at) }
   claim come_from(best, candidates)
-
-  prove every piece in best {
-    every at in piece.span.low..=piece.span.high { choice_in(best, at) == piece.choice() }
-  }
 }
 
 // Says whether a piece only has places for a first item, and doesn't understate their scores.
@@ -106,19 +102,6 @@ proof fn traced_path_is_real(search: Search, layers: [List<Piece>], path: [Int],
 
   if index > 0 {
     traced_path_is_real(search, layers, path, index - 1)
-    one_more_step(search, path, index)
     prove search.is_backed_by(layers[index], layers[index - 1]) and search.is_layer(layers[index])
-    prove every piece in layers[index] {
-      if piece.span.holds(path[index]) {
-        piece.choice().before(path[index], search.request.item_width) == path[index - 1]
-      }
-    }
   }
-}
-
-proof fn one_more_step(search: Search, path: [Int], index: Int) {
-  require 0 < index < path.size
-  claim search.route.score_before(search.request, path, index)
-    == search.route.score_before(search.request, path, index - 1)
-      .plus(search.step_score(path[index - 1], path[index]))
 }

@@ -74,19 +74,6 @@ spec fn is_cheaper_at(choice: Choice?, a: Choice?, b: Choice?, at: Int) -> Bool 
   (choice == a or choice == b) and is_no_dearer_at(choice, a, at) and is_no_dearer_at(choice, b, at)
 }
 
-proof fn halves_merge(
-  candidates: [Piece],
-  half: Int,
-  a: Choice?,
-  b: Choice?,
-  choice: Choice?,
-  at: Int,
-) {
-  require 0 <= half <= candidates.size, is_cheaper_at(choice, a, b, at)
-  require is_cheapest_at(a, candidates[..half], at), is_cheapest_at(b, candidates[half..], at)
-  claim is_cheapest_at(choice, candidates, at)
-}
-
 spec fn can_add(pieces: [Piece], at: Int) -> Bool {
   are_in_order(pieces) and all_apply(pieces) and every piece in pieces { piece.span.high < at }
 }
@@ -126,9 +113,6 @@ proof fn winner_changes_once(a: Piece, b: Piece, side: Span, low: Int, at: Int, 
   claim b.beats(a, at) == b.beats(a, low)
 
   if low < high {
-    steeper_changes_once(a.curve, b.curve, side.low, low, side.high)
-    steeper_changes_once(a.curve, b.curve, side.low, at, side.high)
-    steeper_changes_once(a.curve, b.curve, side.low, high, side.high)
     steeper_gains(a.curve, b.curve, low, at)
     steeper_gains(a.curve, b.curve, at, high)
   }

@@ -93,8 +93,6 @@ proof fn open_walk_is_layout(request: Request, route: Route, path: [Int]) {
   prove every at in request.required { path.has(at) } by {
     walk_lands_on_stop(request, path, at, at, path.size - 1)
   }
-
-  prove is_spaced(request, path)
 }
 
 proof fn lap_is_ring(request: Request, route: Route, path: [Int]) {
@@ -121,8 +119,6 @@ proof fn turned_ring_is_spaced(request: Request, positions: [Int], ring: [Int], 
   rows_rise(request, ring)
   prove every i in 0..next_lap { ring[i] == positions[i + moved] }
   prove every i in next_lap..=size { ring[i] == positions[i - next_lap] + request.length }
-  prove has_pitches(request, positions)
-  prove rules.is_in_order(request, positions)
   prove rules.last_gap(request, positions)
     == ring[next_lap] - ring[next_lap - 1] - request.item_width
   prove every at in positions {
@@ -130,11 +126,6 @@ proof fn turned_ring_is_spaced(request: Request, positions: [Int], ring: [Int], 
   }
 
   prove rules.avoids_forbidden(request, positions)
-  prove every at in ring {
-    positions.has(if at < request.length { at } else { at - request.length })
-  }
-
-  prove rules.uses_required(request, positions)
 }
 
 proof fn cut_lap_is_layout(request: Request, route: Route, path: [Int], positions: [Int]) {
@@ -164,29 +155,12 @@ proof fn mirrored_walk_is_row(request: Request, route: Route, path: [Int], whole
   prove request.is_symmetric
     and can_start(request, route.start, path[0])
     and can_end(request, route.end, path[last])
-  prove every i in 0..path.size { whole[whole.size - 1 - i] == flipped(request, path[i]) }
-  prove rules.pairs_off(request, whole)
-  prove every i in 1..whole.size { is_pitch(request, whole[i] - whole[i - 1]) } by {
-    if i > path.size {
-      prove is_pitch(request, path[whole.size - i] - path[whole.size - i - 1])
-    }
-  }
-
-  prove every at in whole { is_free(request, at) }
 
   // No item but one that's centered on the starting point begins before it.
   rows_rise(request, path)
-  prove every i in 0..path.size {
-    path[i] >= 0 or (i == 0 and 2 * path[0] + request.item_width == 0)
-  } by {
-    if i > 0 {
-      prove is_pitch(request, path[1] - path[0]) and path[1] <= path[i]
-    }
-  }
 
   prove every at in request.required { whole.has(at) } by {
     walk_lands_on_stop(request, path, at, folded(request, at), last)
-    prove path.has(at) or path.has(flipped(request, at))
   }
 }
 
@@ -217,16 +191,10 @@ proof fn mirrored_row_is_layout(
     prove is_spaced(request, positions)
   } else if whole[0] < 0 {
     prove is_pitch(request, whole[1] - whole[0]) and whole[1] >= 0
-    prove every i in 0..last { positions[i] == whole[i + 1] }
-    prove every i in 1..=last { whole[i] == positions[i - 1] }
     prove is_spaced(request, positions)
   } else {
-    prove is_turned_from(request, positions, whole, last)
     turned_ring_is_spaced(request, positions, whole, last)
   }
 
-  prove route.start == start_of(request, positions) and whole == unrolled(request, positions)
-  prove path == whole[..(whole.size + 1) / 2]
-  unrolled_pairs_off(request, positions)
   half_scores_alike(request, route, path, positions)
 }

@@ -276,7 +276,6 @@ proof fn symmetric_layout_has_twin(request: Request, routes: [Route], positions:
 
   start = start_of(request, positions)
   end = middle_of(whole)
-  prove is_half_walk(request, path, start, end) and has_half(request, routes, start, end)
   prove every route in routes {
     if is_half(request, route, start, end) { route.is_twin(request, path, positions) }
   } by {
@@ -316,7 +315,6 @@ proof fn half_from_gap(request: Request, positions: [Int], path: [Int]) {
 
   // Each item folds onto itself or its partner, so the half has every stop.
   prove every i in 0..size { folded(request, positions[i]) == path[min(i, size - 1 - i)] }
-  lands_on_stops(request, path)
 }
 
 proof fn half_from_first_item(request: Request, positions: [Int], path: [Int]) {

@@ -34,8 +34,6 @@ proof fn paths_start_lowest(search: Search) {
     if search.is_full_path(path.positions) {
       every at in path.positions { search.route.first.low <= at }
     }
-  } by {
-    prove every i in 0..path.positions.size { path.positions[0] <= path.positions[i] }
   }
 }
 
@@ -109,14 +107,11 @@ proof fn step_keeps_path(
 
   from = path[index - 1]
   to = path[index]
-  one_more_step(search, path, index)
   prove search.track.is_step(from, to) and search.track.admits(to)
   prove every piece in previous {
     if piece.span.holds(from) {
       offers(candidates, to, piece.curve.score_at(from).plus(search.step_score(from, to)))
     }
-  } by {
-    cases search.request.standard_gap == to - from - search.request.item_width
   }
 }
 
@@ -148,8 +143,6 @@ proof fn layer_keeps_contenders(
     inner_score_splits(search.request, path.positions, 0, index, search.size - 1)
     prove search.route.score_of(search.request, path.positions)
       == before.plus(search.route.score_after(search.request, path.positions, index))
-    prove window.holds(at) and search.track.admits(at)
-    prove offers(pieces, at, before)
     prove every piece in pieces {
       if piece.costs_at_most(at, before) {
         remainder.ends(path.positions, piece.span) and not is_hopeless(piece, remainder, budget)
@@ -182,7 +175,6 @@ proof fn evenest_ending_is_least(search: Search, piece: Piece, evenest: Int, at:
       <= search.total_score(piece, x - 1).squares + search.total_score(piece, x + 1).squares
   } by {
     curves_are_convex(piece.curve, x)
-    cases search.route.end
   }
 
   lowest_is_least(x => search.total_score(piece, x).squares, piece.span, evenest, at)
@@ -295,10 +287,6 @@ proof fn budget_loses_nothing(
   }
 
   if rough is some(first) {
-    own = Rival { positions: first.positions }
-    prove rules.allows(request, own.positions)
-      and own.positions.size == count
-      and is_within_budget(search_score(request, own.positions), budget)
     prove exact is some(found) and found.cost.score().is_at_most(first.cost.score())
   }
 }

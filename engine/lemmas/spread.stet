@@ -47,15 +47,7 @@ proof fn spreading_keeps_limits(
   claim are_steps_within(after, start, end, low, high)
   claim after[start] == before[start] and after[end] == before[end]
 
-  steps = end - start
-  distance = before[end] - before[start]
   steps_add_up(before, start, end, low, high)
-  prove is_nearest(after[start] - before[start], distance, 0, steps)
-  prove is_nearest(after[end] - before[start], distance, steps, steps)
-  prove -steps < 2 * (after[end] - before[end]) * steps <= steps
-  prove every i in start + 1..=end { low <= after[i] - after[i - 1] <= high } by {
-    prove distance - steps < (after[i] - after[i - 1]) * steps < distance + steps
-  }
 }
 
 // With only two sizes of step, the distance says how many there are of each.
@@ -73,10 +65,7 @@ proof fn two_sizes_score(request: Request, path: [Int], start: Int, end: Int, sm
 
   decreases end - start
 
-  if start < end {
-    two_sizes_score(request, path, start, end - 1, small)
-    cases path[end] - path[end - 1] == small
-  }
+  if start < end { two_sizes_score(request, path, start, end - 1, small) }
 }
 
 proof fn spreading_keeps_score(
@@ -97,7 +86,8 @@ proof fn spreading_keeps_score(
   spreading_keeps_limits(before, after, start, end, small, small + 1)
   two_sizes_score(request, before, start, end, small)
   two_sizes_score(request, after, start, end, small)
-  prove inner_score(request, after, start, end) == inner_score(request, before, start, end)
+
+  // The steps before and after the part are as they were.
   same_steps_score_alike(request, after, 0, before, 0, start)
   same_steps_score_alike(request, after, end, before, end, last - end)
   inner_score_splits(request, before, 0, start, last)
@@ -125,7 +115,6 @@ proof fn spreading_is_harmless(track: Track, before: [Int], after: [Int], start:
   spreading_keeps_limits(before, after, start, end, track.pitch.low, track.pitch.high)
   passes_no_stop(track, before, start, end)
   prove every i in start..=end { after[start] <= after[i] <= after[end] } by {
-    steps_add_up(after, start, i, 0, track.pitch.high)
     steps_add_up(after, i, end, 0, track.pitch.high)
   }
 

@@ -182,6 +182,8 @@ proof fn six_steps_are_enough(
     nearer_is_cheaper(piece.curve, curve, width, to, best, gap)
     sharing_is_cheapest(piece.curve, curve, width, to, gap)
     prove search.score_over(piece, to - best - width, to).is_at_most(score)
+
+    // Which of the six steps has that gap.
     if best == share {
       prove steps[0].costs_at_most(to, score)
     } else if share < best and best == pitch.low - width {
@@ -204,7 +206,8 @@ proof fn keeps_steps(search: Search, piece: Piece, steps: [Piece], next: [Piece]
   claim search.has_steps_from(next, piece)
 }
 
-// Compares a position with the nearer of the two that a binary search ended between.
+// Compares a position with the nearer of the two that a binary search ended between. A move of one
+// unit changes a share by one at most.
 proof fn shares_around(curve: Curve, at: Int, change: Int) {
   spec near = min(at, change)
   spec far = if at < change { change - 1 } else { at }
@@ -213,8 +216,6 @@ proof fn shares_around(curve: Curve, at: Int, change: Int) {
 
   claim 0 <= curve.largest_share(far) - curve.largest_share(near) <= far - near
   claim 0 <= curve.smallest_share(far) - curve.smallest_share(near) <= far - near
-
-  shares_grow_slowly(curve, near, far)
 }
 
 proof fn share_follows(search: Search, piece: Piece, next: Piece) {

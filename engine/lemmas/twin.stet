@@ -11,13 +11,10 @@ proof fn lap_scores_alike(request: Request, positions: [Int], start: Int) {
 
   path = read_from(request, positions, start)
   turn = size - start
-  prove every i in 0..turn { path[i] == positions[start + i] }
-  prove every i in turn..=size { path[i] == positions[i - turn] + request.length }
   same_steps_score_alike(request, path, 0, positions, start, turn - 1)
   same_steps_score_alike(request, path, turn, positions, 0, start)
   inner_score_splits(request, path, 0, turn, size)
   inner_score_splits(request, positions, 0, start, size - 1)
-  prove path[turn] - path[turn - 1] - request.item_width == rules.last_gap(request, positions)
 }
 
 spec fn is_first_on_axis(request: Request, positions: [Int]) -> Bool {
@@ -53,19 +50,6 @@ spec fn middle_of(whole: [Int]) -> Boundary {
   if whole.size % 2 == 1 { :item } else { :axis }
 }
 
-proof fn unrolled_pairs_off(request: Request, positions: [Int]) {
-  claim rules.pairs_off(request, unrolled(request, positions))
-    == rules.is_symmetric(request, positions)
-
-  size = positions.size
-  whole = unrolled(request, positions)
-  if is_first_on_axis(request, positions) {
-    prove every i in 1..size { whole[i] == positions[1..][i - 1] }
-  } else if is_last_on_axis(request, positions) {
-    prove every i in 1..size { whole[i] == positions[..size - 1][i - 1] }
-  }
-}
-
 proof fn halves_score_alike(request: Request, route: Route, path: [Int], whole: [Int]) {
   require whole.size > 0, rules.pairs_off(request, whole), path == whole[..(whole.size + 1) / 2]
   require route.end == middle_of(whole)
@@ -76,12 +60,6 @@ proof fn halves_score_alike(request: Request, route: Route, path: [Int], whole: 
   same_steps_score_alike(request, path, 0, whole, 0, steps)
   mirrored_steps_score_alike(request, whole, steps)
   inner_score_splits(request, whole, 0, last - steps, last)
-  prove whole[last - steps] == flipped(request, path[steps])
-  if whole.size % 2 == 0 {
-    prove last - steps == steps + 1
-    prove inner_score(request, whole, 0, steps + 1)
-      == inner_score(request, whole, 0, steps).plus(route.end_score(request, path[steps]))
-  }
 }
 
 proof fn half_scores_alike(request: Request, route: Route, path: [Int], positions: [Int]) {
@@ -98,20 +76,12 @@ proof fn half_scores_alike(request: Request, route: Route, path: [Int], position
   claim route.score_of(request, path) == layout_score(request, positions)
 
   size = positions.size
-  unrolled_pairs_off(request, positions)
   halves_score_alike(request, route, path, whole)
+
+  // An item on the axis is at both ends of the whole, so the last gap is one of its inner ones.
   if is_first_on_axis(request, positions) {
     same_steps_score_alike(request, whole, 0, positions, 0, size - 1)
-    prove inner_score(request, whole, 0, size) == layout_score(request, positions)
   } else if is_last_on_axis(request, positions) {
     same_steps_score_alike(request, whole, 1, positions, 0, size - 1)
-    inner_score_splits(request, whole, 0, 1, size)
-    unfold inner_score(request, whole, 0, 1) 2
-    prove whole[1] - whole[0] - request.item_width == rules.last_gap(request, positions)
-    prove inner_score(request, whole, 0, size) == layout_score(request, positions)
-  } else {
-    prove positions[size - 1] == flipped(request, positions[0])
-    prove rules.last_gap(request, positions)
-      == if request.shape is :open { path[0] } else { 2 * path[0] }
   }
 }
