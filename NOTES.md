@@ -15,6 +15,7 @@
 5. I get the count and the symmetry that I asked for. If I set no count, no layout has fewer items.
 6. I'm only told that nothing fits when nothing does.
 7. No layout with that count is more even, or has more standard gaps if I asked for those.
+8. The reason that I'm given for a refusal is true.
 
 ## Other rules that a user would notice
 - An open run that's no longer than its end gaps allow gets no items, and its one gap has to meet both ends' limits. A closed run always has an item.
@@ -25,5 +26,6 @@
 - In a symmetric layout, the mirror image of a required position is used too, and that of a forbidden stretch is kept clear.
 - Symmetry is exact, so it can take another item, or leave no layout, when the middle isn't at a whole unit.
 - These are mistakes: limits whose minimum is above their maximum, a standard gap outside `gaps`, a required item that's off the run, a reversed stretch on an open run, and on a closed run, end limits or a stretch past its length.
+- A mistake is reported ahead of any other reason. A required item is only named as forbidden if it touches a stretch itself, and not if just its mirror image does.
 - Where a distance doesn't divide exactly, the spare units are spread among the gaps between items, unless that would hit an obstacle. Then each side of an item that's up against an obstacle is spread by itself, if it can be. So is each half of a symmetric layout.
 - If several layouts are equally good, the same request always gets the same one. Gaps that aren't standard tend to come last. A closed run that's free to turn has an item at its starting point if that's as good, and otherwise just after a stretch.

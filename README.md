@@ -53,14 +53,29 @@ Otherwise `lay_out` fails with a `Problem`, which prints as a sentence. `:nothin
 ## What's proved, checked and tested
 The rules are written out in engine/rules.stet, and the claims are on `lay_out`.
 
-**Proved,** for every call that doesn't panic:
-- A request with a mistake is always refused. Any other is only refused if it has no layout at all.
-- No layout has fewer items than the one that you get, unless you set the count.
+**Proved,** for every request:
+- The call ends, with a layout or a `Problem`. It doesn't overflow or panic.
+- A request with a mistake is always refused. Any other gets a layout if it has one at all.
+- Every required position is used, no item touches a forbidden stretch or overlaps another, every gap is within its limits, and the count and the symmetry are as you asked.
 - The gaps are the real distances between the positions, and gaps plus items equal the run's length.
+- No layout has fewer items than the one that you get, unless you set the count.
+- No layout with that count has more standard gaps, and none with as many has a smaller sum of squared gaps.
+- A `Problem` is true. A mistake is always reported as one that your request really has. `:required_is_forbidden` names a required item and a stretch that touch, and `:nothing_fits` is only for when there's no such pair.
 
-**Checked on every call,** by a check that's proved to match the rules: every required position is used, no item touches a forbidden stretch, every gap is within its limits, the symmetry is as you asked, and the count is the one that you set or that was proved to be the fewest. If the search ever broke one of those, or lost a layout that exists, the call would panic and not return it.
+**Where the proofs stop:**
+- They take the spec to mean what the top of NOTES.md says, such as that sharing an edge is touching.
+- They set no limit on time or memory, so a request for trillions of items will still run out of one (see Speed). They also assume enough stack for one recursion, which halves a list at each level.
+- They start from a `Request`. Building one with a number that isn't a `Distance` panics in your own code.
 
-**Only tested:** that the layout is the most even and has the most standard gaps, that calls finish without a panic, and which `Problem` you get. The tests compare small runs with a model that tries every layout, and longer ones with a model that works unit by unit.
+**Checked on every call:** the finished layout is measured against the rules once more. That check is proved to pass.
+
+**Only tested:**
+- Which of several equally good layouts you get. That covers how regularly the spare units are spread, where the gaps that aren't standard go, and how a closed run is turned. These are tried on generated requests, though spreading among standard gaps isn't.
+- The wording of each `Problem`.
+
+If a request has several mistakes, nothing says which of them is named.
+
+As a check on engine/rules.stet itself, the tests also compare small runs with a model that tries every layout, and longer ones, symmetric or not, with models that work unit by unit.
 
 ## Speed
 Time and memory depend on the number of items and obstacles, and hardly at all on the unit. There's no limit on the count, so if requests come from strangers, bound `length / (item_width + gaps.max)`, `count` and the two lists yourself. These fences have an obstacle every 50 m:
