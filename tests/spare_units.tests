@@ -83,3 +83,19 @@ test "one obstacle doesn't bunch up the spare units of a whole run" {
   // The 22 gaps from the first item to the one just after the stretch average 6.77.
   expect lay_out(request).gaps[1..12] == [7, 7, 6, 7, 7, 7, 6, 7, 7, 7, 7]
 }
+
+test "an obstacle that no item is against doesn't bunch up the spare units either" {
+  flush = Limits { min: 0, max: 0 }
+  request = Request {
+    length: 150,
+    item_width: 0,
+    gaps: Limits { min: 1, max: 20 },
+    start_gap: flush,
+    end_gap: flush,
+    forbidden: [Stretch { from: 75, to: 75 }],
+    count: 21,
+  }
+
+  // Even marks would be 7.5 apart, and the middle one only has to move a unit to miss the stretch.
+  for i, at in lay_out(request).positions { expect (2 * at - 15 * i).abs() <= 2 }
+}
