@@ -15,13 +15,37 @@ fn is_regular(positions: [Int]) -> Bool {
   true
 }
 
-fn would_hit_obstacle(request: Request, positions: [Int]) -> Bool {
-  steps = positions.size - 1
-  distance = positions[steps] - positions[0]
-  any i in 0..steps {
-    offset = distance.mul_div(i, steps, :half_up) else panic("the samples are small")
-    not is_usable(request, positions[0] + offset)
+// The sizes of a row's steps, from each item to the next, with the smallest first.
+fn step_sizes(row: [Int]) -> List<Int> {
+  Set.of(List.filled_by(row.size - 1, i => row[i + 1] - row[i])).keys().sorted()
+}
+
+fn has_spare_units(row: [Int]) -> Bool { step_sizes(row) is [small, large] and large == small + 1 }
+
+// How far a position is from where the item at an index would be, with nothing in the way.
+fn drift(row: [Int], index: Int, at: Int) -> Int {
+  steps = row.size - 1
+  offset = (row[steps] - row[0]).mul_div(index, steps, :half_up) else panic("the samples are small")
+  (at - row[0] - offset).abs()
+}
+
+// The least drift that the worst item can have, in any order of a row's steps that's usable.
+fn least_drift(request: Request, row: [Int]) -> Int {
+  sizes = step_sizes(row)
+  var worst_by_place = Map.of_pairs([(row[0], 0)])
+  for index in 1..row.size {
+    var next = Map<Int, Int>()
+    for from, worst_before in worst_by_place {
+      for at in sizes.map(size => from + size).filter(at => is_usable(request, at)) {
+        worst = max(worst_before, drift(row, index, at))
+        next[at] = min(worst, next.get(at) else worst)
+      }
+    }
+
+    worst_by_place = next
   }
+
+  worst_by_place.get(row[row.size - 1]) else panic("the row's own order is usable")
 }
 
 fn is_usable(request: Request, at: Int) -> Bool {
@@ -59,15 +83,33 @@ fn expect_spread(request: Request) {
   var start = 0
   for end in 1..row.size {
     if end < row.size - 1 and not is_held(request, row[end]) { continue }
-    expect is_regular(row[start..=end]) or would_hit_obstacle(request, row[start..=end])
+    part = row[start..=end]
+
+    // A standard gap may be any size beside the others, so only some parts have spare units.
+    if request.standard_gap is none or has_spare_units(part) { expect is_regular(part) }
     start = end
   }
 }
 
-test "spare units are spread from each held item to the next, if there's room" (seed: u64) {
+test "spare units are spread from each held item to the next" (seed: u64) {
   var rng = random.new(seed)
-  expect_spread(Request { ..long_request(edit rng), standard_gap: none })
-  expect_spread(Request { ..long_symmetric_request(edit rng), standard_gap: none })
+  for request in [long_request(edit rng), long_symmetric_request(edit rng)] {
+    expect_spread(request)
+    expect_spread(Request { ..request, standard_gap: none })
+  }
+}
+
+test "an obstacle moves no item over a unit further than it has to move one" (seed: u64) {
+  var rng = random.new(seed)
+  for _ in 0..10 {
+    var request = Request { ..long_request(edit rng), required: [] }
+    request.forbidden.truncate(1)
+    layout = lay_out(request) catch _ { continue }
+    row = as_row(request, layout.positions)
+    if not has_spare_units(row) { continue }
+    limit = least_drift(request, row) + 1
+    for index, at in row { expect drift(row, index, at) <= limit }
+  }
 }
 
 test "one obstacle doesn't bunch up the spare units of a whole run" {
