@@ -27,5 +27,5 @@
 - Symmetry is exact, so it can take another item, or leave no layout, when the middle isn't at a whole unit.
 - These are mistakes: limits whose minimum is above their maximum, a standard gap outside `gaps`, a required item that's off the run, a reversed stretch on an open run, and on a closed run, end limits or a stretch past its length.
 - A mistake is reported ahead of any other reason. A required item is only named as forbidden if it touches a stretch itself, and not if just its mirror image does.
-- Where a distance doesn't divide exactly, the spare units are spread among the gaps between items, unless that would hit an obstacle. Then each side of an item that's up against an obstacle is spread by itself, if it can be. So is each half of a symmetric layout.
+- Where a distance doesn't divide exactly, the spare units are spread evenly among the gaps between items. If that would hit an obstacle, an item is put up against it, moving no further than it has to, and each side of that item is spread by itself. So is each side of a required item, and each half of a symmetric layout.
 - If several layouts are equally good, the same request always gets the same one. Gaps that aren't standard tend to come last. A closed run that's free to turn has an item at its starting point if that's as good, and otherwise just after a stretch.

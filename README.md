@@ -70,7 +70,7 @@ The rules are written out in engine/rules.stet, and the claims are on `lay_out`.
 **Checked on every call:** the finished layout is measured against the rules once more. That check is proved to pass.
 
 **Only tested:**
-- Which of several equally good layouts you get. That covers how regularly the spare units are spread, where the gaps that aren't standard go, and how a closed run is turned. These are tried on generated requests, though spreading among standard gaps isn't.
+- Which of several equally good layouts you get. That covers how regularly the spare units are spread, where the gaps that aren't standard go, and how a closed run is turned. These are tried on generated requests.
 - The wording of each `Problem`.
 
 If a request has several mistakes, nothing says which of them is named.

@@ -13,7 +13,7 @@ test "an item at a stop stays there" {
   expect spread([0, 7, 14, 22, 30], [], [14]) == [0, 7, 14, 22, 30]
 }
 
-test "a part stays as it was if spreading it would hit an obstacle" {
+test "an item stays beside the obstacle that its even place is in" {
   expect spread([0, 7, 14, 22, 30], [Span.only(15)], []) == [0, 7, 14, 22, 30]
 }
 
@@ -21,4 +21,14 @@ test "each side of an item that's against an obstacle is spread by itself" {
   obstacle = Span { low: 31, high: 33 }
   expect spread([0, 7, 14, 22, 30, 38, 46, 54, 62, 70, 78, 86, 94], [obstacle], [])[..5]
     == [0, 8, 15, 23, 30]
+}
+
+test "an item that was beside an obstacle by chance doesn't stay there" {
+  bunched = [0, 7, 14, 21, 28, 36, 44, 52, 60]
+  expect spread(bunched, [Span.only(27), Span.only(45)], []) == [0, 8, 15, 23, 31, 38, 46, 53, 60]
+}
+
+test "the steps after an obstacle are spread with those that follow them" {
+  path = [0, 7, 15, 23, 31, 39, 48, 57]
+  expect spread(path, [Span.only(24)], []) == [0, 8, 16, 23, 32, 40, 49, 57]
 }

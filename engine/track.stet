@@ -145,6 +145,15 @@ pub fn Track.clear_parts(self, span: Span) -> List<Span> {
   parts
 }
 
+// Returns the part of the track that's in a span, with other limits on its steps and no stops.
+pub fn Track.section(self, span: Span, pitch: Span) -> Track {
+  proved require pitch.low >= 1, pitch.high >= 0, is_span_in_scale(pitch, 2)
+  claim result.pitch == pitch and result.stops.is_empty()
+  claim every at: Int { result.admits(at) == (span.holds(at) and @admits(at)) }
+
+  Track { pitch, clear: @clear_parts(span), stops: [] }
+}
+
 pub fn Track.is_clear(self, at: Int) -> Bool {
   claim result == @admits(at)
 

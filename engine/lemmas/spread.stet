@@ -17,14 +17,21 @@ spec fn is_nearest(offset: Int, distance: Int, index: Int, steps: Int) -> Bool {
   -steps < 2 * (offset * steps - distance * index) <= steps
 }
 
+// Says whether a step is less than a unit from the mean of `steps` that cover a distance.
+spec fn is_near_mean(step: Int, distance: Int, steps: Int) -> Bool {
+  distance - steps < step * steps < distance + steps
+}
+
+// Says whether only the items between `start` and `end` moved, and their steps are near the mean.
 spec fn is_spread(before: [Int], after: [Int], start: Int, end: Int) -> Bool {
-  0 <= start < end < before.size and after.size == before.size and every i in 0..after.size {
-    if start <= i <= end {
-      is_nearest(after[i] - before[start], before[end] - before[start], i - start, end - start)
-    } else {
-      after[i] == before[i]
+  0 <= start < end < before.size
+    and after.size == before.size
+    and (every i in 0..after.size {
+      if i <= start or i >= end { after[i] == before[i] }
+    })
+    and every i in start + 1..=end {
+      is_near_mean(after[i] - after[i - 1], before[end] - before[start], end - start)
     }
-  }
 }
 
 proof fn steps_add_up(path: [Int], start: Int, end: Int, low: Int, high: Int) {
@@ -110,12 +117,26 @@ proof fn spreading_is_harmless(track: Track, before: [Int], after: [Int], start:
     is_even_part(track, before, start, end),
     is_spread(before, after, start, end)
   require every i in start..=end { track.admits(after[i]) }
-  claim track.is_path(after) and is_as_good(after, before) and after[end] == before[end]
+  claim track.is_path(after) and is_as_good(after, before)
+  claim every i in start + 1..=end { is_even_part(track, after, start, i) }
 
   spreading_keeps_limits(before, after, start, end, track.pitch.low, track.pitch.high)
   passes_no_stop(track, before, start, end)
   prove every i in start..=end { after[start] <= after[i] <= after[end] } by {
     steps_add_up(after, i, end, 0, track.pitch.high)
+  }
+
+  prove every small: Int {
+    if are_steps_within(before, start, end, small, small + 1) {
+      are_steps_within(after, start, end, small, small + 1)
+    }
+  } by {
+    spreading_keeps_limits(before, after, start, end, small, small + 1)
+  }
+
+  prove every i in start + 1..end { after[start] < after[i] < after[end] } by {
+    steps_add_up(after, start, i, 1, track.pitch.high)
+    steps_add_up(after, i, end, 1, track.pitch.high)
   }
 
   prove every small: Int {
@@ -127,5 +148,32 @@ proof fn spreading_is_harmless(track: Track, before: [Int], after: [Int], start:
     }
   } by {
     spreading_keeps_score(request, before, after, start, end, small)
+  }
+}
+
+// An even part's own steps are the two sizes that are near its mean.
+proof fn even_part_is_near_mean(track: Track, path: [Int], start: Int, end: Int) {
+  require is_even_part(track, path, start, end)
+  claim every i in start + 1..=end {
+    is_near_mean(path[i] - path[i - 1], path[end] - path[start], end - start)
+  }
+
+  prove every small: Int {
+    every i in start + 1..=end {
+      if are_steps_within(path, start, end, small, small + 1) {
+        is_near_mean(path[i] - path[i - 1], path[end] - path[start], end - start)
+      }
+    }
+  } by {
+    steps_add_up(path, start, i - 1, small, small + 1)
+    steps_add_up(path, i, end, small, small + 1)
+  }
+}
+
+proof fn items_are_between(track: Track, path: [Int], start: Int, end: Int) {
+  require track.is_path(path), 0 <= start <= end < path.size
+  claim every i in start..=end { path[start] <= path[i] <= path[end] } by {
+    steps_add_up(path, start, i, 0, track.pitch.high)
+    steps_add_up(path, i, end, 0, track.pitch.high)
   }
 }
