@@ -90,7 +90,6 @@ fn trace_back(track: Track, even: [Int], reached: [List<Span>]) -> List<Int> {
     invariant every j in i - 1..even.size { covers(reached[j], path[j]) }
     invariant every j in i..even.size { track.is_step(path[j - 1], path[j]) }
 
-    prove track.is_step_on(reached[i - 1], path[i])
     earlier = path[i] - track.pitch.high
     later = path[i] - track.pitch.low
     (nearer, other) = if even[i - 1] <= earlier { (earlier, later) } else { (later, earlier) }

@@ -36,6 +36,7 @@ pub fn spread_spare_units(track: Track, edit path: List<Int>) {
 
     var end = end_of_even_part(track, path, start, pins)
     while not spread_if_clear(track, edit path, start, end) {
+      // Each pin leaves a shorter even part, of a path that's still as good.
       invariant is_even_part(track, path, start, end)
       invariant track.is_path(path) and is_as_good(path, old path)
       decreases end

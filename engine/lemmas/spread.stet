@@ -134,11 +134,6 @@ proof fn spreading_is_harmless(track: Track, before: [Int], after: [Int], start:
     spreading_keeps_limits(before, after, start, end, small, small + 1)
   }
 
-  prove every i in start + 1..end { after[start] < after[i] < after[end] } by {
-    steps_add_up(after, start, i, 1, track.pitch.high)
-    steps_add_up(after, i, end, 1, track.pitch.high)
-  }
-
   prove every small: Int {
     every request: Request {
       if are_steps_within(before, start, end, small, small + 1) {
@@ -173,7 +168,6 @@ proof fn even_part_is_near_mean(track: Track, path: [Int], start: Int, end: Int)
 proof fn items_are_between(track: Track, path: [Int], start: Int, end: Int) {
   require track.is_path(path), 0 <= start <= end < path.size
   claim every i in start..=end { path[start] <= path[i] <= path[end] } by {
-    steps_add_up(path, start, i, 0, track.pitch.high)
     steps_add_up(path, i, end, 0, track.pitch.high)
   }
 }
