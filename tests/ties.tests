@@ -1,6 +1,6 @@
 // NOTES.md's rules for choosing among layouts that are equally good.
 import random
-import spacing { Request, lay_out }
+import spacing { Limits, Request, Stretch, lay_out }
 import ./model { score_of }
 import ./samples { long_request, small_request }
 import ./unit_by_unit
@@ -51,4 +51,13 @@ test "with nothing in the way, the gaps that are far from standard come last" (s
     first_cut = gaps.find_where(gap => (gap - standard).abs() > 1) else continue
     expect not gaps[first_cut..].has(standard)
   }
+}
+
+test "a closed run's layout is the same if its lists are the other way around" {
+  ring = Request { length: 100, shape: :closed, item_width: 0, gaps: Limits { min: 10, max: 30 } }
+  forbidden: List<Stretch> = [Stretch { from: 0, to: 2 }, Stretch { from: 10, to: 12 }]
+  expect lay_out(Request { ..ring, forbidden: forbidden.reversed() })
+    == lay_out(Request { ..ring, forbidden })
+  expect lay_out(Request { ..ring, required: [50, 0], count: 5 })
+    == lay_out(Request { ..ring, required: [0, 50], count: 5 })
 }
