@@ -61,3 +61,15 @@ test "a closed run's layout is the same if its lists are the other way around" {
   expect lay_out(Request { ..ring, required: [50, 0], count: 5 })
     == lay_out(Request { ..ring, required: [0, 50], count: 5 })
 }
+
+test "shuffling or repeating what's required and forbidden changes nothing" (seed: u64) {
+  var rng = random.new(seed)
+  for request in [small_request(edit rng), long_request(edit rng)] {
+    layout = lay_out(request) catch _ { continue }
+    var required = request.required + request.required.first_items(rng.below(3))
+    var forbidden = request.forbidden + request.forbidden.first_items(rng.below(3))
+    rng.shuffle(edit required)
+    rng.shuffle(edit forbidden)
+    expect lay_out(Request { ..request, required, forbidden }) == layout
+  }
+}
