@@ -22,7 +22,7 @@
 - The end gaps count toward evenness and the standard like any other, so they come as near to the other gaps as their limits allow.
 - Two items never share a position, even if they have no width and a gap may be 0.
 - On a closed run, an item may lie across the starting point.
-- Required positions and forbidden stretches may be in any order, and may repeat or overlap. On an open run, a stretch may go past the end.
+- Required positions and forbidden stretches may be in any order, and may repeat or overlap. Neither their order nor a repeat changes the layout. On an open run, a stretch may go past the end.
 - In a symmetric layout, the mirror image of a required position is used too, and that of a forbidden stretch is kept clear.
 - Symmetry is exact, so it can take another item, or leave no layout, when the middle isn't at a whole unit.
 - These are mistakes: limits whose minimum is above their maximum, a standard gap outside `gaps`, a required item that's off the run, a reversed stretch on an open run, and on a closed run, end limits or a stretch past its length.

@@ -404,6 +404,7 @@ fn one_lap(request: Request, at: Int) -> Route {
 
 // Returns the positions on a closed run that are worth starting from. If none is required, a layout
 // can be turned backward until some item is at the starting point or just after a stretch.
+// The first of them wins a tie, so they don't depend on the order of the request's lists.
 fn anchors(request: Request) -> List<Int> {
   proved require request.length > 0
   claim every at: Int {
@@ -412,6 +413,9 @@ fn anchors(request: Request) -> List<Int> {
     }
   }
 
-  if request.required.first() is some(at) { return [at] }
-  [0] + request.forbidden.map(stretch => (stretch.to + 1) % request.length)
+  if request.required.min() is some(at) { return [at] }
+  var places = [0] + request.forbidden.map(stretch => (stretch.to + 1) % request.length)
+  places.sort()
+  places.dedup()
+  places
 }

@@ -128,7 +128,7 @@ proof fn open_layout_is_walk(request: Request, positions: [Int]) {
 // A closed run's layout is turned back until an item is at an anchor, and then read from there.
 
 spec fn is_anchor(request: Request, at: Int) -> Bool {
-  if request.required.size > 0 { return at == request.required[0] }
+  if request.required.size > 0 { return request.required.min() == at }
   0 <= at < request.length
     and (at == 0 or any stretch in request.forbidden {
       at == stretch.to + 1 or at == stretch.to + 1 - request.length
