@@ -5,7 +5,8 @@
 - **What is "as evenly as possible"?** We take it to mean the least sum of squared gaps, among the layouts that have the chosen count. Fewer items always win over more even gaps.
 - **What is "favoring a standard spacing"?** We make as many gaps as possible exactly the standard, as with ready-made fence panels, and then make the rest even. It never adds an item.
 - **Which point of an item does a position name?** Its near edge, since the center of an item of odd width isn't at a whole unit.
-- **What is a closed run symmetric about?** The line through its starting point. No other axis is tried.
+- **What is a closed run symmetric about?** The line through its starting point. No other axis is tried. So a symmetric ring with an item required at 0 usually has no layout if items have a width, since that item isn't centered on the line.
+- **Should a request that would take minutes or gigabytes be refused?** The spec gives no limit, so we refuse none. README.md's Speed says which those are. The other choice is a limit on the work, which the caller could raise.
 
 ## Rules that must always hold
 1. There's an item at every position that I required.

@@ -70,7 +70,7 @@ The rules are written out in engine/rules.stet, and the claims are on `lay_out`.
 **Checked on every call:** the finished layout is measured against the rules once more. That check is proved to pass.
 
 **Only tested:**
-- Which of several equally good layouts you get. That covers how regularly the spare units are spread, where the gaps that aren't standard go, and how a closed run is turned. These are tried on generated requests.
+- Which of several equally good layouts you get. That covers how regularly the spare units are spread, where the gaps that aren't standard go, how a closed run is turned, and that the order of your lists makes no difference. These are tried on generated requests.
 - The wording of each `Problem`.
 
 If a request has several mistakes, nothing says which of them is named.
@@ -78,12 +78,23 @@ If a request has several mistakes, nothing says which of them is named.
 As a check on engine/rules.stet itself, the tests also compare small runs with a model that tries every layout, and longer ones, symmetric or not, with models that work unit by unit.
 
 ## Speed
-Time and memory depend on the number of items and obstacles, and hardly at all on the unit. There's no limit on the count, so if requests come from strangers, bound `length / (item_width + gaps.max)`, `count` and the two lists yourself. These fences have an obstacle every 50 m:
+Time and memory depend on the number of items and obstacles, and hardly at all on the unit. Two kinds of request get slow much faster than they get long:
+- **A closed run with no required position,** unless it's symmetric, is searched once for each stretch. If you know where any one item goes, require it.
+- **A set count** can take four times the time and memory for twice the items. With a standard gap, that's so even if nothing is in the way.
+
+These fences have an obstacle every 50 m, except where it says otherwise:
 
 | Job | Items | Time |
 |-|-:|-:|
 | 100 km, open | 40,000 | 0.7 s |
 | 10 km, closed, with no required position | 4,000 | 4 s |
+| 40 km, closed, with no required position | 16,000 | 110 s |
+| 40 km, closed, with one required position | 16,000 | 0.3 s |
 | 4 km, with a set count | 2,000 | 0.7 s |
+| 40 km, with a set count | 20,000 | 6 s, and 0.4 GB |
 | 1 km, with a set count and a standard gap | 500 | 0.1 to 2 s |
 | 4 km, with a set count and a standard gap | 2,000 | up to 35 s, and 1.3 GB |
+| The same, closed, with no required position | 2,000 | 90 s or more |
+| 16 km, with a set count, a standard gap and no obstacles | 8,000 | 16 s, and 1.6 GB |
+
+Nothing is refused for its size. If requests come from strangers, bound the number of items (`count`, or about one for each `item_width + gaps.max` of the length) and the two lists, and give the call a time limit too. A closed run of only 300 items and 300 stretches, with a set count and a standard gap, can take 17 s or more.
