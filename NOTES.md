@@ -1,24 +1,27 @@
 # Notes
 
 ## Open questions about the spec
-- **Does an item touch a forbidden stretch if they only share an edge?** We say yes, as the safer reading, so at least one unit is left between them. The other reading would sometimes save an item.
-- **What is "as evenly as possible"?** We take it to mean the least sum of squared gaps, among the layouts that have the chosen count. Fewer items always win over more even gaps.
-- **What is "favoring a standard spacing"?** We make as many gaps as possible exactly the standard, as with ready-made fence panels, and then make the rest even. It never adds an item.
-- **Which point of an item does a position name?** Its near edge, since the center of an item of odd width isn't at a whole unit.
-- **What is a closed run symmetric about?** The line through its starting point. No other axis is tried. So a symmetric ring with an item required at 0 usually has no layout if items have a width, since that item isn't centered on the line.
-- **Should a request that would take minutes or gigabytes be refused?** The spec gives no limit, so we refuse none. README.md's Speed says which those are. The other choice is a limit on the work, which the caller could raise.
+- **Can one item be both of an opening's posts?** We say yes, on a closed run that has no other item, since that item is already its own neighbor across an ordinary gap.
+- **Does an opening need a listed mirror image even if it's as wide as an ordinary gap may be?** We say yes, so a symmetric layout never has a gate that faces a panel.
 
 ## Rules that must always hold
 1. There's an item at every position that I required.
 2. No item touches a stretch that I forbade.
-3. Every gap is within my limits.
-4. The gaps and the items add up to my run's length exactly, and the gaps are the ones I'd measure between the positions.
-5. I get the count and the symmetry that I asked for. If I set no count, no layout has fewer items.
-6. I'm only told that nothing fits when nothing does.
-7. No layout with that count is more even, or has more standard gaps if I asked for those.
-8. The reason that I'm given for a refusal is true.
+3. Every opening that I list is a gap of its own, exactly as wide as I asked, inside its range, and where the answer says it is.
+4. Every other gap is within my limits.
+5. The gaps and the items add up to my run's length exactly, and the gaps are the ones I'd measure between the positions.
+6. I get the count and the symmetry that I asked for. If I set no count, no layout has fewer items, wherever the openings could go.
+7. I'm only refused when there's no layout, or I made a mistake.
+8. No layout with that count is more even, or has more standard gaps if I asked for those, wherever the openings could go.
+9. The reason that I'm given for a refusal is true.
 
 ## Other rules that a user would notice
+- An item touches a forbidden stretch even if they only share an edge, so at least one unit is left between them.
+- "As evenly as possible" means the least sum of squared gaps, among the layouts that have the chosen count. Fewer items always win over more even gaps.
+- "Favoring a standard spacing" makes as many gaps as possible exactly the standard, and then makes the rest even. It never adds an item.
+- A position names an item's near edge.
+- A closed run is symmetric about the line through its starting point, and no other axis is tried. So a symmetric ring with an item required at 0 usually has no layout if items have a width.
+- No request is refused for its size.
 - An open run that's no longer than its end gaps allow gets no items, and its one gap has to meet both ends' limits. A closed run always has an item.
 - The end gaps count toward evenness and the standard like any other, so they come as near to the other gaps as their limits allow.
 - Two items never share a position, even if they have no width and a gap may be 0.
@@ -29,4 +32,14 @@
 - These are mistakes: limits whose minimum is above their maximum, a standard gap outside `gaps`, a required item that's off the run, a reversed stretch on an open run, and on a closed run, end limits or a stretch past its length.
 - A mistake is reported ahead of any other reason. A required item is only named as forbidden if it touches a stretch itself, and not if just its mirror image does.
 - Where a distance doesn't divide exactly, the spare units are spread evenly among the gaps between items. If that would hit an obstacle, an item is put up against it, moving no further than it has to, and each side of that item is spread by itself. So is each side of a required item, and each half of a symmetric layout.
-- If several layouts are equally good, the same request always gets the same one. Gaps that aren't standard tend to come last. A closed run that's free to turn has an item at its starting point if that's as good, and otherwise just after a stretch.
+- If several layouts are equally good, the same request always gets the same one. Gaps that aren't standard tend to come last. A closed run with no openings that's free to turn has an item at its starting point if that's as good, and otherwise just after a stretch.
+
+### Openings
+- An opening is one gap between neighboring items, its *posts*. It's never an open run's start gap or end gap. The gap limits don't apply to it, and it counts toward neither evenness nor the standard.
+- It may reach the edges of its range. On a closed run, a range whose `from` is above its `to` passes over the starting point, and one from 0 to the length doesn't.
+- Posts are ordinary items. They're in the count, may be required ones, may lie outside the range, and keep clear of forbidden stretches. Two openings may share one.
+- A forbidden stretch may lie inside an opening. A required item may not.
+- In a symmetric layout, an opening's mirror image is itself, or another opening that was listed. None is ever added.
+- The order of the list moves no item and no opening. Spare units are spread on each side of an opening by itself.
+- These are mistakes, and the refusal names the opening: a width of 0, a range shorter than the width, a reversed range on an open run, a range past the run's length, and two ranges that share more than an edge (it names both). So listing an opening twice is a mistake.
+- An opening has *no place* if, everywhere in its range, a post would be off the run or touch a forbidden stretch, or a required position would lie strictly between its posts' positions. Mirror images don't count toward that. Such an opening is named instead of saying that nothing fits, but after any mistake or required item that's forbidden.

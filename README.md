@@ -63,7 +63,7 @@ The rules are written out in engine/rules.stet, and the claims are on `lay_out`.
 - A `Problem` is true. A mistake is always reported as one that your request really has. `:required_is_forbidden` names a required item and a stretch that touch, and `:nothing_fits` is only for when there's no such pair.
 
 **Where the proofs stop:**
-- They take the spec to mean what the top of NOTES.md says, such as that sharing an edge is touching.
+- They take the spec to mean what NOTES.md says, such as that sharing an edge is touching.
 - They set no limit on time or memory, so a request for trillions of items will still run out of one (see Speed). They also assume enough stack for one recursion, which halves a list at each level.
 - They start from a `Request`. Building one with a number that isn't a `Distance` panics in your own code.
 
