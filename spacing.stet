@@ -16,6 +16,7 @@ pub type Distance = requests.Distance
 pub type Limits = requests.Limits
 pub type Shape = requests.Shape
 pub type Stretch = requests.Stretch
+pub type Opening = requests.Opening
 pub type Request = requests.Request
 pub type Layout = layout.Layout
 pub type Problem = problem.Problem

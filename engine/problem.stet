@@ -1,5 +1,5 @@
 // Why a request has no layout.
-import ./request { Limits, Request, Stretch }
+import ./request { Limits, Opening, Request, Stretch }
 import ./rules
 
 pub type Problem =
@@ -10,6 +10,11 @@ pub type Problem =
   | required_off_run(Int)
   | closed_run_has_no_ends
   | standard_outside_limits(Int)
+  | opening_has_no_width(Opening)
+  | reversed_range(Opening)
+  | range_off_run(Opening)
+  | range_too_short(Opening)
+  | ranges_overlap(Opening, Opening)
   // The request makes sense, but can't be met.
   | required_is_forbidden(Int, Stretch)
   | nothing_fits
@@ -23,6 +28,13 @@ Problem is Shown {
       :closed_run_has_no_ends => "a closed run can't have limits for its start gap or end gap"
       :standard_outside_limits(gap) => "the standard gap of {gap} isn't within the limits"
       :required_off_run(at) => "the item required at {at} wouldn't be on the run"
+      :opening_has_no_width(opening) => "{describe_opening(opening)} has no width"
+      :reversed_range(opening) =>
+        "{describe_opening(opening)} has a range that ends before it starts"
+      :range_off_run(opening) => "{describe_opening(opening)} has a range past the run's length"
+      :range_too_short(opening) => "{describe_opening(opening)} is wider than its range"
+      :ranges_overlap(first, second) =>
+        "{describe_opening(first)} shares part of its range with {describe_opening(second)}"
       :required_is_forbidden(at, stretch) =>
         "the item required at {at} would touch {describe(stretch)}"
       :nothing_fits => "no layout meets all of the request"
@@ -32,6 +44,10 @@ Problem is Shown {
 
 fn describe(stretch: Stretch) -> Text {
   "the forbidden stretch from {stretch.from} to {stretch.to}"
+}
+
+fn describe_opening(opening: Opening) -> Text {
+  "the opening of {opening.width} within {opening.from} to {opening.to}"
 }
 
 // Fails if a request doesn't make sense.
@@ -62,6 +78,34 @@ pub fn check_request(request: Request) fails Problem {
   for at in request.required {
     if not request.is_on_run(at) { fail :required_off_run(at) }
   }
+
+  for opening in request.openings {
+    if opening.width == 0 { fail :opening_has_no_width(opening) }
+    if request.shape is :open and opening.from > opening.to { fail :reversed_range(opening) }
+    if max(opening.from, opening.to) > request.length { fail :range_off_run(opening) }
+    if request.range_end(opening) - opening.from < opening.width { fail :range_too_short(opening) }
+  }
+
+  if find_overlap(request) is some((i, j)) {
+    fail :ranges_overlap(request.openings[min(i, j)], request.openings[max(i, j)])
+  }
+}
+
+// Returns the indexes of two openings whose ranges share more than an edge.
+fn find_overlap(request: Request) -> (Int, Int)? {
+  openings = request.openings
+  order = List.filled_by(openings.size, i => i).sorted_by(i => openings[i].from)
+  for i in 1..order.size {
+    if request.range_end(openings[order[i - 1]]) > openings[order[i]].from {
+      return (order[i - 1], order[i])
+    }
+  }
+
+  // Only the last range can reach into the next lap.
+  first = try order.first()
+  last = order[order.size - 1]
+  is_lapped = request.range_end(openings[last]) > openings[first].from + request.length
+  if is_lapped { (last, first) } else { none }
 }
 
 // Says as exactly as it can what's wrong with a request that has no layout.

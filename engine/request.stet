@@ -15,6 +15,10 @@ pub type Shape = open | closed
 // the starting point if `from` is above `to`.
 pub data Stretch { from: Distance, to: Distance }
 
+// A gap of an exact width, such as a gate, that lies wholly between `from` and `to`. On a closed
+// run, that range passes over the starting point if `from` is above `to`.
+pub data Opening { width: Distance, from: Distance, to: Distance }
+
 pub data Request {
   length: Distance,
   shape: Shape = :open,
@@ -36,6 +40,8 @@ pub data Request {
   // A gap to use as often as possible, such as the width of a ready-made panel. The other gaps are
   // then made even. It has to be within `gaps`, and never changes the count.
   standard_gap: Distance? = none,
+  // These may be in any order, and their ranges may share an edge but no more.
+  openings: List<Opening> = [],
 }
 
 internal fn Request.start_limits(self) -> Limits { @start_gap else @gaps }
@@ -54,6 +60,11 @@ internal fn Request.is_on_run(self, at: Int) -> Bool {
 internal fn Request.blocked_by(self, stretch: Stretch) -> List<Span> {
   end = if stretch.to < stretch.from { stretch.to + @length } else { stretch.to }
   @on_every_lap(Span { low: stretch.from - @item_width, high: end })
+}
+
+// Where an opening's range ends, which is on the next lap if it passes over the starting point.
+internal fn Request.range_end(self, opening: Opening) -> Int {
+  if opening.to < opening.from { opening.to + @length } else { opening.to }
 }
 
 // Repeats a span for two laps of a closed run in each direction, which is as far as a search goes.

@@ -1,7 +1,7 @@
 // The rules that a layout has to follow, as the proofs read them. Nothing here runs, and nothing
 // here calls the code that it judges.
 import ./problem { Problem }
-import ./request { Limits, Request, Stretch }
+import ./request { Limits, Opening, Request, Stretch }
 
 // Any list of positions at all, for claims about every layout that there could be.
 pub spec data Rival { positions: List<Int> }
@@ -17,6 +17,8 @@ pub spec fn makes_sense(request: Request) -> Bool {
     and (if request.standard_gap is some(gap) { is_within(gap, request.gaps) })
     and (every stretch in request.forbidden { is_stretch_sound(request, stretch) })
     and (every at in request.required { is_on_run(request, at) })
+    and (every opening in request.openings { is_opening_sound(request, opening) })
+    and are_ranges_apart(request)
 }
 
 spec fn are_end_limits_sound(request: Request, limits: Limits?) -> Bool {
@@ -28,6 +30,37 @@ pub spec fn is_stretch_sound(request: Request, stretch: Stretch) -> Bool {
     :open => stretch.from <= stretch.to
     :closed => stretch.from <= request.length and stretch.to <= request.length
   }
+}
+
+pub spec fn is_opening_sound(request: Request, opening: Opening) -> Bool {
+  opening.from <= request.length
+    and opening.to <= request.length
+    and 0 < opening.width <= range_end(request, opening) - opening.from
+}
+
+pub spec fn range_end(request: Request, opening: Opening) -> Int {
+  is_across_start = request.shape is :closed and opening.from > opening.to
+  if is_across_start { opening.to + request.length } else { opening.to }
+}
+
+pub spec fn are_ranges_apart(request: Request) -> Bool {
+  every j in 0..request.openings.size {
+    every i in 0..j {
+      not overlap(request, request.openings[i], request.openings[j])
+    }
+  }
+}
+
+// On a closed run, either range may reach past the starting point to the other.
+pub spec fn overlap(request: Request, a: Opening, b: Opening) -> Bool {
+  overlap_when_moved(request, a, b, 0)
+    or (request.shape is :closed
+      and (overlap_when_moved(request, a, b, request.length)
+        or overlap_when_moved(request, b, a, request.length)))
+}
+
+spec fn overlap_when_moved(request: Request, a: Opening, b: Opening, distance: Int) -> Bool {
+  max(a.from, b.from + distance) < min(range_end(request, a), range_end(request, b) + distance)
 }
 
 // Says whether a refusal gives a true reason. A mistake comes before any other reason, and
@@ -46,6 +79,16 @@ pub spec fn is_reason(request: Request, problem: Problem) -> Bool {
       request.shape is :closed and (request.start_gap is not none or request.end_gap is not none)
     :standard_outside_limits(gap) =>
       request.standard_gap == gap and not is_within(gap, request.gaps)
+    :opening_has_no_width(opening) => request.openings.has(opening) and opening.width == 0
+    :reversed_range(opening) =>
+      request.shape is :open and request.openings.has(opening) and opening.from > opening.to
+    :range_off_run(opening) => request.openings.has(opening)
+      and (opening.from > request.length or opening.to > request.length)
+    :range_too_short(opening) => request.openings.has(opening)
+      and 0 <= range_end(request, opening) - opening.from < opening.width
+    :ranges_overlap(a, b) => overlap(request, a, b) and any j in 0..request.openings.size {
+      request.openings[j] == b and request.openings[..j].has(a)
+    }
     :required_is_forbidden(at, stretch) => makes_sense(request)
       and is_required(request, at)
       and request.forbidden.has(stretch)

@@ -1,0 +1,77 @@
+// Why a request with openings is refused.
+import random
+import spacing { Limits, Opening, Request, lay_out }
+
+const flush = Limits { min: 0, max: 0 }
+
+const ring = Request {
+  length: 20_000,
+  shape: :closed,
+  item_width: 100,
+  gaps: Limits { min: 900, max: 2_400 },
+}
+
+const fence = Request { ..ring, shape: :open, start_gap: flush, end_gap: flush }
+
+fn opening(width: Int, from: Int, to: Int) -> Opening { Opening { width, from, to } }
+
+fn message(request: Request, openings: [Opening]) -> Text {
+  _ = lay_out(Request { ..request, openings }) catch problem { return "{problem}" }
+  "it fits"
+}
+
+test "an opening has to have a width" {
+  expect message(each(fence, ring), [opening(0, 500, 900)])
+    == "the opening of 0 within 500 to 900 has no width"
+}
+
+test "a range can't be shorter than its opening" {
+  expect message(fence, [opening(3_000, 8_100, 11_000)])
+    == "the opening of 3000 within 8100 to 11000 is wider than its range"
+  short = each(opening(3_000, 18_500, 1_499), opening(1, 700, 700), opening(1, 20_000, 0))
+  expect message(ring, [short]).ends_with("is wider than its range")
+}
+
+test "only a closed run's range can be reversed" {
+  reversed = opening(3_000, 18_500, 1_500)
+  expect message(fence, [reversed])
+    == "the opening of 3000 within 18500 to 1500 has a range that ends before it starts"
+  expect message(ring, [reversed]) == "it fits"
+}
+
+test "a range may reach the run's length, and not pass it" {
+  request = each(fence, ring)
+  expect message(request, [opening(3_000, 15_000, 20_000)]) == "it fits"
+  expect message(request, [opening(3_000, 15_000, 20_001)])
+    == "the opening of 3000 within 15000 to 20001 has a range past the run's length"
+  expect lay_out(Request { ..ring, openings: [opening(1, 20_001, 50)] }) fails :range_off_run(_)
+}
+
+test "two ranges may share an edge, and no more" {
+  gate = opening(3_000, 6_000, 12_000)
+  expect message(fence, [gate, opening(800, 12_000, 14_000)]) == "it fits"
+  expect message(fence, [opening(800, 11_999, 14_000), opening(900, 100, 1_000), gate])
+    == "the opening of 800 within 11999 to 14000 shares part of its range with "
+      + "the opening of 3000 within 6000 to 12000"
+  expect lay_out(Request { ..fence, openings: [gate, gate] }) fails :ranges_overlap(_, _)
+}
+
+// Each unit of the run is named by where it begins.
+fn units_of(range: Opening, length: Int) -> List<Int> {
+  List.filled_by(length, unit => unit).filter(unit => if range.from <= range.to {
+    range.from <= unit < range.to
+  } else {
+    unit >= range.from or unit < range.to
+  })
+}
+
+test "a closed run's ranges overlap just when they have a unit in common" (seed: u64) {
+  var rng = random.new(seed)
+  for _ in 0..20 {
+    ranges = List.filled_by(2 + rng.below(2), _ => opening(1, rng.below(7), rng.below(7)))
+    openings = ranges.filter(range => not units_of(range, 6).is_empty())
+    units = openings.flat_map(range => units_of(range, 6))
+    request = Request { ..ring, length: 6, item_width: 0, gaps: Limits { min: 1, max: 6 } }
+    expect message(request, openings).contains("shares part") == (Set.of(units).size < units.size)
+  }
+}
