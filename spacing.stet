@@ -19,6 +19,7 @@ pub type Stretch = requests.Stretch
 pub type Opening = requests.Opening
 pub type Request = requests.Request
 pub type Layout = layout.Layout
+pub type Placement = layout.Placement
 pub type Problem = problem.Problem
 
 // Chooses how many items to use, and where to put them. It reads nothing but the request, so the
@@ -74,6 +75,7 @@ pub fn lay_out(request: Request) -> Layout fails Problem uses nothing {
   claim never panics except ["deep recursion"]
 
   check_request(request)
+  if not request.openings.is_empty() { fail :nothing_fits }  // The search can't place them yet.
   track = track_for(request)
   routes = routes_for(request)
   count = choose_count(request, track, routes) else fail explain(request)

@@ -1,6 +1,6 @@
 // Measures a proposed layout, and checks it against the rules. The search's answers all come
 // through here, so a mistake there can't reach a caller.
-import ./request { Limits, Request }
+import ./request { Limits, Opening, Request }
 import ./rules
 
 pub data Layout {
@@ -8,15 +8,21 @@ pub data Layout {
   positions: List<Int>,
   // The gap after each item. For an open run, the gap before the first item comes ahead of those.
   gaps: List<Int>,
+  // Where each of the request's openings went, in the order that they were listed.
+  openings: List<Placement> = [],
 }
 
-// Returns the layout with items at these positions, or none if it would break a rule.
-pub fn checked_layout(request: Request, positions: [Int]) -> Layout? {
+// An opening's clear space begins at `start`, and is the gap at this index of the layout's `gaps`.
+pub data Placement { start: Int, gap_index: Int }
+
+// Returns the layout with its items and openings in these places, or none if it would break a rule.
+pub fn checked_layout(request: Request, positions: [Int], openings: [Placement] = []) -> Layout? {
   proved require rules.makes_sense(request)
   claim never panics
-  claim (result is not none) == rules.allows(request, positions)
+  claim (result is not none) == rules.allows_with(request, positions, openings)
   claim if result is some(layout) {
     layout.positions == positions
+      and layout.openings == openings
       and rules.are_gaps_of(request, positions, layout.gaps)
       and layout.gaps.sum() + positions.size * request.item_width == request.length
   }
@@ -26,10 +32,12 @@ pub fn checked_layout(request: Request, positions: [Int]) -> Layout? {
   gaps = measure_gaps(request, positions)
   is_allowed = uses_required(request, positions)
     and avoids_forbidden(request, positions)
-    and keeps_limits(request, gaps)
+    and has_openings(request, positions, gaps, openings)
+    and keeps_limits(request, gaps, openings)
     and (request.count is none or request.count == positions.size)
     and (not request.is_symmetric or is_symmetric(request, positions))
-  if is_allowed { Layout { positions, gaps } } else { none }
+    and (not request.is_symmetric or are_mirrored(request, openings))
+  if is_allowed { Layout { positions, gaps, openings } } else { none }
 }
 
 fn is_in_order(request: Request, positions: [Int]) -> Bool {
@@ -93,10 +101,39 @@ fn avoids_forbidden(request: Request, positions: [Int]) -> Bool {
   })
 }
 
-fn keeps_limits(request: Request, gaps: [Int]) -> Bool {
-  if request.shape is :closed { return gaps.all(gap => is_within(gap, request.gaps)) }
+fn has_openings(request: Request, positions: [Int], gaps: [Int], openings: [Placement]) -> Bool {
+  leading = request.leading_gaps()
+  openings.size == request.openings.size and every i, placed in openings {
+    leading <= placed.gap_index < gaps.size - leading
+      and gaps[placed.gap_index] == request.openings[i].width
+      and placed.start
+        == request.wrapped(positions[placed.gap_index - leading] + request.item_width)
+      and is_in_range(request, request.openings[i], placed.start)
+  }
+}
+
+fn is_in_range(request: Request, opening: Opening, start: Int) -> Bool {
+  is_on_next_lap = request.shape is :closed and start < opening.from
+  unrolled = if is_on_next_lap { start + request.length } else { start }
+  opening.from <= unrolled <= request.range_end(opening) - opening.width
+}
+
+fn are_mirrored(request: Request, openings: [Placement]) -> Bool {
+  spaces = List.filled_by(openings.size, i => (openings[i].start, request.openings[i].width))
+  listed = Set.of(spaces)
+  spaces.all(((start, width)) => {
+    listed.has((request.wrapped(request.length - start - width), width))
+  })
+}
+
+fn keeps_limits(request: Request, gaps: [Int], openings: [Placement]) -> Bool {
+  exempt = Set.of(openings.map(placed => placed.gap_index))
+  if request.shape is :closed {
+    return every i, gap in gaps { is_within(gap, request.gaps) or exempt.has(i) }
+  }
+
   last = gaps.size - 1
-  (every i in 1..last { is_within(gaps[i], request.gaps) })
+  (every i in 1..last { is_within(gaps[i], request.gaps) or exempt.has(i) })
     and is_within(gaps[0], request.start_limits())
     and is_within(gaps[last], request.end_limits())
 }

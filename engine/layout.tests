@@ -60,3 +60,40 @@ test "a symmetric layout is the same from both directions" {
   expect passes(ring, each([4, 14, 24], [9, 19, 29])) and not passes(ring, [0, 10, 20])
   expect passes(Request { ..ring, item_width: 0 }, [0, 10, 20])
 }
+
+const gated = Request { ..shelf, openings: [Opening { width: 14, from: 6, to: 22 }] }
+
+fn passes_with(request: Request, positions: [Int], openings: [(Int, Int)]) -> Bool {
+  placements = openings.map(((start, gap_index)) => Placement { start, gap_index })
+  checked_layout(request, positions, placements) is not none
+}
+
+test "an opening is a gap of just its width, inside its range, and where it's said to be" {
+  expect passes_with(gated, [4, 20], [(6, 1)]) and passes_with(gated, [6, 22], [(8, 1)])
+  expect not passes_with(gated, [7, 23], [(9, 1)])
+  expect not passes_with(gated, [4, each(19, 21)], [(6, 1)])
+  expect not passes_with(gated, [4, 20], [each((7, 1), (6, 0), (6, 2), (6, -1))])
+  expect not passes(gated, [8, 20])
+}
+
+test "an opening is never an end gap, and lets no other gap off its limits" {
+  wide = Request { ..shelf, length: 48, openings: [Opening { width: 14, from: 0, to: 48 }] }
+  expect passes_with(wide, [4, 20, 34], [(6, 1)])
+  expect not passes_with(wide, [4, 20, 36], [(6, 1)])
+  ends = Request { ..wide, end_gap: Limits { min: 0, max: 20 } }
+  expect not passes_with(ends, [4, 18, 32], [(34, 3)])
+}
+
+test "a symmetric layout's opening has to face an opening" {
+  left = Opening { width: 6, from: 0, to: 15 }
+  request = Request { ..shelf, is_symmetric: true, openings: [left] }
+  expect not passes_with(request, [6, 14, 22], [(8, 1)])
+  pair = Request { ..request, openings: [Opening { width: 6, from: 15, to: 30 }, left] }
+  expect passes_with(pair, [6, 14, 22], [(16, 2), (8, 1)])
+}
+
+test "an opening on a closed run begins below its length" {
+  ring = Request { ..shelf, shape: :closed, openings: [Opening { width: 14, from: 25, to: 15 }] }
+  expect passes_with(ring, [15, 29], [(1, 1)]) and not passes_with(ring, [15, 29], [(31, 1)])
+  expect passes_with(ring, [9, 23], [(25, 1)]) and not passes_with(ring, [8, 22], [(24, 1)])
+}

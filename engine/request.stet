@@ -67,6 +67,17 @@ internal fn Request.range_end(self, opening: Opening) -> Int {
   if opening.to < opening.from { opening.to + @length } else { opening.to }
 }
 
+// Brings a place that's within a lap of a closed run back onto it.
+internal fn Request.wrapped(self, at: Int) -> Int {
+  if @shape is :open or 0 <= at < @length { return at }
+  if at < 0 { at + @length } else { at - @length }
+}
+
+// How many of a layout's gaps come before its first item.
+internal fn Request.leading_gaps(self) -> Int {
+  if @shape is :open { 1 } else { 0 }
+}
+
 // Repeats a span for two laps of a closed run in each direction, which is as far as a search goes.
 internal fn Request.on_every_lap(self, span: Span) -> List<Span> {
   match @shape {

@@ -1,5 +1,6 @@
 // The rules that a layout has to follow, as the proofs read them. Nothing here runs, and nothing
 // here calls the code that it judges.
+import ./layout { Placement }
 import ./problem { Problem }
 import ./request { Limits, Opening, Request, Stretch }
 
@@ -103,14 +104,21 @@ spec fn is_required(request: Request, at: Int) -> Bool {
   any required in request.required { required == at }
 }
 
-// Says whether items at these positions follow every rule of the request.
+// Says whether a request has no openings, and items at these positions follow its every rule.
 pub spec fn allows(request: Request, positions: [Int]) -> Bool {
+  allows_with(request, positions, [])
+}
+
+// Says whether items and openings in these places follow every rule of the request.
+pub spec fn allows_with(request: Request, positions: [Int], placements: [Placement]) -> Bool {
   is_in_order(request, positions)
     and uses_required(request, positions)
     and avoids_forbidden(request, positions)
-    and keeps_limits(request, positions)
+    and has_openings(request, positions, placements)
+    and keeps_limits(request, positions, placements)
     and (request.count is none or request.count == positions.size)
     and (not request.is_symmetric or is_symmetric(request, positions))
+    and (not request.is_symmetric or are_mirrored(request, placements))
 }
 
 // The items are on the run, and no two are in the same place.
@@ -150,12 +158,72 @@ pub spec fn touches(request: Request, at: Int, stretch: Stretch) -> Bool {
 
 spec fn meets(at: Int, width: Int, from: Int, to: Int) -> Bool { at <= to and from <= at + width }
 
-pub spec fn keeps_limits(request: Request, positions: [Int]) -> Bool {
-  (every i in 1..positions.size { is_within(gap_before(request, positions, i), request.gaps) })
+pub spec fn has_openings(request: Request, positions: [Int], placements: [Placement]) -> Bool {
+  placements.size == request.openings.size
+    and every i, placed in placements { is_placed(request, positions, request.openings[i], placed) }
+}
+
+// The opening is the whole gap after one item, and another item follows it.
+pub spec fn is_placed(
+  request: Request,
+  positions: [Int],
+  opening: Opening,
+  placed: Placement,
+) -> Bool {
+  post = first_post(request, placed)
+  has_neighbor(request, positions, post)
+    and gap_after(request, positions, post) == opening.width
+    and placed.start == wrapped(request, positions[post] + request.item_width)
+    and (is_in_range(request, opening, placed.start)
+      or (request.shape is :closed
+        and is_in_range(request, opening, placed.start + request.length)))
+}
+
+// The index of the item before an opening.
+pub spec fn first_post(request: Request, placed: Placement) -> Int {
+  if request.shape is :open { placed.gap_index - 1 } else { placed.gap_index }
+}
+
+pub spec fn has_neighbor(request: Request, positions: [Int], i: Int) -> Bool {
+  0 <= i < if request.shape is :open { positions.size - 1 } else { positions.size }
+}
+
+pub spec fn is_in_range(request: Request, opening: Opening, start: Int) -> Bool {
+  opening.from <= start and start + opening.width <= range_end(request, opening)
+}
+
+// The same place on a closed run, if it's a lap before or after that.
+pub spec fn wrapped(request: Request, at: Int) -> Int {
+  if request.shape is :closed and at < 0 { return at + request.length }
+  if request.shape is :closed and at >= request.length { at - request.length } else { at }
+}
+
+// Each opening's mirror image is itself, or another of them.
+pub spec fn are_mirrored(request: Request, placements: [Placement]) -> Bool {
+  placements.size == request.openings.size and every i in 0..placements.size {
+    width = request.openings[i].width
+    any j in 0..placements.size {
+      request.openings[j].width == width
+        and placements[j].start == wrapped(request, request.length - placements[i].start - width)
+    }
+  }
+}
+
+pub spec fn is_opening_after(request: Request, placements: [Placement], i: Int) -> Bool {
+  any placed in placements { first_post(request, placed) == i }
+}
+
+pub spec fn keeps_limits(request: Request, positions: [Int], placements: [Placement]) -> Bool {
+  (every i in 1..positions.size {
+    is_within(gap_before(request, positions, i), request.gaps)
+      or is_opening_after(request, placements, i - 1)
+  })
     and match request.shape {
       :open => is_within(first_gap(request, positions), request.start_gap else request.gaps)
         and is_within(last_gap(request, positions), request.end_gap else request.gaps)
-      :closed => positions.size > 0 and is_within(last_gap(request, positions), request.gaps)
+      :closed => positions.size > 0
+        and (is_within(last_gap(request, positions), request.gaps)
+          or is_opening_after(request, placements, positions.size - 1))
     }
 }
 
@@ -198,6 +266,16 @@ pub spec fn gap_before(request: Request, positions: [Int], i: Int) -> Int {
   require 1 <= i < positions.size
 
   positions[i] - positions[i - 1] - request.item_width
+}
+
+pub spec fn gap_after(request: Request, positions: [Int], i: Int) -> Int {
+  require 0 <= i < positions.size
+
+  if i + 1 < positions.size {
+    gap_before(request, positions, i + 1)
+  } else {
+    last_gap(request, positions)
+  }
 }
 
 // With no items, the whole run is both the first gap and the last.

@@ -58,7 +58,7 @@ spec fn is_spaced(request: Request, positions: [Int]) -> Bool {
     and rules.is_in_order(request, positions)
     and rules.uses_required(request, positions)
     and rules.avoids_forbidden(request, positions)
-    and rules.keeps_limits(request, positions)
+    and rules.keeps_limits(request, positions, [])
 }
 
 spec fn Route.is_walked_by(self, request: Request, path: [Int]) -> Bool {
