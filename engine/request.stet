@@ -67,6 +67,11 @@ internal fn Request.range_end(self, opening: Opening) -> Int {
   if opening.to < opening.from { opening.to + @length } else { opening.to }
 }
 
+// The positions of an opening's first post that keep it within its range.
+internal fn Request.first_posts(self, opening: Opening) -> Span {
+  Span { low: opening.from, high: @range_end(opening) - opening.width }.shifted(-@item_width)
+}
+
 // Brings a place that's within a lap of a closed run back onto it.
 internal fn Request.wrapped(self, at: Int) -> Int {
   if @shape is :open or 0 <= at < @length { return at }

@@ -90,7 +90,7 @@ pub fn Track.new(pitch: Span, extent: Span, blocked: [Span], stops: [Int]) -> Tr
 }
 
 // Returns the parts of `extent` that no barrier covers. The barriers are in order of their starts.
-fn spans_between(barriers: [Span], extent: Span) -> List<Span> {
+pub fn spans_between(barriers: [Span], extent: Span) -> List<Span> {
   proved require every j in 0..barriers.size {
     every i in 0..j { barriers[i].low <= barriers[j].low }
   }
@@ -206,6 +206,22 @@ pub fn Track.earliest_before(self, at: Int) -> Int {
   if next_clear is some(clear) { max(earliest, clear.low) } else { earliest }
 }
 
+// Returns where a step to a clear part can start, whether or not it's clear there.
+pub fn Track.sources_of(self, part: Span) -> List<Span> {
+  if @pitch.is_empty() { return [] }
+
+  // The part's first position may be a stop, which no step to the rest of it can start before.
+  [Span.only(part.low), part.from(part.low + 1)]
+    .filter(span => not span.is_empty())
+    .map(span => Span { low: @earliest_before(span.low), high: span.high - @pitch.low })
+}
+
+// Returns the positions in a clear part from which going this far would jump no stop.
+pub fn Track.with_room_for(self, part: Span, distance: Int) -> Span {
+  next_stop = @stops.get(@stops.partition_point(stop => stop <= part.low))
+  if next_stop is some(stop) { part.up_to(stop - distance) } else { part }
+}
+
 // Returns the positions in `window` that are one step on from any in `reached`. That's a list of
 // clear parts in order, and so is the result.
 pub fn Track.step(self, reached: [Span], window: Span) -> List<Span> {
@@ -266,6 +282,13 @@ pub fn Track.step(self, reached: [Span], window: Span) -> List<Span> {
   }
 
   parts
+}
+
+// Returns the same positions, as the fewest spans that are in order.
+pub fn joined(spans: [Span]) -> List<Span> {
+  var all = List<Span>()
+  for span in spans.sorted_by(span => span.low) { add_joined(edit all, span) }
+  all
 }
 
 // Adds a span to a list, as part of the last one if they meet.

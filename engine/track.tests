@@ -47,3 +47,22 @@ test "a step reaches what trying each position would" (
 
   expect members(track.step(reached, extent)) == expected
 }
+
+test "a step back reaches what trying each position would" (
+  pitches: (Step, Step),
+  end: (Spot, Spot),
+  stops: [Spot],
+) {
+  pitch = span(pitches.0, pitches.1)
+  few_stops: List<Int> = stops.first_items(2).map(stop => Int(stop))
+  track = Track.new(pitch, extent, [], few_stops)
+  reached = track.clear_parts(span(min(end.0, end.1), max(end.0, end.1)))
+
+  expected = members([extent]).filter(from => {
+    members(reached).any(to => {
+      pitch.low <= to - from <= pitch.high and not few_stops.any(stop => from < stop < to)
+    })
+  })
+
+  expect members(joined(reached.flat_map(part => track.sources_of(part)))) == expected
+}
