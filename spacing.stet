@@ -3,6 +3,7 @@
 pub module
 
 import ./engine/count { choose_count }
+import ./engine/course { courses_for }
 import ./engine/harm
 import ./engine/layout { checked_layout }
 import ./engine/problem { check_request, explain }
@@ -10,7 +11,7 @@ import ./engine/request as requests
 import ./engine/route { routes_for, track_for }
 import ./engine/rules
 import ./engine/score { measured_gaps_score_alike }
-import ./engine/search { most_even }
+import ./engine/search { best_with_openings, most_even }
 
 pub type Distance = requests.Distance
 pub type Limits = requests.Limits
@@ -75,8 +76,13 @@ pub fn lay_out(request: Request) -> Layout fails Problem uses nothing {
   claim never panics except ["deep recursion"]
 
   check_request(request)
-  if not request.openings.is_empty() { fail :nothing_fits }  // The search can't place them yet.
   track = track_for(request)
+  if not request.openings.is_empty() {
+    best = best_with_openings(request, track, courses_for(request)) else fail explain(request)
+    return checked_layout(request, best.positions, best.openings)
+      else panic("the search's layout breaks a rule")
+  }
+
   routes = routes_for(request)
   count = choose_count(request, track, routes) else fail explain(request)
   positions = most_even(request, track, routes, count) else panic("the search missed a layout")

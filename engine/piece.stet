@@ -1,6 +1,7 @@
 // The cheapest way to put one item at each position, as a list of pieces that each have one curve.
 part lemmas/piece
 
+import ./cost { Cost }
 import ./curve { Curve, steeper_gains }
 import ./rules { Score }
 import ./scale { is_in_scale, longest }
@@ -14,6 +15,8 @@ pub type Step =
   | gap(Int)
   // To this position.
   | from(Int)
+  // Over an opening of this width, to the leg before.
+  | opening(Int)
 
 pub data Piece { span: Span, curve: Curve, step: Step = :share }
 
@@ -25,12 +28,17 @@ pub fn Piece.position_before(self, at: Int, item_width: Int) -> Int {
 
   match @step {
     :share => at - @curve.largest_share_at(at) - item_width
-    :gap(gap) => at - gap - item_width
+    :gap(gap) | :opening(gap) => at - gap - item_width
     :from(position) => position
   }
 }
 
 pub fn Piece.within(self, span: Span) -> Piece { Piece { ..self, span: @span.intersection(span) } }
+
+// The same piece after a leap of this distance, which costs nothing.
+pub fn Piece.after_leap(self, distance: Int) -> Piece {
+  Piece { ..self, span: @span.shifted(distance), curve: @curve.with_settled_gap(distance, Cost {}) }
+}
 
 // Returns the cheapest of the candidates at each position, in order. Of two that have the same
 // curve, the earlier one wins.

@@ -1,14 +1,16 @@
 // Finds the most even path of a given size, by dynamic programming. For each item in turn, it works
 // out the cheapest way to put that item at each position, from the same for the item before.
-part steps
+part steps, legs
 part lemmas/layers, lemmas/search, lemmas/steps
 
 import ./bound { Remainder }
 import ./cost { Cost, both_sides, equal_shares, gap_score }
+import ./course { Course, Slot }
 import ./curve {
   Curve, a_share_costs_no_more, curves_are_convex, nearer_is_cheaper, settling_is_in_scale,
   sharing_is_cheapest,
 }
+import ./layout { Placement }
 import ./piece {
   Choice, Piece, all_apply, are_in_order, cheapest, choice_in, is_cheapest_at, offers,
 }
@@ -22,6 +24,7 @@ import ./score { inner_score, inner_score_splits, layout_score, search_score }
 import ./span { Span, lowest_is_least }
 import ./spread { spread_spare_units }
 import ./track { Track }
+import ./window { Window, windows_along }
 
 type Search { request: read Request, track: read Track, route: Route, size: Int }
   claim rules.makes_sense(@request) and has_pitch_of(@request, @track) and @route.is_sound()

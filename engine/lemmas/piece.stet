@@ -25,7 +25,7 @@ pub spec fn Choice.can_go_back(self) -> Bool { @step is not :share or @curve.sha
 pub spec fn Choice.before(self, at: Int, width: Int) -> Int {
   match @step {
     :share => at - @curve.largest_share(at) - width
-    :gap(gap) => at - gap - width
+    :gap(gap) | :opening(gap) => at - gap - width
     :from(position) => position
   }
 }

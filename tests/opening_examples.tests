@@ -1,0 +1,67 @@
+// Layouts with openings that were worked out by hand.
+import spacing { Limits, Opening, Placement, Request, Stretch, lay_out }
+
+const flush = Limits { min: 0, max: 0 }
+
+const fence = Request {
+  length: 20_000,
+  item_width: 100,
+  gaps: Limits { min: 900, max: 2_400 },
+  start_gap: flush,
+  end_gap: flush,
+}
+
+const fixed_gate = Opening { width: 3_000, from: 8_100, to: 11_100 }
+const sliding_gate = Opening { width: 3_000, from: 6_000, to: 12_000 }
+
+test "a fixed opening is a gap of its own, and may have a required post and cross a drive" {
+  request = Request { ..fence, openings: [fixed_gate] }
+  layout = lay_out(request)
+  expect layout.positions == [0, 2_000, 4_000, 6_000, 8_000, 11_100, 13_300, 15_500, 17_700, 19_900]
+  expect layout.openings == [Placement { start: 8_100, gap_index: 5 }] and layout.gaps[5] == 3_000
+
+  drive = Stretch { from: 8_500, to: 10_500 }
+  expect lay_out(Request { ..request, required: [8_000], forbidden: [drive] }) == layout
+}
+
+test "an opening slides to where it saves a post" {
+  request = Request { ..fence, openings: [sliding_gate] }
+  layout = lay_out(request)
+  expect layout.positions == [0, 2_400, 4_800, 7_200, 10_300, 12_700, 15_100, 17_500, 19_900]
+  expect layout.openings == [Placement { start: 7_300, gap_index: 4 }]
+  expect lay_out(Request { ..request, count: 8 }) fails :nothing_fits
+  expect lay_out(Request { ..request, forbidden: [Stretch { from: 7_000, to: 7_319 }] }).positions
+    == [0, 2_440, 4_880, 7_320, 10_420, 12_790, 15_160, 17_530, 19_900]
+}
+
+test "two openings may share a post, and are reported in the order that they were listed" {
+  wicket = Opening { width: 800, from: 11_200, to: 12_000 }
+  layout = lay_out(Request { ..fence, openings: [wicket, fixed_gate] })
+  expect layout.positions
+    == [0, 2_000, 4_000, 6_000, 8_000, 11_100, 12_000, 13_975, 15_950, 17_925, 19_900]
+  expect layout.openings
+    == [Placement { start: 11_200, gap_index: 6 }, Placement { start: 8_100, gap_index: 5 }]
+}
+
+test "an opening slides to where the most panels are standard" {
+  request = Request {
+    ..fence,
+    length: 12_000,
+    gaps: Limits { min: 300, max: 2_000 },
+    standard_gap: 1_830,
+    openings: [Opening { width: 1_000, from: 3_000, to: 5_500 }],
+  }
+
+  layout = lay_out(request)
+  expect layout.gaps.sorted() == [0, 0, 1_000, 1_050, 1_830, 1_830, 1_830, 1_830, 1_830]
+  expect 3_000 <= layout.openings[0].start <= 4_500
+  expect layout.gaps[layout.openings[0].gap_index] == 1_000
+}
+
+test "an opening is never the start gap or the end gap" {
+  request = Request { ..fence, start_gap: Limits { min: 0, max: 3_000 } }
+  expect lay_out(Request {
+    ..request,
+    openings: [Opening { width: 3_000, from: 0, to: 3_100 }],
+  }).positions[..2] == [0, 3_100]
+}
