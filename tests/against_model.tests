@@ -3,7 +3,9 @@ import spacing { Limits, Request, Shape, lay_out }
 import ./model { Score }
 import ./pair_by_pair
 import ./unit_by_unit
-import ./samples { long_request, long_symmetric_request, small_request, tiny_request }
+import ./samples {
+  long_request, long_symmetric_request, small_request, tiny_request, with_openings,
+}
 
 // Returns whether the request has a layout.
 fn expect_best(request: Request) -> Bool { expect_score(request, model.best_score(request)) }
@@ -14,7 +16,8 @@ fn expect_score(request: Request, best: Score?) -> Bool {
     return false
   }
 
-  expect model.layout_at(request, layout.positions) == layout
+  chosen = layout.openings.map(placed => placed.gap_index)
+  expect model.layout_at(request, layout.positions, chosen) == layout
   expect model.score_of(request, layout) == best
   true
 }
@@ -99,4 +102,22 @@ test "the samples have both requests that fit and requests that don't" {
   }
 
   expect 40 <= tiny_fits <= 160 and 40 <= small_fits <= 160
+}
+
+// Closed and symmetric runs can't have openings yet.
+fn is_supported(request: Request) -> Bool { request.shape is :open and not request.is_symmetric }
+
+test "a tiny or small run with openings gets the best of all its layouts, or has none" (seed: u64) {
+  var rng = random.new(seed)
+  for i in 0..20 {
+    plain = if i < 17 { tiny_request(edit rng) } else { small_request(edit rng) }
+    request = with_openings(edit rng, plain, 3)
+    if is_supported(request) { _ = expect_best(request) }
+  }
+}
+
+test "a long run with openings gets the score that working unit by unit finds" (seed: u64) {
+  var rng = random.new(seed)
+  request = with_openings(edit rng, long_request(edit rng), 4)
+  if is_supported(request) { _ = expect_score(request, unit_by_unit.best_score(request)) }
 }

@@ -1,6 +1,6 @@
 // A slow model that tries every layout. It's written from SPEC.md and NOTES.md, and calls nothing
 // of the package's.
-import spacing { Layout, Limits, Request, Stretch }
+import spacing { Layout, Limits, Opening, Placement, Request, Stretch }
 
 // The lowest score is the best layout.
 pub data Score { count: Int, off_standard: Int, squares: Int }
@@ -8,10 +8,15 @@ pub data Score { count: Int, off_standard: Int, squares: Int }
 pub Score is Ordered
 
 pub fn score_of(request: Request, layout: Layout) -> Score {
+  var gaps = List<Int>()
+  for i, gap in layout.gaps {
+    if not layout.openings.any(placed => placed.gap_index == i) { gaps.push(gap) }
+  }
+
   Score {
     count: layout.positions.size,
-    off_standard: layout.gaps.count(gap => request.standard_gap != gap),
-    squares: layout.gaps.sum(gap => gap * gap),
+    off_standard: gaps.count(gap => request.standard_gap != gap),
+    squares: gaps.sum(gap => gap * gap),
   }
 }
 
@@ -23,10 +28,18 @@ pub fn best_score(request: Request) -> Score? {
 }
 
 fn try_all(request: Request, edit positions: List<Int>, edit scores: List<Score>) {
-  if layout_at(request, positions) is some(layout) { scores.push(score_of(request, layout)) }
+  for chosen in choices_of_gaps(request, positions) {
+    if layout_at(request, positions, chosen) is some(layout) {
+      scores.push(score_of(request, layout))
+    }
+  }
+
   for at in 0..=request.length {
     if positions.last() is some(last) {
-      if at <= last or not is_within(at - last - request.item_width, request.gaps) { continue }
+      start = last + request.item_width
+      is_opening =
+        request.openings.any(opening => is_filled_by(request, opening, start, at - start))
+      if at <= last or not (is_opening or is_within(at - start, request.gaps)) { continue }
     }
 
     positions.push(at)
@@ -35,12 +48,57 @@ fn try_all(request: Request, edit positions: List<Int>, edit scores: List<Score>
   }
 }
 
-// Returns the layout with items at these positions, if it follows every rule.
-pub fn layout_at(request: Request, positions: [Int]) -> Layout? {
-  gaps = try match request.shape {
-    :open => open_gaps(request, positions)
-    :closed => closed_gaps(request, positions)
+// Returns every way to give each opening the index of a gap that it could be.
+fn choices_of_gaps(request: Request, positions: [Int]) -> List<List<Int>> {
+  var choices: List<List<Int>> = [[]]
+  for opening in request.openings {
+    indexes = List
+      .filled_by(positions.size, i => i)
+      .filter(i => placement(request, positions, opening, i) is not none)
+    choices = choices.flat_map(chosen => indexes.map(i => chosen + [i]))
   }
+
+  choices
+}
+
+// Says where an opening would be as the gap at an index, if that's between items and suits it.
+fn placement(request: Request, positions: [Int], opening: Opening, gap_index: Int) -> Placement? {
+  post = if request.shape is :open { gap_index - 1 } else { gap_index }
+  start = try positions.get(post) + request.item_width
+  is_last_gap = request.shape is :closed and post == positions.size - 1
+  end = if is_last_gap { positions[0] + request.length } else { try positions.get(post + 1) }
+  if not is_filled_by(request, opening, start, end - start) { return none }
+  Placement { start: on_run(request, start), gap_index }
+}
+
+// Says whether a gap has an opening's width, and is within its range.
+pub fn is_filled_by(request: Request, opening: Opening, start: Int, gap: Int) -> Bool {
+  into_range = on_run(request, start - opening.from)
+  range = opening.to - opening.from + if opening.from > opening.to { request.length } else { 0 }
+  gap == opening.width and 0 <= into_range and into_range + gap <= range
+}
+
+pub fn on_run(request: Request, at: Int) -> Int {
+  if request.shape is :closed { at.floor_mod(request.length) } else { at }
+}
+
+// Returns the layout with items at these positions, if it follows every rule. `chosen` has the
+// index of each opening's gap.
+pub fn layout_at(request: Request, positions: [Int], chosen: [Int] = []) -> Layout? {
+  gaps = try match request.shape {
+    :open => open_gaps(request, positions, chosen)
+    :closed => closed_gaps(request, positions, chosen)
+  }
+
+  if Set.of(chosen).size != request.openings.size { return none }
+  var openings = List<Placement>(), spaces = List<(Int, Int)>()
+  for i, opening in request.openings {
+    openings.push(try placement(request, positions, opening, chosen[i]))
+    spaces.push((openings[i].start, opening.width))
+  }
+
+  images = spaces.map(((start, width)) => (on_run(request, request.length - start - width), width))
+  if request.is_symmetric and images.sorted() != spaces.sorted() { return none }
 
   if request.count is some(count) and count != positions.size { return none }
   if Set.of(positions).size < positions.size { return none }
@@ -50,7 +108,7 @@ pub fn layout_at(request: Request, positions: [Int]) -> Layout? {
     return none
   }
 
-  Layout { positions, gaps }
+  Layout { positions, gaps, openings }
 }
 
 // The distance to an item's nearer edge, when the run is measured in the other direction.
@@ -59,7 +117,7 @@ pub fn reflection(request: Request, at: Int) -> Int {
   if request.shape is :closed { distance.floor_mod(request.length) } else { distance }
 }
 
-fn open_gaps(request: Request, positions: [Int]) -> List<Int>? {
+fn open_gaps(request: Request, positions: [Int], chosen: [Int]) -> List<Int>? {
   starts = [0] + positions.map(at => at + request.item_width)
   ends = positions + [request.length]
   gaps = List.filled_by(ends.size, i => ends[i] - starts[i])
@@ -68,17 +126,18 @@ fn open_gaps(request: Request, positions: [Int]) -> List<Int>? {
     is_last = i == gaps.size - 1
     if is_first and not is_within(gap, request.start_gap else request.gaps) { return none }
     if is_last and not is_within(gap, request.end_gap else request.gaps) { return none }
-    if not is_first and not is_last and not is_within(gap, request.gaps) { return none }
+    if not (is_first or is_last or chosen.has(i) or is_within(gap, request.gaps)) { return none }
   }
 
   gaps
 }
 
-fn closed_gaps(request: Request, positions: [Int]) -> List<Int>? {
+fn closed_gaps(request: Request, positions: [Int], chosen: [Int]) -> List<Int>? {
   if not positions.all(at => 0 <= at < request.length) { return none }
   around = positions + [try positions.first() + request.length]
   gaps = List.filled_by(positions.size, i => around[i + 1] - around[i] - request.item_width)
-  if gaps.all(gap => is_within(gap, request.gaps)) { gaps } else { none }
+  is_allowed = every i, gap in gaps { chosen.has(i) or is_within(gap, request.gaps) }
+  if is_allowed { gaps } else { none }
 }
 
 pub fn is_clear(request: Request, at: Int) -> Bool {

@@ -1,6 +1,6 @@
 // Random requests. They're shaped so that many have a layout, which few of arbitrary numbers would.
 import random { Rng }
-import spacing { Limits, Request, Stretch }
+import spacing { Limits, Opening, Request, Stretch }
 
 // So short that any limits will do, including items and gaps of no width.
 pub fn tiny_request(edit rng: Rng) -> Request {
@@ -41,6 +41,36 @@ pub fn long_symmetric_request(edit rng: Rng) -> Request {
   request.is_symmetric = true
   request.forbidden.truncate(8)
   request
+}
+
+// Adds up to `most` openings, in any order. The run is cut into parts, and each range is some or
+// all of one part, so they often share an edge or reach an end.
+pub fn with_openings(edit rng: Rng, take plain: Request, most: Int) -> Request {
+  var request = plain
+  length = request.length
+  cuts = ([0, length] + List.filled_by(rng.below(most), _ => rng.below(length + 1))).sorted()
+  turn = if request.shape is :closed { rng.below(length + 1) } else { 0 }
+  for i in 1..cuts.size {
+    room = cuts[i] - cuts[i - 1]
+    if room == 0 { continue }
+    width = 1 + rng.below(min(room, 2 * request.gaps.max + 1))
+    spare = room - width
+    slide = [0, spare, spare, rng.below(spare + 1)][rng.below(4)]
+    from = turn + cuts[i - 1] + rng.below(spare - slide + 1)
+    request.openings.push(opening_from(request, from, width, slide))
+  }
+
+  rng.shuffle(edit request.openings)
+  request
+}
+
+// A range that's all of a closed run can only be written from its starting point.
+fn opening_from(request: Request, from: Int, width: Int, slide: Int) -> Opening {
+  length = request.length
+  if width + slide == length { return Opening { width, from: 0, to: length } }
+  [first, last] = [from, from + width + slide].map(at => if at > length { at - length } else { at })
+    else panic("a range has two ends")
+  Opening { width, from: first, to: last }
 }
 
 fn with_extras(edit rng: Rng, take plain: Request) -> Request {
