@@ -15,7 +15,14 @@ pub fn best_with_openings(request: Request, track: Track, courses: [Course]) -> 
 
   // As in `most_even`, a rough search sets the exact one's budget.
   rough = best_along(request, track, courses, count, none, rough_width)
-  best_along(request, track, courses, count, rough?.cost, none)
+  best = try best_along(request, track, courses, count, rough?.cost, none)
+  if not is_free_to_turn(request) { return best }
+
+  // A lap's first item may be in the middle of a leg, whose spare units would then all be on one
+  // side of it. A lap from one of the best layout's posts is as good, and has every leg whole.
+  start = try best.openings.map(placed => placed.start).min()
+  lap = lap_from_post(request, start - request.item_width)
+  best_along(request, track, [lap], count, best.cost, none)
 }
 
 fn fewest_along(track: Track, courses: [Course]) -> Int? {

@@ -397,7 +397,7 @@ fn laps(request: Request) -> List<Route> {
   routes
 }
 
-fn one_lap(request: Request, at: Int) -> Route {
+pub fn one_lap(request: Request, at: Int) -> Route {
   first = Span.only(at)
   Route { start: :item, first, last: first.shifted(request.length), end: :item, is_mirrored: false }
 }

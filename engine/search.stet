@@ -5,7 +5,7 @@ part lemmas/layers, lemmas/search, lemmas/steps
 
 import ./bound { Remainder }
 import ./cost { Cost, both_sides, equal_shares, gap_score }
-import ./course { Course, Slot }
+import ./course { Course, Slot, is_free_to_turn, lap_from_post }
 import ./curve {
   Curve, a_share_costs_no_more, curves_are_convex, nearer_is_cheaper, settling_is_in_scale,
   sharing_is_cheapest,

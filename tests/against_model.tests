@@ -104,8 +104,8 @@ test "the samples have both requests that fit and requests that don't" {
   expect 40 <= tiny_fits <= 160 and 40 <= small_fits <= 160
 }
 
-// Closed and symmetric runs can't have openings yet.
-fn is_supported(request: Request) -> Bool { request.shape is :open and not request.is_symmetric }
+// Symmetric runs can't have openings yet.
+fn is_supported(request: Request) -> Bool { not request.is_symmetric }
 
 test "a tiny or small run with openings gets the best of all its layouts, or has none" (seed: u64) {
   var rng = random.new(seed)

@@ -65,3 +65,28 @@ test "an opening is never the start gap or the end gap" {
     openings: [Opening { width: 3_000, from: 0, to: 3_100 }],
   }).positions[..2] == [0, 3_100]
 }
+
+const ring = Request { ..fence, length: 12_000, shape: :closed, start_gap: none, end_gap: none }
+
+test "an opening may lie across a closed run's starting point" {
+  layout =
+    lay_out(Request { ..ring, openings: [Opening { width: 3_000, from: 10_500, to: 1_500 }] })
+  expect layout.positions == [1_500, 3_725, 5_950, 8_175, 10_400]
+  expect layout.gaps == [2_125, 2_125, 2_125, 2_125, 3_000]
+  expect layout.openings == [Placement { start: 10_500, gap_index: 4 }]
+}
+
+test "an opening whose first post ends at a closed run's starting point begins at 0" {
+  gate = each(
+    Opening { width: 3_000, from: 0, to: 3_000 },
+    Opening { width: 3_000, from: 12_000, to: 3_000 },
+  )
+
+  expect lay_out(Request { ..ring, openings: [gate] }).openings
+    == [Placement { start: 0, gap_index: 4 }]
+}
+
+test "a closed run's only item can be both of an opening's posts" {
+  layout = lay_out(Request { ..ring, openings: [Opening { width: 11_900, from: 100, to: 12_000 }] })
+  expect layout.positions == [0] and layout.gaps == [11_900]
+}

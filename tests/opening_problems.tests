@@ -20,10 +20,6 @@ fn message(request: Request, openings: [Opening]) -> Text {
   "it fits"
 }
 
-fn makes_sense(request: Request, openings: [Opening]) -> Bool {
-  message(request, openings) is "it fits" | "no layout meets all of the request"
-}
-
 test "an opening has to have a width" {
   expect message(each(fence, ring), [opening(0, 500, 900)])
     == "the opening of 0 within 500 to 900 has no width"
@@ -40,12 +36,12 @@ test "only a closed run's range can be reversed" {
   reversed = opening(3_000, 18_500, 1_500)
   expect message(fence, [reversed])
     == "the opening of 3000 within 18500 to 1500 has a range that ends before it starts"
-  expect makes_sense(ring, [reversed])
+  expect message(ring, [reversed]) == "it fits"
 }
 
 test "a range may reach the run's length, and not pass it" {
   request = each(fence, ring)
-  expect makes_sense(request, [opening(3_000, 15_000, 20_000)])
+  expect message(request, [opening(3_000, 15_000, 20_000)]) == "it fits"
   expect message(request, [opening(3_000, 15_000, 20_001)])
     == "the opening of 3000 within 15000 to 20001 has a range past the run's length"
   expect lay_out(Request { ..ring, openings: [opening(1, 20_001, 50)] }) fails :range_off_run(_)
@@ -53,7 +49,7 @@ test "a range may reach the run's length, and not pass it" {
 
 test "two ranges may share an edge, and no more" {
   gate = opening(3_000, 6_000, 12_000)
-  expect makes_sense(fence, [gate, opening(800, 12_000, 14_000)])
+  expect message(fence, [gate, opening(800, 12_000, 14_000)]) == "it fits"
   expect message(fence, [opening(800, 11_999, 14_000), opening(900, 100, 1_000), gate])
     == "the opening of 800 within 11999 to 14000 shares part of its range with "
       + "the opening of 3000 within 6000 to 12000"
