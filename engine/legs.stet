@@ -47,7 +47,7 @@ fn best_along(
     windows = windows_along(track, course, request.count.map(_ => size)) else continue
     if windows.size != size { continue }
 
-    search = Search { request, track, route: course.route, size }
+    search = Search { request, track, route: course.route_to_search(), size }
     found = search.best_proposal(course, windows, best?.cost else budget, width) else continue
     if best is some(earlier) and earlier.cost <= found.cost { continue }
     best = found

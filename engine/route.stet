@@ -241,11 +241,11 @@ fn blocked(request: Request) -> List<Span> {
   spans + images
 }
 
-fn mirrored(request: Request, span: Span) -> Span {
+pub fn mirrored(request: Request, span: Span) -> Span {
   Span { low: request.mirror(span.high), high: request.mirror(span.low) }
 }
 
-fn stops(request: Request) -> List<Int> {
+pub fn stops(request: Request) -> List<Int> {
   claim every stop in result {
     any at in request.required { is_stop_for(request, at, stop) }
   }
@@ -353,7 +353,7 @@ fn half(request: Request, start: Boundary, end: Boundary) -> Route {
 }
 
 // A path can't jump a stop, so it lands on them all if it starts and finishes outside them.
-fn Route.around(self, stops: [Int]) -> Route {
+pub fn Route.around(self, stops: [Int]) -> Route {
   claim if @is_in_scale() and every stop in stops { is_in_scale(stop, 3) } { result.is_in_scale() }
   claim result.start == @start and result.end == @end and result.is_mirrored == @is_mirrored
   claim every at: Int {

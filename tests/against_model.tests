@@ -4,7 +4,8 @@ import ./model { Score }
 import ./pair_by_pair
 import ./unit_by_unit
 import ./samples {
-  long_request, long_symmetric_request, small_request, tiny_request, with_openings,
+  long_request, long_symmetric_request, small_request, tiny_request, with_facing_openings,
+  with_openings,
 }
 
 // Returns whether the request has a layout.
@@ -104,20 +105,66 @@ test "the samples have both requests that fit and requests that don't" {
   expect 40 <= tiny_fits <= 160 and 40 <= small_fits <= 160
 }
 
-// Symmetric runs can't have openings yet.
-fn is_supported(request: Request) -> Bool { not request.is_symmetric }
-
 test "a tiny or small run with openings gets the best of all its layouts, or has none" (seed: u64) {
   var rng = random.new(seed)
   for i in 0..20 {
-    plain = if i < 17 { tiny_request(edit rng) } else { small_request(edit rng) }
-    request = with_openings(edit rng, plain, 3)
-    if is_supported(request) { _ = expect_best(request) }
+    plain = if i < 19 { tiny_request(edit rng) } else { small_request(edit rng) }
+    _ = expect_best(with_openings(edit rng, plain, 3))
   }
 }
 
 test "a long run with openings gets the score that working unit by unit finds" (seed: u64) {
   var rng = random.new(seed)
   request = with_openings(edit rng, long_request(edit rng), 4)
-  if is_supported(request) { _ = expect_score(request, unit_by_unit.best_score(request)) }
+  _ = expect_score(request, unit_by_unit.best_score(request))
+}
+
+test "a small run with facing openings gets the best of all its layouts, or has none" (seed: u64) {
+  var rng = random.new(seed)
+  for i in 0..10 {
+    plain = if i < 9 { tiny_request(edit rng) } else { small_request(edit rng) }
+    request = with_facing_openings(edit rng, plain)
+    best = model.best_score(request)
+    _ = expect_score(request, best)
+    expect pair_by_pair.best_score(request) == best or best?.count == 0
+  }
+}
+
+test "a long run with facing openings gets the score that working pair by pair finds" (seed: u64) {
+  var rng = random.new(seed)
+  for _ in 0..3 {
+    request = with_facing_openings(edit rng, long_symmetric_request(edit rng))
+    _ = expect_score(request, pair_by_pair.best_score(request))
+  }
+}
+
+test "the samples with facing openings have them in pairs, and on each end of the axis" {
+  var rng = random.new(1), kinds = Set<(Shape, Bool, Bool, Bool)>()
+  for _ in 0..400 {
+    request = with_facing_openings(edit rng, long_symmetric_request(edit rng))
+    layout = lay_out(request) catch _ { continue }
+    doubled_centers =
+      layout.openings.map(placed => 2 * placed.start + layout.gaps[placed.gap_index])
+    kinds.add(
+      (
+        request.shape,
+        doubled_centers.any(center => center < request.length),
+        doubled_centers.has(request.length),
+        doubled_centers.has(2 * request.length),
+      )
+    )
+  }
+
+  // With none of the three there'd be no openings, and an open run has none at its start.
+  expect kinds.count(kind => kind.1 or kind.2 or kind.3) == 10
+}
+
+test "the samples with openings have both requests that fit and requests that don't" {
+  var rng = random.new(1), fits = 0
+  for _ in 0..200 {
+    _ = lay_out(with_openings(edit rng, small_request(edit rng), 3)) catch _ { continue }
+    fits += 1
+  }
+
+  expect 40 <= fits <= 160
 }

@@ -23,11 +23,17 @@ pub fn score_of(request: Request, layout: Layout) -> Score {
 // Returns the score of the best layout, if there's any.
 pub fn best_score(request: Request) -> Score? {
   var scores = List<Score>(), positions = List<Int>()
-  try_all(request, edit positions, edit scores)
+  try_all(request, request.openings, edit positions, edit scores)
   scores.min()
 }
 
-fn try_all(request: Request, edit positions: List<Int>, edit scores: List<Score>) {
+// A gap that's outside the limits has to be one of the `spare` openings, and uses that up.
+fn try_all(
+  request: Request,
+  spare: [Opening],
+  edit positions: List<Int>,
+  edit scores: List<Score>,
+) {
   for chosen in choices_of_gaps(request, positions) {
     if layout_at(request, positions, chosen) is some(layout) {
       scores.push(score_of(request, layout))
@@ -35,15 +41,18 @@ fn try_all(request: Request, edit positions: List<Int>, edit scores: List<Score>
   }
 
   for at in 0..=request.length {
+    var left = copy spare
     if positions.last() is some(last) {
+      if at <= last { continue }
       start = last + request.item_width
-      is_opening =
-        request.openings.any(opening => is_filled_by(request, opening, start, at - start))
-      if at <= last or not (is_opening or is_within(at - start, request.gaps)) { continue }
+      if not is_within(at - start, request.gaps) {
+        used = left.find_where(opening => is_filled_by(request, opening, start, at - start))
+        _ = left.remove(used else continue)
+      }
     }
 
     positions.push(at)
-    try_all(request, edit positions, edit scores)
+    try_all(request, left, edit positions, edit scores)
     _ = positions.pop()
   }
 }

@@ -90,3 +90,30 @@ test "a closed run's only item can be both of an opening's posts" {
   layout = lay_out(Request { ..ring, openings: [Opening { width: 11_900, from: 100, to: 12_000 }] })
   expect layout.positions == [0] and layout.gaps == [11_900]
 }
+
+const symmetric = Request { ..fence, is_symmetric: true }
+
+test "a symmetric layout's only opening is centered, and no other is added to face it" {
+  expect lay_out(Request { ..symmetric, openings: [sliding_gate] }).positions
+    == [0, 2_100, 4_200, 6_300, 8_400, 11_500, 13_600, 15_700, 17_800, 19_900]
+
+  off_center = Opening { width: each(3_000, 2_000), from: 2_000, to: 9_000 }
+  expect lay_out(Request { ..symmetric, openings: [off_center] }) fails :nothing_fits
+}
+
+test "an opening slides to face a fixed one" {
+  sliding = Opening { width: 1_000, from: 2_000, to: 8_000 }
+  fixed = Opening { width: 1_000, from: 14_000, to: 15_000 }
+  layout = lay_out(Request { ..symmetric, openings: [sliding, fixed] })
+  expect layout.positions
+    == [0, 2_450, 4_900, 6_000, 7_975, 9_950, 11_925, 13_900, 15_000, 17_450, 19_900]
+  expect layout.openings
+    == [Placement { start: 5_000, gap_index: 3 }, Placement { start: 14_000, gap_index: 8 }]
+}
+
+test "a symmetric closed run's opening may be centered on its starting point" {
+  gate = Opening { width: 3_000, from: 9_000, to: 4_000 }
+  layout = lay_out(Request { ..ring, is_symmetric: true, openings: [gate] })
+  expect layout.positions == [1_500, 3_725, 5_950, 8_175, 10_400]
+  expect layout.openings == [Placement { start: 10_500, gap_index: 4 }]
+}

@@ -48,16 +48,59 @@ pub fn long_symmetric_request(edit rng: Rng) -> Request {
 pub fn with_openings(edit rng: Rng, take plain: Request, most: Int) -> Request {
   var request = plain
   length = request.length
+  if rng.below(3) > 0 { request.is_symmetric = false }  // Few of these could face each other.
   cuts = ([0, length] + List.filled_by(rng.below(most), _ => rng.below(length + 1))).sorted()
   turn = if request.shape is :closed { rng.below(length + 1) } else { 0 }
   for i in 1..cuts.size {
     room = cuts[i] - cuts[i - 1]
     if room == 0 { continue }
-    width = 1 + rng.below(min(room, 2 * request.gaps.max + 1))
+    widest = min(room, 2 * request.gaps.max + 1)
+    width = 1 + rng.below(if rng.below(3) == 0 { widest } else { widest.ceil_div(3) })
     spare = room - width
-    slide = [0, spare, spare, rng.below(spare + 1)][rng.below(4)]
+    slide = [0, spare, spare, spare, rng.below(spare + 1)][rng.below(5)]
     from = turn + cuts[i - 1] + rng.below(spare - slide + 1)
     request.openings.push(opening_from(request, from, width, slide))
+  }
+
+  rng.shuffle(edit request.openings)
+  request
+}
+
+// Makes a request symmetric, and adds openings that could face each other, as few at random would.
+// Each one's range then grows by any part of the room on either side.
+pub fn with_facing_openings(edit rng: Rng, take plain: Request) -> Request {
+  var request = Request { ..plain, is_symmetric: true }
+  length = request.length
+  widest = min(length / 2, 2 * request.gaps.max) + 1
+  var spaces = List<(Int, Int)>(), from = 0
+  if request.shape is :closed and rng.below(2) == 0 and length > 2 {
+    from = 1 + rng.below(widest.ceil_div(2))
+    spaces.push((length - from, length + from))
+  }
+
+  for _ in 0..rng.below(3) {
+    start = from + rng.below(length / 4 + 1)
+    end = start + 1 + rng.below(widest)
+    if 2 * end > length { break }
+    spaces += [(start, end), (length - end, length - start)]
+    from = end
+  }
+
+  middle = max(from, (length - 1 - rng.below(widest)) / 2)
+  if 2 * middle < length and rng.below(2) == 0 { spaces.push((middle, length - middle)) }
+  spaces.sort()
+
+  is_closed = request.shape is :closed
+  var taken = if is_closed and spaces.last() is some(last) { last.1 - length } else { 0 }
+  var limit = length
+  for i, (start, end) in spaces {
+    first = start - rng.below(start - taken + 1)
+    if is_closed and i == 0 { limit = first + length }
+    taken = end + rng.below((spaces.get(i + 1).map(next => next.0) else limit) - end + 1)
+    lap = if first < 0 { length } else { 0 }
+    request.openings.push(
+      opening_from(request, first + lap, end - start, taken - first - (end - start))
+    )
   }
 
   rng.shuffle(edit request.openings)
