@@ -1,6 +1,8 @@
 // Why a request has no layout.
 import ./request { Limits, Opening, Request, Stretch }
 import ./rules
+import ./span { Span }
+import ./track { spans_between }
 
 pub type Problem =
   // The request has a mistake.
@@ -17,6 +19,7 @@ pub type Problem =
   | ranges_overlap(Opening, Opening)
   // The request makes sense, but can't be met.
   | required_is_forbidden(Int, Stretch)
+  | opening_has_no_place(Opening)
   | nothing_fits
 
 Problem is Shown {
@@ -37,6 +40,7 @@ Problem is Shown {
         "{describe_opening(first)} shares part of its range with {describe_opening(second)}"
       :required_is_forbidden(at, stretch) =>
         "the item required at {at} would touch {describe(stretch)}"
+      :opening_has_no_place(opening) => "there's no place for {describe_opening(opening)}"
       :nothing_fits => "no layout meets all of the request"
     }
   }
@@ -122,5 +126,26 @@ pub fn explain(request: Request) -> Problem {
     }
   }
 
+  for opening in request.openings {
+    if not has_place(request, opening) { return :opening_has_no_place(opening) }
+  }
+
   :nothing_fits
+}
+
+// Says whether an opening and its two posts could go anywhere, if there were no other items to fit.
+fn has_place(request: Request, opening: Opening) -> Bool {
+  pitch = request.item_width + opening.width
+  var posts = request.first_posts(opening)
+  if request.shape is :open { posts = posts.from(0).up_to(request.mirror(pitch)) }
+
+  // Each of these rules out some positions for the first post.
+  first_touches = request.forbidden.flat_map(stretch => request.blocked_by(stretch))
+  second_touches = first_touches.map(span => span.shifted(-pitch))
+  has_item_inside = request.required.flat_map(at => {
+    request.on_every_lap(Span { low: at - pitch + 1, high: at - 1 })
+  })
+
+  barriers = (first_touches + second_touches + has_item_inside).filter(span => span.overlaps(posts))
+  not spans_between(barriers.sorted_by(span => span.low), posts).is_empty()
 }

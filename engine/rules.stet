@@ -94,10 +94,42 @@ pub spec fn is_reason(request: Request, problem: Problem) -> Bool {
       and is_required(request, at)
       and request.forbidden.has(stretch)
       and touches(request, at, stretch)
-    :nothing_fits => makes_sense(request) and every at in request.required {
-      every stretch in request.forbidden { not touches(request, at, stretch) }
-    }
+    :opening_has_no_place(opening) => makes_sense(request)
+      and is_nothing_required_forbidden(request)
+      and request.openings.has(opening)
+      and not has_place(request, opening)
+    :nothing_fits => makes_sense(request)
+      and is_nothing_required_forbidden(request)
+      and every opening in request.openings { has_place(request, opening) }
   }
+}
+
+pub spec fn is_nothing_required_forbidden(request: Request) -> Bool {
+  every at in request.required {
+    every stretch in request.forbidden { not touches(request, at, stretch) }
+  }
+}
+
+pub spec fn has_place(request: Request, opening: Opening) -> Bool {
+  any start: Int { is_place(request, opening, start) }
+}
+
+// Says whether an opening could begin here, going only by its own posts and what's between them.
+pub spec fn is_place(request: Request, opening: Opening, start: Int) -> Bool {
+  first = start - request.item_width
+  second = start + opening.width
+  lap = if request.shape is :closed { request.length } else { 0 }
+  is_in_range(request, opening, start)
+    and can_have_item(request, first)
+    and can_have_item(request, second)
+    and every at in request.required {
+      not (first < at - lap < second or first < at < second or first < at + lap < second)
+    }
+}
+
+spec fn can_have_item(request: Request, at: Int) -> Bool {
+  (request.shape is :closed or is_on_run(request, at))
+    and every stretch in request.forbidden { not touches(request, wrapped(request, at), stretch) }
 }
 
 spec fn is_required(request: Request, at: Int) -> Bool {

@@ -1,6 +1,8 @@
 // Why a request with openings is refused.
 import random
-import spacing { Limits, Opening, Request, lay_out }
+import spacing { Limits, Opening, Request, Stretch, lay_out }
+import ./model { is_clear, is_filled_by, on_run }
+import ./samples { small_request, tiny_request, with_openings }
 
 const flush = Limits { min: 0, max: 0 }
 
@@ -48,12 +50,12 @@ test "a range may reach the run's length, and not pass it" {
 }
 
 test "two ranges may share an edge, and no more" {
-  gate = opening(3_000, 6_000, 12_000)
-  expect message(fence, [gate, opening(800, 12_000, 14_000)]) == "it fits"
-  expect message(fence, [opening(800, 11_999, 14_000), opening(900, 100, 1_000), gate])
+  sliding = opening(3_000, 6_000, 12_000)
+  expect message(fence, [sliding, opening(800, 12_000, 14_000)]) == "it fits"
+  expect message(fence, [opening(800, 11_999, 14_000), opening(900, 100, 1_000), sliding])
     == "the opening of 800 within 11999 to 14000 shares part of its range with "
       + "the opening of 3000 within 6000 to 12000"
-  expect lay_out(Request { ..fence, openings: [gate, gate] }) fails :ranges_overlap(_, _)
+  expect lay_out(Request { ..fence, openings: [sliding, sliding] }) fails :ranges_overlap(_, _)
 }
 
 // Each unit of the run is named by where it begins.
@@ -73,5 +75,72 @@ test "a closed run's ranges overlap just when they have a unit in common" (seed:
     units = openings.flat_map(range => units_of(range, 6))
     request = Request { ..ring, length: 6, item_width: 0, gaps: Limits { min: 1, max: 6 } }
     expect message(request, openings).contains("shares part") == (Set.of(units).size < units.size)
+  }
+}
+
+const gate = Opening { width: 3_000, from: 8_100, to: 11_100 }
+
+test "an opening with a required item inside it, or a post that's forbidden, has no place" {
+  request = each(
+    Request { ..fence, required: [9_000] },
+    Request { ..fence, forbidden: [Stretch { from: 7_900, to: 8_000 }] },
+  )
+
+  expect message(request, [opening(800, 2_000, 4_000), gate])
+    == "there's no place for the opening of 3000 within 8100 to 11100"
+}
+
+test "an opening has no place if a post would be off the run" {
+  expect message(fence, [each(opening(900, 0, 1_000), opening(900, 19_000, 20_000))]) == "it fits"
+  expect message(fence, [each(opening(900, 0, 999), opening(900, 19_001, 20_000))])
+    .starts_with("there's no place")
+}
+
+test "a mistake or a required item that's forbidden is named ahead of an opening with no place" {
+  request = Request { ..fence, required: [9_000], openings: [gate] }
+  expect lay_out(Request { ..request, standard_gap: 9 }) fails :standard_outside_limits(9)
+  expect lay_out(Request {
+    ..request,
+    forbidden: [Stretch { from: 9_000, to: 9_001 }],
+  }) fails :required_is_forbidden(9_000, _)
+}
+
+test "an opening isn't blamed when only a mirror image is in its way" {
+  centered = opening(3_000, 8_500, 11_500)
+  request = Request { ..fence, is_symmetric: true, required: [11_500] }
+  expect message(request, [centered]) == "it fits"
+  pair = [opening(1_000, 5_000, 6_000), opening(1_000, 13_000, 17_000)]
+  expect message(Request { ..fence, is_symmetric: true, required: [14_500] }, pair)
+    == "no layout meets all of the request"
+}
+
+fn can_begin_at(request: Request, gap: Opening, start: Int) -> Bool {
+  first = start - request.item_width
+  second = start + gap.width
+  inside = List.filled_by(second - first - 1, i => on_run(request, first + 1 + i))
+  is_filled_by(request, gap, start, gap.width)
+    and (request.shape is :closed or (first >= 0 and second + request.item_width <= request.length))
+    and is_clear(request, first)
+    and is_clear(request, second)
+    and not request.required.any(at => inside.has(at))
+}
+
+test "an opening is named just when trying each place for it finds none" (seed: u64) {
+  var rng = random.new(seed)
+  for plain in [tiny_request(edit rng), tiny_request(edit rng), small_request(edit rng)] {
+    request = with_openings(edit rng, plain, 3)
+    starts = List.filled_by(request.length, start => start)
+    stuck = request.openings.filter(gap => not starts.any(at => can_begin_at(request, gap, at)))
+    _ = lay_out(request) catch problem {
+      match problem {
+        :opening_has_no_place(named) => expect stuck.has(named)
+        :nothing_fits => expect stuck.is_empty()
+        else => expect problem is :required_is_forbidden(_, _)
+      }
+
+      continue
+    }
+
+    expect stuck.is_empty()
   }
 }
