@@ -1,6 +1,6 @@
 // Lays out runs as large as a real job is likely to be, in the built code, and prints their times.
 import random
-import spacing { Limits, Request, Stretch, lay_out }
+import spacing { Limits, Opening, Request, Stretch, lay_out }
 
 data WrongCount { job: Text, count: Int }
 
@@ -14,6 +14,18 @@ fn fence(meters: Int) -> Request {
 
   gaps = Limits { min: 1_200, max: 2_400 }
   Request { length: meters * 1_000 + 77, item_width: 100, gaps, forbidden }
+}
+
+// The same fence, with a gate that can slide 20 m in each 200 m.
+fn gated(meters: Int) -> Request {
+  var rng = random.new(8)
+  openings = List.filled_by(meters / 200, i => {
+    from = i * 200_000 + 5_000 + rng.below(160_000)
+    width = 900 + rng.below(3_000)
+    Opening { width, from, to: from + width + 20_000 }
+  })
+
+  Request { ..fence(meters), openings }
 }
 
 fn time(job: Str, request: Request, expected_count: Int) {
@@ -34,6 +46,17 @@ fn main() {
     Request { ..fence(1_000), count: 500, standard_gap: 1_800 },
     500,
   )
+
+  time("2 km with gates", gated(2_000), 800)
+  time("2 km of panels with gates", Request { ..gated(2_000), standard_gap: 2_350 }, 800)
+  time("2 km with gates, closed", Request { ..gated(2_000), shape: :closed }, 800)
+  time(
+    "2 km of panels with gates, set count",
+    Request { ..gated(2_000), count: 1_000, standard_gap: 1_800 },
+    1_000,
+  )
+
+  time("100 km with gates", gated(100_000), 40_060)
 
   seam = Request { length: 10_000_000, item_width: 2, gaps: Limits { min: 5, max: 8 } }
   time("a million rivets", seam, 1_000_000)

@@ -1,8 +1,8 @@
 // Runs whose numbers are far too large for the models.
 import random { Rng }
-import spacing { Limits, Request, Stretch, lay_out }
+import spacing { Limits, Opening, Request, Stretch, lay_out }
 import ./model
-import ./samples { small_request }
+import ./samples { small_request, with_facing_openings, with_openings }
 
 const longest = 1_000_000_000_000_000
 
@@ -22,6 +22,11 @@ fn scaled(request: Request, factor: Int) -> Request {
     required: request.required.map(at => at * factor),
     forbidden: request.forbidden.map(s => Stretch { from: s.from * factor, to: s.to * factor }),
     standard_gap: request.standard_gap.map(gap => gap * factor),
+    openings: request.openings.map(opening => Opening {
+      width: opening.width * factor,
+      from: opening.from * factor,
+      to: opening.to * factor,
+    }),
   }
 }
 
@@ -98,4 +103,40 @@ test "numbers at the ends of their range don't overflow" (seed: u64) {
     layout = lay_out(request) catch _ { continue }
     expect layout.gaps.sum() + layout.positions.size * request.item_width == length
   }
+}
+
+test "a finer unit never gives a worse layout with openings" (seed: u64) {
+  var rng = random.new(seed)
+  for request in [
+    with_openings(edit rng, small_request(edit rng), 3),
+    with_facing_openings(edit rng, small_request(edit rng)),
+  ] {
+    factor = longest / 50 - rng.below(1_000)
+    coarse = lay_out(request) catch _ { continue }
+    fine = lay_out(scaled(request, factor))
+
+    // The openings add the same to both sides.
+    expect (
+      fine.positions.size,
+      fine.gaps.count(gap => request.standard_gap.map(it => it * factor) != gap),
+      fine.gaps.sum(gap => i128(gap) * gap),
+    )
+      <= (
+        coarse.positions.size,
+        coarse.gaps.count(gap => request.standard_gap != gap),
+        coarse.gaps.sum(gap => i128(gap) * gap) * factor * factor,
+      )
+  }
+}
+
+test "openings whose widths and posts add up to more than an Int can hold are refused" {
+  request = Request {
+    length: longest,
+    shape: each(:open, :closed),
+    item_width: longest / 2,
+    gaps: Limits { min: 0, max: longest },
+    openings: List.filled_by(20_000, i => Opening { width: 1, from: i, to: i + 1 }),
+  }
+
+  expect lay_out(request) fails :nothing_fits | :opening_has_no_place(_)
 }

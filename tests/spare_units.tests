@@ -1,8 +1,8 @@
 // Where a distance doesn't divide exactly, the longer gaps aren't bunched together.
 import random
-import spacing { Limits, Request, Stretch, lay_out }
-import ./model { is_clear, reflection }
-import ./samples { long_request, long_symmetric_request }
+import spacing { Layout, Limits, Request, Stretch, lay_out }
+import ./model { is_clear, on_run, reflection }
+import ./samples { long_request, long_symmetric_request, with_facing_openings, with_openings }
 
 // Says whether any two series of equally many gaps are within a unit of the same length.
 fn is_regular(positions: [Int]) -> Bool {
@@ -77,8 +77,18 @@ fn as_row(request: Request, positions: [Int]) -> List<Int> {
   positions[first..] + positions[..=first].map(at => at + length)
 }
 
-fn expect_spread(request: Request) {
-  layout = lay_out(request) catch _ { return }
+// An opening's posts are held where they are, just as required items are.
+fn with_posts_required(request: Request, layout: Layout) -> Request {
+  posts = layout.openings.flat_map(placed => {
+    [placed.start - request.item_width, placed.start + layout.gaps[placed.gap_index]]
+  })
+
+  Request { ..request, required: request.required + posts.map(at => on_run(request, at)) }
+}
+
+fn expect_spread(asked: Request) {
+  layout = lay_out(asked) catch _ { return }
+  request = with_posts_required(asked, layout)
   row = as_row(request, layout.positions)
   var start = 0
   for end in 1..row.size {
@@ -140,4 +150,31 @@ test "an obstacle that no item is against doesn't bunch up the spare units eithe
 
   // Even marks would be 7.5 apart, and the middle one only has to move a unit to miss the stretch.
   for i, at in lay_out(request).positions { expect (2 * at - 15 * i).abs() <= 2 }
+}
+
+test "spare units are spread on each side of an opening by itself" (seed: u64) {
+  var rng = random.new(seed)
+  for request in [
+    with_openings(edit rng, long_request(edit rng), 4),
+    with_facing_openings(edit rng, long_symmetric_request(edit rng)),
+  ] {
+    expect_spread(request)
+    expect_spread(Request { ..request, standard_gap: none })
+  }
+}
+
+test "a closed run's spare units are spread all the way from an opening around to it" (seed: u64) {
+  var rng = random.new(seed)
+  for _ in 0..10 {
+    plain = Request { ..long_request(edit rng), required: [], standard_gap: none }
+    if plain.shape is :open { continue }
+    var request = with_openings(edit rng, plain, 1)
+    request.forbidden.truncate(1)
+    layout = lay_out(request) catch _ { continue }
+    after = layout.openings[0].gap_index + 1
+    row = layout.positions[after..] + layout.positions[..after].map(at => at + request.length)
+    if not has_spare_units(row) { continue }
+    limit = least_drift(request, row) + 1
+    for index, at in row { expect drift(row, index, at) <= limit }
+  }
 }

@@ -2,7 +2,7 @@
 import random
 import spacing { Limits, Request, Stretch, lay_out }
 import ./model { score_of }
-import ./samples { long_request, small_request }
+import ./samples { long_request, small_request, with_facing_openings, with_openings }
 import ./unit_by_unit
 
 fn free_to_turn(request: Request) -> Request {
@@ -71,5 +71,27 @@ test "shuffling or repeating what's required and forbidden changes nothing" (see
     rng.shuffle(edit required)
     rng.shuffle(edit forbidden)
     expect lay_out(Request { ..request, required, forbidden }) == layout
+  }
+}
+
+test "the order of the lists moves no item and no opening" (seed: u64) {
+  var rng = random.new(seed)
+  for request in [
+    with_openings(edit rng, small_request(edit rng), 3),
+    with_openings(edit rng, long_request(edit rng), 4),
+    with_facing_openings(edit rng, long_request(edit rng)),
+  ] {
+    layout = lay_out(request) catch _ { continue }
+    var order = List.filled_by(request.openings.size, i => i)
+    rng.shuffle(edit order)
+    shuffled = lay_out(Request {
+      ..request,
+      required: request.required.reversed(),
+      forbidden: request.forbidden.reversed(),
+      openings: order.map(i => request.openings[i]),
+    })
+
+    expect shuffled.positions == layout.positions
+    expect shuffled.openings == order.map(i => layout.openings[i])
   }
 }
