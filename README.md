@@ -28,6 +28,27 @@ fn main() {
 }
 ```
 
+To leave room for a gate, list an `Opening`. This one is 3,000 wide, and slides anywhere from 6,000 to 12,000:
+
+```stet
+import local/spacing { Limits, Opening, Request, lay_out }
+
+fn main() {
+  layout = lay_out(Request {
+    length: 20_000,
+    item_width: 100,
+    gaps: Limits { min: 900, max: 2_400 },
+    start_gap: Limits { min: 0, max: 0 },
+    end_gap: Limits { min: 0, max: 0 },
+    openings: [Opening { width: 3_000, from: 6_000, to: 12_000 }],
+  })
+
+  gate = layout.openings[0]
+  Console.print("{layout.positions}")  // [0, 2400, 4800, 7200, 10300, 12700, 15100, 17500, 19900]
+  Console.print("{layout.gaps[gate.gap_index]} from {gate.start}")  // 3000 from 7300
+}
+```
+
 demo/main.stet also plans a shirt's buttons and a drum's tacks, and draws them.
 
 ## A request
@@ -42,13 +63,16 @@ demo/main.stet also plans a shirt's buttons and a drum's tacks, and draws them.
 | `count` | The number of items. Leave it out to get the fewest. |
 | `is_symmetric` | Mirrors the layout about an open run's middle, or a closed run's starting point. |
 | `standard_gap` | Makes as many gaps as possible exactly this size, without adding an item. |
+| `openings` | Gaps of an exact `width` between two items, each wholly within its range, `from` to `to`. A longer range lets one slide to where the layout is best. The limits on gaps don't apply to them, and ranges may share only an edge. On a closed run, a range whose `from` is above its `to` passes over the starting point. |
 
 Only the first two rows are needed. A position is the distance from the starting point to an item's **near edge**, and not to its center. Use `Distance.of(n)` to check a number that comes from outside.
 
 ## The answer
-A `Layout` has the `positions` in order, and the `gaps`. An open run has a gap before each item and one after the last, and a closed run has one after each item. Of all the layouts with that count, and with the most standard gaps if you set one, it has the least sum of squared gaps.
+A `Layout` has the `positions` in order, and the `gaps`. An open run has a gap before each item and one after the last, and a closed run has one after each item. Of all the layouts with that count, and with the most standard gaps if you set one, it has the least sum of squared gaps. Openings count toward neither.
 
-Otherwise `lay_out` fails with a `Problem`, which prints as a sentence. `:nothing_fits` and `:required_is_forbidden` mean that there's no layout, and the other cases name a mistake in the request.
+The `gaps` include the openings. `openings` has a `Placement` for each, in the order that you listed them: the `start` of its clear space, and its `gap_index` in `gaps`, counting from 0. On a closed run, `start` is below the length.
+
+Otherwise `lay_out` fails with a `Problem`, which prints as a sentence. `:nothing_fits`, `:required_is_forbidden` and `:opening_has_no_place` mean that there's no layout, and the other cases name a mistake in the request.
 
 ## What's proved, checked and tested
 The rules are written out in engine/rules.stet, and the claims are on `lay_out`.

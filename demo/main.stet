@@ -1,5 +1,5 @@
 // Plans a fence, a shirt's buttons and a drum's tacks, and draws each of them.
-import spacing { Layout, Limits, Request, Stretch, lay_out }
+import spacing { Layout, Limits, Opening, Request, Stretch, lay_out }
 
 const columns = 72
 
@@ -38,6 +38,8 @@ const drum = Request {
 fn main() {
   show("A fence", fence)
   show("The same fence, from 2,400 mm panels", Request { ..fence, standard_gap: 2_400 })
+  gate = Opening { width: 3_000, from: 6_000, to: 10_000 }
+  show("The same fence, with a gate over the drain", Request { ..fence, openings: [gate] })
   show("Buttons on a shirt", shirt)
   show("Tacks around a drum", drum)
   show("A gatepost in the drain", Request { ..fence, required: [7_500] })
@@ -52,6 +54,10 @@ fn show(title: Str, request: Request) {
 
   Console.print("  {drawing(request, layout)}")
   Console.print("  positions {layout.positions}")
+  for placed in layout.openings {
+    Console.print("  opening   {layout.gaps[placed.gap_index]} from {placed.start}")
+  }
+
   Console.print("  gaps      {layout.gaps}\n")
 }
 
