@@ -26,9 +26,12 @@ pub type Problem = problem.Problem
 // Chooses how many items to use, and where to put them. It reads nothing but the request, so the
 // same request always gets the same answer.
 pub fn lay_out(request: Request) -> Layout fails Problem uses nothing {
-  // Every required position is used, no item touches a forbidden stretch, every gap is within its
-  // limits, and the count and the symmetry are as requested.
-  claim if succeeds { rules.allows(request, result.positions) }
+  // Every required position is used, no item touches a forbidden stretch, every opening is where
+  // it's said to be, every other gap is within its limits, and the count and the symmetry are as
+  // requested.
+  claim if succeeds {
+    rules.allows_with(request, result.positions, result.openings)
+  }
 
   // So nothing overlaps, nothing forbidden is covered, and a symmetric layout really looks it.
   claim if succeeds {
@@ -36,7 +39,7 @@ pub fn lay_out(request: Request) -> Layout fails Problem uses nothing {
       and harm.covers_nothing_forbidden(request, result.positions)
       and (not request.is_symmetric or harm.looks_the_same_backward(request, result.positions))
   } by {
-    harm.allowed_layouts_do_no_harm(request, result.positions)
+    harm.allowed_layouts_do_no_harm(request, result.positions, result.openings)
   }
 
   // The gaps are the real ones, and with the items they fill the run exactly.
@@ -45,8 +48,10 @@ pub fn lay_out(request: Request) -> Layout fails Problem uses nothing {
     result.gaps.sum() + result.positions.size * request.item_width == request.length
   }
 
-  // A request without mistakes is only refused if it has no layout, and none has fewer items.
   claim if not rules.makes_sense(request) { fails }
+
+  // A request with no openings or mistakes is only refused if it has no layout, and none has fewer
+  // items. With openings, this claim and the next say nothing, and tests/ checks the same rules.
   claim every rival: rules.Rival {
     if rules.makes_sense(request) and rules.allows(request, rival.positions) {
       succeeds and result.positions.size <= rival.positions.size

@@ -1,5 +1,6 @@
 // What would go wrong on a real job, said without the formulas in rules.stet. These proofs would
 // fail if a slip in those let a bad layout count as a good one. Nothing here runs.
+import ./layout { Placement }
 import ./request { Request, Stretch }
 import ./rules
 
@@ -49,8 +50,12 @@ pub spec fn looks_the_same_backward(request: Request, positions: [Int]) -> Bool 
   }
 }
 
-pub proof fn allowed_layouts_do_no_harm(request: Request, positions: [Int]) {
-  require rules.makes_sense(request), rules.allows(request, positions)
+pub proof fn allowed_layouts_do_no_harm(
+  request: Request,
+  positions: [Int],
+  placements: [Placement],
+) {
+  require rules.makes_sense(request), rules.allows_with(request, positions, placements)
   claim has_no_overlap(request, positions) and covers_nothing_forbidden(request, positions)
   claim if request.is_symmetric { looks_the_same_backward(request, positions) }
 }

@@ -1,7 +1,8 @@
 // Measures a proposed layout, and checks it against the rules. The search's answers all come
 // through here, so a mistake there can't reach a caller.
 import ./request { Limits, Opening, Request }
-import ./rules
+import ./rules { Rival }
+import ./scale { is_in_scale }
 
 pub data Layout {
   // The distance from the starting point to each item's near edge, in rising order.
@@ -102,6 +103,11 @@ fn avoids_forbidden(request: Request, positions: [Int]) -> Bool {
 }
 
 fn has_openings(request: Request, positions: [Int], gaps: [Int], openings: [Placement]) -> Bool {
+  proved require rules.makes_sense(request), rules.is_in_order(request, positions)
+  proved require rules.are_gaps_of(request, positions, gaps)
+  claim never panics
+  claim result == rules.has_openings(request, positions, openings)
+
   leading = request.leading_gaps()
   openings.size == request.openings.size and every i, placed in openings {
     leading <= placed.gap_index < gaps.size - leading
@@ -119,6 +125,11 @@ fn is_in_range(request: Request, opening: Opening, start: Int) -> Bool {
 }
 
 fn are_mirrored(request: Request, openings: [Placement]) -> Bool {
+  proved require openings.size == request.openings.size
+  proved require every placed in openings { is_in_scale(placed.start, 2) }
+  claim never panics
+  claim result == rules.are_mirrored(request, openings)
+
   spaces = List.filled_by(openings.size, i => (openings[i].start, request.openings[i].width))
   listed = Set.of(spaces)
   spaces.all(((start, width)) => {
@@ -127,6 +138,14 @@ fn are_mirrored(request: Request, openings: [Placement]) -> Bool {
 }
 
 fn keeps_limits(request: Request, gaps: [Int], openings: [Placement]) -> Bool {
+  proved require gaps.size > 0
+  claim never panics
+  claim every layout: Rival {
+    if rules.are_gaps_of(request, layout.positions, gaps) {
+      result == rules.keeps_limits(request, layout.positions, openings)
+    }
+  }
+
   exempt = Set.of(openings.map(placed => placed.gap_index))
   if request.shape is :closed {
     return every i, gap in gaps { is_within(gap, request.gaps) or exempt.has(i) }

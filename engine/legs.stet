@@ -88,7 +88,9 @@ fn Search.best_proposal(
   ending = try @best_ending(pieces_on(leaps.size, layers[@size - 1]))
   var walk = @trace_legs(layers, leaps.size, ending.at)
   spread_each_leg(@track, edit walk)
-  positions = course.route.positions(@request, walk.path)
+
+  // A route knows nothing of openings, so it takes a leap for a gap like any other.
+  positions = course.route.positions(@request.without_limits(), walk.path)
   openings = course.placements(@request, positions, walk.posts.map(i => walk.path[i]))
   Proposal { positions, openings, cost: ending.cost }
 }

@@ -1,8 +1,8 @@
 // Why a request has no layout.
+import ./order { indexes_by }
+import ./place { has_place }
 import ./request { Limits, Opening, Request, Stretch }
 import ./rules
-import ./span { Span }
-import ./track { spans_between }
 
 pub type Problem =
   // The request has a mistake.
@@ -83,6 +83,14 @@ pub fn check_request(request: Request) fails Problem {
     if not request.is_on_run(at) { fail :required_off_run(at) }
   }
 
+  check_openings(request)
+}
+
+fn check_openings(request: Request) fails Problem {
+  claim succeeds == (rules.are_openings_sound(request) and rules.are_ranges_apart(request))
+  claim if fails problem { rules.is_reason(request, problem) }
+  claim never fails :nothing_fits | :required_is_forbidden(_, _) | :opening_has_no_place(_)
+
   for opening in request.openings {
     if opening.width == 0 { fail :opening_has_no_width(opening) }
     if request.shape is :open and opening.from > opening.to { fail :reversed_range(opening) }
@@ -91,25 +99,48 @@ pub fn check_request(request: Request) fails Problem {
   }
 
   if find_overlap(request) is some((i, j)) {
-    fail :ranges_overlap(request.openings[min(i, j)], request.openings[max(i, j)])
+    fail :ranges_overlap(request.openings[i], request.openings[j])
   }
 }
 
-// Returns the indexes of two openings whose ranges share more than an edge.
+// Returns the indexes of two openings whose ranges share more than an edge, with the lower first.
 fn find_overlap(request: Request) -> (Int, Int)? {
+  proved require rules.are_openings_sound(request)
+  claim never panics
+  claim if result is some((i, j)) {
+    0 <= i < j < request.openings.size
+      and rules.overlap(request, request.openings[i], request.openings[j])
+  } else {
+    rules.are_ranges_apart(request)
+  }
+
   openings = request.openings
-  order = List.filled_by(openings.size, i => i).sorted_by(i => openings[i].from)
-  for i in 1..order.size {
-    if request.range_end(openings[order[i - 1]]) > openings[order[i]].from {
-      return (order[i - 1], order[i])
+  order = indexes_by(openings.map(opening => opening.from))
+  for i, index in order {
+    invariant every done in 0..min(i, order.size - 1) {
+      rules.range_end(request, openings[order[done]]) <= openings[order[done + 1]].from
+    }
+
+    invariant if 0 < i == order.size {
+      rules.range_end(request, openings[order[i - 1]]) <= openings[order[0]].from + request.length
+    }
+
+    // The last range is followed by the first, a lap later.
+    (next, lap) = if i + 1 < order.size { (order[i + 1], 0) } else { (order[0], request.length) }
+    if request.range_end(openings[index]) > openings[next].from + lap {
+      return (min(index, next), max(index, next))
     }
   }
 
-  // Only the last range can reach into the next lap.
-  first = try order.first()
-  last = order[order.size - 1]
-  is_lapped = request.range_end(openings[last]) > openings[first].from + request.length
-  if is_lapped { (last, first) } else { none }
+  prove every j in 0..order.size {
+    every i in 0..j {
+      not rules.overlap(request, openings[order[i]], openings[order[j]])
+    }
+  } by {
+    prove openings[order[i + 1]].from <= openings[order[j]].from
+  }
+
+  none
 }
 
 // Says as exactly as it can what's wrong with a request that has no layout.
@@ -118,12 +149,8 @@ pub fn explain(request: Request) -> Problem {
   claim never panics
   claim rules.is_reason(request, result)
 
-  for stretch in request.forbidden {
-    for span in request.blocked_by(stretch) {
-      if request.required.first_where(at => span.low <= at <= span.high) is some(at) {
-        return :required_is_forbidden(at, stretch)
-      }
-    }
+  if find_forbidden_item(request) is some((at, stretch)) {
+    return :required_is_forbidden(at, stretch)
   }
 
   for opening in request.openings {
@@ -133,19 +160,24 @@ pub fn explain(request: Request) -> Problem {
   :nothing_fits
 }
 
-// Says whether an opening and its two posts could go anywhere, if there were no other items to fit.
-fn has_place(request: Request, opening: Opening) -> Bool {
-  pitch = request.item_width + opening.width
-  var posts = request.first_posts(opening)
-  if request.shape is :open { posts = posts.from(0).up_to(request.mirror(pitch)) }
+fn find_forbidden_item(request: Request) -> (Int, Stretch)? {
+  proved require rules.makes_sense(request)
+  claim never panics
+  claim if result is some((at, stretch)) {
+    rules.is_required(request, at)
+      and request.forbidden.has(stretch)
+      and rules.touches(request, at, stretch)
+  } else {
+    rules.is_nothing_required_forbidden(request)
+  }
 
-  // Each of these rules out some positions for the first post.
-  first_touches = request.forbidden.flat_map(stretch => request.blocked_by(stretch))
-  second_touches = first_touches.map(span => span.shifted(-pitch))
-  has_item_inside = request.required.flat_map(at => {
-    request.on_every_lap(Span { low: at - pitch + 1, high: at - 1 })
-  })
+  for stretch in request.forbidden {
+    for span in request.blocked_by(stretch) {
+      if request.required.first_where(at => span.low <= at <= span.high) is some(at) {
+        return (at, stretch)
+      }
+    }
+  }
 
-  barriers = (first_touches + second_touches + has_item_inside).filter(span => span.overlaps(posts))
-  not spans_between(barriers.sorted_by(span => span.low), posts).is_empty()
+  none
 }

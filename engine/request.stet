@@ -1,4 +1,5 @@
 // What a caller asks for.
+import ./scale { longest }
 import ./span { Span }
 
 // A length or a position, in whole units of the caller's choice. The limit leaves room to add
@@ -70,6 +71,18 @@ internal fn Request.range_end(self, opening: Opening) -> Int {
 // The positions of an opening's first post that keep it within its range.
 internal fn Request.first_posts(self, opening: Opening) -> Span {
   Span { low: opening.from, high: @range_end(opening) - opening.width }.shifted(-@item_width)
+}
+
+// The same request with no openings, and with any gap allowed between items.
+internal fn Request.without_limits(self) -> Request {
+  is_open = @shape is :open
+  Request {
+    ..self,
+    gaps: Limits { min: 0, max: longest },
+    start_gap: if is_open { @start_limits() } else { none },
+    end_gap: if is_open { @end_limits() } else { none },
+    openings: [],
+  }
 }
 
 // Brings a place that's within a lap of a closed run back onto it.

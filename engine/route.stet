@@ -146,7 +146,7 @@ pub fn Route.positions(self, request: Request, path: [Int]) -> List<Int> {
   spec count = @count_for(path.size)
 
   proved require rules.makes_sense(request), @is_exact(request), @stands_for(request, path, count)
-  proved require request.count is none or request.count == count
+  proved require request.openings.is_empty(), request.count is none or request.count == count
   claim never panics
   claim rules.allows(request, result) and @is_twin(request, path, result)
 

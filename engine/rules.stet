@@ -18,7 +18,7 @@ pub spec fn makes_sense(request: Request) -> Bool {
     and (if request.standard_gap is some(gap) { is_within(gap, request.gaps) })
     and (every stretch in request.forbidden { is_stretch_sound(request, stretch) })
     and (every at in request.required { is_on_run(request, at) })
-    and (every opening in request.openings { is_opening_sound(request, opening) })
+    and are_openings_sound(request)
     and are_ranges_apart(request)
 }
 
@@ -31,6 +31,10 @@ pub spec fn is_stretch_sound(request: Request, stretch: Stretch) -> Bool {
     :open => stretch.from <= stretch.to
     :closed => stretch.from <= request.length and stretch.to <= request.length
   }
+}
+
+pub spec fn are_openings_sound(request: Request) -> Bool {
+  every opening in request.openings { is_opening_sound(request, opening) }
 }
 
 pub spec fn is_opening_sound(request: Request, opening: Opening) -> Bool {
@@ -88,7 +92,7 @@ pub spec fn is_reason(request: Request, problem: Problem) -> Bool {
     :range_too_short(opening) => request.openings.has(opening)
       and 0 <= range_end(request, opening) - opening.from < opening.width
     :ranges_overlap(a, b) => overlap(request, a, b) and any j in 0..request.openings.size {
-      request.openings[j] == b and request.openings[..j].has(a)
+      request.openings[j] == b and any i in 0..j { request.openings[i] == a }
     }
     :required_is_forbidden(at, stretch) => makes_sense(request)
       and is_required(request, at)
@@ -118,21 +122,24 @@ pub spec fn has_place(request: Request, opening: Opening) -> Bool {
 pub spec fn is_place(request: Request, opening: Opening, start: Int) -> Bool {
   first = start - request.item_width
   second = start + opening.width
-  lap = if request.shape is :closed { request.length } else { 0 }
   is_in_range(request, opening, start)
-    and can_have_item(request, first)
-    and can_have_item(request, second)
-    and every at in request.required {
-      not (first < at - lap < second or first < at < second or first < at + lap < second)
-    }
+    and (request.shape is :closed or (is_on_run(request, first) and is_on_run(request, second)))
+    and not (touches_any(request, first) or touches_any(request, second))
+    and not has_required_between(request, first, second)
 }
 
-spec fn can_have_item(request: Request, at: Int) -> Bool {
-  (request.shape is :closed or is_on_run(request, at))
-    and every stretch in request.forbidden { not touches(request, wrapped(request, at), stretch) }
+pub spec fn touches_any(request: Request, at: Int) -> Bool {
+  any stretch in request.forbidden { touches(request, wrapped(request, at), stretch) }
 }
 
-spec fn is_required(request: Request, at: Int) -> Bool {
+pub spec fn has_required_between(request: Request, first: Int, second: Int) -> Bool {
+  lap = if request.shape is :closed { request.length } else { 0 }
+  any at in request.required {
+    first < at - lap < second or first < at < second or first < at + lap < second
+  }
+}
+
+pub spec fn is_required(request: Request, at: Int) -> Bool {
   any required in request.required { required == at }
 }
 

@@ -28,9 +28,13 @@ import ./window { Window, windows_along }
 
 type Search { request: read Request, track: read Track, route: Route, size: Int }
   claim rules.makes_sense(@request) and has_pitch_of(@request, @track) and @route.is_sound()
-  claim carries_only_walks(@request, @track) and @route.is_exact(@request)
-  claim 1 <= @size <= (1 << 56) + 2
-  claim @request.count is none or @request.count == @route.count_for(@size)
+  claim carries_only_walks(@request, @track) and 1 <= @size <= (1 << 56) + 2
+
+  // With openings, the route only stands in for a course.
+  claim if @request.openings.is_empty() {
+    @route.is_exact(@request)
+      and (@request.count is none or @request.count == @route.count_for(@size))
+  }
 
 // A position for the last item, and the whole path's cost.
 data Ending { at: Int, cost: Cost }
@@ -43,6 +47,7 @@ const rough_width = 16
 // Says whether the paths along a track and its routes are just the request's layouts.
 pub spec fn is_plan_for(request: Request, track: Track, routes: [Route]) -> Bool {
   rules.makes_sense(request)
+    and request.openings.is_empty()
     and has_pitch_of(request, track)
     and carries_walks(request, track)
     and carries_only_walks(request, track)
@@ -92,6 +97,7 @@ fn searches_for(request: Request, track: Track, routes: [Route], count: Int) -> 
 // Returns the cheapest layout that any search finds within the budget, or the first if they tie.
 fn best_of(searches: [Search], budget: Cost?, width: Int?) -> Found? {
   proved require width is none or width == rough_width
+  proved require every search in searches { search.request.openings.is_empty() }
   claim is_found_by(result, searches)
   claim if width is none {
     every search in searches { search.is_matched_by(result, budget) }
@@ -111,7 +117,7 @@ fn best_of(searches: [Search], budget: Cost?, width: Int?) -> Found? {
 
 // It may miss a layout that's over the budget, or any layout if `width` limits its pieces.
 fn Search.best_layout(self, budget: Cost?, width: Int?) -> Found? {
-  proved require width is none or width == rough_width
+  proved require @request.openings.is_empty(), width is none or width == rough_width
   claim never panics except ["deep recursion"]
   claim if result is some(found) { @is_real(found) }
   claim if width is none { @is_matched_by(result, budget) }

@@ -64,6 +64,7 @@ spec fn is_spaced(request: Request, positions: [Int]) -> Bool {
 spec fn Route.is_walked_by(self, request: Request, path: [Int]) -> Bool {
   count = @count_for(path.size)
   rules.makes_sense(request)
+    and request.openings.is_empty()
     and @is_exact(request)
     and @stands_for(request, path, count)
     and (request.count is none or request.count == count)

@@ -1,0 +1,97 @@
+// Whether an opening is to blame, when a request has no layout.
+import ./request { Opening, Request }
+import ./rules
+import ./scale { is_span_in_scale, longest }
+import ./span { Span, covers }
+import ./track { spans_between }
+
+// Says whether an opening and its two posts could go anywhere, if there were no other items to fit.
+pub fn has_place(request: Request, opening: Opening) -> Bool {
+  proved require rules.makes_sense(request), rules.is_opening_sound(request, opening)
+  claim never panics
+  claim result == rules.has_place(request, opening)
+
+  pitch = request.item_width + opening.width
+  var posts = request.first_posts(opening)
+  if request.shape is :open { posts = posts.from(0).up_to(request.mirror(pitch)) }
+
+  blocked = blocked_spans(request)
+  barriers = barriers_for(blocked, leaps_over_required(request, pitch), pitch)
+  prove every at: Int {
+    if posts.holds(at) {
+      rules.is_place(request, opening, at + request.item_width) == not covers(barriers, at)
+    }
+  } by {
+    // An item that's wider than a closed run touches every stretch, wherever it is.
+    prove request.shape is :open
+      or at >= -request.length
+      or rules.touches_any(request, at + pitch) == (request.forbidden.size > 0)
+  }
+
+  place = first_uncovered(posts, barriers)
+  prove if place is some(at) { rules.is_place(request, opening, at + request.item_width) }
+  prove every start: Int {
+    if rules.is_place(request, opening, start) {
+      posts.holds(start - request.item_width) and not covers(barriers, start - request.item_width)
+    }
+  }
+
+  place is not none
+}
+
+// The positions of a first post that's blocked, whose second post is, or that jumps a required one.
+fn barriers_for(blocked: [Span], jumps: [Span], pitch: Int) -> List<Span> {
+  proved require every span in blocked { -3 * longest <= span.low <= span.high <= 4 * longest }
+  proved require every span in jumps { is_span_in_scale(span, 5) }, 1 <= pitch <= 2 * longest
+  claim never panics
+  claim every span in result { is_span_in_scale(span, 5) }
+  claim every at: Int {
+    covers(result, at) == (covers(blocked, at) or covers(blocked, at + pitch) or covers(jumps, at))
+  }
+
+  blocked + blocked.map(span => span.shifted(-pitch)) + jumps
+}
+
+// The positions at which an item would touch a stretch.
+fn blocked_spans(request: Request) -> List<Span> {
+  proved require rules.makes_sense(request)
+  claim never panics
+  claim every span in result { -3 * longest <= span.low <= span.high <= 4 * longest }
+  claim request.forbidden.size > 0 or result.is_empty()
+  claim every at: Int {
+    if -request.length <= at < 2 * request.length or request.shape is :open {
+      covers(result, at) == rules.touches_any(request, at)
+    }
+  }
+
+  request.forbidden.flat_map(stretch => request.blocked_by(stretch))
+}
+
+// The positions from which a step of this length would jump a required one.
+fn leaps_over_required(request: Request, pitch: Int) -> List<Span> {
+  proved require rules.makes_sense(request), 1 <= pitch <= 2 * longest
+  claim never panics
+  claim every span in result { is_span_in_scale(span, 5) }
+  claim every at: Int {
+    if 0 < at + pitch <= 2 * request.length {
+      covers(result, at) == rules.has_required_between(request, at, at + pitch)
+    }
+  }
+
+  request.required.flat_map(at => request.on_every_lap(Span { low: at - pitch + 1, high: at - 1 }))
+}
+
+fn first_uncovered(extent: Span, barriers: [Span]) -> Int? {
+  proved require every span in barriers { is_span_in_scale(span, 5) }
+  claim never panics
+  claim if result is some(at) {
+    extent.holds(at) and not covers(barriers, at)
+  } else {
+    every at: Int {
+      if extent.holds(at) { covers(barriers, at) }
+    }
+  }
+
+  near = barriers.filter(span => span.overlaps(extent)).sorted_by(span => span.low)
+  spans_between(near, extent).first()?.low
+}
