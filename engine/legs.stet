@@ -4,13 +4,14 @@ part of search
 
 data LegPiece { leg: Int, piece: Piece }
 
-// A path along a course. `posts` has the index in it of each leap's first post.
-data Walk { path: List<Int>, posts: List<Int> }
-
 pub data Proposal { positions: List<Int>, openings: List<Placement>, cost: Cost }
 
 // Returns the best layout along any of the courses, if there is one.
 pub fn best_with_openings(request: Request, track: Track, courses: [Course]) -> Proposal? {
+  proved require are_courses_for(request, track, courses)
+  claim never panics except ["deep recursion"]
+  claim is_allowed(request, result)
+
   count = try (request.count else fewest_along(track, courses))
 
   // As in `most_even`, a rough search sets the exact one's budget.
@@ -26,6 +27,10 @@ pub fn best_with_openings(request: Request, track: Track, courses: [Course]) -> 
 }
 
 fn fewest_along(track: Track, courses: [Course]) -> Int? {
+  proved require every course in courses { course.is_in_scale() }
+  claim never panics
+  claim if result is some(count) { 0 <= count <= 1 << 56 }
+
   courses
     .filter_map(course => course.route.item_count((try windows_along(track, course, none)).size))
     .min()
@@ -40,95 +45,181 @@ fn best_along(
   budget: Cost?,
   width: Int?,
 ) -> Proposal? {
+  proved require are_courses_for(request, track, courses), width is none or width == rough_width
+  proved require 0 <= count <= 1 << 56, request.count is none or request.count == count
+  claim never panics except ["deep recursion"]
+  claim is_allowed(request, result)
+
   var best: Proposal? = none
   for course in courses {
+    invariant is_allowed(request, best)
+
     // A shortest path's windows are narrower than those for any path of its size.
     size = course.route.path_size(count) else continue
     windows = windows_along(track, course, request.count.map(_ => size)) else continue
     if windows.size != size { continue }
 
     search = Search { request, track, route: course.route_to_search(), size }
-    found = search.best_proposal(course, windows, best?.cost else budget, width) else continue
-    if best is some(earlier) and earlier.cost <= found.cost { continue }
-    best = found
+    (walk, cost) = search.best_walk(course, windows, best?.cost else budget, width) else continue
+    if best is some(earlier) and earlier.cost <= cost { continue }
+    (positions, openings) = course.layout_of(request, track, walk)
+    best = Proposal { positions, openings, cost }
   }
 
   best
 }
 
-// It may miss a layout that's over the budget, or any layout if `width` limits its pieces.
-fn Search.best_proposal(
+// It may miss a walk that's over the budget, or any walk if `width` limits its pieces.
+fn Search.best_walk(
   self,
   course: Course,
   windows: [List<Window>],
   budget: Cost?,
   width: Int?,
-) -> Proposal? {
+) -> (Walk, Cost)? {
+  proved require @is_along(course), width is none or width == rough_width
+  proved require windows.size == @size, are_windows(windows, @track, course)
+  proved require are_inside(windows[@size - 1], course.route.last)
+  claim never panics except ["deep recursion"]
+  claim if result is some((walk, _)) { walk.follows(@track, course) and walk.path.size == @size }
+
   leaps = course.leaps()
   var layers = List<List<LegPiece>>()
-  for item_windows in windows {
-    var ranked = List<(Cost, LegPiece)>()
-    for window in item_windows {
-      for piece in @best_pieces(@candidates_on(window.leg, leaps, layers), window.span) {
-        least = @least_cost(piece, window)
-        if budget is some(limit) and least > limit { continue }
-        ranked.push((least, LegPiece { leg: window.leg, piece }))
-      }
-    }
+  for i, item_windows in windows {
+    invariant layers.size == i and @are_leg_layers(layers, leaps)
+    invariant i < @size or are_kept_within(layers[i - 1], course.route.last)
 
-    if width is some(most) and ranked.size > most {
-      ranked.sort_by(((least, _)) => least)
-      ranked.truncate(most)
-    }
-
-    if ranked.is_empty() { return none }
-    layers.push(ranked.map(((_, kept)) => kept))
+    layer = @next_layer(course, layers, item_windows, budget, width)
+    if layer.is_empty() { return none }
+    layers.push(layer)
   }
 
   ending = try @best_ending(pieces_on(leaps.size, layers[@size - 1]))
-  var walk = @trace_legs(layers, leaps.size, ending.at)
-  spread_each_leg(@track, edit walk)
+  var walk = @trace_legs(layers, leaps, ending.at)
+  spread_each_leg(@track, leaps, edit walk)
+  (walk, ending.cost)
+}
 
-  // A route knows nothing of openings, so it takes a leap for a gap like any other.
-  positions = course.route.positions(@request.without_limits(), walk.path)
-  openings = course.placements(@request, positions, walk.posts.map(i => walk.path[i]))
-  Proposal { positions, openings, cost: ending.cost }
+// Returns the next item's pieces that could lead to a walk within the budget, or the best `width`
+// of those.
+fn Search.next_layer(
+  self,
+  course: Course,
+  layers: [List<LegPiece>],
+  windows: [Window],
+  budget: Cost?,
+  width: Int?,
+) -> List<LegPiece> {
+  spec leaps = course.slots[..course.leap_count()]
+
+  proved require @is_along(course), width is none or width == rough_width
+  proved require every window in windows { window.is_sound(@track, course) }
+  proved require layers.size == 0 or @are_leg_pieces(layers[layers.size - 1])
+  claim never panics except ["deep recursion"]
+  claim every kept in result { @is_next(kept, layers, leaps, windows) }
+
+  var ranked = List<(Cost, LegPiece)>()
+  for window in windows {
+    invariant every entry in ranked { @is_next(entry.1, layers, leaps, windows) }
+
+    candidates = @candidates_on(window.leg, course.leaps(), layers)
+    for piece in @best_pieces(candidates, window.span) {
+      invariant every entry in ranked { @is_next(entry.1, layers, leaps, windows) }
+
+      least = @least_cost(piece, window)
+      if budget is some(limit) and least > limit { continue }
+      proof kept_piece_follows(self, window.leg, piece, candidates, layers, leaps)
+      ranked.push((least, LegPiece { leg: window.leg, piece }))
+    }
+  }
+
+  if width is some(most) and ranked.size > most {
+    ranked.sort_by(((least, _)) => least)
+    ranked.truncate(most)
+  }
+
+  ranked.map(((_, kept)) => kept)
 }
 
 // Every way to put the next item on a leg: by a leap from the leg before, or by a step along it.
 fn Search.candidates_on(self, leg: Int, leaps: [Slot], layers: [List<LegPiece>]) -> List<Piece> {
+  proved require 0 <= leg <= leaps.size, every slot in leaps { @can_leap(slot) }
+  proved require layers.size == 0 or @are_leg_pieces(layers[layers.size - 1])
+  claim never panics
+  claim every piece in result { piece.applies() and @comes_after(leg, piece, layers, leaps) }
+
   layer = layers.last() else return if leg == 0 { @first_pieces() } else { [] }
   steps = @next_pieces(pieces_on(leg, layer))
+  prove every piece in steps { piece.applies() and @comes_after(leg, piece, layers, leaps) }
   if leg == 0 { return steps }
-  pieces_on(leg - 1, layer).map(piece => @leap_from(piece, leaps[leg - 1])) + steps
+  crossings = pieces_on(leg - 1, layer).map(piece => @leap_from(piece, leaps[leg - 1]))
+  prove every piece in crossings { piece.applies() and @comes_after(leg, piece, layers, leaps) }
+  crossings + steps
 }
 
 fn pieces_on(leg: Int, layer: [LegPiece]) -> List<Piece> {
+  claim every piece in result {
+    any kept in layer { kept.leg == leg and kept.piece == piece }
+  }
+
   layer.filter_map(kept => if kept.leg == leg { kept.piece } else { none })
 }
 
 // The gaps on both sides go on sharing their distance, which is how an opening slides.
 fn Search.leap_from(self, piece: Piece, slot: Slot) -> Piece {
+  proved require @is_layer_piece(piece), @can_leap(slot)
+  claim never panics
+  claim result.applies() and result.step == :opening(slot.pitch - @request.item_width)
+  claim every at in result.span.low..=result.span.high {
+    piece.span.holds(at - slot.pitch) and slot.is_leap(@track, at - slot.pitch, at)
+  }
+
   posts = piece.within(@track.with_room_for(piece.span, slot.pitch)).within(slot.posts)
   Piece { ..posts.after_leap(slot.pitch), step: :opening(slot.pitch - @request.item_width) }
 }
 
 // At best, the openings that are left could be anywhere, so they may as well all come next.
 fn Search.least_cost(self, piece: Piece, window: Window) -> Cost {
+  proved require @is_layer_piece(piece), window.rest.is_sound(@track, 0, 5)
+  proved require piece.span.high + window.rest.distance(@track) <= @route.last.high
+  claim never panics
+
   remainder = Remainder { request: @request, route: @route, steps: window.rest.steps }
   remainder.least_cost(piece.after_leap(window.rest.leaped))
 }
 
 // Returns the walk that led to the last item's position.
-fn Search.trace_legs(self, layers: [List<LegPiece>], last_leg: Int, last: Int) -> Walk {
-  var path = List.filled(@size, last), posts = List.filled(last_leg, 0), leg = last_leg
+fn Search.trace_legs(self, layers: [List<LegPiece>], leaps: [Slot], last: Int) -> Walk {
+  proved require layers.size == @size, @are_leg_layers(layers, leaps)
+  proved require is_on_leg(layers[@size - 1], leaps.size, last)
+  claim never panics
+  claim result.is_along(@track, leaps) and result.path.size == @size
+  claim @route.first.holds(result.path[0]) and result.path[@size - 1] == last
+
+  var path = List.filled(@size, last), posts = List.filled(leaps.size, 0), leg = leaps.size
   for i in reverse 1..@size {
+    invariant path.size == @size and posts.size == leaps.size and path[@size - 1] == last
+    invariant 0 <= leg <= leaps.size and is_on_leg(layers[i - 1], leg, path[i - 1])
+    invariant every j in i - 1..@size { @track.admits(path[j]) }
+    invariant every j in leg..leaps.size {
+      i - 1 <= posts[j] < @size - 1 and leaps[j].is_leap(@track, path[posts[j]], path[posts[j] + 1])
+    }
+
+    invariant every j in leg..leaps.size {
+      every earlier in leg..j { posts[earlier] < posts[j] }
+    }
+
+    invariant every j in i..@size {
+      @track.is_step(path[j - 1], path[j]) or any later in leg..leaps.size { posts[later] == j - 1 }
+    }
+
     at = path[i]
-    found = layers[i].first_where(
-      kept => kept.leg == leg and kept.piece.span.overlaps(Span.only(at))
-    ) else panic("each step was from a piece")
-    path[i - 1] = found.piece.position_before(at, @request.item_width)
-    if found.piece.step is :opening(_) {
+    piece = piece_at(layers[i], leg, at)
+    prove @is_layer_piece(piece) and @is_reached(leg, piece.choice(), at, layers[i - 1], leaps)
+    prove @are_leg_pieces(layers[i - 1])
+      and @track.admits(piece.choice().before(at, @request.item_width))
+    path[i - 1] = piece.position_before(at, @request.item_width)
+    if piece.step is :opening(_) {
       leg -= 1
       posts[leg] = i - 1
     }
@@ -137,12 +228,41 @@ fn Search.trace_legs(self, layers: [List<LegPiece>], last_leg: Int, last: Int) -
   Walk { path, posts }
 }
 
-fn spread_each_leg(track: Track, edit walk: Walk) {
-  var start = 0
-  for end in walk.posts + [walk.path.size - 1] {
-    var leg = copy walk.path[start..=end]
-    spread_spare_units(track, edit leg)
-    for i, at in leg { walk.path[start + i] = at }
-    start = end + 1
+fn piece_at(layer: [LegPiece], leg: Int, at: Int) -> Piece {
+  proved require is_on_leg(layer, leg, at)
+  claim never panics
+  claim result.span.holds(at) and any kept in layer { kept.leg == leg and kept.piece == result }
+
+  found = layer.first_where(kept => kept.leg == leg and kept.piece.span.overlaps(Span.only(at)))
+  found?.piece else panic("each step was from a piece")
+}
+
+fn spread_each_leg(track: Track, leaps: [Slot], edit walk: Walk) {
+  proved require walk.is_along(track, leaps)
+  claim never panics
+  claim walk.is_along(track, leaps) and has_same_ends(walk.path, old walk.path)
+
+  for leg in 0..leaps.size + 1 {
+    invariant walk.is_along(track, leaps) and has_same_ends(walk.path, old walk.path)
+
+    start = if leg == 0 { 0 } else { walk.posts[leg - 1] + 1 }
+    end = walk.posts.get(leg) else walk.path.size - 1
+    prove every post in walk.posts { post < start or end <= post }
+    spread_between(track, edit walk.path, start, end)
   }
+}
+
+fn spread_between(track: Track, edit path: List<Int>, start: Int, end: Int) {
+  proved require 0 <= start <= end < path.size, every i in start..=end { track.admits(path[i]) }
+  proved require every i in start + 1..=end { track.is_step(path[i - 1], path[i]) }
+  claim never panics
+  claim path.size == (old path).size and every i in 0..path.size {
+    if start < i < end { track.admits(path[i]) } else { path[i] == (old path)[i] }
+  }
+
+  claim every i in start + 1..=end { track.is_step(path[i - 1], path[i]) }
+
+  var part = copy path[start..=end]
+  spread_spare_units(track, edit part)
+  for i, at in part { path[start + i] = at }
 }

@@ -11,10 +11,10 @@ pub fn indexes_by(keys: [Int]) -> List<Int> {
     }
   }
 
-  indexes = List.filled_by(keys.size, i => i)
-  spec unsorted = indexes
-  order = indexes.sorted_by(i => keys[i])
-  proof permutation_distinct(order, unsorted, i => i)
-  prove every i in 0..keys.size { unsorted[i] == i and order.has(unsorted[i]) }
-  order
+  var pairs = List.filled_by(keys.size, i => (keys[i], i))
+  spec unsorted = pairs
+  pairs.sort()
+  proof permutation_distinct(pairs, unsorted, pair => pair.1)
+  prove every i in 0..keys.size { unsorted[i].1 == i and pairs.has(unsorted[i]) }
+  pairs.map(pair => pair.1)
 }

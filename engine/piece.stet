@@ -4,7 +4,7 @@ part lemmas/piece
 import ./cost { Cost }
 import ./curve { Curve, steeper_gains }
 import ./rules { Score }
-import ./scale { is_in_scale, longest }
+import ./scale { is_in_scale, is_span_in_scale, longest }
 import ./span { Span }
 
 // How to get back to the item before.
@@ -37,6 +37,13 @@ pub fn Piece.within(self, span: Span) -> Piece { Piece { ..self, span: @span.int
 
 // The same piece after a leap of this distance, which costs nothing.
 pub fn Piece.after_leap(self, distance: Int) -> Piece {
+  proved require is_span_in_scale(@span, 20),
+    is_in_scale(@curve.origin, 4),
+    is_in_scale(distance, 5)
+  claim never panics
+  claim result.span.low == @span.low + distance and result.span.high == @span.high + distance
+  claim if @applies() and distance >= 0 and result.span.high <= 4 * longest { result.applies() }
+
   Piece { ..self, span: @span.shifted(distance), curve: @curve.with_settled_gap(distance, Cost {}) }
 }
 

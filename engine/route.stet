@@ -1,6 +1,6 @@
 // Turns a request into a question about paths. A *path* is a rising list of clear positions on a
 // track, each one step from the last, and a *route* says where it may start and finish.
-part lemmas/exact, lemmas/positions, lemmas/route, lemmas/twin
+part lemmas/exact, lemmas/neighbors, lemmas/positions, lemmas/route, lemmas/twin
 
 import ./cost { across_axis, both_sides, gap_score }
 import ./request { Limits, Request, Stretch }
@@ -149,9 +149,11 @@ pub fn Route.positions(self, request: Request, path: [Int]) -> List<Int> {
   proved require request.openings.is_empty(), request.count is none or request.count == count
   claim never panics
   claim rules.allows(request, result) and @is_twin(request, path, result)
+  claim @keeps_neighbors(request, path, result)
 
   if not @is_mirrored and @start is not :item {
     proof open_walk_is_layout(request, self, path)
+    proof open_walk_keeps_neighbors(request, self, path)
     return path
   }
 
@@ -159,6 +161,7 @@ pub fn Route.positions(self, request: Request, path: [Int]) -> List<Int> {
     proof lap_is_ring(request, self, path)
     positions = cut_ring(request, path)
     proof cut_lap_is_layout(request, self, path, positions)
+    proof cut_ring_keeps_neighbors(request, self, path, positions)
     return positions
   }
 
@@ -166,6 +169,7 @@ pub fn Route.positions(self, request: Request, path: [Int]) -> List<Int> {
   proof mirrored_walk_is_row(request, self, path, whole)
   positions = if @start is :item { cut_ring(request, whole) } else { copy whole }
   proof mirrored_row_is_layout(request, self, path, whole, positions)
+  proof mirrored_row_keeps_neighbors(request, self, path, whole, positions)
   positions
 }
 
@@ -198,7 +202,7 @@ fn cut_ring(request: Request, ring: [Int]) -> List<Int> {
 pub fn track_for(request: Request) -> Track {
   claim never panics
   claim carries_walks(request, result) and has_pitch_of(request, result)
-  claim carries_only_walks(request, result)
+  claim carries_only_walks(request, result) and has_obstacles_of(request, result)
 
   extent = Span { low: -request.length, high: 2 * request.length }
   Track.new(pitch(request), extent, blocked(request), stops(request))
@@ -356,6 +360,8 @@ fn half(request: Request, start: Boundary, end: Boundary) -> Route {
 pub fn Route.around(self, stops: [Int]) -> Route {
   claim if @is_in_scale() and every stop in stops { is_in_scale(stop, 3) } { result.is_in_scale() }
   claim result.start == @start and result.end == @end and result.is_mirrored == @is_mirrored
+  claim result.first.low == @first.low and result.first.high <= @first.high
+  claim result.last.high == @last.high and result.last.low >= @last.low
   claim every at: Int {
     result.first.holds(at) == (@first.holds(at) and every stop in stops { at <= stop })
   }

@@ -1,11 +1,11 @@
 // Finds the most even path of a given size, by dynamic programming. For each item in turn, it works
 // out the cheapest way to put that item at each position, from the same for the item before.
 part steps, legs
-part lemmas/layers, lemmas/search, lemmas/steps
+part lemmas/layers, lemmas/legs, lemmas/search, lemmas/steps
 
 import ./bound { Remainder }
 import ./cost { Cost, both_sides, equal_shares, gap_score }
-import ./course { Course, Slot, is_free_to_turn, lap_from_post }
+import ./course { Course, Slot, Walk, is_free_to_turn, lap_from_post }
 import ./curve {
   Curve, a_share_costs_no_more, curves_are_convex, nearer_is_cheaper, settling_is_in_scale,
   sharing_is_cheapest,
@@ -16,7 +16,8 @@ import ./piece {
 }
 import ./request { Request }
 import ./route {
-  Route, carries_only_walks, carries_walks, has_path, has_pitch_of, has_twin, misses_no_layout,
+  Route, carries_only_walks, carries_walks, has_obstacles_of, has_path, has_pitch_of, has_twin,
+  misses_no_layout,
 }
 import ./rules { Rival, Score }
 import ./scale { is_in_scale, is_span_in_scale, longest }
@@ -24,7 +25,7 @@ import ./score { inner_score, inner_score_splits, layout_score, search_score }
 import ./span { Span, lowest_is_least }
 import ./spread { spread_spare_units }
 import ./track { Track }
-import ./window { Window, windows_along }
+import ./window { Window, are_inside, are_windows, windows_along }
 
 type Search { request: read Request, track: read Track, route: Route, size: Int }
   claim rules.makes_sense(@request) and has_pitch_of(@request, @track) and @route.is_sound()
@@ -268,7 +269,7 @@ fn Search.clear_parts(self, pieces: [Piece]) -> List<Piece> {
 
 // Returns the cheapest way to end in a layer, or the first if they tie.
 fn Search.best_ending(self, layer: [Piece]) -> Ending? {
-  proved require @is_layer(layer)
+  proved require every piece in layer { @is_layer_piece(piece) }
   claim if result is some(best) {
     any piece in layer { @is_ending(best, piece) }
   }

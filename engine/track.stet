@@ -38,6 +38,10 @@ pub spec fn Track.is_step(self, from: Int, to: Int) -> Bool {
   @pitch.holds(to - from) and every stop in @stops { not (from < stop < to) }
 }
 
+pub spec fn Track.jumps_no_stop(self, from: Int, to: Int) -> Bool {
+  every stop in @stops { not (from < stop < to) }
+}
+
 pub spec fn Track.is_step_on(self, reached: [Span], to: Int) -> Bool {
   any from: Int { covers(reached, from) and @is_step(from, to) }
 }
@@ -208,6 +212,9 @@ pub fn Track.earliest_before(self, at: Int) -> Int {
 
 // Returns where a step to a clear part can start, whether or not it's clear there.
 pub fn Track.sources_of(self, part: Span) -> List<Span> {
+  proved require is_span_in_scale(part, 2)
+  claim never panics
+
   if @pitch.is_empty() { return [] }
 
   // The part's first position may be a stop, which no step to the rest of it can start before.
@@ -218,6 +225,13 @@ pub fn Track.sources_of(self, part: Span) -> List<Span> {
 
 // Returns the positions in a clear part from which going this far would jump no stop.
 pub fn Track.with_room_for(self, part: Span, distance: Int) -> Span {
+  proved require is_in_scale(distance, 2)
+  claim never panics
+  claim result.low == part.low and min(part.high, -5 * longest) <= result.high <= part.high
+  claim if @is_part(part) {
+    every at in result.low..=result.high { @jumps_no_stop(at, at + distance) }
+  }
+
   next_stop = @stops.get(@stops.partition_point(stop => stop <= part.low))
   if next_stop is some(stop) { part.up_to(stop - distance) } else { part }
 }
@@ -286,8 +300,21 @@ pub fn Track.step(self, reached: [Span], window: Span) -> List<Span> {
 
 // Returns the same positions, as the fewest spans that are in order.
 pub fn joined(spans: [Span]) -> List<Span> {
+  proved require every span in spans { span.low > span.high or is_span_in_scale(span, 3) }
+  claim never panics
+  claim are_in_order(result) and every span in result { is_span_in_scale(span, 3) }
+  claim every at: Int { covers(result, at) == covers(spans, at) }
+
+  sorted = spans.sorted_by(span => span.low)
   var all = List<Span>()
-  for span in spans.sorted_by(span => span.low) { add_joined(edit all, span) }
+  for i, span in sorted {
+    invariant are_in_order(all) and every added in all { is_span_in_scale(added, 3) }
+    invariant every added in all { i > 0 and added.low <= sorted[i - 1].low }
+    invariant every at: Int { covers(all, at) == covers(sorted[..i], at) }
+
+    add_joined(edit all, span)
+  }
+
   all
 }
 
@@ -295,6 +322,10 @@ pub fn joined(spans: [Span]) -> List<Span> {
 fn add_joined(edit spans: List<Span>, span: Span) {
   claim every at: Int {
     covers(spans, at) == (covers(old spans, at) or span.holds(at))
+  }
+
+  claim if are_in_order(old spans) and every earlier in old spans { earlier.low <= span.low } {
+    are_in_order(spans) and every added in spans { added.low <= span.low }
   }
 
   if span.is_empty() { return }

@@ -2,8 +2,9 @@
 // of them may be. Within an opening's range, a position may be on the leg before it or the one
 // after, so each leg is followed by itself.
 import ./course { Course }
-import ./span { Span }
-import ./track { Track, joined, spans_between }
+import ./scale { is_span_in_scale, longest }
+import ./span { Span, covers }
+import ./track { Track, are_in_order, joined, spans_between }
 
 // What's left of a path: some ordinary steps, and leaps that add up to a distance.
 pub data Rest { steps: Int = 0, leaped: Int = 0 }
@@ -14,9 +15,62 @@ pub data Window { leg: Int, span: Span, rest: Rest }
 // Exactly where on a leg an item could be.
 data Reach { leg: Int, spans: List<Span>, rest: Rest }
 
+// The least distance that it can cover.
+pub spec fn Rest.distance(self, track: Track) -> Int { @leaped + @steps * track.pitch.low }
+
+// Each item that's left covers a unit at least.
+pub spec fn Rest.is_sound(self, track: Track, items: Int, runs: Int) -> Bool {
+  @steps >= 0 and @leaped >= 0 and items <= @distance(track) <= runs * longest
+}
+
+pub spec fn Window.is_sound(self, track: Track, course: Course) -> Bool {
+  0 <= @leg <= course.leap_count()
+    and @rest.is_sound(track, 0, 5)
+    and @span.high + @rest.distance(track) <= course.route.last.high
+}
+
+pub spec fn are_windows(windows: [List<Window>], track: Track, course: Course) -> Bool {
+  every item_windows in windows {
+    every window in item_windows { window.is_sound(track, course) }
+  }
+}
+
+pub spec fn are_inside(windows: [Window], span: Span) -> Bool {
+  every window in windows {
+    span.low <= window.span.low and window.span.high <= span.high
+  }
+}
+
+spec fn are_sound(reaches: [Reach], track: Track, course: Course, items: Int) -> Bool {
+  every reach in reaches {
+    0 <= reach.leg <= course.leap_count() and reach.rest.is_sound(track, items, 7)
+  }
+}
+
+spec fn Reach.is_usable(self, track: Track, course: Course, items: Int) -> Bool {
+  0 <= @leg <= course.leap_count()
+    and @rest.is_sound(track, items, 5)
+    and @spans.size > 0
+    and every span in @spans {
+      track.is_part(span) and span.high + @rest.distance(track) <= course.route.last.high
+    }
+}
+
+spec fn is_seen_list(seen: [Span]) -> Bool {
+  are_in_order(seen) and every span in seen { is_span_in_scale(span, 3) }
+}
+
 // Returns the windows for each item of a path of this size, or of the shortest path if the size is
 // none. Returns none if there's no such path.
 pub fn windows_along(track: Track, course: Course, size: Int?) -> List<List<Window>>? {
+  proved require course.is_in_scale()
+  claim never panics
+  claim if result is some(windows) {
+    1 <= windows.size <= 8 * longest
+      and are_windows(windows, track, course)
+      and are_inside(windows[windows.size - 1], course.route.last)
+  }
+
   if size is some(items) and is_absurd(track, course, items) { return none }
 
   route = course.route
@@ -24,13 +78,28 @@ pub fn windows_along(track: Track, course: Course, size: Int?) -> List<List<Wind
   var reaches: List<Reach> = [Reach { leg: last_leg, spans: [route.last], rest: Rest {} }]
   var windows = List<List<Window>>(), seen = List.filled(last_leg + 1, List<Span>())
   while not reaches.is_empty() {
+    invariant are_sound(reaches, track, course, windows.size)
+      and are_windows(windows, track, course)
+    invariant seen.size == last_leg + 1 and every spans in seen { is_seen_list(spans) }
+    invariant if windows.size == 0 {
+      every reach in reaches { reach.spans == [route.last] }
+    } else {
+      are_inside(windows[0], route.last)
+    }
+
+    decreases 8 * longest - windows.size
+
     var usable = List<Reach>()
     for reach in reaches {
-      var spans = joined(reach.spans.map(span => span.intersection(extent(track, course, reach))))
-      if size is none { spans = unseen(spans, edit seen[reach.leg]) }
-      clear = spans.flat_map(span => track.clear_parts(span))
-      if not clear.is_empty() {
-        usable.push(Reach { leg: reach.leg, spans: clear, rest: reach.rest })
+      invariant seen.size == last_leg + 1 and every spans in seen { is_seen_list(spans) }
+      invariant every kept in usable { kept.is_usable(track, course, windows.size) }
+      invariant windows.size > 0 or every kept in usable {
+        every span in kept.spans { route.last.holds(span.low) and route.last.holds(span.high) }
+      }
+
+      spans = usable_spans(track, course, reach, size is none, edit seen[reach.leg])
+      if not spans.is_empty() {
+        usable.push(Reach { leg: reach.leg, spans, rest: reach.rest })
       }
     }
 
@@ -47,12 +116,53 @@ pub fn windows_along(track: Track, course: Course, size: Int?) -> List<List<Wind
   none
 }
 
+// Returns the clear parts of a reach that are on its leg, and that a shortest path could use if
+// that's what's wanted.
+fn usable_spans(
+  track: Track,
+  course: Course,
+  reach: Reach,
+  is_shortest: Bool,
+  edit seen: List<Span>,
+) -> List<Span> {
+  proved require course.is_in_scale(), is_seen_list(seen)
+  proved require 0 <= reach.leg <= course.leap_count(), reach.rest.is_sound(track, 0, 7)
+  claim never panics
+  claim is_seen_list(seen)
+  claim every span in result {
+    track.is_part(span)
+      and is_span_in_scale(span, 2)
+      and span.high + reach.rest.distance(track) <= course.route.last.high
+      and covers(reach.spans, span.low)
+      and covers(reach.spans, span.high)
+  }
+
+  room = extent(track, course, reach)
+  var spans = joined(reach.spans.map(span => span.intersection(room)))
+  if is_shortest { spans = unseen(spans, edit seen) }
+  prove every at: Int {
+    if covers(spans, at) { room.holds(at) and covers(reach.spans, at) }
+  }
+
+  parts = spans.flat_map(span => track.clear_parts(span))
+  prove every part in parts { covers(spans, part.low) and covers(spans, part.high) }
+  parts
+}
+
 // This turns down a count at once, where the search would take a step for each item.
 fn is_absurd(track: Track, course: Course, size: Int) -> Bool {
+  proved require course.is_in_scale()
+  claim never panics
+
   route = course.route
   steps = i128(size) - 1 - course.leaps().size
   var leaped: i128 = 0
-  for slot in course.leaps() { leaped += slot.pitch }
+  for i, slot in course.leaps() {
+    invariant 0 <= leaped <= i * 2 * longest
+
+    leaped += slot.pitch
+  }
+
   steps < 0
     or route.first.low + leaped + steps * track.pitch.low > route.last.high
     or route.first.high + leaped + steps * track.pitch.high < route.last.low
@@ -60,6 +170,12 @@ fn is_absurd(track: Track, course: Course, size: Int) -> Bool {
 
 // From the start of a leg, to as far on as leaves room for the rest of the path.
 fn extent(track: Track, course: Course, reach: Reach) -> Span {
+  proved require course.is_in_scale()
+  proved require 0 <= reach.leg <= course.leap_count(), reach.rest.is_sound(track, 0, 7)
+  claim never panics
+  claim result.low >= -3 * longest
+  claim result.high + reach.rest.distance(track) == course.route.last.high
+
   latest = course.route.last.high - reach.rest.leaped - reach.rest.steps * track.pitch.low
   span = Span { low: course.route.first.low, high: latest }
   if reach.leg == 0 { return span }
@@ -71,6 +187,13 @@ fn extent(track: Track, course: Course, reach: Reach) -> Span {
 // the end. Both lists are in order. What's beyond the new spans is behind the search, and
 // forgotten.
 fn unseen(spans: [Span], edit seen: List<Span>) -> List<Span> {
+  proved require is_seen_list(seen), is_seen_list(spans)
+  claim never panics
+  claim is_seen_list(seen)
+  claim every at: Int {
+    if covers(result, at) { covers(spans, at) }
+  }
+
   fresh = spans.flat_map(span => spans_between(seen, span))
   last = fresh.last() else return []
   seen = joined(seen + fresh).filter(span => span.low <= last.high)
@@ -84,8 +207,22 @@ fn window_around(reach: Reach) -> Window {
 
 // Returns where the item before could be, whether or not it's clear there. The legs stay in order.
 fn step_back(track: Track, course: Course, reaches: [Reach]) -> List<Reach> {
+  proved require course.is_in_scale(), every reach in reaches { reach.is_usable(track, course, 0) }
+  claim never panics
+  claim every items: Int {
+    if every reach in reaches { items <= reach.rest.distance(track) } {
+      are_sound(result, track, course, items + 1)
+    }
+  }
+
   var earlier = List<Reach>()
   for reach in reaches {
+    invariant every added in earlier {
+      0 <= added.leg <= course.leap_count() and any later in reaches {
+        added.rest.is_sound(track, later.rest.distance(track) + 1, 7)
+      }
+    }
+
     Reach { leg, spans, rest } = reach
     if leg > 0 {
       slot = course.leaps()[leg - 1]

@@ -7,7 +7,15 @@ pub spec fn carries_only_walks(request: Request, track: Track) -> Bool {
   }
 }
 
-spec fn has_every_stop(request: Request, stops: [Int]) -> Bool {
+pub spec fn has_obstacles_of(request: Request, track: Track) -> Bool {
+  has_every_stop(request, track.stops) and every at: Int {
+    if track.admits(at) {
+      -request.length <= at <= 2 * request.length and is_free(request, at)
+    }
+  }
+}
+
+pub spec fn has_every_stop(request: Request, stops: [Int]) -> Bool {
   every at in request.required {
     every stop: Int {
       if is_stop_for(request, at, stop) { stops.has(stop) }

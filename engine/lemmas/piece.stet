@@ -21,6 +21,8 @@ pub spec data Choice { curve: Curve, step: Step }
 
 pub spec fn Choice.can_go_back(self) -> Bool { @step is not :share or @curve.shares > 0 }
 
+pub spec fn Choice.is_step(self) -> Bool { @can_go_back() and @step is not :opening(_) }
+
 // Where it has the item before.
 pub spec fn Choice.before(self, at: Int, width: Int) -> Int {
   match @step {

@@ -57,18 +57,18 @@ pub spec fn Route.count_for(self, size: Int) -> Int {
   (if @is_mirrored { 2 * size } else { size }) - @repeated_items()
 }
 
-spec fn is_pitch(request: Request, step: Int) -> Bool {
+pub spec fn is_pitch(request: Request, step: Int) -> Bool {
   step >= 1 and rules.is_within(step - request.item_width, request.gaps)
 }
 
-spec fn is_free(request: Request, at: Int) -> Bool {
+pub spec fn is_free(request: Request, at: Int) -> Bool {
   every stretch in request.forbidden {
     not hits(request, stretch, at)
       and not (request.is_symmetric and hits(request, stretch, flipped(request, at)))
   }
 }
 
-spec fn flipped(request: Request, at: Int) -> Int { request.length - request.item_width - at }
+pub spec fn flipped(request: Request, at: Int) -> Int { request.length - request.item_width - at }
 
 spec fn hits(request: Request, stretch: Stretch, at: Int) -> Bool {
   lap = request.length
@@ -91,7 +91,7 @@ spec fn is_stop_for(request: Request, required: Int, stop: Int) -> Bool {
       and (apart == lap or apart == -lap or apart == 2 * lap or apart == -2 * lap))
 }
 
-spec fn folded(request: Request, at: Int) -> Int {
+pub spec fn folded(request: Request, at: Int) -> Int {
   if 2 * at + request.item_width > 2 * request.length {
     at - request.length
   } else {
@@ -99,7 +99,7 @@ spec fn folded(request: Request, at: Int) -> Int {
   }
 }
 
-spec fn jumps_no_stop(request: Request, from: Int, to: Int) -> Bool {
+pub spec fn jumps_no_stop(request: Request, from: Int, to: Int) -> Bool {
   every at in request.required {
     every stop in from + 1..to { not is_stop_for(request, at, stop) }
   }
@@ -215,7 +215,7 @@ proof fn lap_is_walk(request: Request, positions: [Int], start: Int) {
 
 // A symmetric layout's walk is its first half.
 
-spec fn can_start(request: Request, start: Boundary, at: Int) -> Bool {
+pub spec fn can_start(request: Request, start: Boundary, at: Int) -> Bool {
   (every required in request.required { at <= folded(request, required) }) and match start {
     :edge => rules.is_within(at, request.start_gap else request.gaps)
       and rules.is_within(at, request.end_gap else request.gaps)
@@ -224,7 +224,7 @@ spec fn can_start(request: Request, start: Boundary, at: Int) -> Bool {
   }
 }
 
-spec fn can_end(request: Request, end: Boundary, at: Int) -> Bool {
+pub spec fn can_end(request: Request, end: Boundary, at: Int) -> Bool {
   (every required in request.required { folded(request, required) <= at })
     and if end is :item {
       flipped(request, at) == at

@@ -17,7 +17,7 @@ spec fn Search.score_over(self, piece: Piece, from: Int, to: Int) -> Score {
 // Says whether a choice is a real step from a piece, and doesn't understate its score.
 spec fn Search.is_step_from(self, choice: Choice, at: Int, piece: Piece) -> Bool {
   from = choice.before(at, @request.item_width)
-  choice.can_go_back()
+  choice.is_step()
     and piece.span.holds(from)
     and @track.is_step(from, at)
     and piece.curve.score_at(from).plus(@step_score(from, at)).is_at_most(choice.curve.score_at(at))
@@ -58,7 +58,7 @@ spec fn Search.has_every_step(self, next: [Piece], layer: [Piece]) -> Bool {
 }
 
 spec fn Search.steps_from_position(self, next: Piece, piece: Piece, from: Int) -> Bool {
-  next.applies() and next.choice().can_go_back() and every to in next.span.low..=next.span.high {
+  next.applies() and next.choice().is_step() and every to in next.span.low..=next.span.high {
     @track.pitch.holds(to - from)
       and next.choice().before(to, @request.item_width) == from
       and next.curve.score_at(to) == @score_over(piece, from, to)
@@ -66,7 +66,7 @@ spec fn Search.steps_from_position(self, next: Piece, piece: Piece, from: Int) -
 }
 
 spec fn Search.steps_by_length(self, next: Piece, piece: Piece, length: Int) -> Bool {
-  next.applies() and next.choice().can_go_back() and every to in next.span.low..=next.span.high {
+  next.applies() and next.choice().is_step() and every to in next.span.low..=next.span.high {
     piece.span.holds(to - length)
       and next.choice().before(to, @request.item_width) == to - length
       and next.curve.score_at(to)
@@ -223,7 +223,8 @@ proof fn share_follows(search: Search, piece: Piece, next: Piece) {
 
   require search.is_layer_piece(piece),
     piece.curve.shares > 0,
-    next.curve.extends(piece.curve, width)
+    next.curve.extends(piece.curve, width),
+    next.step is not :opening(_)
   require every at in next.span.low..=next.span.high {
     from = next.choice().before(at, width)
     gap = at - from - width
