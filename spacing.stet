@@ -42,6 +42,14 @@ pub fn lay_out(request: Request) -> Layout fails Problem uses nothing {
     harm.allowed_layouts_do_no_harm(request, result.positions, result.openings)
   }
 
+  // And every opening is a gap of its own, inside its range, with nothing standing in it.
+  claim if succeeds {
+    harm.has_own_gaps(request, result.gaps, result.openings)
+      and harm.leaves_openings_clear(request, result.positions, result.openings)
+  } by {
+    harm.allowed_openings_do_no_harm(request, result.positions, result.gaps, result.openings)
+  }
+
   // The gaps are the real ones, and with the items they fill the run exactly.
   claim if succeeds { rules.are_gaps_of(request, result.positions, result.gaps) }
   claim if succeeds {

@@ -1,7 +1,7 @@
 // What would go wrong on a real job, said without the formulas in rules.stet. These proofs would
 // fail if a slip in those let a bad layout count as a good one. Nothing here runs.
 import ./layout { Placement }
-import ./request { Request, Stretch }
+import ./request { Opening, Request, Stretch }
 import ./rules
 
 // No two items overlap or share a position, even across a closed run's starting point.
@@ -50,6 +50,52 @@ pub spec fn looks_the_same_backward(request: Request, positions: [Int]) -> Bool 
   }
 }
 
+// Someone who looks an opening up in the answer finds a gap of its width, that no other one has.
+pub spec fn has_own_gaps(request: Request, gaps: [Int], placements: [Placement]) -> Bool {
+  placements.size == request.openings.size and every j, placed in placements {
+    gaps.get(placed.gap_index) == request.openings[j].width
+      and every i in 0..j { placements[i].gap_index != placed.gap_index }
+  }
+}
+
+// Each unit of an opening is in its range, and no item stands in its way.
+pub spec fn leaves_openings_clear(
+  request: Request,
+  positions: [Int],
+  placements: [Placement],
+) -> Bool {
+  placements.size == request.openings.size and every i, placed in placements {
+    is_clear_opening(request, positions, request.openings[i], placed.start)
+  }
+}
+
+spec fn is_clear_opening(request: Request, positions: [Int], opening: Opening, start: Int) -> Bool {
+  lap = if request.shape is :closed { request.length } else { 0 }
+  end = start + opening.width
+  0 <= start < request.length
+    and (every unit in start..end {
+      has_unit(opening, if unit < request.length { unit } else { unit - lap })
+    })
+    and every at in positions {
+      is_beside(request, at - lap, start, end)
+        and is_beside(request, at, start, end)
+        and is_beside(request, at + lap, start, end)
+    }
+}
+
+// A unit is named by where it begins.
+spec fn has_unit(opening: Opening, unit: Int) -> Bool {
+  if opening.from <= opening.to {
+    opening.from <= unit < opening.to
+  } else {
+    unit >= opening.from or unit < opening.to
+  }
+}
+
+spec fn is_beside(request: Request, at: Int, start: Int, end: Int) -> Bool {
+  at + request.item_width <= start or end <= at
+}
+
 pub proof fn allowed_layouts_do_no_harm(
   request: Request,
   positions: [Int],
@@ -58,4 +104,35 @@ pub proof fn allowed_layouts_do_no_harm(
   require rules.makes_sense(request), rules.allows_with(request, positions, placements)
   claim has_no_overlap(request, positions) and covers_nothing_forbidden(request, positions)
   claim if request.is_symmetric { looks_the_same_backward(request, positions) }
+}
+
+pub proof fn allowed_openings_do_no_harm(
+  request: Request,
+  positions: [Int],
+  gaps: [Int],
+  placements: [Placement],
+) {
+  require rules.makes_sense(request), rules.allows_with(request, positions, placements)
+  require rules.are_gaps_of(request, positions, gaps)
+  claim has_own_gaps(request, gaps, placements)
+  claim leaves_openings_clear(request, positions, placements)
+
+  allowed_layouts_do_no_harm(request, positions, placements)
+  prove every i, placed in placements {
+    is_clear_opening(request, positions, request.openings[i], placed.start)
+  } by {
+    placed_opening_is_clear(request, positions, request.openings[i], placed)
+  }
+}
+
+proof fn placed_opening_is_clear(
+  request: Request,
+  positions: [Int],
+  opening: Opening,
+  placed: Placement,
+) {
+  require rules.is_in_order(request, positions), has_no_overlap(request, positions)
+  require rules.is_opening_sound(request, opening),
+    rules.is_placed(request, positions, opening, placed)
+  claim is_clear_opening(request, positions, opening, placed.start)
 }
