@@ -59,9 +59,12 @@ pub fn check_request(request: Request) fails Problem {
   claim succeeds == rules.makes_sense(request)
   claim if fails problem { rules.is_reason(request, problem) }
 
-  for limits in [request.gaps, request.start_limits(), request.end_limits()] {
-    if limits.min > limits.max { fail :reversed_limits(limits) }
+  all_limits = [request.gaps, request.start_limits(), request.end_limits()]
+  if all_limits.first_where(limits => limits.min > limits.max) is some(limits) {
+    fail :reversed_limits(limits)
   }
+
+  prove every i in 0..3 { all_limits[i].min <= all_limits[i].max }
 
   if request.standard_gap is some(gap) and not (request.gaps.min <= gap <= request.gaps.max) {
     fail :standard_outside_limits(gap)
