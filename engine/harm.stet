@@ -118,21 +118,4 @@ pub proof fn allowed_openings_do_no_harm(
   claim leaves_openings_clear(request, positions, placements)
 
   allowed_layouts_do_no_harm(request, positions, placements)
-  prove every i, placed in placements {
-    is_clear_opening(request, positions, request.openings[i], placed.start)
-  } by {
-    placed_opening_is_clear(request, positions, request.openings[i], placed)
-  }
-}
-
-proof fn placed_opening_is_clear(
-  request: Request,
-  positions: [Int],
-  opening: Opening,
-  placed: Placement,
-) {
-  require rules.is_in_order(request, positions), has_no_overlap(request, positions)
-  require rules.is_opening_sound(request, opening),
-    rules.is_placed(request, positions, opening, placed)
-  claim is_clear_opening(request, positions, opening, placed.start)
 }

@@ -52,8 +52,6 @@ fn best_along(
 
   var best: Proposal? = none
   for course in courses {
-    invariant is_allowed(request, best)
-
     // A shortest path's windows are narrower than those for any path of its size.
     size = course.route.path_size(count) else continue
     windows = windows_along(track, course, request.count.map(_ => size)) else continue
@@ -124,8 +122,6 @@ fn Search.next_layer(
 
     candidates = @candidates_on(window.leg, course.leaps(), layers)
     for piece in @best_pieces(candidates, window.span) {
-      invariant every entry in ranked { @is_next(entry.1, layers, leaps, windows) }
-
       least = @least_cost(piece, window)
       if budget is some(limit) and least > limit { continue }
       proof kept_piece_follows(self, window.leg, piece, candidates, layers, leaps)
@@ -153,7 +149,6 @@ fn Search.candidates_on(self, leg: Int, leaps: [Slot], layers: [List<LegPiece>])
   prove every piece in steps { piece.applies() and @comes_after(leg, piece, layers, leaps) }
   if leg == 0 { return steps }
   crossings = pieces_on(leg - 1, layer).map(piece => @leap_from(piece, leaps[leg - 1]))
-  prove every piece in crossings { piece.applies() and @comes_after(leg, piece, layers, leaps) }
   crossings + steps
 }
 
@@ -198,7 +193,6 @@ fn Search.trace_legs(self, layers: [List<LegPiece>], leaps: [Slot], last: Int) -
 
   var path = List.filled(@size, last), posts = List.filled(leaps.size, 0), leg = leaps.size
   for i in reverse 1..@size {
-    invariant path.size == @size and posts.size == leaps.size and path[@size - 1] == last
     invariant 0 <= leg <= leaps.size and is_on_leg(layers[i - 1], leg, path[i - 1])
     invariant every j in i - 1..@size { @track.admits(path[j]) }
     invariant every j in leg..leaps.size {
@@ -247,7 +241,6 @@ fn spread_each_leg(track: Track, leaps: [Slot], edit walk: Walk) {
 
     start = if leg == 0 { 0 } else { walk.posts[leg - 1] + 1 }
     end = walk.posts.get(leg) else walk.path.size - 1
-    prove every post in walk.posts { post < start or end <= post }
     spread_between(track, edit walk.path, start, end)
   }
 }

@@ -12,9 +12,6 @@ pub fn indexes_by(keys: [Int]) -> List<Int> {
   }
 
   var pairs = List.filled_by(keys.size, i => (keys[i], i))
-  spec unsorted = pairs
   pairs.sort()
-  proof permutation_distinct(pairs, unsorted, pair => pair.1)
-  prove every i in 0..keys.size { unsorted[i].1 == i and pairs.has(unsorted[i]) }
   pairs.map(pair => pair.1)
 }

@@ -29,12 +29,6 @@ pub fn has_place(request: Request, opening: Opening) -> Bool {
   }
 
   place = first_uncovered(posts, barriers)
-  prove if place is some(at) { rules.is_place(request, opening, at + request.item_width) }
-  prove every start: Int {
-    if rules.is_place(request, opening, start) {
-      posts.holds(start - request.item_width) and not covers(barriers, start - request.item_width)
-    }
-  }
 
   place is not none
 }

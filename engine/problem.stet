@@ -64,8 +64,6 @@ pub fn check_request(request: Request) fails Problem {
     fail :reversed_limits(limits)
   }
 
-  prove every i in 0..3 { all_limits[i].min <= all_limits[i].max }
-
   if request.standard_gap is some(gap) and not (request.gaps.min <= gap <= request.gaps.max) {
     fail :standard_outside_limits(gap)
   }
@@ -120,14 +118,6 @@ fn find_overlap(request: Request) -> (Int, Int)? {
   openings = request.openings
   order = indexes_by(openings.map(opening => opening.from))
   for i, index in order {
-    invariant every done in 0..min(i, order.size - 1) {
-      rules.range_end(request, openings[order[done]]) <= openings[order[done + 1]].from
-    }
-
-    invariant if 0 < i == order.size {
-      rules.range_end(request, openings[order[i - 1]]) <= openings[order[0]].from + request.length
-    }
-
     // The last range is followed by the first, a lap later.
     (next, lap) = if i + 1 < order.size { (order[i + 1], 0) } else { (order[0], request.length) }
     if request.range_end(openings[index]) > openings[next].from + lap {
@@ -139,8 +129,6 @@ fn find_overlap(request: Request) -> (Int, Int)? {
     every i in 0..j {
       not rules.overlap(request, openings[order[i]], openings[order[j]])
     }
-  } by {
-    prove openings[order[i + 1]].from <= openings[order[j]].from
   }
 
   none

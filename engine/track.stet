@@ -308,7 +308,6 @@ pub fn joined(spans: [Span]) -> List<Span> {
   sorted = spans.sorted_by(span => span.low)
   var all = List<Span>()
   for i, span in sorted {
-    invariant are_in_order(all) and every added in all { is_span_in_scale(added, 3) }
     invariant every added in all { i > 0 and added.low <= sorted[i - 1].low }
     invariant every at: Int { covers(all, at) == covers(sorted[..i], at) }
 

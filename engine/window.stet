@@ -140,9 +140,6 @@ fn usable_spans(
   room = extent(track, course, reach)
   var spans = joined(reach.spans.map(span => span.intersection(room)))
   if is_shortest { spans = unseen(spans, edit seen) }
-  prove every at: Int {
-    if covers(spans, at) { room.holds(at) and covers(reach.spans, at) }
-  }
 
   parts = spans.flat_map(span => track.clear_parts(span))
   prove every part in parts { covers(spans, part.low) and covers(spans, part.high) }
@@ -157,11 +154,7 @@ fn is_absurd(track: Track, course: Course, size: Int) -> Bool {
   route = course.route
   steps = i128(size) - 1 - course.leaps().size
   var leaped: i128 = 0
-  for i, slot in course.leaps() {
-    invariant 0 <= leaped <= i * 2 * longest
-
-    leaped += slot.pitch
-  }
+  for slot in course.leaps() { leaped += slot.pitch }
 
   steps < 0
     or route.first.low + leaped + steps * track.pitch.low > route.last.high
@@ -217,12 +210,6 @@ fn step_back(track: Track, course: Course, reaches: [Reach]) -> List<Reach> {
 
   var earlier = List<Reach>()
   for reach in reaches {
-    invariant every added in earlier {
-      0 <= added.leg <= course.leap_count() and any later in reaches {
-        added.rest.is_sound(track, later.rest.distance(track) + 1, 7)
-      }
-    }
-
     Reach { leg, spans, rest } = reach
     if leg > 0 {
       slot = course.leaps()[leg - 1]

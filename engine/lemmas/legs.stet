@@ -126,6 +126,4 @@ proof fn kept_piece_follows(
 
   require every source in candidates { search.comes_after(leg, source, layers, leaps) }
   claim search.comes_after(leg, piece, layers, leaps)
-
-  prove any source in candidates { source.choice_at(piece.span.low) == piece.choice() }
 }

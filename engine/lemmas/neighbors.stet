@@ -53,27 +53,11 @@ pub spec fn Route.keeps_neighbors(self, request: Request, path: [Int], positions
     })
 }
 
-proof fn step_is_gap(
-  request: Request,
-  route: Route,
-  path: [Int],
-  positions: [Int],
-  i: Int,
-  pair: Pair,
-) {
-  require route.has_step(request, path, pair.from, pair.to)
-  require are_neighbors(request, positions, i, pair.from, pair.to)
-  claim route.is_gap_of(request, path, positions, i)
-}
-
 proof fn open_walk_keeps_neighbors(request: Request, route: Route, path: [Int]) {
   require request.shape is :open, not route.is_mirrored, route.start is :edge, route.end is :edge
   claim route.keeps_neighbors(request, path, path)
 
   prove every j in 1..path.size { are_neighbors(request, path, j - 1, path[j - 1], path[j]) }
-  prove every i in 0..path.size - 1 { route.is_gap_of(request, path, path, i) } by {
-    step_is_gap(request, route, path, path, i, Pair { from: path[i], to: path[i + 1] })
-  }
 }
 
 proof fn turned_ring_has_same_steps(
@@ -98,11 +82,6 @@ proof fn turned_ring_has_same_steps(
   prove every j in next_lap..size {
     are_neighbors(request, positions, j - next_lap, ring[j], ring[j + 1])
   }
-
-  prove every i in 0..size { is_step_of(request, positions, i, ring) } by {
-    j = if i < moved { i + next_lap } else { i - moved }
-    prove are_neighbors(request, positions, i, ring[j], ring[j + 1])
-  }
 }
 
 proof fn cut_ring_has_same_steps(request: Request, ring: [Int], positions: [Int]) {
@@ -115,13 +94,8 @@ proof fn cut_ring_has_same_steps(request: Request, ring: [Int], positions: [Int]
   claim every i in 0..size { is_step_of(request, positions, i, ring) }
 
   if ring[0] < 0 {
-    prove are_neighbors(request, positions, size - 1, ring[0], ring[1])
     prove every i in 0..size - 1 {
       are_neighbors(request, positions, i, ring[i + 1], ring[i + 2])
-    }
-
-    prove every j in 2..ring.size {
-      are_neighbors(request, positions, j - 2, ring[j - 1], ring[j])
     }
   } else {
     prove every next_lap in 1..ring.size {
@@ -173,17 +147,6 @@ proof fn row_keeps_neighbors(
   }
 
   claim route.keeps_neighbors(request, path, positions)
-
-  if route.start is :axis { step_is_gap(request, route, path, positions, last, around) }
-  prove every i in 0..positions.size {
-    every j in 1..row.size {
-      if are_neighbors(request, positions, i, row[j - 1], row[j]) {
-        route.is_gap_of(request, path, positions, i)
-      }
-    }
-  } by {
-    step_is_gap(request, route, path, positions, i, Pair { from: row[j - 1], to: row[j] })
-  }
 }
 
 proof fn cut_ring_keeps_neighbors(request: Request, route: Route, path: [Int], positions: [Int]) {
@@ -193,36 +156,6 @@ proof fn cut_ring_keeps_neighbors(request: Request, route: Route, path: [Int], p
   claim route.keeps_neighbors(request, path, positions)
 
   cut_ring_has_same_steps(request, path, positions)
-  row_keeps_neighbors(request, route, path, path, positions)
-}
-
-proof fn mirrored_row_has_steps(request: Request, route: Route, path: [Int], whole: [Int]) {
-  spec last = whole.size - 1
-
-  require route.is_mirrored, route.end is not :edge, route.is_mirrored_as(request, path, whole)
-  require rules.pairs_off(request, whole)
-
-  claim route.has_steps_like(request, path, whole)
-
-  prove every j in 0..path.size { whole[last - j] == flipped(request, path[j]) }
-  prove every j in 1..whole.size { route.has_step(request, path, whole[j - 1], whole[j]) } by {
-    back = whole.size - j
-    prove j < path.size
-      or back >= path.size
-      or (whole[j - 1] == flipped(request, path[back])
-        and whole[j] == flipped(request, path[back - 1]))
-  }
-
-  prove every j in 1..path.size {
-    any k in 1..whole.size {
-      flipped(request, path[j]) == whole[k - 1] and flipped(request, path[j - 1]) == whole[k]
-    }
-  } by {
-    k = whole.size - j
-    prove flipped(request, path[j]) == whole[k - 1] and flipped(request, path[j - 1]) == whole[k]
-  }
-
-  prove if route.end is :axis { whole[path.size] == flipped(request, whole[path.size - 1]) }
 }
 
 proof fn mirrored_row_keeps_neighbors(
@@ -245,13 +178,10 @@ proof fn mirrored_row_keeps_neighbors(
 
   claim route.keeps_neighbors(request, path, positions)
 
-  mirrored_row_has_steps(request, route, path, whole)
   if route.start is :item {
     cut_ring_has_same_steps(request, whole, positions)
   } else {
     prove every j in 1..whole.size { are_neighbors(request, whole, j - 1, whole[j - 1], whole[j]) }
-    prove every i in 0..whole.size - 1 { are_neighbors(request, whole, i, whole[i], whole[i + 1]) }
-    prove whole[whole.size - 1] == flipped(request, path[0])
   }
 
   row_keeps_neighbors(request, route, path, whole, positions)

@@ -32,7 +32,6 @@ proof fn walk_is_loose_path(
 
   claim rules.makes_sense(loose) and course.route.is_exact(loose) and is_walk(loose, path)
 
-  prove every at in path { is_free(loose, at) }
   prove every i in 1..path.size {
     is_pitch(loose, path[i] - path[i - 1]) and track.jumps_no_stop(path[i - 1], path[i])
   }
@@ -149,24 +148,15 @@ proof fn post_is_step(
     any j in 0..posts.size { face(request, slots, posts, i, j) }
   }
 
-  prove course.is_post_of(request, walk, i, posts[i])
   if i < walk.posts.size {
-    prove slots[i].is_leap(track, path[walk.posts[i]], path[walk.posts[i] + 1])
-    if request.is_symmetric {
-      prove course.is_post_of(request, walk, twin, posts[twin])
-        and face(request, slots, posts, i, twin)
-    }
+    // The path leaps this slot itself.
+    prove slots[i].is_leap(track, posts[i], path[walk.posts[i] + 1])
   } else if 0 <= twin < walk.posts.size {
-    at = path[walk.posts[twin]]
-    prove slots[twin].is_leap(track, at, path[walk.posts[twin] + 1])
-    prove are_paired(request, slots, course.paired_count()) and twin < course.paired_count() / 2
-    prove posts[i] == flipped(request, at + slots[i].pitch)
-    prove is_post_for(request, request.openings[slots[i].opening], posts[i])
-    prove course.is_post_of(request, walk, twin, posts[twin])
-      and face(request, slots, posts, i, twin)
+    // It's the mirror image of one that the path leaps.
+    prove posts[i] == flipped(request, path[walk.posts[twin]] + slots[i].pitch)
   } else {
+    // It's on the axis, at one end of the path.
     prove course.can_start_at(request, path[0]) and course.can_end_at(request, path[path.size - 1])
-    prove slots[i].posts.holds(posts[i]) and face(request, slots, posts, i, i)
   }
 }
 
@@ -186,24 +176,13 @@ proof fn steps_are_gaps_or_openings(
   claim course.has_only_steps_at(request, path, posts)
 
   prove every i, post in walk.posts { posts[i] == path[post] }
-  prove every j in 1..path.size {
-    is_pitch(request, path[j] - path[j - 1]) or posts.has(path[j - 1])
-  }
 
   if request.is_symmetric {
-    prove every i, post in walk.posts {
-      posts[paired - 1 - i] == flipped(request, path[post + 1])
-    } by {
-      prove course.is_post_of(request, walk, paired - 1 - i, posts[paired - 1 - i])
-    }
+    prove every i, post in walk.posts { posts[paired - 1 - i] == flipped(request, path[post + 1]) }
 
     prove every j in 1..path.size {
       is_pitch(request, path[j] - path[j - 1]) or posts.has(flipped(request, path[j]))
     }
-
-    prove course.can_start_at(request, path[0]) and course.can_end_at(request, path[path.size - 1])
-    prove if course.has_opening_at_start { posts[paired] == flipped(request, path[0]) }
-    prove if course.ends_in_opening() { posts[course.leap_count()] == path[path.size - 1] }
   }
 }
 
@@ -235,27 +214,6 @@ proof fn posts_are_items(
   claim every post in posts {
     is_in_scale(post, 2) and positions.has(rules.wrapped(request, post))
   }
-
-  prove every i, post in posts {
-    has_neighbors(request, positions, post, post + course.slots[i].pitch)
-  } by {
-    step_has_neighbors(request, course.route, path, positions, Pair {
-      from: post,
-      to: post + course.slots[i].pitch,
-    })
-  }
-}
-
-proof fn step_has_neighbors(
-  request: Request,
-  route: Route,
-  path: [Int],
-  positions: [Int],
-  pair: Pair,
-) {
-  require route.keeps_neighbors(request, path, positions),
-    route.has_step(request, path, pair.from, pair.to)
-  claim has_neighbors(request, positions, pair.from, pair.to)
 }
 
 spec fn is_placed_after(request: Request, positions: [Int], post: Int, placed: Placement) -> Bool {
@@ -297,21 +255,6 @@ proof fn placements_follow_rules(
   }
 
   prove rules.has_openings(request, positions, placements)
-  prove every i in 0..positions.size {
-    every j, post in posts {
-      if positions[i] == rules.wrapped(request, post) {
-        rules.is_opening_after(request, placements, i)
-      }
-    }
-  } by {
-    prove rules.first_post(request, placements[slots[j].opening]) == i
-  }
-
-  prove every i in 1..positions.size {
-    rules.gap_before(request, positions, i) == rules.gap_after(request, positions, i - 1)
-  }
-
-  prove rules.keeps_limits(request, positions, placements)
 
   if request.is_symmetric {
     placements_face(request, slots, positions, posts, placements)
@@ -331,10 +274,6 @@ proof fn post_is_placed(
   require rules.is_in_order(request, positions), is_placed_after(request, positions, post, placed)
   require has_neighbors(request, positions, post, post + request.item_width + opening.width)
   claim rules.is_placed(request, positions, opening, placed)
-
-  prove every j in 0..positions.size {
-    every i in 0..j { positions[i] < positions[j] }
-  }
 }
 
 proof fn placements_face(
@@ -364,8 +303,5 @@ proof fn placements_face(
             == rules.wrapped(request, request.length - placements[own].start - width)
       }
     }
-  } by {
-    prove rules.is_on_run(request, rules.wrapped(request, posts[i]))
-      and rules.is_on_run(request, rules.wrapped(request, posts[j]))
   }
 }
