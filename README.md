@@ -79,12 +79,17 @@ The rules are written out in engine/rules.stet, and the claims are on `lay_out`.
 
 **Proved,** for every request:
 - The call ends, with a layout or a `Problem`. It doesn't overflow or panic.
-- A request with a mistake is always refused. Any other gets a layout if it has one at all.
-- Every required position is used, no item touches a forbidden stretch or overlaps another, every gap is within its limits, and the count and the symmetry are as you asked.
+- A request with a mistake is always refused.
+- Every required position is used, no item touches a forbidden stretch or overlaps another, and the count and the symmetry are as you asked.
+- Every opening is a gap of its own between two items, exactly as wide as you asked, inside its range, and where the answer says it is. In a symmetric layout, its mirror image is itself or another that you listed.
+- Every other gap is within its limits.
 - The gaps are the real distances between the positions, and gaps plus items equal the run's length.
+- A mistake is always reported as one that your request really has. `:required_is_forbidden` names a required item and a stretch that touch. `:opening_has_no_place` names an opening that has none, and is only for when there's no such pair. `:nothing_fits` is only for when there's neither.
+
+**Proved** for a request with no openings, and **only tested** for one that has some:
+- A request without mistakes gets a layout if it has one at all, so `:nothing_fits` is true.
 - No layout has fewer items than the one that you get, unless you set the count.
 - No layout with that count has more standard gaps, and none with as many has a smaller sum of squared gaps.
-- A `Problem` is true. A mistake is always reported as one that your request really has. `:required_is_forbidden` names a required item and a stretch that touch, and `:nothing_fits` is only for when there's no such pair.
 
 **Where the proofs stop:**
 - They take the spec to mean what NOTES.md says, such as that sharing an edge is touching.
@@ -94,23 +99,27 @@ The rules are written out in engine/rules.stet, and the claims are on `lay_out`.
 **Checked on every call:** the finished layout is measured against the rules once more. That check is proved to pass.
 
 **Only tested:**
-- Which of several equally good layouts you get. That covers how regularly the spare units are spread, where the gaps that aren't standard go, how a closed run is turned, and that the order of your lists makes no difference. These are tried on generated requests.
+- Which of several equally good layouts you get. That covers how regularly the spare units are spread, where the gaps that aren't standard go, how a closed run is turned, where an opening goes if several places are as good, and that the order of your lists makes no difference. These are tried on generated requests.
 - The wording of each `Problem`.
 
-If a request has several mistakes, nothing says which of them is named.
+If a request has several mistakes, or several openings with no place, nothing says which of them is named.
 
-As a check on engine/rules.stet itself, the tests also compare small runs with a model that tries every layout, and longer ones, symmetric or not, with models that work unit by unit.
+As a check on engine/rules.stet itself, the tests also compare small runs with a model that tries every layout, and longer ones, symmetric or not, with models that work unit by unit. Those models try every place for the openings too, and they're what tests that a layout with openings is the best, and that none was missed.
 
 ## Speed
 Time and memory depend on the number of items and obstacles, and hardly at all on the unit. Two kinds of request get slow much faster than they get long:
-- **A closed run with no required position,** unless it's symmetric, is searched once for each stretch. If you know where any one item goes, require it.
-- **A set count** can take four times the time and memory for twice the items. With a standard gap, that's so even if nothing is in the way.
+- **A closed run with no required position,** unless it's symmetric, is searched once for each stretch and each opening. If you know where any one item goes, require it. A fixed opening does as well.
+- **A set count** can take four times the time and memory for twice the items. With a standard gap, that's so even if nothing is in the way, and required positions or fixed openings make it slower still.
 
 These fences have an obstacle every 50 m, except where it says otherwise:
 
 | Job | Items | Time |
 |-|-:|-:|
 | 100 km, open | 40,000 | 0.7 s |
+| 2 km, open, with 10 openings that each slide 20 m | 800 | 0.01 s |
+| The same, with a set count and a standard gap | 800 to 1,500 | 0.1 to 3 s |
+| The same, with 5 required positions too | 1,000 to 1,500 | up to 80 s or more, and nearly that with no openings |
+| 100 km, open, with 500 such openings | 40,000 | 0.7 s |
 | 10 km, closed, with no required position | 4,000 | 4 s |
 | 40 km, closed, with no required position | 16,000 | 110 s |
 | 40 km, closed, with one required position | 16,000 | 0.3 s |
@@ -121,4 +130,4 @@ These fences have an obstacle every 50 m, except where it says otherwise:
 | The same, closed, with no required position | 2,000 | 90 s or more |
 | 16 km, with a set count, a standard gap and no obstacles | 8,000 | 16 s, and 1.6 GB |
 
-Nothing is refused for its size. If requests come from strangers, bound the number of items (`count`, or about one for each `item_width + gaps.max` of the length) and the two lists, and give the call a time limit too. A closed run of only 300 items and 300 stretches, with a set count and a standard gap, can take 17 s or more.
+Nothing is refused for its size. If requests come from strangers, bound the number of items (`count`, or about one for each `item_width + gaps.max` of the length) and the three lists, and give the call a time limit too. A closed run of only 300 items and 300 stretches, with a set count and a standard gap, can take 17 s or more.
