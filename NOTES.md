@@ -1,8 +1,8 @@
 # Notes
 
 ## Open questions about the spec
-- **Can one item be both of an opening's posts?** We say yes, on a closed run that has no other item, since that item is already its own neighbor across an ordinary gap.
-- **Does an opening need a listed mirror image even if it's as wide as an ordinary gap may be?** We say yes, so a symmetric layout never has a gate that faces a panel.
+- **Is a stretch too wide if it's longer than `gaps` allows, but an opening or an end gap could hold it, or it's wholly past the run's end?** We say no, since no ordinary gap has to cross it. Refusing a drive that lies inside a gate would break rule 7, and blaming it when something else is wrong would break rule 9.
+- **Is a long stretch too wide if it covers an end of an open run, and the end gap can't hold it?** We say yes, since it does rule out every layout. It's given its whole length plus 2, though it's a larger end gap that would help.
 
 ## Rules that must always hold
 1. There's an item at every position that I required.
@@ -14,6 +14,8 @@
 7. I'm only refused when there's no layout, or I made a mistake.
 8. No layout with that count is more even, or has more standard gaps if I asked for those, wherever the openings could go.
 9. The reason that I'm given for a refusal is true.
+10. A stretch that's named as too wide is one that I listed, and the order of my list doesn't change which.
+11. The gap that's given with it is its length plus 2, exactly.
 
 ## Other rules that a user would notice
 - An item touches a forbidden stretch even if they only share an edge, so at least one unit is left between them.
@@ -38,8 +40,16 @@
 - An opening is one gap between neighboring items, its *posts*. It's never an open run's start gap or end gap. The gap limits don't apply to it, and it counts toward neither evenness nor the standard.
 - It may reach the edges of its range. On a closed run, a range whose `from` is above its `to` passes over the starting point, and one from 0 to the length doesn't.
 - Posts are ordinary items. They're in the count, may be required ones, may lie outside the range, and keep clear of forbidden stretches. Two openings may share one.
+- A closed run's only item may be both posts of an opening.
 - A forbidden stretch may lie inside an opening. A required item may not.
-- In a symmetric layout, an opening's mirror image is itself, or another opening that was listed. None is ever added.
+- In a symmetric layout, an opening's mirror image is itself, or another opening that was listed. None is ever added. That's so even if it's as wide as an ordinary gap may be, so a gate never faces a panel.
 - The order of the list moves no item and no opening. Spare units are spread on each side of an opening by itself.
 - These are mistakes, and the refusal names the opening: a width of 0, a range shorter than the width, a reversed range on an open run, a range past the run's length, and two ranges that share more than an edge (it names both). So listing an opening twice is a mistake.
 - An opening has *no place* if, everywhere in its range, a post would be off the run or touch a forbidden stretch, or a required position would lie strictly between its posts' positions. Mirror images don't count toward that. Such an opening is named instead of saying that nothing fits, but after any mistake or required item that's forbidden.
+
+### Stretches that are too wide
+- Crossing a stretch takes a gap of its length plus 2. On a closed run, one that passes over the starting point is measured that way around.
+- A stretch is *too wide* if that's more than `gaps.max`, unless it's wholly past an open run's end or another kind of gap could hold it. That's an opening within its range, or an end gap within its maximum, with the items beside it on the run. The one gap of a run with no items counts too.
+- Each stretch is judged by itself, whatever the count, the symmetry, the required positions and the other stretches. Those that only block the way together, or with their mirror images, get "nothing fits".
+- If several are too wide, the one with the lowest `from` is named, and of those the one with the lowest `to`.
+- A mistake, a required item that's forbidden and an opening with no place are all reported first.
