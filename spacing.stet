@@ -81,7 +81,10 @@ pub fn lay_out(request: Request) -> Layout fails Problem uses nothing {
   // The reason that's given for a refusal is true, and a mistake is always called one.
   claim if fails problem { rules.is_reason(request, problem) }
   claim if not rules.makes_sense(request) {
-    never fails :nothing_fits | :required_is_forbidden(_, _) | :opening_has_no_place(_)
+    never fails :nothing_fits
+      | :required_is_forbidden(_, _)
+      | :opening_has_no_place(_)
+      | :stretch_too_wide(_, _)
   }
 
   // Every call ends with a layout or a refusal. The only recursion halves a list each time.

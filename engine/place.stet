@@ -12,9 +12,7 @@ pub fn has_place(request: Request, opening: Opening) -> Bool {
   claim result == rules.has_place(request, opening)
 
   pitch = request.item_width + opening.width
-  var posts = request.first_posts(opening)
-  if request.shape is :open { posts = posts.from(0).up_to(request.mirror(pitch)) }
-
+  posts = first_posts_on_run(request, opening)
   blocked = blocked_spans(request)
   barriers = barriers_for(blocked, leaps_over_required(request, pitch), pitch)
   prove every at: Int {
@@ -31,6 +29,13 @@ pub fn has_place(request: Request, opening: Opening) -> Bool {
   place = first_uncovered(posts, barriers)
 
   place is not none
+}
+
+// The positions of an opening's first post that keep it in its range, and both posts on the run.
+pub fn first_posts_on_run(request: Request, opening: Opening) -> Span {
+  posts = request.first_posts(opening)
+  if request.shape is :closed { return posts }
+  posts.from(0).up_to(request.mirror(request.item_width + opening.width))
 }
 
 // The positions of a first post that's blocked, whose second post is, or that jumps a required one.

@@ -1,4 +1,5 @@
 // Why a request has no layout.
+import ./crossing { first_too_wide, gap_to_cross }
 import ./order { indexes_by }
 import ./place { has_place }
 import ./request { Limits, Opening, Request, Stretch }
@@ -20,6 +21,7 @@ pub type Problem =
   // The request makes sense, but can't be met.
   | required_is_forbidden(Int, Stretch)
   | opening_has_no_place(Opening)
+  | stretch_too_wide(Stretch, Int)  // The number is the gap that it takes to cross it.
   | nothing_fits
 
 Problem is Shown {
@@ -41,6 +43,8 @@ Problem is Shown {
       :required_is_forbidden(at, stretch) =>
         "the item required at {at} would touch {describe(stretch)}"
       :opening_has_no_place(opening) => "there's no place for {describe_opening(opening)}"
+      :stretch_too_wide(stretch, gap) =>
+        "{describe(stretch)} is too wide to cross, and needs a gap of {gap}"
       :nothing_fits => "no layout meets all of the request"
     }
   }
@@ -90,7 +94,10 @@ pub fn check_request(request: Request) fails Problem {
 fn check_openings(request: Request) fails Problem {
   claim succeeds == (rules.are_openings_sound(request) and rules.are_ranges_apart(request))
   claim if fails problem { rules.is_reason(request, problem) }
-  claim never fails :nothing_fits | :required_is_forbidden(_, _) | :opening_has_no_place(_)
+  claim never fails :nothing_fits
+    | :required_is_forbidden(_, _)
+    | :opening_has_no_place(_)
+    | :stretch_too_wide(_, _)
 
   for opening in request.openings {
     if opening.width == 0 { fail :opening_has_no_width(opening) }
@@ -148,7 +155,8 @@ pub fn explain(request: Request) -> Problem {
     if not has_place(request, opening) { return :opening_has_no_place(opening) }
   }
 
-  :nothing_fits
+  stretch = first_too_wide(request) else return :nothing_fits
+  :stretch_too_wide(stretch, gap_to_cross(request, stretch))
 }
 
 fn find_forbidden_item(request: Request) -> (Int, Stretch)? {

@@ -59,8 +59,12 @@ internal fn Request.is_on_run(self, at: Int) -> Bool {
 
 // The distances from the starting point at which an item would touch a stretch.
 internal fn Request.blocked_by(self, stretch: Stretch) -> List<Span> {
-  end = if stretch.to < stretch.from { stretch.to + @length } else { stretch.to }
-  @on_every_lap(Span { low: stretch.from - @item_width, high: end })
+  @on_every_lap(Span { low: stretch.from - @item_width, high: @stretch_end(stretch) })
+}
+
+// Where a stretch ends, which is on the next lap if it passes over the starting point.
+internal fn Request.stretch_end(self, stretch: Stretch) -> Int {
+  if stretch.to < stretch.from { stretch.to + @length } else { stretch.to }
 }
 
 // Where an opening's range ends, which is on the next lap if it passes over the starting point.

@@ -102,9 +102,15 @@ pub spec fn is_reason(request: Request, problem: Problem) -> Bool {
       and is_nothing_required_forbidden(request)
       and request.openings.has(opening)
       and not has_place(request, opening)
+    :stretch_too_wide(stretch, gap) => makes_sense(request)
+      and is_nothing_required_forbidden(request)
+      and (every opening in request.openings { has_place(request, opening) })
+      and is_first_too_wide(request, stretch)
+      and gap == stretch_length(request, stretch) + 2
     :nothing_fits => makes_sense(request)
       and is_nothing_required_forbidden(request)
-      and every opening in request.openings { has_place(request, opening) }
+      and (every opening in request.openings { has_place(request, opening) })
+      and is_none_too_wide(request)
   }
 }
 
@@ -137,6 +143,69 @@ pub spec fn has_required_between(request: Request, first: Int, second: Int) -> B
   any at in request.required {
     first < at - lap < second or first < at < second or first < at + lap < second
   }
+}
+
+pub spec fn is_none_too_wide(request: Request) -> Bool {
+  every stretch in request.forbidden { not is_too_wide(request, stretch) }
+}
+
+pub spec fn is_first_too_wide(request: Request, stretch: Stretch) -> Bool {
+  request.forbidden.has(stretch)
+    and is_too_wide(request, stretch)
+    and every other in request.forbidden {
+      if is_too_wide(request, other) {
+        stretch.from < other.from or (stretch.from == other.from and stretch.to <= other.to)
+      }
+    }
+}
+
+// Says whether no kind of gap that the request allows could hold a stretch.
+pub spec fn is_too_wide(request: Request, stretch: Stretch) -> Bool {
+  stretch_length(request, stretch) + 2 > request.gaps.max
+    and not (request.shape is :open and fits_at_an_end(request, stretch))
+    and every opening in request.openings { not fits_in_opening(request, stretch, opening) }
+}
+
+pub spec fn stretch_length(request: Request, stretch: Stretch) -> Int {
+  is_across_start = request.shape is :closed and stretch.from > stretch.to
+  if is_across_start {
+    request.length - stretch.from + stretch.to
+  } else {
+    stretch.to - stretch.from
+  }
+}
+
+// It's past the end, or in the only gap of a run with no items, or in a start gap or an end gap
+// that leaves room for an item.
+spec fn fits_at_an_end(request: Request, stretch: Stretch) -> Bool {
+  largest_start = (request.start_gap else request.gaps).max
+  largest_end = (request.end_gap else request.gaps).max
+  room = request.length - request.item_width
+  stretch.from > request.length
+    or (request.length <= largest_start and request.length <= largest_end)
+    or stretch.to < min(largest_start, room)
+    or request.length - stretch.from < min(largest_end, room)
+}
+
+// On a closed run, the opening may reach past the starting point to the stretch.
+pub spec fn fits_in_opening(request: Request, stretch: Stretch, opening: Opening) -> Bool {
+  length = stretch_length(request, stretch)
+  can_hold(request, opening, stretch.from, length)
+    or (request.shape is :closed
+      and can_hold(request, opening, stretch.from + request.length, length))
+}
+
+// The opening is wide enough, and can reach past both edges of the `length` units after `from`.
+spec fn can_hold(request: Request, opening: Opening, from: Int, length: Int) -> Bool {
+  is_open = request.shape is :open
+  low = if is_open { max(opening.from, request.item_width) } else { opening.from }
+  high = if is_open {
+    min(opening.to, request.length - request.item_width)
+  } else {
+    range_end(request, opening)
+  }
+
+  length + 2 <= opening.width <= high - low and low < from and from + length < high
 }
 
 pub spec fn is_required(request: Request, at: Int) -> Bool {

@@ -42,7 +42,11 @@ test "the end gaps take what the limits leave" {
 }
 
 test "an obstacle that's wider than any gap leaves no layout" {
-  expect lay_out(Request { ..shelf, forbidden: [Stretch { from: 40, to: 69 }] }) fails :nothing_fits
+  expect lay_out(Request {
+    ..shelf,
+    forbidden: [Stretch { from: 40, to: 69 }],
+  }) fails :stretch_too_wide(Stretch { from: 40, to: 69 }, 31)
+
   expect lay_out(Request { ..shelf, forbidden: [Stretch { from: 40, to: 68 }] }).gaps.has(30)
 }
 

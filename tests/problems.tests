@@ -41,6 +41,11 @@ test "a required item that touches a stretch is named" {
     == "the item required at 48 would touch the forbidden stretch from 50 to 55"
 }
 
+test "a stretch that's too wide is named, with the gap that it needs" {
+  expect message(Request { ..shelf, forbidden: [Stretch { from: 30, to: 70 }] })
+    == "the forbidden stretch from 30 to 70 is too wide to cross, and needs a gap of 42"
+}
+
 test "required items that are too close don't fit" {
   expect message(Request { ..shelf, required: [40, 52] }) == "it fits"
   expect message(Request { ..shelf, required: [40, 51] }) == "no layout meets all of the request"

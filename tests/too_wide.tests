@@ -1,0 +1,142 @@
+// Which stretch is named as too wide to cross.
+import spacing { Limits, Opening, Request, Stretch, lay_out }
+
+const flush = Limits { min: 0, max: 0 }
+const rails = Limits { min: 900, max: 2_400 }
+const ring = Request { length: 12_000, shape: :closed, item_width: 100, gaps: rails }
+
+const fence = Request {
+  length: 20_000,
+  item_width: 100,
+  gaps: rails,
+  start_gap: flush,
+  end_gap: flush,
+}
+
+const pond = Stretch { from: 8_000, to: 11_000 }
+
+fn stretch(from: Int, to: Int) -> Stretch { Stretch { from, to } }
+
+fn up_to(max: Int) -> Limits { Limits { min: 0, max } }
+
+fn expect_named(request: Request, expected: Stretch, expected_gap: Int) {
+  expect lay_out(request) fails :stretch_too_wide(_, _)
+  _ = lay_out(request) catch problem { expect problem == :stretch_too_wide(expected, expected_gap) }
+}
+
+// The request has a layout, and no stretch is blamed when its count is what leaves none.
+fn expect_harmless(request: Request) {
+  _ = lay_out(request)
+  expect lay_out(Request { ..request, count: 1_000 }) fails :nothing_fits
+}
+
+test "a pond is named with the gap that it needs, whatever the count or the symmetry" {
+  plain = each(fence, Request { ..fence, count: 10 }, Request { ..fence, is_symmetric: true })
+  expect_named(Request { ..plain, forbidden: [pond] }, pond, 3_002)
+}
+
+test "a stretch is too wide once it needs a unit more than the largest gap" {
+  positions = lay_out(Request { ..fence, forbidden: [stretch(8_000, 10_398)] }).positions
+  expect positions.size == 10 and positions.has(7_899) and positions.has(10_399)
+
+  wider = stretch(8_000, 10_399)
+  expect_named(Request { ..fence, forbidden: [wider] }, wider, 2_401)
+}
+
+test "a stretch over a closed run's starting point is measured that way around" {
+  across = stretch(11_000, 2_000)
+  expect_named(Request { ..ring, forbidden: [across] }, across, 3_002)
+  expect_harmless(Request { ..ring, forbidden: [stretch(11_000, 1_398)] })
+}
+
+test "of several that are too wide, the lowest from is named, and then the lowest to" {
+  first = stretch(3_000, 5_500)
+  var forbidden: List<Stretch> = [stretch(14_000, 17_000), first]
+  if each(false, true) { forbidden.push(stretch(3_000, 6_000)) }
+  if each(false, true) { forbidden.reverse() }
+  expect_named(Request { ..fence, forbidden }, first, 2_502)
+}
+
+test "a stretch over the starting point is ranked by its from, as it was listed" {
+  first = stretch(3_000, 5_500)
+  expect_named(Request { ..ring, forbidden: [stretch(11_000, 2_000), first] }, first, 2_502)
+}
+
+test "no stretch is named if each could be crossed by itself" {
+  expect lay_out(
+    each(
+      Request { ..fence, forbidden: [stretch(8_000, 9_500), stretch(9_400, 11_000)] },
+      Request { ..fence, forbidden: [stretch(7_100, 7_900)], count: 5 },
+      Request { ..fence, forbidden: [stretch(8_000, 10_000)], is_symmetric: true },
+    )
+  ) fails :nothing_fits
+}
+
+test "a mistake, a required item that's forbidden and an opening with no place come first" {
+  request = Request { ..fence, forbidden: [pond] }
+  expect lay_out(Request { ..request, standard_gap: 9 }) fails :standard_outside_limits(9)
+  expect lay_out(Request { ..request, required: [9_000] }) fails :required_is_forbidden(
+    9_000,
+    Stretch { from: 8_000, to: 11_000 },
+  )
+
+  gate = Opening { width: 1_000, from: 2_000, to: 3_000 }
+  expect lay_out(Request {
+    ..request,
+    required: [2_500],
+    openings: [gate],
+  }) fails :opening_has_no_place(Opening { width: 1_000, from: 2_000, to: 3_000 })
+}
+
+test "a stretch that an opening can hold isn't too wide" {
+  bridge = Opening { width: 3_002, from: each(7_999, 3_000), to: each(11_001, 13_000) }
+  request = Request { ..fence, forbidden: [pond], openings: [bridge] }
+  expect_harmless(request)
+
+  marsh = stretch(14_000, 17_000)
+  expect_named(Request { ..request, forbidden: [pond, marsh] }, marsh, 3_002)
+}
+
+test "an opening that's too narrow for a stretch, or can't reach past it, doesn't excuse it" {
+  gate = each(
+    Opening { width: 3_001, from: 1_000, to: 19_000 },
+    Opening { width: 4_000, from: 1_000, to: 11_000 },
+    Opening { width: 4_000, from: 8_000, to: 19_000 },
+  )
+
+  expect_named(Request { ..fence, forbidden: [pond], openings: [gate] }, pond, 3_002)
+}
+
+test "an opening doesn't excuse a stretch if a post beside it would be off the run" {
+  gate = Opening { width: 4_000, from: 0, to: 20_000 }
+  edge = each(stretch(100, 3_100), stretch(16_900, 19_900))
+  expect_named(Request { ..fence, forbidden: [edge], openings: [gate] }, edge, 3_002)
+}
+
+test "an opening over a closed run's starting point can hold a stretch on either side of it" {
+  bridge = Opening { width: 3_002, from: 8_000, to: 4_000 }
+  water = each(stretch(8_500, 11_500), stretch(11_000, 2_000), stretch(500, 3_500))
+  expect_harmless(Request { ..ring, forbidden: [water], openings: [bridge] })
+}
+
+test "a stretch is only too wide for the start gap if that can't reach past it" {
+  bank = stretch(500, 3_500)
+  expect_harmless(Request { ..fence, forbidden: [bank], start_gap: up_to(3_501) })
+  expect_named(Request { ..fence, forbidden: [bank], start_gap: up_to(3_500) }, bank, 3_002)
+}
+
+test "the end gap only has to hold the part of a stretch that's on the run" {
+  lake = stretch(19_000, 25_000)
+  expect_harmless(Request { ..fence, forbidden: [lake], end_gap: up_to(1_001) })
+  expect_named(Request { ..fence, forbidden: [lake], end_gap: up_to(1_000) }, lake, 6_002)
+}
+
+test "a stretch that's past the end, or on a run that needs no items, isn't too wide" {
+  expect_harmless(Request { ..fence, forbidden: [stretch(each(20_001, 30_000), 40_000)] })
+  expect_harmless(Request { ..ring, shape: :open, length: 2_400, forbidden: [stretch(0, 9_000)] })
+}
+
+test "the gap that's needed may be more than a Distance can hold" {
+  sea = stretch(0, 1_000_000_000_000_000)
+  expect_named(Request { ..fence, forbidden: [sea] }, sea, 1_000_000_000_000_002)
+}
