@@ -172,4 +172,42 @@ fn covers(request: Request, stretch: Stretch, point: Int) -> Bool {
   })
 }
 
+// Measures from a unit before a stretch to a unit after it.
+pub fn gap_to_cross(request: Request, stretch: Stretch) -> Int {
+  if stretch.from <= stretch.to { return (stretch.to + 1) - (stretch.from - 1) }
+  request.length - (stretch.from - 1) + (stretch.to + 1)
+}
+
+// Says whether a stretch is too long for an ordinary gap, and no other gap that's tried holds it.
+pub fn is_too_wide(request: Request, stretch: Stretch) -> Bool {
+  needed = gap_to_cross(request, stretch)
+  if needed <= request.gaps.max { return false }
+
+  length = request.length
+  width = request.item_width
+  if request.shape is :open {
+    start_max = (request.start_gap else request.gaps).max
+    end_max = (request.end_gap else request.gaps).max
+    if stretch.from > length or (length <= start_max and length <= end_max) { return false }
+    for at in 0..=length - width {
+      if at <= start_max and stretch.to < at { return false }
+      if length - (at + width) <= end_max and at + width < stretch.from { return false }
+    }
+  }
+
+  for opening in request.openings {
+    for start in 0..length {
+      if not is_filled_by(request, opening, start, opening.width) { continue }
+      if request.shape is :open and (start < width or start + opening.width + width > length) {
+        continue
+      }
+
+      spare = on_run(request, stretch.from - 1 - start)
+      if 0 <= spare and spare + needed <= opening.width { return false }
+    }
+  }
+
+  true
+}
+
 pub fn is_within(gap: Int, limits: Limits) -> Bool { limits.min <= gap <= limits.max }

@@ -1,5 +1,8 @@
 // Which stretch is named as too wide to cross.
-import spacing { Limits, Opening, Request, Stretch, lay_out }
+import random { Rng }
+import spacing { Limits, Opening, Problem, Request, Stretch, lay_out }
+import ./model
+import ./samples { small_request, tiny_request, with_openings }
 
 const flush = Limits { min: 0, max: 0 }
 const rails = Limits { min: 900, max: 2_400 }
@@ -19,9 +22,13 @@ fn stretch(from: Int, to: Int) -> Stretch { Stretch { from, to } }
 
 fn up_to(max: Int) -> Limits { Limits { min: 0, max } }
 
-fn expect_named(request: Request, expected: Stretch, expected_gap: Int) {
-  expect lay_out(request) fails :stretch_too_wide(_, _)
-  _ = lay_out(request) catch problem { expect problem == :stretch_too_wide(expected, expected_gap) }
+fn problem_of(request: Request) -> Problem? {
+  _ = lay_out(request) catch problem { return problem }
+  none
+}
+
+fn expect_named(request: Request, named: Stretch, gap: Int) {
+  expect problem_of(request) == Problem.stretch_too_wide(named, gap)
 }
 
 // The request has a layout, and no stretch is blamed when its count is what leaves none.
@@ -139,4 +146,35 @@ test "a stretch that's past the end, or on a run that needs no items, isn't too 
 test "the gap that's needed may be more than a Distance can hold" {
   sea = stretch(0, 1_000_000_000_000_000)
   expect_named(Request { ..fence, forbidden: [sea] }, sea, 1_000_000_000_000_002)
+}
+
+// The other samples' stretches are short. These have any length, and may be past an open run's end.
+fn request_with_long_stretches(edit rng: Rng) -> Request {
+  var request = if rng.below(2) == 0 { tiny_request(edit rng) } else { small_request(edit rng) }
+  if rng.below(2) == 0 { request = with_openings(edit rng, request, 2) }
+  for _ in 0..=rng.below(2) {
+    from = rng.below(request.length + 1)
+    request.forbidden.push(match request.shape {
+      :open => stretch(from + rng.below(2), from + 1 + rng.below(request.length + 1))
+      :closed => stretch(from, rng.below(request.length + 1))
+    })
+  }
+
+  request
+}
+
+test "a stretch is named just when trying every gap finds none that holds it" (seed: u64) {
+  var rng = random.new(seed)
+  for _ in 0..50 {
+    var request = request_with_long_stretches(edit rng)
+    stuck = request.forbidden.filter(listed => model.is_too_wide(request, listed))
+    first = stuck.sorted_by(listed => (listed.from, listed.to)).first()
+    rng.shuffle(edit request.forbidden)
+    match problem_of(request) {
+      some(:stretch_too_wide(named, gap)) =>
+        expect first == named and gap == model.gap_to_cross(request, named)
+      none | some(:nothing_fits) => expect stuck.is_empty()
+      some(other) => expect other is :required_is_forbidden(_, _) | :opening_has_no_place(_)
+    }
+  }
 }
