@@ -6,6 +6,7 @@ import ./engine/count { choose_count }
 import ./engine/course { courses_for }
 import ./engine/harm
 import ./engine/layout { checked_layout }
+import ./engine/lemmas/crossing { too_wide_blocks_every_layout }
 import ./engine/problem { check_request, explain }
 import ./engine/request as requests
 import ./engine/route { routes_for, track_for }
@@ -85,6 +86,15 @@ pub fn lay_out(request: Request) -> Layout fails Problem uses nothing {
       | :required_is_forbidden(_, _)
       | :opening_has_no_place(_)
       | :stretch_too_wide(_, _)
+  }
+
+  // A stretch that counts as too wide is always refused, and really leaves no layout by itself.
+  claim every stretch in request.forbidden {
+    if rules.makes_sense(request) and rules.is_too_wide(request, stretch) {
+      fails and harm.blocks_every_layout(request, stretch)
+    }
+  } by {
+    too_wide_blocks_every_layout(request, stretch)
   }
 
   // Every call ends with a layout or a refusal. The only recursion halves a list each time.

@@ -96,6 +96,22 @@ spec fn is_beside(request: Request, at: Int, start: Int, end: Int) -> Bool {
   at + request.item_width <= start or end <= at
 }
 
+// Someone who moves the stretch that's blamed hasn't done so for nothing. With any count, and no
+// other obstacle, every layout that has the right gaps and openings would have an item touching it.
+pub spec fn blocks_every_layout(request: Request, stretch: Stretch) -> Bool {
+  every rival: rules.PlacedRival {
+    if is_well_spaced(request, rival.positions, rival.placements) {
+      any at in rival.positions { rules.touches(request, at, stretch) }
+    }
+  }
+}
+
+pub spec fn is_well_spaced(request: Request, positions: [Int], placements: [Placement]) -> Bool {
+  rules.is_in_order(request, positions)
+    and rules.has_openings(request, positions, placements)
+    and rules.keeps_limits(request, positions, placements)
+}
+
 pub proof fn allowed_layouts_do_no_harm(
   request: Request,
   positions: [Int],

@@ -10,6 +10,9 @@ pub spec data Rival { positions: List<Int> }
 // The same, with any list of gaps.
 pub spec data MeasuredRival { positions: List<Int>, gaps: List<Int> }
 
+// The same, with any places for the openings.
+pub spec data PlacedRival { positions: List<Int>, placements: List<Placement> }
+
 // Says whether a request is free of mistakes. It may still have no layout.
 pub spec fn makes_sense(request: Request) -> Bool {
   request.gaps.min <= request.gaps.max
