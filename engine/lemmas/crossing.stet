@@ -36,6 +36,7 @@ proof fn avoided_is_not_too_wide(
   if 0 < next <= last {
     gap_holds(request, positions, placements, stretch, next - 1, stretch.from)
   } else if request.shape is :closed {
+    // It's in the last gap, and on the next lap if it's before the first item.
     lap = if next == 0 { request.length } else { 0 }
     gap_holds(request, positions, placements, stretch, last, stretch.from + lap)
   }
@@ -58,9 +59,4 @@ proof fn gap_holds(
   require from + rules.stretch_length(request, stretch)
     < positions[i] + request.item_width + rules.gap_after(request, positions, i)
   claim not rules.is_too_wide(request, stretch)
-
-  if placements.find_where(placed => rules.first_post(request, placed) == i) is some(j) {
-    prove rules.is_placed(request, positions, request.openings[j], placements[j])
-    prove rules.fits_in_opening(request, stretch, request.openings[j])
-  }
 }
