@@ -3,6 +3,7 @@ import random
 import spacing { Limits, Opening, Request, Stretch, lay_out }
 
 data WrongCount { job: Text, count: Int }
+data WrongStretch { named: Stretch, gap: Int }
 
 // A fence in millimeters, with a drain somewhere in each 50 m.
 fn fence(meters: Int) -> Request {
@@ -35,6 +36,20 @@ fn time(job: Str, request: Request, expected_count: Int) {
   if count != expected_count { fail WrongCount { job, count } }
 }
 
+// Lists a pond after all of a fence's drains.
+fn time_refusal(job: Str, request: Request) {
+  pond = Stretch { from: 199_000, to: 204_000 }
+  start = Clock.monotonic()
+  flooded = Request { ..request, forbidden: request.forbidden + [pond] }
+  layout = lay_out(flooded) catch :stretch_too_wide(named, gap) {
+    Console.print("{job}: refused in {(Clock.monotonic() - start).ms()} ms")
+    if named != pond or gap != 5_002 { fail WrongStretch { named, gap } }
+    return
+  }
+
+  fail WrongCount { job, count: layout.positions.size }
+}
+
 fn main() {
   time("100 km", fence(100_000), 40_075)
   time("100 km of panels", Request { ..fence(100_000), standard_gap: 2_400 }, 40_075)
@@ -57,6 +72,7 @@ fn main() {
   )
 
   time("100 km with gates", gated(100_000), 40_060)
+  time_refusal("100 km with gates and a pond", gated(100_000))
 
   seam = Request { length: 10_000_000, item_width: 2, gaps: Limits { min: 5, max: 8 } }
   time("a million rivets", seam, 1_000_000)
