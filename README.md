@@ -72,7 +72,18 @@ A `Layout` has the `positions` in order, and the `gaps`. An open run has a gap b
 
 The `gaps` include the openings. `openings` has a `Placement` for each, in the order that you listed them: the `start` of its clear space, and its `gap_index` in `gaps`, counting from 0. On a closed run, `start` is below the length.
 
-Otherwise `lay_out` fails with a `Problem`, which prints as a sentence. `:nothing_fits`, `:required_is_forbidden` and `:opening_has_no_place` mean that there's no layout, and the other cases name a mistake in the request.
+Otherwise `lay_out` fails with a `Problem`, which prints as a sentence. `:required_is_forbidden`, `:opening_has_no_place`, `:stretch_too_wide` and `:nothing_fits` mean that there's no layout, and you get the first of those that applies. The other cases name a mistake in the request, and come before them.
+
+Crossing a stretch takes a gap of its length plus 2. If that's more than `gaps.max`, `:stretch_too_wide(stretch, gap)` gives the stretch as you listed it, and the gap that it needs:
+
+```stet
+layout = lay_out(fence) catch :stretch_too_wide(pond, gap) {
+  Console.print("{pond.from} to {pond.to} needs {gap}")  // 8000 to 11000 needs 3002
+  return
+}
+```
+
+A stretch isn't too wide if an opening or an end gap could hold it, or it's wholly past an open run's end. If several are too wide, you get the one with the lowest `from`, and then the lowest `to`. Stretches that only block the way together, or with their mirror images, get `:nothing_fits`.
 
 ## What's proved, checked and tested
 The rules are written out in engine/rules.stet, and the claims are on `lay_out`.
@@ -84,7 +95,10 @@ The rules are written out in engine/rules.stet, and the claims are on `lay_out`.
 - Every opening is a gap of its own between two items, exactly as wide as you asked, inside its range, and where the answer says it is. In a symmetric layout, its mirror image is itself or another that you listed.
 - Every other gap is within its limits.
 - The gaps are the real distances between the positions, and gaps plus items equal the run's length.
-- A mistake is always reported as one that your request really has. `:required_is_forbidden` names a required item and a stretch that touch. `:opening_has_no_place` names an opening that has none, and is only for when there's no such pair. `:nothing_fits` is only for when there's neither.
+- A mistake is always reported as one that your request really has. `:required_is_forbidden` names a required item and a stretch that touch. `:opening_has_no_place` names an opening that has none, and is only for when there's no such pair.
+- A request with a stretch that's too wide is always refused, and gets `:stretch_too_wide` unless one of those reasons applies. `:nothing_fits` is only for when there's no other reason to give.
+- The stretch that's named is one that you listed. Of those that are too wide, it has the lowest `from` and then the lowest `to`, whatever your list's order. Its gap is its length plus 2.
+- That stretch really leaves no layout by itself, with any count and wherever the openings go.
 
 **Proved** for a request with no openings, and **only tested** for one that has some:
 - A request without mistakes gets a layout if it has one at all, so `:nothing_fits` is true.
