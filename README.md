@@ -90,15 +90,18 @@ The rules are written out in engine/rules.stet, and the claims are on `lay_out`.
 
 **Proved,** for every request:
 - The call ends, with a layout or a `Problem`. It doesn't overflow or panic.
-- A request with a mistake is always refused.
 - Every required position is used, no item touches a forbidden stretch or overlaps another, and the count and the symmetry are as you asked.
 - Every opening is a gap of its own between two items, exactly as wide as you asked, inside its range, and where the answer says it is. In a symmetric layout, its mirror image is itself or another that you listed.
 - Every other gap is within its limits.
 - The gaps are the real distances between the positions, and gaps plus items equal the run's length.
-- A mistake is always reported as one that your request really has. `:required_is_forbidden` names a required item and a stretch that touch. `:opening_has_no_place` names an opening that has none, and is only for when there's no such pair.
-- A request with a stretch that's too wide is always refused, and gets `:stretch_too_wide` unless one of those reasons applies. `:nothing_fits` is only for when there's no other reason to give.
-- The stretch that's named is one that you listed. Of those that are too wide, it has the lowest `from` and then the lowest `to`, whatever your list's order. Its gap is its length plus 2.
-- That stretch really leaves no layout by itself, with any count and wherever the openings go.
+- A request with a mistake is always refused.
+- A request with a stretch that's too wide is always refused. That stretch leaves no layout by itself, with any count and wherever the openings go.
+- A refusal gives the first of these reasons that applies:
+  1. A mistake that your request really has.
+  2. `:required_is_forbidden`, with a required item and a stretch that it touches.
+  3. `:opening_has_no_place`, with an opening that has no place.
+  4. `:stretch_too_wide`, with a stretch that you listed, and its length plus 2. If several are too wide, it's the one with the lowest `from` and then the lowest `to`, whatever your list's order.
+  5. `:nothing_fits`.
 
 **Proved** for a request with no openings, and **only tested** for one that has some:
 - A request without mistakes gets a layout if it has one at all, so `:nothing_fits` is true.
@@ -107,16 +110,16 @@ The rules are written out in engine/rules.stet, and the claims are on `lay_out`.
 
 **Where the proofs stop:**
 - They take the spec to mean what NOTES.md says, such as that sharing an edge is touching.
-- They set no limit on time or memory, so a request for trillions of items will still run out of one (see Speed). They also assume enough stack for one recursion, which halves a list at each level.
+- They set no limit on time or memory, so a call can still run out of either. Even 500 items can take a minute and several gigabytes (see Speed, and the bugs in REVIEWS.md). They also assume enough stack for one recursion, which halves a list at each level.
 - They start from a `Request`. Building one with a number that isn't a `Distance` panics in your own code.
 
 **Checked on every call:** the finished layout is measured against the rules once more. That check is proved to pass.
 
 **Only tested:**
-- Which of several equally good layouts you get. That covers how regularly the spare units are spread, where the gaps that aren't standard go, how a closed run is turned, where an opening goes if several places are as good, and that the order of your lists makes no difference. These are tried on generated requests.
+- Which of several equally good layouts you get. That covers how regularly the spare units are spread, where the gaps that aren't standard go, how a closed run is turned, where an opening goes if several places are as good, and that the order of your lists doesn't change the layout. These are tried on generated requests.
 - The wording of each `Problem`.
 
-If a request has several mistakes, or several openings with no place, nothing says which of them is named.
+If a request has several mistakes, several required items that are forbidden, or several openings with no place, the one that's named can depend on the order of your lists.
 
 As a check on engine/rules.stet itself, the tests also compare small runs with a model that tries every layout, and longer ones, symmetric or not, with models that work unit by unit. Those models try every place for the openings too, and they're what tests that a layout with openings is the best, and that none was missed.
 
