@@ -1,0 +1,101 @@
+// Lays out requests that each have to take under 5 s and 500 MB, in the built code.
+import spacing { Layout, Limits, Opening, Request, Stretch, lay_out }
+import tasks
+
+data Stopped { job: Text }
+data WrongAnswer { job: Text }
+
+const flush = Limits { min: 0, max: 0 }
+const rails = Limits { min: 1_200, max: 2_400 }
+
+fn up_to(max: Int) -> Limits { Limits { min: 0, max } }
+
+fn fence(length: Int) -> Request {
+  Request { length, item_width: 100, gaps: rails, start_gap: flush, end_gap: flush }
+}
+
+fn with_ends(request: Request, limits: Limits) -> Request {
+  Request { ..request, start_gap: limits, end_gap: limits }
+}
+
+// Returns none if the request is refused.
+fn within_limits(job: Str, request: Request) -> Layout? {
+  limits = tasks.Limits { cpu: :total(5s), memory: 500_000_000 }
+  tasks.isolated(limits, f: () => layout_for(request)) catch _ { fail Stopped { job } }
+}
+
+fn layout_for(request: Request) -> Layout? {
+  lay_out(request) catch _ { return none }
+}
+
+fn check(job: Str, request: Request, is_right: fn(Layout) -> Bool) {
+  layout = within_limits(job, request) else fail WrongAnswer { job }
+  if not is_right(layout) { fail WrongAnswer { job } }
+}
+
+// Says whether an open run has these two end gaps, and just these numbers of each gap between them.
+fn has_gaps(layout: Layout, start: Int, between: [(Int, Int)], end: Int) -> Bool {
+  inner = layout.gaps[1..layout.gaps.size - 1]
+  layout.gaps.first() == start
+    and layout.gaps.last() == end
+    and inner.size == between.sum(((count, _)) => count)
+    and between.all(((count, size)) => inner.count(gap => gap == size) == count)
+}
+
+fn small_end_gaps() {
+  posts = Request {
+    ..fence(1_000_000),
+    start_gap: up_to(2_400),
+    forbidden: [Stretch { from: 10_700, to: 11_200 }],
+    count: 500,
+    standard_gap: 2_350,
+  }
+
+  check("500 posts", posts, layout => has_gaps(layout, 450, [(305, 2_350), (194, 1_200)], 0))
+  check("600 posts", Request { ..posts, count: 600 }, layout => {
+    has_gaps(layout, 400, [(192, 2_350), (407, 1_200)], 0)
+  })
+
+  check("500 posts, both ends loose", with_ends(posts, up_to(600)), layout => {
+    has_gaps(layout, 225, [(305, 2_350), (194, 1_200)], 225)
+  })
+
+  drains = List.filled_by(20, i => Stretch { from: 10_700 + i * 50_000, to: 11_200 + i * 50_000 })
+  check("500 posts and 20 drains", Request { ..posts, forbidden: drains }, layout => {
+    has_gaps(layout, 450, [(305, 2_350), (194, 1_200)], 0)
+  })
+
+  gate = Opening { width: 3_000, from: 2_000, to: 25_000 }
+  check("500 posts and a gate", Request { ..posts, forbidden: [], openings: [gate] }, layout => {
+    layout.gaps[0] == 950
+      and layout.gaps.count(gap => gap == 2_350) == 303
+      and layout.gaps.sum(gap => gap * gap) - 3_000 * 3_000 == 1_955_020_000
+  })
+}
+
+fn large_end_gaps() {
+  panels = Request { ..with_ends(fence(40_000_000), up_to(3_000)), standard_gap: 2_000 }
+  gate = Opening { width: 3_600, from: 0, to: 40_000_000 }
+  check("40 km and a gate", Request { ..panels, openings: [gate] }, layout => {
+    has_gaps(layout, 2_850, [(5, 2_000), (1, 3_600), (15_992, 2_400)], 2_850)
+  })
+
+  check("100 km", Request { ..panels, length: 100_000_000 }, layout => {
+    has_gaps(layout, 2_850, [(2, 2_000), (39_996, 2_400)], 2_850)
+  })
+
+  fine = Request {
+    length: 20_000_000_000,
+    item_width: 100_000,
+    gaps: Limits { min: 1_200_000, max: 2_400_000 },
+  }
+
+  check("20 km in micrometers", with_ends(fine, up_to(5_000_000)), layout => {
+    has_gaps(layout, 4_950_000, [(7_996, 2_400_000)], 4_950_000)
+  })
+}
+
+fn main() {
+  small_end_gaps()
+  large_end_gaps()
+}
