@@ -1,4 +1,5 @@
 // Lays out requests that each have to take under 5 s and 500 MB, in the built code.
+import random { Rng }
 import spacing { Layout, Limits, Opening, Request, Stretch, lay_out }
 import tasks
 
@@ -95,7 +96,54 @@ fn large_end_gaps() {
   })
 }
 
+// Each end is flush, is like the other gaps, or may be below or above their limits.
+fn with_any_ends(edit rng: Rng, request: Request) -> Request {
+  ends = List.filled_by(2, _ => [flush, rails, up_to(rng.below(6_000))][rng.below(3)])
+  Request { ..request, start_gap: ends[0], end_gap: ends[1] }
+}
+
+fn drain_near(edit rng: Rng, at: Int) -> Stretch {
+  from = at + rng.below(40_000)
+  Stretch { from, to: from + 100 + rng.below(900) }
+}
+
+// The run as it is, and with each thing that an ordinary job adds to it.
+fn variations(edit rng: Rng, plain: Request) -> List<Request> {
+  at = 10_000 + rng.below(plain.length / 2)
+  [
+    plain,
+    Request { ..plain, is_symmetric: true },
+    Request { ..plain, shape: :closed, start_gap: none, end_gap: none },
+    Request { ..plain, forbidden: [drain_near(edit rng, 5_000), drain_near(edit rng, at)] },
+    Request { ..plain, openings: [Opening { width: 3_600, from: at, to: plain.length }] },
+  ]
+}
+
+fn drawn_end_gaps(edit rng: Rng) {
+  for round in 0..6 {
+    standard_gap = 1_200 + rng.below(1_201)
+    posts = Request {
+      ..fence(1_000_000 + rng.below(2_500)),
+      count: 450 + rng.below(150),
+      standard_gap,
+    }
+
+    long = Request {
+      ..fence(40_000_000 + rng.below(2_500)),
+      standard_gap: [none, some(2_000)][round % 2],
+    }
+
+    for plain in [posts, long] {
+      for request in variations(edit rng, with_any_ends(edit rng, plain)) {
+        _ = within_limits("{request}", request)
+      }
+    }
+  }
+}
+
 fn main() {
+  var rng = random.new(1)
+  drawn_end_gaps(edit rng)
   small_end_gaps()
   large_end_gaps()
 }
