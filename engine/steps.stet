@@ -104,15 +104,20 @@ fn Search.steps_from(self, piece: Piece) -> [Piece; 6] {
     high: min(cuts.leaves, cuts.too_wide) - 1,
   }
 
+  // A step can be pressed against both an end of the piece and a limit. It's left to the limit's
+  // piece, since a tie would split off that one position, and the same again with every later item.
+  before_widest = max(cuts.too_wide, span.low + @track.pitch.high) - 1
+  after_narrowest = min(cuts.wide_enough, span.high + @track.pitch.low + 1)
+
   // Just before `enters`, a step from the piece's start is one of the smaller shares. Giving it a
   // curve of its own would cost the same, but would split off more pieces with every later item.
-  from_start = @step_from(piece, span.low).within(reach.up_to(cuts.enters - 1))
+  from_start = @step_from(piece, span.low).within(reach.up_to(min(cuts.enters - 1, before_widest)))
 
   steps = [
     Piece { span: shared, curve },
     Piece { span: from_start.span.from(cuts.ties), curve, step: :from(span.low) },
     from_start.within(reach.up_to(cuts.ties - 1)),
-    @step_from(piece, span.high).within(reach.from(cuts.leaves)),
+    @step_from(piece, span.high).within(reach.from(max(cuts.leaves, after_narrowest))),
     @step_by(piece, gaps.low).within(reach.up_to(cuts.wide_enough - 1)),
     @step_by(piece, gaps.high).within(reach.from(cuts.too_wide)),
   ]

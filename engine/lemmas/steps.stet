@@ -101,6 +101,10 @@ spec fn fills(piece: Piece, reach: Span, low: Int, high: Int) -> Bool {
 spec fn Search.are_six_steps(self, steps: [Piece], piece: Piece, reach: Span, cuts: Cuts) -> Bool {
   span = piece.span
   pitch = @track.pitch
+  before_widest = max(cuts.too_wide, span.low + pitch.high) - 1
+  after_narrowest = min(cuts.wide_enough, span.high + pitch.low + 1)
+  last_from_start = min(span.low + pitch.high, before_widest)
+  first_from_end = max(span.high + pitch.low, after_narrowest)
   steps.size == 6
     and @is_layer_piece(piece)
     and piece.curve.shares > 0
@@ -116,17 +120,17 @@ spec fn Search.are_six_steps(self, steps: [Piece], piece: Piece, reach: Span, cu
       steps[1],
       reach,
       max(span.low + pitch.low, cuts.ties),
-      min(span.low + pitch.high, cuts.enters - 1),
+      min(last_from_start, cuts.enters - 1),
     )
     and @steps_from_position(steps[2], piece, span.low)
     and fills(
       steps[2],
       reach,
       span.low + pitch.low,
-      min(span.low + pitch.high, min(cuts.enters, cuts.ties) - 1),
+      min(last_from_start, min(cuts.enters, cuts.ties) - 1),
     )
     and @steps_from_position(steps[3], piece, span.high)
-    and fills(steps[3], reach, max(span.high + pitch.low, cuts.leaves), span.high + pitch.high)
+    and fills(steps[3], reach, max(first_from_end, cuts.leaves), span.high + pitch.high)
     and @steps_by_length(steps[4], piece, pitch.low)
     and fills(
       steps[4],
