@@ -97,6 +97,11 @@ pub fn lay_out(request: Request) -> Layout fails Problem uses nothing {
     too_wide_blocks_every_layout(request, stretch)
   }
 
+  // A gap that's given with a refusal can be used, and no smaller one would clear the stretch.
+  claim if fails :stretch_too_wide(stretch, gap) {
+    request.shape is :closed or harm.is_least_to_cross(request, stretch, gap)
+  }
+
   // Every call ends with a layout or a refusal. The only recursion halves a list each time.
   claim terminates
   claim never panics except ["deep recursion"]

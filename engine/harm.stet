@@ -106,6 +106,28 @@ pub spec fn blocks_every_layout(request: Request, stretch: Stretch) -> Bool {
   }
 }
 
+// Someone who allows the gap that they're told to can use it. On an open run, there's room for an
+// item on each side of the stretch with just that gap between them, and with no smaller one.
+pub spec fn is_least_to_cross(request: Request, stretch: Stretch, gap: Int) -> Bool {
+  before = stretch.from - 1 - request.item_width
+  can_cross(request, stretch, before, gap) and every at: Int {
+    every other: Int {
+      if can_cross(request, stretch, at, other) { gap <= other }
+    }
+  }
+}
+
+spec fn can_cross(request: Request, stretch: Stretch, at: Int, gap: Int) -> Bool {
+  next = at + request.item_width + gap
+  at < stretch.from <= next
+    and is_clear_place(request, stretch, at)
+    and is_clear_place(request, stretch, next)
+}
+
+spec fn is_clear_place(request: Request, stretch: Stretch, at: Int) -> Bool {
+  rules.is_on_run(request, at) and not rules.touches(request, at, stretch)
+}
+
 pub spec fn is_well_spaced(request: Request, positions: [Int], placements: [Placement]) -> Bool {
   rules.is_in_order(request, positions)
     and rules.has_openings(request, positions, placements)
