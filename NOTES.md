@@ -1,8 +1,7 @@
 # Notes
 
 ## Open questions about the spec
-- **Is a stretch too wide if it's longer than `gaps` allows, but an opening or an end gap could hold it, or it's wholly past the run's end?** We say no, since no ordinary gap has to cross it. Refusing a drive that lies inside a gate would break rule 7, and blaming it when something else is wrong would break rule 9.
-- **Is a long stretch too wide if it covers an end of an open run, and the end gap can't hold it?** We say yes, since it does rule out every layout. It's given its whole length plus 2, though it's a larger end gap that would help.
+- **Is a stretch too wide if it leaves no room for an item anywhere on a closed run?** We say yes, since the rule on stretches that can't be crossed was given for open runs. The gap that's given with it can't help, as no item fits whatever gap is allowed.
 
 ## Rules that must always hold
 1. There's an item at every position that I required.
@@ -16,6 +15,7 @@
 9. The reason that I'm given for a refusal is true.
 10. A stretch that's named as too wide is one that I listed, and the order of my list doesn't change which.
 11. The gap that's given with it is its length plus 2, exactly.
+12. A stretch that's named as blocking an end is one that I listed, whatever my list's order. No smaller gap at that end clears it, and the one that's given does.
 
 ## Other rules that a user would notice
 - An item touches a forbidden stretch even if they only share an edge, so at least one unit is left between them.
@@ -47,9 +47,11 @@
 - These are mistakes, and the refusal names the opening: a width of 0, a range shorter than the width, a reversed range on an open run, a range past the run's length, and two ranges that share more than an edge (it names both). So listing an opening twice is a mistake.
 - An opening has *no place* if, everywhere in its range, a post would be off the run or touch a forbidden stretch, or a required position would lie strictly between its posts' positions. Mirror images don't count toward that. Such an opening is named instead of saying that nothing fits, but after any mistake or required item that's forbidden.
 
-### Stretches that are too wide
+### Stretches that are too wide, or block an end
 - Crossing a stretch takes a gap of its length plus 2. On a closed run, one that passes over the starting point is measured that way around.
 - A stretch is *too wide* if that's more than `gaps.max`, unless it's wholly past an open run's end or another kind of gap could hold it. That's an opening within its range, or an end gap within its maximum, with the items beside it on the run. The one gap of a run with no items counts too.
+- On an open run, a stretch can't be crossed if no item fits between it and an end, on the run and without touching it. Such a stretch is never too wide.
+- It *blocks* that end, however short it is, if an item does fit on its other side and that end's largest gap can't hold it. One with no room on either side is named by neither reason.
 - Each stretch is judged by itself, whatever the count, the symmetry, the required positions and the other stretches. Those that only block the way together, or with their mirror images, get "nothing fits".
-- If several are too wide, the one with the lowest `from` is named, and of those the one with the lowest `to`.
-- A mistake, a required item that's forbidden and an opening with no place are all reported first.
+- If several qualify for the same reason, the one with the lowest `from` is named, and of those the one with the lowest `to`.
+- A mistake, a required item that's forbidden and an opening with no place are all reported first. Then comes a stretch that's too wide, and then one that blocks an end.

@@ -72,7 +72,7 @@ A `Layout` has the `positions` in order, and the `gaps`. An open run has a gap b
 
 The `gaps` include the openings. `openings` has a `Placement` for each, in the order that you listed them: the `start` of its clear space, and its `gap_index` in `gaps`, counting from 0. On a closed run, `start` is below the length.
 
-Otherwise `lay_out` fails with a `Problem`, which prints as a sentence. `:required_is_forbidden`, `:opening_has_no_place`, `:stretch_too_wide` and `:nothing_fits` mean that there's no layout, and you get the first of those that applies. The other cases name a mistake in the request, and come before them.
+Otherwise `lay_out` fails with a `Problem`, which prints as a sentence. `:required_is_forbidden`, `:opening_has_no_place`, `:stretch_too_wide`, `:stretch_blocks_end` and `:nothing_fits` mean that there's no layout, and you get the first of those that applies. The other cases name a mistake in the request, and come before them.
 
 Crossing a stretch takes a gap of its length plus 2. If that's more than `gaps.max`, `:stretch_too_wide(stretch, gap)` gives the stretch as you listed it, and the gap that it needs:
 
@@ -83,7 +83,20 @@ layout = lay_out(fence) catch :stretch_too_wide(pond, gap) {
 }
 ```
 
-A stretch isn't too wide if an opening or an end gap could hold it, or it's wholly past an open run's end. If several are too wide, you get the one with the lowest `from`, and then the lowest `to`. Stretches that only block the way together, or with their mirror images, get `:nothing_fits`.
+A stretch isn't too wide if an opening or an end gap could hold it, or it's wholly past an open run's end.
+
+Nor is it if no item fits between it and an end of an open run, since then it can't be crossed. If an item fits on its other side, and the gap at the blocked end can't hold it, `:stretch_blocks_end(stretch, side, gap)` gives the stretch as you listed it, the `End` that it blocks (`:start` or `:end`), and the smallest gap at that end that clears it. That's so however short the stretch is:
+
+```stet
+layout = lay_out(fence) catch :stretch_blocks_end(lake, side, gap) {
+  Console.print("{lake.from} to {lake.to} needs {gap} at the {side}")  // 19000 to 30000 needs 1001 at the end
+  return
+}
+```
+
+**A gap that's given with a refusal is the least that could do.** It only gets past that one stretch. Other rules, such as the count, the symmetry or another stretch, may call for more, or leave no layout at all.
+
+If several stretches qualify for a reason, you get the one with the lowest `from`, and then the lowest `to`. A stretch with no room for an item on either side is named by neither reason. Stretches that only block the way together, or with their mirror images, get `:nothing_fits`.
 
 ## What's proved, checked and tested
 The rules are written out in engine/rules.stet, and the claims are on `lay_out`.
@@ -95,13 +108,15 @@ The rules are written out in engine/rules.stet, and the claims are on `lay_out`.
 - Every other gap is within its limits.
 - The gaps are the real distances between the positions, and gaps plus items equal the run's length.
 - A request with a mistake is always refused.
-- A request with a stretch that's too wide is always refused. That stretch leaves no layout by itself, with any count and wherever the openings go.
+- A request with a stretch that's too wide, or that blocks an end, is always refused. That stretch leaves no layout by itself, with any count and wherever the openings go.
+- On an open run, the gap that's given with such a stretch leaves the items beside it on the run and clear of it, and no smaller gap does.
 - A refusal gives the first of these reasons that applies:
   1. A mistake that your request really has.
   2. `:required_is_forbidden`, with a required item and a stretch that it touches.
   3. `:opening_has_no_place`, with an opening that has no place.
   4. `:stretch_too_wide`, with a stretch that you listed, and its length plus 2. If several are too wide, it's the one with the lowest `from` and then the lowest `to`, whatever your list's order.
-  5. `:nothing_fits`.
+  5. `:stretch_blocks_end`, with a stretch that you listed and the end that it blocks. If several block an end, it's chosen in the same way.
+  6. `:nothing_fits`.
 
 **Proved** for a request with no openings, and **only tested** for one that has some:
 - A request without mistakes gets a layout if it has one at all, so `:nothing_fits` is true.

@@ -6,7 +6,7 @@ import ./engine/count { choose_count }
 import ./engine/course { courses_for }
 import ./engine/harm
 import ./engine/layout { checked_layout }
-import ./engine/lemmas/crossing { too_wide_blocks_every_layout }
+import ./engine/lemmas/crossing { blocked_end_blocks_every_layout, too_wide_blocks_every_layout }
 import ./engine/problem { check_request, explain }
 import ./engine/request as requests
 import ./engine/route { routes_for, track_for }
@@ -17,6 +17,7 @@ import ./engine/search { best_with_openings, most_even }
 pub type Distance = requests.Distance
 pub type Limits = requests.Limits
 pub type Shape = requests.Shape
+pub type End = requests.End
 pub type Stretch = requests.Stretch
 pub type Opening = requests.Opening
 pub type Request = requests.Request
@@ -86,6 +87,7 @@ pub fn lay_out(request: Request) -> Layout fails Problem uses nothing {
       | :required_is_forbidden(_, _)
       | :opening_has_no_place(_)
       | :stretch_too_wide(_, _)
+      | :stretch_blocks_end(_, _, _)
   }
 
   // A stretch that counts as too wide is always refused, and really leaves no layout by itself.
@@ -97,9 +99,28 @@ pub fn lay_out(request: Request) -> Layout fails Problem uses nothing {
     too_wide_blocks_every_layout(request, stretch)
   }
 
+  // So is one that blocks an end.
+  claim every stretch in request.forbidden {
+    if rules.blocks_an_end(request, stretch) {
+      fails and harm.blocks_every_layout(request, stretch)
+    }
+  } by {
+    blocked_end_blocks_every_layout(request, stretch)
+  }
+
+  // One that has no room for an item on either side is never named, but is never built on.
+  claim every stretch in request.forbidden {
+    has_room = rules.has_room_before(request, stretch) or rules.has_room_after(request, stretch)
+    if succeeds and request.shape is :open and not has_room { result.positions.is_empty() }
+  }
+
   // A gap that's given with a refusal can be used, and no smaller one would clear the stretch.
   claim if fails :stretch_too_wide(stretch, gap) {
     request.shape is :closed or harm.is_least_to_cross(request, stretch, gap)
+  }
+
+  claim if fails :stretch_blocks_end(stretch, side, gap) {
+    harm.is_least_to_clear(request, stretch, side, gap)
   }
 
   // Every call ends with a layout or a refusal. The only recursion halves a list each time.

@@ -1,6 +1,6 @@
 // Whether a stretch is to blame, when a request has no layout.
 import ./place { first_posts_on_run }
-import ./request { Opening, Request, Stretch }
+import ./request { End, Opening, Request, Stretch }
 import ./rules
 
 // Of the stretches that are too wide, returns the one with the lowest `from`, and then `to`.
@@ -30,27 +30,68 @@ pub fn gap_to_cross(request: Request, stretch: Stretch) -> Int {
   request.stretch_end(stretch) - stretch.from + 2
 }
 
-// A stretch that no gap within `gaps` has to cross isn't to blame, however long it is.
+// A stretch that no gap within `gaps` has to cross, or could, isn't too wide, however long it is.
 fn is_too_wide(request: Request, stretch: Stretch) -> Bool {
   proved require rules.is_stretch_sound(request, stretch), rules.are_openings_sound(request)
   claim never panics
   claim result == rules.is_too_wide(request, stretch)
 
   gap_to_cross(request, stretch) > request.gaps.max
-    and not (request.shape is :open and fits_at_an_end(request, stretch))
+    and (request.shape is :closed
+      or End.all.all(
+        end => has_room_at(request, stretch, end) and not fits_at(request, stretch, end)
+      ))
     and not request.openings.any(opening => fits_in_opening(request, stretch, opening))
 }
 
-// Says whether all of an open run's items, if it needs any, could be on one side of a stretch.
-fn fits_at_an_end(request: Request, stretch: Stretch) -> Bool {
-  largest_start = request.start_limits().max
-  largest_end = request.end_limits().max
-  before = stretch.from - 1 - request.item_width
-  after = stretch.to + 1
-  stretch.from > request.length
-    or request.length <= min(largest_start, largest_end)
-    or (request.is_on_run(after) and after <= largest_start)
-    or (request.is_on_run(before) and request.mirror(before) <= largest_end)
+// Of the stretches that block an end, returns the one with the lowest `from`, and then `to`.
+pub fn first_at_an_end(request: Request) -> (Stretch, End)? {
+  claim never panics
+  claim if result is some((stretch, side)) {
+    rules.is_first_at_an_end(request, stretch) and rules.blocks_end(request, stretch, side)
+  } else {
+    rules.is_no_end_blocked(request)
+  }
+
+  blocking = request.forbidden.filter(stretch => blocked_end(request, stretch) is not none)
+  first = try blocking.min_by(stretch => (stretch.from, stretch.to))
+  (first, try blocked_end(request, first))
+}
+
+fn blocked_end(request: Request, stretch: Stretch) -> End? {
+  claim never panics
+  claim (result is not none) == rules.blocks_an_end(request, stretch)
+  claim if result is some(side) { rules.blocks_end(request, stretch, side) }
+
+  has_room_before = has_room_at(request, stretch, :start)
+  if request.shape is :closed or has_room_before == has_room_at(request, stretch, :end) {
+    return none
+  }
+
+  end: End = if has_room_before { :end } else { :start }
+  if fits_at(request, stretch, end) { none } else { end }
+}
+
+// Says whether an item fits between a stretch and one end of an open run.
+fn has_room_at(request: Request, stretch: Stretch, end: End) -> Bool {
+  match end {
+    :start => request.item_width < stretch.from and request.is_on_run(0)
+    :end => request.is_on_run(stretch.to + 1)
+  }
+}
+
+// Says whether the gap at one end of an open run could hold a stretch.
+fn fits_at(request: Request, stretch: Stretch, end: End) -> Bool {
+  limits = if end is :start { request.start_limits() } else { request.end_limits() }
+  gap_to_clear(request, stretch, end) <= limits.max
+}
+
+// The smallest gap at one end of an open run that reaches a unit beyond a stretch.
+pub fn gap_to_clear(request: Request, stretch: Stretch, end: End) -> Int {
+  match end {
+    :start => stretch.to + 1
+    :end => request.length - stretch.from + 1
+  }
 }
 
 // Says whether an opening could have a post on each side of a stretch.

@@ -1,7 +1,7 @@
 // What would go wrong on a real job, said without the formulas in rules.stet. These proofs would
 // fail if a slip in those let a bad layout count as a good one. Nothing here runs.
 import ./layout { Placement }
-import ./request { Opening, Request, Stretch }
+import ./request { End, Opening, Request, Stretch }
 import ./rules
 
 // No two items overlap or share a position, even across a closed run's starting point.
@@ -122,6 +122,18 @@ spec fn can_cross(request: Request, stretch: Stretch, at: Int, gap: Int) -> Bool
   at < stretch.from <= next
     and is_clear_place(request, stretch, at)
     and is_clear_place(request, stretch, next)
+}
+
+// Someone who leaves the gap that they're told to at that end has an item on the run, and clear of
+// the stretch. After any smaller gap, it would touch it.
+pub spec fn is_least_to_clear(request: Request, stretch: Stretch, end: End, gap: Int) -> Bool {
+  is_clear_place(request, stretch, place_from(request, end, gap)) and every smaller in 0..gap {
+    rules.touches(request, place_from(request, end, smaller), stretch)
+  }
+}
+
+spec fn place_from(request: Request, end: End, gap: Int) -> Int {
+  if end is :start { gap } else { request.length - gap - request.item_width }
 }
 
 spec fn is_clear_place(request: Request, stretch: Stretch, at: Int) -> Bool {

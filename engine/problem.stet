@@ -1,8 +1,8 @@
 // Why a request has no layout.
-import ./crossing { first_too_wide, gap_to_cross }
+import ./crossing { first_at_an_end, first_too_wide, gap_to_clear, gap_to_cross }
 import ./order { indexes_by }
 import ./place { has_place }
-import ./request { Limits, Opening, Request, Stretch }
+import ./request { End, Limits, Opening, Request, Stretch }
 import ./rules
 
 pub type Problem =
@@ -21,7 +21,8 @@ pub type Problem =
   // The request makes sense, but can't be met.
   | required_is_forbidden(Int, Stretch)
   | opening_has_no_place(Opening)
-  | stretch_too_wide(Stretch, Int)  // The number is the gap that it takes to cross it.
+  | stretch_too_wide(Stretch, Int)         // The number is the gap that it takes to cross it.
+  | stretch_blocks_end(Stretch, End, Int)  // The number is the gap at that end that clears it.
   | nothing_fits
 
 Problem is Shown {
@@ -45,6 +46,10 @@ Problem is Shown {
       :opening_has_no_place(opening) => "there's no place for {describe_opening(opening)}"
       :stretch_too_wide(stretch, gap) =>
         "{describe(stretch)} is too wide to cross, and needs a gap of {gap}"
+      :stretch_blocks_end(stretch, :start, gap) =>
+        "{describe(stretch)} blocks the start, and needs a start gap of {gap}"
+      :stretch_blocks_end(stretch, :end, gap) =>
+        "{describe(stretch)} blocks the end, and needs an end gap of {gap}"
       :nothing_fits => "no layout meets all of the request"
     }
   }
@@ -98,6 +103,7 @@ fn check_openings(request: Request) fails Problem {
     | :required_is_forbidden(_, _)
     | :opening_has_no_place(_)
     | :stretch_too_wide(_, _)
+    | :stretch_blocks_end(_, _, _)
 
   for opening in request.openings {
     if opening.width == 0 { fail :opening_has_no_width(opening) }
@@ -155,8 +161,12 @@ pub fn explain(request: Request) -> Problem {
     if not has_place(request, opening) { return :opening_has_no_place(opening) }
   }
 
-  stretch = first_too_wide(request) else return :nothing_fits
-  :stretch_too_wide(stretch, gap_to_cross(request, stretch))
+  if first_too_wide(request) is some(stretch) {
+    return :stretch_too_wide(stretch, gap_to_cross(request, stretch))
+  }
+
+  (stretch, side) = first_at_an_end(request) else return :nothing_fits
+  :stretch_blocks_end(stretch, side, gap_to_clear(request, stretch, side))
 }
 
 fn find_forbidden_item(request: Request) -> (Int, Stretch)? {

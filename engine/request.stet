@@ -12,6 +12,9 @@ pub data Limits { min: Distance, max: Distance }
 // An open run has two ends, like a shelf. A closed one comes back to its start, like a hatband.
 pub type Shape = open | closed
 
+// An open run's two ends. Positions are measured from its start.
+pub type End = start | end
+
 // A part of the run that no item may touch, even at `from` or `to`. On a closed run, it passes over
 // the starting point if `from` is above `to`.
 pub data Stretch { from: Distance, to: Distance }

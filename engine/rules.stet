@@ -2,7 +2,7 @@
 // here calls the code that it judges.
 import ./layout { Placement }
 import ./problem { Problem }
-import ./request { Limits, Opening, Request, Stretch }
+import ./request { End, Limits, Opening, Request, Stretch }
 
 // Any list of positions at all, for claims about every layout that there could be.
 pub spec data Rival { positions: List<Int> }
@@ -110,10 +110,18 @@ pub spec fn is_reason(request: Request, problem: Problem) -> Bool {
       and (every opening in request.openings { has_place(request, opening) })
       and is_first_too_wide(request, stretch)
       and gap == stretch_length(request, stretch) + 2
+    :stretch_blocks_end(stretch, side, gap) => makes_sense(request)
+      and is_nothing_required_forbidden(request)
+      and (every opening in request.openings { has_place(request, opening) })
+      and is_none_too_wide(request)
+      and is_first_at_an_end(request, stretch)
+      and blocks_end(request, stretch, side)
+      and gap == end_gap_for(request, stretch, side)
     :nothing_fits => makes_sense(request)
       and is_nothing_required_forbidden(request)
       and (every opening in request.openings { has_place(request, opening) })
       and is_none_too_wide(request)
+      and is_no_end_blocked(request)
   }
 }
 
@@ -156,16 +164,15 @@ pub spec fn is_first_too_wide(request: Request, stretch: Stretch) -> Bool {
   request.forbidden.has(stretch)
     and is_too_wide(request, stretch)
     and every other in request.forbidden {
-      if is_too_wide(request, other) {
-        stretch.from < other.from or (stretch.from == other.from and stretch.to <= other.to)
-      }
+      if is_too_wide(request, other) { comes_no_later(stretch, other) }
     }
 }
 
-// Says whether no kind of gap that the request allows could hold a stretch.
+// Says whether a stretch has to be crossed, and no kind of gap that the request allows could hold
+// it.
 pub spec fn is_too_wide(request: Request, stretch: Stretch) -> Bool {
   stretch_length(request, stretch) + 2 > request.gaps.max
-    and not (request.shape is :open and fits_at_an_end(request, stretch))
+    and (request.shape is :closed or is_between_ends(request, stretch))
     and every opening in request.openings { not fits_in_opening(request, stretch, opening) }
 }
 
@@ -178,16 +185,55 @@ pub spec fn stretch_length(request: Request, stretch: Stretch) -> Int {
   }
 }
 
-// It's past the end, or in the only gap of a run with no items, or in a start gap or an end gap
-// that leaves room for an item.
-spec fn fits_at_an_end(request: Request, stretch: Stretch) -> Bool {
-  largest_start = (request.start_gap else request.gaps).max
-  largest_end = (request.end_gap else request.gaps).max
-  room = request.length - request.item_width
-  stretch.from > request.length
-    or (request.length <= largest_start and request.length <= largest_end)
-    or stretch.to < min(largest_start, room)
-    or request.length - stretch.from < min(largest_end, room)
+// There's room for an item on each side of it, and neither end gap could hold it.
+spec fn is_between_ends(request: Request, stretch: Stretch) -> Bool {
+  has_room_before(request, stretch)
+    and has_room_after(request, stretch)
+    and end_gap_for(request, stretch, :start) > largest_gap_at(request, :start)
+    and end_gap_for(request, stretch, :end) > largest_gap_at(request, :end)
+}
+
+// An item that's flush with an open run's start is on the run, and stops short of the stretch.
+pub spec fn has_room_before(request: Request, stretch: Stretch) -> Bool {
+  request.item_width <= request.length and request.item_width < stretch.from
+}
+
+pub spec fn has_room_after(request: Request, stretch: Stretch) -> Bool {
+  stretch.to < request.length - request.item_width
+}
+
+spec fn end_gap_for(request: Request, stretch: Stretch, end: End) -> Int {
+  if end is :start { stretch.to + 1 } else { request.length - stretch.from + 1 }
+}
+
+spec fn largest_gap_at(request: Request, end: End) -> Int {
+  ((if end is :start { request.start_gap } else { request.end_gap }) else request.gaps).max
+}
+
+// An item only fits on the side of the stretch that's away from this end, whose gap can't hold it.
+pub spec fn blocks_end(request: Request, stretch: Stretch, end: End) -> Bool {
+  request.shape is :open
+    and has_room_before(request, stretch) == (end is :end)
+    and has_room_after(request, stretch) == (end is :start)
+    and end_gap_for(request, stretch, end) > largest_gap_at(request, end)
+}
+
+pub spec fn blocks_an_end(request: Request, stretch: Stretch) -> Bool {
+  blocks_end(request, stretch, :start) or blocks_end(request, stretch, :end)
+}
+
+pub spec fn is_no_end_blocked(request: Request) -> Bool {
+  every stretch in request.forbidden { not blocks_an_end(request, stretch) }
+}
+
+pub spec fn is_first_at_an_end(request: Request, stretch: Stretch) -> Bool {
+  request.forbidden.has(stretch) and every other in request.forbidden {
+    if blocks_an_end(request, other) { comes_no_later(stretch, other) }
+  }
+}
+
+spec fn comes_no_later(stretch: Stretch, other: Stretch) -> Bool {
+  stretch.from < other.from or (stretch.from == other.from and stretch.to <= other.to)
 }
 
 // On a closed run, the opening may reach past the starting point to the stretch.

@@ -1,6 +1,6 @@
 // A slow model that tries every layout. It's written from SPEC.md and NOTES.md, and calls nothing
 // of the package's.
-import spacing { Layout, Limits, Opening, Placement, Request, Stretch }
+import spacing { End, Layout, Limits, Opening, Placement, Request, Stretch }
 
 // The lowest score is the best layout.
 pub data Score { count: Int, off_standard: Int, squares: Int }
@@ -186,6 +186,7 @@ pub fn is_too_wide(request: Request, stretch: Stretch) -> Bool {
   length = request.length
   width = request.item_width
   if request.shape is :open {
+    if clear_sides(request, stretch) != (true, true) { return false }
     start_max = (request.start_gap else request.gaps).max
     end_max = (request.end_gap else request.gaps).max
     if stretch.from > length or (length <= start_max and length <= end_max) { return false }
@@ -208,6 +209,28 @@ pub fn is_too_wide(request: Request, stretch: Stretch) -> Bool {
   }
 
   true
+}
+
+// Says whether any place for an item on an open run is wholly before a stretch, and wholly after
+// it.
+fn clear_sides(request: Request, stretch: Stretch) -> (Bool, Bool) {
+  places = List.filled_by(max(0, request.length - request.item_width + 1), at => at)
+  (places.any(at => at + request.item_width < stretch.from), places.any(at => at > stretch.to))
+}
+
+// Returns the end that a stretch blocks, and the first gap there that's found to clear it.
+pub fn blocked_end(request: Request, stretch: Stretch) -> (End, Int)? {
+  if request.shape is :closed { return none }
+  (end, limits): (End, Limits?) = match clear_sides(request, stretch) {
+    (false, true) => (:start, request.start_gap)
+    (true, false) => (:end, request.end_gap)
+    else => return none
+  }
+
+  alone = Request { ..request, forbidden: [stretch] }
+  var gap = 0
+  while not is_clear(alone, if end is :start { gap } else { reflection(request, gap) }) { gap += 1 }
+  if gap > (limits else request.gaps).max { (end, gap) } else { none }
 }
 
 pub fn is_within(gap: Int, limits: Limits) -> Bool { limits.min <= gap <= limits.max }

@@ -134,7 +134,8 @@ test "an opening is named just when trying each place for it finds none" (seed: 
     _ = lay_out(request) catch problem {
       match problem {
         :opening_has_no_place(named) => expect stuck.has(named)
-        :stretch_too_wide(_, _) | :nothing_fits => expect stuck.is_empty()
+        :stretch_too_wide(_, _) | :stretch_blocks_end(_, _, _) | :nothing_fits =>
+          expect stuck.is_empty()
         else => expect problem is :required_is_forbidden(_, _)
       }
 

@@ -1,4 +1,4 @@
-// Which stretch is named as too wide to cross.
+// Which stretch is named as too wide to cross. blocked_end.tests has more on those at an end.
 import random { Rng }
 import spacing { Limits, Opening, Problem, Request, Stretch, lay_out }
 import ./model
@@ -117,7 +117,8 @@ test "an opening that's too narrow for a stretch, or can't reach past it, doesn'
 test "an opening doesn't excuse a stretch if a post beside it would be off the run" {
   gate = Opening { width: 4_000, from: 0, to: 20_000 }
   edge = each(stretch(100, 3_100), stretch(16_900, 19_900))
-  expect_named(Request { ..fence, forbidden: [edge], openings: [gate] }, edge, 3_002)
+  expect problem_of(Request { ..fence, forbidden: [edge], openings: [gate] })
+    == Problem.stretch_blocks_end(edge, if edge.from == 100 { :start } else { :end }, 3_101)
 }
 
 test "an opening over a closed run's starting point can hold a stretch on either side of it" {
@@ -135,7 +136,8 @@ test "a stretch is only too wide for the start gap if that can't reach past it" 
 test "the end gap only has to hold the part of a stretch that's on the run" {
   lake = stretch(19_000, 25_000)
   expect_harmless(Request { ..fence, forbidden: [lake], end_gap: up_to(1_001) })
-  expect_named(Request { ..fence, forbidden: [lake], end_gap: up_to(1_000) }, lake, 6_002)
+  expect problem_of(Request { ..fence, forbidden: [lake], end_gap: up_to(1_000) })
+    == Problem.stretch_blocks_end(lake, :end, 1_001)
 }
 
 test "a stretch that's past the end, or on a run that needs no items, isn't too wide" {
@@ -145,7 +147,8 @@ test "a stretch that's past the end, or on a run that needs no items, isn't too 
 
 test "the gap that's needed may be more than a Distance can hold" {
   sea = stretch(0, 1_000_000_000_000_000)
-  expect_named(Request { ..fence, forbidden: [sea] }, sea, 1_000_000_000_000_002)
+  expect_named(Request { ..ring, length: sea.to, forbidden: [sea] }, sea, 1_000_000_000_000_002)
+  expect lay_out(Request { ..fence, forbidden: [sea] }) fails :nothing_fits
 }
 
 // The other samples' stretches are short. These have any length, and may be past an open run's end.
@@ -169,11 +172,16 @@ test "a stretch is named just when trying every gap finds none that holds it" (s
     var request = request_with_long_stretches(edit rng)
     stuck = request.forbidden.filter(listed => model.is_too_wide(request, listed))
     first = stuck.sorted_by(listed => (listed.from, listed.to)).first()
+    at_ends = request.forbidden.filter(listed => model.blocked_end(request, listed) is not none)
+    first_at_end = at_ends.sorted_by(listed => (listed.from, listed.to)).first()
     rng.shuffle(edit request.forbidden)
     match problem_of(request) {
       some(:stretch_too_wide(named, gap)) =>
         expect first == named and gap == model.gap_to_cross(request, named)
-      none | some(:nothing_fits) => expect stuck.is_empty()
+      some(:stretch_blocks_end(named, side, gap)) => expect stuck.is_empty()
+        and first_at_end == named
+        and model.blocked_end(request, named) == (side, gap)
+      none | some(:nothing_fits) => expect stuck.is_empty() and at_ends.is_empty()
       some(other) => expect other is :required_is_forbidden(_, _) | :opening_has_no_place(_)
     }
   }
