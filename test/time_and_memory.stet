@@ -96,6 +96,33 @@ fn large_end_gaps() {
   })
 }
 
+fn nearly_largest_standard() {
+  panels = Request { ..fence(100_000_200), standard_gap: 2_398 }
+  check(
+    "100 km of 2398",
+    panels,
+    layout => has_gaps(layout, 0, [(1_200, 2_398), (38_801, 2_400)], 0),
+  )
+  check("100 km of 2399", Request { ..panels, standard_gap: 2_399 }, layout => {
+    has_gaps(layout, 0, [(2_400, 2_399), (37_601, 2_400)], 0)
+  })
+
+  openings =
+    List.filled_by(10, i => Opening { width: 3_600, from: i * 500_000, to: (i + 1) * 500_000 })
+  ring = Request {
+    length: 5_000_200,
+    shape: :closed,
+    item_width: 100,
+    gaps: rails,
+    standard_gap: 2_398,
+    openings,
+  }
+
+  check("a ring of 2398 with ten gates", ring, layout => {
+    layout.positions.size == 1_996 and layout.gaps.count(gap => gap == 2_398) == 900
+  })
+}
+
 // Each end is flush, is like the other gaps, or may be below or above their limits.
 fn with_any_ends(edit rng: Rng, request: Request) -> Request {
   ends = List.filled_by(2, _ => [flush, rails, up_to(rng.below(6_000))][rng.below(3)])
@@ -146,4 +173,5 @@ fn main() {
   drawn_end_gaps(edit rng)
   small_end_gaps()
   large_end_gaps()
+  nearly_largest_standard()
 }
