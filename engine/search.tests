@@ -54,3 +54,28 @@ test "a standard gap only adds a few pieces for each number of gaps that are off
   request.standard_gap = request.gaps.min + rng.below(request.gaps.max - request.gaps.min + 1)
   expect_few_pieces(edit rng, request, i => 6 * (i + 1))
 }
+
+// Any slack here leaves the search to try every order of the gaps.
+test "with nothing in the way, the bound for the first item is the best layout's cost" (seed: u64) {
+  var rng = random.new(seed), request = empty_run(edit rng)
+  gaps = request.gaps
+  pitch = gaps.max + request.item_width
+  request.length = 10 * pitch + rng.below(10 * pitch)
+  request.standard_gap = [
+    none,
+    some(gaps.max - rng.below(4)),
+    some(gaps.min + rng.below(gaps.max - gaps.min + 1)),
+  ][rng.below(3)]
+
+  track = track_for(request)
+  for route in routes_for(request) {
+    // Both gaps across a ring's axis may have to be even, which the bound leaves out.
+    if route.start is :axis and route.end is :axis { continue }
+    size = (route.last.high - route.first.low) / pitch + rng.below(4)
+    search = Search { request, track, route, size }
+    best = search.best_layout(none, none) else continue
+    remainder = Remainder { request, route, steps: size - 1 }
+    firsts = search.first_pieces().filter(piece => not piece.span.is_empty())
+    expect firsts.map(piece => remainder.least_cost(piece)).min() == best.cost
+  }
+}

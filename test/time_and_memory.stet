@@ -146,6 +146,12 @@ fn variations(edit rng: Rng, plain: Request) -> List<Request> {
   ]
 }
 
+fn try_variations(edit rng: Rng, plain: Request) {
+  for request in variations(edit rng, with_any_ends(edit rng, plain)) {
+    _ = within_limits("{request}", request)
+  }
+}
+
 fn drawn_end_gaps(edit rng: Rng) {
   for round in 0..6 {
     standard_gap = 1_200 + rng.below(1_201)
@@ -160,17 +166,28 @@ fn drawn_end_gaps(edit rng: Rng) {
       standard_gap: [none, some(2_000)][round % 2],
     }
 
-    for plain in [posts, long] {
-      for request in variations(edit rng, with_any_ends(edit rng, plain)) {
-        _ = within_limits("{request}", request)
-      }
+    for plain in [posts, long] { try_variations(edit rng, plain) }
+  }
+}
+
+// Thousands of gaps can be standard in each of these, in any order.
+fn drawn_standard_gaps(edit rng: Rng) {
+  for _ in 0..4 {
+    long = Request { ..fence(60_000_000 + rng.below(2_500)), standard_gap: 2_399 - rng.below(4) }
+    posts = Request {
+      ..fence(20_000_000 + rng.below(2_500)),
+      count: 9_000 + rng.below(3_000),
+      standard_gap: 1_200 + rng.below(1_201),
     }
+
+    for plain in [long, posts] { try_variations(edit rng, plain) }
   }
 }
 
 fn main() {
   var rng = random.new(1)
   drawn_end_gaps(edit rng)
+  drawn_standard_gaps(edit rng)
   small_end_gaps()
   large_end_gaps()
   nearly_largest_standard()
