@@ -122,7 +122,7 @@ fn Search.next_layer(
 
     candidates = @candidates_on(window.leg, course.leaps(), layers)
     for piece in @best_pieces(candidates, window.span) {
-      least = @least_cost(piece, window)
+      least = @least_cost(piece, window) else continue
       if budget is some(limit) and least > limit { continue }
       proof kept_piece_follows(self, window.leg, piece, candidates, layers, leaps)
       ranked.push((least, LegPiece { leg: window.leg, piece }))
@@ -174,7 +174,7 @@ fn Search.leap_from(self, piece: Piece, slot: Slot) -> Piece {
 }
 
 // At best, the openings that are left could be anywhere, so they may as well all come next.
-fn Search.least_cost(self, piece: Piece, window: Window) -> Cost {
+fn Search.least_cost(self, piece: Piece, window: Window) -> Cost? {
   proved require @is_layer_piece(piece), window.rest.is_sound(@track, 0, 5)
   proved require piece.span.high + window.rest.distance(@track) <= @route.last.high
   claim never panics

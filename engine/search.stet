@@ -3,6 +3,7 @@
 part steps, legs
 part lemmas/layers, lemmas/legs, lemmas/search, lemmas/steps
 
+import ./beam { shortlist }
 import ./bound { Remainder }
 import ./cost { Cost, both_sides, equal_shares, gap_score }
 import ./course { Course, Slot, Walk, is_free_to_turn, lap_from_post }
@@ -186,26 +187,21 @@ fn promising(pieces: [Piece], remainder: Remainder, budget: Cost?, width: Int?) 
     every piece in pieces { result.has(piece) or is_hopeless(piece, remainder, budget) }
   }
 
-  // Of two that cost the same, the earlier one ranks higher.
-  ranks = List.filled_by(pieces.size, i => (remainder.least_cost(pieces[i]), i))
-  worst = if width is some(most) and ranks.size > most {
-    some(ranks.sorted()[most - 1])
-  } else {
-    none
-  }
-
-  var kept = List<Piece>()
+  var ranked = List<(Cost, Piece)>()
   for i, piece in pieces {
-    invariant width is not none or every earlier in pieces[..i] {
-      kept.has(earlier) or is_hopeless(earlier, remainder, budget)
+    invariant are_in_order(ranked.map(entry => entry.1))
+    invariant every entry in ranked { pieces[..i].has(entry.1) }
+    invariant every earlier in pieces[..i] {
+      (any entry in ranked { entry.1 == earlier }) or is_hopeless(earlier, remainder, budget)
     }
 
-    if budget is some(limit) and ranks[i].0 > limit { continue }
-    if worst is some(rank) and ranks[i] > rank { continue }
-    kept.push(piece)
+    least = remainder.least_cost(piece) else continue
+    if budget is some(limit) and least > limit { continue }
+    ranked.push((least, piece))
   }
 
-  kept
+  if width is none { return ranked.map(entry => entry.1) }
+  shortlist(ranked.map(entry => entry.0), rough_width).map(i => ranked[i].1)
 }
 
 // Returns a span for each item, outside of which the items after it couldn't finish the route.

@@ -76,6 +76,6 @@ test "with nothing in the way, the bound for the first item is the best layout's
     best = search.best_layout(none, none) else continue
     remainder = Remainder { request, route, steps: size - 1 }
     firsts = search.first_pieces().filter(piece => not piece.span.is_empty())
-    expect firsts.map(piece => remainder.least_cost(piece)).min() == best.cost
+    expect firsts.filter_map(piece => remainder.least_cost(piece)).min() == best.cost
   }
 }

@@ -61,9 +61,10 @@ spec fn Search.undercuts(self, pieces: [Piece], candidates: [Piece], window: Spa
 
 // Says whether every way to finish from a piece is over the budget.
 spec fn is_hopeless(piece: Piece, remainder: Remainder, budget: Cost?) -> Bool {
-  any bound: Cost {
-    not is_within_budget(bound.score(), budget)
-      and every path: Rival { remainder.is_bound(bound.score(), piece, path.positions) }
+  every path: Rival {
+    if remainder.ends(path.positions, piece.span) {
+      not is_within_budget(remainder.score_through(piece, path.positions), budget)
+    }
   }
 }
 
