@@ -38,6 +38,19 @@ pub fn Cost.plus(self, other: Cost) -> Cost {
   Cost { off_standard: @off_standard + other.off_standard, squares: @squares + other.squares }
 }
 
+// What a layout may cost, if it's to replace the best one so far.
+pub data Budget { cost: Cost, allows_tie: Bool }
+
+pub spec fn Budget.covers(self, score: Score) -> Bool {
+  score.is_at_most(@cost.score()) and (@allows_tie or score != @cost.score())
+}
+
+pub fn Budget.allows(self, cost: Cost) -> Bool {
+  claim result == @covers(cost.score())
+
+  if @allows_tie { cost <= @cost } else { cost < @cost }
+}
+
 // The sum of the squares of `count` whole numbers that add up to `total` and differ by at most 1.
 pub fn even_squares(total: Int, count: Int) -> i128 {
   require 0 < count <= 100 * longest, -100 * longest <= total <= 100 * longest

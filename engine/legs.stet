@@ -4,7 +4,8 @@ part of search
 
 data LegPiece { leg: Int, piece: Piece }
 
-pub data Proposal { positions: List<Int>, openings: List<Placement>, cost: Cost }
+// `rank` is the index of the course that it follows.
+pub data Proposal { positions: List<Int>, openings: List<Placement>, cost: Cost, rank: Int }
 
 // Returns the best layout along any of the courses, if there is one.
 pub fn best_with_openings(request: Request, track: Track, courses: [Course]) -> Proposal? {
@@ -16,14 +17,16 @@ pub fn best_with_openings(request: Request, track: Track, courses: [Course]) -> 
 
   // As in `most_even`, a rough search sets the exact one's budget.
   rough = best_along(request, track, courses, count, none, rough_width)
-  best = try best_along(request, track, courses, count, rough?.cost, none)
+  best = try best_along(request, track, courses, count, rough, none)
   if not is_free_to_turn(request) { return best }
 
   // A lap's first item may be in the middle of a leg, whose spare units would then all be on one
-  // side of it. A lap from one of the best layout's posts is as good, and has every leg whole.
+  // side of it. A lap from one of the best layout's posts is as good, and has every leg whole. It's
+  // ranked first, so that it wins the tie.
   start = try best.openings.map(placed => placed.start).min()
   lap = lap_from_post(request, start - request.item_width)
-  best_along(request, track, [lap], count, best.cost, none)
+  turned = try best_along(request, track, [lap], count, Proposal { ..best, rank: 1 }, rough_width)
+  if turned.rank == 0 { turned } else { best_along(request, track, [lap], count, turned, none) }
 }
 
 fn fewest_along(track: Track, courses: [Course]) -> Int? {
@@ -36,32 +39,35 @@ fn fewest_along(track: Track, courses: [Course]) -> Int? {
     .min()
 }
 
-// Returns the cheapest layout along any course that's within the budget, or the first if they tie.
+// Returns the cheapest of a known layout and those along the courses. Of two that tie, it's the one
+// along the earlier course.
 fn best_along(
   request: Request,
   track: Track,
   courses: [Course],
   count: Int,
-  budget: Cost?,
+  known: Proposal?,
   width: Int?,
 ) -> Proposal? {
   proved require are_courses_for(request, track, courses), width is none or width == rough_width
   proved require 0 <= count <= 1 << 56, request.count is none or request.count == count
+  proved require is_allowed(request, known)
   claim never panics except ["deep recursion"]
   claim is_allowed(request, result)
 
-  var best: Proposal? = none
-  for course in courses {
+  var best = copy known
+  for rank, course in courses {
     // A shortest path's windows are narrower than those for any path of its size.
     size = course.route.path_size(count) else continue
     windows = windows_along(track, course, request.count.map(_ => size)) else continue
     if windows.size != size { continue }
 
     search = Search { request, track, route: course.route_to_search(), size }
-    (walk, cost) = search.best_walk(course, windows, best?.cost else budget, width) else continue
-    if best is some(earlier) and earlier.cost <= cost { continue }
+    budget = best.map(found => Budget { cost: found.cost, allows_tie: rank < found.rank })
+    (walk, cost) = search.best_walk(course, windows, budget, width) else continue
+    if budget is some(limit) and not limit.allows(cost) { continue }
     (positions, openings) = course.layout_of(request, track, walk)
-    best = Proposal { positions, openings, cost }
+    best = Proposal { positions, openings, cost, rank }
   }
 
   best
@@ -72,7 +78,7 @@ fn Search.best_walk(
   self,
   course: Course,
   windows: [List<Window>],
-  budget: Cost?,
+  budget: Budget?,
   width: Int?,
 ) -> (Walk, Cost)? {
   proved require @is_along(course), width is none or width == rough_width
@@ -105,7 +111,7 @@ fn Search.next_layer(
   course: Course,
   layers: [List<LegPiece>],
   windows: [Window],
-  budget: Cost?,
+  budget: Budget?,
   width: Int?,
 ) -> List<LegPiece> {
   spec leaps = course.slots[..course.leap_count()]
@@ -123,18 +129,14 @@ fn Search.next_layer(
     candidates = @candidates_on(window.leg, course.leaps(), layers)
     for piece in @best_pieces(candidates, window.span) {
       least = @least_cost(piece, window) else continue
-      if budget is some(limit) and least > limit { continue }
+      if budget is some(limit) and not limit.allows(least) { continue }
       proof kept_piece_follows(self, window.leg, piece, candidates, layers, leaps)
       ranked.push((least, LegPiece { leg: window.leg, piece }))
     }
   }
 
-  if width is some(most) and ranked.size > most {
-    ranked.sort_by(((least, _)) => least)
-    ranked.truncate(most)
-  }
-
-  ranked.map(((_, kept)) => kept)
+  most = width else return ranked.map(entry => entry.1)
+  shortlist(ranked.map(entry => entry.0), most).map(i => ranked[i].1)
 }
 
 // Every way to put the next item on a leg: by a leap from the leg before, or by a step along it.

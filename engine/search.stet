@@ -5,7 +5,7 @@ part lemmas/layers, lemmas/legs, lemmas/search, lemmas/steps
 
 import ./beam { shortlist }
 import ./bound { Remainder }
-import ./cost { Cost, both_sides, equal_shares, gap_score }
+import ./cost { Budget, Cost, both_sides, equal_shares, gap_score }
 import ./course { Course, Slot, Walk, is_free_to_turn, lap_from_post }
 import ./curve {
   Curve, a_share_costs_no_more, curves_are_convex, nearer_is_cheaper, settling_is_in_scale,
@@ -41,7 +41,8 @@ type Search { request: read Request, track: read Track, route: Route, size: Int 
 // A position for the last item, and the whole path's cost.
 data Ending { at: Int, cost: Cost }
 
-data Found { positions: List<Int>, cost: Cost }
+// `rank` is the index of the search that found it.
+data Found { positions: List<Int>, cost: Cost, rank: Int = 0 }
 
 // How many pieces the rough search keeps for each item. It only affects speed.
 const rough_width = 16
@@ -80,9 +81,10 @@ pub fn most_even(request: Request, track: Track, routes: [Route], count: Int) ->
   searches = searches_for(request, track, routes, count)
 
   // A rough search usually finds a good layout, whose cost lets the exact one skip most pieces.
+  // That only looks for a better one, since there may be countless others that are as good.
   rough = best_of(searches, none, rough_width)
-  exact = best_of(searches, rough?.cost, none)
-  proof budget_loses_nothing(request, track, routes, count, searches, rough, exact)
+  exact = best_of(searches, rough, none)
+  proof searches_miss_nothing(request, track, routes, count, searches, exact)
   exact?.positions
 }
 
@@ -96,29 +98,31 @@ fn searches_for(request: Request, track: Track, routes: [Route], count: Int) -> 
   routes.filter_map(route => Search { request, track, route, size: try route.path_size(count) })
 }
 
-// Returns the cheapest layout that any search finds within the budget, or the first if they tie.
-fn best_of(searches: [Search], budget: Cost?, width: Int?) -> Found? {
-  proved require width is none or width == rough_width
+// Returns the cheapest of a known layout and those that the searches find. Of two that tie, it's
+// the one from the earlier search.
+fn best_of(searches: [Search], known: Found?, width: Int?) -> Found? {
+  proved require width is none or width == rough_width, is_found_by(known, searches)
   proved require every search in searches { search.request.openings.is_empty() }
   claim is_found_by(result, searches)
   claim if width is none {
-    every search in searches { search.is_matched_by(result, budget) }
+    every search in searches { search.is_matched_by(result, none) }
   }
 
-  var best: Found? = none
-  for i, search in searches {
-    invariant width is not none or every done in searches[..i] { done.is_matched_by(best, budget) }
+  var best = copy known
+  for rank, search in searches {
+    invariant width is not none or every done in searches[..rank] { done.is_matched_by(best, none) }
 
-    found = search.best_layout(best?.cost else budget, width) else continue
-    if best is some(earlier) and earlier.cost <= found.cost { continue }
-    best = found
+    budget = best.map(found => Budget { cost: found.cost, allows_tie: rank < found.rank })
+    found = search.best_layout(budget, width) else continue
+    if budget is some(limit) and not limit.allows(found.cost) { continue }
+    best = Found { ..found, rank }
   }
 
   best
 }
 
 // It may miss a layout that's over the budget, or any layout if `width` limits its pieces.
-fn Search.best_layout(self, budget: Cost?, width: Int?) -> Found? {
+fn Search.best_layout(self, budget: Budget?, width: Int?) -> Found? {
   proved require @request.openings.is_empty(), width is none or width == rough_width
   claim never panics except ["deep recursion"]
   claim if result is some(found) { @is_real(found) }
@@ -178,7 +182,7 @@ fn Search.best_pieces(self, candidates: [Piece], window: Span) -> List<Piece> {
 }
 
 // Returns the pieces that could lead to a path within the budget, or the best `width` of those.
-fn promising(pieces: [Piece], remainder: Remainder, budget: Cost?, width: Int?) -> List<Piece> {
+fn promising(pieces: [Piece], remainder: Remainder, budget: Budget?, width: Int?) -> List<Piece> {
   proved require remainder.is_sound(), are_in_order(pieces), all_apply(pieces)
   proved require width is none or width == rough_width
   claim never panics
@@ -196,12 +200,12 @@ fn promising(pieces: [Piece], remainder: Remainder, budget: Cost?, width: Int?) 
     }
 
     least = remainder.least_cost(piece) else continue
-    if budget is some(limit) and least > limit { continue }
+    if budget is some(limit) and not limit.allows(least) { continue }
     ranked.push((least, piece))
   }
 
-  if width is none { return ranked.map(entry => entry.1) }
-  shortlist(ranked.map(entry => entry.0), rough_width).map(i => ranked[i].1)
+  most = width else return ranked.map(entry => entry.1)
+  shortlist(ranked.map(entry => entry.0), most).map(i => ranked[i].1)
 }
 
 // Returns a span for each item, outside of which the items after it couldn't finish the route.

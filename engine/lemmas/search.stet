@@ -5,11 +5,11 @@ spec fn Search.is_full_path(self, path: [Int]) -> Bool {
   @route.is_followed_by(@track, path) and path.size == @size
 }
 
-spec fn is_within_budget(score: Score, budget: Cost?) -> Bool {
-  if budget is some(limit) { score.is_at_most(limit.score()) }
+spec fn is_within_budget(score: Score, budget: Budget?) -> Bool {
+  if budget is some(limit) { limit.covers(score) }
 }
 
-spec fn Search.is_contender(self, path: [Int], budget: Cost?) -> Bool {
+spec fn Search.is_contender(self, path: [Int], budget: Budget?) -> Bool {
   @is_full_path(path) and is_within_budget(@route.score_of(@request, path), budget)
 }
 
@@ -17,7 +17,7 @@ spec fn Search.keeps(self, pieces: [Piece], path: [Int], index: Int) -> Bool {
   0 <= index < path.size and offers(pieces, path[index], @route.score_before(@request, path, index))
 }
 
-spec fn Search.keeps_contenders(self, pieces: [Piece], index: Int, budget: Cost?) -> Bool {
+spec fn Search.keeps_contenders(self, pieces: [Piece], index: Int, budget: Budget?) -> Bool {
   every path: Rival {
     if @is_contender(path.positions, budget) { @keeps(pieces, path.positions, index) }
   }
@@ -60,7 +60,7 @@ spec fn Search.undercuts(self, pieces: [Piece], candidates: [Piece], window: Spa
 }
 
 // Says whether every way to finish from a piece is over the budget.
-spec fn is_hopeless(piece: Piece, remainder: Remainder, budget: Cost?) -> Bool {
+spec fn is_hopeless(piece: Piece, remainder: Remainder, budget: Budget?) -> Bool {
   every path: Rival {
     if remainder.ends(path.positions, piece.span) {
       not is_within_budget(remainder.score_through(piece, path.positions), budget)
@@ -72,7 +72,7 @@ proof fn candidates_keep_contenders(
   search: Search,
   layers: [List<Piece>],
   candidates: [Piece],
-  budget: Cost?,
+  budget: Budget?,
 ) {
   require layers.size < search.size
   require if layers.last() is some(previous) {
@@ -123,7 +123,7 @@ proof fn layer_keeps_contenders(
   candidates: [Piece],
   pieces: [Piece],
   layer: [Piece],
-  budget: Cost?,
+  budget: Budget?,
 ) {
   spec index = search.size - 1 - remainder.steps
 
@@ -181,7 +181,7 @@ proof fn evenest_ending_is_least(search: Search, piece: Piece, evenest: Int, at:
   lowest_is_least(x => search.total_score(piece, x).squares, piece.span, evenest, at)
 }
 
-proof fn ending_beats_contenders(search: Search, layer: [Piece], ending: Ending, budget: Cost?) {
+proof fn ending_beats_contenders(search: Search, layer: [Piece], ending: Ending, budget: Budget?) {
   require search.keeps_contenders(layer, search.size - 1, budget)
   require every piece in layer { search.beats_all_of(ending, piece) }
   claim every path: Rival {
@@ -205,7 +205,7 @@ spec fn is_found_by(best: Found?, searches: [Search]) -> Bool {
 }
 
 // Says whether a layout was found that's as cheap as any of this search's paths within a budget.
-spec fn Search.is_matched_by(self, best: Found?, budget: Cost?) -> Bool {
+spec fn Search.is_matched_by(self, best: Found?, budget: Budget?) -> Bool {
   every path: Rival {
     if @is_contender(path.positions, budget) {
       best is some(found)
@@ -236,23 +236,20 @@ spec fn are_searches_for(
     })
 }
 
-// The rough search's layout is a real one, so the exact search finds one within its cost.
-proof fn budget_loses_nothing(
+// Every layout has a twin among the searches' paths, so none beats one that matches all of those.
+proof fn searches_miss_nothing(
   request: Request,
   track: Track,
   routes: [Route],
   count: Int,
   searches: [Search],
-  rough: Found?,
   exact: Found?,
 ) {
-  spec budget = rough?.cost
-
   require is_plan_for(request, track, routes),
     are_searches_for(searches, request, track, routes, count),
     count != 0
-  require is_found_by(rough, searches), is_found_by(exact, searches)
-  require every search in searches { search.is_matched_by(exact, budget) }
+  require is_found_by(exact, searches)
+  require every search in searches { search.is_matched_by(exact, none) }
 
   claim if has_path(track, routes, count) { exact is not none }
   claim every rival: Rival {
@@ -266,8 +263,7 @@ proof fn budget_loses_nothing(
   prove every route in routes {
     every path: Rival {
       if route.is_followed_by(track, path.positions)
-          and route.count_for(path.positions.size) == count
-          and is_within_budget(route.score_of(request, path.positions), budget) {
+          and route.count_for(path.positions.size) == count {
         exact is some(found)
           and found.cost.score().is_at_most(route.score_of(request, path.positions))
       }
@@ -278,16 +274,10 @@ proof fn budget_loses_nothing(
 
   prove every rival: Rival {
     score = search_score(request, rival.positions)
-    if rules.allows(request, rival.positions)
-        and rival.positions.size == count
-        and is_within_budget(score, budget) {
+    if rules.allows(request, rival.positions) and rival.positions.size == count {
       exact is some(found) and found.cost.score().is_at_most(score)
     }
   } by {
     prove has_twin(request, routes, rival.positions)
-  }
-
-  if rough is some(first) {
-    prove exact is some(found) and found.cost.score().is_at_most(first.cost.score())
   }
 }
