@@ -1,6 +1,6 @@
 // Lays out requests that each have to take under 5 s and 500 MB, in the built code.
 import random { Rng }
-import spacing { Layout, Limits, Opening, Request, Stretch, lay_out }
+import spacing { Distance, Layout, Limits, Opening, Request, Stretch, lay_out }
 import tasks
 
 data Stopped { job: Text }
@@ -170,6 +170,23 @@ fn drawn_end_gaps(edit rng: Rng) {
   }
 }
 
+// Each side of a gatepost or a fixed gate is left with its own spare units.
+fn drawn_fixed_items(edit rng: Rng) {
+  for _ in 0..4 {
+    length = 100_000_000 + rng.below(2_500)
+    plain = with_any_ends(edit rng, Request { ..fence(length), standard_gap: 2_398 - rng.below(3) })
+    places = List.filled_by(3, i => Distance((i + 1) * 30_000_000 + rng.below(1_000_000)))
+    gates = places.map(at => Opening { width: 3_600, from: at, to: at + 3_600 })
+    for request in [
+      Request { ..plain, required: places },
+      Request { ..plain, openings: gates },
+      Request { ..plain, required: places[1..], openings: gates[..1] },
+    ] {
+      _ = within_limits("{request}", request)
+    }
+  }
+}
+
 // Thousands of gaps can be standard in each of these, in any order.
 fn drawn_standard_gaps(edit rng: Rng) {
   for _ in 0..4 {
@@ -188,6 +205,7 @@ fn main() {
   var rng = random.new(1)
   drawn_end_gaps(edit rng)
   drawn_standard_gaps(edit rng)
+  drawn_fixed_items(edit rng)
   small_end_gaps()
   large_end_gaps()
   nearly_largest_standard()
