@@ -1,26 +1,33 @@
 // Lower bounds on what a path can cost, which let the search drop a piece early. They ignore the
-// obstacles that are still ahead. If there are none, a bound has to be exact, or the search would
-// try every order of the gaps. A gap between items that isn't the standard is a *cut*.
+// obstacles that are still ahead, apart from waypoints. If there are none, a bound has to be exact,
+// or the search would try every order of the gaps. A gap between items that isn't the standard is a
+// *cut*.
 part lemmas/bound
 
-import ./cost { Cost, both_sides, equal_shares, pooling_helps, shared_squares }
+import ./cost { Cost, both_sides, equal_shares, pooling_helps, shared_squares, tangent_touches }
+import ./curve { Curve }
 import ./piece { Piece }
 import ./pool { Pool, is_least, least_squares }
 import ./request { Request }
 import ./route { Route }
 import ./rules { Rival, Score }
-import ./scale { is_span_in_scale, longest }
-import ./score { inner_score }
+import ./scale { is_in_scale, is_span_in_scale, longest }
+import ./score { inner_score, inner_score_splits, same_steps_score_alike }
 import ./span { Span }
 
-// The part of a route that's still to come.
-pub data Remainder { request: read Request, route: Route, steps: Int }
+// An item that every path has in the same place, this many steps from its end. The gaps after it
+// cost `beyond` at least.
+pub data Waypoint { at: Int, steps: Int, beyond: Cost }
+
+// The part of a route that's still to come. The whole route's waypoints are listed from its end.
+pub data Remainder { request: read Request, route: Route, steps: Int, waypoints: [Waypoint] }
 
 pub spec fn Remainder.is_sound(self) -> Bool {
   rules.makes_sense(@request)
     and @route.is_sound()
     and 0 <= @steps <= 6 * longest
     and @steps * @request.item_width <= 6 * longest
+    and are_in_scale(@waypoints)
 }
 
 // Says whether a path has an item in a span, and then finishes the route in this many steps.
@@ -28,6 +35,7 @@ pub spec fn Remainder.ends(self, path: [Int], from: Span) -> Bool {
   0 <= @steps < path.size
     and from.holds(path[path.size - 1 - @steps])
     and @route.last.holds(path[path.size - 1])
+    and are_on(@waypoints, @request, @route, path)
     and every i in 1..path.size {
       rules.is_within(rules.gap_before(@request, path, i), @request.gaps)
     }
@@ -50,6 +58,53 @@ pub fn Remainder.least_cost(self, piece: Piece) -> Cost? {
   proved require @is_sound(), piece.applies(), piece.span.low <= piece.span.high
   claim never panics
   claim every path: Rival { @is_bound(result, piece, path.positions) }
+  claim if is_bare(piece) and result is some(least) { is_beyond(least, piece.span.low, @steps) }
+
+  ahead = @waypoints.partition_point(waypoint => waypoint.steps <= @steps)
+  if ahead == 0 { return @least_cost_directly(piece) }
+  next = @waypoints[ahead - 1]
+  route = Route { ..@route, last: Span.only(next.at), end: :item }
+  nearer = Remainder { request: @request, route, steps: @steps - next.steps, waypoints: [] }
+  first = nearer.least_cost_directly(piece)
+  prove every path: Rival {
+    if @ends(path.positions, piece.span) {
+      first is some(least)
+        and least.score()
+          .plus(next.beyond.score())
+          .is_at_most(@score_through(piece, path.positions))
+    }
+  } by {
+    start = path.positions[..path.positions.size - next.steps]
+    splits_at_waypoint(self, nearer, next, piece, path.positions)
+    rival = Rival { positions: start }
+    prove nearer.is_bound(first, piece, rival.positions)
+  }
+
+  (try first).plus(next.beyond)
+}
+
+// Returns the waypoint for an item that's at this position, with the remainder after it.
+pub fn Remainder.waypoint_at(self, at: Int) -> Waypoint? {
+  proved require @is_sound(), is_in_scale(at, 3)
+  claim never panics
+  claim if result is some(waypoint) {
+    waypoint.is_in_scale() and every path: Rival {
+      if @ends(path.positions, Span { low: at, high: at }) {
+        waypoint.is_on(@request, @route, path.positions)
+      }
+    }
+  }
+
+  piece = Piece { span: Span.only(at), curve: Curve.pinned(at, Cost {}) }
+  Waypoint { at, steps: @steps, beyond: try @least_cost(piece) }
+}
+
+// The same as `least_cost`, with no regard for the waypoints.
+fn Remainder.least_cost_directly(self, piece: Piece) -> Cost? {
+  proved require @is_sound(), piece.applies(), piece.span.low <= piece.span.high
+  claim never panics
+  claim every path: Rival { @is_bound(result, piece, path.positions) }
+  claim if result is some(least) { @is_direct_cost(least, piece) }
 
   // The gap at the route's end is tried both off the standard and on it.
   copies = @route.end.gap_copies()
@@ -64,8 +119,11 @@ pub fn Remainder.least_cost(self, piece: Piece) -> Cost? {
 // The same, for paths whose last item is in `lasts`, and whose end has this many gaps off standard.
 fn Remainder.least_cost_to(self, piece: Piece, lasts: Span, end_off: Int) -> Cost? {
   proved require @is_sound(), piece.applies(), piece.span.low <= piece.span.high
-  proved require @route.last.low <= lasts.low, lasts.high <= @route.last.high, 0 <= end_off <= 2
+  proved require @route.last.low <= lasts.low,
+    lasts.high <= @route.last.high,
+    0 <= end_off <= @route.end.gap_copies()
   claim never panics
+  claim if result is some(least) { @is_direct_cost(least, piece) }
   claim every path: Rival {
     if @ends_in(path.positions, lasts, end_off) { @is_bound(result, piece, path.positions) }
   } by {
@@ -120,6 +178,10 @@ fn Remainder.least_squares_with(self, cuts: Int, piece: Piece, lasts: Span, spac
   claim (result is not none) == @could_fit(cuts, spaces.low, spaces.high)
   claim if result is some(squares) {
     -200_000 * longest * longest <= squares <= 200_000 * longest * longest
+  }
+
+  claim if is_bare(piece) and @route.end is :item and result is some(squares) {
+    0 <= squares <= 6 * longest * spaces.high
   }
 
   claim every at in piece.span.low..=piece.span.high {
@@ -178,6 +240,10 @@ fn Remainder.least_squares_with(self, cuts: Int, piece: Piece, lasts: Span, spac
       2 * cut_space,
     )
     equal_shares(@route.end_gap(@request, last), copies)
+  }
+
+  proof if is_bare(piece) and @route.end is :item {
+    squares_grow_with_space(self, cuts, spaces.high)
   }
 
   both_sides * uncut * standard + pooled

@@ -88,12 +88,13 @@ fn Search.best_walk(
   claim if result is some((walk, _)) { walk.follows(@track, course) and walk.path.size == @size }
 
   leaps = course.leaps()
+  waypoints = @waypoints_along(course, windows)
   var layers = List<List<LegPiece>>()
   for i, item_windows in windows {
     invariant layers.size == i and @are_leg_layers(layers, leaps)
     invariant i < @size or are_kept_within(layers[i - 1], course.route.last)
 
-    layer = @next_layer(course, layers, item_windows, budget, width)
+    layer = @next_layer(course, layers, item_windows, waypoints, budget, width)
     if layer.is_empty() { return none }
     layers.push(layer)
   }
@@ -111,13 +112,15 @@ fn Search.next_layer(
   course: Course,
   layers: [List<LegPiece>],
   windows: [Window],
+  waypoints: [Waypoint],
   budget: Budget?,
   width: Int?,
 ) -> List<LegPiece> {
   spec leaps = course.slots[..course.leap_count()]
 
   proved require @is_along(course), width is none or width == rough_width
-  proved require every window in windows { window.is_sound(@track, course) }
+  proved require are_in_scale(waypoints),
+    every window in windows { window.is_sound(@track, course) }
   proved require layers.size == 0 or @are_leg_pieces(layers[layers.size - 1])
   claim never panics except ["deep recursion"]
   claim every kept in result { @is_next(kept, layers, leaps, windows) }
@@ -128,7 +131,7 @@ fn Search.next_layer(
 
     candidates = @candidates_on(window.leg, course.leaps(), layers)
     for piece in @best_pieces(candidates, window.span) {
-      least = @least_cost(piece, window) else continue
+      least = @least_cost(piece, window, waypoints) else continue
       if budget is some(limit) and not limit.allows(least) { continue }
       proof kept_piece_follows(self, window.leg, piece, candidates, layers, leaps)
       ranked.push((least, LegPiece { leg: window.leg, piece }))
@@ -176,13 +179,29 @@ fn Search.leap_from(self, piece: Piece, slot: Slot) -> Piece {
 }
 
 // At best, the openings that are left could be anywhere, so they may as well all come next.
-fn Search.least_cost(self, piece: Piece, window: Window) -> Cost? {
-  proved require @is_layer_piece(piece), window.rest.is_sound(@track, 0, 5)
+fn Search.least_cost(self, piece: Piece, window: Window, waypoints: [Waypoint]) -> Cost? {
+  proved require @is_layer_piece(piece), window.rest.is_sound(@track, 0, 5), are_in_scale(waypoints)
   proved require piece.span.high + window.rest.distance(@track) <= @route.last.high
   claim never panics
 
-  remainder = Remainder { request: @request, route: @route, steps: window.rest.steps }
+  remainder = Remainder { request: @request, route: @route, steps: window.rest.steps, waypoints }
   remainder.least_cost(piece.after_leap(window.rest.leaped))
+}
+
+// As in `least_cost`, each is moved on by the leaps that come after it.
+fn Search.waypoints_along(self, course: Course, windows: [List<Window>]) -> List<Waypoint> {
+  proved require @is_along(course), are_windows(windows, @track, course)
+  claim never panics
+  claim are_in_scale(result)
+
+  var waypoints = List<Waypoint>()
+  for _, window in reverse fixed_items(@track, course, windows) {
+    remainder = Remainder { request: @request, route: @route, steps: window.rest.steps, waypoints }
+    waypoint = remainder.waypoint_at(window.span.low + window.rest.leaped) else continue
+    waypoints.push(waypoint)
+  }
+
+  waypoints
 }
 
 // Returns the walk that led to the last item's position.

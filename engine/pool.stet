@@ -29,6 +29,11 @@ pub fn least_squares(before: Pool, between: Pool, after: Pool, total: Int) -> i1
   proved require before.is_sound(), between.is_sound(), after.is_sound(), is_in_scale(total, 90)
   claim never panics
   claim -100_000 * longest * longest <= result <= 100_000 * longest * longest
+  claim if [before, between, after].all(pool => pool.totals.low == pool.totals.high)
+      and total == before.totals.low + between.totals.low + after.totals.low {
+    result >= 0
+  }
+
   claim every x: Int {
     every y: Int { is_least(result, before, between, after, total, x, y) }
   }

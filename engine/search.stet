@@ -4,7 +4,7 @@ part steps, legs
 part lemmas/layers, lemmas/legs, lemmas/search, lemmas/steps
 
 import ./beam { shortlist }
-import ./bound { Remainder }
+import ./bound { Remainder, Waypoint, are_in_scale, are_on }
 import ./cost { Budget, Cost, both_sides, equal_shares, gap_score }
 import ./course { Course, Slot, Walk, is_free_to_turn, lap_from_post }
 import ./curve {
@@ -26,7 +26,7 @@ import ./score { inner_score, inner_score_splits, layout_score, search_score }
 import ./span { Span, lowest_is_least }
 import ./spread { spread_spare_units }
 import ./track { Track }
-import ./window { Window, are_inside, are_windows, windows_along }
+import ./window { Window, are_inside, are_windows, fixed_items, windows_along }
 
 type Search { request: read Request, track: read Track, route: Route, size: Int }
   claim rules.makes_sense(@request) and has_pitch_of(@request, @track) and @route.is_sound()
@@ -129,6 +129,7 @@ fn Search.best_layout(self, budget: Budget?, width: Int?) -> Found? {
   claim if width is none { @is_matched_by(result, budget) }
 
   windows = try @windows()
+  waypoints = @waypoints(windows)
   var layers = List<List<Piece>>()
   for i, window in windows {
     invariant i == 0 or width is not none or @keeps_contenders(layers[i - 1], i - 1, budget)
@@ -137,7 +138,7 @@ fn Search.best_layout(self, budget: Budget?, width: Int?) -> Found? {
 
     candidates = if layers.last() is some(layer) { @next_pieces(layer) } else { @first_pieces() }
     pieces = @best_pieces(candidates, window)
-    remainder = Remainder { request: @request, route: @route, steps: @size - 1 - i }
+    remainder = Remainder { request: @request, route: @route, steps: @size - 1 - i, waypoints }
     layer = promising(pieces, remainder, budget, width)
     proof layer_is_backed(self, layers, candidates, layer)
     proof if width is none {
@@ -216,7 +217,7 @@ fn Search.windows(self) -> List<Span>? {
     windows.size == @size
       and windows[@size - 1] == @route.last
       and (@size - 1) * @track.pitch.low <= 6 * longest
-      and every i, window in windows { @is_window(window, i) }
+      and every i, window in windows { @is_window(window, i) and is_span_in_scale(window, 3) }
   } else {
     every path: Rival { not @is_full_path(path.positions) }
   }
@@ -228,7 +229,9 @@ fn Search.windows(self) -> List<Span>? {
       and windows[@size - 1] == @route.last
       and is_span_in_scale(windows[i - 1], 3)
     invariant windows[i - 1].high == @route.last.high - (@size - i) * @track.pitch.low
-    invariant every j in i - 1..@size { @is_window(windows[j], j) }
+    invariant every j in i - 1..@size {
+      @is_window(windows[j], j) and is_span_in_scale(windows[j], 3)
+    }
 
     next = windows[i]
     window = Span {
@@ -242,6 +245,42 @@ fn Search.windows(self) -> List<Span>? {
   }
 
   windows
+}
+
+// A required item is a waypoint if the items before it only just reach it, and those after it only
+// just reach the end. That's usual with the fewest items.
+fn Search.waypoints(self, windows: [Span]) -> List<Waypoint> {
+  proved require windows.size == @size, (@size - 1) * @track.pitch.low <= 6 * longest
+  proved require every i, window in windows {
+    @is_window(window, i) and is_span_in_scale(window, 3)
+  }
+
+  claim never panics
+  claim @are_waypoints(result)
+
+  if @track.stops.is_empty() { return [] }
+  var fixed = List<Int>(), latest = @route.first.high
+  for i in 1..@size {
+    invariant is_in_scale(latest, 3) and every path: Rival {
+      if @is_full_path(path.positions) { path.positions[i - 1] <= latest }
+    }
+
+    invariant every j in fixed { 0 <= j < @size and @is_fixed(j, windows[j].low) }
+
+    latest = min(@track.latest_after(latest), windows[i].high)
+    if latest == windows[i].low and @track.is_stop(latest) { fixed.push(i) }
+  }
+
+  var waypoints = List<Waypoint>()
+  for _, i in reverse fixed {
+    invariant @are_waypoints(waypoints)
+
+    remainder = Remainder { request: @request, route: @route, steps: @size - 1 - i, waypoints }
+    waypoint = remainder.waypoint_at(windows[i].low) else continue
+    waypoints.push(waypoint)
+  }
+
+  waypoints
 }
 
 fn Search.clear_parts(self, pieces: [Piece]) -> List<Piece> {

@@ -210,6 +210,22 @@ pub fn Track.earliest_before(self, at: Int) -> Int {
   if next_clear is some(clear) { max(earliest, clear.low) } else { earliest }
 }
 
+// Returns a position that no step from `at` or before can land beyond.
+pub fn Track.latest_after(self, at: Int) -> Int {
+  proved require is_in_scale(at, 3)
+  claim never panics
+  claim -3 * longest <= result <= 5 * longest
+  claim every from: Int {
+    every to: Int {
+      if from <= at and @is_step(from, to) and @admits(to) { to <= result }
+    }
+  }
+
+  latest = @farthest_from(at)
+  last_clear = @clear[..@clear.partition_point(clear => clear.low <= latest)].last()
+  if last_clear is some(clear) { min(latest, clear.high) } else { latest }
+}
+
 // Returns where a step to a clear part can start, whether or not it's clear there.
 pub fn Track.sources_of(self, part: Span) -> List<Span> {
   proved require is_span_in_scale(part, 2)

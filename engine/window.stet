@@ -29,6 +29,10 @@ pub spec fn Window.is_sound(self, track: Track, course: Course) -> Bool {
     and @span.high + @rest.distance(track) <= course.route.last.high
 }
 
+pub spec fn Window.is_reached(self, track: Track, course: Course) -> Bool {
+  @is_sound(track, course) and course.route.first.low <= @span.low <= @span.high
+}
+
 pub spec fn are_windows(windows: [List<Window>], track: Track, course: Course) -> Bool {
   every item_windows in windows {
     every window in item_windows { window.is_sound(track, course) }
@@ -114,6 +118,56 @@ pub fn windows_along(track: Track, course: Course, size: Int?) -> List<List<Wind
   }
 
   none
+}
+
+// Returns the window of each item that can only be in one place, given how far the items before it
+// can reach. With the fewest items, that's usual for a required one or a fixed opening's post.
+pub fn fixed_items(track: Track, course: Course, windows: [List<Window>]) -> List<Window> {
+  proved require course.is_in_scale(), are_windows(windows, track, course)
+  claim never panics
+  claim every window in result { window.is_reached(track, course) }
+
+  var fixed = List<Window>(), reached = List<Window>()
+  for i, item_windows in windows {
+    invariant every window in fixed { window.is_reached(track, course) }
+    invariant every window in reached { window.is_reached(track, course) }
+
+    var next = List<Window>()
+    for window in item_windows {
+      invariant every kept in next { kept.is_reached(track, course) }
+
+      latest = if i == 0 {
+        course.route.first.high
+      } else {
+        latest_on(track, course, window.leg, reached) else continue
+      }
+
+      span = window.span.from(course.route.first.low).up_to(latest)
+      if not span.is_empty() and (i > 0 or window.leg == 0) { next.push(Window { ..window, span }) }
+    }
+
+    if next is [only] and only.span.low == only.span.high { fixed.push(only) }
+    reached = next
+  }
+
+  fixed
+}
+
+// Returns a position on a leg that no step or leap from these windows can land beyond.
+fn latest_on(track: Track, course: Course, leg: Int, reached: [Window]) -> Int? {
+  proved require course.is_in_scale(), 0 <= leg <= course.leap_count()
+  proved require every window in reached { window.is_reached(track, course) }
+  claim never panics
+
+  landings = reached.filter_map(window => {
+    if window.leg == leg { return track.latest_after(window.span.high) }
+    if window.leg != leg - 1 { return none }
+    slot = course.leaps()[window.leg]
+    posts = window.span.intersection(slot.posts)
+    if posts.is_empty() { none } else { posts.high + slot.pitch }
+  })
+
+  landings.max()
 }
 
 // Returns the clear parts of a reach that are on its leg, and that a shortest path could use if

@@ -94,3 +94,82 @@ proof fn cuts_pool(request: Request, path: [Int], from: Int, to: Int) {
     }
   }
 }
+
+pub spec fn Waypoint.is_on(self, request: Request, route: Route, path: [Int]) -> Bool {
+  index = path.size - 1 - @steps
+  0 <= index < path.size
+    and path[index] == @at
+    and @beyond.score().is_at_most(route.score_after(request, path, index))
+}
+
+pub spec fn are_on(waypoints: [Waypoint], request: Request, route: Route, path: [Int]) -> Bool {
+  every waypoint in waypoints { waypoint.is_on(request, route, path) }
+}
+
+// A path that goes on past a waypoint is one that ends there, and then the rest.
+proof fn splits_at_waypoint(
+  whole: Remainder,
+  nearer: Remainder,
+  next: Waypoint,
+  piece: Piece,
+  path: [Int],
+) {
+  spec middle = path.size - 1 - next.steps
+  spec index = path.size - 1 - whole.steps
+
+  require whole.ends(path, piece.span), next.is_on(whole.request, whole.route, path)
+  require nearer.request == whole.request, nearer.waypoints.size == 0
+  require nearer.route.end is :item, nearer.route.last.holds(next.at)
+  require 0 <= nearer.steps, nearer.steps == whole.steps - next.steps
+
+  claim nearer.ends(path[..middle + 1], piece.span)
+  claim whole.score_through(piece, path) == nearer.score_through(piece, path[..middle + 1])
+    .plus(whole.route.score_after(whole.request, path, middle))
+
+  inner_score_splits(whole.request, path, index, middle, path.size - 1)
+  same_steps_score_alike(whole.request, path, index, path[..middle + 1], index, nearer.steps)
+}
+
+// The rest of this file is why the waypoints' costs can be added up, however many there are: each
+// part costs no more than a multiple of its length.
+pub spec fn are_in_scale(waypoints: [Waypoint]) -> Bool {
+  every waypoint in waypoints { waypoint.is_in_scale() }
+}
+
+pub spec fn Waypoint.is_in_scale(self) -> Bool {
+  is_in_scale(@at, 3) and @steps >= 0 and is_beyond(@beyond, @at, @steps)
+}
+
+spec fn is_beyond(cost: Cost, at: Int, steps: Int) -> Bool {
+  0 <= cost.off_standard <= both_sides * (steps + 1)
+    and -200_000 * longest * longest <= cost.squares
+    and cost.squares <= 200_100 * longest * longest - 6 * longest * at
+}
+
+// Says whether a piece has one position, and no gaps before it.
+spec fn is_bare(piece: Piece) -> Bool {
+  piece.curve.shares == 0 and piece.curve.settled.score() == Score {}
+}
+
+spec fn Remainder.is_direct_cost(self, cost: Cost, piece: Piece) -> Bool {
+  settled = piece.curve.settled
+  squares = cost.squares - settled.squares
+  0 <= cost.off_standard - settled.off_standard <= both_sides * @steps + @route.end.gap_copies()
+    and -200_000 * longest * longest <= squares <= 200_000 * longest * longest
+    and if is_bare(piece) and @route.end is :item {
+      0 <= squares <= 6 * longest * (@route.last.high - piece.span.low)
+    }
+}
+
+proof fn squares_grow_with_space(remainder: Remainder, cuts: Int, space: Int) {
+  require 0 <= cuts <= remainder.steps, remainder.could_fit(cuts, space, space)
+  claim remainder.squares_between(cuts, space) <= 6 * longest * space
+
+  cut_space = space - remainder.uncut_space(cuts)
+  if cuts > 0 {
+    small = cut_space.floor_div(cuts)
+    tangent_touches(small, 2 * cut_space, 2 * cuts)
+    prove 0 <= small <= longest
+    prove shared_squares(2 * cut_space, 2 * cuts) <= 6 * longest * cut_space
+  }
+}

@@ -29,6 +29,18 @@ spec fn Search.is_window(self, window: Span, index: Int) -> Bool {
   }
 }
 
+spec fn Search.is_fixed(self, index: Int, at: Int) -> Bool {
+  0 <= index < @size and every path: Rival {
+    if @is_full_path(path.positions) { path.positions[index] == at }
+  }
+}
+
+spec fn Search.are_waypoints(self, waypoints: [Waypoint]) -> Bool {
+  are_in_scale(waypoints) and every path: Rival {
+    if @is_full_path(path.positions) { are_on(waypoints, @request, @route, path.positions) }
+  }
+}
+
 proof fn paths_start_lowest(search: Search) {
   claim every path: Rival {
     if search.is_full_path(path.positions) {
@@ -129,7 +141,8 @@ proof fn layer_keeps_contenders(
 
   require remainder.request == search.request,
     remainder.route == search.route,
-    search.is_window(window, index)
+    search.is_window(window, index),
+    search.are_waypoints(remainder.waypoints)
   require search.keeps_contenders(candidates, index, budget),
     search.undercuts(pieces, candidates, window)
   require every piece in pieces { layer.has(piece) or is_hopeless(piece, remainder, budget) }
