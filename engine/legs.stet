@@ -125,7 +125,7 @@ fn Search.next_layer(
   claim never panics except ["deep recursion"]
   claim every kept in result { @is_next(kept, layers, leaps, windows) }
 
-  var ranked = List<(Cost, LegPiece)>()
+  var ranked = List<(Prospect, LegPiece)>()
   for window in windows {
     invariant every entry in ranked { @is_next(entry.1, layers, leaps, windows) }
 
@@ -134,7 +134,7 @@ fn Search.next_layer(
       least = @least_cost(piece, window, waypoints) else continue
       if budget is some(limit) and not limit.allows(least) { continue }
       proof kept_piece_follows(self, window.leg, piece, candidates, layers, leaps)
-      ranked.push((least, LegPiece { leg: window.leg, piece }))
+      ranked.push((Prospect.of(piece, least), LegPiece { leg: window.leg, piece }))
     }
   }
 

@@ -3,7 +3,7 @@
 part steps, legs
 part lemmas/layers, lemmas/legs, lemmas/search, lemmas/steps
 
-import ./beam { shortlist }
+import ./beam { Prospect, shortlist }
 import ./bound { Remainder, Waypoint, are_in_scale, are_on }
 import ./cost { Budget, Cost, both_sides, equal_shares, gap_score }
 import ./course { Course, Slot, Walk, is_free_to_turn, lap_from_post }
@@ -192,7 +192,7 @@ fn promising(pieces: [Piece], remainder: Remainder, budget: Budget?, width: Int?
     every piece in pieces { result.has(piece) or is_hopeless(piece, remainder, budget) }
   }
 
-  var ranked = List<(Cost, Piece)>()
+  var ranked = List<(Prospect, Piece)>()
   for i, piece in pieces {
     invariant are_in_order(ranked.map(entry => entry.1))
     invariant every entry in ranked { pieces[..i].has(entry.1) }
@@ -202,7 +202,7 @@ fn promising(pieces: [Piece], remainder: Remainder, budget: Budget?, width: Int?
 
     least = remainder.least_cost(piece) else continue
     if budget is some(limit) and not limit.allows(least) { continue }
-    ranked.push((least, piece))
+    ranked.push((Prospect.of(piece, least), piece))
   }
 
   most = width else return ranked.map(entry => entry.1)

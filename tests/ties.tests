@@ -34,23 +34,41 @@ test "a closed run has an item at its start if that's as good, or else after a s
   }
 }
 
+fn expect_cuts_last(request: Request, standard: Int) {
+  layout = lay_out(request) catch _ { return }
+  gaps = if request.shape is :open { layout.gaps[1..layout.gaps.size - 1] } else { layout.gaps[..] }
+
+  // One that's a single unit off is a spare unit, and is spread among the standard ones.
+  first_cut = gaps.find_where(gap => (gap - standard).abs() > 1) else return
+  expect not gaps[first_cut..].has(standard)
+}
+
 test "with nothing in the way, the gaps that are far from standard come last" (seed: u64) {
   var rng = random.new(seed)
   for _ in 0..10 {
     plain = Request { ..long_request(edit rng), required: [], forbidden: [] }
     standard = plain.gaps.min + rng.below(plain.gaps.max - plain.gaps.min + 1)
     request = Request { ..plain, standard_gap: standard }
-    layout = lay_out(request) catch _ { continue }
-    gaps = if request.shape is :open {
-      layout.gaps[1..layout.gaps.size - 1]
-    } else {
-      layout.gaps[..]
-    }
-
-    // One that's a single unit off is a spare unit, and is spread among the standard ones.
-    first_cut = gaps.find_where(gap => (gap - standard).abs() > 1) else continue
-    expect not gaps[first_cut..].has(standard)
+    expect_cuts_last(request, standard)
   }
+}
+
+// So many orders of the gaps tie here that the rough search can't keep them all.
+test "they come last among a hundred items too, whatever the limits at the ends" (seed: u64) {
+  var rng = random.new(seed)
+  ends = List.filled_by(2, _ => [none, some(Limits { min: 0, max: rng.below(400) })][rng.below(2)])
+  standard = if rng.below(2) == 0 { 238 } else { 120 + rng.below(121) }
+  request = Request {
+    length: 20_000 + rng.below(250),
+    item_width: 10,
+    gaps: Limits { min: 120, max: 240 },
+    start_gap: ends[0],
+    end_gap: ends[1],
+    count: if rng.below(4) == 0 { none } else { 82 + rng.below(60) },
+    standard_gap: standard,
+  }
+
+  expect_cuts_last(request, standard)
 }
 
 test "a closed run's layout is the same if its lists are the other way around" {
