@@ -125,7 +125,7 @@ The rules are written out in engine/rules.stet, and the claims are on `lay_out`.
 
 **Where the proofs stop:**
 - They take the spec to mean what NOTES.md says, such as that sharing an edge is touching.
-- They set no limit on time or memory, so a call can still run out of either. Even 500 items can take a minute and several gigabytes (see Speed, and the bugs in REVIEWS.md). They also assume enough stack for one recursion, which halves a list at each level.
+- They set no limit on time or memory, so a call can still run out of either. Some long runs take a minute and several gigabytes (see Speed). They also assume enough stack for one recursion, which halves a list at each level.
 - They start from a `Request`. Building one with a number that isn't a `Distance` panics in your own code.
 
 **Checked on every call:** the finished layout is measured against the rules once more. That check is proved to pass.
@@ -133,33 +133,47 @@ The rules are written out in engine/rules.stet, and the claims are on `lay_out`.
 **Only tested:**
 - Which of several equally good layouts you get. That covers how regularly the spare units are spread, where the gaps that aren't standard go, how a closed run is turned, where an opening goes if several places are as good, and that the order of your lists doesn't change the layout. These are tried on generated requests.
 - The wording of each `Problem`.
+- Time and memory. timed/main.stet lays out over a hundred fences, with all kinds of end gaps and standard gaps, and allows each 5 s and 500 MB. It leaves out those that are still slow (see Speed).
 
 If a request has several mistakes, several required items that are forbidden, or several openings with no place, the one that's named can depend on the order of your lists.
 
 As a check on engine/rules.stet itself, the tests also compare small runs with a model that tries every layout, and longer ones, symmetric or not, with models that work unit by unit. Those models try every place for the openings too, and they're what tests that a layout with openings is the best, and that none was missed.
 
 ## Speed
-Time and memory depend on the number of items and obstacles, and hardly at all on the unit. Two kinds of request get slow much faster than they get long:
+Time and memory depend on the number of items and obstacles, and usually little on the unit. These fences are in millimeters, with items of 100 and gaps of 1,200 to 2,400. They have an obstacle somewhere in each 50 m, except where it says otherwise:
+
+| Job | Items | Time | Memory |
+|-|-:|-:|-:|
+| 100 km, open | 40,000 | 0.4 s | 22 MB |
+| The same, with 500 openings that each slide 20 m | 40,000 | 0.5 s | 32 MB |
+| 2 km, open, with 10 such openings | 800 | 0.01 s | 14 MB |
+| The same, with a set count and a standard gap | 1,000 to 1,500 | 0.03 s | 14 MB |
+| 40 km, closed, with one required position | 16,000 | 0.2 s | 14 MB |
+| 4 km, with a set count | 2,000 | 0.06 s | 14 MB |
+| 4 km, open or closed, with a set count and a standard gap | 2,000 | 0.05 s | 14 MB |
+| 16 km, with a set count, a standard gap and no obstacles | 8,000 | 0.1 s | 14 MB |
+| 100 km, with end gaps of 0 to 3,000, a standard gap of 2,000 and no obstacles | 40,000 | 0.1 s | 14 MB |
+| 100 km, with a standard gap of 2,398 and no obstacles, with or without a required position | 40,000 | 0.5 s | 56 MB |
+
+### What's still slow
+A search is usually quick if the obstacles make the best layout no worse than it would be without them. Otherwise three kinds of request get slow much faster than they get long:
 - **A closed run with no required position,** unless it's symmetric, is searched once for each stretch and each opening. If you know where any one item goes, require it. A fixed opening does as well.
-- **A set count** can take four times the time and memory for twice the items. With a standard gap, that's so even if nothing is in the way, and required positions or fixed openings make it slower still.
+- **A set count** can take four times the time and memory for twice the items. With a standard gap, required positions or fixed openings make it far slower still.
+- **A standard gap within about 1% of the largest,** on a run of many thousands of items, is slow as far as the last stretch that makes the layout worse. One stretch near the far end can be enough, and then it helps to measure from that end.
 
-These fences have an obstacle every 50 m, except where it says otherwise:
+| Job | Items | Time | Memory |
+|-|-:|-:|-:|
+| 10 km, closed, with no required position | 4,000 | 2.5 s | 14 MB |
+| 40 km, closed, with no required position | 16,000 | 64 s | 14 MB |
+| 600 m, closed, with 300 stretches, a set count and a standard gap | 300 | up to 4 s or more | 14 MB |
+| 40 km, with a set count | 20,000 | 4 s | 0.3 GB |
+| A count of 4,000 on 8,000,100, with a stretch of 100 every 1,000 | 4,000 | 0.5 to 0.9 s | 34 to 64 MB |
+| 1 km, with a set count, a standard gap, 5 required positions and no obstacles | 600 | up to 6 s or more | 0.3 GB |
+| 2 km, with those and 10 sliding openings, and the usual obstacles | 1,000 | 5 to 18 s | 0.3 to 1 GB |
+| 100 km, with a standard gap of 2,398 | 40,000 | 4 s | 0.3 GB |
+| The same, with just a stretch of 500 every 50,000 from 10,700 on | 40,000 | 37 s | 2.5 GB |
+| The same, with just a stretch of 500 that's 10 m from the far end | 40,000 | 39 s | 2.7 GB |
+| That run, with a standard gap of 2,399 | 40,000 | 63 s | 5.2 GB |
+| 100 km, with a standard gap of 2,398, no obstacles, a required position and a count one above the fewest | 40,000 | 37 s | 2.6 GB |
 
-| Job | Items | Time |
-|-|-:|-:|
-| 100 km, open | 40,000 | 0.7 s |
-| 2 km, open, with 10 openings that each slide 20 m | 800 | 0.01 s |
-| The same, with a set count and a standard gap | 800 to 1,500 | 0.1 to 3 s |
-| The same, with 5 required positions too | 1,000 to 1,500 | up to 80 s or more, and nearly that with no openings |
-| 100 km, open, with 500 such openings | 40,000 | 0.7 s |
-| 10 km, closed, with no required position | 4,000 | 4 s |
-| 40 km, closed, with no required position | 16,000 | 110 s |
-| 40 km, closed, with one required position | 16,000 | 0.3 s |
-| 4 km, with a set count | 2,000 | 0.7 s |
-| 40 km, with a set count | 20,000 | 6 s, and 0.4 GB |
-| 1 km, with a set count and a standard gap | 500 | 0.1 to 2 s |
-| 4 km, with a set count and a standard gap | 2,000 | up to 35 s, and 1.3 GB |
-| The same, closed, with no required position | 2,000 | 90 s or more |
-| 16 km, with a set count, a standard gap and no obstacles | 8,000 | 16 s, and 1.6 GB |
-
-Nothing is refused for its size. If requests come from strangers, bound the number of items (`count`, or about one for each `item_width + gaps.max` of the length) and the three lists, and give the call a time limit too. A closed run of only 300 items and 300 stretches, with a set count and a standard gap, can take 17 s or more.
+Nothing is refused for its size. If requests come from strangers, bound the number of items (`count`, or about one for each `item_width + gaps.max` of the length) and the three lists, and give the call limits on time and memory too.
