@@ -44,7 +44,8 @@ data Ending { at: Int, cost: Cost }
 // `rank` is the index of the search that found it.
 data Found { positions: List<Int>, cost: Cost, rank: Int = 0 }
 
-// How many pieces the rough search keeps for each item. It only affects speed.
+// How many pieces the rough search keeps for each item. It only affects speed, and the choice among
+// layouts that are equally good.
 const rough_width = 16
 
 // Says whether the paths along a track and its routes are just the request's layouts.

@@ -123,6 +123,12 @@ fn nearly_largest_standard() {
   })
 }
 
+// Only symmetry can leave one of the drawn requests with no layout.
+fn check_drawn(request: Request) {
+  job = "{request}"
+  if within_limits(job, request) is none and not request.is_symmetric { fail WrongAnswer { job } }
+}
+
 // Each end is flush, is like the other gaps, or may be below or above their limits.
 fn with_any_ends(edit rng: Rng, request: Request) -> Request {
   ends = List.filled_by(2, _ => [flush, rails, up_to(rng.below(6_000))][rng.below(3)])
@@ -147,9 +153,7 @@ fn variations(edit rng: Rng, plain: Request) -> List<Request> {
 }
 
 fn try_variations(edit rng: Rng, plain: Request) {
-  for request in variations(edit rng, with_any_ends(edit rng, plain)) {
-    _ = within_limits("{request}", request)
-  }
+  for request in variations(edit rng, with_any_ends(edit rng, plain)) { check_drawn(request) }
 }
 
 fn drawn_end_gaps(edit rng: Rng) {
@@ -182,7 +186,7 @@ fn drawn_fixed_items(edit rng: Rng) {
       Request { ..plain, openings: gates },
       Request { ..plain, required: places[1..], openings: gates[..1] },
     ] {
-      _ = within_limits("{request}", request)
+      check_drawn(request)
     }
   }
 }
