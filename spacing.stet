@@ -6,7 +6,7 @@ import ./engine/count { choose_count }
 import ./engine/course { courses_for }
 import ./engine/harm
 import ./engine/layout { checked_layout }
-import ./engine/lemmas/crossing { blocked_end_blocks_every_layout, too_wide_blocks_every_layout }
+import ./engine/lemmas/crossing { too_wide_blocks_every_layout }
 import ./engine/problem { check_request, explain }
 import ./engine/request as requests
 import ./engine/route { routes_for, track_for }
@@ -104,8 +104,6 @@ pub fn lay_out(request: Request) -> Layout fails Problem uses nothing {
     if rules.blocks_an_end(request, stretch) {
       fails and harm.blocks_every_layout(request, stretch)
     }
-  } by {
-    blocked_end_blocks_every_layout(request, stretch)
   }
 
   // One that has no room for an item on either side is never named, but is never built on.

@@ -7,7 +7,7 @@ part lemmas/bound
 import ./cost { Cost, both_sides, equal_shares, pooling_helps, shared_squares, tangent_touches }
 import ./curve { Curve }
 import ./piece { Piece }
-import ./pool { Pool, is_least, least_squares }
+import ./pool { Pool, least_squares }
 import ./request { Request }
 import ./route { Route }
 import ./rules { Rival, Score }
@@ -131,11 +131,8 @@ fn Remainder.least_cost_to(self, piece: Piece, lasts: Span, end_off: Int) -> Cos
   }
 
   if lasts.is_empty() { return none }
-  prove piece.curve.applies_at(piece.span.low) and piece.curve.applies_at(piece.span.high)
-  spaces = Span { low: lasts.low - piece.span.high, high: lasts.high - piece.span.low }.shifted(
-    -@steps * @request.item_width
-  )
-
+  distances = Span { low: lasts.low - piece.span.high, high: lasts.high - piece.span.low }
+  spaces = distances.shifted(-@steps * @request.item_width)
   cuts = @fewest_cuts(spaces)
   squares = try @least_squares_with(cuts, piece, lasts, spaces)
   piece.curve.settled.plus(Cost { off_standard: both_sides * cuts + end_off, squares })
@@ -227,18 +224,6 @@ fn Remainder.least_squares_with(self, cuts: Int, piece: Piece, lasts: Span, spac
       }
     }
   } by {
-    cut_space = @space_between(at, last) - @uncut_space(cuts)
-    prove total - 2 * (at - piece.curve.origin) - 2 * cut_space
-      == copies * @route.end_gap(@request, last)
-    prove is_least(
-      pooled,
-      before,
-      between,
-      after,
-      total,
-      2 * (at - piece.curve.origin),
-      2 * cut_space,
-    )
     equal_shares(@route.end_gap(@request, last), copies)
   }
 

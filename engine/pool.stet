@@ -15,7 +15,7 @@ pub spec fn Pool.is_sound(self) -> Bool {
     and (@shares > 0 or (@totals.low == 0 and @totals.high == 0))
 }
 
-pub spec fn is_least(squares: Int, a: Pool, b: Pool, c: Pool, total: Int, x: Int, y: Int) -> Bool {
+spec fn is_least(squares: Int, a: Pool, b: Pool, c: Pool, total: Int, x: Int, y: Int) -> Bool {
   z = total - x - y
   if a.totals.holds(x) and b.totals.holds(y) and c.totals.holds(z) {
     squares
@@ -47,6 +47,7 @@ pub fn least_squares(before: Pool, between: Pool, after: Pool, total: Int) -> i1
   prove every x: Int {
     every y: Int { is_least(squares, before, between, after, total, x, y) }
   } by {
+    // What any other division adds to one pool, it takes from the others at the same price or less.
     level_is_cheapest(before, level, x)
     level_is_cheapest(between, level, y)
     level_is_cheapest(after, level, total - x - y)

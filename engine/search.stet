@@ -226,9 +226,6 @@ fn Search.windows(self) -> List<Span>? {
   proof paths_start_lowest(self)
   var windows = List.filled(@size, @route.last)
   for i in reverse 1..@size {
-    invariant windows.size == @size
-      and windows[@size - 1] == @route.last
-      and is_span_in_scale(windows[i - 1], 3)
     invariant windows[i - 1].high == @route.last.high - (@size - i) * @track.pitch.low
     invariant every j in i - 1..@size {
       @is_window(windows[j], j) and is_span_in_scale(windows[j], 3)

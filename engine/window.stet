@@ -130,12 +130,9 @@ pub fn fixed_items(track: Track, course: Course, windows: [List<Window>]) -> Lis
   var fixed = List<Window>(), reached = List<Window>()
   for i, item_windows in windows {
     invariant every window in fixed { window.is_reached(track, course) }
-    invariant every window in reached { window.is_reached(track, course) }
 
     var next = List<Window>()
     for window in item_windows {
-      invariant every kept in next { kept.is_reached(track, course) }
-
       latest = if i == 0 {
         course.route.first.high
       } else {

@@ -1,5 +1,4 @@
-// Why no layout gets past a stretch that's too wide, or that blocks an end: whichever gap it lay in
-// would have to hold it.
+// Why no layout gets past a stretch that's too wide: whichever gap it lay in would have to hold it.
 import ../harm { blocks_every_layout, is_well_spaced }
 import ../layout { Placement }
 import ../request { Request, Stretch }
@@ -17,11 +16,6 @@ pub proof fn too_wide_blocks_every_layout(request: Request, stretch: Stretch) {
   } by {
     avoided_is_not_too_wide(request, rival.positions, rival.placements, stretch)
   }
-}
-
-pub proof fn blocked_end_blocks_every_layout(request: Request, stretch: Stretch) {
-  require rules.blocks_an_end(request, stretch)
-  claim blocks_every_layout(request, stretch)
 }
 
 proof fn avoided_is_not_too_wide(

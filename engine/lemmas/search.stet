@@ -281,8 +281,6 @@ proof fn searches_miss_nothing(
           and found.cost.score().is_at_most(route.score_of(request, path.positions))
       }
     }
-  } by {
-    prove any search in searches { search.route == route and search.size == path.positions.size }
   }
 
   prove every rival: Rival {
