@@ -96,7 +96,7 @@ layout = lay_out(fence) catch :stretch_blocks_end(lake, side, gap) {
 
 **A gap that's given with a refusal is the least that could do.** It only gets past that one stretch. Other rules, such as the count, the symmetry or another stretch, may call for more, or leave no layout at all.
 
-If several stretches qualify for a reason, you get the one with the lowest `from`, and then the lowest `to`. A stretch with no room for an item on either side is named by neither reason. Stretches that only block the way together, or with their mirror images, get `:nothing_fits`.
+If several stretches qualify for a reason, you get the one with the lowest `from`, and then the lowest `to`. On an open run, a stretch with no room for an item on either side is named by neither reason. Stretches that only block the way together, or with their mirror images, get `:nothing_fits`.
 
 ## What's proved, checked and tested
 The rules are written out in engine/rules.stet, and the claims are on `lay_out`.
