@@ -1,34 +1,11 @@
 // A stretch that leaves no room for an item between it and an end of an open run.
-import spacing { End, Limits, Opening, Problem, Request, Stretch, lay_out }
-
-const flush = Limits { min: 0, max: 0 }
-
-const fence = Request {
-  length: 20_000,
-  item_width: 100,
-  gaps: Limits { min: 900, max: 2_400 },
-  start_gap: flush,
-  end_gap: flush,
-}
-
-fn stretch(from: Int, to: Int) -> Stretch { Stretch { from, to } }
-
-fn up_to(max: Int) -> Limits { Limits { min: 0, max } }
-
-fn problem_of(request: Request) -> Problem? {
-  _ = lay_out(request) catch problem { return problem }
-  none
-}
+import spacing { End, Opening, Problem, Request, Stretch, lay_out }
+import ./common { fence, message, problem_of, stretch, up_to }
 
 fn problem_with(forbidden: [Stretch]) -> Problem? { problem_of(Request { ..fence, forbidden }) }
 
 fn expect_blocks(named: Stretch, end: End, gap: Int) {
   expect problem_with([named]) == Problem.stretch_blocks_end(named, end, gap)
-}
-
-fn message(request: Request) -> Text {
-  _ = lay_out(request) catch problem { return "{problem}" }
-  "it fits"
 }
 
 test "a stretch over an end is refused with the gap that's needed there" {

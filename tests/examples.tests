@@ -1,9 +1,8 @@
 // Layouts that were worked out by hand.
 import spacing { Limits, Request, Stretch, lay_out }
+import ./common { flush, shelf }
 
-const flush = Limits { min: 0, max: 0 }
-
-const fence = Request {
+const short_fence = Request {
   length: 10_100,
   item_width: 100,
   gaps: Limits { min: 1_000, max: 2_400 },
@@ -11,12 +10,10 @@ const fence = Request {
   end_gap: flush,
 }
 
-const shelf = Request { length: 100, item_width: 2, gaps: Limits { min: 10, max: 30 } }
-
 test "a fence gets the fewest posts that its longest panel allows" {
-  expect lay_out(fence).positions == [0, 2_500, 5_000, 7_500, 10_000]
-  expect lay_out(fence).gaps == [0, 2_400, 2_400, 2_400, 2_400, 0]
-  expect lay_out(Request { ..fence, length: 10_105 }).gaps
+  expect lay_out(short_fence).positions == [0, 2_500, 5_000, 7_500, 10_000]
+  expect lay_out(short_fence).gaps == [0, 2_400, 2_400, 2_400, 2_400, 0]
+  expect lay_out(Request { ..short_fence, length: 10_105 }).gaps
     == [0, 1_901, 1_901, 1_901, 1_901, 1_901, 0]
 }
 
@@ -102,7 +99,7 @@ test "a symmetric closed run has an item or a gap centered on its starting point
 }
 
 test "a fence has as many whole panels as it can, and the cut ones come last" {
-  panels = Request { ..fence, standard_gap: 2_400 }
+  panels = Request { ..short_fence, standard_gap: 2_400 }
   expect lay_out(Request { ..panels, length: 11_700 }).gaps
     == [0, 2_400, 2_400, 2_400, 2_400, 1_500, 0]
 
@@ -113,12 +110,12 @@ test "a fence has as many whole panels as it can, and the cut ones come last" {
 
 test "a cut panel moves to where it gets the posts past a drain" {
   drain = Stretch { from: 4_800, to: 5_200 }
-  request = Request { ..fence, length: 11_700, standard_gap: 2_400, forbidden: [drain] }
+  request = Request { ..short_fence, length: 11_700, standard_gap: 2_400, forbidden: [drain] }
   expect lay_out(request).gaps == [0, 2_400, 1_500, 2_400, 2_400, 2_400, 0]
 }
 
 test "a standard gap never adds an item" {
-  expect lay_out(Request { ..fence, standard_gap: 1_900 }).gaps == lay_out(fence).gaps
+  expect lay_out(Request { ..short_fence, standard_gap: 1_900 }).gaps == lay_out(short_fence).gaps
 }
 
 test "a standard gap of 0 doesn't put two marks in one place" {

@@ -1,15 +1,6 @@
 // Layouts with openings that were worked out by hand.
 import spacing { Limits, Opening, Placement, Request, Stretch, lay_out }
-
-const flush = Limits { min: 0, max: 0 }
-
-const fence = Request {
-  length: 20_000,
-  item_width: 100,
-  gaps: Limits { min: 900, max: 2_400 },
-  start_gap: flush,
-  end_gap: flush,
-}
+import ./common { fence, ring }
 
 const fixed_gate = Opening { width: 3_000, from: 8_100, to: 11_100 }
 const sliding_gate = Opening { width: 3_000, from: 6_000, to: 12_000 }
@@ -65,8 +56,6 @@ test "an opening is never the start gap or the end gap" {
     openings: [Opening { width: 3_000, from: 0, to: 3_100 }],
   }).positions[..2] == [0, 3_100]
 }
-
-const ring = Request { ..fence, length: 12_000, shape: :closed, start_gap: none, end_gap: none }
 
 test "an opening may lie across a closed run's starting point" {
   layout =

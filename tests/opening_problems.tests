@@ -1,58 +1,50 @@
 // Why a request with openings is refused.
 import random
 import spacing { Limits, Opening, Request, Stretch, lay_out }
+import ./common { fence, message, ring }
 import ./model { is_clear, is_filled_by, on_run }
 import ./samples { small_request, tiny_request, with_openings }
 
-const flush = Limits { min: 0, max: 0 }
-
-const ring = Request {
-  length: 20_000,
-  shape: :closed,
-  item_width: 100,
-  gaps: Limits { min: 900, max: 2_400 },
-}
-
-const fence = Request { ..ring, shape: :open, start_gap: flush, end_gap: flush }
+const long_ring = Request { ..ring, length: 20_000 }
 
 fn opening(width: Int, from: Int, to: Int) -> Opening { Opening { width, from, to } }
 
-fn message(request: Request, openings: [Opening]) -> Text {
-  _ = lay_out(Request { ..request, openings }) catch problem { return "{problem}" }
-  "it fits"
+fn message_with(request: Request, openings: [Opening]) -> Text {
+  message(Request { ..request, openings })
 }
 
 test "an opening has to have a width" {
-  expect message(each(fence, ring), [opening(0, 500, 900)])
+  expect message_with(each(fence, long_ring), [opening(0, 500, 900)])
     == "the opening of 0 within 500 to 900 has no width"
 }
 
 test "a range can't be shorter than its opening" {
-  expect message(fence, [opening(3_000, 8_100, 11_000)])
+  expect message_with(fence, [opening(3_000, 8_100, 11_000)])
     == "the opening of 3000 within 8100 to 11000 is wider than its range"
   short = each(opening(3_000, 18_500, 1_499), opening(1, 700, 700), opening(1, 20_000, 0))
-  expect message(ring, [short]).ends_with("is wider than its range")
+  expect message_with(long_ring, [short]).ends_with("is wider than its range")
 }
 
 test "only a closed run's range can be reversed" {
   reversed = opening(3_000, 18_500, 1_500)
-  expect message(fence, [reversed])
+  expect message_with(fence, [reversed])
     == "the opening of 3000 within 18500 to 1500 has a range that ends before it starts"
-  expect message(ring, [reversed]) == "it fits"
+  expect message_with(long_ring, [reversed]) == "it fits"
 }
 
 test "a range may reach the run's length, and not pass it" {
-  request = each(fence, ring)
-  expect message(request, [opening(3_000, 15_000, 20_000)]) == "it fits"
-  expect message(request, [opening(3_000, 15_000, 20_001)])
+  request = each(fence, long_ring)
+  expect message_with(request, [opening(3_000, 15_000, 20_000)]) == "it fits"
+  expect message_with(request, [opening(3_000, 15_000, 20_001)])
     == "the opening of 3000 within 15000 to 20001 has a range past the run's length"
-  expect lay_out(Request { ..ring, openings: [opening(1, 20_001, 50)] }) fails :range_off_run(_)
+  off_run = opening(1, 20_001, 50)
+  expect lay_out(Request { ..long_ring, openings: [off_run] }) fails :range_off_run(_)
 }
 
 test "two ranges may share an edge, and no more" {
   sliding = opening(3_000, 6_000, 12_000)
-  expect message(fence, [sliding, opening(800, 12_000, 14_000)]) == "it fits"
-  expect message(fence, [opening(800, 11_999, 14_000), opening(900, 100, 1_000), sliding])
+  expect message_with(fence, [sliding, opening(800, 12_000, 14_000)]) == "it fits"
+  expect message_with(fence, [opening(800, 11_999, 14_000), opening(900, 100, 1_000), sliding])
     == "the opening of 800 within 11999 to 14000 shares part of its range with "
       + "the opening of 3000 within 6000 to 12000"
   expect lay_out(Request { ..fence, openings: [sliding, sliding] }) fails :ranges_overlap(_, _)
@@ -74,7 +66,8 @@ test "a closed run's ranges overlap just when they have a unit in common" (seed:
     openings = ranges.filter(range => not units_of(range, 6).is_empty())
     units = openings.flat_map(range => units_of(range, 6))
     request = Request { ..ring, length: 6, item_width: 0, gaps: Limits { min: 1, max: 6 } }
-    expect message(request, openings).contains("shares part") == (Set.of(units).size < units.size)
+    expect message_with(request, openings).contains("shares part")
+      == (Set.of(units).size < units.size)
   }
 }
 
@@ -86,13 +79,14 @@ test "an opening with a required item inside it, or a post that's forbidden, has
     Request { ..fence, forbidden: [Stretch { from: 7_900, to: 8_000 }] },
   )
 
-  expect message(request, [opening(800, 2_000, 4_000), gate])
+  expect message_with(request, [opening(800, 2_000, 4_000), gate])
     == "there's no place for the opening of 3000 within 8100 to 11100"
 }
 
 test "an opening has no place if a post would be off the run" {
-  expect message(fence, [each(opening(900, 0, 1_000), opening(900, 19_000, 20_000))]) == "it fits"
-  expect message(fence, [each(opening(900, 0, 999), opening(900, 19_001, 20_000))])
+  expect message_with(fence, [each(opening(900, 0, 1_000), opening(900, 19_000, 20_000))])
+    == "it fits"
+  expect message_with(fence, [each(opening(900, 0, 999), opening(900, 19_001, 20_000))])
     .starts_with("there's no place")
 }
 
@@ -108,9 +102,9 @@ test "a mistake or a required item that's forbidden is named ahead of an opening
 test "an opening isn't blamed when only a mirror image is in its way" {
   centered = opening(3_000, 8_500, 11_500)
   request = Request { ..fence, is_symmetric: true, required: [11_500] }
-  expect message(request, [centered]) == "it fits"
+  expect message_with(request, [centered]) == "it fits"
   pair = [opening(1_000, 5_000, 6_000), opening(1_000, 13_000, 17_000)]
-  expect message(Request { ..fence, is_symmetric: true, required: [14_500] }, pair)
+  expect message_with(Request { ..fence, is_symmetric: true, required: [14_500] }, pair)
     == "no layout meets all of the request"
 }
 

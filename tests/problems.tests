@@ -1,11 +1,5 @@
 import spacing { Limits, Request, Stretch, lay_out }
-
-const shelf = Request { length: 100, item_width: 2, gaps: Limits { min: 10, max: 30 } }
-
-fn message(request: Request) -> Text {
-  _ = lay_out(request) catch problem { return "{problem}" }
-  "it fits"
-}
+import ./common { message, shelf }
 
 test "reversed limits are refused, wherever they are" {
   reversed = Limits { min: 20, max: 19 }

@@ -1,6 +1,7 @@
 // Where a distance doesn't divide exactly, the longer gaps aren't bunched together.
 import random
 import spacing { Layout, Limits, Request, Stretch, lay_out }
+import ./common { flush }
 import ./model { is_clear, on_run, reflection }
 import ./samples { long_request, long_symmetric_request, with_facing_openings, with_openings }
 
@@ -137,7 +138,6 @@ test "one obstacle doesn't bunch up the spare units of a whole run" {
 }
 
 test "an obstacle that no item is against doesn't bunch up the spare units either" {
-  flush = Limits { min: 0, max: 0 }
   request = Request {
     length: 150,
     item_width: 0,

@@ -1,6 +1,7 @@
 // NOTES.md's rules for choosing among layouts that are equally good.
 import random
 import spacing { Limits, Request, Stretch, lay_out }
+import ./common { up_to }
 import ./model { score_of }
 import ./samples { long_request, small_request, with_facing_openings, with_openings }
 import ./unit_by_unit
@@ -56,7 +57,7 @@ test "with nothing in the way, the gaps that are far from standard come last" (s
 // So many orders of the gaps tie here that the rough search can't keep them all.
 test "they come last among a hundred items too, whatever the limits at the ends" (seed: u64) {
   var rng = random.new(seed)
-  ends = List.filled_by(2, _ => [none, some(Limits { min: 0, max: rng.below(400) })][rng.below(2)])
+  ends = List.filled_by(2, _ => [none, some(up_to(rng.below(400)))][rng.below(2)])
   standard = if rng.below(2) == 0 { 238 } else { 120 + rng.below(121) }
   request = Request {
     length: 20_000 + rng.below(250),

@@ -1,31 +1,11 @@
 // Which stretch is named as too wide to cross. blocked_end.tests has more on those at an end.
 import random { Rng }
-import spacing { Limits, Opening, Problem, Request, Stretch, lay_out }
+import spacing { Opening, Problem, Request, Stretch, lay_out }
+import ./common { fence, problem_of, ring, stretch, up_to }
 import ./model
 import ./samples { small_request, tiny_request, with_openings }
 
-const flush = Limits { min: 0, max: 0 }
-const rails = Limits { min: 900, max: 2_400 }
-const ring = Request { length: 12_000, shape: :closed, item_width: 100, gaps: rails }
-
-const fence = Request {
-  length: 20_000,
-  item_width: 100,
-  gaps: rails,
-  start_gap: flush,
-  end_gap: flush,
-}
-
 const pond = Stretch { from: 8_000, to: 11_000 }
-
-fn stretch(from: Int, to: Int) -> Stretch { Stretch { from, to } }
-
-fn up_to(max: Int) -> Limits { Limits { min: 0, max } }
-
-fn problem_of(request: Request) -> Problem? {
-  _ = lay_out(request) catch problem { return problem }
-  none
-}
 
 fn expect_named(request: Request, named: Stretch, gap: Int) {
   expect problem_of(request) == Problem.stretch_too_wide(named, gap)
