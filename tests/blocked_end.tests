@@ -1,6 +1,9 @@
 // A stretch that leaves no room for an item between it and an end of an open run.
+import random
 import spacing { End, Opening, Problem, Request, Stretch, lay_out }
-import ./common { fence, message, problem_of, stretch, up_to }
+import ./common { expect_harmless, fence, message, problem_of, stretch, up_to }
+import ./model
+import ./samples { request_with_long_stretches }
 
 fn problem_with(forbidden: [Stretch]) -> Problem? { problem_of(Request { ..fence, forbidden }) }
 
@@ -71,4 +74,38 @@ test "a stretch is judged by its own end's limit, whatever the count or the symm
   expect problem_of(Request { ..request, end_gap: up_to(4_000) })
     == Problem.stretch_blocks_end(bank, :start, 3_001)
   expect lay_out(Request { ..request, start_gap: up_to(4_000) }) fails :nothing_fits
+}
+
+test "an opening doesn't excuse a stretch if a post beside it would be off the run" {
+  gate = Opening { width: 4_000, from: 0, to: 20_000 }
+  edge = each(stretch(100, 3_100), stretch(16_900, 19_900))
+  expect problem_of(Request { ..fence, forbidden: [edge], openings: [gate] })
+    == Problem.stretch_blocks_end(edge, if edge.from == 100 { :start } else { :end }, 3_101)
+}
+
+test "the end gap only has to hold the part of a stretch that's on the run" {
+  lake = stretch(19_000, 25_000)
+  expect_harmless(Request { ..fence, forbidden: [lake], end_gap: up_to(1_001) })
+  expect problem_of(Request { ..fence, forbidden: [lake], end_gap: up_to(1_000) })
+    == Problem.stretch_blocks_end(lake, :end, 1_001)
+}
+
+test "a stretch blocks an end just when trying each gap there finds none that clears it" (
+  seed: u64,
+) {
+  var rng = random.new(seed)
+  for _ in 0..50 {
+    var request = request_with_long_stretches(edit rng)
+    blocking = request.forbidden.filter(listed => model.blocked_end(request, listed) is not none)
+    first = blocking.sorted_by(listed => (listed.from, listed.to)).first()
+    rng.shuffle(edit request.forbidden)
+    match problem_of(request) {
+      some(:stretch_blocks_end(named, which_end, gap)) =>
+        expect first == named and model.blocked_end(request, named) == (which_end, gap)
+      none | some(:nothing_fits) => expect blocking.is_empty()
+      some(other) => expect other is :required_is_forbidden(_, _)
+        | :opening_has_no_place(_)
+        | :stretch_too_wide(_, _)
+    }
+  }
 }

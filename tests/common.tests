@@ -27,3 +27,9 @@ pub fn problem_of(request: Request) -> Problem? {
 pub fn message(request: Request) -> Text {
   if problem_of(request) is some(problem) { "{problem}" } else { "it fits" }
 }
+
+// The request has a layout, and no stretch is blamed when its count is what leaves none.
+pub fn expect_harmless(request: Request) {
+  _ = lay_out(request)
+  expect lay_out(Request { ..request, count: 1_000 }) fails :nothing_fits
+}

@@ -1,6 +1,7 @@
 // Random requests. They're shaped so that many have a layout, which few of arbitrary numbers would.
 import random { Rng }
 import spacing { Limits, Opening, Request, Stretch }
+import ./common { stretch }
 
 // So short that any limits will do, including items and gaps of no width.
 pub fn tiny_request(edit rng: Rng) -> Request {
@@ -40,6 +41,21 @@ pub fn long_symmetric_request(edit rng: Rng) -> Request {
   var request = long_request(edit rng)
   request.is_symmetric = true
   request.forbidden.truncate(8)
+  request
+}
+
+// The other samples' stretches are short. These have any length, and may be past an open run's end.
+pub fn request_with_long_stretches(edit rng: Rng) -> Request {
+  var request = if rng.below(2) == 0 { tiny_request(edit rng) } else { small_request(edit rng) }
+  if rng.below(2) == 0 { request = with_openings(edit rng, request, 2) }
+  for _ in 0..=rng.below(2) {
+    from = rng.below(request.length + 1)
+    request.forbidden.push(match request.shape {
+      :open => stretch(from + rng.below(2), from + 1 + rng.below(request.length + 1))
+      :closed => stretch(from, rng.below(request.length + 1))
+    })
+  }
+
   request
 }
 

@@ -1,20 +1,14 @@
-// Which stretch is named as too wide to cross. blocked_end.tests has more on those at an end.
-import random { Rng }
+// Which stretch is named as too wide to cross.
+import random
 import spacing { Opening, Problem, Request, Stretch, lay_out }
-import ./common { fence, problem_of, ring, stretch, up_to }
+import ./common { expect_harmless, fence, problem_of, ring, stretch, up_to }
 import ./model
-import ./samples { small_request, tiny_request, with_openings }
+import ./samples { request_with_long_stretches }
 
 const pond = Stretch { from: 8_000, to: 11_000 }
 
 fn expect_named(request: Request, named: Stretch, gap: Int) {
   expect problem_of(request) == Problem.stretch_too_wide(named, gap)
-}
-
-// The request has a layout, and no stretch is blamed when its count is what leaves none.
-fn expect_harmless(request: Request) {
-  _ = lay_out(request)
-  expect lay_out(Request { ..request, count: 1_000 }) fails :nothing_fits
 }
 
 test "a pond is named with the gap that it needs, whatever the count or the symmetry" {
@@ -94,13 +88,6 @@ test "an opening that's too narrow for a stretch, or can't reach past it, doesn'
   expect_named(Request { ..fence, forbidden: [pond], openings: [gate] }, pond, 3_002)
 }
 
-test "an opening doesn't excuse a stretch if a post beside it would be off the run" {
-  gate = Opening { width: 4_000, from: 0, to: 20_000 }
-  edge = each(stretch(100, 3_100), stretch(16_900, 19_900))
-  expect problem_of(Request { ..fence, forbidden: [edge], openings: [gate] })
-    == Problem.stretch_blocks_end(edge, if edge.from == 100 { :start } else { :end }, 3_101)
-}
-
 test "an opening over a closed run's starting point can hold a stretch on either side of it" {
   bridge = Opening { width: 3_002, from: 8_000, to: 4_000 }
   water = each(stretch(8_500, 11_500), stretch(11_000, 2_000), stretch(500, 3_500))
@@ -111,13 +98,6 @@ test "a stretch is only too wide for the start gap if that can't reach past it" 
   bank = stretch(500, 3_500)
   expect_harmless(Request { ..fence, forbidden: [bank], start_gap: up_to(3_501) })
   expect_named(Request { ..fence, forbidden: [bank], start_gap: up_to(3_500) }, bank, 3_002)
-}
-
-test "the end gap only has to hold the part of a stretch that's on the run" {
-  lake = stretch(19_000, 25_000)
-  expect_harmless(Request { ..fence, forbidden: [lake], end_gap: up_to(1_001) })
-  expect problem_of(Request { ..fence, forbidden: [lake], end_gap: up_to(1_000) })
-    == Problem.stretch_blocks_end(lake, :end, 1_001)
 }
 
 test "a stretch that's past the end, or on a run that needs no items, isn't too wide" {
@@ -131,37 +111,17 @@ test "the gap that's needed may be more than a Distance can hold" {
   expect lay_out(Request { ..fence, forbidden: [sea] }) fails :nothing_fits
 }
 
-// The other samples' stretches are short. These have any length, and may be past an open run's end.
-fn request_with_long_stretches(edit rng: Rng) -> Request {
-  var request = if rng.below(2) == 0 { tiny_request(edit rng) } else { small_request(edit rng) }
-  if rng.below(2) == 0 { request = with_openings(edit rng, request, 2) }
-  for _ in 0..=rng.below(2) {
-    from = rng.below(request.length + 1)
-    request.forbidden.push(match request.shape {
-      :open => stretch(from + rng.below(2), from + 1 + rng.below(request.length + 1))
-      :closed => stretch(from, rng.below(request.length + 1))
-    })
-  }
-
-  request
-}
-
-test "a stretch is named just when trying every gap finds none that holds it" (seed: u64) {
+test "a stretch is too wide just when trying every gap finds none that holds it" (seed: u64) {
   var rng = random.new(seed)
   for _ in 0..50 {
     var request = request_with_long_stretches(edit rng)
     stuck = request.forbidden.filter(listed => model.is_too_wide(request, listed))
     first = stuck.sorted_by(listed => (listed.from, listed.to)).first()
-    at_ends = request.forbidden.filter(listed => model.blocked_end(request, listed) is not none)
-    first_at_end = at_ends.sorted_by(listed => (listed.from, listed.to)).first()
     rng.shuffle(edit request.forbidden)
     match problem_of(request) {
       some(:stretch_too_wide(named, gap)) =>
         expect first == named and gap == model.gap_to_cross(request, named)
-      some(:stretch_blocks_end(named, side, gap)) => expect stuck.is_empty()
-        and first_at_end == named
-        and model.blocked_end(request, named) == (side, gap)
-      none | some(:nothing_fits) => expect stuck.is_empty() and at_ends.is_empty()
+      none | some(:stretch_blocks_end(_, _, _) | :nothing_fits) => expect stuck.is_empty()
       some(other) => expect other is :required_is_forbidden(_, _) | :opening_has_no_place(_)
     }
   }
