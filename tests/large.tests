@@ -1,6 +1,6 @@
 // Runs whose numbers are far too large for the models.
 import random { Rng }
-import spacing { Limits, Opening, Request, Stretch, lay_out }
+import spacing { Layout, Limits, Opening, Request, Stretch, lay_out }
 import ./model
 import ./samples { small_request, with_facing_openings, with_openings }
 
@@ -35,19 +35,27 @@ fn extreme(edit rng: Rng) -> Int {
   choices[rng.below(choices.size)]
 }
 
-test "a finer unit never gives a worse layout" (seed: u64) {
-  var rng = random.new(seed)
-  request = small_request(edit rng)
-  factor = longest / 50 - rng.below(1_000)
-  coarse = lay_out(request) catch _ { return }
-  fine = lay_out(scaled(request, factor))
+// The count, the gaps off the standard and the squares, once a layout is scaled by `factor`. The
+// openings are in these, and add the same to every layout of one request.
+fn scaled_score(request: Request, layout: Layout, factor: Int) -> (Int, Int, i128) {
+  off_standard = layout.gaps.count(gap => request.standard_gap != gap)
+  (layout.positions.size, off_standard, layout.gaps.sum(gap => i128(gap) * gap) * factor * factor)
+}
 
-  // The coarse layout is still allowed, once it's scaled.
-  score = model.score_of(request, coarse)
-  off_standard = fine.gaps.count(gap => request.standard_gap.map(it => it * factor) != gap)
-  squares = fine.gaps.sum(gap => i128(gap) * gap)
-  expect (fine.positions.size, off_standard, squares)
-    <= (score.count, score.off_standard, i128(score.squares) * factor * factor)
+test "a finer unit never gives a worse layout, with or without openings" (seed: u64) {
+  var rng = random.new(seed)
+  for coarse in [
+    small_request(edit rng),
+    with_openings(edit rng, small_request(edit rng), 3),
+    with_facing_openings(edit rng, small_request(edit rng)),
+  ] {
+    factor = longest / 50 - rng.below(1_000)
+    fine = scaled(coarse, factor)
+
+    // The coarse layout is still allowed, once it's scaled.
+    layout = lay_out(coarse) catch _ { continue }
+    expect scaled_score(fine, lay_out(fine), 1) <= scaled_score(coarse, layout, factor)
+  }
 }
 
 test "no group of neighbors can be nudged to make a long run more even" (seed: u64) {
@@ -102,30 +110,6 @@ test "numbers at the ends of their range don't overflow" (seed: u64) {
 
     layout = lay_out(request) catch _ { continue }
     expect layout.gaps.sum() + layout.positions.size * request.item_width == length
-  }
-}
-
-test "a finer unit never gives a worse layout with openings" (seed: u64) {
-  var rng = random.new(seed)
-  for request in [
-    with_openings(edit rng, small_request(edit rng), 3),
-    with_facing_openings(edit rng, small_request(edit rng)),
-  ] {
-    factor = longest / 50 - rng.below(1_000)
-    coarse = lay_out(request) catch _ { continue }
-    fine = lay_out(scaled(request, factor))
-
-    // The openings add the same to both sides.
-    expect (
-      fine.positions.size,
-      fine.gaps.count(gap => request.standard_gap.map(it => it * factor) != gap),
-      fine.gaps.sum(gap => i128(gap) * gap),
-    )
-      <= (
-        coarse.positions.size,
-        coarse.gaps.count(gap => request.standard_gap != gap),
-        coarse.gaps.sum(gap => i128(gap) * gap) * factor * factor,
-      )
   }
 }
 
