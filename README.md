@@ -133,7 +133,7 @@ The rules are written out in engine/rules.stet, and the claims are on `lay_out`.
 **Only tested:**
 - Which of several equally good layouts you get. That covers how regularly the spare units are spread, where the gaps that aren't standard go, how a closed run is turned, where an opening goes if several places are as good, and that the order of your lists doesn't change the layout. These are tried on generated requests.
 - The wording of each `Problem`.
-- Time and memory. timed/main.stet lays out over a hundred fences, with all kinds of end gaps and standard gaps, and allows each 5 s and 500 MB. It leaves out those that are still slow (see Speed).
+- Time and memory. benchmark/main.stet lays out over a hundred fences, with all kinds of end gaps and standard gaps, and allows each 5 s and 500 MB. It leaves out those that are still slow (see Speed).
 
 If a request has several mistakes, several required items that are forbidden, or several openings with no place, the one that's named can depend on the order of your lists.
 
