@@ -61,7 +61,7 @@ pub fn lay_out(request: Request) -> Layout fails Problem uses nothing {
   claim if not rules.makes_sense(request) { fails }
 
   // A request with no openings or mistakes is only refused if it has no layout, and none has fewer
-  // items. With openings, this claim and the next say nothing, and tests/ checks the same rules.
+  // items. With openings, this claim and the next say nothing, and test/ checks the same rules.
   claim every rival: rules.Rival {
     if rules.makes_sense(request) and rules.allows(request, rival.positions) {
       succeeds and result.positions.size <= rival.positions.size
