@@ -1,6 +1,7 @@
 // Decides how many items a layout has, before anything is done to make it even.
 part lemmas/count
 
+import ./course { Slot }
 import ./layout { checked_layout }
 import ./request { Request }
 import ./route { Route, carries_walks, has_path, has_walk, is_layout, misses_no_layout }
@@ -77,20 +78,7 @@ fn has_path_of_size(track: Track, route: Route, size: Int) -> Bool {
 
   claim if result { route.has_path_of(track, size) }
 
-  if size < 1 { return false }
-  prove every path: Rival {
-    if route.is_followed_by(track, path.positions) and path.positions.size == size {
-      route.first.low + (size - 1) * track.pitch.low <= route.last.high
-        and route.first.high + (size - 1) * track.pitch.high >= route.last.low
-    }
-  } by {
-    steps_add_up(track, path.positions, size - 1)
-  }
-
-  // This turns down an absurd count at once, where the loop would take a step for each item.
-  steps = i128(size - 1)
-  if route.first.low + steps * track.pitch.low > route.last.high { return false }
-  if route.first.high + steps * track.pitch.high < route.last.low { return false }
+  if is_absurd(track, route, size) { return false }
 
   whole = Span { low: route.first.low, high: route.last.high }
   var reached = track.clear_parts(route.first)
@@ -120,6 +108,32 @@ fn has_path_of_size(track: Track, route: Route, size: Int) -> Bool {
 
   proof reaching_the_end_is_a_path(track, route, reached, size)
   reached.any(span => span.overlaps(route.last))
+}
+
+// Says whether a path of this size, with these leaps, is too short or too long for a route even
+// with nothing in the way. That turns down a count at once, where a search would take a step for
+// each item.
+pub fn is_absurd(track: Track, route: Route, size: Int, leaps: [Slot] = []) -> Bool {
+  proved require every slot in leaps { 1 <= slot.pitch <= 2 * longest }
+  claim never panics
+  claim result or size >= 1
+  claim every path: Rival {
+    if leaps.is_empty()
+        and route.is_followed_by(track, path.positions)
+        and path.positions.size == size {
+      not result
+    }
+  } by {
+    steps_add_up(track, path.positions, size - 1)
+  }
+
+  steps = i128(size) - 1 - leaps.size
+  var leaped: i128 = 0
+  for slot in leaps { leaped += slot.pitch }
+
+  steps < 0
+    or route.first.low + leaped + steps * track.pitch.low > route.last.high
+    or route.first.high + leaped + steps * track.pitch.high < route.last.low
 }
 
 // A breadth-first search. Each round keeps only what's beyond the last round's farthest position,

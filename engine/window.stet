@@ -1,6 +1,7 @@
 // Works back from the end of a course, to find how many items a path along it has, and where each
 // of them may be. Within an opening's range, a position may be on the leg before it or the one
 // after, so each leg is followed by itself.
+import ./count { is_absurd }
 import ./course { Course }
 import ./scale { is_span_in_scale, longest }
 import ./span { Span, covers }
@@ -75,9 +76,9 @@ pub fn windows_along(track: Track, course: Course, size: Int?) -> List<List<Wind
       and are_inside(windows[windows.size - 1], course.route.last)
   }
 
-  if size is some(items) and is_absurd(track, course, items) { return none }
-
   route = course.route
+  if size is some(items) and is_absurd(track, route, items, course.leaps()) { return none }
+
   last_leg = course.leaps().size
   var reaches: List<Reach> = [Reach { leg: last_leg, spans: [route.last], rest: Rest {} }]
   var windows = List<List<Window>>(), seen = List.filled(last_leg + 1, List<Span>())
@@ -195,21 +196,6 @@ fn usable_spans(
   parts = spans.flat_map(span => track.clear_parts(span))
   prove every part in parts { covers(spans, part.low) and covers(spans, part.high) }
   parts
-}
-
-// This turns down a count at once, where the search would take a step for each item.
-fn is_absurd(track: Track, course: Course, size: Int) -> Bool {
-  proved require course.is_in_scale()
-  claim never panics
-
-  route = course.route
-  steps = i128(size) - 1 - course.leaps().size
-  var leaped: i128 = 0
-  for slot in course.leaps() { leaped += slot.pitch }
-
-  steps < 0
-    or route.first.low + leaped + steps * track.pitch.low > route.last.high
-    or route.first.high + leaped + steps * track.pitch.high < route.last.low
 }
 
 // From the start of a leg, to as far on as leaves room for the rest of the path.
