@@ -14,9 +14,9 @@ test "most ties that are kept have the fewest gaps off the standard, and some ha
     == [0, 1, 14, 15, 16, 17, 18, 19]
 }
 
-test "every place is filled, and no lower bound is passed over" (numbers: List<u8>, places: u8) {
+test "every place is filled, and no lower bound is passed over" (numbers: List<u8>, drawn: u8) {
   prospects = numbers.map(number => prospect(number % 4, number / 4))
-  width = 1 + places % 20
-  kept = shortlist(prospects, width).map(i => prospects[i].bound)
-  expect kept.sorted() == prospects.map(it => it.bound).sorted().first_items(width)
+  places = 1 + drawn % 20
+  kept = shortlist(prospects, places).map(i => prospects[i].bound)
+  expect kept.sorted() == prospects.map(it => it.bound).sorted().first_items(places)
 }

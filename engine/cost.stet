@@ -41,14 +41,18 @@ pub fn Cost.plus(self, other: Cost) -> Cost {
 // What a layout may cost, if it's to replace the best one so far.
 pub data Budget { cost: Cost, allows_tie: Bool }
 
-pub spec fn Budget.covers(self, score: Score) -> Bool {
-  score.is_at_most(@cost.score()) and (@allows_tie or score != @cost.score())
+pub spec fn is_within_budget(score: Score, budget: Budget?) -> Bool {
+  if budget is some(limit) {
+    score.is_at_most(limit.cost.score()) and (limit.allows_tie or score != limit.cost.score())
+  }
 }
 
-pub fn Budget.allows(self, cost: Cost) -> Bool {
-  claim result == @covers(cost.score())
+// With no budget, any cost will do.
+pub fn fits_budget(cost: Cost, budget: Budget?) -> Bool {
+  claim result == is_within_budget(cost.score(), budget)
 
-  if @allows_tie { cost <= @cost } else { cost < @cost }
+  limit = budget else return true
+  if limit.allows_tie { cost <= limit.cost } else { cost < limit.cost }
 }
 
 // The sum of the squares of `count` whole numbers that add up to `total` and differ by at most 1.

@@ -16,8 +16,8 @@ pub fn best_with_openings(request: Request, track: Track, courses: [Course]) -> 
   count = try (request.count else fewest_along(track, courses))
 
   // As in `most_even`, a rough search sets the exact one's budget.
-  rough = best_along(request, track, courses, count, none, rough_width)
-  best = try best_along(request, track, courses, count, rough, none)
+  rough = best_along(request, track, courses, count, none, :rough)
+  best = try best_along(request, track, courses, count, rough, :exact)
   if not is_free_to_turn(request) { return best }
 
   // A lap's first item may be in the middle of a leg, whose spare units would then all be on one
@@ -25,8 +25,8 @@ pub fn best_with_openings(request: Request, track: Track, courses: [Course]) -> 
   // ranked first, so that it wins the tie.
   start = try best.openings.map(placed => placed.start).min()
   lap = lap_from_post(request, start - request.item_width)
-  turned = try best_along(request, track, [lap], count, Proposal { ..best, rank: 1 }, rough_width)
-  if turned.rank == 0 { turned } else { best_along(request, track, [lap], count, turned, none) }
+  turned = try best_along(request, track, [lap], count, Proposal { ..best, rank: 1 }, :rough)
+  if turned.rank == 0 { turned } else { best_along(request, track, [lap], count, turned, :exact) }
 }
 
 fn fewest_along(track: Track, courses: [Course]) -> Int? {
@@ -47,9 +47,9 @@ fn best_along(
   courses: [Course],
   count: Int,
   known: Proposal?,
-  width: Int?,
+  pass: Pass,
 ) -> Proposal? {
-  proved require are_courses_for(request, track, courses), width is none or width == rough_width
+  proved require are_courses_for(request, track, courses)
   proved require 0 <= count <= 1 << 56, request.count is none or request.count == count
   proved require is_allowed(request, known)
   claim never panics except ["deep recursion"]
@@ -64,8 +64,8 @@ fn best_along(
 
     search = Search { request, track, route: course.route_to_search(), size }
     budget = best.map(found => Budget { cost: found.cost, allows_tie: rank < found.rank })
-    (walk, cost) = search.best_walk(course, windows, budget, width) else continue
-    if budget is some(limit) and not limit.allows(cost) { continue }
+    (walk, cost) = search.best_walk(course, windows, budget, pass) else continue
+    if not fits_budget(cost, budget) { continue }
     (positions, openings) = course.layout_of(request, track, walk)
     best = Proposal { positions, openings, cost, rank }
   }
@@ -73,15 +73,15 @@ fn best_along(
   best
 }
 
-// It may miss a walk that's over the budget, or any walk if `width` limits its pieces.
+// It may miss a walk that's over the budget, or any walk in a rough pass.
 fn Search.best_walk(
   self,
   course: Course,
   windows: [List<Window>],
   budget: Budget?,
-  width: Int?,
+  pass: Pass,
 ) -> (Walk, Cost)? {
-  proved require @is_along(course), width is none or width == rough_width
+  proved require @is_along(course)
   proved require windows.size == @size, are_windows(windows, @track, course)
   proved require are_inside(windows[@size - 1], course.route.last)
   claim never panics except ["deep recursion"]
@@ -94,7 +94,7 @@ fn Search.best_walk(
     invariant layers.size == i and @are_leg_layers(layers, leaps)
     invariant i < @size or are_kept_within(layers[i - 1], course.route.last)
 
-    layer = @next_layer(course, layers, item_windows, waypoints, budget, width)
+    layer = @next_layer(course, layers, item_windows, waypoints, budget, pass)
     if layer.is_empty() { return none }
     layers.push(layer)
   }
@@ -105,8 +105,7 @@ fn Search.best_walk(
   (walk, ending.cost)
 }
 
-// Returns the next item's pieces that could lead to a walk within the budget, or the best `width`
-// of those.
+// Returns the next item's pieces that a pass keeps, on all of its legs.
 fn Search.next_layer(
   self,
   course: Course,
@@ -114,32 +113,33 @@ fn Search.next_layer(
   windows: [Window],
   waypoints: [Waypoint],
   budget: Budget?,
-  width: Int?,
+  pass: Pass,
 ) -> List<LegPiece> {
   spec leaps = course.slots[..course.leap_count()]
 
-  proved require @is_along(course), width is none or width == rough_width
+  proved require @is_along(course)
   proved require are_in_scale(waypoints),
     every window in windows { window.is_sound(@track, course) }
   proved require layers.size == 0 or @are_leg_pieces(layers[layers.size - 1])
   claim never panics except ["deep recursion"]
   claim every kept in result { @is_next(kept, layers, leaps, windows) }
 
-  var ranked = List<(Prospect, LegPiece)>()
+  var pieces = List<LegPiece>(), prospects = List<Prospect?>()
   for window in windows {
-    invariant every entry in ranked { @is_next(entry.1, layers, leaps, windows) }
+    invariant prospects.size == pieces.size
+    invariant every kept in pieces { @is_next(kept, layers, leaps, windows) }
 
     candidates = @candidates_on(window.leg, course.leaps(), layers)
-    for piece in @best_pieces(candidates, window.span) {
-      least = @least_cost(piece, window, waypoints) else continue
-      if budget is some(limit) and not limit.allows(least) { continue }
-      proof kept_piece_follows(self, window.leg, piece, candidates, layers, leaps)
-      ranked.push((Prospect.of(piece, least), LegPiece { leg: window.leg, piece }))
+    best = @best_pieces(candidates, window.span)
+    prove every piece in best { @comes_after(window.leg, piece, layers, leaps) } by {
+      kept_piece_follows(self, window.leg, piece, candidates, layers, leaps)
     }
+
+    prospects.append(best.map(piece => Prospect.of(piece, @least_cost(piece, window, waypoints))))
+    pieces.append(best.map(piece => LegPiece { leg: window.leg, piece }))
   }
 
-  most = width else return ranked.map(entry => entry.1)
-  shortlist(ranked.map(entry => entry.0), most).map(i => ranked[i].1)
+  promising(prospects, budget, pass).map(i => pieces[i])
 }
 
 // Every way to put the next item on a leg: by a leap from the leg before, or by a step along it.

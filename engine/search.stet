@@ -3,9 +3,9 @@
 part steps, legs
 part lemmas/layers, lemmas/legs, lemmas/search, lemmas/steps
 
-import ./beam { Prospect, shortlist }
+import ./beam { Pass, Prospect, promising }
 import ./bound { Remainder, Waypoint, are_in_scale, are_on }
-import ./cost { Budget, Cost, both_sides, equal_shares, gap_score }
+import ./cost { Budget, Cost, both_sides, equal_shares, fits_budget, gap_score, is_within_budget }
 import ./course { Course, Slot, Walk, is_free_to_turn, lap_from_post }
 import ./curve {
   Curve, a_share_costs_no_more, curves_are_convex, nearer_is_cheaper, settling_is_in_scale,
@@ -44,10 +44,6 @@ data Ending { at: Int, cost: Cost }
 // `rank` is the index of the search that found it.
 data Found { positions: List<Int>, cost: Cost, rank: Int = 0 }
 
-// How many pieces the rough search keeps for each item. It only affects speed, and the choice among
-// layouts that are equally good.
-const rough_width = 16
-
 // Says whether the paths along a track and its routes are just the request's layouts.
 pub spec fn is_plan_for(request: Request, track: Track, routes: [Route]) -> Bool {
   rules.makes_sense(request)
@@ -83,8 +79,8 @@ pub fn most_even(request: Request, track: Track, routes: [Route], count: Int) ->
 
   // A rough search usually finds a good layout, whose cost lets the exact one skip most pieces.
   // That only looks for a better one, since there may be countless others that are as good.
-  rough = best_of(searches, none, rough_width)
-  exact = best_of(searches, rough, none)
+  rough = best_of(searches, none, :rough)
+  exact = best_of(searches, rough, :exact)
   proof searches_miss_nothing(request, track, routes, count, searches, exact)
   exact?.positions
 }
@@ -101,48 +97,48 @@ fn searches_for(request: Request, track: Track, routes: [Route], count: Int) -> 
 
 // Returns the cheapest of a known layout and those that the searches find. Of two that tie, it's
 // the one from the earlier search.
-fn best_of(searches: [Search], known: Found?, width: Int?) -> Found? {
-  proved require width is none or width == rough_width, is_found_by(known, searches)
+fn best_of(searches: [Search], known: Found?, pass: Pass) -> Found? {
+  proved require is_found_by(known, searches)
   proved require every search in searches { search.request.openings.is_empty() }
   claim is_found_by(result, searches)
-  claim if width is none {
+  claim if pass is :exact {
     every search in searches { search.is_matched_by(result, none) }
   }
 
   var best = copy known
   for rank, search in searches {
-    invariant width is not none or every done in searches[..rank] { done.is_matched_by(best, none) }
+    invariant pass is :rough or every done in searches[..rank] { done.is_matched_by(best, none) }
 
     budget = best.map(found => Budget { cost: found.cost, allows_tie: rank < found.rank })
-    found = search.best_layout(budget, width) else continue
-    if budget is some(limit) and not limit.allows(found.cost) { continue }
+    found = search.best_layout(budget, pass) else continue
+    if not fits_budget(found.cost, budget) { continue }
     best = Found { ..found, rank }
   }
 
   best
 }
 
-// It may miss a layout that's over the budget, or any layout if `width` limits its pieces.
-fn Search.best_layout(self, budget: Budget?, width: Int?) -> Found? {
-  proved require @request.openings.is_empty(), width is none or width == rough_width
+// It may miss a layout that's over the budget, or any layout in a rough pass.
+fn Search.best_layout(self, budget: Budget?, pass: Pass) -> Found? {
+  proved require @request.openings.is_empty()
   claim never panics except ["deep recursion"]
   claim if result is some(found) { @is_real(found) }
-  claim if width is none { @is_matched_by(result, budget) }
+  claim if pass is :exact { @is_matched_by(result, budget) }
 
   windows = try @windows()
   waypoints = @waypoints(windows)
   var layers = List<List<Piece>>()
   for i, window in windows {
-    invariant i == 0 or width is not none or @keeps_contenders(layers[i - 1], i - 1, budget)
+    invariant i == 0 or pass is :rough or @keeps_contenders(layers[i - 1], i - 1, budget)
     invariant layers.size == i and @are_layers(layers)
     invariant i == 0 or i < @size or are_within(layers[i - 1], @route.last)
 
     candidates = if layers.last() is some(layer) { @next_pieces(layer) } else { @first_pieces() }
     pieces = @best_pieces(candidates, window)
     remainder = Remainder { request: @request, route: @route, steps: @size - 1 - i, waypoints }
-    layer = promising(pieces, remainder, budget, width)
+    layer = kept_pieces(pieces, remainder, budget, pass)
     proof layer_is_backed(self, layers, candidates, layer)
-    proof if width is none {
+    proof if pass is :exact {
       candidates_keep_contenders(self, layers, candidates, budget)
       layer_keeps_contenders(self, remainder, window, candidates, pieces, layer, budget)
     }
@@ -152,7 +148,7 @@ fn Search.best_layout(self, budget: Budget?, width: Int?) -> Found? {
   }
 
   ending = try @best_ending(layers[@size - 1])
-  proof if width is none {
+  proof if pass is :exact {
     ending_beats_contenders(self, layers[@size - 1], ending, budget)
   }
 
@@ -183,31 +179,17 @@ fn Search.best_pieces(self, candidates: [Piece], window: Span) -> List<Piece> {
   pieces
 }
 
-// Returns the pieces that could lead to a path within the budget, or the best `width` of those.
-fn promising(pieces: [Piece], remainder: Remainder, budget: Budget?, width: Int?) -> List<Piece> {
+// Returns the pieces that a pass keeps, when this much of the route comes after them.
+fn kept_pieces(pieces: [Piece], remainder: Remainder, budget: Budget?, pass: Pass) -> List<Piece> {
   proved require remainder.is_sound(), are_in_order(pieces), all_apply(pieces)
-  proved require width is none or width == rough_width
   claim never panics
   claim are_in_order(result) and every piece in result { pieces.has(piece) }
-  claim if width is none {
+  claim if pass is :exact {
     every piece in pieces { result.has(piece) or is_hopeless(piece, remainder, budget) }
   }
 
-  var ranked = List<(Prospect, Piece)>()
-  for i, piece in pieces {
-    invariant are_in_order(ranked.map(entry => entry.1))
-    invariant every entry in ranked { pieces[..i].has(entry.1) }
-    invariant every earlier in pieces[..i] {
-      (any entry in ranked { entry.1 == earlier }) or is_hopeless(earlier, remainder, budget)
-    }
-
-    least = remainder.least_cost(piece) else continue
-    if budget is some(limit) and not limit.allows(least) { continue }
-    ranked.push((Prospect.of(piece, least), piece))
-  }
-
-  most = width else return ranked.map(entry => entry.1)
-  shortlist(ranked.map(entry => entry.0), most).map(i => ranked[i].1)
+  prospects = pieces.map(piece => Prospect.of(piece, remainder.least_cost(piece)))
+  promising(prospects, budget, pass).map(i => pieces[i])
 }
 
 // Returns a span for each item, outside of which the items after it couldn't finish the route.

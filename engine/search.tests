@@ -73,7 +73,7 @@ test "with nothing in the way, the bound for the first item is the best layout's
     if route.start is :axis and route.end is :axis { continue }
     size = (route.last.high - route.first.low) / pitch + rng.below(4)
     search = Search { request, track, route, size }
-    best = search.best_layout(none, none) else continue
+    best = search.best_layout(none, :exact) else continue
     remainder = Remainder { request, route, steps: size - 1, waypoints: [] }
     firsts = search.first_pieces().filter(piece => not piece.span.is_empty())
     expect firsts.filter_map(piece => remainder.least_cost(piece)).min() == best.cost

@@ -5,10 +5,6 @@ spec fn Search.is_full_path(self, path: [Int]) -> Bool {
   @route.is_followed_by(@track, path) and path.size == @size
 }
 
-spec fn is_within_budget(score: Score, budget: Budget?) -> Bool {
-  if budget is some(limit) { limit.covers(score) }
-}
-
 spec fn Search.is_contender(self, path: [Int], budget: Budget?) -> Bool {
   @is_full_path(path) and is_within_budget(@route.score_of(@request, path), budget)
 }
