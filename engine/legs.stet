@@ -1,32 +1,27 @@
-// The search for a request that has openings. It takes the same steps, but keeps each leg's pieces
-// apart, and can also leap from one leg to the next.
+// The search for a request that has openings. It keeps each leg's pieces apart, for the reason at
+// the top of search.stet, and can also leap from one leg to the next.
 part of search
 
 data LegPiece { leg: Int, piece: Piece }
 
-// `rank` is the index of the course that it follows.
-pub data Proposal { positions: List<Int>, openings: List<Placement>, cost: Cost, rank: Int }
-
 // Returns the best layout along any of the courses, if there is one.
-pub fn best_with_openings(request: Request, track: Track, courses: [Course]) -> Proposal? {
+pub fn best_with_openings(request: Request, track: Track, courses: [Course]) -> Found? {
   proved require are_courses_for(request, track, courses)
   claim never panics except ["deep recursion"]
   claim is_allowed(request, result)
 
   count = try (request.count else fewest_along(track, courses))
-
-  // As in `most_even`, a rough search sets the exact one's budget.
-  rough = best_along(request, track, courses, count, none, :rough)
-  best = try best_along(request, track, courses, count, rough, :exact)
+  best = try best_of(searches_along(request, track, courses, count))
   if not is_free_to_turn(request) { return best }
 
   // A lap's first item may be in the middle of a leg, whose spare units would then all be on one
   // side of it. A lap from one of the best layout's posts is as good, and has every leg whole. It's
   // ranked first, so that it wins the tie.
   start = try best.openings.map(placed => placed.start).min()
-  lap = lap_from_post(request, start - request.item_width)
-  turned = try best_along(request, track, [lap], count, Proposal { ..best, rank: 1 }, :rough)
-  if turned.rank == 0 { turned } else { best_along(request, track, [lap], count, turned, :exact) }
+  laps = [lap_from_post(request, start - request.item_width)]
+  searches = searches_along(request, track, laps, count)
+  turned = try improved(Found { ..best, rank: 1 }, searches, :rough)
+  if turned.rank == 0 { turned } else { improved(turned, searches, :exact) }
 }
 
 fn fewest_along(track: Track, courses: [Course]) -> Int? {
@@ -39,53 +34,27 @@ fn fewest_along(track: Track, courses: [Course]) -> Int? {
     .min()
 }
 
-// Returns the cheapest of a known layout and those along the courses. Of two that tie, it's the one
-// along the earlier course.
-fn best_along(
-  request: Request,
-  track: Track,
-  courses: [Course],
-  count: Int,
-  known: Proposal?,
-  pass: Pass,
-) -> Proposal? {
+fn searches_along(request: Request, track: Track, courses: [Course], count: Int) -> List<Search> {
   proved require are_courses_for(request, track, courses)
   proved require 0 <= count <= 1 << 56, request.count is none or request.count == count
-  proved require is_allowed(request, known)
-  claim never panics except ["deep recursion"]
-  claim is_allowed(request, result)
+  claim never panics
+  claim every search in result { search.request == request }
 
-  var best = copy known
-  for rank, course in courses {
-    // A shortest path's windows are narrower than those for any path of its size.
-    size = course.route.path_size(count) else continue
-    windows = windows_along(track, course, request.count.map(_ => size)) else continue
-    if windows.size != size { continue }
-
-    search = Search { request, track, route: course.route_to_search(), size }
-    budget = best.map(found => Budget { cost: found.cost, allows_tie: rank < found.rank })
-    (walk, cost) = search.best_walk(course, windows, budget, pass) else continue
-    if not fits_budget(cost, budget) { continue }
-    (positions, openings) = course.layout_of(request, track, walk)
-    best = Proposal { positions, openings, cost, rank }
-  }
-
-  best
+  courses.filter_map(course => {
+    size = try course.route.path_size(count)
+    if size < 1 { return none }
+    Search { request, track, route: course.route_to_search(), size, course }
+  })
 }
 
-// It may miss a walk that's over the budget, or any walk in a rough pass.
-fn Search.best_walk(
-  self,
-  course: Course,
-  windows: [List<Window>],
-  budget: Budget?,
-  pass: Pass,
-) -> (Walk, Cost)? {
-  proved require @is_along(course)
-  proved require windows.size == @size, are_windows(windows, @track, course)
-  proved require are_inside(windows[@size - 1], course.route.last)
+fn Search.best_on_course(self, course: Course, budget: Budget?, pass: Pass) -> Found? {
+  proved require @course == course
   claim never panics except ["deep recursion"]
-  claim if result is some((walk, _)) { walk.follows(@track, course) and walk.path.size == @size }
+  claim if result is some(found) { @is_real(found) }
+
+  // A shortest path's windows are narrower than those for any path of its size.
+  windows = try windows_along(@track, course, @request.count.map(_ => @size))
+  if windows.size != @size { return none }
 
   leaps = course.leaps()
   waypoints = @waypoints_along(course, windows)
@@ -102,7 +71,8 @@ fn Search.best_walk(
   ending = try @best_ending(pieces_on(leaps.size, layers[@size - 1]))
   var walk = @trace_legs(layers, leaps, ending.at)
   spread_each_leg(@track, leaps, edit walk)
-  (walk, ending.cost)
+  (positions, openings) = course.layout_of(@request, @track, walk)
+  Found { positions, openings, cost: ending.cost }
 }
 
 // Returns the next item's pieces that a pass keeps, on all of its legs.

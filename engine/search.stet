@@ -1,5 +1,10 @@
 // Finds the most even path of a given size, by dynamic programming. For each item in turn, it works
 // out the cheapest way to put that item at each position, from the same for the item before.
+//
+// The loop over the items has two shapes: `best_on_route` here, and `best_on_course` in legs.stet
+// for a request with openings. The proof that a layout is the best needs each item's pieces to be
+// one list, in order, inside one span. With openings, an item may be on several legs whose pieces
+// overlap, so those are kept apart, and the layout is only proved to follow the rules.
 part steps, legs
 part lemmas/layers, lemmas/legs, lemmas/search, lemmas/steps
 
@@ -28,13 +33,25 @@ import ./spread { spread_spare_units }
 import ./track { Track }
 import ./window { Window, are_inside, are_windows, fixed_items, windows_along }
 
-type Search { request: read Request, track: read Track, route: Route, size: Int }
+// A search for paths of one size. If it has a course, the route only stands in for that.
+type Search {
+  request: read Request,
+  track: read Track,
+  route: Route,
+  size: Int,
+  course: read Course? = none,
+}
   claim rules.makes_sense(@request) and has_pitch_of(@request, @track) and @route.is_sound()
   claim carries_only_walks(@request, @track) and 1 <= @size <= (1 << 56) + 2
-
-  // With openings, the route only stands in for a course.
-  claim if @request.openings.is_empty() {
-    @route.is_exact(@request)
+  claim if @course is some(course) {
+    course.is_sound(@request)
+      and has_obstacles_of(@request, @track)
+      and @route.first == course.route.first
+      and @route.last == course.route.last
+      and (@request.count is none or @request.count == course.route.count_for(@size))
+  } else {
+    @request.openings.is_empty()
+      and @route.is_exact(@request)
       and (@request.count is none or @request.count == @route.count_for(@size))
   }
 
@@ -42,7 +59,7 @@ type Search { request: read Request, track: read Track, route: Route, size: Int 
 data Ending { at: Int, cost: Cost }
 
 // `rank` is the index of the search that found it.
-data Found { positions: List<Int>, cost: Cost, rank: Int = 0 }
+pub data Found { positions: List<Int>, openings: List<Placement> = [], cost: Cost, rank: Int = 0 }
 
 // Says whether the paths along a track and its routes are just the request's layouts.
 pub spec fn is_plan_for(request: Request, track: Track, routes: [Route]) -> Bool {
@@ -76,13 +93,9 @@ pub fn most_even(request: Request, track: Track, routes: [Route], count: Int) ->
 
   if count == 0 { return [] }
   searches = searches_for(request, track, routes, count)
-
-  // A rough search usually finds a good layout, whose cost lets the exact one skip most pieces.
-  // That only looks for a better one, since there may be countless others that are as good.
-  rough = best_of(searches, none, :rough)
-  exact = best_of(searches, rough, :exact)
-  proof searches_miss_nothing(request, track, routes, count, searches, exact)
-  exact?.positions
+  best = best_of(searches)
+  proof searches_miss_nothing(request, track, routes, count, searches, best)
+  best?.positions
 }
 
 fn searches_for(request: Request, track: Track, routes: [Route], count: Int) -> List<Search> {
@@ -95,12 +108,21 @@ fn searches_for(request: Request, track: Track, routes: [Route], count: Int) -> 
   routes.filter_map(route => Search { request, track, route, size: try route.path_size(count) })
 }
 
-// Returns the cheapest of a known layout and those that the searches find. Of two that tie, it's
-// the one from the earlier search.
-fn best_of(searches: [Search], known: Found?, pass: Pass) -> Found? {
-  proved require is_found_by(known, searches)
-  proved require every search in searches { search.request.openings.is_empty() }
+// Returns the cheapest layout that the searches find. A rough pass usually finds a good one, whose
+// cost lets the exact pass skip most pieces. That only looks for a better one, since there may be
+// countless others that are as good.
+fn best_of(searches: [Search]) -> Found? {
   claim is_found_by(result, searches)
+  claim every search in searches { search.is_matched_by(result, none) }
+
+  rough = improved(none, searches, :rough)
+  improved(rough, searches, :exact)
+}
+
+// Returns the cheapest of a known layout and those that the searches find in one pass. Of two that
+// tie, it's the one from the earlier search.
+fn improved(known: Found?, searches: [Search], pass: Pass) -> Found? {
+  claim result == known or (result is not none and is_found_by(result, searches))
   claim if pass is :exact {
     every search in searches { search.is_matched_by(result, none) }
   }
@@ -111,8 +133,7 @@ fn best_of(searches: [Search], known: Found?, pass: Pass) -> Found? {
 
     budget = best.map(found => Budget { cost: found.cost, allows_tie: rank < found.rank })
     found = search.best_layout(budget, pass) else continue
-    if not fits_budget(found.cost, budget) { continue }
-    best = Found { ..found, rank }
+    if fits_budget(found.cost, budget) { best = Found { ..found, rank } }
   }
 
   best
@@ -120,7 +141,16 @@ fn best_of(searches: [Search], known: Found?, pass: Pass) -> Found? {
 
 // It may miss a layout that's over the budget, or any layout in a rough pass.
 fn Search.best_layout(self, budget: Budget?, pass: Pass) -> Found? {
-  proved require @request.openings.is_empty()
+  claim never panics except ["deep recursion"]
+  claim if result is some(found) { @is_real(found) }
+  claim if pass is :exact { @is_matched_by(result, budget) }
+
+  course = @course else return @best_on_route(budget, pass)
+  @best_on_course(course, budget, pass)
+}
+
+fn Search.best_on_route(self, budget: Budget?, pass: Pass) -> Found? {
+  proved require @course is none
   claim never panics except ["deep recursion"]
   claim if result is some(found) { @is_real(found) }
   claim if pass is :exact { @is_matched_by(result, budget) }

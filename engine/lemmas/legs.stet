@@ -11,7 +11,7 @@ spec fn are_courses_for(request: Request, track: Track, courses: [Course]) -> Bo
     and every course in courses { course.is_sound(request) }
 }
 
-spec fn is_allowed(request: Request, best: Proposal?) -> Bool {
+spec fn is_allowed(request: Request, best: Found?) -> Bool {
   if best is some(found) { rules.allows_with(request, found.positions, found.openings) }
 }
 

@@ -200,11 +200,13 @@ proof fn ending_beats_contenders(search: Search, layer: [Piece], ending: Ending,
   }
 }
 
-// Says whether a layout follows the rules, and costs no more than it's said to.
+// Says whether a layout follows the rules. With no course, it also costs no more than it's said to.
 spec fn Search.is_real(self, found: Found) -> Bool {
-  rules.allows(@request, found.positions)
-    and found.positions.size == @route.count_for(@size)
-    and search_score(@request, found.positions).is_at_most(found.cost.score())
+  rules.allows_with(@request, found.positions, found.openings)
+    and if @course is none {
+      found.positions.size == @route.count_for(@size)
+        and search_score(@request, found.positions).is_at_most(found.cost.score())
+    }
 }
 
 spec fn is_found_by(best: Found?, searches: [Search]) -> Bool {
@@ -214,9 +216,10 @@ spec fn is_found_by(best: Found?, searches: [Search]) -> Bool {
 }
 
 // Says whether a layout was found that's as cheap as any of this search's paths within a budget.
+// It says nothing of a search along a course.
 spec fn Search.is_matched_by(self, best: Found?, budget: Budget?) -> Bool {
   every path: Rival {
-    if @is_contender(path.positions, budget) {
+    if @course is none and @is_contender(path.positions, budget) {
       best is some(found)
         and found.cost.score().is_at_most(@route.score_of(@request, path.positions))
     }
