@@ -4,7 +4,7 @@ part lemmas/count
 import ./course { Slot }
 import ./layout { checked_layout }
 import ./request { Request }
-import ./route { Route, carries_walks, has_path, has_walk, is_layout, misses_no_layout }
+import ./route { Route, carries_trails, has_path, has_trail, is_layout, misses_no_layout }
 import ./rules { Rival }
 import ./scale { longest }
 import ./span { Span, covers }
@@ -14,7 +14,7 @@ import ./track { Track }
 // there's no such layout.
 pub fn choose_count(request: Request, track: Track, routes: [Route]) -> Int? {
   proved require rules.makes_sense(request)
-  proved require carries_walks(request, track), misses_no_layout(request, routes)
+  proved require carries_trails(request, track), misses_no_layout(request, routes)
   proved require every route in routes { route.is_sound() }
   claim never panics
   claim every layout: Rival {
@@ -37,11 +37,11 @@ pub fn choose_count(request: Request, track: Track, routes: [Route]) -> Int? {
 }
 
 fn can_have_count(request: Request, track: Track, routes: [Route], count: Int) -> Bool {
-  proved require carries_walks(request, track),
+  proved require carries_trails(request, track),
     every route in routes { route.is_sound() },
     0 <= count <= 1 << 56
   claim never panics
-  claim if has_walk(request, routes, count) { result }
+  claim if has_trail(request, routes, count) { result }
   claim if result { has_path(track, routes, count) }
 
   for route in routes {
@@ -52,10 +52,10 @@ fn can_have_count(request: Request, track: Track, routes: [Route], count: Int) -
 }
 
 fn fewest_items(request: Request, track: Track, routes: [Route]) -> Int? {
-  proved require carries_walks(request, track), every route in routes { route.is_sound() }
+  proved require carries_trails(request, track), every route in routes { route.is_sound() }
   claim never panics
   claim every count: Int {
-    if has_walk(request, routes, count) { result is some(least) and least <= count }
+    if has_trail(request, routes, count) { result is some(least) and least <= count }
   }
 
   claim if result is some(count) { has_path(track, routes, count) and 0 <= count <= 1 << 56 }

@@ -8,7 +8,7 @@ import ./order { indexes_by }
 import ./request { Opening, Request }
 import ./route {
   Pair, Route, are_neighbors, can_end, can_start, flipped, folded, has_neighbors, has_obstacles_of,
-  has_pitch_of, is_free, is_pitch, is_walk, jumps_no_stop, mirrored, one_lap, routes_for, stops,
+  has_pitch_of, is_free, is_pitch, is_trail, jumps_no_stop, mirrored, one_lap, routes_for, stops,
 }
 import ./rules
 import ./scale { is_in_scale, is_span_in_scale, longest }
@@ -28,7 +28,8 @@ pub data Course {
   has_opening_at_start: Bool = false,
 }
 
-// A path along a course. `posts` has the index in it of each leap's first post.
+// A *walk* is a path along a course, with its leaps. `posts` has the index in the path of each
+// leap's first post.
 pub data Walk { path: List<Int>, posts: List<Int> }
 
 // The slots that the path leaps. Each is at the end of the leg that has its index.
@@ -70,7 +71,7 @@ pub fn Course.layout_of(
 
   // A route knows nothing of openings, so it takes a leap for a gap like any other.
   loose = request.without_limits()
-  proof walk_is_loose_path(request, loose, track, self, walk)
+  proof walk_is_loose_trail(request, loose, track, self, walk)
   positions = @route.positions(loose, walk.path)
   proof loose_layout_is_nearly_allowed(request, loose, @route, walk.path, positions)
 

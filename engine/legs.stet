@@ -150,12 +150,14 @@ fn Search.leap_from(self, piece: Piece, slot: Slot) -> Piece {
 
 // At best, the openings that are left could be anywhere, so they may as well all come next.
 fn Search.least_cost(self, piece: Piece, window: Window, waypoints: [Waypoint]) -> Cost? {
-  proved require @is_layer_piece(piece), window.rest.is_sound(@track, 0, 5), are_in_scale(waypoints)
-  proved require piece.span.high + window.rest.distance(@track) <= @route.last.high
+  proved require @is_layer_piece(piece),
+    window.to_go.is_sound(@track, 0, 5),
+    are_in_scale(waypoints)
+  proved require piece.span.high + window.to_go.distance(@track) <= @route.last.high
   claim never panics
 
-  remainder = Remainder { request: @request, route: @route, steps: window.rest.steps, waypoints }
-  remainder.least_cost(piece.after_leap(window.rest.leaped))
+  remainder = Remainder { request: @request, route: @route, steps: window.to_go.steps, waypoints }
+  remainder.least_cost(piece.after_leap(window.to_go.leaped))
 }
 
 // As in `least_cost`, each is moved on by the leaps that come after it.
@@ -166,8 +168,8 @@ fn Search.waypoints_along(self, course: Course, windows: [List<Window>]) -> List
 
   var waypoints = List<Waypoint>()
   for _, window in reverse fixed_items(@track, course, windows) {
-    remainder = Remainder { request: @request, route: @route, steps: window.rest.steps, waypoints }
-    waypoint = remainder.waypoint_at(window.span.low + window.rest.leaped) else continue
+    remainder = Remainder { request: @request, route: @route, steps: window.to_go.steps, waypoints }
+    waypoint = remainder.waypoint_at(window.span.low + window.to_go.leaped) else continue
     waypoints.push(waypoint)
   }
 

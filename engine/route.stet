@@ -152,22 +152,22 @@ pub fn Route.positions(self, request: Request, path: [Int]) -> List<Int> {
   claim @keeps_neighbors(request, path, result)
 
   if not @is_mirrored and @start is not :item {
-    proof open_walk_is_layout(request, self, path)
-    proof open_walk_keeps_neighbors(request, self, path)
+    proof open_trail_is_layout(request, self, path)
+    proof open_trail_keeps_neighbors(request, self, path)
     return path
   }
 
   if not @is_mirrored {
     proof lap_is_ring(request, self, path)
-    positions = cut_ring(request, path)
-    proof cut_lap_is_layout(request, self, path, positions)
-    proof cut_ring_keeps_neighbors(request, self, path, positions)
+    positions = listed_ring(request, path)
+    proof listed_lap_is_layout(request, self, path, positions)
+    proof listed_ring_keeps_neighbors(request, self, path, positions)
     return positions
   }
 
   whole = @with_mirror_image(request, path)
-  proof mirrored_walk_is_row(request, self, path, whole)
-  positions = if @start is :item { cut_ring(request, whole) } else { copy whole }
+  proof mirrored_trail_is_row(request, self, path, whole)
+  positions = if @start is :item { listed_ring(request, whole) } else { copy whole }
   proof mirrored_row_is_layout(request, self, path, whole, positions)
   proof mirrored_row_keeps_neighbors(request, self, path, whole, positions)
   positions
@@ -188,9 +188,9 @@ fn Route.with_mirror_image(self, request: Request, path: [Int]) -> List<Int> {
 
 // A *ring* goes around a closed run, and has the same item at both ends. This lists each item once,
 // from the run's starting point.
-fn cut_ring(request: Request, ring: [Int]) -> List<Int> {
+fn listed_ring(request: Request, ring: [Int]) -> List<Int> {
   proved require is_ring(request, ring)
-  claim is_cut_from(request, result, ring)
+  claim is_listed_from(request, result, ring)
 
   if ring[0] < 0 { return ring[1..] }
   items = ring[..ring.size - 1]
@@ -201,8 +201,8 @@ fn cut_ring(request: Request, ring: [Int]) -> List<Int> {
 
 pub fn track_for(request: Request) -> Track {
   claim never panics
-  claim carries_walks(request, result) and has_pitch_of(request, result)
-  claim carries_only_walks(request, result) and has_obstacles_of(request, result)
+  claim carries_trails(request, result) and has_pitch_of(request, result)
+  claim carries_only_trails(request, result) and has_obstacles_of(request, result)
 
   extent = Span { low: -request.length, high: 2 * request.length }
   Track.new(pitch(request), extent, blocked(request), stops(request))
@@ -294,7 +294,7 @@ fn end_to_end(request: Request) -> Route {
       result.is_twin(request, layout.positions, layout.positions)
     }
   } by {
-    open_layout_is_walk(request, layout.positions)
+    open_layout_is_trail(request, layout.positions)
   }
 
   claim is_end_to_end(request, result)

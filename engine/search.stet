@@ -22,7 +22,7 @@ import ./piece {
 }
 import ./request { Request }
 import ./route {
-  Route, carries_only_walks, carries_walks, has_obstacles_of, has_path, has_pitch_of, has_twin,
+  Route, carries_only_trails, carries_trails, has_obstacles_of, has_path, has_pitch_of, has_twin,
   misses_no_layout,
 }
 import ./rules { Rival, Score }
@@ -42,7 +42,7 @@ type Search {
   course: read Course? = none,
 }
   claim rules.makes_sense(@request) and has_pitch_of(@request, @track) and @route.is_sound()
-  claim carries_only_walks(@request, @track) and 1 <= @size <= (1 << 56) + 2
+  claim carries_only_trails(@request, @track) and 1 <= @size <= (1 << 56) + 2
   claim if @course is some(course) {
     course.is_sound(@request)
       and has_obstacles_of(@request, @track)
@@ -66,8 +66,8 @@ pub spec fn is_plan_for(request: Request, track: Track, routes: [Route]) -> Bool
   rules.makes_sense(request)
     and request.openings.is_empty()
     and has_pitch_of(request, track)
-    and carries_walks(request, track)
-    and carries_only_walks(request, track)
+    and carries_trails(request, track)
+    and carries_only_trails(request, track)
     and misses_no_layout(request, routes)
     and every route in routes { route.is_sound() and route.is_exact(request) }
 }
@@ -155,22 +155,22 @@ fn Search.best_on_route(self, budget: Budget?, pass: Pass) -> Found? {
   claim if result is some(found) { @is_real(found) }
   claim if pass is :exact { @is_matched_by(result, budget) }
 
-  windows = try @windows()
-  waypoints = @waypoints(windows)
+  extents = try @extents()
+  waypoints = @waypoints(extents)
   var layers = List<List<Piece>>()
-  for i, window in windows {
+  for i, extent in extents {
     invariant i == 0 or pass is :rough or @keeps_contenders(layers[i - 1], i - 1, budget)
     invariant layers.size == i and @are_layers(layers)
     invariant i == 0 or i < @size or are_within(layers[i - 1], @route.last)
 
     candidates = if layers.last() is some(layer) { @next_pieces(layer) } else { @first_pieces() }
-    pieces = @best_pieces(candidates, window)
+    pieces = @best_pieces(candidates, extent)
     remainder = Remainder { request: @request, route: @route, steps: @size - 1 - i, waypoints }
     layer = kept_pieces(pieces, remainder, budget, pass)
     proof layer_is_backed(self, layers, candidates, layer)
     proof if pass is :exact {
       candidates_keep_contenders(self, layers, candidates, budget)
-      layer_keeps_contenders(self, remainder, window, candidates, pieces, layer, budget)
+      layer_keeps_contenders(self, remainder, extent, candidates, pieces, layer, budget)
     }
 
     if layer.is_empty() { return none }
@@ -187,19 +187,19 @@ fn Search.best_on_route(self, budget: Budget?, pass: Pass) -> Found? {
   Found { positions: @route.positions(@request, path), cost: ending.cost }
 }
 
-// Returns the cheapest of the candidates at each clear position in a window.
-fn Search.best_pieces(self, candidates: [Piece], window: Span) -> List<Piece> {
+// Returns the cheapest of the candidates at each clear position in an extent.
+fn Search.best_pieces(self, candidates: [Piece], extent: Span) -> List<Piece> {
   proved require all_apply(candidates)
-  claim @is_layer(result) and are_within(result, window) and come_from(result, candidates)
-  claim @undercuts(result, candidates, window)
+  claim @is_layer(result) and are_within(result, extent) and come_from(result, candidates)
+  claim @undercuts(result, candidates, extent)
 
-  trimmed = candidates.map(piece => piece.within(window))
+  trimmed = candidates.map(piece => piece.within(extent))
   best = cheapest(trimmed)
   proof cheapest_come_from(best, trimmed)
   pieces = @clear_parts(best)
   prove every i, candidate in candidates {
     every at in candidate.span.low..=candidate.span.high {
-      if window.holds(at) { offers(best, at, candidate.curve.score_at(at)) }
+      if extent.holds(at) { offers(best, at, candidate.curve.score_at(at)) }
     }
   } by {
     prove trimmed[i].choice_at(at) == candidate.choice()
@@ -222,47 +222,47 @@ fn kept_pieces(pieces: [Piece], remainder: Remainder, budget: Budget?, pass: Pas
   promising(prospects, budget, pass).map(i => pieces[i])
 }
 
-// Returns a span for each item, outside of which the items after it couldn't finish the route.
-// Returns none if the route is too short for them.
-fn Search.windows(self) -> List<Span>? {
+// Returns each item's *extent*, which is a span outside of which the items after it couldn't finish
+// the route. Returns none if the route is too short for them.
+fn Search.extents(self) -> List<Span>? {
   claim never panics
-  claim if result is some(windows) {
-    windows.size == @size
-      and windows[@size - 1] == @route.last
+  claim if result is some(extents) {
+    extents.size == @size
+      and extents[@size - 1] == @route.last
       and (@size - 1) * @track.pitch.low <= 6 * longest
-      and every i, window in windows { @is_window(window, i) and is_span_in_scale(window, 3) }
+      and every i, extent in extents { @is_extent(extent, i) and is_span_in_scale(extent, 3) }
   } else {
     every path: Rival { not @is_full_path(path.positions) }
   }
 
   proof paths_start_lowest(self)
-  var windows = List.filled(@size, @route.last)
+  var extents = List.filled(@size, @route.last)
   for i in reverse 1..@size {
-    invariant windows[i - 1].high == @route.last.high - (@size - i) * @track.pitch.low
+    invariant extents[i - 1].high == @route.last.high - (@size - i) * @track.pitch.low
     invariant every j in i - 1..@size {
-      @is_window(windows[j], j) and is_span_in_scale(windows[j], 3)
+      @is_extent(extents[j], j) and is_span_in_scale(extents[j], 3)
     }
 
-    next = windows[i]
-    window = Span {
+    next = extents[i]
+    extent = Span {
       low: @track.earliest_before(next.low),
       high: next.high - @track.pitch.low,
     }.from(@route.first.low)
 
-    prove @is_window(window, i - 1)
-    if window.is_empty() { return none }
-    windows[i - 1] = window
+    prove @is_extent(extent, i - 1)
+    if extent.is_empty() { return none }
+    extents[i - 1] = extent
   }
 
-  windows
+  extents
 }
 
 // A required item is a waypoint if the items before it only just reach it, and those after it only
 // just reach the end. That's usual with the fewest items.
-fn Search.waypoints(self, windows: [Span]) -> List<Waypoint> {
-  proved require windows.size == @size, (@size - 1) * @track.pitch.low <= 6 * longest
-  proved require every i, window in windows {
-    @is_window(window, i) and is_span_in_scale(window, 3)
+fn Search.waypoints(self, extents: [Span]) -> List<Waypoint> {
+  proved require extents.size == @size, (@size - 1) * @track.pitch.low <= 6 * longest
+  proved require every i, extent in extents {
+    @is_extent(extent, i) and is_span_in_scale(extent, 3)
   }
 
   claim never panics
@@ -275,10 +275,10 @@ fn Search.waypoints(self, windows: [Span]) -> List<Waypoint> {
       if @is_full_path(path.positions) { path.positions[i - 1] <= latest }
     }
 
-    invariant every j in fixed { 0 <= j < @size and @is_fixed(j, windows[j].low) }
+    invariant every j in fixed { 0 <= j < @size and @is_fixed(j, extents[j].low) }
 
-    latest = min(@track.latest_after(latest), windows[i].high)
-    if latest == windows[i].low and @track.is_stop(latest) { fixed.push(i) }
+    latest = min(@track.latest_after(latest), extents[i].high)
+    if latest == extents[i].low and @track.is_stop(latest) { fixed.push(i) }
   }
 
   var waypoints = List<Waypoint>()
@@ -286,7 +286,7 @@ fn Search.waypoints(self, windows: [Span]) -> List<Waypoint> {
     invariant @are_waypoints(waypoints)
 
     remainder = Remainder { request: @request, route: @route, steps: @size - 1 - i, waypoints }
-    waypoint = remainder.waypoint_at(windows[i].low) else continue
+    waypoint = remainder.waypoint_at(extents[i].low) else continue
     waypoints.push(waypoint)
   }
 

@@ -23,7 +23,8 @@ fn empty_run(edit rng: Rng) -> Request {
   }
 }
 
-// Takes the first items along each route, with no budget, and with a window that cuts off one side.
+// Takes the first items along each route, with no budget, and with an extent that leaves out one
+// side.
 fn expect_few_pieces(edit rng: Rng, request: Request, most_for: fn(Int) -> Int) {
   track = track_for(request)
   for route in routes_for(request) {
@@ -32,12 +33,12 @@ fn expect_few_pieces(edit rng: Rng, request: Request, most_for: fn(Int) -> Int) 
     side = rng.below(3)
     var candidates = search.first_pieces()
     for i in 0..60 {
-      window = Span {
+      extent = Span {
         low: if side == 1 { middle + i * track.pitch.high } else { route.first.low },
         high: if side == 2 { middle + i * track.pitch.low } else { request.length },
       }
 
-      layer = search.best_pieces(candidates, window)
+      layer = search.best_pieces(candidates, extent)
       expect layer.size <= most_for(i)
       candidates = search.next_pieces(layer)
     }

@@ -3,7 +3,7 @@ part of search
 
 // The first positions in a piece's reach from which an even share would lead back into the piece,
 // lead past it, be wide enough, and be too wide. From `ties` on, a smaller share leads into it.
-data Cuts { enters: Int, leaves: Int, wide_enough: Int, too_wide: Int, ties: Int }
+data Thresholds { enters: Int, leaves: Int, wide_enough: Int, too_wide: Int, ties: Int }
 
 fn Search.first_pieces(self) -> List<Piece> {
   claim never panics
@@ -98,44 +98,45 @@ fn Search.steps_from(self, piece: Piece) -> [Piece; 6] {
   span = piece.span
   reach = @track.reach_from(span)
   curve = piece.curve.with_shared_gap(@request.item_width)
-  cuts = @find_cuts(span, reach, curve)
+  thresholds = @find_thresholds(span, reach, curve)
   shared = Span {
-    low: max(cuts.enters, cuts.wide_enough),
-    high: min(cuts.leaves, cuts.too_wide) - 1,
+    low: max(thresholds.enters, thresholds.wide_enough),
+    high: min(thresholds.leaves, thresholds.too_wide) - 1,
   }
 
   // A step can be pressed against both an end of the piece and a limit. It's left to the limit's
   // piece, since a tie would split off that one position, and the same again with every later item.
-  before_widest = max(cuts.too_wide, span.low + @track.pitch.high) - 1
-  after_narrowest = min(cuts.wide_enough, span.high + @track.pitch.low + 1)
+  before_widest = max(thresholds.too_wide, span.low + @track.pitch.high) - 1
+  after_narrowest = min(thresholds.wide_enough, span.high + @track.pitch.low + 1)
 
   // Just before `enters`, a step from the piece's start is one of the smaller shares. Giving it a
   // curve of its own would cost the same, but would split off more pieces with every later item.
-  from_start = @step_from(piece, span.low).within(reach.up_to(min(cuts.enters - 1, before_widest)))
+  from_start =
+    @step_from(piece, span.low).within(reach.up_to(min(thresholds.enters - 1, before_widest)))
 
   steps = [
     Piece { span: shared, curve },
-    Piece { span: from_start.span.from(cuts.ties), curve, step: :from(span.low) },
-    from_start.within(reach.up_to(cuts.ties - 1)),
-    @step_from(piece, span.high).within(reach.from(max(cuts.leaves, after_narrowest))),
-    @step_by(piece, gaps.low).within(reach.up_to(cuts.wide_enough - 1)),
-    @step_by(piece, gaps.high).within(reach.from(cuts.too_wide)),
+    Piece { span: from_start.span.from(thresholds.ties), curve, step: :from(span.low) },
+    from_start.within(reach.up_to(thresholds.ties - 1)),
+    @step_from(piece, span.high).within(reach.from(max(thresholds.leaves, after_narrowest))),
+    @step_by(piece, gaps.low).within(reach.up_to(thresholds.wide_enough - 1)),
+    @step_by(piece, gaps.high).within(reach.from(thresholds.too_wide)),
   ]
 
-  proof six_steps_follow(self, piece, reach, cuts, steps)
-  proof six_steps_are_enough(self, piece, reach, cuts, steps)
+  proof six_steps_follow(self, piece, reach, thresholds, steps)
+  proof six_steps_are_enough(self, piece, reach, thresholds, steps)
   steps
 }
 
-fn Search.find_cuts(self, span: Span, reach: Span, curve: Curve) -> Cuts {
+fn Search.find_thresholds(self, span: Span, reach: Span, curve: Curve) -> Thresholds {
   proved require 2 <= curve.shares, reach.low > reach.high or reach.low >= curve.origin
   proved require is_span_in_scale(reach, 4), is_in_scale(curve.origin, 5)
   claim never panics
-  claim @are_cuts(result, span, reach, curve)
+  claim @are_thresholds(result, span, reach, curve)
 
   width = @request.item_width
   gaps = @track.pitch.shifted(-width)
-  cuts = Cuts {
+  thresholds = Thresholds {
     enters: reach.first_where(at => at - curve.largest_share_at(at) - width >= span.low),
     leaves: reach.first_where(at => at - curve.largest_share_at(at) - width > span.high),
     wide_enough: reach.first_where(at => curve.largest_share_at(at) >= gaps.low),
@@ -143,15 +144,15 @@ fn Search.find_cuts(self, span: Span, reach: Span, curve: Curve) -> Cuts {
     ties: reach.first_where(at => at - curve.smallest_share_at(at) - width >= span.low),
   }
 
-  prove every at in reach.low..=reach.high { @is_cut_at(cuts, span, curve, at) } by {
-    shares_around(curve, at, cuts.enters)
-    shares_around(curve, at, cuts.leaves)
-    shares_around(curve, at, cuts.wide_enough)
-    shares_around(curve, at, cuts.too_wide)
-    shares_around(curve, at, cuts.ties)
+  prove every at in reach.low..=reach.high { @are_thresholds_at(thresholds, span, curve, at) } by {
+    shares_around(curve, at, thresholds.enters)
+    shares_around(curve, at, thresholds.leaves)
+    shares_around(curve, at, thresholds.wide_enough)
+    shares_around(curve, at, thresholds.too_wide)
+    shares_around(curve, at, thresholds.ties)
   }
 
-  cuts
+  thresholds
 }
 
 // A step of any size from one position in a piece.

@@ -252,21 +252,21 @@ pub fn Track.with_room_for(self, part: Span, distance: Int) -> Span {
   if next_stop is some(stop) { part.up_to(stop - distance) } else { part }
 }
 
-// Returns the positions in `window` that are one step on from any in `reached`. That's a list of
+// Returns the positions in `extent` that are one step on from any in `reached`. That's a list of
 // clear parts in order, and so is the result.
-pub fn Track.step(self, reached: [Span], window: Span) -> List<Span> {
+pub fn Track.step(self, reached: [Span], extent: Span) -> List<Span> {
   proved require every span in reached { @is_part(span) }
   claim never panics
   claim every from: Int {
     every to: Int {
-      if covers(reached, from) and @is_step(from, to) and @admits(to) and window.holds(to) {
+      if covers(reached, from) and @is_step(from, to) and @admits(to) and extent.holds(to) {
         covers(result, to)
       }
     }
   }
 
   claim every part in result {
-    window.low <= part.low <= part.high <= window.high and @is_part(part)
+    extent.low <= part.low <= part.high <= extent.high and @is_part(part)
   }
 
   claim every to: Int {
@@ -276,12 +276,12 @@ pub fn Track.step(self, reached: [Span], window: Span) -> List<Span> {
   var landings = List<Span>()
   for i, span in reached {
     invariant every landing in landings {
-      window.low <= landing.low and landing.high <= window.high
+      extent.low <= landing.low and landing.high <= extent.high
     }
 
     invariant every from: Int {
       every to: Int {
-        if covers(reached[..i], from) and @is_step(from, to) and window.holds(to) {
+        if covers(reached[..i], from) and @is_step(from, to) and extent.holds(to) {
           covers(landings, to)
         }
       }
@@ -291,7 +291,7 @@ pub fn Track.step(self, reached: [Span], window: Span) -> List<Span> {
       if covers(landings, to) { @is_step_on(reached, to) }
     }
 
-    landing = @reach_from(span).intersection(window)
+    landing = @reach_from(span).intersection(extent)
     prove every to: Int {
       if @is_part(span) and landing.holds(to) { @is_step_on(reached, to) }
     } by {

@@ -7,27 +7,27 @@ import ./scale { is_span_in_scale, longest }
 import ./span { Span, covers }
 import ./track { Track, are_in_order, joined, spans_between }
 
-// What's left of a path: some ordinary steps, and leaps that add up to a distance.
-pub data Rest { steps: Int = 0, leaped: Int = 0 }
+// Some ordinary steps, and leaps that add up to a distance.
+pub data Moves { steps: Int = 0, leaped: Int = 0 }
 
-// Outside of this span, an item on this leg couldn't be followed by the rest of the path.
-pub data Window { leg: Int, span: Span, rest: Rest }
+// Outside of this span, an item on this leg couldn't be followed by the moves that are still to go.
+pub data Window { leg: Int, span: Span, to_go: Moves }
 
 // Exactly where on a leg an item could be.
-data Reach { leg: Int, spans: List<Span>, rest: Rest }
+data Reach { leg: Int, spans: List<Span>, to_go: Moves }
 
-// The least distance that it can cover.
-pub spec fn Rest.distance(self, track: Track) -> Int { @leaped + @steps * track.pitch.low }
+// The least distance that they can cover.
+pub spec fn Moves.distance(self, track: Track) -> Int { @leaped + @steps * track.pitch.low }
 
 // Each item that's left covers a unit at least.
-pub spec fn Rest.is_sound(self, track: Track, items: Int, runs: Int) -> Bool {
+pub spec fn Moves.is_sound(self, track: Track, items: Int, runs: Int) -> Bool {
   @steps >= 0 and @leaped >= 0 and items <= @distance(track) <= runs * longest
 }
 
 pub spec fn Window.is_sound(self, track: Track, course: Course) -> Bool {
   0 <= @leg <= course.leap_count()
-    and @rest.is_sound(track, 0, 5)
-    and @span.high + @rest.distance(track) <= course.route.last.high
+    and @to_go.is_sound(track, 0, 5)
+    and @span.high + @to_go.distance(track) <= course.route.last.high
 }
 
 pub spec fn Window.is_reached(self, track: Track, course: Course) -> Bool {
@@ -48,16 +48,16 @@ pub spec fn are_inside(windows: [Window], span: Span) -> Bool {
 
 spec fn are_sound(reaches: [Reach], track: Track, course: Course, items: Int) -> Bool {
   every reach in reaches {
-    0 <= reach.leg <= course.leap_count() and reach.rest.is_sound(track, items, 7)
+    0 <= reach.leg <= course.leap_count() and reach.to_go.is_sound(track, items, 7)
   }
 }
 
 spec fn Reach.is_usable(self, track: Track, course: Course, items: Int) -> Bool {
   0 <= @leg <= course.leap_count()
-    and @rest.is_sound(track, items, 5)
+    and @to_go.is_sound(track, items, 5)
     and @spans.size > 0
     and every span in @spans {
-      track.is_part(span) and span.high + @rest.distance(track) <= course.route.last.high
+      track.is_part(span) and span.high + @to_go.distance(track) <= course.route.last.high
     }
 }
 
@@ -80,7 +80,7 @@ pub fn windows_along(track: Track, course: Course, size: Int?) -> List<List<Wind
   if size is some(items) and is_absurd(track, route, items, course.leaps()) { return none }
 
   last_leg = course.leaps().size
-  var reaches: List<Reach> = [Reach { leg: last_leg, spans: [route.last], rest: Rest {} }]
+  var reaches: List<Reach> = [Reach { leg: last_leg, spans: [route.last], to_go: Moves {} }]
   var windows = List<List<Window>>(), seen = List.filled(last_leg + 1, List<Span>())
   while not reaches.is_empty() {
     invariant are_sound(reaches, track, course, windows.size)
@@ -104,7 +104,7 @@ pub fn windows_along(track: Track, course: Course, size: Int?) -> List<List<Wind
 
       spans = usable_spans(track, course, reach, size is none, edit seen[reach.leg])
       if not spans.is_empty() {
-        usable.push(Reach { leg: reach.leg, spans, rest: reach.rest })
+        usable.push(Reach { leg: reach.leg, spans, to_go: reach.to_go })
       }
     }
 
@@ -178,13 +178,13 @@ fn usable_spans(
   edit seen: List<Span>,
 ) -> List<Span> {
   proved require course.is_in_scale(), is_seen_list(seen)
-  proved require 0 <= reach.leg <= course.leap_count(), reach.rest.is_sound(track, 0, 7)
+  proved require 0 <= reach.leg <= course.leap_count(), reach.to_go.is_sound(track, 0, 7)
   claim never panics
   claim is_seen_list(seen)
   claim every span in result {
     track.is_part(span)
       and is_span_in_scale(span, 2)
-      and span.high + reach.rest.distance(track) <= course.route.last.high
+      and span.high + reach.to_go.distance(track) <= course.route.last.high
       and covers(reach.spans, span.low)
       and covers(reach.spans, span.high)
   }
@@ -201,12 +201,12 @@ fn usable_spans(
 // From the start of a leg, to as far on as leaves room for the rest of the path.
 fn extent(track: Track, course: Course, reach: Reach) -> Span {
   proved require course.is_in_scale()
-  proved require 0 <= reach.leg <= course.leap_count(), reach.rest.is_sound(track, 0, 7)
+  proved require 0 <= reach.leg <= course.leap_count(), reach.to_go.is_sound(track, 0, 7)
   claim never panics
   claim result.low >= -3 * longest
-  claim result.high + reach.rest.distance(track) == course.route.last.high
+  claim result.high + reach.to_go.distance(track) == course.route.last.high
 
-  latest = course.route.last.high - reach.rest.leaped - reach.rest.steps * track.pitch.low
+  latest = course.route.last.high - reach.to_go.leaped - reach.to_go.steps * track.pitch.low
   span = Span { low: course.route.first.low, high: latest }
   if reach.leg == 0 { return span }
   slot = course.leaps()[reach.leg - 1]
@@ -232,7 +232,7 @@ fn unseen(spans: [Span], edit seen: List<Span>) -> List<Span> {
 
 fn window_around(reach: Reach) -> Window {
   span = Span { low: reach.spans[0].low, high: reach.spans[reach.spans.size - 1].high }
-  Window { leg: reach.leg, span, rest: reach.rest }
+  Window { leg: reach.leg, span, to_go: reach.to_go }
 }
 
 // Returns where the item before could be, whether or not it's clear there. The legs stay in order.
@@ -240,14 +240,14 @@ fn step_back(track: Track, course: Course, reaches: [Reach]) -> List<Reach> {
   proved require course.is_in_scale(), every reach in reaches { reach.is_usable(track, course, 0) }
   claim never panics
   claim every items: Int {
-    if every reach in reaches { items <= reach.rest.distance(track) } {
+    if every reach in reaches { items <= reach.to_go.distance(track) } {
       are_sound(result, track, course, items + 1)
     }
   }
 
   var earlier = List<Reach>()
   for reach in reaches {
-    Reach { leg, spans, rest } = reach
+    Reach { leg, spans, to_go } = reach
     if leg > 0 {
       slot = course.leaps()[leg - 1]
       posts = spans
@@ -256,13 +256,13 @@ fn step_back(track: Track, course: Course, reaches: [Reach]) -> List<Reach> {
       if earlier.last() is some(last) and last.leg == leg - 1 {
         earlier[earlier.size - 1].spans.append(posts)
       } else {
-        leaped = rest.leaped + slot.pitch
-        earlier.push(Reach { leg: leg - 1, spans: posts, rest: Rest { ..rest, leaped } })
+        leaped = to_go.leaped + slot.pitch
+        earlier.push(Reach { leg: leg - 1, spans: posts, to_go: Moves { ..to_go, leaped } })
       }
     }
 
     sources = spans.flat_map(span => track.sources_of(span))
-    earlier.push(Reach { leg, spans: sources, rest: Rest { ..rest, steps: rest.steps + 1 } })
+    earlier.push(Reach { leg, spans: sources, to_go: Moves { ..to_go, steps: to_go.steps + 1 } })
   }
 
   earlier

@@ -59,22 +59,22 @@ pub fn request_with_long_stretches(edit rng: Rng) -> Request {
   request
 }
 
-// Adds up to `most` openings, in any order. The run is cut into parts, and each range is some or
-// all of one part, so they often share an edge or reach an end.
+// Adds up to `most` openings, in any order. The run is divided into parts, and each range is some
+// or all of one part, so they often share an edge or reach an end.
 pub fn with_openings(edit rng: Rng, take plain: Request, most: Int) -> Request {
   var request = plain
   length = request.length
   if rng.below(3) > 0 { request.is_symmetric = false }  // Few of these could face each other.
-  cuts = ([0, length] + List.filled_by(rng.below(most), _ => rng.below(length + 1))).sorted()
+  borders = ([0, length] + List.filled_by(rng.below(most), _ => rng.below(length + 1))).sorted()
   turn = if request.shape is :closed { rng.below(length + 1) } else { 0 }
-  for i in 1..cuts.size {
-    room = cuts[i] - cuts[i - 1]
+  for i in 1..borders.size {
+    room = borders[i] - borders[i - 1]
     if room == 0 { continue }
     widest = min(room, 2 * request.gaps.max + 1)
     width = 1 + rng.below(if rng.below(3) == 0 { widest } else { widest.ceil_div(3) })
     spare = room - width
     slide = [0, spare, spare, spare, rng.below(spare + 1)][rng.below(5)]
-    from = turn + cuts[i - 1] + rng.below(spare - slide + 1)
+    from = turn + borders[i - 1] + rng.below(spare - slide + 1)
     request.openings.push(opening_from(request, from, width, slide))
   }
 

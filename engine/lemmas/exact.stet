@@ -1,9 +1,9 @@
-// Why the track and the routes let through nothing but walks that start and end as they should.
+// Why the track and the routes let through nothing but trails that start and end as they should.
 part of route
 
-pub spec fn carries_only_walks(request: Request, track: Track) -> Bool {
+pub spec fn carries_only_trails(request: Request, track: Track) -> Bool {
   every path: Rival {
-    if track.is_path(path.positions) { is_walk(request, path.positions) }
+    if track.is_path(path.positions) { is_trail(request, path.positions) }
   }
 }
 

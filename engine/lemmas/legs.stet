@@ -7,7 +7,7 @@ spec fn are_courses_for(request: Request, track: Track, courses: [Course]) -> Bo
     and request.openings.size > 0
     and has_pitch_of(request, track)
     and has_obstacles_of(request, track)
-    and carries_only_walks(request, track)
+    and carries_only_trails(request, track)
     and every course in courses { course.is_sound(request) }
 }
 

@@ -53,7 +53,7 @@ pub spec fn Route.keeps_neighbors(self, request: Request, path: [Int], positions
     })
 }
 
-proof fn open_walk_keeps_neighbors(request: Request, route: Route, path: [Int]) {
+proof fn open_trail_keeps_neighbors(request: Request, route: Route, path: [Int]) {
   require request.shape is :open, not route.is_mirrored, route.start is :edge, route.end is :edge
   claim route.keeps_neighbors(request, path, path)
 
@@ -84,10 +84,10 @@ proof fn turned_ring_has_same_steps(
   }
 }
 
-proof fn cut_ring_has_same_steps(request: Request, ring: [Int], positions: [Int]) {
+proof fn listed_ring_has_same_steps(request: Request, ring: [Int], positions: [Int]) {
   spec size = positions.size
 
-  require is_ring(request, ring), is_cut_from(request, positions, ring)
+  require is_ring(request, ring), is_listed_from(request, positions, ring)
   require rules.is_in_order(request, positions)
 
   claim has_steps_of(request, positions, ring)
@@ -149,13 +149,18 @@ proof fn row_keeps_neighbors(
   claim route.keeps_neighbors(request, path, positions)
 }
 
-proof fn cut_ring_keeps_neighbors(request: Request, route: Route, path: [Int], positions: [Int]) {
+proof fn listed_ring_keeps_neighbors(
+  request: Request,
+  route: Route,
+  path: [Int],
+  positions: [Int],
+) {
   require not route.is_mirrored, route.start is :item, route.end is :item
-  require is_ring(request, path), is_cut_from(request, positions, path)
+  require is_ring(request, path), is_listed_from(request, positions, path)
   require rules.is_in_order(request, positions)
   claim route.keeps_neighbors(request, path, positions)
 
-  cut_ring_has_same_steps(request, path, positions)
+  listed_ring_has_same_steps(request, path, positions)
 }
 
 proof fn mirrored_row_keeps_neighbors(
@@ -171,7 +176,7 @@ proof fn mirrored_row_keeps_neighbors(
   require route.is_mirrored_as(request, path, whole), rules.pairs_off(request, whole)
   require rules.is_in_order(request, positions)
   require if route.start is :item {
-    is_ring(request, whole) and is_cut_from(request, positions, whole)
+    is_ring(request, whole) and is_listed_from(request, positions, whole)
   } else {
     positions == whole
   }
@@ -179,7 +184,7 @@ proof fn mirrored_row_keeps_neighbors(
   claim route.keeps_neighbors(request, path, positions)
 
   if route.start is :item {
-    cut_ring_has_same_steps(request, whole, positions)
+    listed_ring_has_same_steps(request, whole, positions)
   } else {
     prove every j in 1..whole.size { are_neighbors(request, whole, j - 1, whole[j - 1], whole[j]) }
   }

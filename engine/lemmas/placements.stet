@@ -18,7 +18,7 @@ spec fn is_loosened(request: Request, loose: Request) -> Bool {
     and loose.openings.size == 0
 }
 
-proof fn walk_is_loose_path(
+proof fn walk_is_loose_trail(
   request: Request,
   loose: Request,
   track: Track,
@@ -30,7 +30,7 @@ proof fn walk_is_loose_path(
   require is_loosened(request, loose), course.is_sound(request), walk.follows(track, course)
   require has_pitch_of(request, track), has_obstacles_of(request, track)
 
-  claim rules.makes_sense(loose) and course.route.is_exact(loose) and is_walk(loose, path)
+  claim rules.makes_sense(loose) and course.route.is_exact(loose) and is_trail(loose, path)
 
   prove every i in 1..path.size {
     is_pitch(loose, path[i] - path[i - 1]) and track.jumps_no_stop(path[i - 1], path[i])

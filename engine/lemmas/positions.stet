@@ -1,4 +1,4 @@
-// Why every walk along a route stands for a layout that follows the rules.
+// Why every trail along a route stands for a layout that follows the rules.
 part of route
 
 spec fn has_pitches(request: Request, row: [Int]) -> Bool {
@@ -34,7 +34,7 @@ spec fn is_turned_from(request: Request, positions: [Int], ring: [Int], next_lap
     and (every i in moved..positions.size { positions[i] == ring[i - moved] })
 }
 
-spec fn is_cut_from(request: Request, positions: [Int], ring: [Int]) -> Bool {
+spec fn is_listed_from(request: Request, positions: [Int], ring: [Int]) -> Bool {
   ring.size > 1
     and if ring[0] < 0 {
       positions == ring[1..]
@@ -61,7 +61,7 @@ spec fn is_spaced(request: Request, positions: [Int]) -> Bool {
     and rules.keeps_limits(request, positions, [])
 }
 
-spec fn Route.is_walked_by(self, request: Request, path: [Int]) -> Bool {
+spec fn Route.is_taken_by(self, request: Request, path: [Int]) -> Bool {
   count = @count_for(path.size)
   rules.makes_sense(request)
     and request.openings.is_empty()
@@ -75,34 +75,34 @@ proof fn rows_rise(request: Request, row: [Int]) {
   claim rises(row)
 }
 
-proof fn walk_lands_on_stop(request: Request, path: [Int], required: Int, stop: Int, last: Int) {
-  require is_walk(request, path), any at in request.required { at == required }
+proof fn trail_lands_on_stop(request: Request, path: [Int], required: Int, stop: Int, last: Int) {
+  require is_trail(request, path), any at in request.required { at == required }
   require is_stop_for(request, required, stop), 0 <= last < path.size, path[0] <= stop <= path[last]
   claim path.has(stop)
   decreases last
 
   if last > 0 and stop <= path[last - 1] {
-    walk_lands_on_stop(request, path, required, stop, last - 1)
+    trail_lands_on_stop(request, path, required, stop, last - 1)
   }
 }
 
-proof fn open_walk_is_layout(request: Request, route: Route, path: [Int]) {
-  require route.is_walked_by(request, path), not route.is_mirrored, route.start is not :item
+proof fn open_trail_is_layout(request: Request, route: Route, path: [Int]) {
+  require route.is_taken_by(request, path), not route.is_mirrored, route.start is not :item
   claim rules.allows(request, path) and route.is_twin(request, path, path)
 
   rows_rise(request, path)
   prove every at in request.required { path.has(at) } by {
-    walk_lands_on_stop(request, path, at, at, path.size - 1)
+    trail_lands_on_stop(request, path, at, at, path.size - 1)
   }
 }
 
 proof fn lap_is_ring(request: Request, route: Route, path: [Int]) {
-  require route.is_walked_by(request, path), not route.is_mirrored, route.start is :item
+  require route.is_taken_by(request, path), not route.is_mirrored, route.start is :item
   claim is_ring(request, path) and path[0] >= 0
 
   prove every at in request.required { path.has(at) or path.has(at + request.length) } by {
     stop = if at < path[0] { at + request.length } else { at }
-    walk_lands_on_stop(request, path, at, stop, path.size - 1)
+    trail_lands_on_stop(request, path, at, stop, path.size - 1)
   }
 }
 
@@ -129,9 +129,9 @@ proof fn turned_ring_is_spaced(request: Request, positions: [Int], ring: [Int], 
   prove rules.avoids_forbidden(request, positions)
 }
 
-proof fn cut_lap_is_layout(request: Request, route: Route, path: [Int], positions: [Int]) {
-  require route.is_walked_by(request, path), not route.is_mirrored, route.start is :item
-  require is_ring(request, path), is_cut_from(request, positions, path)
+proof fn listed_lap_is_layout(request: Request, route: Route, path: [Int], positions: [Int]) {
+  require route.is_taken_by(request, path), not route.is_mirrored, route.start is :item
+  require is_ring(request, path), is_listed_from(request, positions, path)
   claim rules.allows(request, positions) and route.is_twin(request, path, positions)
 
   prove every next_lap in 1..path.size {
@@ -145,8 +145,8 @@ proof fn cut_lap_is_layout(request: Request, route: Route, path: [Int], position
   }
 }
 
-proof fn mirrored_walk_is_row(request: Request, route: Route, path: [Int], whole: [Int]) {
-  require route.is_walked_by(request, path),
+proof fn mirrored_trail_is_row(request: Request, route: Route, path: [Int], whole: [Int]) {
+  require route.is_taken_by(request, path),
     route.is_mirrored,
     route.is_mirrored_as(request, path, whole)
   claim is_row(request, whole) and rules.pairs_off(request, whole)
@@ -161,7 +161,7 @@ proof fn mirrored_walk_is_row(request: Request, route: Route, path: [Int], whole
   rows_rise(request, path)
 
   prove every at in request.required { whole.has(at) } by {
-    walk_lands_on_stop(request, path, at, folded(request, at), last)
+    trail_lands_on_stop(request, path, at, folded(request, at), last)
   }
 }
 
@@ -172,12 +172,12 @@ proof fn mirrored_row_is_layout(
   whole: [Int],
   positions: [Int],
 ) {
-  require route.is_walked_by(request, path),
+  require route.is_taken_by(request, path),
     route.is_mirrored,
     route.is_mirrored_as(request, path, whole)
   require is_row(request, whole), rules.pairs_off(request, whole)
   require if route.start is :item {
-    is_ring(request, whole) and is_cut_from(request, positions, whole)
+    is_ring(request, whole) and is_listed_from(request, positions, whole)
   } else {
     positions == whole
   }

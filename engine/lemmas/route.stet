@@ -5,8 +5,8 @@ pub spec fn is_layout(request: Request, positions: [Int]) -> Bool {
   rules.makes_sense(request) and rules.allows(request, positions) and positions.size > 0
 }
 
-// A walk is a path along the request's track, described without building that.
-pub spec fn is_walk(request: Request, path: [Int]) -> Bool {
+// A *trail* is a path along the request's track, described without building that.
+pub spec fn is_trail(request: Request, path: [Int]) -> Bool {
   (every at in path {
     -request.length <= at <= 2 * request.length and is_free(request, at)
   })
@@ -15,9 +15,9 @@ pub spec fn is_walk(request: Request, path: [Int]) -> Bool {
     })
 }
 
-pub spec fn carries_walks(request: Request, track: Track) -> Bool {
+pub spec fn carries_trails(request: Request, track: Track) -> Bool {
   every path: Rival {
-    if is_walk(request, path.positions) { track.is_path(path.positions) }
+    if is_trail(request, path.positions) { track.is_path(path.positions) }
   }
 }
 
@@ -27,7 +27,7 @@ pub spec fn misses_no_layout(request: Request, routes: [Route]) -> Bool {
   }
 }
 
-// A layout's *twin* is a walk with the same count and the same score.
+// A layout's *twin* is a trail with the same count and the same score.
 pub spec fn has_twin(request: Request, routes: [Route], positions: [Int]) -> Bool {
   any route in routes {
     any path: Rival { route.is_twin(request, path.positions, positions) }
@@ -39,7 +39,7 @@ pub spec fn Route.is_twin(self, request: Request, path: [Int], positions: [Int])
     and @score_of(request, path) == search_score(request, positions)
 }
 
-pub spec fn has_walk(request: Request, routes: [Route], count: Int) -> Bool {
+pub spec fn has_trail(request: Request, routes: [Route], count: Int) -> Bool {
   any route in routes {
     any path: Rival { route.stands_for(request, path.positions, count) }
   }
@@ -47,7 +47,7 @@ pub spec fn has_walk(request: Request, routes: [Route], count: Int) -> Bool {
 
 pub spec fn Route.stands_for(self, request: Request, path: [Int], count: Int) -> Bool {
   path.size > 0
-    and is_walk(request, path)
+    and is_trail(request, path)
     and @first.holds(path[0])
     and @last.holds(path[path.size - 1])
     and @count_for(path.size) == count
@@ -116,10 +116,10 @@ proof fn layouts_rise(request: Request, positions: [Int]) {
   claim rises(positions)
 }
 
-// An open run's layout is its own walk.
-proof fn open_layout_is_walk(request: Request, positions: [Int]) {
+// An open run's layout is its own trail.
+proof fn open_layout_is_trail(request: Request, positions: [Int]) {
   require is_layout(request, positions), request.shape is :open, not request.is_symmetric
-  claim is_walk(request, positions)
+  claim is_trail(request, positions)
   claim every at in request.required { positions[0] <= at <= positions[positions.size - 1] }
 
   layouts_rise(request, positions)
@@ -155,7 +155,7 @@ proof fn closed_layout_has_twin(request: Request, routes: [Route], positions: [I
   decreases positions[0]
 
   if positions.find_where(at => is_anchor(request, at)) is some(start) {
-    lap_is_walk(request, positions, start)
+    lap_is_trail(request, positions, start)
     lap_scores_alike(request, positions, start)
     prove every route in routes {
       if is_lap(request, route, positions[start]) {
@@ -183,10 +183,10 @@ spec fn read_from(request: Request, positions: [Int], start: Int) -> [Int] {
   positions[start..] + positions[..start + 1].map(at => at + request.length)
 }
 
-proof fn lap_is_walk(request: Request, positions: [Int], start: Int) {
+proof fn lap_is_trail(request: Request, positions: [Int], start: Int) {
   require is_layout(request, positions), request.shape is :closed, not request.is_symmetric
   require 0 <= start < positions.size
-  claim is_walk(request, read_from(request, positions, start))
+  claim is_trail(request, read_from(request, positions, start))
 
   layouts_rise(request, positions)
   size = positions.size
@@ -213,7 +213,7 @@ proof fn lap_is_walk(request: Request, positions: [Int], start: Int) {
   prove every i in 1..path.size { is_pitch(request, path[i] - path[i - 1]) }
 }
 
-// A symmetric layout's walk is its first half.
+// A symmetric layout's trail is its first half.
 
 pub spec fn can_start(request: Request, start: Boundary, at: Int) -> Bool {
   (every required in request.required { at <= folded(request, required) }) and match start {
@@ -283,9 +283,9 @@ proof fn symmetric_layout_has_twin(request: Request, routes: [Route], positions:
   }
 }
 
-spec fn is_half_walk(request: Request, path: [Int], start: Boundary, end: Boundary) -> Bool {
+spec fn is_half_trail(request: Request, path: [Int], start: Boundary, end: Boundary) -> Bool {
   path.size > 0
-    and is_walk(request, path)
+    and is_trail(request, path)
     and can_start(request, start, path[0])
     and can_end(request, end, path[path.size - 1])
 }
@@ -304,7 +304,7 @@ proof fn half_from_gap(request: Request, positions: [Int], path: [Int]) {
   require is_layout(request, positions), request.is_symmetric, rules.pairs_off(request, positions)
   require path == positions[..(size + 1) / 2]
 
-  claim is_half_walk(
+  claim is_half_trail(
     request,
     path,
     if request.shape is :open { :edge } else { :axis },
@@ -323,7 +323,7 @@ proof fn half_from_first_item(request: Request, positions: [Int], path: [Int]) {
   require is_layout(request, positions), request.is_symmetric, request.shape is :closed
   require 2 * positions[0] + request.item_width == 0, path == positions[..size / 2 + 1]
 
-  claim is_half_walk(request, path, :item, if size % 2 == 0 { :item } else { :axis })
+  claim is_half_trail(request, path, :item, if size % 2 == 0 { :item } else { :axis })
 
   layouts_rise(request, positions)
   prove rules.pairs_off(request, positions[1..])
@@ -339,7 +339,7 @@ proof fn half_from_last_item(request: Request, positions: [Int], path: [Int]) {
   require 2 * positions[size - 1] + request.item_width == 2 * request.length
   require path == [positions[size - 1] - request.length] + positions[..size / 2]
 
-  claim is_half_walk(request, path, :item, if size % 2 == 0 { :item } else { :axis })
+  claim is_half_trail(request, path, :item, if size % 2 == 0 { :item } else { :axis })
 
   layouts_rise(request, positions)
   prove request.item_width <= request.length

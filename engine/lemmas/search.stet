@@ -19,9 +19,9 @@ spec fn Search.keeps_contenders(self, pieces: [Piece], index: Int, budget: Budge
   }
 }
 
-spec fn Search.is_window(self, window: Span, index: Int) -> Bool {
+spec fn Search.is_extent(self, extent: Span, index: Int) -> Bool {
   0 <= index < @size and every path: Rival {
-    if @is_full_path(path.positions) { window.holds(path.positions[index]) }
+    if @is_full_path(path.positions) { extent.holds(path.positions[index]) }
   }
 }
 
@@ -59,10 +59,10 @@ spec fn Search.has_clear_parts_of(self, parts: [Piece], piece: Piece) -> Bool {
   }
 }
 
-spec fn Search.undercuts(self, pieces: [Piece], candidates: [Piece], window: Span) -> Bool {
+spec fn Search.undercuts(self, pieces: [Piece], candidates: [Piece], extent: Span) -> Bool {
   every candidate in candidates {
     every at in candidate.span.low..=candidate.span.high {
-      if window.holds(at) and @track.admits(at) { offers(pieces, at, candidate.curve.score_at(at)) }
+      if extent.holds(at) and @track.admits(at) { offers(pieces, at, candidate.curve.score_at(at)) }
     }
   }
 }
@@ -127,7 +127,7 @@ proof fn step_keeps_path(
 proof fn layer_keeps_contenders(
   search: Search,
   remainder: Remainder,
-  window: Span,
+  extent: Span,
   candidates: [Piece],
   pieces: [Piece],
   layer: [Piece],
@@ -137,10 +137,10 @@ proof fn layer_keeps_contenders(
 
   require remainder.request == search.request,
     remainder.route == search.route,
-    search.is_window(window, index),
+    search.is_extent(extent, index),
     search.are_waypoints(remainder.waypoints)
   require search.keeps_contenders(candidates, index, budget),
-    search.undercuts(pieces, candidates, window)
+    search.undercuts(pieces, candidates, extent)
   require every piece in pieces { layer.has(piece) or is_hopeless(piece, remainder, budget) }
 
   claim search.keeps_contenders(layer, index, budget)

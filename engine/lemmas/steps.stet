@@ -74,22 +74,34 @@ spec fn Search.steps_by_length(self, next: Piece, piece: Piece, length: Int) -> 
   }
 }
 
-spec fn Search.is_cut_at(self, cuts: Cuts, span: Span, curve: Curve, at: Int) -> Bool {
+spec fn Search.are_thresholds_at(
+  self,
+  thresholds: Thresholds,
+  span: Span,
+  curve: Curve,
+  at: Int,
+) -> Bool {
   length = curve.largest_share(at) + @request.item_width
-  (at >= cuts.enters) == (at - length >= span.low)
-    and (at >= cuts.leaves) == (at - length > span.high)
-    and (at >= cuts.wide_enough) == (length >= @track.pitch.low)
-    and (at >= cuts.too_wide) == (length > @track.pitch.high)
-    and if at >= cuts.ties {
+  (at >= thresholds.enters) == (at - length >= span.low)
+    and (at >= thresholds.leaves) == (at - length > span.high)
+    and (at >= thresholds.wide_enough) == (length >= @track.pitch.low)
+    and (at >= thresholds.too_wide) == (length > @track.pitch.high)
+    and if at >= thresholds.ties {
       at - curve.smallest_share(at) - @request.item_width >= span.low
     }
 }
 
-spec fn Search.are_cuts(self, cuts: Cuts, span: Span, reach: Span, curve: Curve) -> Bool {
-  min(reach.low, reach.high + 1) <= cuts.enters
-    and cuts.leaves <= reach.high + 1
-    and (reach.low <= reach.high or cuts.leaves <= cuts.enters)
-    and every at in reach.low..=reach.high { @is_cut_at(cuts, span, curve, at) }
+spec fn Search.are_thresholds(
+  self,
+  thresholds: Thresholds,
+  span: Span,
+  reach: Span,
+  curve: Curve,
+) -> Bool {
+  min(reach.low, reach.high + 1) <= thresholds.enters
+    and thresholds.leaves <= reach.high + 1
+    and (reach.low <= reach.high or thresholds.leaves <= thresholds.enters)
+    and every at in reach.low..=reach.high { @are_thresholds_at(thresholds, span, curve, at) }
 }
 
 // Says whether a piece has just the part of `reach` that's from `low` to `high`.
@@ -98,11 +110,17 @@ spec fn fills(piece: Piece, reach: Span, low: Int, high: Int) -> Bool {
 }
 
 // What `steps_from` has built.
-spec fn Search.are_six_steps(self, steps: [Piece], piece: Piece, reach: Span, cuts: Cuts) -> Bool {
+spec fn Search.are_six_steps(
+  self,
+  steps: [Piece],
+  piece: Piece,
+  reach: Span,
+  thresholds: Thresholds,
+) -> Bool {
   span = piece.span
   pitch = @track.pitch
-  before_widest = max(cuts.too_wide, span.low + pitch.high) - 1
-  after_narrowest = min(cuts.wide_enough, span.high + pitch.low + 1)
+  before_widest = max(thresholds.too_wide, span.low + pitch.high) - 1
+  after_narrowest = min(thresholds.wide_enough, span.high + pitch.low + 1)
   last_from_start = min(span.low + pitch.high, before_widest)
   first_from_end = max(span.high + pitch.low, after_narrowest)
   steps.size == 6
@@ -110,40 +128,51 @@ spec fn Search.are_six_steps(self, steps: [Piece], piece: Piece, reach: Span, cu
     and piece.curve.shares > 0
     and @track.is_reach(reach, span)
     and steps[0].curve.extends(piece.curve, @request.item_width)
-    and @are_cuts(cuts, span, reach, steps[0].curve)
+    and @are_thresholds(thresholds, span, reach, steps[0].curve)
     and steps[0].step is :share
-    and steps[0].span.low == max(cuts.enters, cuts.wide_enough)
-    and steps[0].span.high == min(cuts.leaves, cuts.too_wide) - 1
+    and steps[0].span.low == max(thresholds.enters, thresholds.wide_enough)
+    and steps[0].span.high == min(thresholds.leaves, thresholds.too_wide) - 1
     and steps[1].curve == steps[0].curve
     and steps[1].step == :from(span.low)
     and fills(
       steps[1],
       reach,
-      max(span.low + pitch.low, cuts.ties),
-      min(last_from_start, cuts.enters - 1),
+      max(span.low + pitch.low, thresholds.ties),
+      min(last_from_start, thresholds.enters - 1),
     )
     and @steps_from_position(steps[2], piece, span.low)
     and fills(
       steps[2],
       reach,
       span.low + pitch.low,
-      min(last_from_start, min(cuts.enters, cuts.ties) - 1),
+      min(last_from_start, min(thresholds.enters, thresholds.ties) - 1),
     )
     and @steps_from_position(steps[3], piece, span.high)
-    and fills(steps[3], reach, max(first_from_end, cuts.leaves), span.high + pitch.high)
+    and fills(steps[3], reach, max(first_from_end, thresholds.leaves), span.high + pitch.high)
     and @steps_by_length(steps[4], piece, pitch.low)
     and fills(
       steps[4],
       reach,
       span.low + pitch.low,
-      min(span.high + pitch.low, cuts.wide_enough - 1),
+      min(span.high + pitch.low, thresholds.wide_enough - 1),
     )
     and @steps_by_length(steps[5], piece, pitch.high)
-    and fills(steps[5], reach, max(span.low + pitch.high, cuts.too_wide), span.high + pitch.high)
+    and fills(
+      steps[5],
+      reach,
+      max(span.low + pitch.high, thresholds.too_wide),
+      span.high + pitch.high,
+    )
 }
 
-proof fn six_steps_follow(search: Search, piece: Piece, reach: Span, cuts: Cuts, steps: [Piece]) {
-  require search.are_six_steps(steps, piece, reach, cuts)
+proof fn six_steps_follow(
+  search: Search,
+  piece: Piece,
+  reach: Span,
+  thresholds: Thresholds,
+  steps: [Piece],
+) {
+  require search.are_six_steps(steps, piece, reach, thresholds)
   claim every step in steps { search.follows(step, piece) }
 
   share_follows(search, piece, steps[0])
@@ -158,10 +187,10 @@ proof fn six_steps_are_enough(
   search: Search,
   piece: Piece,
   reach: Span,
-  cuts: Cuts,
+  thresholds: Thresholds,
   steps: [Piece],
 ) {
-  require search.are_six_steps(steps, piece, reach, cuts)
+  require search.are_six_steps(steps, piece, reach, thresholds)
   claim search.has_steps_from(steps, piece)
 
   prove every from: Int {
@@ -176,7 +205,7 @@ proof fn six_steps_are_enough(
     curve = steps[0].curve
     gap = to - from - width
     score = search.score_over(piece, from, to)
-    prove reach.holds(to) and search.is_cut_at(cuts, piece.span, curve, to)
+    prove reach.holds(to) and search.are_thresholds_at(thresholds, piece.span, curve, to)
 
     // The best gap is the allowed one that's nearest to an even share.
     share = curve.largest_share(to)
@@ -196,7 +225,7 @@ proof fn six_steps_are_enough(
       prove steps[3].costs_at_most(to, score)
     } else if best == pitch.high - width {
       prove steps[5].costs_at_most(to, score)
-    } else if to < cuts.ties {
+    } else if to < thresholds.ties {
       prove steps[2].costs_at_most(to, score)
     } else {
       prove steps[1].costs_at_most(to, score)
