@@ -5,6 +5,25 @@ part of search
 // lead past it, be wide enough, and be too wide. From `ties` on, a smaller share leads into it.
 data Thresholds { enters: Int, leaves: Int, wide_enough: Int, too_wide: Int, ties: Int }
 
+// The cheapest ways to go one step on from a piece. Each has the positions where it's the best.
+data Steps {
+  // Over an even share.
+  shared: Piece,
+  // From the piece's first position, where that's one of the smaller shares.
+  shared_from_start: Piece,
+  // From its first position or its last, where an even share would lead back outside it.
+  from_start: Piece,
+  from_end: Piece,
+  // Over the smallest gap or the largest, where an even share would be outside the limits.
+  narrowest: Piece,
+  widest: Piece,
+}
+
+// Of two that have the same curve, the earlier one here wins.
+fn Steps.in_order(self) -> [Piece; 6] {
+  [@shared, @shared_from_start, @from_start, @from_end, @narrowest, @widest]
+}
+
 fn Search.first_pieces(self) -> List<Piece> {
   claim never panics
   claim every piece in result { @starts(piece) }
@@ -114,18 +133,23 @@ fn Search.steps_from(self, piece: Piece) -> [Piece; 6] {
   from_start =
     @step_from(piece, span.low).within(reach.up_to(min(thresholds.enters - 1, before_widest)))
 
-  steps = [
-    Piece { span: shared, curve },
-    Piece { span: from_start.span.from(thresholds.ties), curve, step: :from(span.low) },
-    from_start.within(reach.up_to(thresholds.ties - 1)),
-    @step_from(piece, span.high).within(reach.from(max(thresholds.leaves, after_narrowest))),
-    @step_by(piece, gaps.low).within(reach.up_to(thresholds.wide_enough - 1)),
-    @step_by(piece, gaps.high).within(reach.from(thresholds.too_wide)),
-  ]
+  steps = Steps {
+    shared: Piece { span: shared, curve },
+    shared_from_start: Piece {
+      span: from_start.span.from(thresholds.ties),
+      curve,
+      step: :from(span.low),
+    },
+    from_start: from_start.within(reach.up_to(thresholds.ties - 1)),
+    from_end: @step_from(piece, span.high)
+      .within(reach.from(max(thresholds.leaves, after_narrowest))),
+    narrowest: @step_by(piece, gaps.low).within(reach.up_to(thresholds.wide_enough - 1)),
+    widest: @step_by(piece, gaps.high).within(reach.from(thresholds.too_wide)),
+  }
 
   proof six_steps_follow(self, piece, reach, thresholds, steps)
   proof six_steps_are_enough(self, piece, reach, thresholds, steps)
-  steps
+  steps.in_order()
 }
 
 fn Search.find_thresholds(self, span: Span, reach: Span, curve: Curve) -> Thresholds {

@@ -112,7 +112,7 @@ spec fn fills(piece: Piece, reach: Span, low: Int, high: Int) -> Bool {
 // What `steps_from` has built.
 spec fn Search.are_six_steps(
   self,
-  steps: [Piece],
+  steps: Steps,
   piece: Piece,
   reach: Span,
   thresholds: Thresholds,
@@ -123,42 +123,41 @@ spec fn Search.are_six_steps(
   after_narrowest = min(thresholds.wide_enough, span.high + pitch.low + 1)
   last_from_start = min(span.low + pitch.high, before_widest)
   first_from_end = max(span.high + pitch.low, after_narrowest)
-  steps.size == 6
-    and @is_layer_piece(piece)
+  @is_layer_piece(piece)
     and piece.curve.shares > 0
     and @track.is_reach(reach, span)
-    and steps[0].curve.extends(piece.curve, @request.item_width)
-    and @are_thresholds(thresholds, span, reach, steps[0].curve)
-    and steps[0].step is :share
-    and steps[0].span.low == max(thresholds.enters, thresholds.wide_enough)
-    and steps[0].span.high == min(thresholds.leaves, thresholds.too_wide) - 1
-    and steps[1].curve == steps[0].curve
-    and steps[1].step == :from(span.low)
+    and steps.shared.curve.extends(piece.curve, @request.item_width)
+    and @are_thresholds(thresholds, span, reach, steps.shared.curve)
+    and steps.shared.step is :share
+    and steps.shared.span.low == max(thresholds.enters, thresholds.wide_enough)
+    and steps.shared.span.high == min(thresholds.leaves, thresholds.too_wide) - 1
+    and steps.shared_from_start.curve == steps.shared.curve
+    and steps.shared_from_start.step == :from(span.low)
     and fills(
-      steps[1],
+      steps.shared_from_start,
       reach,
       max(span.low + pitch.low, thresholds.ties),
       min(last_from_start, thresholds.enters - 1),
     )
-    and @steps_from_position(steps[2], piece, span.low)
+    and @steps_from_position(steps.from_start, piece, span.low)
     and fills(
-      steps[2],
+      steps.from_start,
       reach,
       span.low + pitch.low,
       min(last_from_start, min(thresholds.enters, thresholds.ties) - 1),
     )
-    and @steps_from_position(steps[3], piece, span.high)
-    and fills(steps[3], reach, max(first_from_end, thresholds.leaves), span.high + pitch.high)
-    and @steps_by_length(steps[4], piece, pitch.low)
+    and @steps_from_position(steps.from_end, piece, span.high)
+    and fills(steps.from_end, reach, max(first_from_end, thresholds.leaves), span.high + pitch.high)
+    and @steps_by_length(steps.narrowest, piece, pitch.low)
     and fills(
-      steps[4],
+      steps.narrowest,
       reach,
       span.low + pitch.low,
       min(span.high + pitch.low, thresholds.wide_enough - 1),
     )
-    and @steps_by_length(steps[5], piece, pitch.high)
+    and @steps_by_length(steps.widest, piece, pitch.high)
     and fills(
-      steps[5],
+      steps.widest,
       reach,
       max(span.low + pitch.high, thresholds.too_wide),
       span.high + pitch.high,
@@ -170,17 +169,17 @@ proof fn six_steps_follow(
   piece: Piece,
   reach: Span,
   thresholds: Thresholds,
-  steps: [Piece],
+  steps: Steps,
 ) {
   require search.are_six_steps(steps, piece, reach, thresholds)
-  claim every step in steps { search.follows(step, piece) }
+  claim every step in steps.in_order() { search.follows(step, piece) }
 
-  share_follows(search, piece, steps[0])
-  share_follows(search, piece, steps[1])
-  prove search.follows(steps[2], piece)
-  prove search.follows(steps[3], piece)
-  prove search.follows(steps[4], piece)
-  prove search.follows(steps[5], piece)
+  share_follows(search, piece, steps.shared)
+  share_follows(search, piece, steps.shared_from_start)
+  prove search.follows(steps.from_start, piece)
+  prove search.follows(steps.from_end, piece)
+  prove search.follows(steps.narrowest, piece)
+  prove search.follows(steps.widest, piece)
 }
 
 proof fn six_steps_are_enough(
@@ -188,21 +187,21 @@ proof fn six_steps_are_enough(
   piece: Piece,
   reach: Span,
   thresholds: Thresholds,
-  steps: [Piece],
+  steps: Steps,
 ) {
   require search.are_six_steps(steps, piece, reach, thresholds)
-  claim search.has_steps_from(steps, piece)
+  claim search.has_steps_from(steps.in_order(), piece)
 
   prove every from: Int {
     every to: Int {
       if piece.span.holds(from) and search.track.is_step(from, to) {
-        offers(steps, to, search.score_over(piece, from, to))
+        offers(steps.in_order(), to, search.score_over(piece, from, to))
       }
     }
   } by {
     width = search.request.item_width
     pitch = search.track.pitch
-    curve = steps[0].curve
+    curve = steps.shared.curve
     gap = to - from - width
     score = search.score_over(piece, from, to)
     prove reach.holds(to) and search.are_thresholds_at(thresholds, piece.span, curve, to)
@@ -218,17 +217,17 @@ proof fn six_steps_are_enough(
 
     // Which of the six steps has that gap.
     if best == share {
-      prove steps[0].costs_at_most(to, score)
+      prove steps.shared.costs_at_most(to, score)
     } else if share < best and best == pitch.low - width {
-      prove steps[4].costs_at_most(to, score)
+      prove steps.narrowest.costs_at_most(to, score)
     } else if share < best {
-      prove steps[3].costs_at_most(to, score)
+      prove steps.from_end.costs_at_most(to, score)
     } else if best == pitch.high - width {
-      prove steps[5].costs_at_most(to, score)
+      prove steps.widest.costs_at_most(to, score)
     } else if to < thresholds.ties {
-      prove steps[2].costs_at_most(to, score)
+      prove steps.from_start.costs_at_most(to, score)
     } else {
-      prove steps[1].costs_at_most(to, score)
+      prove steps.shared_from_start.costs_at_most(to, score)
     }
   }
 }
