@@ -173,12 +173,10 @@ fn Remainder.least_squares_with(self, cuts: Int, piece: Piece, lasts: Span, spac
   proved require @is_sound(), 0 <= cuts <= @steps, @are_spaces(spaces, piece, lasts)
   claim never panics
   claim (result is not none) == @could_fit(cuts, spaces.low, spaces.high)
-  claim if result is some(squares) {
-    -200_000 * longest * longest <= squares <= 200_000 * longest * longest
-  }
+  claim if result is some(squares) { -most_direct_squares <= squares <= most_direct_squares }
 
   claim if is_bare(piece) and @route.end is :item and result is some(squares) {
-    0 <= squares <= 6 * longest * spaces.high
+    0 <= squares <= most_squares_per_unit * spaces.high
   }
 
   claim every at in piece.span.low..=piece.span.high {

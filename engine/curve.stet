@@ -10,6 +10,14 @@ import ./rules { Score }
 import ./scale { longest }
 import ./span { convex_rises, convex_falls }
 
+// A curve only applies between these positions.
+const earliest = -3 * longest
+const latest = 4 * longest
+
+// Gaps that cover a distance have the most squares if it's half of one gap across the axis. That
+// gap's square is 4 times the distance for each unit of it.
+const most_squares_per_unit = 4 * (latest - earliest)
+
 // The cost of a layout so far. Some of its gaps are settled, and the rest share evenly whatever
 // distance is left between `origin` and the position of its last item. `shares` is odd if
 // the first of those lies across the axis, with only half of it in that distance.
@@ -21,12 +29,11 @@ pub spec fn Curve.applies_at(self, at: Int) -> Bool {
 
 // Each item moves on by a unit at least, so the numbers can only grow with the distance covered.
 spec fn Curve.is_in_scale_at(self, at: Int) -> Bool {
-  earliest = -3 * longest
   earliest <= @origin
-    and at <= 4 * longest
+    and at <= latest
     and @shares <= both_sides * (at - earliest + 1)
     and 0 <= @settled.off_standard <= both_sides * (at - earliest + 1)
-    and 0 <= @settled.squares <= 28 * longest * (@origin - earliest)
+    and 0 <= @settled.squares <= most_squares_per_unit * (@origin - earliest)
 }
 
 pub spec fn Curve.score_at(self, at: Int) -> Score {

@@ -4,6 +4,11 @@ import ./cost { even_squares, shared_squares, tangent, tangent_is_below, tangent
 import ./scale { is_in_scale, is_span_in_scale, longest }
 import ./span { Span }
 
+// A pool's total is within this many of the longest runs. Each gap is counted twice, and those that
+// bound.stet pools span 13 runs at most, so this leaves some to spare.
+const pool_runs = 30
+const total_runs = 3 * pool_runs
+
 // Some gaps that share a total, which may be anywhere in a span. Each gap is counted as in a
 // `Cost`.
 pub data Pool { shares: Int, totals: Span }
@@ -11,7 +16,7 @@ pub data Pool { shares: Int, totals: Span }
 pub spec fn Pool.is_sound(self) -> Bool {
   0 <= @shares <= 20 * longest
     and @totals.low <= @totals.high
-    and is_span_in_scale(@totals, 30)
+    and is_span_in_scale(@totals, pool_runs)
     and (@shares > 0 or (@totals.low == 0 and @totals.high == 0))
 }
 
@@ -26,8 +31,15 @@ spec fn is_least(squares: Int, a: Pool, b: Pool, c: Pool, total: Int, x: Int, y:
 // No way to divide a total among the pools has a smaller sum of squares. It's least when they're
 // all filled to one *level*, or as near to that as their limits allow.
 pub fn least_squares(before: Pool, between: Pool, after: Pool, total: Int) -> i128 {
-  proved require before.is_sound(), between.is_sound(), after.is_sound(), is_in_scale(total, 90)
+  proved require before.is_sound(),
+    between.is_sound(),
+    after.is_sound(),
+    is_in_scale(total, total_runs)
   claim never panics
+
+  // In squares of the longest run, each pool has 10,000 at most. The spare units come to 180 runs
+  // at most, and each costs twice a level that's within 150, so the whole is under this round
+  // number.
   claim -100_000 * longest * longest <= result <= 100_000 * longest * longest
   claim if [before, between, after].all(pool => pool.totals.low == pool.totals.high)
       and total == before.totals.low + between.totals.low + after.totals.low {
@@ -58,9 +70,14 @@ pub fn least_squares(before: Pool, between: Pool, after: Pool, total: Int) -> i1
 
 // The highest level that the total can fill the pools to. Any other would only give a lower bound.
 fn level_for(before: Pool, between: Pool, after: Pool, total: Int) -> Int {
-  proved require before.is_sound(), between.is_sound(), after.is_sound(), is_in_scale(total, 90)
+  proved require before.is_sound(),
+    between.is_sound(),
+    after.is_sound(),
+    is_in_scale(total, total_runs)
   claim never panics
-  claim -151 * longest <= result <= longest
+
+  // The level is lowest if the total is as low as can be, and two of the pools take all they can.
+  claim -(total_runs + 2 * pool_runs) * longest <= result <= longest
 
   // The gaps between usually outnumber the others, and so leave only a level or two to try.
   var levels = Span { low: 1, high: min(total, longest) }

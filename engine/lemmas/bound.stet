@@ -132,6 +132,14 @@ proof fn splits_at_waypoint(
 
 // The rest of this file is why the waypoints' costs can be added up, however many there are: each
 // part costs no more than a multiple of its length.
+
+// Twice what `least_squares` can return, which leaves plenty for the standard gaps beside those.
+const most_direct_squares: i128 = 200_000 * i128(longest) * longest
+
+// Gaps that are within a unit of a size cost `2 * size + 1` for each unit at most, and are counted
+// twice. None is longer than the longest run, so this is enough.
+const most_squares_per_unit = 6 * longest
+
 pub spec fn are_in_scale(waypoints: [Waypoint]) -> Bool {
   every waypoint in waypoints { waypoint.is_in_scale() }
 }
@@ -140,10 +148,12 @@ pub spec fn Waypoint.is_in_scale(self) -> Bool {
   is_in_scale(@at, 3) and @steps >= 0 and is_beyond(@beyond, @at, @steps)
 }
 
+// The last part costs `most_direct_squares` at most, and those before it go by their lengths. No
+// piece is past 4 of the longest runs.
 spec fn is_beyond(cost: Cost, at: Int, steps: Int) -> Bool {
   0 <= cost.off_standard <= both_sides * (steps + 1)
-    and -200_000 * longest * longest <= cost.squares
-    and cost.squares <= 200_100 * longest * longest - 6 * longest * at
+    and -most_direct_squares <= cost.squares
+    and cost.squares <= most_direct_squares + most_squares_per_unit * (4 * longest - at)
 }
 
 // Says whether a piece has one position, and no gaps before it.
@@ -155,21 +165,21 @@ spec fn Remainder.is_direct_cost(self, cost: Cost, piece: Piece) -> Bool {
   settled = piece.curve.settled
   squares = cost.squares - settled.squares
   0 <= cost.off_standard - settled.off_standard <= both_sides * @steps + @route.end.gap_copies()
-    and -200_000 * longest * longest <= squares <= 200_000 * longest * longest
+    and -most_direct_squares <= squares <= most_direct_squares
     and if is_bare(piece) and @route.end is :item {
-      0 <= squares <= 6 * longest * (@route.last.high - piece.span.low)
+      0 <= squares <= most_squares_per_unit * (@route.last.high - piece.span.low)
     }
 }
 
 proof fn squares_grow_with_space(remainder: Remainder, cuts: Int, space: Int) {
   require 0 <= cuts <= remainder.steps, remainder.could_fit(cuts, space, space)
-  claim remainder.squares_between(cuts, space) <= 6 * longest * space
+  claim remainder.squares_between(cuts, space) <= most_squares_per_unit * space
 
   cut_space = space - remainder.uncut_space(cuts)
   if cuts > 0 {
     small = cut_space.floor_div(cuts)
     tangent_touches(small, 2 * cut_space, 2 * cuts)
     prove 0 <= small <= longest
-    prove shared_squares(2 * cut_space, 2 * cuts) <= 6 * longest * cut_space
+    prove shared_squares(2 * cut_space, 2 * cuts) <= most_squares_per_unit * cut_space
   }
 }

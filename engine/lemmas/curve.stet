@@ -157,5 +157,5 @@ pub proof fn nearer_is_cheaper(
 // Settling a curve's shared gaps keeps its numbers in scale.
 pub proof fn settling_is_in_scale(curve: Curve, at: Int) {
   require curve.applies_at(at)
-  claim 0 <= curve.squares_at(at) <= 28 * longest * (at + 3 * longest)
+  claim 0 <= curve.squares_at(at) <= most_squares_per_unit * (at - earliest)
 }
