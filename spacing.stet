@@ -28,6 +28,10 @@ pub type Problem = problem.Problem
 // Chooses how many items to use, and where to put them. It reads nothing but the request, so the
 // same request always gets the same answer.
 pub fn lay_out(request: Request) -> Layout fails Problem uses nothing {
+  // Every call ends with a layout or a refusal. The only recursion halves a list each time.
+  claim terminates
+  claim never panics except ["deep recursion"]
+
   // Every required position is used, no item touches a forbidden stretch, every opening is where
   // it's said to be, every other gap is within its limits, and the count and the symmetry are as
   // requested.
@@ -58,10 +62,8 @@ pub fn lay_out(request: Request) -> Layout fails Problem uses nothing {
     result.gaps.sum() + result.positions.size * request.item_width == request.length
   }
 
-  claim if not rules.makes_sense(request) { fails }
-
-  // A request with no openings or mistakes is only refused if it has no layout, and none has fewer
-  // items. With openings, this claim and the next say nothing, and test/ checks the same rules.
+  // A request with no openings or mistakes gets a layout if it has one, and none has fewer items.
+  // With openings, this claim and the next say nothing, and test/ checks the same rules.
   claim every rival: rules.Rival {
     if rules.makes_sense(request) and rules.allows(request, rival.positions) {
       succeeds and result.positions.size <= rival.positions.size
@@ -80,8 +82,12 @@ pub fn lay_out(request: Request) -> Layout fails Problem uses nothing {
     measured_gaps_score_alike(request, rival.positions, rival.gaps)
   }
 
-  // The reason that's given for a refusal is true, and a mistake is always called one.
+  // The claims from here on are about refusals. The reason that's given for one is true, and is the
+  // first that applies.
   claim if fails problem { rules.is_reason(request, problem) }
+
+  // A mistake is always refused, and is always called one.
+  claim if not rules.makes_sense(request) { fails }
   claim if not rules.makes_sense(request) {
     never fails :nothing_fits
       | :required_is_forbidden(_, _)
@@ -120,10 +126,6 @@ pub fn lay_out(request: Request) -> Layout fails Problem uses nothing {
   claim if fails :stretch_blocks_end(stretch, side, gap) {
     harm.is_least_to_clear(request, stretch, side, gap)
   }
-
-  // Every call ends with a layout or a refusal. The only recursion halves a list each time.
-  claim terminates
-  claim never panics except ["deep recursion"]
 
   check_request(request)
   track = track_for(request)

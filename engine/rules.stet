@@ -71,8 +71,21 @@ spec fn overlap_when_moved(request: Request, a: Opening, b: Opening, distance: I
   max(a.from, b.from + distance) < min(range_end(request, a), range_end(request, b) + distance)
 }
 
-// Says whether a refusal gives a true reason. A mistake comes before any other reason, and
-// `:nothing_fits` is only for when there's nothing more exact to say.
+// The kinds of reason for a refusal.
+spec type Kind = mistake | forbidden_item | no_place | too_wide | blocked_end | nothing_fits
+
+// A request is refused for the first of these that applies. The last is only for when there's
+// nothing more exact to say.
+spec fn first_kind(request: Request) -> Kind {
+  if not makes_sense(request) { return :mistake }
+  if not is_nothing_required_forbidden(request) { return :forbidden_item }
+  if any opening in request.openings { not has_place(request, opening) } { return :no_place }
+  if not is_none_too_wide(request) { return :too_wide }
+  if not is_no_end_blocked(request) { return :blocked_end }
+  :nothing_fits
+}
+
+// Says whether a refusal gives a true reason, and no other kind of reason comes before it.
 pub spec fn is_reason(request: Request, problem: Problem) -> Bool {
   match problem {
     :reversed_limits(limits) => limits.min > limits.max
@@ -97,31 +110,21 @@ pub spec fn is_reason(request: Request, problem: Problem) -> Bool {
     :ranges_overlap(a, b) => overlap(request, a, b) and any j in 0..request.openings.size {
       request.openings[j] == b and any i in 0..j { request.openings[i] == a }
     }
-    :required_is_forbidden(at, stretch) => makes_sense(request)
+    :required_is_forbidden(at, stretch) => first_kind(request) is :forbidden_item
       and is_required(request, at)
       and request.forbidden.has(stretch)
       and touches(request, at, stretch)
-    :opening_has_no_place(opening) => makes_sense(request)
-      and is_nothing_required_forbidden(request)
+    :opening_has_no_place(opening) => first_kind(request) is :no_place
       and request.openings.has(opening)
       and not has_place(request, opening)
-    :stretch_too_wide(stretch, gap) => makes_sense(request)
-      and is_nothing_required_forbidden(request)
-      and (every opening in request.openings { has_place(request, opening) })
+    :stretch_too_wide(stretch, gap) => first_kind(request) is :too_wide
       and is_first_too_wide(request, stretch)
       and gap == stretch_length(request, stretch) + 2
-    :stretch_blocks_end(stretch, side, gap) => makes_sense(request)
-      and is_nothing_required_forbidden(request)
-      and (every opening in request.openings { has_place(request, opening) })
-      and is_none_too_wide(request)
+    :stretch_blocks_end(stretch, side, gap) => first_kind(request) is :blocked_end
       and is_first_at_an_end(request, stretch)
       and blocks_end(request, stretch, side)
       and gap == end_gap_for(request, stretch, side)
-    :nothing_fits => makes_sense(request)
-      and is_nothing_required_forbidden(request)
-      and (every opening in request.openings { has_place(request, opening) })
-      and is_none_too_wide(request)
-      and is_no_end_blocked(request)
+    :nothing_fits => first_kind(request) is :nothing_fits
   }
 }
 
