@@ -123,8 +123,8 @@ pub fn lay_out(request: Request) -> Layout fails Problem uses nothing {
     request.shape is :closed or harm.is_least_to_cross(request, stretch, gap)
   }
 
-  claim if fails :stretch_blocks_end(stretch, side, gap) {
-    harm.is_least_to_clear(request, stretch, side, gap)
+  claim if fails :stretch_blocks_end(stretch, which_end, gap) {
+    harm.is_least_to_clear(request, stretch, which_end, gap)
   }
 
   check_request(request)

@@ -30,25 +30,28 @@ pub fn gap_to_cross(request: Request, stretch: Stretch) -> Int {
   request.stretch_end(stretch) - stretch.from + 2
 }
 
-// A stretch that no gap within `gaps` has to cross, or could, isn't too wide, however long it is.
+// Says whether a layout would have to cross a stretch, and no gap that's allowed could. It's too
+// long for `gaps` and for every opening. On an open run, there's also room for an item on each side
+// of it, and neither end gap can clear it.
 fn is_too_wide(request: Request, stretch: Stretch) -> Bool {
   proved require rules.is_stretch_sound(request, stretch), rules.are_openings_sound(request)
   claim never panics
   claim result == rules.is_too_wide(request, stretch)
 
   gap_to_cross(request, stretch) > request.gaps.max
-    and (request.shape is :closed
-      or End.all.all(
-        end => has_room_at(request, stretch, end) and not fits_at(request, stretch, end)
-      ))
+    and (request.shape is :closed or End.all.all(which_end => {
+      has_room_at(request, stretch, which_end)
+        and not end_gap_can_clear(request, stretch, which_end)
+    }))
     and not request.openings.any(opening => fits_in_opening(request, stretch, opening))
 }
 
 // Of the stretches that block an end, returns the one with the lowest `from`, and then `to`.
-pub fn first_at_an_end(request: Request) -> (Stretch, End)? {
+pub fn first_blocking_an_end(request: Request) -> (Stretch, End)? {
   claim never panics
-  claim if result is some((stretch, side)) {
-    rules.is_first_at_an_end(request, stretch) and rules.blocks_end(request, stretch, side)
+  claim if result is some((stretch, which_end)) {
+    rules.is_first_blocking_an_end(request, stretch)
+      and rules.blocks_end(request, stretch, which_end)
   } else {
     rules.is_no_end_blocked(request)
   }
@@ -58,37 +61,40 @@ pub fn first_at_an_end(request: Request) -> (Stretch, End)? {
   (first, try blocked_end(request, first))
 }
 
+// A stretch blocks an end if an item only fits on its other side, and that end's gap can't clear
+// it.
 fn blocked_end(request: Request, stretch: Stretch) -> End? {
   claim never panics
   claim (result is not none) == rules.blocks_an_end(request, stretch)
-  claim if result is some(side) { rules.blocks_end(request, stretch, side) }
+  claim if result is some(which_end) { rules.blocks_end(request, stretch, which_end) }
 
   has_room_before = has_room_at(request, stretch, :start)
   if request.shape is :closed or has_room_before == has_room_at(request, stretch, :end) {
     return none
   }
 
-  end: End = if has_room_before { :end } else { :start }
-  if fits_at(request, stretch, end) { none } else { end }
+  which_end: End = if has_room_before { :end } else { :start }
+  if end_gap_can_clear(request, stretch, which_end) { none } else { which_end }
 }
 
 // Says whether an item fits between a stretch and one end of an open run.
-fn has_room_at(request: Request, stretch: Stretch, end: End) -> Bool {
-  match end {
+fn has_room_at(request: Request, stretch: Stretch, which_end: End) -> Bool {
+  match which_end {
     :start => request.item_width < stretch.from and request.is_on_run(0)
     :end => request.is_on_run(stretch.to + 1)
   }
 }
 
-// Says whether the gap at one end of an open run could hold a stretch.
-fn fits_at(request: Request, stretch: Stretch, end: End) -> Bool {
-  limits = if end is :start { request.start_limits() } else { request.end_limits() }
-  gap_to_clear(request, stretch, end) <= limits.max
+// Says whether the gap at one end of an open run may reach beyond a stretch, which then can't block
+// that end.
+fn end_gap_can_clear(request: Request, stretch: Stretch, which_end: End) -> Bool {
+  limits = if which_end is :start { request.start_limits() } else { request.end_limits() }
+  gap_to_clear(request, stretch, which_end) <= limits.max
 }
 
 // The smallest gap at one end of an open run that reaches a unit beyond a stretch.
-pub fn gap_to_clear(request: Request, stretch: Stretch, end: End) -> Int {
-  match end {
+pub fn gap_to_clear(request: Request, stretch: Stretch, which_end: End) -> Int {
+  match which_end {
     :start => stretch.to + 1
     :end => request.length - stretch.from + 1
   }

@@ -126,14 +126,20 @@ spec fn can_cross(request: Request, stretch: Stretch, at: Int, gap: Int) -> Bool
 
 // Someone who leaves the gap that they're told to at that end has an item on the run, and clear of
 // the stretch. After any smaller gap, it would touch it.
-pub spec fn is_least_to_clear(request: Request, stretch: Stretch, end: End, gap: Int) -> Bool {
-  is_clear_place(request, stretch, place_from(request, end, gap)) and every smaller in 0..gap {
-    rules.touches(request, place_from(request, end, smaller), stretch)
-  }
+pub spec fn is_least_to_clear(
+  request: Request,
+  stretch: Stretch,
+  which_end: End,
+  gap: Int,
+) -> Bool {
+  is_clear_place(request, stretch, place_from(request, which_end, gap))
+    and every smaller in 0..gap {
+      rules.touches(request, place_from(request, which_end, smaller), stretch)
+    }
 }
 
-spec fn place_from(request: Request, end: End, gap: Int) -> Int {
-  if end is :start { gap } else { request.length - gap - request.item_width }
+spec fn place_from(request: Request, which_end: End, gap: Int) -> Int {
+  if which_end is :start { gap } else { request.length - gap - request.item_width }
 }
 
 spec fn is_clear_place(request: Request, stretch: Stretch, at: Int) -> Bool {

@@ -26,9 +26,7 @@ pub fn has_place(request: Request, opening: Opening) -> Bool {
       or rules.touches_any(request, at + pitch) == (request.forbidden.size > 0)
   }
 
-  place = first_uncovered(posts, barriers)
-
-  place is not none
+  has_uncovered(posts, barriers)
 }
 
 // The positions of an opening's first post that keep it in its range, and both posts on the run.
@@ -80,17 +78,14 @@ fn leaps_over_required(request: Request, pitch: Int) -> List<Span> {
   request.required.flat_map(at => request.on_every_lap(Span { low: at - pitch + 1, high: at - 1 }))
 }
 
-fn first_uncovered(extent: Span, barriers: [Span]) -> Int? {
+// Says whether any position in `extent` is outside all of the barriers.
+fn has_uncovered(extent: Span, barriers: [Span]) -> Bool {
   proved require every span in barriers { is_span_in_scale(span, 5) }
   claim never panics
-  claim if result is some(at) {
-    extent.holds(at) and not covers(barriers, at)
-  } else {
-    every at: Int {
-      if extent.holds(at) { covers(barriers, at) }
-    }
-  }
+  claim result == any at: Int { extent.holds(at) and not covers(barriers, at) }
 
   near = barriers.filter(span => span.overlaps(extent)).sorted_by(span => span.low)
-  spans_between(near, extent).first()?.low
+  uncovered = spans_between(near, extent)
+  prove every span in uncovered { extent.holds(span.low) and not covers(barriers, span.low) }
+  not uncovered.is_empty()
 }

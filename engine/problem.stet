@@ -1,5 +1,5 @@
 // Why a request has no layout.
-import ./crossing { first_at_an_end, first_too_wide, gap_to_clear, gap_to_cross }
+import ./crossing { first_blocking_an_end, first_too_wide, gap_to_clear, gap_to_cross }
 import ./order { indexes_by }
 import ./place { has_place }
 import ./request { End, Limits, Opening, Request, Stretch }
@@ -165,8 +165,8 @@ pub fn explain(request: Request) -> Problem {
     return :stretch_too_wide(stretch, gap_to_cross(request, stretch))
   }
 
-  (stretch, side) = first_at_an_end(request) else return :nothing_fits
-  :stretch_blocks_end(stretch, side, gap_to_clear(request, stretch, side))
+  (stretch, which_end) = first_blocking_an_end(request) else return :nothing_fits
+  :stretch_blocks_end(stretch, which_end, gap_to_clear(request, stretch, which_end))
 }
 
 fn find_forbidden_item(request: Request) -> (Int, Stretch)? {

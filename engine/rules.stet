@@ -120,10 +120,10 @@ pub spec fn is_reason(request: Request, problem: Problem) -> Bool {
     :stretch_too_wide(stretch, gap) => first_kind(request) is :too_wide
       and is_first_too_wide(request, stretch)
       and gap == stretch_length(request, stretch) + 2
-    :stretch_blocks_end(stretch, side, gap) => first_kind(request) is :blocked_end
-      and is_first_at_an_end(request, stretch)
-      and blocks_end(request, stretch, side)
-      and gap == end_gap_for(request, stretch, side)
+    :stretch_blocks_end(stretch, which_end, gap) => first_kind(request) is :blocked_end
+      and is_first_blocking_an_end(request, stretch)
+      and blocks_end(request, stretch, which_end)
+      and gap == end_gap_for(request, stretch, which_end)
     :nothing_fits => first_kind(request) is :nothing_fits
   }
 }
@@ -205,20 +205,20 @@ pub spec fn has_room_after(request: Request, stretch: Stretch) -> Bool {
   stretch.to < request.length - request.item_width
 }
 
-spec fn end_gap_for(request: Request, stretch: Stretch, end: End) -> Int {
-  if end is :start { stretch.to + 1 } else { request.length - stretch.from + 1 }
+spec fn end_gap_for(request: Request, stretch: Stretch, which_end: End) -> Int {
+  if which_end is :start { stretch.to + 1 } else { request.length - stretch.from + 1 }
 }
 
-spec fn largest_gap_at(request: Request, end: End) -> Int {
-  ((if end is :start { request.start_gap } else { request.end_gap }) else request.gaps).max
+spec fn largest_gap_at(request: Request, which_end: End) -> Int {
+  ((if which_end is :start { request.start_gap } else { request.end_gap }) else request.gaps).max
 }
 
 // An item only fits on the side of the stretch that's away from this end, whose gap can't hold it.
-pub spec fn blocks_end(request: Request, stretch: Stretch, end: End) -> Bool {
+pub spec fn blocks_end(request: Request, stretch: Stretch, which_end: End) -> Bool {
   request.shape is :open
-    and has_room_before(request, stretch) == (end is :end)
-    and has_room_after(request, stretch) == (end is :start)
-    and end_gap_for(request, stretch, end) > largest_gap_at(request, end)
+    and has_room_before(request, stretch) == (which_end is :end)
+    and has_room_after(request, stretch) == (which_end is :start)
+    and end_gap_for(request, stretch, which_end) > largest_gap_at(request, which_end)
 }
 
 pub spec fn blocks_an_end(request: Request, stretch: Stretch) -> Bool {
@@ -229,7 +229,7 @@ pub spec fn is_no_end_blocked(request: Request) -> Bool {
   every stretch in request.forbidden { not blocks_an_end(request, stretch) }
 }
 
-pub spec fn is_first_at_an_end(request: Request, stretch: Stretch) -> Bool {
+pub spec fn is_first_blocking_an_end(request: Request, stretch: Stretch) -> Bool {
   request.forbidden.has(stretch) and every other in request.forbidden {
     if blocks_an_end(request, other) { comes_no_later(stretch, other) }
   }

@@ -7,8 +7,8 @@ import ./samples { request_with_long_stretches }
 
 fn problem_with(forbidden: [Stretch]) -> Problem? { problem_of(Request { ..fence, forbidden }) }
 
-fn expect_blocks(named: Stretch, end: End, gap: Int) {
-  expect problem_with([named]) == Problem.stretch_blocks_end(named, end, gap)
+fn expect_blocks(named: Stretch, which_end: End, gap: Int) {
+  expect problem_with([named]) == Problem.stretch_blocks_end(named, which_end, gap)
 }
 
 test "a stretch over an end is refused with the gap that's needed there" {

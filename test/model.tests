@@ -221,7 +221,7 @@ fn clear_sides(request: Request, stretch: Stretch) -> (Bool, Bool) {
 // Returns the end that a stretch blocks, and the first gap there that's found to clear it.
 pub fn blocked_end(request: Request, stretch: Stretch) -> (End, Int)? {
   if request.shape is :closed { return none }
-  (end, limits): (End, Limits?) = match clear_sides(request, stretch) {
+  (which_end, limits): (End, Limits?) = match clear_sides(request, stretch) {
     (false, true) => (:start, request.start_gap)
     (true, false) => (:end, request.end_gap)
     else => return none
@@ -229,8 +229,11 @@ pub fn blocked_end(request: Request, stretch: Stretch) -> (End, Int)? {
 
   alone = Request { ..request, forbidden: [stretch] }
   var gap = 0
-  while not is_clear(alone, if end is :start { gap } else { reflection(request, gap) }) { gap += 1 }
-  if gap > (limits else request.gaps).max { (end, gap) } else { none }
+  while not is_clear(alone, if which_end is :start { gap } else { reflection(request, gap) }) {
+    gap += 1
+  }
+
+  if gap > (limits else request.gaps).max { (which_end, gap) } else { none }
 }
 
 pub fn is_within(gap: Int, limits: Limits) -> Bool { limits.min <= gap <= limits.max }
