@@ -7,7 +7,8 @@ import ./request { Request }
 import ./route { Route, carries_trails, has_path, has_trail, is_layout, misses_no_layout }
 import ./rules { Rival }
 import ./scale { longest }
-import ./span { Span, covers }
+import ./span { Span }
+import ./span_list { covers }
 import ./track { Track }
 
 // Returns the count that the request sets, or else the fewest that any layout has. Returns none if

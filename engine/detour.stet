@@ -1,7 +1,8 @@
 // Takes a row of items past the obstacles, as near as it can to the places that would be even. An
 // item's *drift* is its distance from its even place.
 import ./scale { is_in_scale, longest }
-import ./span { Span, covers }
+import ./span { Span }
+import ./span_list { covers, is_in }
 import ./track { Track }
 
 // Says whether a path could take the place of `even`.
@@ -97,10 +98,4 @@ fn trace_back(track: Track, even: [Int], reached: [List<Span>]) -> List<Int> {
   }
 
   path
-}
-
-fn is_in(spans: [Span], at: Int) -> Bool {
-  claim result == covers(spans, at)
-
-  spans.any(span => span.low <= at <= span.high)
 }

@@ -2,8 +2,8 @@
 import ./request { Opening, Request }
 import ./rules
 import ./scale { is_span_in_scale, longest }
-import ./span { Span, covers }
-import ./track { spans_between }
+import ./span { Span }
+import ./span_list { covers, spans_between }
 
 // Says whether an opening and its two posts could go anywhere, if there were no other items to fit.
 pub fn has_place(request: Request, opening: Opening) -> Bool {

@@ -10,7 +10,8 @@ import ./score {
   inner_score, inner_score_splits, layout_score, mirrored_steps_score_alike, same_steps_score_alike,
   search_score, twice,
 }
-import ./span { Span, covers }
+import ./span { Span }
+import ./span_list { covers }
 import ./track { Track }
 
 // What's just beyond one end of a path.

@@ -5,10 +5,6 @@ pub data Span { low: Int, high: Int }
 
 pub spec fn Span.holds(self, at: Int) -> Bool { @low <= at <= @high }
 
-pub spec fn covers(spans: [Span], at: Int) -> Bool {
-  any span in spans { span.holds(at) }
-}
-
 pub fn Span.only(at: Int) -> Span { Span { low: at, high: at } }
 
 pub fn Span.is_empty(self) -> Bool { @low > @high }

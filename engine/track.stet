@@ -1,7 +1,8 @@
 // A request's obstacles and limits, restated for items that are points on a line. A *pitch* is the
 // distance from one item's position to the next, which is a gap plus an item's width.
 import ./scale { is_in_scale, is_span_in_scale, longest }
-import ./span { Span, covers }
+import ./span { Span }
+import ./span_list { add_joined, are_in_order, covers, spans_between }
 
 pub type Track {
   pub readonly pitch: Span,
@@ -19,12 +20,6 @@ pub type Track {
 
 pub spec fn has_no_later_stop(span: Span, stops: [Int]) -> Bool {
   every stop in stops { not (span.low < stop <= span.high) }
-}
-
-pub spec fn are_in_order(spans: [Span]) -> Bool {
-  every j in 0..spans.size {
-    spans[j].low <= spans[j].high and every i in 0..j { spans[i].high < spans[j].low }
-  }
 }
 
 pub spec fn Track.admits(self, at: Int) -> Bool { covers(@clear, at) }
@@ -91,40 +86,6 @@ pub fn Track.new(pitch: Span, extent: Span, blocked: [Span], stops: [Int]) -> Tr
   var barriers = blocked + stops.map(stop => Span { low: stop, high: stop - 1 })
   barriers.sort_by(barrier => barrier.low)
   Track { pitch, clear: spans_between(barriers, extent), stops: stops.sorted() }
-}
-
-// Returns the parts of `extent` that no barrier covers. The barriers are in order of their starts.
-pub fn spans_between(barriers: [Span], extent: Span) -> List<Span> {
-  proved require every j in 0..barriers.size {
-    every i in 0..j { barriers[i].low <= barriers[j].low }
-  }
-
-  proved require every barrier in barriers { is_span_in_scale(barrier, 5) }
-  claim never panics
-  claim are_in_order(result)
-  claim every at: Int {
-    if extent.holds(at) and not covers(barriers, at) { covers(result, at) }
-  }
-
-  claim every span in result {
-    extent.low <= span.low
-      and span.high <= extent.high
-      and every barrier in barriers { is_beside(span, barrier) }
-  }
-
-  var spans = List<Span>(), rest = extent
-  for barrier in barriers {
-    before = rest.up_to(barrier.low - 1)
-    if not before.is_empty() { spans.push(before) }
-    rest = rest.from(max(barrier.low, barrier.high + 1))
-  }
-
-  if not rest.is_empty() { spans.push(rest) }
-  spans
-}
-
-spec fn is_beside(span: Span, barrier: Span) -> Bool {
-  span.high < barrier.low or (barrier.low <= span.low and barrier.high < span.low)
 }
 
 // Returns the parts of a span where an item may be, in order.
@@ -312,41 +273,4 @@ pub fn Track.step(self, reached: [Span], extent: Span) -> List<Span> {
   }
 
   parts
-}
-
-// Returns the same positions, as the fewest spans that are in order.
-pub fn joined(spans: [Span]) -> List<Span> {
-  proved require every span in spans { span.low > span.high or is_span_in_scale(span, 3) }
-  claim never panics
-  claim are_in_order(result) and every span in result { is_span_in_scale(span, 3) }
-  claim every at: Int { covers(result, at) == covers(spans, at) }
-
-  sorted = spans.sorted_by(span => span.low)
-  var all = List<Span>()
-  for i, span in sorted {
-    invariant every added in all { i > 0 and added.low <= sorted[i - 1].low }
-    invariant every at: Int { covers(all, at) == covers(sorted[..i], at) }
-
-    add_joined(edit all, span)
-  }
-
-  all
-}
-
-// Adds a span to a list, as part of the last one if they meet.
-fn add_joined(edit spans: List<Span>, span: Span) {
-  claim every at: Int {
-    covers(spans, at) == (covers(old spans, at) or span.holds(at))
-  }
-
-  claim if are_in_order(old spans) and every earlier in old spans { earlier.low <= span.low } {
-    are_in_order(spans) and every added in spans { added.low <= span.low }
-  }
-
-  if span.is_empty() { return }
-  if spans.last() is some(last) and last.low <= span.low <= last.high + 1 {
-    spans[spans.size - 1].high = max(last.high, span.high)
-  } else {
-    spans.push(span)
-  }
 }

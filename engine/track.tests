@@ -1,3 +1,5 @@
+import ./span_list { joined }
+
 type Spot = Int where 0 <= it <= 24
 type Step = Int where 1 <= it <= 8
 

@@ -4,8 +4,9 @@
 import ./count { is_absurd }
 import ./course { Course }
 import ./scale { is_span_in_scale, longest }
-import ./span { Span, covers }
-import ./track { Track, are_in_order, joined, spans_between }
+import ./span { Span }
+import ./span_list { are_in_order, covers, joined, spans_between }
+import ./track { Track }
 
 // Some ordinary steps, and leaps that add up to a distance.
 pub data Moves { steps: Int = 0, leaped: Int = 0 }
