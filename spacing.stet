@@ -7,9 +7,10 @@ import ./engine/course { courses_for }
 import ./engine/harm
 import ./engine/layout { checked_layout }
 import ./engine/lemmas/crossing { too_wide_blocks_every_layout }
+import ./engine/obstacles { track_for }
 import ./engine/problem { check_request, explain }
 import ./engine/request as requests
-import ./engine/route { routes_for, track_for }
+import ./engine/route { routes_for }
 import ./engine/rules
 import ./engine/score { measured_gaps_score_alike }
 import ./engine/search { best_with_openings, most_even }

@@ -3,8 +3,9 @@ part lemmas/count
 
 import ./course { Slot }
 import ./layout { checked_layout }
+import ./obstacles { carries_trails }
 import ./request { Request }
-import ./route { Route, carries_trails, has_path, has_trail, is_layout, misses_no_layout }
+import ./route { Route, has_path, has_trail, is_layout, misses_no_layout }
 import ./rules { Rival }
 import ./scale { longest }
 import ./span { Span }

@@ -1,5 +1,6 @@
+import ./obstacles { track_for }
 import ./request { Limits, Stretch }
-import ./route { routes_for, track_for }
+import ./route { routes_for }
 
 const shelf = Request { length: 100, item_width: 2, gaps: Limits { min: 10, max: 24 } }
 

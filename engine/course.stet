@@ -4,11 +4,14 @@
 part lemmas/course, lemmas/placements
 
 import ./layout { Placement }
+import ./obstacles {
+  flipped, folded, has_obstacles_of, has_pitch_of, is_free, is_pitch, is_trail, jumps_no_stop,
+  mirrored, stops,
+}
 import ./order { indexes_by }
 import ./request { Opening, Request }
 import ./route {
-  Pair, Route, are_neighbors, can_end, can_start, flipped, folded, has_neighbors, has_obstacles_of,
-  has_pitch_of, is_free, is_pitch, is_trail, jumps_no_stop, mirrored, one_lap, routes_for, stops,
+  Pair, Route, are_neighbors, can_end, can_start, has_neighbors, one_lap, routes_for,
 }
 import ./rules
 import ./scale { is_in_scale, is_span_in_scale, longest }

@@ -1,3 +1,5 @@
+import ./request { Limits, Stretch }
+
 // Each route costs a search of the whole run.
 test "a closed run has one route for each place where a stretch ends, however many end there" {
   drain = Stretch { from: 10, to: 12 }

@@ -17,14 +17,12 @@ import ./curve {
   sharing_is_cheapest,
 }
 import ./layout { Placement }
+import ./obstacles { carries_only_trails, carries_trails, has_obstacles_of, has_pitch_of }
 import ./piece {
   Choice, Piece, all_apply, are_in_order, cheapest, choice_in, is_cheapest_at, offers,
 }
 import ./request { Request }
-import ./route {
-  Route, carries_only_trails, carries_trails, has_obstacles_of, has_path, has_pitch_of, has_twin,
-  misses_no_layout,
-}
+import ./route { Route, has_path, has_twin, misses_no_layout }
 import ./rules { Rival, Score }
 import ./scale { is_in_scale, is_span_in_scale, longest }
 import ./score { inner_score, inner_score_splits, layout_score, search_score }

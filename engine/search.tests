@@ -1,7 +1,8 @@
 // The search's time and memory go by how many pieces each item has.
 import random { Rng }
+import ./obstacles { track_for }
 import ./request { Limits }
-import ./route { routes_for, track_for }
+import ./route { routes_for }
 
 // The smallest and largest may each be below, within or above the other gaps' limits.
 fn any_limits(edit rng: Rng, unit: Int) -> Limits {

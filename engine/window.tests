@@ -1,6 +1,6 @@
 import ./course { courses_for }
+import ./obstacles { track_for }
 import ./request { Limits, Opening, Request, Stretch }
-import ./route { track_for }
 
 const flush = Limits { min: 0, max: 0 }
 

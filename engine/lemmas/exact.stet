@@ -1,27 +1,5 @@
-// Why the track and the routes let through nothing but trails that start and end as they should.
+// Why the routes let through nothing but trails that start and end as they should.
 part of route
-
-pub spec fn carries_only_trails(request: Request, track: Track) -> Bool {
-  every path: Rival {
-    if track.is_path(path.positions) { is_trail(request, path.positions) }
-  }
-}
-
-pub spec fn has_obstacles_of(request: Request, track: Track) -> Bool {
-  has_every_stop(request, track.stops) and every at: Int {
-    if track.admits(at) {
-      -request.length <= at <= 2 * request.length and is_free(request, at)
-    }
-  }
-}
-
-pub spec fn has_every_stop(request: Request, stops: [Int]) -> Bool {
-  every at in request.required {
-    every stop: Int {
-      if is_stop_for(request, at, stop) { stops.has(stop) }
-    }
-  }
-}
 
 pub spec fn Route.is_exact(self, request: Request) -> Bool {
   if request.is_symmetric {

@@ -5,22 +5,6 @@ pub spec fn is_layout(request: Request, positions: [Int]) -> Bool {
   rules.makes_sense(request) and rules.allows(request, positions) and positions.size > 0
 }
 
-// A *trail* is a path along the request's track, described without building that.
-pub spec fn is_trail(request: Request, path: [Int]) -> Bool {
-  (every at in path {
-    -request.length <= at <= 2 * request.length and is_free(request, at)
-  })
-    and (every i in 1..path.size {
-      is_pitch(request, path[i] - path[i - 1]) and jumps_no_stop(request, path[i - 1], path[i])
-    })
-}
-
-pub spec fn carries_trails(request: Request, track: Track) -> Bool {
-  every path: Rival {
-    if is_trail(request, path.positions) { track.is_path(path.positions) }
-  }
-}
-
 pub spec fn misses_no_layout(request: Request, routes: [Route]) -> Bool {
   every layout: Rival {
     if is_layout(request, layout.positions) { has_twin(request, routes, layout.positions) }
@@ -55,54 +39,6 @@ pub spec fn Route.stands_for(self, request: Request, path: [Int], count: Int) ->
 
 pub spec fn Route.count_for(self, size: Int) -> Int {
   (if @is_mirrored { 2 * size } else { size }) - @repeated_items()
-}
-
-pub spec fn is_pitch(request: Request, step: Int) -> Bool {
-  step >= 1 and rules.is_within(step - request.item_width, request.gaps)
-}
-
-pub spec fn is_free(request: Request, at: Int) -> Bool {
-  every stretch in request.forbidden {
-    not hits(request, stretch, at)
-      and not (request.is_symmetric and hits(request, stretch, flipped(request, at)))
-  }
-}
-
-pub spec fn flipped(request: Request, at: Int) -> Int { request.length - request.item_width - at }
-
-spec fn hits(request: Request, stretch: Stretch, at: Int) -> Bool {
-  lap = request.length
-  low = stretch.from - request.item_width
-  high = if stretch.to < stretch.from { stretch.to + lap } else { stretch.to }
-  low <= at <= high
-    or (request.shape is :closed
-      and (low <= at - lap <= high
-        or low <= at + lap <= high
-        or low <= at - 2 * lap <= high
-        or low <= at + 2 * lap <= high))
-}
-
-spec fn is_stop_for(request: Request, required: Int, stop: Int) -> Bool {
-  if request.is_symmetric { return stop == folded(request, required) }
-  lap = request.length
-  apart = stop - required
-  apart == 0
-    or (request.shape is :closed
-      and (apart == lap or apart == -lap or apart == 2 * lap or apart == -2 * lap))
-}
-
-pub spec fn folded(request: Request, at: Int) -> Int {
-  if 2 * at + request.item_width > 2 * request.length {
-    at - request.length
-  } else {
-    min(at, flipped(request, at))
-  }
-}
-
-pub spec fn jumps_no_stop(request: Request, from: Int, to: Int) -> Bool {
-  every at in request.required {
-    every stop in from + 1..to { not is_stop_for(request, at, stop) }
-  }
 }
 
 spec fn rises(positions: [Int]) -> Bool {
