@@ -101,12 +101,13 @@ fn Search.next_layer(
 
     candidates = @candidates_on(window.leg, course.leaps(), layers)
     best = @best_pieces(candidates, window.span)
-    prove every piece in best { @comes_after(window.leg, piece, layers, leaps) } by {
-      kept_piece_follows(self, window.leg, piece, candidates, layers, leaps)
+    pieces.reserve(best.size)
+    prospects.reserve(best.size)
+    for piece in best {
+      proof kept_piece_follows(self, window.leg, piece, candidates, layers, leaps)
+      pieces.push(LegPiece { leg: window.leg, piece })
+      prospects.push(Prospect.of(piece, @least_cost(piece, window, waypoints)))
     }
-
-    prospects.append(best.map(piece => Prospect.of(piece, @least_cost(piece, window, waypoints))))
-    pieces.append(best.map(piece => LegPiece { leg: window.leg, piece }))
   }
 
   promising(prospects, budget, pass).map(i => pieces[i])
