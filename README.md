@@ -1,8 +1,18 @@
 # spacing
 
-A Stet package that spaces posts, fasteners or ornaments along a run as evenly as possible, given required positions, forbidden stretches and limits on every gap. It chooses the count and the positions. Everything is in whole units of your choice, up to 10^15.
+This is a Stet package that works out where to put fence posts, buttons, shelf brackets or other items along a run, so that they look regular even when something is in the way. You give it the run's length, the items' width, limits on the gaps, any positions that must have an item, and any stretches that must stay clear. It chooses how many items to use and where each one goes, or it tells you why it can't. Every distance is a whole number in a unit of your choice, up to 10^15.
 
-Add it to a program with `stet add PATH/TO/THIS/FOLDER local/spacing`.
+Every layout is proved to follow your request. If you ask for no openings, such as gates, it's also proved to be the best: it has the fewest items unless you set the count, then the most standard gaps if you ask for those, and then the most even ones. With openings, that part is only tested. Some long runs take a minute and several gigabytes. The last two sections have the details of both.
+
+## From an empty folder to a fence
+In an empty folder, make a program and add this package to it. Put the path of the folder that holds this README in place of `PATH/TO/SPACING`.
+
+```sh
+stet new . tool empty
+stet add PATH/TO/SPACING local/spacing
+```
+
+Replace src/main.stet with this program, which plans 14 m of fence in millimeters:
 
 ```stet
 import local/spacing { Limits, Request, Stretch, lay_out }
@@ -23,12 +33,22 @@ fn main() {
     return
   }
 
-  Console.print("{layout.positions}")  // [0, 1500, 3000, 5000, 6999, 9299, 11600, 13900]
-  Console.print("{layout.gaps}")  // [0, 1400, 1400, 1900, 1899, 2200, 2201, 2200, 0]
+  Console.print("Posts: {layout.positions}")
+  Console.print("Gaps: {layout.gaps}")
 }
 ```
 
-To leave room for a gate, list an `Opening`. This one is 3,000 wide, and slides anywhere from 6,000 to 12,000:
+Then `stet run` prints the fence:
+
+```text
+Posts: [0, 1500, 3000, 5000, 6999, 9299, 11600, 13900]
+Gaps: [0, 1400, 1400, 1900, 1899, 2200, 2201, 2200, 0]
+```
+
+Each example below is a whole src/main.stet too, and is followed by what it prints. For a shirt's buttons and a drum's tacks, with drawings, run `stet run demo/main.stet` in this package's folder.
+
+## Leaving room for a gate
+List an `Opening` for each gate. This one is 3,000 wide, and may slide anywhere from 6,000 to 12,000:
 
 ```stet
 import local/spacing { Limits, Opening, Request, lay_out }
@@ -44,56 +64,107 @@ fn main() {
   })
 
   gate = layout.openings[0]
-  Console.print("{layout.positions}")  // [0, 2400, 4800, 7200, 10300, 12700, 15100, 17500, 19900]
-  Console.print("{layout.gaps[gate.gap_index]} from {gate.start}")  // 3000 from 7300
+  Console.print("Posts: {layout.positions}")
+  Console.print("Gate: {layout.gaps[gate.gap_index]} from {gate.start}")
 }
 ```
 
-demo/main.stet also plans a shirt's buttons and a drum's tacks, and draws them.
+```text
+Posts: [0, 2400, 4800, 7200, 10300, 12700, 15100, 17500, 19900]
+Gate: 3000 from 7300
+```
 
 ## A request
+A `Request` needs a `length`, an `item_width` and `gaps`, and you can leave out the rest.
+
 | Field | Meaning |
 |-|-|
-| `length`, `item_width` | The width may be 0, for marks or to work center to center. |
-| `gaps` | The limits on the clear space between items. |
-| `shape` | `:open` (the default), or `:closed` for a run that comes back to its start. |
-| `start_gap`, `end_gap` | The limits at an open run's ends. Each is the same as `gaps` if you leave it out. |
-| `required` | Positions that must have an item. |
-| `forbidden` | Stretches that no item may touch, even at an edge. On a closed run, one whose `from` is above its `to` passes over the starting point. |
-| `count` | The number of items. Leave it out to get the fewest. |
-| `is_symmetric` | Mirrors the layout about an open run's middle, or a closed run's starting point. |
-| `standard_gap` | Makes as many gaps as possible exactly this size, without adding an item. |
-| `openings` | Gaps of an exact `width` between two items, each wholly within its range, `from` to `to`. A longer range lets one slide to where the layout is best. The limits on gaps don't apply to them, and ranges may share only an edge. On a closed run, a range whose `from` is above its `to` passes over the starting point. |
+| `length` | This is the length of the whole run. |
+| `item_width` | Every item is this wide. It may be 0, for marks or to work center to center. |
+| `gaps` | These are the limits on the clear space between items. |
+| `shape` | A run is `:open` unless you say `:closed`, for one that comes back to its start. |
+| `start_gap`, `end_gap` | These are the limits at an open run's ends. Each is the same as `gaps` if you leave it out. |
+| `required` | Each of these positions must have an item. |
+| `forbidden` | No item may touch these stretches, even at an edge. On a closed run, one whose `from` is above its `to` passes over the starting point. |
+| `count` | This sets the number of items. Leave it out to get the fewest. |
+| `is_symmetric` | This mirrors the layout about an open run's middle, or a closed run's starting point. |
+| `standard_gap` | As many gaps as possible are made exactly this size, without adding an item. |
+| `openings` | Each is a gap of an exact `width` between two items, wholly within its range, `from` to `to`. A longer range lets it slide to where the layout is best. The limits on gaps don't apply to openings, and their ranges may share only an edge. On a closed run, a range whose `from` is above its `to` passes over the starting point. |
 
-Only the first two rows are needed. A position is the distance from the starting point to an item's **near edge**, and not to its center. Use `Distance.of(n)` to check a number that comes from outside.
+A position is the distance from the starting point to an item's **near edge**, and not to its center. Use `Distance.of(n)` to check a number that comes from outside. NOTES.md has the finer rules.
 
 ## The answer
 A `Layout` has the `positions` in order, and the `gaps`. An open run has a gap before each item and one after the last, and a closed run has one after each item. Of all the layouts with that count, and with the most standard gaps if you set one, it has the least sum of squared gaps. Openings count toward neither.
 
 The `gaps` include the openings. `openings` has a `Placement` for each, in the order that you listed them: the `start` of its clear space, and its `gap_index` in `gaps`, counting from 0. On a closed run, `start` is below the length.
 
-Otherwise `lay_out` fails with a `Problem`, which prints as a sentence. `:required_is_forbidden`, `:opening_has_no_place`, `:stretch_too_wide`, `:stretch_blocks_end` and `:nothing_fits` mean that there's no layout, and you get the first of those that applies. The other cases name a mistake in the request, and come before them.
+## When there's no layout
+`lay_out` fails with a `Problem`, which prints as a sentence. If your request has a mistake, such as a minimum above its maximum, the problem names that. Otherwise it's the first of these that applies:
 
-Crossing a stretch takes a gap of its length plus 2. If that's more than `gaps.max`, `:stretch_too_wide(stretch, gap)` gives the stretch as you listed it, and the gap that it needs:
+1. `:required_is_forbidden` means that a required item would touch a forbidden stretch.
+2. `:opening_has_no_place` means that an opening and its posts can't go anywhere in its range.
+3. `:stretch_too_wide` means that no gap could cross a stretch.
+4. `:stretch_blocks_end` means that the gap at one end of an open run can't clear a stretch there.
+5. `:nothing_fits` means that there's no layout, and no one thing is named as the cause.
+
+### A stretch that's too wide
+Crossing a stretch takes a gap of its length plus 2. If that's more than `gaps.max`, the problem gives the stretch as you listed it, and the gap that it needs:
 
 ```stet
-layout = lay_out(fence) catch :stretch_too_wide(pond, gap) {
-  Console.print("{pond.from} to {pond.to} needs {gap}")  // 8000 to 11000 needs 3002
-  return
+import local/spacing { Limits, Request, Stretch, lay_out }
+
+fn main() {
+  fence = Request {
+    length: 20_000,
+    item_width: 100,
+    gaps: Limits { min: 900, max: 2_400 },
+    forbidden: [Stretch { from: 8_000, to: 11_000 }],  // A pond
+  }
+
+  layout = lay_out(fence) catch :stretch_too_wide(pond, gap) {
+    Console.print("{pond.from} to {pond.to} needs {gap}")
+    return
+  }
+
+  Console.print("Posts: {layout.positions}")
 }
 ```
 
-A stretch isn't too wide if an opening or an end gap could hold it, or it's wholly past an open run's end.
+```text
+8000 to 11000 needs 3002
+```
 
-Nor is it if no item fits between it and an end of an open run, since then it can't be crossed. If an item fits on its other side, and the gap at the blocked end can't hold it, `:stretch_blocks_end(stretch, side, gap)` gives the stretch as you listed it, the `End` that it blocks (`:start` or `:end`), and the smallest gap at that end that clears it. That's so however short the stretch is:
+A stretch isn't too wide if an opening or an end gap could hold it, or if it's wholly past an open run's end. Nor is it too wide if no item fits between it and an end of an open run, since then it can't be crossed.
+
+### A stretch that blocks an end
+A stretch blocks an end of an open run if an item only fits on its other side, and the gap at that end can't hold it. That's so however short the stretch is. The problem gives the stretch as you listed it, the `End` that it blocks (`:start` or `:end`), and the smallest gap at that end that clears it:
 
 ```stet
-layout = lay_out(fence) catch :stretch_blocks_end(lake, side, gap) {
-  Console.print("{lake.from} to {lake.to} needs {gap} at the {side}")  // 19000 to 30000 needs 1001 at the end
-  return
+import local/spacing { Limits, Request, Stretch, lay_out }
+
+fn main() {
+  fence = Request {
+    length: 20_000,
+    item_width: 100,
+    gaps: Limits { min: 900, max: 2_400 },
+    end_gap: Limits { min: 0, max: 0 },
+    forbidden: [Stretch { from: 19_000, to: 30_000 }],  // A lake
+  }
+
+  layout = lay_out(fence) catch :stretch_blocks_end(lake, which_end, gap) {
+    Console.print("{lake.from} to {lake.to} needs {gap} at the {which_end}")
+    return
+  }
+
+  Console.print("Posts: {layout.positions}")
 }
 ```
 
+```text
+19000 to 30000 needs 1001 at the end
+```
+
+### Reading those two reasons
 **A gap that's given with a refusal is the least that could do.** It only gets past that one stretch. Other rules, such as the count, the symmetry or another stretch, may call for more, or leave no layout at all.
 
 If several stretches qualify for a reason, you get the one with the lowest `from`, and then the lowest `to`. On an open run, a stretch with no room for an item on either side is named by neither reason. Stretches that only block the way together, or with their mirror images, get `:nothing_fits`.
@@ -101,7 +172,7 @@ If several stretches qualify for a reason, you get the one with the lowest `from
 ## What's proved, checked and tested
 The rules are written out in engine/rules.stet, and the claims are on `lay_out`.
 
-**Proved,** for every request:
+These are **proved** for every request:
 - The call ends, with a layout or a `Problem`. It doesn't overflow or panic.
 - Every required position is used, no item touches a forbidden stretch or overlaps another, and the count and the symmetry are as you asked.
 - Every opening is a gap of its own between two items, exactly as wide as you asked, inside its range, and where the answer says it is. In a symmetric layout, its mirror image is itself or another that you listed.
@@ -110,34 +181,31 @@ The rules are written out in engine/rules.stet, and the claims are on `lay_out`.
 - A request with a mistake is always refused.
 - A request with a stretch that's too wide, or that blocks an end, is always refused. That stretch leaves no layout by itself, with any count and wherever the openings go.
 - On an open run, the gap that's given with such a stretch leaves the items beside it on the run and clear of it, and no smaller gap does.
-- A refusal gives the first of these reasons that applies:
-  1. A mistake that your request really has.
-  2. `:required_is_forbidden`, with a required item and a stretch that it touches.
-  3. `:opening_has_no_place`, with an opening that has no place.
-  4. `:stretch_too_wide`, with a stretch that you listed, and its length plus 2. If several are too wide, it's the one with the lowest `from` and then the lowest `to`, whatever your list's order.
-  5. `:stretch_blocks_end`, with a stretch that you listed and the end that it blocks. If several block an end, it's chosen in the same way.
-  6. `:nothing_fits`.
+- A refusal gives the first reason that applies, in the order above. A mistake that's named is one that your request really has. A required item that's named does touch the stretch that's given with it, and an opening that's named has no place.
+- A stretch that's named is one that you listed, and it's too wide or blocks the end that's given. If several qualify for the same reason, it's the one with the lowest `from` and then the lowest `to`, whatever your list's order. The gap for one that's too wide is its length plus 2.
 
-**Proved** for a request with no openings, and **only tested** for one that has some:
+These are **proved** for a request with no openings, and **only tested** for one that has some:
 - A request without mistakes gets a layout if it has one at all, so `:nothing_fits` is true.
 - No layout has fewer items than the one that you get, unless you set the count.
 - No layout with that count has more standard gaps, and none with as many has a smaller sum of squared gaps.
 
-**Where the proofs stop:**
-- They take the spec to mean what NOTES.md says, such as that sharing an edge is touching.
+The proofs have these limits:
+- They take the spec to mean what this page and NOTES.md say, such as that sharing an edge is touching.
 - They set no limit on time or memory, so a call can still run out of either. Some long runs take a minute and several gigabytes (see Speed). They also assume enough stack for one recursion, which halves a list at each level.
 - They start from a `Request`. Building one with a number that isn't a `Distance` panics in your own code.
 
-**Checked on every call:** the finished layout is measured against the rules once more. That check is proved to pass.
+The finished layout is also **checked on every call,** by measuring it against the rules once more. That check is proved to pass.
 
-**Only tested:**
-- Which of several equally good layouts you get. That covers how regularly the spare units are spread, where the gaps that aren't standard go, how a closed run is turned, where an opening goes if several places are as good, and that the order of your lists doesn't change the layout. These are tried on generated requests.
-- The wording of each `Problem`.
-- Time and memory. benchmark/main.stet lays out over a hundred fences, with all kinds of end gaps and standard gaps, and allows each 5 s and 500 MB. It leaves out those that are still slow (see Speed).
+These are **only tested:**
+- Generated requests test which of several equally good layouts you get. That covers how regularly the spare units are spread, where the gaps that aren't standard go, how a closed run is turned, where an opening goes if several places are as good, and that the order of your lists doesn't change the layout.
+- Examples test the wording of each `Problem`.
+- The program in benchmark/ tests time and memory. It lays out over a hundred fences, with all kinds of end gaps and standard gaps, and allows each 5 s and 500 MB. It times 13 more long runs with no limit, and leaves out nearly all of those that are still slow (see Speed).
 
 If a request has several mistakes, several required items that are forbidden, or several openings with no place, the one that's named can depend on the order of your lists.
 
 As a check on engine/rules.stet itself, the tests also compare small runs with a model that tries every layout, and longer ones, symmetric or not, with models that work unit by unit. Those models try every place for the openings too, and they're what tests that a layout with openings is the best, and that none was missed.
+
+To check all of this yourself, run `stet prove` and then `stet test --scripts` in this package's folder.
 
 ## Speed
 Time and memory depend on the number of items and obstacles, and usually little on the unit. These fences are in millimeters, with items of 100 and gaps of 1,200 to 2,400. They have an obstacle somewhere in each 50 m, except where it says otherwise:
