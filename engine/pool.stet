@@ -128,6 +128,8 @@ proof fn level_is_cheapest(pool: Pool, level: Int, total: Int) {
 
   if pool.shares > 0 and pool.totals.holds(total) {
     small = filled.floor_div(pool.shares)
+
+    // One line is exact where the pool is filled to, and is too low at any other total.
     tangent_touches(small, filled, pool.shares)
     tangent_is_below(small, total, pool.shares)
     prove (small - level) * (total - filled) >= 0

@@ -131,8 +131,6 @@ pub fn fixed_items(track: Track, course: Course, windows: [List<Window>]) -> Lis
 
   var fixed = List<Window>(), reached = List<Window>()
   for i, item_windows in windows {
-    invariant every window in fixed { window.is_reached(track, course) }
-
     var next = List<Window>()
     for window in item_windows {
       latest = if i == 0 {

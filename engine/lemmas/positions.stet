@@ -118,14 +118,6 @@ proof fn turned_ring_is_spaced(request: Request, positions: [Int], ring: [Int], 
   claim is_spaced(request, positions) and ring == read_from(request, positions, moved)
 
   rows_rise(request, ring)
-  prove every i in 0..next_lap { ring[i] == positions[i + moved] }
-  prove every i in next_lap..=size { ring[i] == positions[i - next_lap] + request.length }
-  prove rules.last_gap(request, positions)
-    == ring[next_lap] - ring[next_lap - 1] - request.item_width
-  prove every at in positions {
-    is_free(request, at) or is_free(request, at + request.length)
-  }
-
   prove rules.avoids_forbidden(request, positions)
 }
 

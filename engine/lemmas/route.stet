@@ -282,5 +282,4 @@ proof fn half_from_last_item(request: Request, positions: [Int], path: [Int]) {
   prove rules.pairs_off(request, positions[..size - 1])
 
   lands_on_stops(request, path)
-  prove every i in 0..path.size { is_free(request, path[i]) }
 }
